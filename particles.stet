@@ -1,0 +1,1 @@
+// Particle effects on a budget, for a C++ engine.
