@@ -1,1 +1,3 @@
 // Particle effects on a budget, for a C++ engine.
+
+import ./src/schedule
