@@ -1,0 +1,51 @@
+// Launches particles, and says where one is at any age.
+//
+// The path is solved exactly and not integrated in steps, so it's the same at any frame rate, and a
+// child effect starts exactly where its parent died.
+
+import math { tau }
+import vectors { vec3 }
+
+pub type Vector = vectors.Vec3<F32>
+
+// The forces on a particle. With a drag of k, its velocity changes by `acceleration - k * velocity`
+// in a second.
+pub data Forces { acceleration: Vector, drag: F32 }
+
+// Returns how far a particle has moved, `seconds` after it was launched at this velocity.
+pub fn Forces.travel(self, velocity: Vector, seconds: F32) -> Vector {
+  (coasting, falling) = drag_factors(@drag * seconds)
+  velocity * (seconds * coasting) + @acceleration * (seconds * seconds * falling)
+}
+
+// Returns (1 - e^-x) / x and (x - 1 + e^-x) / x^2, which are 1 and 1/2 when there's no drag.
+fn drag_factors(x: F32) -> (F32, F32) {
+  // Near 0 the subtractions would cancel every digit, so a series is used.
+  if x < 0.25 {
+    falling = 0.5 - x * (1.0 / 6.0 - x * (1.0 / 24.0 - x * (1.0 / 120.0 - x * (1.0 / 720.0))))
+    return (1.0 - x * falling, falling)
+  }
+
+  coasting = (1.0 - (-x).exp()) / x
+  (coasting, (1.0 - coasting) / x)
+}
+
+// Returns a unit vector that's within `angle` of `axis`, which is a unit vector too. If `tilt` and
+// `turn` are spread evenly from 0 to 1, the results are spread evenly over the cone.
+pub fn direction_in_cone(axis: Vector, angle: F32, tilt: F32, turn: F32) -> Vector {
+  // This is 1 - cos(angle), in a form that stays accurate for a narrow cone.
+  drop = tilt * 2.0 * (angle / 2.0).sin().powi(2)
+  radius = (drop * (2.0 - drop)).sqrt()
+  (across, along) = perpendiculars(axis)
+  around = turn * F32(tau)
+  axis * (1.0 - drop) + across * (radius * around.cos()) + along * (radius * around.sin())
+}
+
+// Duff et al., "Building an Orthonormal Basis, Revisited" (2017).
+fn perpendiculars(axis: Vector) -> (Vector, Vector) {
+  sign = F32(1).copysign(axis.z)
+  a = -1.0 / (sign + axis.z)
+  b = axis.x * axis.y * a
+  across = vec3(1.0 + sign * axis.x * axis.x * a, sign * b, -sign * axis.x)
+  (across, vec3(b, sign + axis.y * axis.y * a, -axis.y))
+}
