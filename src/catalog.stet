@@ -1,0 +1,138 @@
+// The designs of effects that the engine has described. Each is checked once, as it comes in.
+
+import math { pi }
+import vectors { vec3 }
+import ./curve { ColorKey, SizeKey }
+import ./motion { Forces, Vector }
+import ./schedule { Rate, Schedule }
+
+// No time that the engine gives may be over a day, and no coordinate, speed, force, size or color
+// may be beyond a billion. Within those, no particle can travel far enough to overflow a float.
+export const max_time_us = 86_400_000_000
+export const max_magnitude: F32 = 1_000_000_000.0
+
+// A tick is run in steps no longer than the shortest life, so this bounds the number of steps.
+export const min_life_us = 1000
+
+pub type Life = Int where min_life_us <= it <= max_time_us
+
+// Describes one stream of particles. Times are in microseconds, and lengths in the engine's units.
+pub data Emitter {
+  // How long after its effect starts the emitter does.
+  delay_us: Int = 0,
+  // How many particles are born at once when it starts.
+  burst: u32 = 0,
+  // Particles a second, up to a million. It's rounded to the nearest thousandth.
+  rate: F64 = 0.0,
+  // How long `rate` applies. With none, it applies until the effect is stopped.
+  duration_us: Int? = none,
+  // Each particle's life and speed are drawn evenly from these ranges.
+  min_life_us: Int,
+  max_life_us: Int,
+  min_speed: F32 = 0.0,
+  max_speed: F32 = 0.0,
+  // The greatest angle from the effect's direction, in radians. Pi is every direction.
+  cone: F32 = 0.0,
+  // Gravity, buoyancy and wind, in the world's axes.
+  acceleration: Vector = vec3(0.0, 0.0, 0.0),
+  // With a drag of k, a coasting particle's speed is multiplied by e^-k in each second.
+  drag: F32 = 0.0,
+  // Each curve needs at least one key, and its keys in order.
+  sizes: List<SizeKey>,
+  colors: List<ColorKey>,
+  // Any number of the engine's, which is copied to each sprite.
+  texture: u32 = 0,
+}
+
+// The part of an emitter that's missing or out of range.
+pub type Field =
+  | delay
+  | rate
+  | duration
+  | life
+  | speed
+  | cone
+  | acceleration
+  | drag
+  | sizes
+  | colors
+
+// Why a design was refused. `emitter` counts from 0.
+pub data BadEmitter { emitter: Size, field: Field }
+
+// Names a design in the scene that it was defined in. The number is never 0.
+pub data DesignId { number: Int }
+
+// An emitter that has been checked.
+pub type Recipe {
+  pub readonly emitter: Emitter,
+  pub readonly schedule: Schedule,
+  pub readonly forces: Forces,
+  pub readonly min_life: Life,
+  pub readonly max_life: Life,
+}
+
+// A design's recipes are those from `first` up to `end`.
+pub data Design { first: Size, end: Size, shortest_life: Life }
+
+pub type Catalog { pub readonly recipes: List<Recipe> = [], designs: List<Design> = [] }
+
+pub fn Catalog.new() -> Catalog { Catalog {} }
+
+pub fn Catalog.define(edit self, emitters: [Emitter]) -> DesignId fails BadEmitter {
+  claim if fails { identical(self, old self) }
+
+  var recipes = List<Recipe>(), shortest_life: Life = max_time_us
+  for at, emitter in emitters {
+    recipe = check(emitter) catch field { fail BadEmitter { emitter: at, field } }
+    shortest_life = min(shortest_life, recipe.min_life)
+    recipes.push(recipe)
+  }
+
+  first = @recipes.size
+  @recipes.append(recipes)
+  @designs.push(Design { first, end: @recipes.size, shortest_life })
+  DesignId { number: @designs.size }
+}
+
+pub fn Catalog.design(self, id: DesignId) -> Design? {
+  if 1 <= id.number <= @designs.size { @designs[id.number - 1] } else { none }
+}
+
+fn check(emitter: Emitter) -> Recipe fails Field {
+  schedule = check_schedule(emitter)
+  min_life = Life.of(emitter.min_life_us) else fail :life
+  max_life = Life.of(emitter.max_life_us) else fail :life
+  if min_life > max_life { fail :life }
+  if not 0.0 <= emitter.min_speed <= emitter.max_speed <= max_magnitude { fail :speed }
+  if not 0.0 <= emitter.cone <= F32(pi) { fail :cone }
+  if not is_in_range(emitter.acceleration) { fail :acceleration }
+  if not is_amount(emitter.drag) { fail :drag }
+
+  if not curve.are_in_order(emitter.sizes.map(key => key.at)) { fail :sizes }
+  if not emitter.sizes.all(key => is_amount(key.size)) { fail :sizes }
+  if not curve.are_in_order(emitter.colors.map(key => key.at)) { fail :colors }
+  for key in emitter.colors {
+    if not [key.color.r, key.color.g, key.color.b, key.color.a].all(is_amount) { fail :colors }
+  }
+
+  forces = Forces { acceleration: emitter.acceleration, drag: emitter.drag }
+  Recipe { emitter, schedule, forces, min_life, max_life }
+}
+
+fn check_schedule(emitter: Emitter) -> Schedule fails Field {
+  if not is_time(emitter.delay_us) { fail :delay }
+  if emitter.duration_us is some(duration) and not is_time(duration) { fail :duration }
+
+  rate: Rate = (emitter.rate * 1000.0).round().to_int(0, schedule.rate_period) else fail :rate
+
+  // A rate that's rounded to 0 would silently emit nothing.
+  if rate == 0 and emitter.rate != 0.0 { fail :rate }
+  Schedule { delay: emitter.delay_us, burst: emitter.burst, rate, duration: emitter.duration_us }
+}
+
+pub fn is_time(micros: Int) -> Bool { 0 <= micros <= max_time_us }
+
+// These two are false for a NaN.
+pub fn is_amount(x: F32) -> Bool { 0.0 <= x <= max_magnitude }
+pub fn is_in_range(v: Vector) -> Bool { [v.x, v.y, v.z].all(x => is_amount(x.abs())) }
