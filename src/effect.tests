@@ -1,0 +1,48 @@
+import vectors { vec3 }
+import ./catalog { Emitter }
+import ./samples { lasting, ms, second }
+
+type Rig { catalog: Catalog, effect: Effect, now: Micros = 0 }
+
+fn Rig.new(emitters: [Emitter]) -> Rig {
+  var catalog = Catalog()
+  design = catalog.design(catalog.define(emitters)) else panic("it was just defined")
+  effect = Effect(EffectId { number: 1 }, design, vec3(0.0, 0.0, 0.0), vec3(0.0, 1.0, 0.0), 0)
+  Rig { catalog, effect }
+}
+
+fn Rig.step(edit self, length: Int) -> Report {
+  @now += length
+  @effect.expire(@now)
+  _ = @effect.count_wanted(@catalog, @now)
+  @effect.settle(@catalog, @now)
+  @effect.take_report()
+}
+
+test "a burst lives for its life, and then the effect is finished" {
+  var rig = Rig([Emitter { ..lasting(second), burst: 5 }])
+  id = EffectId { number: 1 }
+  expect rig.step(ms) == Report { effect: id, live: 5, born: 5 }
+  expect rig.step(999 * ms) == Report { effect: id, live: 5 }
+  expect not rig.effect.is_finished()
+  expect rig.step(1) == Report { effect: id, expired: 5 }
+  expect rig.effect.is_finished()
+}
+
+test "particles are born at their own times, and not at the step's" {
+  var rig = Rig([Emitter { ..lasting(second), rate: 100.0, delay_us: 5 * ms }])
+  _ = rig.step(30 * ms)
+  expect rig.effect.particles.map(p => Int(p.born)).sorted() == [5 * ms, 15 * ms, 25 * ms]
+}
+
+test "an effect isn't finished while an emitter waits for its delay" {
+  var rig = Rig([Emitter { ..lasting(second), burst: 1, delay_us: 2 * second }])
+  expect rig.step(second).live == 0 and not rig.effect.is_finished()
+}
+
+test "two emitters that are described alike make different particles" {
+  emitter = Emitter { ..lasting(second), burst: 50, max_speed: 1.0, cone: 3.0 }
+  var rig = Rig([emitter, emitter])
+  _ = rig.step(ms)
+  expect Set.of(rig.effect.particles.map(p => p.velocity.x.bits())).size == 100
+}

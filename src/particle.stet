@@ -1,0 +1,41 @@
+// A particle never changes after its birth. Where it is and how it looks follow from its age.
+
+import random
+import ./catalog { Catalog }
+import ./motion { Vector }
+import ./schedule { Micros }
+
+pub data Particle {
+  recipe: u32,
+  origin: Vector,
+  velocity: Vector,
+  born: Micros,
+  dies: Micros,
+  seed: u64,
+}
+
+// Where and when a particle begins, before its life and velocity are drawn.
+pub data Birth { recipe: u32, origin: Vector, direction: Vector, time: Micros, seed: u64 }
+
+pub fn Particle.new(catalog: Catalog, birth: Birth) -> Particle {
+  recipe = catalog.recipes[birth.recipe]
+  emitter = recipe.emitter
+
+  var rng = random.new(birth.seed)
+  life = rng.between(recipe.min_life, recipe.max_life)
+  (tilt, turn) = rng.float32_pair()
+  speed = emitter.min_speed + (emitter.max_speed - emitter.min_speed) * rng.float32_pair().0
+  Particle {
+    recipe: birth.recipe,
+    origin: birth.origin,
+    velocity: motion.direction_in_cone(birth.direction, emitter.cone, tilt, turn) * speed,
+    born: birth.time,
+    dies: birth.time + life,
+    seed: birth.seed,
+  }
+}
+
+pub fn Particle.position(self, catalog: Catalog, time: Micros) -> Vector {
+  seconds = F32(time - @born) / 1_000_000.0
+  @origin + catalog.recipes[@recipe].forces.travel(@velocity, seconds)
+}
