@@ -1,11 +1,16 @@
 // One effect that's playing: its running emitters, and the particles that they've made.
 //
 // A step covers the time from where the last one ended up to, but not including, `now`.
+//
+// Refusing births whenever an effect is full would make a stream come in puffs. So each particle
+// has a rank, which is spread evenly among those born close together, and an effect keeps its
+// lowest ranks. It then has the same shape, only sparser.
 
 import splitmix
+import ./budget { Count }
 import ./catalog { Catalog, Design }
 import ./motion { Vector }
-import ./particle { Birth, Particle }
+import ./particle { Birth, Particle, Rank }
 import ./schedule { Micros }
 
 // Names an effect that was played. The number is never 0, and is never used again.
@@ -19,10 +24,24 @@ pub data Report {
   born: Size = 0,
   // How many reached the end of their lives.
   expired: Size = 0,
+  // These two are what was thinned: births that didn't happen, and lives that were cut short.
+  skipped: Size = 0,
+  evicted: Size = 0,
 }
 
 // An emitter that's running. The particles numbered from `next` up to `due` are waiting to be born.
-type Source { recipe: u32, start: Micros, seed: u64, next: Int = 0, due: Int = 0 }
+type Source {
+  recipe: u32,
+  start: Micros,
+  seed: u64,
+  next: Int = 0,
+  due: Int = 0,
+  // How many ranks it has handed out.
+  ranked: Int = 0,
+}
+
+// A birth that will happen if its rank is low enough.
+type Candidate { rank: Rank, source: Size, number: Int }
 
 pub type Effect {
   pub readonly particles: List<Particle> = [],
@@ -70,18 +89,59 @@ pub fn Effect.count_wanted(edit self, catalog: Catalog, now: Micros) -> Size {
   wanted
 }
 
-// Makes the births that `count_wanted` found.
-pub fn Effect.settle(edit self, catalog: Catalog, now: Micros) {
-  before = @particles.size
-  for source in @sources {
-    for number in source.next..source.due {
-      @particles.push(Particle(catalog, @birth(catalog, source, number)))
+// Makes as many of the births that `count_wanted` found, and keeps as many of the living, as add up
+// to `grant`. That can't be more than the effect wanted.
+pub fn Effect.settle(edit self, catalog: Catalog, now: Micros, grant: Count) {
+  due = @sources.sum(source => source.due - source.next)
+  var candidates = @list_candidates(due, grant)
+  var kept = min(@particles.size, grant)
+  if @particles.size + due > grant {
+    @particles.sort_by_int(particle => particle.rank)
+    candidates.sort_by_int(candidate => candidate.rank)
+    kept = count_kept(@particles, candidates, grant)
+  }
+
+  born = grant - kept
+  @report.born += born
+  @report.skipped += due - born
+  @report.evicted += @particles.size - kept
+  @particles.truncate(kept)
+  for candidate in candidates[..born] {
+    @particles.push(Particle(catalog, @birth(catalog, candidate)))
+  }
+
+  // A skipped birth is gone for good. Making it up later would only add to the next shortage.
+  for edit source in @sources { source.next = source.due }
+  @sources.retain(source => not source.is_over(catalog, now))
+}
+
+// Ranks the births that are due. If there are far more than could be granted, it takes an even
+// sample, so that the work depends on the budget and not on what an emitter asks for.
+fn Effect.list_candidates(edit self, due: Size, grant: Count) -> List<Candidate> {
+  var candidates = List<Candidate>()
+  if grant == 0 { return candidates }
+
+  stride = max(due / grant, 1)
+  for at, edit source in @sources {
+    for number in source.next..source.due by stride {
+      candidates.push(Candidate { rank: source.take_rank(), source: at, number })
     }
   }
 
-  @report.born += @particles.size - before
-  for edit source in @sources { source.next = source.due }
-  @sources.retain(source => not source.is_over(catalog, now))
+  candidates
+}
+
+// Returns how many of the `grant` lowest ranks belong to the living. Both lists are sorted by rank,
+// and the living win a tie.
+fn count_kept(living: [Particle], candidates: [Candidate], grant: Count) -> Size {
+  var kept = min(living.size, grant)
+  while kept > 0
+      and candidates.get(grant - kept) is some(next)
+      and next.rank < living[kept - 1].rank {
+    kept -= 1
+  }
+
+  kept
 }
 
 // Returns what has happened since the last call.
@@ -91,10 +151,19 @@ pub fn Effect.take_report(edit self) -> Report {
   report
 }
 
-fn Effect.birth(self, catalog: Catalog, source: Source, number: Int) -> Birth {
+fn Effect.birth(self, catalog: Catalog, candidate: Candidate) -> Birth {
+  Candidate { rank, source: at, number } = candidate
+  source = @sources[at]
   time = source.start + catalog.recipes[source.recipe].schedule.birth_age(number)
   seed = derive_seed(source.seed, number)
-  Birth { recipe: source.recipe, origin: @position, direction: @direction, time, seed }
+  Birth { recipe: source.recipe, rank, origin: @position, direction: @direction, time, seed }
+}
+
+// Stepping by the golden ratio keeps any run of ranks evenly spread.
+fn Source.take_rank(edit self) -> Rank {
+  rank = u32.wrap(@ranked) *% 0x9e37_79b9
+  @ranked += 1
+  rank
 }
 
 fn Source.is_over(self, catalog: Catalog, now: Micros) -> Bool {

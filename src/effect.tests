@@ -11,11 +11,11 @@ fn Rig.new(emitters: [Emitter]) -> Rig {
   Rig { catalog, effect }
 }
 
-fn Rig.step(edit self, length: Int) -> Report {
+fn Rig.step(edit self, length: Int, limit: Count = 1_000_000) -> Report {
   @now += length
   @effect.expire(@now)
-  _ = @effect.count_wanted(@catalog, @now)
-  @effect.settle(@catalog, @now)
+  wanted = @effect.count_wanted(@catalog, @now)
+  @effect.settle(@catalog, @now, min(wanted, limit))
   @effect.take_report()
 }
 
@@ -45,4 +45,30 @@ test "two emitters that are described alike make different particles" {
   var rig = Rig([emitter, emitter])
   _ = rig.step(ms)
   expect Set.of(rig.effect.particles.map(p => p.velocity.x.bits())).size == 100
+}
+
+test "what's thinned is reported, and isn't made up later" {
+  var rig = Rig([Emitter { ..lasting(second), burst: 100 }])
+  id = EffectId { number: 1 }
+  expect rig.step(ms, 30) == Report { effect: id, live: 30, born: 30, skipped: 70 }
+  expect rig.step(ms, 10) == Report { effect: id, live: 10, evicted: 20 }
+  expect rig.step(ms, 100) == Report { effect: id, live: 10 }
+  expect rig.step(ms, 0) == Report { effect: id, evicted: 10 }
+}
+
+test "a thinned stream stays even, and doesn't come in puffs" {
+  var rig = Rig([Emitter { ..lasting(second), rate: 1000.0 }])
+  for _ in 0..each(100, 130, 170) { _ = rig.step(10 * ms, 200) }
+  for tenth in 0..10 {
+    in_tenth = rig.effect.particles.count(p => (rig.now - 1 - p.born) / (100 * ms) == tenth)
+    expect 18 <= in_tenth <= 22
+  }
+}
+
+test "a huge burst costs no more than its grant, and doesn't crowd out a lone flash" {
+  sparks = Emitter { ..lasting(second), burst: u32.max_value() }
+  var rig = Rig([sparks, Emitter { ..lasting(second), burst: 1 }])
+  report = rig.step(ms, 10)
+  expect report.born == 10 and report.skipped == (1 << 32) - 10
+  expect rig.effect.particles.count(p => p.recipe == 1) == 1
 }

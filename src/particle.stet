@@ -5,8 +5,12 @@ import ./catalog { Catalog }
 import ./motion { Vector }
 import ./schedule { Micros }
 
+// When an effect is thinned, it keeps the particles that have the lowest ranks.
+pub type Rank = u32
+
 pub data Particle {
   recipe: u32,
+  rank: Rank,
   origin: Vector,
   velocity: Vector,
   born: Micros,
@@ -15,7 +19,14 @@ pub data Particle {
 }
 
 // Where and when a particle begins, before its life and velocity are drawn.
-pub data Birth { recipe: u32, origin: Vector, direction: Vector, time: Micros, seed: u64 }
+pub data Birth {
+  recipe: u32,
+  rank: Rank,
+  origin: Vector,
+  direction: Vector,
+  time: Micros,
+  seed: u64,
+}
 
 pub fn Particle.new(catalog: Catalog, birth: Birth) -> Particle {
   recipe = catalog.recipes[birth.recipe]
@@ -27,6 +38,7 @@ pub fn Particle.new(catalog: Catalog, birth: Birth) -> Particle {
   speed = emitter.min_speed + (emitter.max_speed - emitter.min_speed) * rng.float32_pair().0
   Particle {
     recipe: birth.recipe,
+    rank: birth.rank,
     origin: birth.origin,
     velocity: motion.direction_in_cone(birth.direction, emitter.cone, tilt, turn) * speed,
     born: birth.time,

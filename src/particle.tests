@@ -4,7 +4,8 @@ import ./samples { lasting, second }
 
 fn launch(catalog: Catalog, seed: u64) -> Particle {
   origin: Vector = vec3(1.0, 2.0, 3.0)
-  Particle(catalog, Birth { recipe: 0, origin, direction: vec3(0.0, 0.0, 1.0), time: second, seed })
+  direction: Vector = vec3(0.0, 0.0, 1.0)
+  Particle(catalog, Birth { recipe: 0, rank: 0, origin, direction, time: second, seed })
 }
 
 test "a particle leaves its origin in its direction, and is pulled by its forces" {
