@@ -1,3 +1,154 @@
 // Particle effects on a budget, for a C++ engine.
+//
+// The engine defines designs, plays them as effects, and calls `tick` once a frame. A call that
+// fails changes nothing.
 
-import ./src/schedule
+import ./src/budget { Count, Distance, Request }
+import ./src/catalog { BadEmitter, Catalog, DesignId, Emitter, Life }
+import ./src/effect { Effect, EffectId, Report }
+import ./src/motion { Vector }
+import ./src/schedule { Micros }
+
+// Says which design to play, where, and how much it matters.
+pub data Cue {
+  design: DesignId,
+  position: Vector,
+  // The axis of its emitters' cones. It can have any length but 0.
+  direction: Vector,
+  // A higher priority is more important.
+  priority: i32 = 0,
+  // How many particles it can keep from every less important effect.
+  reserved: u32 = 0,
+}
+
+pub data Camera {
+  position: Vector,
+  // All effects within this distance count as equally near. It has to be over 0.
+  near_distance: F32,
+}
+
+// The sums of one tick's reports.
+pub data Totals { live: Size, born: Size, expired: Size, skipped: Size, evicted: Size }
+
+pub type Problem = unknown_design | bad_position | bad_direction | bad_time | bad_camera
+
+pub type Scene {
+  budget: Count,
+  catalog: Catalog = Catalog(),
+  // Between ticks, these are in the order that they were played.
+  effects: List<Playing> = [],
+  played: Int = 0,
+  now: Micros = 0,
+  reports: List<Report> = [],
+}
+
+type Playing {
+  id: EffectId,
+  effect: Effect,
+  priority: i32,
+  reserved: Count,
+  shortest_life: Life,
+  distance: Distance = 1,
+}
+
+// Makes an empty scene that will never have more than `budget` live particles.
+export fn Scene.new(budget: u32) -> Scene { Scene { budget } }
+
+// Adds a design, whose emitters all run together whenever it's played.
+export fn Scene.define(edit self, emitters: [Emitter]) -> DesignId fails BadEmitter {
+  @catalog.define(emitters)
+}
+
+// Starts an effect. Its first particles are born in the next tick.
+export fn Scene.play(edit self, cue: Cue) -> EffectId fails Problem {
+  design = @catalog.design(cue.design) else fail :unknown_design
+  if not catalog.is_in_range(cue.position) { fail :bad_position }
+  direction = cue.direction.to_f64().normalize() else fail :bad_direction
+
+  @played += 1
+  id = EffectId { number: @played }
+  @effects.push(Playing {
+    id,
+    effect: Effect(id, design, cue.position, direction.to_f32(), @now),
+    priority: cue.priority,
+    reserved: cue.reserved,
+    shortest_life: design.shortest_life,
+  })
+
+  id
+}
+
+// Moves the scene on by `elapsed_us` microseconds, which may be 0.
+export fn Scene.tick(edit self, elapsed_us: Int, camera: Camera) -> Totals fails Problem {
+  if not catalog.is_time(elapsed_us) { fail :bad_time }
+  if not camera.is_valid() { fail :bad_camera }
+
+  // The sort is stable, so the earlier effect wins a tie.
+  for edit playing in @effects {
+    playing.distance = camera.distance_to(playing.effect.position)
+  }
+
+  @effects.sort_by_int(playing => playing.distance - Int(playing.priority) * budget.max_distance)
+
+  end = @now + elapsed_us
+  while @now < end {
+    @now = min(@now + longest_step(@effects), end)
+    step(edit @effects, @catalog, @now, @budget)
+  }
+
+  @effects.sort_by_int(playing => playing.id.number)
+  @reports.clear()
+  for edit playing in @effects { @reports.push(playing.effect.take_report()) }
+  @effects.retain(playing => not playing.effect.is_finished())
+  add_up(@reports)
+}
+
+// Returns a report on each effect that played in the last tick, in the order they were played. It's
+// valid until the scene is next changed.
+export fn Scene.reports(self) -> [Report] { @reports }
+
+// No particle is born and dies within one step. So each birth needs a place at the step's end, and
+// a long tick isn't thinned for particles that would never have been alive together.
+fn longest_step(effects: [Playing]) -> Life {
+  var step: Life = catalog.max_time_us
+  for playing in effects {
+    if not playing.effect.is_finished() { step = min(step, playing.shortest_life) }
+  }
+
+  step
+}
+
+// The most important effect has to come first.
+fn step(edit effects: [Playing], catalog: Catalog, now: Micros, limit: Count) {
+  var requests = List<Request>()
+  for edit playing in effects {
+    playing.effect.expire(now)
+    wanted = playing.effect.count_wanted(catalog, now)
+    Playing { priority, distance, reserved, .. } = playing
+    requests.push(Request { priority, distance, reserved, wanted })
+  }
+
+  grants = budget.share(requests, limit)
+  for at, edit playing in effects { playing.effect.settle(catalog, now, grants[at]) }
+}
+
+fn add_up(reports: [Report]) -> Totals {
+  Totals {
+    live: reports.sum(report => report.live),
+    born: reports.sum(report => report.born),
+    expired: reports.sum(report => report.expired),
+    skipped: reports.sum(report => report.skipped),
+    evicted: reports.sum(report => report.evicted),
+  }
+}
+
+fn Camera.is_valid(self) -> Bool {
+  catalog.is_in_range(@position) and catalog.is_amount(@near_distance) and @near_distance > 0.0
+}
+
+// Measures in 256ths of the near distance. Whatever is over four million times that counts as
+// equally far.
+fn Camera.distance_to(self, position: Vector) -> Distance {
+  ratio = (position - @position).length() / @near_distance
+  (ratio * 256.0).to_int_clamped(256, budget.max_distance)
+}

@@ -46,7 +46,7 @@ type Candidate { rank: Rank, source: Size, number: Int }
 pub type Effect {
   pub readonly particles: List<Particle> = [],
   sources: List<Source> = [],
-  position: Vector,
+  pub readonly position: Vector,
   direction: Vector,
   report: Report,
 }

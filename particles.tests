@@ -1,0 +1,84 @@
+import vectors { vec3 }
+import ./src/samples { lasting, ms, second }
+
+const camera = Camera { position: vec3(0.0, 0.0, 0.0), near_distance: 1.0 }
+
+fn cue_for(design: DesignId, distance: F32 = 0.0, priority: i32 = 0, reserved: u32 = 0) -> Cue {
+  position: Vector = vec3(0.0, 0.0, distance)
+  Cue { design, position, direction: vec3(0.0, 2.0, 0.0), priority, reserved }
+}
+
+fn Scene.define_burst(edit self, burst: u32) -> DesignId {
+  @define([Emitter { ..lasting(second), burst }])
+}
+
+fn Scene.live_counts(self) -> List<Int> { @reports().map(report => report.live) }
+
+test "a new, important effect takes another's particles, down to its reserve" {
+  var scene = Scene(100)
+  design = scene.define_burst(100)
+  minor = scene.play(cue_for(design, reserved: 25))
+  expect scene.tick(ms, camera).live == 100
+
+  major = scene.play(cue_for(design, priority: 1))
+  expect scene.tick(ms, camera)
+    == Totals { live: 100, born: 75, expired: 0, skipped: 25, evicted: 75 }
+  expect scene.reports() == [
+    Report { effect: minor, live: 25, evicted: 75 },
+    Report { effect: major, live: 75, born: 75, skipped: 25 },
+  ]
+}
+
+test "equal priorities share by distance from the camera" {
+  var scene = Scene(250)
+  design = scene.define_burst(1000)
+  for distance in [F32(2), 0.25, 1.0] { _ = scene.play(cue_for(design, distance)) }
+  _ = scene.tick(ms, camera)
+  expect scene.live_counts() == [50, 100, 100]
+}
+
+test "reserves that don't fit go by priority, then by distance, then by age" {
+  var scene = Scene(25)
+  design = scene.define_burst(10)
+  _ = scene.play(cue_for(design, 1.0, i32.min_value(), 10))
+  _ = scene.play(cue_for(design, 9.0, 0, 10))
+  _ = scene.play(cue_for(design, 9.0, 0, 10))
+  _ = scene.play(cue_for(design, 5.0, 0, 10))
+  _ = scene.play(cue_for(design, 1e9, 1, 10))
+  _ = scene.tick(ms, camera)
+  expect scene.live_counts() == [0, 5, 0, 10, 10]
+}
+
+test "a long tick isn't thinned for particles that were never alive together" {
+  var scene = Scene(10)
+  _ = scene.play(cue_for(scene.define([Emitter { ..lasting(100 * ms), rate: 100.0 }])))
+  totals = scene.tick(60 * second, camera)
+  expect totals == Totals { live: 10, born: 6000, expired: 5990, skipped: 0, evicted: 0 }
+}
+
+test "a finished effect is reported once more, and then forgotten" {
+  var scene = Scene(10)
+  id = scene.play(cue_for(scene.define_burst(3)))
+  _ = scene.tick(2 * second, camera)
+  expect scene.reports() == [Report { effect: id, born: 3, expired: 3 }]
+  _ = scene.tick(ms, camera)
+  expect scene.reports().is_empty()
+}
+
+test "a bad cue or tick is refused, and changes nothing" {
+  var scene = Scene(10)
+  good = cue_for(scene.define_burst(3))
+  _ = scene.play(good)
+  before = copy scene
+  bad: Vector = vec3(0.0, each(F32.nan(), F32.infinity()), 0.0)
+
+  expect scene.play(Cue { ..good, design: DesignId { number: 0 } }) fails :unknown_design
+  expect scene.play(Cue { ..good, position: bad }) fails :bad_position
+  expect scene.play(Cue { ..good, direction: bad }) fails :bad_direction
+  expect scene.play(Cue { ..good, direction: vec3(0.0, 0.0, 0.0) }) fails :bad_direction
+  expect scene.tick(-1, camera) fails :bad_time
+  expect scene.tick(catalog.max_time_us + 1, camera) fails :bad_time
+  expect scene.tick(ms, Camera { ..camera, position: bad }) fails :bad_camera
+  expect scene.tick(ms, Camera { ..camera, near_distance: 0.0 }) fails :bad_camera
+  claim identical(scene, before)
+}
