@@ -4,10 +4,11 @@
 // fails changes nothing.
 
 import ./src/budget { Count, Distance, Request }
-import ./src/catalog { BadEmitter, Catalog, DesignId, Emitter, Life }
+import ./src/catalog { BadEmitter, Catalog, DesignId, Emitter, Field, Life }
 import ./src/effect { Effect, EffectId, Report }
 import ./src/motion { Vector }
 import ./src/schedule { Micros }
+import ./src/sprites { Sprite }
 
 // Says which design to play, where, and how much it matters.
 pub data Cue {
@@ -32,6 +33,10 @@ pub data Totals { live: Size, born: Size, expired: Size, skipped: Size, evicted:
 
 pub type Problem = unknown_design | bad_position | bad_direction | bad_time | bad_camera
 
+// These two are for the engine's log.
+export fn problem_name(problem: Problem) -> Str { problem.name }
+export fn field_name(field: Field) -> Str { field.name }
+
 pub type Scene {
   budget: Count,
   catalog: Catalog = Catalog(),
@@ -40,6 +45,7 @@ pub type Scene {
   played: Int = 0,
   now: Micros = 0,
   reports: List<Report> = [],
+  sprites: List<Sprite> = [],
 }
 
 type Playing {
@@ -100,8 +106,21 @@ export fn Scene.tick(edit self, elapsed_us: Int, camera: Camera) -> Totals fails
   @reports.clear()
   for edit playing in @effects { @reports.push(playing.effect.take_report()) }
   @effects.retain(playing => not playing.effect.is_finished())
+
+  @sprites.clear()
+  for playing in @effects {
+    for particle in playing.effect.particles {
+      @sprites.push(Sprite.of(particle, @catalog, @now, camera.position))
+    }
+  }
+
+  sprites.sort_far_to_near(edit @sprites)
   add_up(@reports)
 }
+
+// Returns a sprite for each particle that was alive after the last tick, from far to near. It's
+// valid until the scene is next changed.
+export fn Scene.sprites(self) -> [Sprite] { @sprites }
 
 // Returns a report on each effect that played in the last tick, in the order they were played. It's
 // valid until the scene is next changed.

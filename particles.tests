@@ -1,4 +1,5 @@
 import vectors { vec3 }
+import ./src/curve { Color, ColorKey, SizeKey }
 import ./src/samples { lasting, ms, second }
 
 const camera = Camera { position: vec3(0.0, 0.0, 0.0), near_distance: 1.0 }
@@ -81,4 +82,35 @@ test "a bad cue or tick is refused, and changes nothing" {
   expect scene.tick(ms, Camera { ..camera, position: bad }) fails :bad_camera
   expect scene.tick(ms, Camera { ..camera, near_distance: 0.0 }) fails :bad_camera
   claim identical(scene, before)
+}
+
+test "a sprite shows its particle's place, curves and texture" {
+  var scene = Scene(10)
+  red = Color { r: 1.0, g: 0.0, b: 0.0, a: 1.0 }
+  emitter = Emitter {
+    ..lasting(4 * second),
+    burst: 1,
+    min_speed: 4.0,
+    max_speed: 4.0,
+    sizes: [SizeKey { at: 0.0, size: 1.0 }, SizeKey { at: 1.0, size: 5.0 }],
+    colors: [ColorKey { at: 0.0, color: red }, ColorKey { at: 0.5, color: red * 0.0 }],
+    texture: 7,
+  }
+
+  _ = scene.play(cue_for(scene.define([emitter]), 3.0))
+  _ = scene.tick(second, camera)
+  position: Vector = vec3(0.0, 4.0, 3.0)
+  expect scene.sprites()
+    == [Sprite { position, size: 2.0, color: red * 0.5, age: 0.25, distance: 5.0, texture: 7 }]
+}
+
+test "sprites go from far to near across effects, and follow the camera while time stands still" {
+  var scene = Scene(10)
+  design = scene.define_burst(1)
+  for distance in [F32(5), 9.0, 1.0] { _ = scene.play(cue_for(design, distance)) }
+  _ = scene.tick(ms, camera)
+  expect scene.sprites().map(sprite => sprite.position.z) == [9.0, 5.0, 1.0]
+
+  expect scene.tick(0, Camera { ..camera, position: vec3(0.0, 0.0, 8.0) }).born == 0
+  expect scene.sprites().map(sprite => sprite.position.z) == [1.0, 5.0, 9.0]
 }

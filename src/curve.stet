@@ -3,7 +3,7 @@
 // Red, green, blue and alpha. They're only interpolated, so they can be in any color space.
 pub data Color { r: F32, g: F32, b: F32, a: F32 }
 
-Color is vector
+pub Color is vector
 
 // A point on a curve. `at` is 0 at the particle's birth, and 1 at its death.
 pub data SizeKey { at: F32, size: F32 }

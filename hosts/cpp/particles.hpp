@@ -1,0 +1,85 @@
+// A thin C++20 wrapper around the generated particles.h, which documents each type and call.
+// It owns the scene, and turns a refusal into an exception.
+#pragma once
+
+#include <span>
+#include <stdexcept>
+#include <string>
+#include <vector>
+
+#include "particles.h"
+
+namespace particles {
+
+using Camera = particles_Camera;
+using Color = particles_Color;
+using ColorKey = particles_ColorKey;
+using Cue = particles_Cue;
+using DesignId = particles_DesignId;
+using EffectId = particles_EffectId;
+using Emitter = particles_Emitter;
+using Report = particles_Report;
+using SizeKey = particles_SizeKey;
+using Sprite = particles_Sprite;
+using Totals = particles_Totals;
+using Vector = particles_Vec3F32;
+
+// These lend an array or a vector of keys to an Emitter, so it has to last until `define` returns.
+inline particles_SizeKeyList curve(std::span<const SizeKey> keys) {
+  return {const_cast<SizeKey *>(keys.data()), keys.size(), 0};
+}
+
+inline particles_ColorKeyList curve(std::span<const ColorKey> keys) {
+  return {const_cast<ColorKey *>(keys.data()), keys.size(), 0};
+}
+
+// Thrown by a call that was refused. The scene is as it was before the call.
+struct Refused : std::invalid_argument {
+  using std::invalid_argument::invalid_argument;
+};
+
+// Use a scene from one thread at a time. It has the same visibility as the generated types.
+class __attribute__((visibility("hidden"))) Scene {
+ public:
+  explicit Scene(uint32_t budget) { particles_Scene_new(budget, &scene_); }
+  ~Scene() { particles_drop_Scene(&scene_); }
+  Scene(const Scene &) = delete;
+  Scene &operator=(const Scene &) = delete;
+
+  DesignId define(const std::vector<Emitter> &emitters) {
+    auto result = particles_Scene_define(&scene_, {emitters.data(), emitters.size()});
+    if (result.kind == particles_DesignIdOrBadEmitter_ok) return result.ok;
+    throw Refused("emitter " + std::to_string(result.failed.emitter) + ": bad " +
+                  text(particles_field_name(result.failed.field)));
+  }
+
+  EffectId play(const Cue &cue) {
+    auto result = particles_Scene_play(&scene_, &cue);
+    if (result.kind == particles_EffectIdOrProblem_ok) return result.ok;
+    throw Refused(text(particles_problem_name(result.failed)));
+  }
+
+  Totals tick(int64_t elapsed_us, const Camera &camera) {
+    auto result = particles_Scene_tick(&scene_, elapsed_us, &camera);
+    if (result.kind == particles_TotalsOrProblem_ok) return result.ok;
+    throw Refused(text(particles_problem_name(result.failed)));
+  }
+
+  // These two are valid until the scene is next changed.
+  std::span<const Sprite> sprites() const {
+    auto slice = particles_Scene_sprites(&scene_);
+    return {slice.data, slice.size};
+  }
+
+  std::span<const Report> reports() const {
+    auto slice = particles_Scene_reports(&scene_);
+    return {slice.data, slice.size};
+  }
+
+ private:
+  static std::string text(particles_Str str) { return {str.data, str.size}; }
+
+  particles_Scene scene_;
+};
+
+}  // namespace particles

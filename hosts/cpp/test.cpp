@@ -1,0 +1,115 @@
+// Tests the built library, as a C++ engine would call it.
+
+#include <algorithm>
+#include <cmath>
+#include <cstdio>
+#include <cstdlib>
+
+#include "particles.hpp"
+
+using namespace particles;
+
+#define CHECK(condition)                                                       \
+  if (!(condition)) {                                                          \
+    std::fprintf(stderr, "%s:%d: failed: %s\n", __FILE__, __LINE__, #condition); \
+    std::exit(1);                                                              \
+  }
+
+namespace {
+
+constexpr int64_t second = 1'000'000;
+constexpr Camera camera{.position = {0, 0, 0}, .near_distance = 1};
+constexpr Vector up{0, 1, 0};
+constexpr SizeKey sizes[] = {{0, 1}, {1, 3}};
+constexpr ColorKey colors[] = {{0, {1, 0.5f, 0.25f, 1}}};
+
+Emitter spray(uint32_t burst, double rate) {
+  return {.burst = burst, .rate = rate, .min_life_us = second, .max_life_us = second,
+          .max_speed = 5, .cone = float(M_PI), .sizes = curve(sizes), .colors = curve(colors),
+          .texture = 7};
+}
+
+template <typename Call>
+std::string refusal(Call call) {
+  try {
+    call();
+  } catch (const Refused &refused) {
+    return refused.what();
+  }
+  return "";
+}
+
+void fills_sprites_from_far_to_near() {
+  Scene scene(1000);
+  scene.play({.design = scene.define({spray(500, 0)}), .position = {0, 0, 4}, .direction = up});
+  CHECK(scene.sprites().empty());
+  scene.tick(second / 2, camera);
+
+  auto sprites = scene.sprites();
+  CHECK(sprites.size() == 500);
+  CHECK(std::ranges::is_sorted(sprites, std::greater{}, &Sprite::distance));
+  for (const Sprite &sprite : sprites) {
+    auto [x, y, z] = sprite.position;
+    CHECK(std::abs(std::hypot(x, y, z) - sprite.distance) < 1e-4f);
+    CHECK(sprite.size == 2 && sprite.color.b == 0.25f && sprite.texture == 7);
+  }
+}
+
+void keeps_the_budget_and_the_reserve() {
+  Scene scene(100);
+  DesignId burst = scene.define({spray(100, 0)});
+  EffectId minor = scene.play({.design = burst, .direction = up, .reserved = 25});
+  scene.tick(1000, camera);
+  scene.play({.design = burst, .direction = up, .priority = 1});
+  CHECK(scene.tick(1000, camera).live == 100);
+
+  auto reports = scene.reports();
+  CHECK(reports.size() == 2 && reports[0].effect.number == minor.number);
+  CHECK(reports[0].live == 25 && reports[0].evicted == 75 && reports[1].skipped == 25);
+}
+
+void counts_the_same_at_any_frame_rate() {
+  for (int frames : {1, 7, 300, 1440}) {
+    Scene scene(1000);
+    scene.play({.design = scene.define({spray(0, 33.3)}), .direction = up});
+    int64_t born = 0;
+    for (int frame = 0; frame < frames; frame++) {
+      int64_t length = 10 * second * (frame + 1) / frames - 10 * second * frame / frames;
+      born += scene.tick(length, camera).born;
+    }
+    CHECK(born == 333);
+  }
+}
+
+void copies_the_curves_that_it_is_lent() {
+  Scene scene(1);
+  std::vector<SizeKey> keys{{0, 9}};
+  Emitter emitter = spray(1, 0);
+  emitter.sizes = curve(keys);
+  scene.play({.design = scene.define({emitter}), .direction = up});
+  keys[0].size = 0;
+  scene.tick(1000, camera);
+  CHECK(scene.sprites()[0].size == 9);
+}
+
+void refuses_bad_input_and_carries_on() {
+  Scene scene(10);
+  CHECK(refusal([&] { scene.define({Emitter{}}); }) == "emitter 0: bad life");
+  CHECK(refusal([&] { scene.define({spray(1, 0), spray(1, NAN)}); }) == "emitter 1: bad rate");
+  CHECK(refusal([&] { scene.play({}); }) == "unknown_design");
+  CHECK(refusal([&] { scene.tick(INT64_MAX, camera); }) == "bad_time");
+  CHECK(refusal([&] { scene.tick(0, {}); }) == "bad_camera");
+  scene.play({.design = scene.define({spray(3, 0)}), .direction = up});
+  CHECK(scene.tick(1, camera).live == 3);
+}
+
+}  // namespace
+
+int main() {
+  fills_sprites_from_far_to_near();
+  keeps_the_budget_and_the_reserve();
+  counts_the_same_at_any_frame_rate();
+  copies_the_curves_that_it_is_lent();
+  refuses_bad_input_and_carries_on();
+  std::puts("passed");
+}
