@@ -31,7 +31,13 @@ pub data Camera {
 // The sums of one tick's reports.
 pub data Totals { live: Size, born: Size, expired: Size, skipped: Size, evicted: Size }
 
-pub type Problem = unknown_design | bad_position | bad_direction | bad_time | bad_camera
+pub type Problem =
+  | unknown_design
+  | not_playing
+  | bad_position
+  | bad_direction
+  | bad_time
+  | bad_camera
 
 // These two are for the engine's log.
 export fn problem_name(problem: Problem) -> Str { problem.name }
@@ -84,16 +90,32 @@ export fn Scene.play(edit self, cue: Cue) -> EffectId fails Problem {
   id
 }
 
+// An effect plays until a tick ends with none of its particles alive, and none to come.
+export fn Scene.is_playing(self, id: EffectId) -> Bool { @find(id) is not none }
+
+// Moves an effect in a straight line during the next tick. Its living particles stay behind.
+export fn Scene.move_to(edit self, id: EffectId, position: Vector) fails Problem {
+  if not catalog.is_in_range(position) { fail :bad_position }
+  at = @find(id) else fail :not_playing
+  @effects[at].effect.move_to(position)
+}
+
+// Ends an effect's emitters, if it's still playing. Its particles live out their lives.
+export fn Scene.stop(edit self, id: EffectId) {
+  if @find(id) is some(at) { @effects[at].effect.stop() }
+}
+
 // Moves the scene on by `elapsed_us` microseconds, which may be 0.
 export fn Scene.tick(edit self, elapsed_us: Int, camera: Camera) -> Totals fails Problem {
   if not catalog.is_time(elapsed_us) { fail :bad_time }
   if not camera.is_valid() { fail :bad_camera }
 
-  // The sort is stable, so the earlier effect wins a tie.
   for edit playing in @effects {
+    playing.effect.begin_tick(@now, elapsed_us)
     playing.distance = camera.distance_to(playing.effect.position)
   }
 
+  // The sort is stable, so the earlier effect wins a tie.
   @effects.sort_by_int(playing => playing.distance - Int(playing.priority) * budget.max_distance)
 
   end = @now + elapsed_us
@@ -125,6 +147,11 @@ export fn Scene.sprites(self) -> [Sprite] { @sprites }
 // Returns a report on each effect that played in the last tick, in the order they were played. It's
 // valid until the scene is next changed.
 export fn Scene.reports(self) -> [Report] { @reports }
+
+fn Scene.find(self, id: EffectId) -> Size? {
+  at = @effects.partition_point(playing => playing.id.number < id.number)
+  if at < @effects.size and @effects[at].id == id { at } else { none }
+}
 
 // No particle is born and dies within one step. So each birth needs a place at the step's end, and
 // a long tick isn't thinned for particles that would never have been alive together.

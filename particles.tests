@@ -69,7 +69,7 @@ test "a finished effect is reported once more, and then forgotten" {
 test "a bad cue or tick is refused, and changes nothing" {
   var scene = Scene(10)
   good = cue_for(scene.define_burst(3))
-  _ = scene.play(good)
+  id = scene.play(good)
   before = copy scene
   bad: Vector = vec3(0.0, each(F32.nan(), F32.infinity()), 0.0)
 
@@ -77,6 +77,7 @@ test "a bad cue or tick is refused, and changes nothing" {
   expect scene.play(Cue { ..good, position: bad }) fails :bad_position
   expect scene.play(Cue { ..good, direction: bad }) fails :bad_direction
   expect scene.play(Cue { ..good, direction: vec3(0.0, 0.0, 0.0) }) fails :bad_direction
+  expect scene.move_to(id, bad) fails :bad_position
   expect scene.tick(-1, camera) fails :bad_time
   expect scene.tick(catalog.max_time_us + 1, camera) fails :bad_time
   expect scene.tick(ms, Camera { ..camera, position: bad }) fails :bad_camera
@@ -113,4 +114,37 @@ test "sprites go from far to near across effects, and follow the camera while ti
 
   expect scene.tick(0, Camera { ..camera, position: vec3(0.0, 0.0, 8.0) }).born == 0
   expect scene.sprites().map(sprite => sprite.position.z) == [1.0, 5.0, 9.0]
+}
+
+fn Scene.depths(self) -> List<F32> { @sprites().map(sprite => sprite.position.z) }
+
+test "a moving effect leaves an even trail, and a tick of no time moves it at once" {
+  var scene = Scene(100)
+  id = scene.play(cue_for(scene.define([Emitter { ..lasting(9 * second), rate: 4.0 }])))
+  scene.move_to(id, vec3(0.0, 0.0, 8.0))
+  _ = scene.tick(second, camera)
+  _ = scene.tick(500 * ms, camera)
+  expect scene.depths() == [8.0, 8.0, 6.0, 4.0, 2.0, 0.0]
+
+  scene.move_to(id, vec3(0.0, 0.0, 50.0))
+  _ = scene.tick(0, camera)
+  _ = scene.tick(500 * ms, camera)
+  expect scene.depths()[..3] == [50.0, 50.0, 8.0]
+}
+
+test "a stopped effect plays until its last particle dies, and others carry on" {
+  var scene = Scene(100)
+  design = scene.define([Emitter { ..lasting(second), rate: 10.0 }])
+  stopped = scene.play(cue_for(design))
+  other = scene.play(cue_for(design, priority: 1))
+  _ = scene.tick(second, camera)
+  scene.stop(stopped)
+  _ = scene.tick(500 * ms, camera)
+  expect scene.live_counts() == [5, 10] and scene.is_playing(stopped)
+
+  _ = scene.tick(500 * ms, camera)
+  expect not scene.is_playing(stopped) and scene.is_playing(other)
+  expect scene.move_to(stopped, vec3(0.0, 0.0, 0.0)) fails :not_playing
+  scene.stop(stopped)
+  expect scene.tick(second, camera).born == 10
 }

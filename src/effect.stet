@@ -9,7 +9,7 @@
 import splitmix
 import ./budget { Count }
 import ./catalog { Catalog, Design }
-import ./motion { Vector }
+import ./motion { Stroke, Vector }
 import ./particle { Birth, Particle, Rank }
 import ./schedule { Micros }
 
@@ -46,7 +46,9 @@ type Candidate { rank: Rank, source: Size, number: Int }
 pub type Effect {
   pub readonly particles: List<Particle> = [],
   sources: List<Source> = [],
+  // Where it will be at the end of the next tick.
   pub readonly position: Vector,
+  stroke: Stroke,
   direction: Vector,
   report: Report,
 }
@@ -59,7 +61,8 @@ pub fn Effect.new(
   direction: Vector,
   now: Micros,
 ) -> Effect {
-  var effect = Effect { position, direction, report: Report { effect: id } }
+  stroke = Stroke { from: position, to: position }
+  var effect = Effect { position, stroke, direction, report: Report { effect: id } }
   for recipe in design.first..design.end {
     seed = derive_seed(splitmix.mix(u64(id.number)), recipe)
     effect.sources.push(Source { recipe: u32(recipe), start: now, seed })
@@ -69,6 +72,15 @@ pub fn Effect.new(
 }
 
 pub fn Effect.is_finished(self) -> Bool { @particles.is_empty() and @sources.is_empty() }
+
+pub fn Effect.move_to(edit self, position: Vector) { @position = position }
+
+pub fn Effect.stop(edit self) { @sources.clear() }
+
+// Births are spread along the way that the effect moves in a tick, so that a trail has no gaps.
+pub fn Effect.begin_tick(edit self, start: Micros, length: Micros) {
+  @stroke = Stroke { from: @stroke.to, to: @position, start, length }
+}
 
 // Removes the particles whose lives ended before `now`.
 pub fn Effect.expire(edit self, now: Micros) {
@@ -156,7 +168,7 @@ fn Effect.birth(self, catalog: Catalog, candidate: Candidate) -> Birth {
   source = @sources[at]
   time = source.start + catalog.recipes[source.recipe].schedule.birth_age(number)
   seed = derive_seed(source.seed, number)
-  Birth { recipe: source.recipe, rank, origin: @position, direction: @direction, time, seed }
+  Birth { recipe: source.recipe, rank, origin: @stroke.at(time), direction: @direction, time, seed }
 }
 
 // Stepping by the golden ratio keeps any run of ranks evenly spread.

@@ -49,3 +49,11 @@ fn perpendiculars(axis: Vector) -> (Vector, Vector) {
   across = vec3(1.0 + sign * axis.x * axis.x * a, sign * b, -sign * axis.x)
   (across, vec3(b, sign + axis.y * axis.y * a, -axis.y))
 }
+
+// The straight line that an effect moves along in one tick.
+pub data Stroke { from: Vector, to: Vector, start: Int = 0, length: Int = 0 }
+
+// Returns where the effect is at a time within the tick.
+pub fn Stroke.at(self, time: Int) -> Vector {
+  @from + (@to - @from) * (F32(time - @start) / F32(@length))
+}

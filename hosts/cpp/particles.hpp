@@ -59,6 +59,18 @@ class __attribute__((visibility("hidden"))) Scene {
     throw Refused(text(particles_problem_name(result.failed)));
   }
 
+  bool is_playing(EffectId effect) const { return particles_Scene_is_playing(&scene_, &effect); }
+
+  // Returns false if the effect has finished.
+  bool move_to(EffectId effect, Vector position) {
+    auto result = particles_Scene_move_to(&scene_, &effect, &position);
+    if (result.kind == particles_NothingOrProblem_ok) return true;
+    if (result.failed == particles_Problem_not_playing) return false;
+    throw Refused(text(particles_problem_name(result.failed)));
+  }
+
+  void stop(EffectId effect) { particles_Scene_stop(&scene_, &effect); }
+
   Totals tick(int64_t elapsed_us, const Camera &camera) {
     auto result = particles_Scene_tick(&scene_, elapsed_us, &camera);
     if (result.kind == particles_TotalsOrProblem_ok) return result.ok;

@@ -81,6 +81,22 @@ void counts_the_same_at_any_frame_rate() {
   }
 }
 
+void moves_and_stops_an_effect() {
+  Scene scene(100);
+  Emitter still = spray(0, 2);
+  still.max_speed = 0;
+  EffectId effect = scene.play({.design = scene.define({still}), .direction = up});
+  CHECK(scene.move_to(effect, {8, 0, 0}));
+  CHECK(refusal([&] { scene.move_to(effect, {NAN, 0, 0}); }) == "bad_position");
+  scene.tick(second, camera);
+  CHECK(scene.sprites()[0].position.x == 4);
+
+  scene.stop(effect);
+  CHECK(scene.is_playing(effect));
+  scene.tick(second, camera);
+  CHECK(!scene.is_playing(effect) && !scene.move_to(effect, {0, 0, 0}));
+}
+
 void copies_the_curves_that_it_is_lent() {
   Scene scene(1);
   std::vector<SizeKey> keys{{0, 9}};
@@ -109,6 +125,7 @@ int main() {
   fills_sprites_from_far_to_near();
   keeps_the_budget_and_the_reserve();
   counts_the_same_at_any_frame_rate();
+  moves_and_stops_an_effect();
   copies_the_curves_that_it_is_lent();
   refuses_bad_input_and_carries_on();
   std::puts("passed");
