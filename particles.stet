@@ -168,7 +168,7 @@ fn longest_step(effects: [Playing]) -> Life {
 fn step(edit effects: [Playing], catalog: Catalog, now: Micros, limit: Count) {
   var requests = List<Request>()
   for edit playing in effects {
-    playing.effect.expire(now)
+    playing.effect.expire(catalog, now)
     wanted = playing.effect.count_wanted(catalog, now)
     Playing { priority, distance, reserved, .. } = playing
     requests.push(Request { priority, distance, reserved, wanted })

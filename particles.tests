@@ -148,3 +148,47 @@ test "a stopped effect plays until its last particle dies, and others carry on" 
   scene.stop(stopped)
   expect scene.tick(second, camera).born == 10
 }
+
+// A rocket that rises 10 units in its one second.
+fn rocket(burst: u32) -> Emitter {
+  Emitter { ..lasting(second), burst, min_speed: 10.0, max_speed: 10.0, texture: 1 }
+}
+
+test "a child starts at the place and time of its parent's death" {
+  var scene = Scene(100)
+  smoke = scene.define([Emitter { ..lasting(second), rate: 4.0, duration_us: second }])
+  id = scene.play(cue_for(scene.define([Emitter { ..rocket(1), on_death: smoke }])))
+  expect scene.tick(1500 * ms, camera).born == 3
+  expect scene.sprites().map(sprite => sprite.age).sorted() == [0.25, 0.5]
+  expect scene.sprites().all(sprite => sprite.position == vec3(0.0, 10.0, 0.0))
+
+  scene.stop(id)
+  expect scene.tick(9 * second, camera).born == 2 and not scene.is_playing(id)
+}
+
+test "three generations can come and go in one tick" {
+  var scene = Scene(1000)
+  embers = scene.define([Emitter { ..lasting(ms), burst: 5 }])
+  sparks = scene.define([Emitter { ..lasting(10 * ms), burst: 20, on_death: embers }])
+  _ = scene.play(cue_for(scene.define([Emitter { ..rocket(3), on_death: sparks }])))
+  totals = scene.tick(2 * second, camera)
+  expect totals == Totals { live: 0, born: 363, expired: 363, skipped: 0, evicted: 0 }
+}
+
+test "children count against the budget, and use their effect's reserve" {
+  var scene = Scene(100)
+  sparks = scene.define_burst(1000)
+  _ = scene.play(cue_for(scene.define([Emitter { ..rocket(4), on_death: sparks }]), reserved: 40))
+  _ = scene.play(cue_for(scene.define([Emitter { ..lasting(second), rate: 999.0 }]), priority: 1))
+  _ = scene.tick(1500 * ms, camera)
+  expect scene.live_counts() == [40, 60] and scene.reports()[0].skipped == 3960
+}
+
+test "an evicted particle starts no child" {
+  var scene = Scene(1)
+  sparks = scene.define_burst(1)
+  id = scene.play(cue_for(scene.define([Emitter { ..rocket(1), on_death: sparks }])))
+  _ = scene.tick(ms, camera)
+  _ = scene.play(cue_for(sparks, priority: 1))
+  expect scene.tick(ms, camera).skipped == 0 and not scene.is_playing(id)
+}

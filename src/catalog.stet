@@ -42,6 +42,8 @@ pub data Emitter {
   colors: List<ColorKey>,
   // Any number of the engine's, which is copied to each sprite.
   texture: u32 = 0,
+  // A design to start where each particle dies of old age. It has to end by itself.
+  on_death: DesignId? = none,
 }
 
 // The part of an emitter that's missing or out of range.
@@ -56,6 +58,7 @@ pub type Field =
   | drag
   | sizes
   | colors
+  | on_death
 
 // Why a design was refused. `emitter` counts from 0.
 pub data BadEmitter { emitter: Size, field: Field }
@@ -70,10 +73,11 @@ pub type Recipe {
   pub readonly forces: Forces,
   pub readonly min_life: Life,
   pub readonly max_life: Life,
+  pub readonly on_death: Design?,
 }
 
-// A design's recipes are those from `first` up to `end`.
-pub data Design { first: Size, end: Size, shortest_life: Life }
+// A design's recipes are those from `first` up to `end`. Its shortest life includes its children's.
+pub data Design { first: Size, end: Size, shortest_life: Life, is_endless: Bool }
 
 pub type Catalog { pub readonly recipes: List<Recipe> = [], designs: List<Design> = [] }
 
@@ -84,14 +88,16 @@ pub fn Catalog.define(edit self, emitters: [Emitter]) -> DesignId fails BadEmitt
 
   var recipes = List<Recipe>(), shortest_life: Life = max_time_us
   for at, emitter in emitters {
-    recipe = check(emitter) catch field { fail BadEmitter { emitter: at, field } }
+    recipe = @check(emitter) catch field { fail BadEmitter { emitter: at, field } }
     shortest_life = min(shortest_life, recipe.min_life)
+    if recipe.on_death is some(child) { shortest_life = min(shortest_life, child.shortest_life) }
     recipes.push(recipe)
   }
 
   first = @recipes.size
+  is_endless = recipes.any(recipe => recipe.schedule.is_endless())
   @recipes.append(recipes)
-  @designs.push(Design { first, end: @recipes.size, shortest_life })
+  @designs.push(Design { first, end: @recipes.size, shortest_life, is_endless })
   DesignId { number: @designs.size }
 }
 
@@ -99,7 +105,7 @@ pub fn Catalog.design(self, id: DesignId) -> Design? {
   if 1 <= id.number <= @designs.size { @designs[id.number - 1] } else { none }
 }
 
-fn check(emitter: Emitter) -> Recipe fails Field {
+fn Catalog.check(self, emitter: Emitter) -> Recipe fails Field {
   schedule = check_schedule(emitter)
   min_life = Life.of(emitter.min_life_us) else fail :life
   max_life = Life.of(emitter.max_life_us) else fail :life
@@ -116,8 +122,18 @@ fn check(emitter: Emitter) -> Recipe fails Field {
     if not [key.color.r, key.color.g, key.color.b, key.color.a].all(is_amount) { fail :colors }
   }
 
+  // Nothing could stop an endless child, so there'd be one more running after every death.
+  on_death = @child(emitter.on_death, :on_death)
+  if on_death is some(child) and child.is_endless { fail :on_death }
+
   forces = Forces { acceleration: emitter.acceleration, drag: emitter.drag }
-  Recipe { emitter, schedule, forces, min_life, max_life }
+  Recipe { emitter, schedule, forces, min_life, max_life, on_death }
+}
+
+// A child has to be defined before its parent, so no design can contain itself.
+fn Catalog.child(self, id: DesignId?, field: Field) -> Design? fails Field {
+  design = @design(try id) else fail field
+  design
 }
 
 fn check_schedule(emitter: Emitter) -> Schedule fails Field {

@@ -5,8 +5,10 @@ test "each design gets its own id and recipes" {
   var catalog = Catalog()
   pair = catalog.define([lasting(second), lasting(5 * ms)])
   single = catalog.define([Emitter { ..lasting(second), rate: 0.1 }])
-  expect catalog.design(pair) == Design { first: 0, end: 2, shortest_life: 5 * ms }
-  expect catalog.design(single) == Design { first: 2, end: 3, shortest_life: second }
+  expect catalog.design(pair)
+    == Design { first: 0, end: 2, shortest_life: 5 * ms, is_endless: false }
+  expect catalog.design(single)
+    == Design { first: 2, end: 3, shortest_life: second, is_endless: true }
   expect catalog.recipes[2].schedule.rate == 100
   expect catalog.design(DesignId { number: each(Int.min_value(), 0, 3) }) is none
 }
@@ -51,4 +53,13 @@ test "a number that's out of range is refused" {
 test "an empty curve is refused" {
   expect_refused(Emitter { ..lasting(second), sizes: [] }, :sizes)
   expect_refused(Emitter { ..lasting(second), colors: [] }, :colors)
+}
+
+test "a child that starts at a death has to exist already, and has to end" {
+  expect_refused(Emitter { ..lasting(second), on_death: DesignId { number: 1 } }, :on_death)
+
+  var catalog = Catalog()
+  endless = catalog.define([Emitter { ..lasting(second), rate: 1.0 }])
+  parent = Emitter { ..lasting(second), on_death: endless }
+  expect catalog.define([parent]) fails BadEmitter { emitter: 0, field: :on_death }
 }

@@ -1,4 +1,5 @@
-// One effect that's playing: its running emitters, and the particles that they've made.
+// One effect that's playing: its running emitters, and the particles that they've made. Its
+// children's emitters and particles are in the same lists, so they share its grant.
 //
 // A step covers the time from where the last one ended up to, but not including, `now`.
 //
@@ -6,12 +7,12 @@
 // has a rank, which is spread evenly among those born close together, and an effect keeps its
 // lowest ranks. It then has the same shape, only sparser.
 
-import splitmix
 import ./budget { Count }
 import ./catalog { Catalog, Design }
 import ./motion { Stroke, Vector }
-import ./particle { Birth, Particle, Rank }
+import ./particle { Particle, Rank }
 import ./schedule { Micros }
+import ./source { Anchor, Origin, Source }
 
 // Names an effect that was played. The number is never 0, and is never used again.
 pub data EffectId { number: Int }
@@ -27,17 +28,6 @@ pub data Report {
   // These two are what was thinned: births that didn't happen, and lives that were cut short.
   skipped: Size = 0,
   evicted: Size = 0,
-}
-
-// An emitter that's running. The particles numbered from `next` up to `due` are waiting to be born.
-type Source {
-  recipe: u32,
-  start: Micros,
-  seed: u64,
-  next: Int = 0,
-  due: Int = 0,
-  // How many ranks it has handed out.
-  ranked: Int = 0,
 }
 
 // A birth that will happen if its rank is low enough.
@@ -63,11 +53,14 @@ pub fn Effect.new(
 ) -> Effect {
   stroke = Stroke { from: position, to: position }
   var effect = Effect { position, stroke, direction, report: Report { effect: id } }
-  for recipe in design.first..design.end {
-    seed = derive_seed(splitmix.mix(u64(id.number)), recipe)
-    effect.sources.push(Source { recipe: u32(recipe), start: now, seed })
+  origin = Origin {
+    anchor: :effect,
+    start: now,
+    seed: source.derive_seed(0, id.number),
+    lowest_rank: 0,
   }
 
+  source.start(edit effect.sources, design, origin)
   effect
 }
 
@@ -75,16 +68,33 @@ pub fn Effect.is_finished(self) -> Bool { @particles.is_empty() and @sources.is_
 
 pub fn Effect.move_to(edit self, position: Vector) { @position = position }
 
-pub fn Effect.stop(edit self) { @sources.clear() }
+// Children that have started run their course.
+pub fn Effect.stop(edit self) {
+  @sources.retain(source => source.origin.anchor is not :effect)
+}
 
 // Births are spread along the way that the effect moves in a tick, so that a trail has no gaps.
 pub fn Effect.begin_tick(edit self, start: Micros, length: Micros) {
   @stroke = Stroke { from: @stroke.to, to: @position, start, length }
 }
 
-// Removes the particles whose lives ended before `now`.
-pub fn Effect.expire(edit self, now: Micros) {
+// Removes the particles whose lives ended before `now`, and starts their children.
+pub fn Effect.expire(edit self, catalog: Catalog, now: Micros) {
   before = @particles.size
+  for particle in @particles {
+    if particle.dies < now and catalog.recipes[particle.recipe].on_death is some(child) {
+      anchor = Anchor.point(particle.position(catalog, particle.dies))
+      origin = Origin {
+        anchor,
+        start: particle.dies,
+        seed: particle.seed,
+        lowest_rank: particle.rank,
+      }
+
+      source.start(edit @sources, child, origin)
+    }
+  }
+
   @particles.retain(particle => particle.dies >= now)
   @report.expired += before - @particles.size
 }
@@ -92,19 +102,16 @@ pub fn Effect.expire(edit self, now: Micros) {
 // Finds the births that are due before `now`, and returns how many particles the effect would have
 // with all of them.
 pub fn Effect.count_wanted(edit self, catalog: Catalog, now: Micros) -> Size {
-  var wanted: Size = @particles.size
-  for edit source in @sources {
-    source.due = catalog.recipes[source.recipe].schedule.count_before(now - source.start)
-    wanted += source.due - source.next
-  }
-
-  wanted
+  for edit source in @sources { source.advance(catalog, now) }
+  @particles.size + @waiting()
 }
+
+fn Effect.waiting(self) -> Size { @sources.sum(source => source.waiting()) }
 
 // Makes as many of the births that `count_wanted` found, and keeps as many of the living, as add up
 // to `grant`. That can't be more than the effect wanted.
 pub fn Effect.settle(edit self, catalog: Catalog, now: Micros, grant: Count) {
-  due = @sources.sum(source => source.due - source.next)
+  due = @waiting()
   var candidates = @list_candidates(due, grant)
   var kept = min(@particles.size, grant)
   if @particles.size + due > grant {
@@ -119,11 +126,12 @@ pub fn Effect.settle(edit self, catalog: Catalog, now: Micros, grant: Count) {
   @report.evicted += @particles.size - kept
   @particles.truncate(kept)
   for candidate in candidates[..born] {
-    @particles.push(Particle(catalog, @birth(catalog, candidate)))
+    birth = @sources[candidate.source].birth(catalog, candidate.number, candidate.rank, @stroke)
+    @particles.push(Particle(catalog, birth, @direction))
   }
 
   // A skipped birth is gone for good. Making it up later would only add to the next shortage.
-  for edit source in @sources { source.next = source.due }
+  for edit source in @sources { source.clear_waiting() }
   @sources.retain(source => not source.is_over(catalog, now))
 }
 
@@ -161,29 +169,4 @@ pub fn Effect.take_report(edit self) -> Report {
   report = Report { ..@report, live: @particles.size }
   @report = Report { effect: report.effect }
   report
-}
-
-fn Effect.birth(self, catalog: Catalog, candidate: Candidate) -> Birth {
-  Candidate { rank, source: at, number } = candidate
-  source = @sources[at]
-  time = source.start + catalog.recipes[source.recipe].schedule.birth_age(number)
-  seed = derive_seed(source.seed, number)
-  Birth { recipe: source.recipe, rank, origin: @stroke.at(time), direction: @direction, time, seed }
-}
-
-// Stepping by the golden ratio keeps any run of ranks evenly spread.
-fn Source.take_rank(edit self) -> Rank {
-  rank = u32.wrap(@ranked) *% 0x9e37_79b9
-  @ranked += 1
-  rank
-}
-
-fn Source.is_over(self, catalog: Catalog, now: Micros) -> Bool {
-  catalog.recipes[@recipe].schedule.is_over(now - @start)
-}
-
-// Each particle's seed comes from its source's and its own number, and not from a shared generator.
-// So it looks the same wherever the ticks fall, and whichever others are thinned.
-fn derive_seed(seed: u64, number: Int) -> u64 {
-  splitmix.mix(seed +% u64(number + 1) *% splitmix.increment)
 }

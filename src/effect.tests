@@ -14,7 +14,7 @@ fn Rig.new(emitters: [Emitter]) -> Rig {
 fn Rig.step(edit self, length: Int, limit: Count = 1_000_000) -> Report {
   @effect.begin_tick(@now, length)
   @now += length
-  @effect.expire(@now)
+  @effect.expire(@catalog, @now)
   wanted = @effect.count_wanted(@catalog, @now)
   @effect.settle(@catalog, @now, min(wanted, limit))
   @effect.take_report()

@@ -19,16 +19,9 @@ pub data Particle {
 }
 
 // Where and when a particle begins, before its life and velocity are drawn.
-pub data Birth {
-  recipe: u32,
-  rank: Rank,
-  origin: Vector,
-  direction: Vector,
-  time: Micros,
-  seed: u64,
-}
+pub data Birth { recipe: u32, rank: Rank, position: Vector, time: Micros, seed: u64 }
 
-pub fn Particle.new(catalog: Catalog, birth: Birth) -> Particle {
+pub fn Particle.new(catalog: Catalog, birth: Birth, direction: Vector) -> Particle {
   recipe = catalog.recipes[birth.recipe]
   emitter = recipe.emitter
 
@@ -39,8 +32,8 @@ pub fn Particle.new(catalog: Catalog, birth: Birth) -> Particle {
   Particle {
     recipe: birth.recipe,
     rank: birth.rank,
-    origin: birth.origin,
-    velocity: motion.direction_in_cone(birth.direction, emitter.cone, tilt, turn) * speed,
+    origin: birth.position,
+    velocity: motion.direction_in_cone(direction, emitter.cone, tilt, turn) * speed,
     born: birth.time,
     dies: birth.time + life,
     seed: birth.seed,

@@ -3,9 +3,8 @@ import ./catalog { Emitter }
 import ./samples { lasting, second }
 
 fn launch(catalog: Catalog, seed: u64) -> Particle {
-  origin: Vector = vec3(1.0, 2.0, 3.0)
-  direction: Vector = vec3(0.0, 0.0, 1.0)
-  Particle(catalog, Birth { recipe: 0, rank: 0, origin, direction, time: second, seed })
+  birth = Birth { recipe: 0, rank: 0, position: vec3(1.0, 2.0, 3.0), time: second, seed }
+  Particle(catalog, birth, vec3(0.0, 0.0, 1.0))
 }
 
 test "a particle leaves its origin in its direction, and is pulled by its forces" {

@@ -1,0 +1,70 @@
+// A source is one emitter that's running. It numbers, times and ranks its births.
+
+import splitmix
+import ./catalog { Catalog, Design }
+import ./motion { Stroke, Vector }
+import ./particle { Birth, Rank }
+import ./schedule { Micros }
+
+// Where a source's particles are born: on the played effect, or where a particle died.
+pub type Anchor = effect | point(Vector)
+
+// What a design's sources have in common. None of their particles ranks below `lowest_rank`, which
+// is their parent's rank, so a parent is never thinned in favor of its own children.
+pub data Origin { anchor: Anchor, start: Micros, seed: u64, lowest_rank: Rank }
+
+pub type Source {
+  recipe: u32,
+  pub readonly origin: Origin,
+  // The particles numbered from `next` up to `due` are waiting to be born.
+  pub readonly next: Int = 0,
+  pub readonly due: Int = 0,
+  // How many ranks it has handed out.
+  ranked: Int = 0,
+}
+
+// Adds a source for each of a design's emitters.
+pub fn start(edit sources: List<Source>, design: Design, origin: Origin) {
+  for recipe in design.first..design.end {
+    seed = derive_seed(origin.seed, recipe - design.first)
+    sources.push(Source { recipe: u32(recipe), origin: Origin { ..origin, seed } })
+  }
+}
+
+pub fn Source.waiting(self) -> Size { @due - @next }
+
+// Finds the births that are due before `now`.
+pub fn Source.advance(edit self, catalog: Catalog, now: Micros) {
+  @due = catalog.recipes[@recipe].schedule.count_before(now - @origin.start)
+}
+
+// Leaves behind the waiting births, whether they happened or were skipped.
+pub fn Source.clear_waiting(edit self) { @next = @due }
+
+pub fn Source.is_over(self, catalog: Catalog, now: Micros) -> Bool {
+  catalog.recipes[@recipe].schedule.is_over(now - @origin.start)
+}
+
+// Stepping by the golden ratio keeps any run of ranks evenly spread.
+pub fn Source.take_rank(edit self) -> Rank {
+  fraction = u32.wrap(@ranked) *% 0x9e37_79b9
+  @ranked += 1
+  room = u32.max_value() - @origin.lowest_rank
+  @origin.lowest_rank + u32((u64(fraction) * u64(room)) >> 32)
+}
+
+pub fn Source.birth(self, catalog: Catalog, number: Int, rank: Rank, stroke: Stroke) -> Birth {
+  time = @origin.start + catalog.recipes[@recipe].schedule.birth_age(number)
+  position = match @origin.anchor {
+    :effect => stroke.at(time)
+    :point(point) => point
+  }
+
+  Birth { recipe: @recipe, rank, position, time, seed: derive_seed(@origin.seed, number) }
+}
+
+// Each seed comes from its parent's and its own number, and not from a shared generator. So a
+// particle looks the same wherever the ticks fall, and whichever others are thinned.
+pub fn derive_seed(seed: u64, number: Int) -> u64 {
+  splitmix.mix(seed +% u64(number + 1) *% splitmix.increment)
+}
