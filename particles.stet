@@ -166,16 +166,29 @@ fn longest_step(effects: [Playing]) -> Life {
 
 // The most important effect has to come first.
 fn step(edit effects: [Playing], catalog: Catalog, now: Micros, limit: Count) {
+  for edit playing in effects { playing.effect.expire(catalog, now) }
+
+  // A trail's births depend on which parents were born, so each level of nesting takes a round.
+  while share_round(edit effects, catalog, now, limit) {}
+}
+
+// Shares the budget among the living and the births that are due. Returns true if that began
+// trails.
+fn share_round(edit effects: [Playing], catalog: Catalog, now: Micros, limit: Count) -> Bool {
   var requests = List<Request>()
   for edit playing in effects {
-    playing.effect.expire(catalog, now)
     wanted = playing.effect.count_wanted(catalog, now)
     Playing { priority, distance, reserved, .. } = playing
     requests.push(Request { priority, distance, reserved, wanted })
   }
 
   grants = budget.share(requests, limit)
-  for at, edit playing in effects { playing.effect.settle(catalog, now, grants[at]) }
+  var began_trails = false
+  for at, edit playing in effects {
+    if playing.effect.settle(catalog, now, grants[at]) { began_trails = true }
+  }
+
+  began_trails
 }
 
 fn add_up(reports: [Report]) -> Totals {

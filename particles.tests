@@ -192,3 +192,38 @@ test "an evicted particle starts no child" {
   _ = scene.play(cue_for(sparks, priority: 1))
   expect scene.tick(ms, camera).skipped == 0 and not scene.is_playing(id)
 }
+
+fn Scene.heights(self, texture: u32) -> List<F32> {
+  @sprites().filter(sprite => sprite.texture == texture).map(sprite => sprite.position.y)
+}
+
+test "a trail is laid along its particle's path from its birth to its death" {
+  var scene = Scene(100)
+  smoke = scene.define([Emitter { ..lasting(9 * second), rate: 4.0 }])
+  id = scene.play(cue_for(scene.define([Emitter { ..rocket(1), trail: smoke }])))
+  _ = scene.tick(600 * ms, camera)
+  expect scene.heights(0) == [5.0, 2.5, 0.0]
+  _ = scene.tick(5 * second, camera)
+  expect scene.heights(0) == [7.5, 5.0, 2.5, 0.0]
+  _ = scene.tick(5 * second, camera)
+  expect not scene.is_playing(id)
+}
+
+test "a trail is thinned before the particle that it rides on" {
+  var scene = Scene(5)
+  smoke = scene.define([Emitter { ..lasting(second), burst: 50, rate: 1000.0 }])
+  _ = scene.play(cue_for(scene.define([Emitter { ..rocket(1), trail: smoke }])))
+  for _ in 0..10 {
+    expect scene.tick(90 * ms, camera).live == 5
+    expect scene.heights(1).size == 1
+  }
+}
+
+test "a trail ends when its particle is evicted" {
+  var scene = Scene(50)
+  smoke = scene.define([Emitter { ..lasting(second), rate: 100.0 }])
+  id = scene.play(cue_for(scene.define([Emitter { ..rocket(2), trail: smoke }])))
+  _ = scene.tick(100 * ms, camera)
+  _ = scene.play(cue_for(scene.define_burst(50), priority: 1))
+  expect scene.tick(ms, camera).evicted == 22 and not scene.is_playing(id)
+}

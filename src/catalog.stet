@@ -44,6 +44,8 @@ pub data Emitter {
   texture: u32 = 0,
   // A design to start where each particle dies of old age. It has to end by itself.
   on_death: DesignId? = none,
+  // A design that starts with each particle, and rides on it until it dies.
+  trail: DesignId? = none,
 }
 
 // The part of an emitter that's missing or out of range.
@@ -59,6 +61,7 @@ pub type Field =
   | sizes
   | colors
   | on_death
+  | trail
 
 // Why a design was refused. `emitter` counts from 0.
 pub data BadEmitter { emitter: Size, field: Field }
@@ -74,6 +77,7 @@ pub type Recipe {
   pub readonly min_life: Life,
   pub readonly max_life: Life,
   pub readonly on_death: Design?,
+  pub readonly trail: Design?,
 }
 
 // A design's recipes are those from `first` up to `end`. Its shortest life includes its children's.
@@ -91,6 +95,7 @@ pub fn Catalog.define(edit self, emitters: [Emitter]) -> DesignId fails BadEmitt
     recipe = @check(emitter) catch field { fail BadEmitter { emitter: at, field } }
     shortest_life = min(shortest_life, recipe.min_life)
     if recipe.on_death is some(child) { shortest_life = min(shortest_life, child.shortest_life) }
+    if recipe.trail is some(child) { shortest_life = min(shortest_life, child.shortest_life) }
     recipes.push(recipe)
   }
 
@@ -125,9 +130,10 @@ fn Catalog.check(self, emitter: Emitter) -> Recipe fails Field {
   // Nothing could stop an endless child, so there'd be one more running after every death.
   on_death = @child(emitter.on_death, :on_death)
   if on_death is some(child) and child.is_endless { fail :on_death }
+  trail = @child(emitter.trail, :trail)
 
   forces = Forces { acceleration: emitter.acceleration, drag: emitter.drag }
-  Recipe { emitter, schedule, forces, min_life, max_life, on_death }
+  Recipe { emitter, schedule, forces, min_life, max_life, on_death, trail }
 }
 
 // A child has to be defined before its parent, so no design can contain itself.

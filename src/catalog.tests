@@ -63,3 +63,7 @@ test "a child that starts at a death has to exist already, and has to end" {
   parent = Emitter { ..lasting(second), on_death: endless }
   expect catalog.define([parent]) fails BadEmitter { emitter: 0, field: :on_death }
 }
+
+test "a trail has to exist already" {
+  expect_refused(Emitter { ..lasting(second), trail: DesignId { number: 1 } }, :trail)
+}

@@ -12,7 +12,7 @@ import ./catalog { Catalog, Design }
 import ./motion { Stroke, Vector }
 import ./particle { Particle, Rank }
 import ./schedule { Micros }
-import ./source { Anchor, Origin, Source }
+import ./source { Origin, Source }
 
 // Names an effect that was played. The number is never 0, and is never used again.
 pub data EffectId { number: Int }
@@ -83,15 +83,7 @@ pub fn Effect.expire(edit self, catalog: Catalog, now: Micros) {
   before = @particles.size
   for particle in @particles {
     if particle.dies < now and catalog.recipes[particle.recipe].on_death is some(child) {
-      anchor = Anchor.point(particle.position(catalog, particle.dies))
-      origin = Origin {
-        anchor,
-        start: particle.dies,
-        seed: particle.seed,
-        lowest_rank: particle.rank,
-      }
-
-      source.start(edit @sources, child, origin)
+      source.start(edit @sources, child, Origin.at_death(particle, catalog))
     }
   }
 
@@ -109,8 +101,9 @@ pub fn Effect.count_wanted(edit self, catalog: Catalog, now: Micros) -> Size {
 fn Effect.waiting(self) -> Size { @sources.sum(source => source.waiting()) }
 
 // Makes as many of the births that `count_wanted` found, and keeps as many of the living, as add up
-// to `grant`. That can't be more than the effect wanted.
-pub fn Effect.settle(edit self, catalog: Catalog, now: Micros, grant: Count) {
+// to `grant`. That can't be more than the effect wanted. Returns true if a newborn began a trail,
+// whose own births haven't been counted yet.
+pub fn Effect.settle(edit self, catalog: Catalog, now: Micros, grant: Count) -> Bool {
   due = @waiting()
   var candidates = @list_candidates(due, grant)
   var kept = min(@particles.size, grant)
@@ -123,16 +116,37 @@ pub fn Effect.settle(edit self, catalog: Catalog, now: Micros, grant: Count) {
   born = grant - kept
   @report.born += born
   @report.skipped += due - born
-  @report.evicted += @particles.size - kept
-  @particles.truncate(kept)
+  var trails = List<Source>()
+  evicted = @particles.split_off(kept)
+  @report.evicted += evicted.size
   for candidate in candidates[..born] {
     birth = @sources[candidate.source].birth(catalog, candidate.number, candidate.rank, @stroke)
-    @particles.push(Particle(catalog, birth, @direction))
+    particle = Particle(catalog, birth, @direction)
+    @particles.push(particle)
+    if catalog.recipes[particle.recipe].trail is some(trail) {
+      source.start(edit trails, trail, Origin.trailing(particle))
+    }
   }
 
   // A skipped birth is gone for good. Making it up later would only add to the next shortage.
   for edit source in @sources { source.clear_waiting() }
   @sources.retain(source => not source.is_over(catalog, now))
+  end_trails(edit @sources, evicted, catalog)
+  @sources.extend(trails)
+  not trails.is_empty()
+}
+
+// Ends the trails that ride on these particles, which are told apart by their seeds.
+fn end_trails(edit sources: List<Source>, parents: [Particle], catalog: Catalog) {
+  var seeds = Set<u64>()
+  for parent in parents {
+    if catalog.recipes[parent.recipe].trail is not none { seeds.add(parent.seed) }
+  }
+
+  if seeds.is_empty() { return }
+  sources.retain(
+    source => not (source.origin.anchor is :particle(parent) and seeds.has(parent.seed))
+  )
 }
 
 // Ranks the births that are due. If there are far more than could be granted, it takes an even

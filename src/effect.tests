@@ -16,7 +16,7 @@ fn Rig.step(edit self, length: Int, limit: Count = 1_000_000) -> Report {
   @now += length
   @effect.expire(@catalog, @now)
   wanted = @effect.count_wanted(@catalog, @now)
-  @effect.settle(@catalog, @now, min(wanted, limit))
+  _ = @effect.settle(@catalog, @now, min(wanted, limit))
   @effect.take_report()
 }
 

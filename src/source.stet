@@ -3,11 +3,12 @@
 import splitmix
 import ./catalog { Catalog, Design }
 import ./motion { Stroke, Vector }
-import ./particle { Birth, Rank }
+import ./particle { Birth, Particle, Rank }
 import ./schedule { Micros }
 
-// Where a source's particles are born: on the played effect, or where a particle died.
-pub type Anchor = effect | point(Vector)
+// Where a source's particles are born: on the played effect, where a particle died, or along a
+// living particle's path.
+pub type Anchor = effect | point(Vector) | particle(Particle)
 
 // What a design's sources have in common. None of their particles ranks below `lowest_rank`, which
 // is their parent's rank, so a parent is never thinned in favor of its own children.
@@ -23,6 +24,16 @@ pub type Source {
   ranked: Int = 0,
 }
 
+pub fn Origin.at_death(parent: Particle, catalog: Catalog) -> Origin {
+  anchor = Anchor.point(parent.position(catalog, parent.dies))
+  Origin { anchor, start: parent.dies, seed: derive_seed(parent.seed, 0), lowest_rank: parent.rank }
+}
+
+pub fn Origin.trailing(parent: Particle) -> Origin {
+  anchor = Anchor.particle(parent)
+  Origin { anchor, start: parent.born, seed: derive_seed(parent.seed, 1), lowest_rank: parent.rank }
+}
+
 // Adds a source for each of a design's emitters.
 pub fn start(edit sources: List<Source>, design: Design, origin: Origin) {
   for recipe in design.first..design.end {
@@ -35,13 +46,15 @@ pub fn Source.waiting(self) -> Size { @due - @next }
 
 // Finds the births that are due before `now`.
 pub fn Source.advance(edit self, catalog: Catalog, now: Micros) {
-  @due = catalog.recipes[@recipe].schedule.count_before(now - @origin.start)
+  until = if @origin.anchor is :particle(parent) { min(now, parent.dies) } else { now }
+  @due = catalog.recipes[@recipe].schedule.count_before(until - @origin.start)
 }
 
 // Leaves behind the waiting births, whether they happened or were skipped.
 pub fn Source.clear_waiting(edit self) { @next = @due }
 
 pub fn Source.is_over(self, catalog: Catalog, now: Micros) -> Bool {
+  if @origin.anchor is :particle(parent) and parent.dies <= now { return true }
   catalog.recipes[@recipe].schedule.is_over(now - @origin.start)
 }
 
@@ -58,6 +71,7 @@ pub fn Source.birth(self, catalog: Catalog, number: Int, rank: Rank, stroke: Str
   position = match @origin.anchor {
     :effect => stroke.at(time)
     :point(point) => point
+    :particle(parent) => parent.position(catalog, time)
   }
 
   Birth { recipe: @recipe, rank, position, time, seed: derive_seed(@origin.seed, number) }
