@@ -1,0 +1,198 @@
+// Tries the rules in NOTES.md on random scenes, through the calls that an engine has.
+
+import random { Rng }
+import vectors { vec3 }
+import /particles { Camera, Cue, Scene }
+import /src/catalog { DesignId, Emitter }
+import /src/effect { EffectId, Report }
+import /src/motion { Vector }
+import /src/samples { lasting, ms, second }
+import /src/sprites { Sprite }
+
+const camera = Camera { position: vec3(0.0, 0.0, 0.0), near_distance: 1.0 }
+const up: Vector = vec3(0.0, 1.0, 0.0)
+const shortest_life = 20 * ms
+
+// Makes designs that nest three deep. Design n + 1 is at position n, and the last is the outermost.
+// Times are often round, so that births, deaths and ticks fall together.
+fn draw_designs(edit rng: Rng, life_spread: Int) -> List<List<Emitter>> {
+  List.filled_by(3, depth => List.filled_by(rng.between(1, 2), _ => {
+    life = shortest_life + draw_time(edit rng)
+    Emitter {
+      ..lasting(life),
+      max_life_us: life + life_spread,
+      delay_us: if rng.chance(0.3) { draw_time(edit rng) } else { 0 },
+      burst: u32(rng.below(3)),
+      rate: [0.0, 10.0, 12.5, 33.333][rng.below(4)],
+      duration_us: if depth == 2 and rng.chance(0.5) { none } else { draw_time(edit rng) },
+      max_speed: 3.0,
+      cone: 2.0,
+      acceleration: vec3(0.0, -9.0, 0.0),
+      drag: F32(rng.below(9)),
+      texture: u32(depth),
+      on_death: draw_child(edit rng, depth),
+      trail: draw_child(edit rng, depth),
+    }
+  }))
+}
+
+fn draw_time(edit rng: Rng) -> Int {
+  if rng.chance(0.5) { rng.below(6) * 20 * ms } else { rng.below(100 * ms) }
+}
+
+fn draw_child(edit rng: Rng, depth: Int) -> DesignId? {
+  if depth > 0 and rng.chance(0.6) { DesignId { number: rng.between(1, depth) } } else { none }
+}
+
+fn scene_with(designs: [List<Emitter>], budget: u32) -> Scene {
+  var scene = Scene(budget)
+  for emitters in designs { _ = scene.define(emitters) }
+  scene
+}
+
+const outermost = Cue { design: DesignId { number: 3 }, position: up, direction: up }
+
+// The model. It goes through a design's particles one at a time, and knows nothing of ticks.
+// Returns how many are born before `end`, children included, if the design runs from `start` to
+// `stop`.
+fn births(designs: [List<Emitter>], id: DesignId, start: Int, stop: Int, end: Int) -> Int {
+  var total = 0
+  for emitter in designs[id.number - 1] {
+    thousandths = (emitter.rate * 1000.0).round().to_int() else panic("rates are small")
+    var offsets = List.filled(emitter.burst, 0), count = 0
+    while thousandths > 0 and count * 1000 * second / thousandths < (emitter.duration_us else end) {
+      offsets.push(count * 1000 * second / thousandths)
+      count += 1
+    }
+
+    for offset in offsets {
+      born = start + emitter.delay_us + offset
+      if born >= min(stop, end) { continue }
+      dies = born + emitter.min_life_us
+      total += 1
+      if emitter.trail is some(trail) { total += births(designs, trail, born, dies, end) }
+      if emitter.on_death is some(child) { total += births(designs, child, dies, end, end) }
+    }
+  }
+
+  total
+}
+
+test "after any ticks, an unthinned effect has had the model's births" (seed: u64) {
+  var rng = random.new(seed)
+  designs = draw_designs(edit rng, 0)
+  var scene = scene_with(designs, 1000), now = 0, born = 0
+  _ = scene.play(outermost)
+  for _ in 0..6 {
+    length = draw_time(edit rng)
+    born += scene.tick(length, camera).born
+    now += length
+    expect born == births(designs, outermost.design, 0, now, now)
+  }
+}
+
+fn in_fixed_order(sprites: [Sprite]) -> List<Sprite> {
+  sprites.sorted_by(sprite => (sprite.distance, sprite.age, sprite.position.x, sprite.texture))
+}
+
+test "one tick and many leave exactly the same sprites" (seed: u64) {
+  var rng = random.new(seed)
+  var cut = scene_with(draw_designs(edit rng, 30 * ms), 10_000)
+  _ = cut.play(outermost)
+  var whole = copy cut
+
+  lengths = List.filled_by(8, _ => draw_time(edit rng) / rng.between(1, 2))
+  var born = 0
+  for length in lengths { born += cut.tick(length, camera).born }
+  expect whole.tick(lengths.sum(), camera).born == born
+  expect in_fixed_order(whole.sprites()) == in_fixed_order(cut.sprites())
+}
+
+// What the test remembers of an effect that it played.
+type Played { id: EffectId, cue: Cue, live: Int = 0 }
+
+fn Played.matters_less_than(self, other: Played) -> Bool {
+  (@cue.priority, -@cue.position.z) < (other.cue.priority, -other.cue.position.z)
+}
+
+fn expect_fair(played: [Played], reports: [Report], budget: Int) {
+  for report in reports {
+    if report.skipped + report.evicted == 0 { continue }
+    expect reports.sum(each => each.live) == budget
+
+    thinned = played[report.effect.number - 1]
+    for other in played {
+      if report.live < thinned.cue.reserved and other.matters_less_than(thinned) {
+        expect other.live == 0
+      }
+
+      if other.cue.priority < thinned.cue.priority { expect other.live <= other.cue.reserved }
+    }
+  }
+}
+
+test "a crowded scene keeps its budget and reserves, and accounts for every particle" (seed: u64) {
+  var rng = random.new(seed)
+  budget = rng.below(30)
+  var scene = scene_with(draw_designs(edit rng, 30 * ms), u32(budget)), played = List<Played>()
+  for _ in 0..25 {
+    position: Vector = vec3(0.0, 0.0, F32(rng.between(1, 4)))
+    if played.is_empty() or rng.chance(0.4) {
+      priority = i32(rng.between(-1, 1))
+      cue = Cue { ..outermost, position, priority, reserved: u32(rng.below(12)) }
+      played.push(Played { id: scene.play(cue), cue })
+    } else {
+      edit chosen = played[rng.below(played.size)]
+      if rng.chance(0.2) { scene.stop(chosen.id) }
+      if scene.is_playing(chosen.id) { scene.move_to(chosen.id, position) }
+      chosen.cue.position = position
+    }
+
+    length = if rng.chance(0.8) { rng.between(0, shortest_life) } else { draw_time(edit rng) }
+    live = scene.tick(length, camera).live
+    for report in scene.reports() {
+      edit effect = played[report.effect.number - 1]
+      effect.live += report.born - report.expired - report.evicted
+      expect effect.live == report.live
+    }
+
+    expect live <= budget and live == played.sum(effect => effect.live)
+    expect live == scene.sprites().size
+    expect scene.sprites().map(sprite => -sprite.distance).is_sorted()
+
+    // A longer tick has several steps, and its report doesn't say which of them was crowded.
+    if length <= shortest_life { expect_fair(played, scene.reports(), budget) }
+  }
+}
+
+test "the largest numbers that are accepted give finite sprites" {
+  (most, day) = (catalog.max_magnitude, catalog.max_time_us)
+  far: Vector = vec3(most, most, most)
+  var scene = Scene(100), child: DesignId? = none
+  wild = Emitter {
+    ..lasting(day),
+    max_speed: most,
+    acceleration: far,
+    drag: each(0.0, 1e-30, most),
+  }
+
+  for _ in 0..5 {
+    child = scene.define([Emitter { ..wild, burst: 1, on_death: child }])
+  }
+
+  flood = scene.define([Emitter { ..wild, burst: u32.max_value(), rate: 1e6, trail: child }])
+
+  _ = scene.play(Cue {
+    design: try child,
+    position: far,
+    direction: far,
+    reserved: u32.max_value(),
+  })
+
+  _ = scene.play(Cue { design: flood, position: far, direction: vec3(0.0, 0.0, -1e-40) })
+  for _ in 0..5 {
+    expect scene.tick(day, Camera { position: -far, near_distance: 1e-40 }).live == 100
+    expect scene.sprites()
+      .all(sprite => sprite.position.is_finite() and sprite.distance.is_finite())
+  }
+}
