@@ -10,3 +10,6 @@ compile() {
 
 compile test
 dist/test
+
+compile load
+dist/load
