@@ -8,7 +8,7 @@ import ./src/catalog { BadEmitter, Catalog, DesignId, Emitter, Field, Life }
 import ./src/effect { Effect, EffectId, Report }
 import ./src/motion { Vector }
 import ./src/schedule { Micros }
-import ./src/sprites { Sprite }
+import ./src/sprites { Canvas, Sprite }
 
 // Says which design to play, where, and how much it matters.
 pub data Cue {
@@ -51,7 +51,7 @@ pub type Scene {
   played: Int = 0,
   now: Micros = 0,
   reports: List<Report> = [],
-  sprites: List<Sprite> = [],
+  canvas: Canvas = Canvas(),
 }
 
 type Playing {
@@ -129,20 +129,18 @@ export fn Scene.tick(edit self, elapsed_us: Int, camera: Camera) -> Totals fails
   for edit playing in @effects { @reports.push(playing.effect.take_report()) }
   @effects.retain(playing => not playing.effect.is_finished())
 
-  @sprites.clear()
+  @canvas.clear()
   for playing in @effects {
-    for particle in playing.effect.particles {
-      @sprites.push(Sprite.of(particle, @catalog, @now, camera.position))
-    }
+    @canvas.paint(playing.effect.particles, @catalog, @now, camera.position)
   }
 
-  sprites.sort_far_to_near(edit @sprites)
+  @canvas.sort()
   add_up(@reports)
 }
 
 // Returns a sprite for each particle that was alive after the last tick, from far to near. It's
 // valid until the scene is next changed.
-export fn Scene.sprites(self) -> [Sprite] { @sprites }
+export fn Scene.sprites(self) -> [Sprite] { @canvas.far_to_near }
 
 // Returns a report on each effect that played in the last tick, in the order they were played. It's
 // valid until the scene is next changed.

@@ -14,20 +14,23 @@ pub data Forces { acceleration: Vector, drag: F32 }
 
 // Returns how far a particle has moved, `seconds` after it was launched at this velocity.
 pub fn Forces.travel(self, velocity: Vector, seconds: F32) -> Vector {
-  (coasting, falling) = drag_factors(@drag * seconds)
+  @travel_with(velocity, seconds, drag_factors(@drag * seconds))
+}
+
+// The same, for a caller that has worked out `drag_factors(drag * seconds)`.
+pub fn Forces.travel_with(self, velocity: Vector, seconds: F32, factors: (F32, F32)) -> Vector {
+  (coasting, falling) = factors
   velocity * (seconds * coasting) + @acceleration * (seconds * seconds * falling)
 }
 
 // Returns (1 - e^-x) / x and (x - 1 + e^-x) / x^2, which are 1 and 1/2 when there's no drag.
-fn drag_factors(x: F32) -> (F32, F32) {
-  // Near 0 the subtractions would cancel every digit, so a series is used.
-  if x < 0.25 {
-    falling = 0.5 - x * (1.0 / 6.0 - x * (1.0 / 24.0 - x * (1.0 / 120.0 - x * (1.0 / 720.0))))
-    return (1.0 - x * falling, falling)
-  }
-
+pub inline fn drag_factors(x: F32) -> (F32, F32) {
+  // Near 0 the subtractions would cancel every digit, so a series is used. Both forms are always
+  // worked out, so that a loop of these can be vectorized.
+  series = 0.5 - x * (1.0 / 6.0 - x * (1.0 / 24.0 - x * (1.0 / 120.0 - x * (1.0 / 720.0))))
   coasting = (1.0 - (-x).exp()) / x
-  (coasting, (1.0 - coasting) / x)
+  falling = (1.0 - coasting) / x
+  if x < 0.25 { (1.0 - x * series, series) } else { (coasting, falling) }
 }
 
 // Returns a unit vector that's within `angle` of `axis`, which is a unit vector too. If `tilt` and

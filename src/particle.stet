@@ -40,7 +40,8 @@ pub fn Particle.new(catalog: Catalog, birth: Birth, direction: Vector) -> Partic
   }
 }
 
+pub fn Particle.seconds_old(self, time: Micros) -> F32 { F32(time - @born) / 1_000_000.0 }
+
 pub fn Particle.position(self, catalog: Catalog, time: Micros) -> Vector {
-  seconds = F32(time - @born) / 1_000_000.0
-  @origin + catalog.recipes[@recipe].forces.travel(@velocity, seconds)
+  @origin + catalog.recipes[@recipe].forces.travel(@velocity, @seconds_old(time))
 }

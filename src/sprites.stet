@@ -1,10 +1,13 @@
 // Turns particles into the list that the engine draws.
 
-import ./catalog { Catalog }
+import sorted/numbers
+import ./catalog { Catalog, Emitter }
 import ./curve { Color }
 import ./motion { Vector }
 import ./particle { Particle }
 import ./schedule { Micros }
+
+const block_size = 16
 
 pub data Sprite {
   position: Vector,
@@ -17,9 +20,64 @@ pub data Sprite {
   texture: u32,
 }
 
-pub fn Sprite.of(particle: Particle, catalog: Catalog, now: Micros, eye: Vector) -> Sprite {
-  emitter = catalog.recipes[particle.recipe].emitter
-  position = particle.position(catalog, now)
+// Its lists are kept from tick to tick, so that their memory is used again.
+pub type Canvas {
+  unsorted: List<Sprite> = [],
+  keys: List<u64> = [],
+  pub readonly far_to_near: List<Sprite> = [],
+}
+
+pub fn Canvas.new() -> Canvas { Canvas {} }
+
+pub fn Canvas.clear(edit self) { @unsorted.clear() }
+
+// Adds a sprite for each particle.
+pub simd fn Canvas.paint(
+  edit self,
+  particles: [Particle],
+  catalog: Catalog,
+  now: Micros,
+  eye: Vector,
+) {
+  // The drag is worked out for a whole block first, since e^x is far cheaper in a vector.
+  var drags = [F32(0); block_size], coasting = [F32(0); block_size], falling = [F32(0); block_size]
+  for block in particles.chunks(block_size) {
+    for k, particle in block {
+      drags[k] = catalog.recipes[particle.recipe].forces.drag * particle.seconds_old(now)
+    }
+
+    for k in 0..block_size { (coasting[k], falling[k]) = motion.drag_factors(drags[k]) }
+    for k, particle in block {
+      recipe = catalog.recipes[particle.recipe]
+      seconds = particle.seconds_old(now)
+      travel = recipe.forces.travel_with(particle.velocity, seconds, (coasting[k], falling[k]))
+      @unsorted.push(sprite_of(particle, recipe.emitter, particle.origin + travel, now, eye))
+    }
+  }
+}
+
+// Sorts what was painted. Sprites at the same distance stay in the order they were painted in.
+pub fn Canvas.sort(edit self) {
+  // Sorting a number for each sprite is faster than moving the sprites. The distance is in its high
+  // half, and the sprite's position in its low half.
+  @keys.clear()
+  for at, sprite in @unsorted {
+    @keys.push((u64(~sprite.distance.ordered_bits()) << 32) | u64(u32(at)))
+  }
+
+  numbers.sort_u64s(edit @keys)
+
+  @far_to_near.clear()
+  for key in @keys { @far_to_near.push(@unsorted[u32.wrap(key)]) }
+}
+
+inline fn sprite_of(
+  particle: Particle,
+  emitter: Emitter,
+  position: Vector,
+  now: Micros,
+  eye: Vector,
+) -> Sprite {
   age = F32(now - particle.born) / F32(particle.dies - particle.born)
   Sprite {
     position,
@@ -30,8 +88,4 @@ pub fn Sprite.of(particle: Particle, catalog: Catalog, now: Micros, eye: Vector)
     distance: F32((position - eye).to_f64().length()),
     texture: emitter.texture,
   }
-}
-
-pub fn sort_far_to_near(edit sprites: [Sprite]) {
-  sprites.sort_by_int(sprite => -Int(sprite.distance.ordered_bits()))
 }
