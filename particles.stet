@@ -126,7 +126,11 @@ export fn Scene.tick(edit self, elapsed_us: Int, camera: Camera) -> Totals fails
 
   @effects.sort_by_int(playing => playing.id.number)
   @reports.clear()
-  for edit playing in @effects { @reports.push(playing.effect.take_report()) }
+  for edit playing in @effects {
+    @reports.push(playing.effect.take_report())
+    playing.effect.trim_memory()
+  }
+
   @effects.retain(playing => not playing.effect.is_finished())
 
   @canvas.clear()

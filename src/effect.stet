@@ -41,6 +41,8 @@ pub type Effect {
   stroke: Stroke,
   direction: Vector,
   report: Report,
+  // The most particles and sources that its lists have held since they last shrank.
+  peak: Size = 0,
 }
 
 // `direction` has to be a unit vector.
@@ -81,13 +83,15 @@ pub fn Effect.begin_tick(edit self, start: Micros, length: Micros) {
 // Removes the particles whose lives ended before `now`, and starts their children.
 pub fn Effect.expire(edit self, catalog: Catalog, now: Micros) {
   before = @particles.size
-  for particle in @particles {
-    if particle.dies < now and catalog.recipes[particle.recipe].on_death is some(child) {
+  @particles.retain(particle => {
+    if particle.dies >= now { return true }
+    if catalog.recipes[particle.recipe].on_death is some(child) {
       source.start(edit @sources, child, Origin.at_death(particle, catalog))
     }
-  }
 
-  @particles.retain(particle => particle.dies >= now)
+    false
+  })
+
   @report.expired += before - @particles.size
 }
 
@@ -127,6 +131,8 @@ pub fn Effect.settle(edit self, catalog: Catalog, now: Micros, grant: Count) -> 
       source.start(edit trails, trail, Origin.trailing(particle))
     }
   }
+
+  @peak = max(@peak, @particles.size + @sources.size + trails.size)
 
   // A skipped birth is gone for good. Making it up later would only add to the next shortage.
   for edit source in @sources { source.clear_waiting() }
@@ -176,6 +182,16 @@ fn count_kept(living: [Particle], candidates: [Candidate], grant: Count) -> Size
   }
 
   kept
+}
+
+// Gives back memory that's mostly unused. Otherwise every effect that once had the whole budget
+// would go on holding that much.
+pub fn Effect.trim_memory(edit self) {
+  held = @particles.size + @sources.size
+  if held >= @peak / 4 { return }
+  @particles.shrink_to_fit()
+  @sources.shrink_to_fit()
+  @peak = held
 }
 
 // Returns what has happened since the last call.

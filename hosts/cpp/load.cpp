@@ -1,6 +1,8 @@
 // Times ticks of large scenes, and checks that each stays within its budget.
 // Usage: load [BUDGET]
 
+#include <sys/resource.h>
+
 #include <algorithm>
 #include <chrono>
 #include <cstdio>
@@ -54,6 +56,18 @@ void run(const char *name, uint32_t budget, int effects, Define define) {
               (long long)(totals.skipped + totals.evicted), times[times.size() / 2], times.back());
 }
 
+// Each new effect takes the whole budget from the last, which goes on playing with nothing.
+void take_turns(uint32_t budget) {
+  Scene scene(budget);
+  Emitter flood = stream(1);
+  flood.burst = budget;
+  DesignId design = scene.define({flood});
+  for (int turn = 0; turn < 100; turn++) {
+    scene.play({.design = design, .direction = {0, 1, 0}, .priority = turn});
+    scene.tick(16'667, camera);
+  }
+}
+
 }  // namespace
 
 int main(int argc, char **argv) {
@@ -81,4 +95,9 @@ int main(int argc, char **argv) {
     flicker.min_life_us = flicker.max_life_us = particles_min_life_us;
     return scene.define({stream(budget * 10.0 / 100), flicker});
   });
+  take_turns(budget);
+
+  rusage usage;
+  getrusage(RUSAGE_SELF, &usage);
+  std::printf("peak memory: %ld MB\n", usage.ru_maxrss / 1024);
 }
