@@ -11,5 +11,12 @@ compile() {
 compile test
 dist/test
 
+# With room for everything the demo thins nothing. Without, it spares the fire and the comet's reserve.
+compile demo
+test "$(dist/demo 20000 dist/roomy.ppm | grep -c ' 0 thinned')" = 4
+dist/demo 2500 dist/tight.ppm > dist/tight.txt
+grep -q '^campfire .* 0 thinned' dist/tight.txt
+grep -q '^comet  *150 live' dist/tight.txt
+
 compile load
 dist/load
