@@ -227,3 +227,11 @@ test "a trail ends when its particle is evicted" {
   _ = scene.play(cue_for(scene.define_burst(50), priority: 1))
   expect scene.tick(ms, camera).evicted == 22 and not scene.is_playing(id)
 }
+
+test "with a quarter of what it wants, an effect keeps every rocket and thins their trails" {
+  var scene = Scene(250)
+  smoke = scene.define([Emitter { ..lasting(second), rate: 100.0 }])
+  _ = scene.play(cue_for(scene.define([Emitter { ..rocket(10), trail: smoke }])))
+  for _ in 0..10 { _ = scene.tick(99 * ms, camera) }
+  expect scene.heights(1).size == 10 and scene.heights(0).size == 240
+}

@@ -109,7 +109,7 @@ fn Effect.waiting(self) -> Size { @sources.sum(source => source.waiting()) }
 // whose own births haven't been counted yet.
 pub fn Effect.settle(edit self, catalog: Catalog, now: Micros, grant: Count) -> Bool {
   due = @waiting()
-  var candidates = @list_candidates(due, grant)
+  var candidates = @list_candidates(catalog, due, grant)
   var kept = min(@particles.size, grant)
   if @particles.size + due > grant {
     @particles.sort_by_int(particle => particle.rank)
@@ -157,14 +157,14 @@ fn end_trails(edit sources: List<Source>, parents: [Particle], catalog: Catalog)
 
 // Ranks the births that are due. If there are far more than could be granted, it takes an even
 // sample, so that the work depends on the budget and not on what an emitter asks for.
-fn Effect.list_candidates(edit self, due: Size, grant: Count) -> List<Candidate> {
+fn Effect.list_candidates(edit self, catalog: Catalog, due: Size, grant: Count) -> List<Candidate> {
   var candidates = List<Candidate>()
   if grant == 0 { return candidates }
 
   stride = max(due / grant, 1)
   for at, edit source in @sources {
     for number in source.next..source.due by stride {
-      candidates.push(Candidate { rank: source.take_rank(), source: at, number })
+      candidates.push(Candidate { rank: source.take_rank(catalog), source: at, number })
     }
   }
 

@@ -59,9 +59,14 @@ pub fn Source.is_over(self, catalog: Catalog, now: Micros) -> Bool {
 }
 
 // Stepping by the golden ratio keeps any run of ranks evenly spread.
-pub fn Source.take_rank(edit self) -> Rank {
-  fraction = u32.wrap(@ranked) *% 0x9e37_79b9
+pub fn Source.take_rank(edit self, catalog: Catalog) -> Rank {
+  var fraction = u32.wrap(@ranked) *% 0x9e37_79b9
   @ranked += 1
+
+  // Losing a parent loses all of its children, so most childless particles are thinned first.
+  recipe = catalog.recipes[@recipe]
+  if recipe.trail is not none or recipe.on_death is not none { fraction /= 8 }
+
   room = u32.max_value() - @origin.lowest_rank
   @origin.lowest_rank + u32((u64(fraction) * u64(room)) >> 32)
 }
