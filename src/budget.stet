@@ -17,27 +17,116 @@ fn Request.protected(self) -> Count { min(@wanted, @reserved) }
 
 // Returns how many particles each effect may have. The most important request has to come first.
 pub fn share(requests: [Request], budget: Count) -> List<Count> {
+  claim result.size == requests.size and result.sum() <= budget
+  claim every i in 0..requests.size { result[i] <= requests[i].wanted }
+
+  // Nobody is thinned while there's room.
+  claim every i in 0..requests.size { result[i] == requests[i].wanted or result.sum() == budget }
+
+  // If an effect is thinned below its reserve, those that matter less get nothing at all.
+  claim every i in 0..requests.size {
+    every j in i + 1..requests.size {
+      if result[i] < requests[i].wanted and result[i] < requests[i].reserved { result[j] == 0 }
+    }
+  }
+
+  // If an effect is thinned at all, lower priorities get no more than their reserves.
+  claim every i in 0..requests.size {
+    every j in i + 1..requests.size {
+      if result[i] < requests[i].wanted and requests[j].priority < requests[i].priority {
+        result[j] <= requests[j].reserved
+      }
+    }
+  }
+
   var grants = List.filled(requests.size, Count(0)), left: Count = budget
-  raise(requests, edit grants, edit left, request => request.protected())
+  raise(requests, edit grants, edit left, 0, requests.size, request => request.protected())
+  spec reserves = grants
+  spec spare = left
 
   var start = 0
   while start < requests.size and left > 0 {
+    invariant 0 <= start <= requests.size
+      and grants.size == requests.size
+      and grants.sum() + left == budget
+    invariant every i in 0..requests.size { reserves[i] <= grants[i] <= requests[i].wanted }
+    invariant every i in start..requests.size { grants[i] == reserves[i] }
+    invariant if spare == 0 { start == 0 and left == 0 }
+    invariant every i in 0..start {
+      grants[i] == requests[i].wanted
+        or (left == 0 and requests[i].priority == requests[start - 1].priority)
+    }
+
+    invariant every i in 0..start {
+      every j in i + 1..start {
+        grants[i] == requests[i].wanted or requests[i].priority == requests[j].priority
+      }
+    }
+
     end = end_of_priority(requests, start)
+    spec before = grants
     level = fair_level(requests[start..end], left)
-    raise(requests[start..end], edit grants[start..end], edit left, r => r.share_at(level))
+    raise(requests, edit grants, edit left, start, end, request => request.share_at(level))
 
     // There isn't enough for everyone to reach the next level, so the nearest do.
-    raise(requests[start..end], edit grants[start..end], edit left, r => r.share_at(level + 1))
+    raise(requests, edit grants, edit left, start, end, request => request.share_at(level + 1))
+    prove if left > 0 {
+      needed_at(requests[start..end], level + 1) <= grants.sum() - before.sum()
+    } by {
+      gains_cover_need(requests, before, grants, start, end, level + 1, requests.size)
+    }
+
     start = end
   }
 
   grants
 }
 
-// Raises each grant to its target, in order, for as long as there's anything left.
-fn raise(requests: [Request], edit grants: [Count], edit left: Count, target: fn(Request) -> Size) {
-  for at, request in requests {
-    more = min(target(request) - grants[at], left)
+// Raises each grant from `start` to `end` to its target, in order, while there's anything left.
+fn raise(
+  requests: [Request],
+  edit grants: [Count],
+  edit left: Count,
+  start: Size,
+  end: Size,
+  target: pure fn(Request) -> Size,
+) {
+  require start <= end <= requests.size and grants.size == requests.size
+
+  claim grants.sum() + left == (old grants).sum() + old left and left <= old left
+  claim every i in 0..grants.size {
+    if start <= i < end {
+      (old grants)[i] <= grants[i] <= max((old grants)[i], target(requests[i]))
+    } else {
+      grants[i] == (old grants)[i]
+    }
+  }
+
+  claim every i in start..end { grants[i] >= target(requests[i]) or left == 0 }
+  claim every i in start..end {
+    every j in i + 1..end {
+      grants[i] >= target(requests[i]) or grants[j] == (old grants)[j]
+    }
+  }
+
+  for at in start..end {
+    invariant grants.sum() + left == (old grants).sum() + old left and left <= old left
+    invariant every i in 0..grants.size {
+      if start <= i < at {
+        (old grants)[i] <= grants[i] <= max((old grants)[i], target(requests[i]))
+      } else {
+        grants[i] == (old grants)[i]
+      }
+    }
+
+    invariant every i in start..at { grants[i] >= target(requests[i]) or left == 0 }
+    invariant every i in start..at {
+      every j in i + 1..at {
+        grants[i] >= target(requests[i]) or grants[j] == (old grants)[j]
+      }
+    }
+
+    more = (target(requests[at]) - grants[at]).clamp(0, left)
     grants[at] += more
     left -= more
   }
@@ -45,6 +134,11 @@ fn raise(requests: [Request], edit grants: [Count], edit left: Count, target: fn
 
 // Returns where the run of requests that have the same priority as the one at `start` ends.
 fn end_of_priority(requests: [Request], start: Size) -> Size {
+  require start < requests.size
+
+  claim start < result <= requests.size
+  claim every i in start..result { requests[i].priority == requests[start].priority }
+
   var end = start + 1
   while end < requests.size and requests[end].priority == requests[start].priority { end += 1 }
   end
@@ -53,15 +147,61 @@ fn end_of_priority(requests: [Request], start: Size) -> Size {
 // At a given level, an effect that's twice as far away gets half as many spare particles.
 fn Request.share_at(self, level: Int) -> Size { min(@wanted, @protected() + level / @distance) }
 
+// How many particles the requests take at this level, beyond their reserves.
+spec fn needed_at(requests: [Request], level: Int) -> Int {
+  requests.sum(request => request.extra_at(level))
+}
+
+spec fn Request.extra_at(self, level: Int) -> Int {
+  min(@wanted - min(@wanted, @reserved), level / @distance)
+}
+
 // Returns the highest level at which the requests need no more than `spare` beyond their reserves.
 fn fair_level(requests: [Request], spare: Count) -> Int {
+  claim result >= 0
+  claim needed_at(requests, result + 1) > spare or every request in requests {
+    request.extra_at(result + 1) == request.wanted - request.protected()
+  }
+
   // At this level, even the farthest effect could have more than there is.
-  var low = 0, high = (spare + 1) * (requests.map(request => request.distance).max() else 1)
+  var farthest: Distance = 1
+  for request in requests { farthest = max(farthest, request.distance) }
+  var low = 0, high = (spare + 1) * farthest
+  prove every request in requests { high / request.distance > spare }
   while high - low > 1 {
+    invariant 0 <= low < high
+    invariant needed_at(requests, high) > spare or every request in requests {
+      request.extra_at(high) == request.wanted - request.protected()
+    }
+
     level = low + (high - low) / 2
     needed = requests.sum(request => request.share_at(level) - request.protected())
+    prove needed == needed_at(requests, level)
     if needed <= spare { low = level } else { high = level }
   }
 
   low
+}
+
+// Grants that have all reached a level have gained at least what that level needs.
+proof fn gains_cover_need(
+  requests: [Request],
+  before: [Count],
+  after: [Count],
+  start: Int,
+  end: Int,
+  level: Int,
+  n: Int,
+) {
+  require 0 <= start <= end <= requests.size and 0 <= n <= requests.size and level >= 0
+  require before.size == requests.size and after.size == requests.size
+  require every i in 0..requests.size { before[i] <= after[i] }
+  require every i in start..end { after[i] - before[i] >= requests[i].extra_at(level) }
+
+  claim needed_at(requests[min(start, n)..min(end, n)], level)
+    <= after[..n].sum() - before[..n].sum()
+
+  if n > 0 {
+    gains_cover_need(requests, before, after, start, end, level, n - 1)
+  }
 }
