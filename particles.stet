@@ -3,12 +3,13 @@
 // The engine defines designs, plays them as effects, and calls `tick` once a frame. A call that
 // fails changes nothing.
 
-import ./src/budget { Count, Distance, Request }
-import ./src/catalog { BadEmitter, Catalog, DesignId, Emitter, Field, Life }
+import ./src/budget { Count, Distance }
+import ./src/catalog { BadEmitter, Catalog, DesignId, Emitter, Field }
 import ./src/effect { Effect, EffectId, Report }
 import ./src/motion { Vector }
 import ./src/schedule { Micros }
 import ./src/sprites { Canvas, Sprite }
+import ./src/stepping { Playing }
 
 // Says which design to play, where, and how much it matters.
 pub data Cue {
@@ -52,15 +53,6 @@ pub type Scene {
   now: Micros = 0,
   reports: List<Report> = [],
   canvas: Canvas = Canvas(),
-}
-
-type Playing {
-  id: EffectId,
-  effect: Effect,
-  priority: i32,
-  reserved: Count,
-  shortest_life: Life,
-  distance: Distance = 1,
 }
 
 // Makes an empty scene that will never have more than `budget` live particles.
@@ -115,16 +107,9 @@ export fn Scene.tick(edit self, elapsed_us: Int, camera: Camera) -> Totals fails
     playing.distance = camera.distance_to(playing.effect.position)
   }
 
-  // The sort is stable, so the earlier effect wins a tie.
-  @effects.sort_by_int(playing => playing.distance - Int(playing.priority) * budget.max_distance)
+  stepping.run(edit @effects, @catalog, @now, @now + elapsed_us, @budget)
+  @now += elapsed_us
 
-  end = @now + elapsed_us
-  while @now < end {
-    @now = min(@now + longest_step(@effects), end)
-    step(edit @effects, @catalog, @now, @budget)
-  }
-
-  @effects.sort_by_int(playing => playing.id.number)
   @reports.clear()
   for edit playing in @effects {
     @reports.push(playing.effect.take_report())
@@ -153,44 +138,6 @@ export fn Scene.reports(self) -> [Report] { @reports }
 fn Scene.find(self, id: EffectId) -> Size? {
   at = @effects.partition_point(playing => playing.id.number < id.number)
   if at < @effects.size and @effects[at].id == id { at } else { none }
-}
-
-// No particle is born and dies within one step. So each birth needs a place at the step's end, and
-// a long tick isn't thinned for particles that would never have been alive together.
-fn longest_step(effects: [Playing]) -> Life {
-  var step: Life = catalog.max_time_us
-  for playing in effects {
-    if not playing.effect.is_finished() { step = min(step, playing.shortest_life) }
-  }
-
-  step
-}
-
-// The most important effect has to come first.
-fn step(edit effects: [Playing], catalog: Catalog, now: Micros, limit: Count) {
-  for edit playing in effects { playing.effect.expire(catalog, now) }
-
-  // A trail's births depend on which parents were born, so each level of nesting takes a round.
-  while share_round(edit effects, catalog, now, limit) {}
-}
-
-// Shares the budget among the living and the births that are due. Returns true if that began
-// trails.
-fn share_round(edit effects: [Playing], catalog: Catalog, now: Micros, limit: Count) -> Bool {
-  var requests = List<Request>()
-  for edit playing in effects {
-    wanted = playing.effect.count_wanted(catalog, now)
-    Playing { priority, distance, reserved, .. } = playing
-    requests.push(Request { priority, distance, reserved, wanted })
-  }
-
-  grants = budget.share(requests, limit)
-  var began_trails = false
-  for at, edit playing in effects {
-    if playing.effect.settle(catalog, now, grants[at]) { began_trails = true }
-  }
-
-  began_trails
 }
 
 fn add_up(reports: [Report]) -> Totals {
