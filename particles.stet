@@ -54,9 +54,16 @@ pub type Scene {
   reports: List<Report> = [],
   canvas: Canvas = Canvas(),
 }
+  // Live particles never exceed the budget, which never changes.
+  claim stepping.live(@effects) <= @budget
+  claim every method { @budget == old @budget }
 
 // Makes an empty scene that will never have more than `budget` live particles.
-export fn Scene.new(budget: u32) -> Scene { Scene { budget } }
+export fn Scene.new(budget: u32) -> Scene {
+  claim result.budget == budget
+
+  Scene { budget }
+}
 
 // Adds a design, whose emitters all run together whenever it's played.
 export fn Scene.define(edit self, emitters: [Emitter]) -> DesignId fails BadEmitter {

@@ -30,6 +30,15 @@ pub fn share(requests: [Request], budget: Count) -> List<Count> {
     }
   }
 
+  // And nobody gets more than a reserve until every reserve is met.
+  claim every i in 0..requests.size {
+    every j in 0..requests.size {
+      if result[j] > requests[j].reserved {
+        result[i] >= min(requests[i].wanted, requests[i].reserved)
+      }
+    }
+  }
+
   // If an effect is thinned at all, lower priorities get no more than their reserves.
   claim every i in 0..requests.size {
     every j in i + 1..requests.size {

@@ -66,6 +66,9 @@ pub fn Effect.new(
   effect
 }
 
+// How many particles it has lost to thinning since its last report.
+pub spec fn Effect.thinned(self) -> Int { @report.skipped + @report.evicted }
+
 pub fn Effect.is_finished(self) -> Bool { @particles.is_empty() and @sources.is_empty() }
 
 pub fn Effect.move_to(edit self, position: Vector) { @position = position }
@@ -82,6 +85,8 @@ pub fn Effect.begin_tick(edit self, start: Micros, length: Micros) {
 
 // Removes the particles whose lives ended before `now`, and starts their children.
 pub fn Effect.expire(edit self, catalog: Catalog, now: Micros) {
+  claim @thinned() == (old self).thinned()
+
   before = @particles.size
   @particles.retain(particle => {
     if particle.dies >= now { return true }
@@ -98,16 +103,31 @@ pub fn Effect.expire(edit self, catalog: Catalog, now: Micros) {
 // Finds the births that are due before `now`, and returns how many particles the effect would have
 // with all of them.
 pub fn Effect.count_wanted(edit self, catalog: Catalog, now: Micros) -> Size {
+  claim result == @wanted() and @thinned() == (old self).thinned()
+  claim result >= @particles.size and @particles.size == old @particles.size
+
   for edit source in @sources { source.advance(catalog, now) }
   @particles.size + @waiting()
 }
 
-fn Effect.waiting(self) -> Size { @sources.sum(source => source.waiting()) }
+pub spec fn Effect.wanted(self) -> Int {
+  @particles.size + @sources.sum(source => source.due - source.next)
+}
+
+fn Effect.waiting(self) -> Size { @sources.sum(source => source.due - source.next) }
 
 // Makes as many of the births that `count_wanted` found, and keeps as many of the living, as add up
-// to `grant`. That can't be more than the effect wanted. Returns true if a newborn began a trail,
-// whose own births haven't been counted yet.
+// to `grant`. Returns true if a newborn began a trail, whose own births haven't been counted yet.
 pub fn Effect.settle(edit self, catalog: Catalog, now: Micros, grant: Count) -> Bool {
+  proved require grant <= @wanted()
+
+  claim @particles.size == grant
+
+  // Every birth that was due has either happened or been reported, and so has every eviction.
+  claim @report.born + @report.skipped
+    == old (@report.born + @report.skipped + @wanted() - @particles.size)
+  claim @thinned() == old (@thinned() + @wanted()) - grant
+
   due = @waiting()
   var candidates = @list_candidates(catalog, due, grant)
   var kept = min(@particles.size, grant)

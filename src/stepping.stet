@@ -15,13 +15,40 @@ pub data Playing {
   distance: Distance = 1,
 }
 
+pub spec fn live(effects: [Playing]) -> Int {
+  effects.sum(playing => playing.effect.particles.size)
+}
+
+spec fn matters_less(a: Playing, b: Playing) -> Bool {
+  a.priority < b.priority or (a.priority == b.priority and a.distance > b.distance)
+}
+
+spec fn most_important_first(effects: [Playing]) -> Bool {
+  every i in 0..effects.size {
+    every j in i + 1..effects.size { not matters_less(effects[i], effects[j]) }
+  }
+}
+
+spec fn are_same_effects(a: [Playing], b: [Playing]) -> Bool {
+  a.size == b.size and every i in 0..a.size {
+    a[i].priority == b[i].priority
+      and a[i].distance == b[i].distance
+      and a[i].reserved == b[i].reserved
+  }
+}
+
 // Runs the time from `start` to `end`. The effects come and go in the order they were played.
 pub fn run(edit effects: [Playing], catalog: Catalog, start: Micros, end: Micros, limit: Count) {
+  claim if live(old effects) <= limit { live(effects) <= limit }
+
   // The sort is stable, so the earlier effect wins a tie.
   effects.sort_by_int(playing => playing.distance - Int(playing.priority) * budget.max_distance)
 
   var now = start
   while now < end {
+    invariant most_important_first(effects)
+    invariant if live(old effects) <= limit { live(effects) <= limit }
+
     now = min(now + longest_step(effects), end)
     step(edit effects, catalog, now, limit)
   }
@@ -40,19 +67,93 @@ fn longest_step(effects: [Playing]) -> Life {
   step
 }
 
-// The most important effect has to come first.
 fn step(edit effects: [Playing], catalog: Catalog, now: Micros, limit: Count) {
+  proved require most_important_first(effects)
+
+  claim are_same_effects(effects, old effects) and live(effects) <= limit
+  claim is_fair(old effects, effects, limit)
+
   for edit playing in effects { playing.effect.expire(catalog, now) }
 
   // A trail's births depend on which parents were born, so each level of nesting takes a round.
-  while share_round(edit effects, catalog, now, limit) {}
+  while share_round(edit effects, catalog, now, limit) {
+    invariant are_same_effects(effects, old effects) and is_fair(old effects, effects, limit)
+  }
+}
+
+spec fn is_fair(before: [Playing], after: [Playing], limit: Int) -> Bool {
+  before.size == after.size and every i in 0..after.size {
+    after[i].effect.thinned() == before[i].effect.thinned() or was_thinned_fairly(after, i, limit)
+  }
+}
+
+// An effect may only be thinned when the budget is full and lower priorities are down to their
+// reserves. It may only go below its own reserve when less important effects have nothing.
+spec fn was_thinned_fairly(effects: [Playing], at: Int, limit: Int) -> Bool {
+  thinned = effects.get(at) else return false
+  live(effects) == limit and every other in effects { may_keep(other, thinned) }
+}
+
+// Says whether an effect may have the particles that it does, when another was thinned.
+spec fn may_keep(other: Playing, thinned: Playing) -> Bool {
+  has = other.effect.particles.size
+  if thinned.effect.particles.size >= thinned.reserved {
+    other.priority >= thinned.priority or has <= other.reserved
+  } else {
+    if matters_less(other, thinned) { has == 0 } else { has <= other.reserved }
+  }
+}
+
+// If no effect has lost a particle and the total hasn't risen, none has gained one.
+proof fn none_gains_unless_one_loses(before: [Playing], after: [Playing]) {
+  require before.size == after.size
+
+  claim if every i in 0..after.size {
+    after[i].effect.particles.size >= before[i].effect.particles.size
+  } {
+    live(after) >= live(before)
+      and (live(after) > live(before) or every i in 0..after.size {
+        after[i].effect.particles.size == before[i].effect.particles.size
+      })
+  }
+
+  if after.size > 0 {
+    none_gains_unless_one_loses(before[..after.size - 1], after[..after.size - 1])
+  }
 }
 
 // Shares the budget among the living and the births that are due. Returns true if that began
 // trails.
 fn share_round(edit effects: [Playing], catalog: Catalog, now: Micros, limit: Count) -> Bool {
+  proved require most_important_first(effects)
+
+  claim are_same_effects(effects, old effects) and live(effects) <= limit
+  claim is_fair(old effects, effects, limit)
+
+  // What was fair after one round is still fair after the next.
+  claim every i in 0..effects.size {
+    if was_thinned_fairly(old effects, i, limit) { was_thinned_fairly(effects, i, limit) }
+  }
+
   var requests = List<Request>()
-  for edit playing in effects {
+  for at, edit playing in effects {
+    invariant requests.size == at
+    invariant are_same_effects(effects, old effects)
+    invariant every i in 0..effects.size {
+      effects[i].effect.thinned() == (old effects)[i].effect.thinned()
+    }
+
+    invariant every i in 0..effects.size {
+      effects[i].effect.particles.size == (old effects)[i].effect.particles.size
+    }
+
+    invariant every i in 0..at {
+      requests[i].wanted >= effects[i].effect.particles.size
+        and requests[i].wanted == effects[i].effect.wanted()
+        and requests[i].priority == effects[i].priority
+        and requests[i].reserved == effects[i].reserved
+    }
+
     wanted = playing.effect.count_wanted(catalog, now)
     Playing { priority, distance, reserved, .. } = playing
     requests.push(Request { priority, distance, reserved, wanted })
@@ -60,9 +161,21 @@ fn share_round(edit effects: [Playing], catalog: Catalog, now: Micros, limit: Co
 
   grants = budget.share(requests, limit)
   var began_trails = false
+  spec counted = effects
   for at, edit playing in effects {
+    invariant are_same_effects(effects, old effects)
+    invariant every i in at..effects.size { identical(effects[i], counted[i]) }
+    invariant every i in 0..at {
+      effects[i].effect.particles.size == grants[i]
+        and effects[i].effect.thinned()
+          == counted[i].effect.thinned() + requests[i].wanted - grants[i]
+    }
+
+    invariant live(effects[..at]) == grants[..at].sum()
+
     if playing.effect.settle(catalog, now, grants[at]) { began_trails = true }
   }
 
+  proof none_gains_unless_one_loses(old effects, effects)
   began_trails
 }
