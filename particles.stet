@@ -56,6 +56,8 @@ pub type Scene {
 }
   // Live particles never exceed the budget, which never changes.
   claim stepping.live(@effects) <= @budget
+  claim @canvas.far_to_near.size == stepping.live(@effects)
+  claim sprites.is_far_to_near(@canvas.far_to_near)
   claim every method { @budget == old @budget }
 
 // Makes an empty scene that will never have more than `budget` live particles.
@@ -67,11 +69,15 @@ export fn Scene.new(budget: u32) -> Scene {
 
 // Adds a design, whose emitters all run together whenever it's played.
 export fn Scene.define(edit self, emitters: [Emitter]) -> DesignId fails BadEmitter {
+  claim if fails { identical(self, old self) }
+
   @catalog.define(emitters)
 }
 
 // Starts an effect. Its first particles are born in the next tick.
 export fn Scene.play(edit self, cue: Cue) -> EffectId fails Problem {
+  claim if fails { identical(self, old self) }
+
   design = @catalog.design(cue.design) else fail :unknown_design
   if not catalog.is_in_range(cue.position) { fail :bad_position }
   direction = cue.direction.to_f64().normalize() else fail :bad_direction
@@ -94,6 +100,8 @@ export fn Scene.is_playing(self, id: EffectId) -> Bool { @find(id) is not none }
 
 // Moves an effect in a straight line during the next tick. Its living particles stay behind.
 export fn Scene.move_to(edit self, id: EffectId, position: Vector) fails Problem {
+  claim if fails { identical(self, old self) }
+
   if not catalog.is_in_range(position) { fail :bad_position }
   at = @find(id) else fail :not_playing
   @effects[at].effect.move_to(position)
@@ -106,6 +114,8 @@ export fn Scene.stop(edit self, id: EffectId) {
 
 // Moves the scene on by `elapsed_us` microseconds, which may be 0.
 export fn Scene.tick(edit self, elapsed_us: Int, camera: Camera) -> Totals fails Problem {
+  claim if fails { identical(self, old self) }
+
   if not catalog.is_time(elapsed_us) { fail :bad_time }
   if not camera.is_valid() { fail :bad_camera }
 
@@ -126,7 +136,9 @@ export fn Scene.tick(edit self, elapsed_us: Int, camera: Camera) -> Totals fails
   @effects.retain(playing => not playing.effect.is_finished())
 
   @canvas.clear()
-  for playing in @effects {
+  for at, playing in @effects {
+    invariant @canvas.painted() == stepping.live(@effects[..at])
+
     @canvas.paint(playing.effect.particles, @catalog, @now, camera.position)
   }
 

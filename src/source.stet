@@ -44,8 +44,17 @@ pub fn start(edit sources: List<Source>, design: Design, origin: Origin) {
 
 pub fn Source.waiting(self) -> Size { @due - @next }
 
+// How many births there are from the source's start up to `now`, by the emitter's description.
+spec fn Source.count_at(self, catalog: Catalog, now: Int) -> Int {
+  recipe = catalog.recipes.get(@recipe) else return 0
+  until = if @origin.anchor is :particle(parent) { min(now, parent.dies) } else { now }
+  recipe.schedule.exact_count(until - @origin.start)
+}
+
 // Finds the births that are due before `now`.
 pub fn Source.advance(edit self, catalog: Catalog, now: Micros) {
+  claim @due == @count_at(catalog, now) and @next == old @next
+
   until = if @origin.anchor is :particle(parent) { min(now, parent.dies) } else { now }
   @due = catalog.recipes[@recipe].schedule.count_before(until - @origin.start)
 }
@@ -54,6 +63,13 @@ pub fn Source.advance(edit self, catalog: Catalog, now: Micros) {
 pub fn Source.clear_waiting(edit self) { @next = @due }
 
 pub fn Source.is_over(self, catalog: Catalog, now: Micros) -> Bool {
+  // A source is never dropped while it has births to come.
+  claim if result {
+    every later: Micros {
+      later < now or @count_at(catalog, later) == @count_at(catalog, now)
+    }
+  }
+
   if @origin.anchor is :particle(parent) and parent.dies <= now { return true }
   catalog.recipes[@recipe].schedule.is_over(now - @origin.start)
 }
@@ -86,4 +102,23 @@ pub fn Source.birth(self, catalog: Catalog, number: Int, rank: Rank, stroke: Str
 // particle looks the same wherever the ticks fall, and whichever others are thinned.
 pub fn derive_seed(seed: u64, number: Int) -> u64 {
   splitmix.mix(seed +% u64(number + 1) *% splitmix.increment)
+}
+
+// Steps a source to each of these times, as an effect does, and returns how many births fell due.
+// The answer depends on the last time alone, so it's the same however the period is cut.
+pub fn births_over_steps(catalog: Catalog, source: Source, cuts: [Micros], end: Micros) -> Int {
+  claim result == source.count_at(catalog, end) - source.next
+
+  var stepped = copy source, total = 0
+  for now in cuts {
+    invariant total == stepped.next - source.next
+    invariant stepped.recipe == source.recipe and identical(stepped.origin, source.origin)
+
+    stepped.advance(catalog, now)
+    total += stepped.waiting()
+    stepped.clear_waiting()
+  }
+
+  stepped.advance(catalog, end)
+  total + stepped.waiting()
 }

@@ -29,6 +29,8 @@ pub type Canvas {
 
 pub fn Canvas.new() -> Canvas { Canvas {} }
 
+pub spec fn Canvas.painted(self) -> Int { @unsorted.size }
+
 pub fn Canvas.clear(edit self) { @unsorted.clear() }
 
 // Adds a sprite for each particle.
@@ -39,9 +41,14 @@ pub simd fn Canvas.paint(
   now: Micros,
   eye: Vector,
 ) {
+  claim @unsorted.size == old @unsorted.size + particles.size
+
   // The drag is worked out for a whole block first, since e^x is far cheaper in a vector.
   var drags = [F32(0); block_size], coasting = [F32(0); block_size], falling = [F32(0); block_size]
   for block in particles.chunks(block_size) {
+    invariant @unsorted.size + _rest.remaining().sum(each => each.size)
+      == old @unsorted.size + particles.size
+
     for k, particle in block {
       drags[k] = catalog.recipes[particle.recipe].forces.drag * particle.seconds_old(now)
     }
@@ -56,19 +63,40 @@ pub simd fn Canvas.paint(
   }
 }
 
+pub spec fn is_far_to_near(sprites: [Sprite]) -> Bool {
+  every i in 1..sprites.size { not sprites[i - 1].distance < sprites[i].distance }
+}
+
 // Sorts what was painted. Sprites at the same distance stay in the order they were painted in.
 pub fn Canvas.sort(edit self) {
-  // Sorting a number for each sprite is faster than moving the sprites. The distance is in its high
-  // half, and the sprite's position in its low half.
+  claim @far_to_near.size == old @unsorted.size
+  claim is_far_to_near(@far_to_near)
+
+  // Sorting a number for each sprite is faster than moving the sprites. Its high half is the
+  // nearness, and its low half is the sprite's position.
   @keys.clear()
   for at, sprite in @unsorted {
-    @keys.push((u64(~sprite.distance.ordered_bits()) << 32) | u64(u32(at)))
+    invariant every key in @keys { is_key_in(@unsorted, key) }
+
+    @keys.push(u64(nearness(sprite)) * (1 << 32) + u64(u32(at)))
   }
 
   numbers.sort_u64s(edit @keys)
+  prove every key in @keys { is_key_in(@unsorted, key) }
 
   @far_to_near.clear()
-  for key in @keys { @far_to_near.push(@unsorted[u32.wrap(key)]) }
+  for at, key in @keys {
+    invariant @far_to_near.size == at
+    invariant every i in 0..at { nearness(@far_to_near[i]) == @keys[i] / (1 << 32) }
+
+    @far_to_near.push(@unsorted[Int(key % (1 << 32))])
+  }
+}
+
+fn nearness(sprite: Sprite) -> u32 { u32.max_value() - sprite.distance.ordered_bits() }
+
+spec fn is_key_in(sprites: [Sprite], key: Int) -> Bool {
+  sprites.get(key % (1 << 32)) is some(sprite) and nearness(sprite) == key / (1 << 32)
 }
 
 inline fn sprite_of(
