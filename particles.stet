@@ -3,7 +3,7 @@
 // The engine defines designs, plays them as effects, and calls `tick` once a frame. A call that
 // fails changes nothing.
 
-import ./src/budget { Count, Distance }
+import ./src/budget { Count, Demand, Distance }
 import ./src/catalog { BadEmitter, Catalog, DesignId, Emitter, Field }
 import ./src/effect { Effect, EffectId, Report }
 import ./src/motion { Vector }
@@ -30,7 +30,7 @@ pub data Camera {
 }
 
 // The sums of one tick's reports.
-pub data Totals { live: Size, born: Size, expired: Size, skipped: Size, evicted: Size }
+pub data Totals { live: Size, born: Size, expired: Size, skipped: Demand, evicted: Size }
 
 pub type Problem =
   | unknown_design

@@ -5,12 +5,15 @@
 
 pub type Count = Int where 0 <= it < 1 << 32
 
+// A number of particles that were asked for, which can be far more than would fit in memory.
+pub type Demand = Int where it >= 0
+
 // Only the ratios between distances matter here.
 pub const max_distance = 1 << 30
 pub type Distance = Int where 1 <= it <= max_distance
 
 // What one effect asks for. `wanted` includes the particles that it already has.
-pub data Request { priority: i32, distance: Distance, reserved: Count, wanted: Size }
+pub data Request { priority: i32, distance: Distance, reserved: Count, wanted: Demand }
 
 // The part of the reserved share that the effect has a use for.
 fn Request.protected(self) -> Count { min(@wanted, @reserved) }
@@ -98,7 +101,7 @@ fn raise(
   edit left: Count,
   start: Size,
   end: Size,
-  target: pure fn(Request) -> Size,
+  target: pure fn(Request) -> Demand,
 ) {
   require start <= end <= requests.size and grants.size == requests.size
 
@@ -154,7 +157,7 @@ fn end_of_priority(requests: [Request], start: Size) -> Size {
 }
 
 // At a given level, an effect that's twice as far away gets half as many spare particles.
-fn Request.share_at(self, level: Int) -> Size { min(@wanted, @protected() + level / @distance) }
+fn Request.share_at(self, level: Int) -> Demand { min(@wanted, @protected() + level / @distance) }
 
 // How many particles the requests take at this level, beyond their reserves.
 spec fn needed_at(requests: [Request], level: Int) -> Int {

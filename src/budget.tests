@@ -1,4 +1,9 @@
-fn asking(wanted: Size, priority: i32 = 0, distance: Distance = 1, reserved: Count = 0) -> Request {
+fn asking(
+  wanted: Demand,
+  priority: i32 = 0,
+  distance: Distance = 1,
+  reserved: Count = 0,
+) -> Request {
   Request { priority, distance, reserved, wanted }
 }
 
@@ -34,7 +39,7 @@ test "what doesn't divide evenly goes to the first" {
 
 test "the largest numbers don't overflow" {
   most = (1 << 32) - 1
-  far = asking(1 << 56, distance: max_distance)
+  far = asking(Int.max_value(), distance: max_distance)
   expect share([far], most) == [most]
   expect share([far, far, far], most) == [most / 3, most / 3, most / 3]
 }

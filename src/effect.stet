@@ -7,7 +7,7 @@
 // has a rank, which is spread evenly among those born close together, and an effect keeps its
 // lowest ranks. It then has the same shape, only sparser.
 
-import ./budget { Count }
+import ./budget { Count, Demand }
 import ./catalog { Catalog, Design }
 import ./motion { Stroke, Vector }
 import ./particle { Particle, Rank }
@@ -26,7 +26,7 @@ pub data Report {
   // How many reached the end of their lives.
   expired: Size = 0,
   // These two are what was thinned: births that didn't happen, and lives that were cut short.
-  skipped: Size = 0,
+  skipped: Demand = 0,
   evicted: Size = 0,
 }
 
@@ -102,7 +102,7 @@ pub fn Effect.expire(edit self, catalog: Catalog, now: Micros) {
 
 // Finds the births that are due before `now`, and returns how many particles the effect would have
 // with all of them.
-pub fn Effect.count_wanted(edit self, catalog: Catalog, now: Micros) -> Size {
+pub fn Effect.count_wanted(edit self, catalog: Catalog, now: Micros) -> Demand {
   claim result == @wanted() and @thinned() == (old self).thinned()
   claim result >= @particles.size and @particles.size == old @particles.size
 
@@ -114,7 +114,7 @@ pub spec fn Effect.wanted(self) -> Int {
   @particles.size + @sources.sum(source => source.due - source.next)
 }
 
-fn Effect.waiting(self) -> Size { @sources.sum(source => source.due - source.next) }
+fn Effect.waiting(self) -> Demand { @sources.sum(source => source.due - source.next) }
 
 // Makes as many of the births that `count_wanted` found, and keeps as many of the living, as add up
 // to `grant`. Returns true if a newborn began a trail, whose own births haven't been counted yet.
@@ -177,7 +177,12 @@ fn end_trails(edit sources: List<Source>, parents: [Particle], catalog: Catalog)
 
 // Ranks the births that are due. If there are far more than could be granted, it takes an even
 // sample, so that the work depends on the budget and not on what an emitter asks for.
-fn Effect.list_candidates(edit self, catalog: Catalog, due: Size, grant: Count) -> List<Candidate> {
+fn Effect.list_candidates(
+  edit self,
+  catalog: Catalog,
+  due: Demand,
+  grant: Count,
+) -> List<Candidate> {
   var candidates = List<Candidate>()
   if grant == 0 { return candidates }
 

@@ -119,6 +119,17 @@ void refuses_bad_input_and_carries_on() {
   CHECK(scene.tick(1, camera).live == 3);
 }
 
+void counts_an_absurd_demand() {
+  constexpr int64_t day = particles_max_time_us, million = 1'000'000;
+  Scene scene(million);
+  Emitter trail = spray(0, 1e6), parents = spray(million, 0);
+  trail.min_life_us = trail.max_life_us = parents.min_life_us = parents.max_life_us = day;
+  parents.trail = {true, scene.define({trail})};
+  scene.play({.design = scene.define({parents}), .direction = up});
+  Totals totals = scene.tick(day, camera);
+  CHECK(totals.live == million && totals.born + totals.skipped == million + million * day);
+}
+
 }  // namespace
 
 int main() {
@@ -128,5 +139,6 @@ int main() {
   moves_and_stops_an_effect();
   copies_the_curves_that_it_is_lent();
   refuses_bad_input_and_carries_on();
+  counts_an_absurd_demand();
   std::puts("passed");
 }
