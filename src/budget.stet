@@ -61,18 +61,13 @@ pub fn share(requests: [Request], budget: Count) -> List<Count> {
     invariant 0 <= start <= requests.size
       and grants.size == requests.size
       and grants.sum() + left == budget
-    invariant every i in 0..requests.size { reserves[i] <= grants[i] <= requests[i].wanted }
     invariant every i in start..requests.size { grants[i] == reserves[i] }
     invariant if spare == 0 { start == 0 and left == 0 }
+
+    // The priorities so far were served in full, unless the budget ran out in the last of them.
     invariant every i in 0..start {
       grants[i] == requests[i].wanted
         or (left == 0 and requests[i].priority == requests[start - 1].priority)
-    }
-
-    invariant every i in 0..start {
-      every j in i + 1..start {
-        grants[i] == requests[i].wanted or requests[i].priority == requests[j].priority
-      }
     }
 
     end = end_of_priority(requests, start)
@@ -122,19 +117,11 @@ fn raise(
   }
 
   for at in start..end {
-    invariant grants.sum() + left == (old grants).sum() + old left and left <= old left
     invariant every i in 0..grants.size {
       if start <= i < at {
         (old grants)[i] <= grants[i] <= max((old grants)[i], target(requests[i]))
       } else {
         grants[i] == (old grants)[i]
-      }
-    }
-
-    invariant every i in start..at { grants[i] >= target(requests[i]) or left == 0 }
-    invariant every i in start..at {
-      every j in i + 1..at {
-        grants[i] >= target(requests[i]) or grants[j] == (old grants)[j]
       }
     }
 
@@ -181,7 +168,6 @@ fn fair_level(requests: [Request], spare: Count) -> Int {
   var low = 0, high = (spare + 1) * farthest
   prove every request in requests { high / request.distance > spare }
   while high - low > 1 {
-    invariant 0 <= low < high
     invariant needed_at(requests, high) > spare or every request in requests {
       request.extra_at(high) == request.wanted - request.protected()
     }

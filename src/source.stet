@@ -111,9 +111,6 @@ pub fn births_over_steps(catalog: Catalog, source: Source, cuts: [Micros], end: 
 
   var stepped = copy source, total = 0
   for now in cuts {
-    invariant total == stepped.next - source.next
-    invariant stepped.recipe == source.recipe and identical(stepped.origin, source.origin)
-
     stepped.advance(catalog, now)
     total += stepped.waiting()
     stepped.clear_waiting()

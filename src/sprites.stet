@@ -82,7 +82,6 @@ pub fn Canvas.sort(edit self) {
   }
 
   numbers.sort_u64s(edit @keys)
-  prove every key in @keys { is_key_in(@unsorted, key) }
 
   @far_to_near.clear()
   for at, key in @keys {

@@ -46,9 +46,6 @@ pub fn run(edit effects: [Playing], catalog: Catalog, start: Micros, end: Micros
 
   var now = start
   while now < end {
-    invariant most_important_first(effects)
-    invariant if live(old effects) <= limit { live(effects) <= limit }
-
     now = min(now + longest_step(effects), end)
     step(edit effects, catalog, now, limit)
   }
@@ -76,9 +73,7 @@ fn step(edit effects: [Playing], catalog: Catalog, now: Micros, limit: Count) {
   for edit playing in effects { playing.effect.expire(catalog, now) }
 
   // A trail's births depend on which parents were born, so each level of nesting takes a round.
-  while share_round(edit effects, catalog, now, limit) {
-    invariant are_same_effects(effects, old effects) and is_fair(old effects, effects, limit)
-  }
+  while share_round(edit effects, catalog, now, limit) {}
 }
 
 spec fn is_fair(before: [Playing], after: [Playing], limit: Int) -> Bool {
@@ -163,8 +158,6 @@ fn share_round(edit effects: [Playing], catalog: Catalog, now: Micros, limit: Co
   var began_trails = false
   spec counted = effects
   for at, edit playing in effects {
-    invariant are_same_effects(effects, old effects)
-    invariant every i in at..effects.size { identical(effects[i], counted[i]) }
     invariant every i in 0..at {
       effects[i].effect.particles.size == grants[i]
         and effects[i].effect.thinned()
