@@ -12,3 +12,16 @@
 4. Nothing is thinned while the budget has room, and all that's thinned is reported.
 5. Every live particle is drawn once, and the sprites go from far to near.
 6. A bad description or number is refused, and changes nothing. It never crashes the game.
+
+## Other rules that a user would notice
+- A stream's first particle is born as its emitter starts. A period includes its start and not its end, so 10 a second gives 10 in the first second.
+- A skipped birth isn't made up later.
+- An evicted particle starts no child, and its trail ends. The births that those would have had aren't reported.
+- Within an effect, most childless particles are thinned before any parent is.
+- A child's cones point in the played effect's direction. Its particles don't inherit their parent's velocity.
+- `stop` ends only the played design's own emitters. Living particles still trail and start children.
+- A design that's started by a death has to end by itself. A trail needn't, since it ends with its particle.
+- Distance is measured from the camera's position, and not along its view. An effect's is that of the position where it was played or last moved to, wherever its particles have gone.
+- A tick of no time makes no births, sorts the sprites for the new camera, and completes a `move_to` without leaving a trail.
+- The same calls give the same particles. Each play of a design looks different, since its seed comes from its id.
+- A life is at least 1 ms, no time is over a day, a rate is at most a million a second, and no coordinate, speed, force, size or color is beyond a billion.

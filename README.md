@@ -1,2 +1,87 @@
 # Particles
-Particle effects on a budget, as a library for a C++ engine. SPEC.md says what it's for.
+Sparks, smoke and trails for a C++ engine, within a fixed budget of particles. The engine describes emitters and plays them as effects. Each tick gives it a list of sprites from far to near, and a report of what was thinned to fit.
+
+## Using it
+```cpp
+#include <cstdio>
+
+#include "particles.hpp"
+
+using namespace particles;
+
+int main() {
+  Scene scene(500);  // The budget.
+
+  const SizeKey sizes[] = {{0, 0.1f}, {1, 0.5f}};
+  const ColorKey fade[] = {{0, {1, 0.6f, 0.2f, 1}}, {1, {1, 0, 0, 0}}};
+  DesignId puff = scene.define({{.burst = 5, .min_life_us = 500'000, .max_life_us = 500'000,
+                                 .max_speed = 1, .cone = 3.14f,
+                                 .sizes = curve(sizes), .colors = curve(fade)}});
+  DesignId sparks = scene.define({{.rate = 200, .min_life_us = 400'000, .max_life_us = 900'000,
+                                   .min_speed = 3, .max_speed = 6, .cone = 0.4f,
+                                   .acceleration = {0, -9.8f, 0},
+                                   .sizes = curve(sizes), .colors = curve(fade),
+                                   .on_death = {true, puff}}});
+  scene.play({.design = sparks, .position = {0, 0, 8}, .direction = {0, 1, 0},
+              .priority = 1, .reserved = 100});
+
+  for (int frame = 0; frame < 120; frame++) {
+    scene.tick(16'667, {.position = {0, 2, 0}, .near_distance = 10});
+    // Draw scene.sprites() here, in order.
+  }
+
+  for (const Report &report : scene.reports()) {
+    std::printf("%lld live, %lld thinned in the last tick\n", (long long)report.live,
+                (long long)(report.skipped + report.evicted));
+  }
+}
+```
+Save that as game.cpp, and build it with GCC or Clang. hosts/cpp/demo.cpp builds the same way, and `demo 2500 picture.ppm` draws a campfire, a comet and fireworks on a budget of 2,500.
+```sh
+stet release particles.stet --lib c -o out
+c++ -std=c++20 -O2 -Iout -Ihosts/cpp game.cpp out/libparticles.a -pthread -o game
+./game
+```
+out/particles.h documents each field and call. hosts/cpp/particles.hpp is a thin wrapper that throws `Refused` for bad input. An engine without exceptions can call the C functions, which return the problem. Times are in microseconds.
+
+| Call | What it does |
+|-|-|
+| `define` | Adds a design, which is a list of emitters. An emitter can name an earlier design to start where each of its particles dies (`on_death`), or to ride on each (`trail`). |
+| `play` | Starts a design at a position, with a priority and a reserved share. Its children count as part of it. |
+| `move_to`, `stop`, `is_playing` | Move a playing effect, end its emitters, or ask whether it has finished. |
+| `tick` | Moves the scene on, and returns the totals of its reports. |
+| `sprites`, `reports` | Lend the last tick's sprites, and a report for each effect. |
+
+## How the budget is shared
+1. Each effect gets as much of its reserved share as it can use, most important first.
+2. What's left goes to the highest priority, then to the next, and so on.
+3. Where it runs out, the effects of that priority split it by distance. One that's twice as far gets half as many, and all within the camera's `near_distance` count as equally near.
+
+A thinned effect keeps its shape and gets sparser. Its report counts the births that were `skipped`, and the particles that were `evicted` early.
+
+## Speed
+hosts/cpp/load.cpp times one core of a Xeon, with a budget of 100,000 that's full or nearly so.
+
+| Scene | A tick of 1/60 s |
+|-|-:|
+| 100 effects that fit | 3.5 ms |
+| 100 effects that want ten times the budget | 4.8 ms |
+| 10,000 effects that want ten times the budget | 7.3 ms |
+| 1,000 effects that each emit a million a second | 6.2 ms |
+| 100 effects that want ten times the budget, and have an emitter with a life of 1 ms | 22 ms |
+
+A tick is run in steps that are no longer than the shortest life of any playing effect, so keep lives longer than a frame. A child's emitter takes a little time and memory until it ends, even while it has no particles, and the budget doesn't limit those.
+
+## What's proved
+These hold for every call that returns.
+- Live particles never exceed the budget, children included.
+- In each step, an effect is only thinned if the budget is full and every lower priority is within its reserve. It's only thinned below its own reserve if every effect with a lower priority, or the same priority and a greater distance, has no particles at all. Measuring the distance, and passing on the priority and the reserve that `play` was given, are only tested.
+- The births that fall due for an emitter are its burst plus its rate times its running time, rounded up, however the time is cut. As many as fall due are born or counted as skipped. That a whole scene adds these up correctly, and starts its children at the right times, is only tested.
+- There are as many sprites as live particles, and their distances never rise along the list. That each shows the right particle in the right place is only tested.
+- A call that's refused changes nothing. Which inputs are refused is only tested.
+
+## What's only tested
+- Random scenes that nest three deep have the same births as a model that has no ticks, and exactly the same sprites after one tick as after many. In crowded ones, the reports account for every particle.
+- The split by distance agrees with handing out particles one at a time.
+- Paths, cones, curves, even thinning and the C++ wrapper have example tests.
+- No input is meant to stop the process, but that isn't proved. Indexes and sums are checked at run time, and a failed check aborts, as running out of memory does. The known ways to fail one are a scene that's 36,000 years old, and a single tick that asks for 2^63 particles.
