@@ -76,7 +76,7 @@ A tick is run in steps that are no longer than the shortest life of any playing 
 These hold for every call that returns.
 - Live particles never exceed the budget, children included.
 - In each step, an effect is only thinned if the budget is full and every lower priority is within its reserve. It's only thinned below its own reserve if every effect with a lower priority, or the same priority and a greater distance, has no particles at all. Measuring the distance, and passing on the priority and the reserve that `play` was given, are only tested.
-- The births that fall due for an emitter are its burst plus its rate times its running time, rounded up, however the time is cut. As many as fall due are born or counted as skipped. That a whole scene adds these up correctly, and starts its children at the right times, is only tested.
+- The births that fall due for an emitter are its burst plus its rate times its running time, rounded up, however the time is cut. As many as fall due are born or counted as skipped. Rounding the rate to thousandths, adding these up over a whole scene and starting children at the right times are only tested.
 - There are as many sprites as live particles, and their distances never rise along the list. That each shows the right particle in the right place is only tested.
 - A call that's refused changes nothing. Which inputs are refused is only tested.
 
