@@ -1,9 +1,7 @@
 # Notes
 
 ## Open questions about the spec
-- **What makes an effect "less important"?** Here, a lower priority. Between equal priorities it's the farther effect, and then the one that was played later.
-- **What if the reserved shares add up to more than the budget?** Every effect is still played, and the shares are met in order of importance. So an effect can fall below its share, but only to more important ones.
-- **Does a child effect have a priority and a share of its own?** Here it doesn't. Its particles count as those of the played effect that it came from.
+None.
 
 ## Rules that must always hold
 1. Live particles never exceed the budget, children included.
@@ -14,6 +12,9 @@
 6. A bad description or number is refused, and changes nothing. It never crashes the game.
 
 ## Other rules that a user would notice
+- "Less important" means a lower priority, then farther, then played later.
+- Reserved shares that don't all fit are met in order of importance, and every effect is still played. So an effect can fall below its share, but only to more important ones.
+- A child has no priority or share of its own. Its particles count as those of the played effect that it came from.
 - A stream's first particle is born as its emitter starts. A period includes its start and not its end, so 10 a second gives 10 in the first second.
 - A skipped birth isn't made up later.
 - An evicted particle starts no child, and its trail ends. The births that those would have had aren't reported.
