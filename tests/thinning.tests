@@ -66,3 +66,89 @@ test "rain keeps every drop when each leaves only one splash" {
   stage.play([Emitter { ..stream_of(1000, second), on_death: splash }])
   expect stage.run(500) == [splashes, 1000]
 }
+
+// Random effects
+
+// Each level has one to three emitters, and any of them may start the level below. None of them,
+// with one emitter of each level below it, makes over `most` particles, so a parent may have one
+// child or dozens.
+fn Stage.draw_emitters(edit self, edit rng: Rng, levels: Int, most: Int) -> List<Emitter> {
+  per_parent = rng.between(1, most.isqrt())
+  child: DesignId? = if levels > 1 {
+    @define(@draw_emitters(edit rng, levels - 1, per_parent))
+  } else {
+    none
+  }
+
+  List.filled_by(rng.between(1, 3), at => {
+    is_parent = child is not none and (at == 0 or rng.chance(0.3))
+    has_trail = rng.chance(0.5)
+    count = rng.between(1, if is_parent { most / per_parent } else { most })
+    in_burst = [0, count / 2, count][rng.below(3)]
+    Emitter {
+      ..burst_of(in_burst, rng.between(10 * ms, 200 * ms)),
+      rate: F64(count - in_burst) * 5.0,
+      delay_us: if rng.chance(0.3) { rng.below(100 * ms) } else { 0 },
+      duration_us: 200 * ms,
+      trail: if is_parent and has_trail { child } else { none },
+      on_death: if is_parent and not has_trail { child } else { none },
+    }
+  })
+}
+
+// Returns how many emitters the played design has. They're the last that were defined.
+fn Stage.play_random(edit self, seed: u64) -> Int {
+  var rng = random.new(seed)
+  levels = rng.between(1, 3)
+  emitters = @draw_emitters(edit rng, levels, 600)
+  @play(emitters)
+  emitters.size
+}
+
+// What one of the effect's emitters has after a tick, and what it would have had with room.
+data Kept { has: Int, wanted: Int, is_parent: Bool, is_played: Bool }
+
+// Plays a random effect on a budget that's short from the start, or from when a more important
+// effect takes some of it. Returns what it kept in each tick, up to the first that lost a parent.
+fn thin_random_effect(seed: u64) -> List<List<Kept>> {
+  var roomy = Stage(1_000_000)
+  played = roomy.play_random(seed)
+  wanted = List.filled_by(25, _ => roomy.run(1))
+  peak = wanted.map(counts => counts.sum()).max() else panic("there were ticks")
+
+  var shortage = random.new(~seed)
+  taken = if shortage.chance(0.5) { shortage.between(0, peak) } else { 0 }
+  rival_tick = shortage.below(wanted.size)
+  var thinned = Stage(shortage.between(taken, peak))
+  _ = thinned.play_random(seed)
+
+  var history = List<List<Kept>>()
+  for tick, counts in wanted {
+    if tick == rival_tick { thinned.play([burst_of(taken)], priority: 1) }
+    has = thinned.run(1)
+    kept = List.filled_by(counts.size, at => Kept {
+      has: has[at],
+      wanted: counts[at],
+      is_parent: roomy.emitters[at].trail is not none or roomy.emitters[at].on_death is not none,
+      is_played: at >= counts.size - played,
+    })
+
+    history.push(kept)
+    if has_lost_parent(kept) { break }
+  }
+
+  history
+}
+
+fn has_lost_parent(kept: [Kept]) -> Bool {
+  kept.any(emitter => emitter.is_parent and emitter.has < emitter.wanted)
+}
+
+test "no parent is lost while more than half of the childless particles are kept" (seed: u64) {
+  for kept in thin_random_effect(seed).filter(kept => has_lost_parent(kept)) {
+    childless = kept.filter(emitter => not emitter.is_parent)
+    excused = childless.count(emitter => emitter.is_played and emitter.has > 0)
+    has = childless.sum(emitter => emitter.has) - excused
+    expect 2 * has <= childless.sum(emitter => emitter.wanted)
+  }
+}
