@@ -1,7 +1,7 @@
 # Notes
 
 ## Open questions about the spec
-None.
+- **Does a child design keep its flash beside a burst of parents that's being thinned?** Only the played design's own emitters may keep a particle at a parent's cost when it's most of what's childless. So a child's flash is kept there only if it's sure to be outnumbered for its whole life, by the design's largest burst or that burst's trails. Beside sparks that only have an `on_death`, it's thinned first.
 
 ## Rules that must always hold
 1. Live particles never exceed the budget, children included.
@@ -10,6 +10,7 @@ None.
 4. Nothing is thinned while the budget has room, and all that's thinned is reported.
 5. Every live particle is drawn once, and the sprites go from far to near.
 6. A bad description or number is refused, and changes nothing. It never crashes the game.
+7. An effect gives up most of its childless particles before it loses a parent. No parent is thinned while the effect keeps more than half of the childless particles that it would have had, apart from one for each of the played design's own emitters.
 
 ## Other rules that a user would notice
 - "Less important" means a lower priority, then farther, then played later.
@@ -18,7 +19,7 @@ None.
 - A stream's first particle is born as its emitter starts. A period includes its start and not its end, so 10 a second gives 10 in the first second.
 - A skipped birth isn't made up later.
 - An evicted particle starts no child, and its trail ends. The births that those would have had aren't reported.
-- Within an effect, most childless particles are thinned before any parent is.
+- A parent is a particle that has a trail or starts a child. An effect that has room for no more than its parents shows only those, and its single flashes.
 - A child's cones point in the played effect's direction. Its particles don't inherit their parent's velocity.
 - `stop` ends only the played design's own emitters. Living particles still trail and start children.
 - A design that's started by a death has to end by itself. A trail needn't, since it ends with its particle.

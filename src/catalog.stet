@@ -78,7 +78,12 @@ pub type Recipe {
   pub readonly max_life: Life,
   pub readonly on_death: Design?,
   pub readonly trail: Design?,
+  // Whether its first particle is sure to be among many childless ones for its whole life, as a
+  // flash is beside a burst of sparks that have trails.
+  pub readonly is_outnumbered: Bool = false,
 }
+
+pub fn Recipe.is_parent(self) -> Bool { @on_death is not none or @trail is not none }
 
 // A design's recipes are those from `first` up to `end`. Its shortest life includes its children's.
 pub data Design { first: Size, end: Size, shortest_life: Life, is_endless: Bool }
@@ -99,6 +104,7 @@ pub fn Catalog.define(edit self, emitters: [Emitter]) -> DesignId fails BadEmitt
     recipes.push(recipe)
   }
 
+  @mark_outnumbered(edit recipes)
   first = @recipes.size
   is_endless = recipes.any(recipe => recipe.schedule.is_endless())
   @recipes.append(recipes)
@@ -108,6 +114,34 @@ pub fn Catalog.define(edit self, emitters: [Emitter]) -> DesignId fails BadEmitt
 
 pub fn Catalog.design(self, id: DesignId) -> Design? {
   if 1 <= id.number <= @designs.size { @designs[id.number - 1] } else { none }
+}
+
+// Marks the recipes whose first particles live only while the design's largest burst gives it two
+// childless particles for each emitter. Keeping those can't amount to keeping more than half.
+fn Catalog.mark_outnumbered(self, edit recipes: [Recipe]) {
+  largest = recipes.max_by(recipe => recipe.schedule.burst) else return
+  if largest.schedule.burst < 2 * recipes.size { return }
+
+  from = largest.schedule.delay
+  until = from + @childless_time(largest)
+  for edit recipe in recipes {
+    recipe.is_outnumbered = from <= recipe.schedule.delay <= until - recipe.max_life
+  }
+}
+
+// Returns how long after its birth a particle is sure to be childless, or to trail one that is.
+fn Catalog.childless_time(self, recipe: Recipe) -> Int {
+  if not recipe.is_parent() { return recipe.min_life }
+  trail = recipe.trail else return 0
+
+  var time = 0
+  for puffs in @recipes[trail.first..trail.end] {
+    if not puffs.is_parent() {
+      time = max(time, puffs.schedule.unbroken_time(puffs.min_life))
+    }
+  }
+
+  min(time, recipe.min_life)
 }
 
 fn Catalog.check(self, emitter: Emitter) -> Recipe fails Field {

@@ -186,10 +186,18 @@ fn Effect.list_candidates(
   var candidates = List<Candidate>()
   if grant == 0 { return candidates }
 
-  stride = max(due / grant, 1)
+  // Parents are sampled apart, so that no number of childless births can push one out.
+  var parents: Demand = 0
+  for source in @sources {
+    if source.makes_parents(catalog) { parents += source.waiting() }
+  }
+
+  parent_stride = max(parents / grant, 1)
+  childless_stride = max((due - parents) / grant, 1)
   for at, edit source in @sources {
+    stride = if source.makes_parents(catalog) { parent_stride } else { childless_stride }
     for number in source.next..source.due by stride {
-      candidates.push(Candidate { rank: source.take_rank(catalog), source: at, number })
+      candidates.push(Candidate { rank: source.take_rank(catalog, number), source: at, number })
     }
   }
 

@@ -5,8 +5,10 @@ import ./catalog { Catalog }
 import ./motion { Vector }
 import ./schedule { Micros }
 
-// When an effect is thinned, it keeps the particles that have the lowest ranks.
-pub type Rank = u32
+// When an effect is thinned, it keeps the particles that have the lowest ranks. Losing a parent
+// loses all of its children, so parents have the lower half, and childless particles the upper.
+pub const childless_rank = 1 << 61
+pub type Rank = Int where 0 <= it < 2 * childless_rank
 
 pub data Particle {
   recipe: u32,

@@ -4,7 +4,8 @@
 // to the next, so it can't matter where the ticks fall.
 
 // A length of time, or the time since the scene began, in microseconds.
-pub type Micros = Int where 0 <= it <= 1 << 60
+pub type Micros = Int where 0 <= it <= max_micros
+const max_micros = 1 << 60
 
 // A rate is a count of particles in 1,000 seconds, and is at most one in each microsecond.
 pub const rate_period = 1_000_000_000
@@ -42,6 +43,15 @@ pub fn Schedule.birth_age(self, number: Int) -> Micros {
 }
 
 pub fn Schedule.is_endless(self) -> Bool { @rate > 0 and @duration is none }
+
+// Returns an age up to which the emitter always has a particle, if each lives this long.
+pub fn Schedule.unbroken_time(self, life: Micros) -> Micros {
+  require life > 0
+
+  if @count_before(1) == 0 { return 0 }
+  has_gaps = @rate < rate_period.ceil_div(life)
+  if has_gaps { life } else { max(life, @duration else max_micros) }
+}
 
 // Says whether every particle has been born by this age.
 pub fn Schedule.is_over(self, age: Micros) -> Bool {

@@ -3,7 +3,7 @@
 import splitmix
 import ./catalog { Catalog, Design }
 import ./motion { Stroke, Vector }
-import ./particle { Birth, Particle, Rank }
+import ./particle { Birth, Particle, Rank, childless_rank }
 import ./schedule { Micros }
 
 // Where a source's particles are born: on the played effect, where a particle died, or along a
@@ -44,6 +44,8 @@ pub fn start(edit sources: List<Source>, design: Design, origin: Origin) {
 
 pub fn Source.waiting(self) -> Size { @due - @next }
 
+pub fn Source.makes_parents(self, catalog: Catalog) -> Bool { catalog.recipes[@recipe].is_parent() }
+
 // How many births there are from the source's start up to `now`, by the emitter's description.
 spec fn Source.count_at(self, catalog: Catalog, now: Int) -> Int {
   recipe = catalog.recipes.get(@recipe) else return 0
@@ -75,16 +77,26 @@ pub fn Source.is_over(self, catalog: Catalog, now: Micros) -> Bool {
 }
 
 // Stepping by the golden ratio keeps any run of ranks evenly spread.
-pub fn Source.take_rank(edit self, catalog: Catalog) -> Rank {
-  var fraction = u32.wrap(@ranked) *% 0x9e37_79b9
+const golden_step: u64 = 0x9e37_79b9_7f4a_7c15
+
+pub fn Source.take_rank(edit self, catalog: Catalog, number: Int) -> Rank {
+  fraction = u64(@ranked) *% golden_step
   @ranked += 1
 
-  // Losing a parent loses all of its children, so most childless particles are thinned first.
+  // A single flash is kept with the parents, where that can't be most of the childless particles.
+  // The played design's own emitters may always keep one.
   recipe = catalog.recipes[@recipe]
-  if recipe.trail is not none or recipe.on_death is not none { fraction /= 8 }
+  is_flash = number == 0 and (@origin.anchor is :effect or recipe.is_outnumbered)
+  if recipe.is_parent() or is_flash {
+    rank_between(@origin.lowest_rank, childless_rank, fraction)
+  } else {
+    rank_between(childless_rank, 2 * childless_rank, fraction)
+  }
+}
 
-  room = u32.max_value() - @origin.lowest_rank
-  @origin.lowest_rank + u32((u64(fraction) * u64(room)) >> 32)
+// `fraction` is in 2^64ths of the way from `low` to `high`.
+fn rank_between(low: Int, high: Int, fraction: u64) -> Rank {
+  low + Int(fraction.mul_high(u64(high - low)))
 }
 
 pub fn Source.birth(self, catalog: Catalog, number: Int, rank: Rank, stroke: Stroke) -> Birth {

@@ -67,6 +67,43 @@ test "rain keeps every drop when each leaves only one splash" {
   expect stage.run(500) == [splashes, 1000]
 }
 
+test "a flood of childless births doesn't push out a parent" {
+  var stage = Stage(100)
+  splash = stage.define([burst_of(1)])
+  stage.play([burst_of(u32.max_value()), Emitter { ..burst_of(90), on_death: splash }])
+  expect stage.run(1) == [0, 10, 90]
+}
+
+test "the played design keeps its flash beside a huge burst of parents" {
+  var stage = Stage(10)
+  ember = stage.define([burst_of(1)])
+  stage.play([Emitter { ..burst_of(u32.max_value()), on_death: ember }, burst_of(1)])
+  expect stage.run(1) == [0, 9, 1]
+}
+
+fn Stage.play_shells(edit self, shells: Emitter, explosion: [Emitter]) {
+  child = @define(explosion)
+  @play([Emitter { ..shells, on_death: child }])
+}
+
+test "a child keeps its flash beside a burst of parents that have trails" {
+  var stage = Stage(10)
+  (rate, flash_life) = each((20, 2 * second), (2, 300 * ms))
+  puffs = stage.define([stream_of(rate, 300 * ms)])
+  stars = Emitter { ..burst_of(1000), trail: puffs }
+  stage.play_shells(burst_of(1, 100 * ms), [stars, burst_of(1, flash_life)])
+  expect stage.run(20) == [0, 9, 1, 0]
+}
+
+test "a child's flash gives way to parents if it could be the only childless particle" {
+  var stage = Stage(10)
+  puffs = stage.define([Emitter { ..stream_of(2, 300 * ms), duration_us: 2 * second }])
+  stars =
+    each(Emitter { ..burst_of(1000), on_death: puffs }, Emitter { ..burst_of(1000), trail: puffs })
+  stage.play_shells(burst_of(1, 100 * ms), [stars, burst_of(1)])
+  expect stage.run(20) == [0, 10, 0, 0]
+}
+
 // Random effects
 
 // Each level has one to three emitters, and any of them may start the level below. None of them,
