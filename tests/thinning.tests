@@ -32,6 +32,11 @@ fn Stage.play(edit self, emitters: [Emitter], priority: i32 = 0) {
   })
 }
 
+fn Stage.play_shells(edit self, shells: Emitter, explosion: [Emitter]) {
+  child = @define(explosion)
+  @play([Emitter { ..shells, on_death: child }])
+}
+
 // Runs ticks of 10 ms, and returns how many particles each emitter then has.
 fn Stage.run(edit self, ticks: Int) -> List<Int> {
   for _ in 0..ticks { _ = @scene.tick(10 * ms, camera) }
@@ -81,11 +86,6 @@ test "the played design keeps its flash beside a huge burst of parents" {
   expect stage.run(1) == [0, 9, 1]
 }
 
-fn Stage.play_shells(edit self, shells: Emitter, explosion: [Emitter]) {
-  child = @define(explosion)
-  @play([Emitter { ..shells, on_death: child }])
-}
-
 test "a child keeps its flash beside a burst of parents that have trails" {
   var stage = Stage(10)
   (rate, flash_life) = each((20, 2 * second), (2, 300 * ms))
@@ -102,6 +102,48 @@ test "a child's flash gives way to parents if it could be the only childless par
     each(Emitter { ..burst_of(1000), on_death: puffs }, Emitter { ..burst_of(1000), trail: puffs })
   stage.play_shells(burst_of(1, 100 * ms), [stars, burst_of(1)])
   expect stage.run(20) == [0, 10, 0, 0]
+}
+
+// Proportions
+
+// The total has to be exact, and each count within 5 particles.
+fn expect_about(counts: [Int], expected: [Int]) {
+  expect counts.sum() == expected.sum()
+  for at, count in counts { expect expected[at] - 5 <= count <= expected[at] + 5 }
+}
+
+test "a thinned explosion keeps five sparks for each puff" {
+  (budget, delay_us) = each((1200, 0), (600, 0), (300, 0), (120, 0), (120, 500 * ms))
+  var stage = Stage(budget)
+  stage.play([Emitter { ..burst_of(1000), delay_us }, stream_of(200)])
+  expect_about(stage.run(100), [budget / 6 * 5, budget / 6])
+}
+
+test "an explosion keeps its proportions when the shortage begins later" {
+  var stage = Stage(1200)
+  stage.play([burst_of(1000), stream_of(200)])
+  expect stage.run(99) == [1000, 198]
+  stage.play([burst_of(1080)], priority: 1)
+  counts = stage.run(1)
+  expect_about(counts[..2], [100, 20])
+}
+
+test "a single flash is kept beside a huge burst" {
+  var stage = Stage(10)
+  stage.play([burst_of(u32.max_value()), burst_of(1)])
+  expect stage.run(1) == [9, 1]
+}
+
+test "a child's single flash is kept beside a huge burst" {
+  var stage = Stage(10)
+  stage.play_shells(burst_of(1, 100 * ms), [burst_of(1000), burst_of(1)])
+  expect stage.run(20) == [9, 1, 0]
+}
+
+test "a child's emitters keep their proportions over many parents" {
+  var stage = Stage(300)
+  stage.play_shells(burst_of(200, 100 * ms), [burst_of(1), burst_of(9)])
+  expect_about(stage.run(20), [30, 270, 0])
 }
 
 // Random effects
