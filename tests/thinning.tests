@@ -231,3 +231,22 @@ test "no parent is lost while more than half of the childless particles are kept
     expect 2 * has <= childless.sum(emitter => emitter.wanted)
   }
 }
+
+test "childless emitters keep the same fraction of their particles" (seed: u64) {
+  var lowest = 1.0
+  for kept in thin_random_effect(seed).filter(kept => not has_lost_parent(kept)) {
+    childless = kept.filter(emitter => not emitter.is_parent and emitter.wanted > 0)
+    if childless.is_empty() { continue }
+
+    // If the fraction has been lower, room has come free, and that may go to any births.
+    has = childless.sum(emitter => emitter.has)
+    fraction = F64(has) / F64(childless.sum(emitter => emitter.wanted))
+    if fraction > lowest { continue }
+    lowest = fraction
+
+    // "About" is within 5, and one more for each emitter, since its rounding falls on the others.
+    for emitter in childless {
+      expect (F64(emitter.has) - fraction * F64(emitter.wanted)).abs() <= F64(5 + childless.size)
+    }
+  }
+}
