@@ -2,6 +2,7 @@
 
 ## Open questions about the spec
 - **Does a child design keep its flash beside a burst of parents that's being thinned?** Only the played design's own emitters may keep a particle at a parent's cost when it's most of what's childless. So a child's flash is kept there only if it's sure to be outnumbered for its whole life, by the design's largest burst or that burst's trails. Beside sparks that only have an `on_death`, it's thinned first.
+- **Is each flash "single" when many parents start the same child at once?** Here it isn't, since keeping them all would break the proportions. An emitter's first particle is spared for one parent at a time, and its others are thinned like any particle.
 
 ## Rules that must always hold
 1. Live particles never exceed the budget, children included.
@@ -11,6 +12,7 @@
 5. Every live particle is drawn once, and the sprites go from far to near.
 6. A bad description or number is refused, and changes nothing. It never crashes the game.
 7. An effect gives up most of its childless particles before it loses a parent. No parent is thinned while the effect keeps more than half of the childless particles that it would have had, apart from one for each of the played design's own emitters.
+8. A thinned effect is a sparser copy of itself: its childless emitters keep about the same fraction of the particles that they would have had, whether the shortage began before a burst or after it. Room that comes free later may go to whichever births come next.
 
 ## Other rules that a user would notice
 - "Less important" means a lower priority, then farther, then played later.
@@ -19,6 +21,7 @@
 - A stream's first particle is born as its emitter starts. A period includes its start and not its end, so 10 a second gives 10 in the first second.
 - A skipped birth isn't made up later.
 - An evicted particle starts no child, and its trail ends. The births that those would have had aren't reported.
+- A single flash beside a huge burst is kept, and a huge burst costs no more time or memory than its share does.
 - A parent is a particle that has a trail or starts a child. An effect that has room for no more than its parents shows only those, and its single flashes.
 - A child's cones point in the played effect's direction. Its particles don't inherit their parent's velocity.
 - `stop` ends only the played design's own emitters. Living particles still trail and start children.

@@ -12,7 +12,7 @@ import ./catalog { Catalog, Design }
 import ./motion { Stroke, Vector }
 import ./particle { Particle, Rank }
 import ./schedule { Micros }
-import ./source { Origin, Source }
+import ./source { Children, Origin, Source }
 
 // Names an effect that was played. The number is never 0, and is never used again.
 pub data EffectId { number: Int }
@@ -36,6 +36,7 @@ type Candidate { rank: Rank, source: Size, number: Int }
 pub type Effect {
   pub readonly particles: List<Particle> = [],
   sources: List<Source> = [],
+  children: Children = Children(),
   // Where it will be at the end of the next tick.
   pub readonly position: Vector,
   stroke: Stroke,
@@ -91,7 +92,7 @@ pub fn Effect.expire(edit self, catalog: Catalog, now: Micros) {
   @particles.retain(particle => {
     if particle.dies >= now { return true }
     if catalog.recipes[particle.recipe].on_death is some(child) {
-      source.start(edit @sources, child, Origin.at_death(particle, catalog))
+      @children.start(edit @sources, catalog, child, Origin.at_death(particle, catalog))
     }
 
     false
@@ -148,7 +149,7 @@ pub fn Effect.settle(edit self, catalog: Catalog, now: Micros, grant: Count) -> 
     particle = Particle(catalog, birth, @direction)
     @particles.push(particle)
     if catalog.recipes[particle.recipe].trail is some(trail) {
-      source.start(edit trails, trail, Origin.trailing(particle))
+      @children.start(edit trails, catalog, trail, Origin.trailing(particle))
     }
   }
 
@@ -197,7 +198,8 @@ fn Effect.list_candidates(
   for at, edit source in @sources {
     stride = if source.makes_parents(catalog) { parent_stride } else { childless_stride }
     for number in source.next..source.due by stride {
-      candidates.push(Candidate { rank: source.take_rank(catalog, number), source: at, number })
+      rank = source.take_rank(catalog, number, min(stride, source.due - number))
+      candidates.push(Candidate { rank, source: at, number })
     }
   }
 

@@ -20,9 +20,23 @@ pub type Source {
   // The particles numbered from `next` up to `due` are waiting to be born.
   pub readonly next: Int = 0,
   pub readonly due: Int = 0,
-  // How many ranks it has handed out.
-  ranked: Int = 0,
+  // Where its next rank falls among those that it can give, in 2^64ths.
+  fraction: u64 = 0,
+  // Whether its first particle gets the lowest of them, so that a single flash is kept.
+  keeps_first: Bool = true,
 }
+
+// Stepping by the golden ratio keeps any run of a source's ranks evenly spread. Sources start a
+// step of root two apart, so that they're also spread across many sources that have few births.
+const birth_step: u64 = 0x9e37_79b9_7f4a_7c15
+const source_step: u64 = 0x6a09_e667_f3bc_c908
+
+// Starts one effect's children. A child's emitter has a source for each parent, and is thinned as a
+// whole, so those sources mustn't all begin with the same ranks.
+pub type Children { by_recipe: Map<u32, NextSource> = Map() }
+
+// It keeps its first particle only if it starts once the last one that was kept must have died.
+type NextSource { fraction: u64 = 0, keeps_first_from: Int = 0 }
 
 pub fn Origin.at_death(parent: Particle, catalog: Catalog) -> Origin {
   anchor = Anchor.point(parent.position(catalog, parent.dies))
@@ -39,6 +53,31 @@ pub fn start(edit sources: List<Source>, design: Design, origin: Origin) {
   for recipe in design.first..design.end {
     seed = derive_seed(origin.seed, recipe - design.first)
     sources.push(Source { recipe: u32(recipe), origin: Origin { ..origin, seed } })
+  }
+}
+
+pub fn Children.new() -> Children { Children {} }
+
+pub fn Children.start(
+  edit self,
+  edit sources: List<Source>,
+  catalog: Catalog,
+  design: Design,
+  origin: Origin,
+) {
+  first = sources.size
+  start(edit sources, design, origin)
+  for edit source in sources[first..] {
+    if source.makes_parents(catalog) { continue }
+
+    edit next = @by_recipe.get_or_insert(source.recipe, NextSource {})
+    source.fraction = next.fraction
+    next.fraction = next.fraction +% source_step
+
+    source.keeps_first = origin.start >= next.keeps_first_from
+    if source.keeps_first {
+      next.keeps_first_from = origin.start + catalog.recipes[source.recipe].max_life
+    }
   }
 }
 
@@ -76,17 +115,19 @@ pub fn Source.is_over(self, catalog: Catalog, now: Micros) -> Bool {
   catalog.recipes[@recipe].schedule.is_over(now - @origin.start)
 }
 
-// Stepping by the golden ratio keeps any run of ranks evenly spread.
-const golden_step: u64 = 0x9e37_79b9_7f4a_7c15
+// Ranks a birth that was sampled to stand for `weight` of them. It gets the lowest rank that those
+// would have had, or else they'd be thinned twice: once by the sample, and again by their ranks.
+pub fn Source.take_rank(edit self, catalog: Catalog, number: Int, weight: Int) -> Rank {
+  require weight > 0
 
-pub fn Source.take_rank(edit self, catalog: Catalog, number: Int) -> Rank {
-  fraction = u64(@ranked) *% golden_step
-  @ranked += 1
+  is_lowest = number == 0 and @keeps_first
+  fraction = if is_lowest { 0 } else { @fraction / u64(weight) }
+  @fraction = @fraction +% birth_step
 
   // A single flash is kept with the parents, where that can't be most of the childless particles.
   // The played design's own emitters may always keep one.
   recipe = catalog.recipes[@recipe]
-  is_flash = number == 0 and (@origin.anchor is :effect or recipe.is_outnumbered)
+  is_flash = is_lowest and (@origin.anchor is :effect or recipe.is_outnumbered)
   if recipe.is_parent() or is_flash {
     rank_between(@origin.lowest_rank, childless_rank, fraction)
   } else {

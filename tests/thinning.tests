@@ -146,6 +146,25 @@ test "a child's emitters keep their proportions over many parents" {
   expect_about(stage.run(20), [30, 270, 0])
 }
 
+test "huge bursts keep their proportions, whenever each comes" {
+  var stage = Stage(100)
+  stage.play([burst_of(4_000_000_000), Emitter { ..burst_of(1_000_000_000), delay_us: 50 * ms }])
+  expect_about(stage.run(10), [80, 20])
+}
+
+test "each of a series of explosions keeps its flash" {
+  var stage = Stage(10)
+  stage.play_shells(stream_of(2, 100 * ms), [burst_of(1000), burst_of(1, 100 * ms)])
+  expect stage.run(15)[1] == 1
+  for _ in 0..8 { expect stage.run(50)[1] == 1 }
+}
+
+test "the flashes of many explosions at once don't crowd out their sparks" {
+  var stage = Stage(100)
+  stage.play_shells(burst_of(100, 100 * ms), [burst_of(1000), burst_of(1)])
+  expect stage.run(20) == [99, 1, 0]
+}
+
 // Random effects
 
 // Each level has one to three emitters, and any of them may start the level below. None of them,
