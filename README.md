@@ -57,7 +57,7 @@ out/particles.h documents each field and call. hosts/cpp/particles.hpp is a thin
 2. What's left goes to the highest priority, then to the next, and so on.
 3. Where it runs out, the effects of that priority split it by distance. One that's twice as far gets half as many, and all within the camera's `near_distance` count as equally near.
 
-A thinned effect keeps its shape and gets sparser. Its report counts the births that were `skipped`, and the particles that were `evicted` early.
+A thinned effect keeps its shape and gets sparser. Its childless emitters each keep about the same fraction of their particles, and a single flash is spared. Particles that have a trail or start a child are thinned last. Its report counts the births that were `skipped`, and the particles that were `evicted` early.
 
 ## Speed
 hosts/cpp/load.cpp times one core of a Xeon, with a budget of 100,000 that's full or nearly so.
@@ -82,6 +82,7 @@ These hold for every call that returns.
 
 ## What's only tested
 - Random scenes that nest three deep have the same births as a model that has no ticks, and exactly the same sprites after one tick as after many. In crowded ones, the reports account for every particle.
+- Random effects are run with room and without. Their childless emitters keep the same fraction, to within a few particles, and at most half of the childless particles are left when the first parent is lost. That doesn't count the one that each of the played design's own emitters may keep.
 - The split by distance agrees with handing out particles one at a time.
-- Paths, cones, curves, even thinning and the C++ wrapper have example tests.
+- Paths, cones, curves, even thinning, single flashes and the C++ wrapper have example tests.
 - No input is meant to stop the process, but that isn't proved. Indexes and sums are checked at run time, and a failed check aborts, as running out of memory does. The known ways to fail one are a scene that's 36,000 years old, and a single tick that asks for 2^63 particles.

@@ -35,7 +35,8 @@ const source_step: u64 = 0x6a09_e667_f3bc_c908
 // whole, so those sources mustn't all begin with the same ranks.
 pub type Children { by_recipe: Map<u32, NextSource> = Map() }
 
-// It keeps its first particle only if it starts once the last one that was kept must have died.
+// What a childless recipe's next source begins with. Only one source at a time keeps its first
+// particle, or else an emitter that has many parents would keep more than its share.
 type NextSource { fraction: u64 = 0, keeps_first_from: Int = 0 }
 
 pub fn Origin.at_death(parent: Particle, catalog: Catalog) -> Origin {
