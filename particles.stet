@@ -54,11 +54,11 @@ pub type Scene {
   reports: List<Report> = [],
   canvas: Canvas = Canvas(),
 }
-  // Live particles never exceed the budget, which never changes.
+  // Live particles never exceed the budget. Each method claims to leave that alone, since the
+  // header would list one `claim every method` as not proved.
   claim stepping.live(@effects) <= @budget
   claim @canvas.far_to_near.size == stepping.live(@effects)
   claim sprites.is_far_to_near(@canvas.far_to_near)
-  claim every method { @budget == old @budget }
 
 // Makes an empty scene that will never have more than `budget` live particles.
 export fn Scene.new(budget: u32) -> Scene {
@@ -70,6 +70,7 @@ export fn Scene.new(budget: u32) -> Scene {
 // Adds a design, whose emitters all run together whenever it's played.
 export fn Scene.define(edit self, emitters: [Emitter]) -> DesignId fails BadEmitter {
   claim if fails { identical(self, old self) }
+  claim @budget == old @budget
 
   @catalog.define(emitters)
 }
@@ -77,6 +78,7 @@ export fn Scene.define(edit self, emitters: [Emitter]) -> DesignId fails BadEmit
 // Starts an effect. Its first particles are born in the next tick.
 export fn Scene.play(edit self, cue: Cue) -> EffectId fails Problem {
   claim if fails { identical(self, old self) }
+  claim @budget == old @budget
 
   design = @catalog.design(cue.design) else fail :unknown_design
   if not catalog.is_in_range(cue.position) { fail :bad_position }
@@ -101,6 +103,7 @@ export fn Scene.is_playing(self, id: EffectId) -> Bool { @find(id) is not none }
 // Moves an effect in a straight line during the next tick. Its living particles stay behind.
 export fn Scene.move_to(edit self, id: EffectId, position: Vector) fails Problem {
   claim if fails { identical(self, old self) }
+  claim @budget == old @budget
 
   if not catalog.is_in_range(position) { fail :bad_position }
   at = @find(id) else fail :not_playing
@@ -109,12 +112,15 @@ export fn Scene.move_to(edit self, id: EffectId, position: Vector) fails Problem
 
 // Ends an effect's emitters, if it's still playing. Its particles live out their lives.
 export fn Scene.stop(edit self, id: EffectId) {
+  claim @budget == old @budget
+
   if @find(id) is some(at) { @effects[at].effect.stop() }
 }
 
 // Moves the scene on by `elapsed_us` microseconds, which may be 0.
 export fn Scene.tick(edit self, elapsed_us: Int, camera: Camera) -> Totals fails Problem {
   claim if fails { identical(self, old self) }
+  claim @budget == old @budget
 
   if not catalog.is_time(elapsed_us) { fail :bad_time }
   if not camera.is_valid() { fail :bad_camera }
