@@ -13,6 +13,9 @@ fn Scene.define_burst(edit self, burst: u32) -> DesignId {
   @define([Emitter { ..lasting(second), burst }])
 }
 
+// A copy whose next tick thins nothing.
+pub fn with_room(scene: Scene) -> Scene { Scene { ..scene, budget: u32.max_value() } }
+
 fn Scene.live_counts(self) -> List<Int> { @reports().map(report => report.live) }
 
 test "a new, important effect takes another's particles, down to its reserve" {

@@ -107,7 +107,12 @@ pub fn Effect.count_wanted(edit self, catalog: Catalog, now: Micros) -> Demand {
   claim result == @wanted() and @thinned() == (old self).thinned()
   claim result >= @particles.size and @particles.size == old @particles.size
 
-  for edit source in @sources { source.advance(catalog, now) }
+  for edit source in @sources {
+    is_new = source.due == 0
+    source.advance(catalog, now)
+    if is_new and source.due > 0 { @children.spread(edit source) }
+  }
+
   @particles.size + @waiting()
 }
 

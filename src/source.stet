@@ -72,14 +72,21 @@ pub fn Children.start(
     if source.makes_parents(catalog) { continue }
 
     edit next = @by_recipe.get_or_insert(source.recipe, NextSource {})
-    source.fraction = next.fraction
-    next.fraction = next.fraction +% source_step
-
     source.keeps_first = origin.start >= next.keeps_first_from
     if source.keeps_first {
       next.keeps_first_from = origin.start + catalog.recipes[source.recipe].max_life
     }
   }
+}
+
+// Says where a childless source's ranks begin, once its first birth is due. If that were settled at
+// its start, the trails that end before any birth would leave holes in the others' spread.
+pub fn Children.spread(edit self, edit source: Source) {
+  if source.origin.anchor is :effect or not @by_recipe.has(source.recipe) { return }
+
+  edit next = @by_recipe[source.recipe]
+  source.fraction = next.fraction
+  next.fraction = next.fraction +% source_step
 }
 
 pub fn Source.waiting(self) -> Size { @due - @next }

@@ -40,6 +40,15 @@ fn Stage.play_shells(edit self, shells: Emitter, explosion: [Emitter]) {
 // Runs ticks of 10 ms, and returns how many particles each emitter then has.
 fn Stage.run(edit self, ticks: Int) -> List<Int> {
   for _ in 0..ticks { _ = @scene.tick(10 * ms, camera) }
+  @counts()
+}
+
+fn Stage.tick(edit self, length: Int) -> List<Int> {
+  _ = @scene.tick(length, camera)
+  @counts()
+}
+
+fn Stage.counts(self) -> List<Int> {
   var counts = List.filled(@emitters.size, 0)
   for sprite in @scene.sprites() { counts[sprite.texture] += 1 }
   counts
@@ -146,6 +155,17 @@ test "a child's emitters keep their proportions over many parents" {
   expect_about(stage.run(20), [30, 270, 0])
 }
 
+test "a trail keeps its proportion when most of its parents die before its first birth" {
+  var stage = Stage(10_000)
+  puff = stage.define([Emitter { ..burst_of(1), delay_us: 50 * ms }])
+  sparks = Emitter { ..burst_of(69, 10 * ms), trail: puff }
+  explosion = stage.define([sparks, Emitter { ..burst_of(1), trail: puff }])
+  stage.play([Emitter { ..burst_of(100, 100 * ms), on_death: explosion }, burst_of(100)])
+  expect stage.run(20) == [100, 0, 100, 0, 100]
+  stage.play([burst_of(9800)], priority: 1)
+  expect_about(stage.run(1), [50, 0, 100, 0, 50, 9800])
+}
+
 test "huge bursts keep their proportions, whenever each comes" {
   var stage = Stage(100)
   stage.play([burst_of(4_000_000_000), Emitter { ..burst_of(1_000_000_000), delay_us: 50 * ms }])
@@ -167,13 +187,22 @@ test "the flashes of many explosions at once don't crowd out their sparks" {
 
 // Random effects
 
+const shortest_life = 10 * ms
+const longest_life = 200 * ms
+
 // Each level has one to three emitters, and any of them may start the level below. None of them,
-// with one emitter of each level below it, makes over `most` particles, so a parent may have one
-// child or dozens.
-fn Stage.draw_emitters(edit self, edit rng: Rng, levels: Int, most: Int) -> List<Emitter> {
+// with one emitter of each level below it, makes over `most` particles in a life, so a parent may
+// have one child or dozens.
+fn Stage.draw_emitters(
+  edit self,
+  edit rng: Rng,
+  levels: Int,
+  most: Int,
+  lives_vary: Bool,
+) -> List<Emitter> {
   per_parent = rng.between(1, most.isqrt())
   child: DesignId? = if levels > 1 {
-    @define(@draw_emitters(edit rng, levels - 1, per_parent))
+    @define(@draw_emitters(edit rng, levels - 1, per_parent, lives_vary))
   } else {
     none
   }
@@ -183,11 +212,13 @@ fn Stage.draw_emitters(edit self, edit rng: Rng, levels: Int, most: Int) -> List
     has_trail = rng.chance(0.5)
     count = rng.between(1, if is_parent { most / per_parent } else { most })
     in_burst = [0, count / 2, count][rng.below(3)]
+    life = rng.between(shortest_life, longest_life)
     Emitter {
-      ..burst_of(in_burst, rng.between(10 * ms, 200 * ms)),
+      ..burst_of(in_burst, life),
+      max_life_us: if lives_vary { rng.between(life, longest_life) } else { life },
       rate: F64(count - in_burst) * 5.0,
       delay_us: if rng.chance(0.3) { rng.below(100 * ms) } else { 0 },
-      duration_us: 200 * ms,
+      duration_us: longest_life,
       trail: if is_parent and has_trail { child } else { none },
       on_death: if is_parent and not has_trail { child } else { none },
     }
@@ -195,77 +226,110 @@ fn Stage.draw_emitters(edit self, edit rng: Rng, levels: Int, most: Int) -> List
 }
 
 // Returns how many emitters the played design has. They're the last that were defined.
-fn Stage.play_random(edit self, seed: u64) -> Int {
+fn Stage.play_random(edit self, seed: u64, lives_vary: Bool) -> Int {
   var rng = random.new(seed)
   levels = rng.between(1, 3)
-  emitters = @draw_emitters(edit rng, levels, 600)
+  var emitters = @draw_emitters(edit rng, levels, 600, lives_vary)
+  for edit emitter in emitters {
+    if rng.chance(0.5) { emitter.duration_us = none }
+  }
+
   @play(emitters)
   emitters.size
 }
 
-// What one of the effect's emitters has after a tick, and what it would have had with room.
-data Kept { has: Int, wanted: Int, is_parent: Bool, is_played: Bool }
+fn is_parent(emitter: Emitter) -> Bool { emitter.trail is not none or emitter.on_death is not none }
+
+// What one of the effect's childless emitters has, and what it would have had if there had always
+// been room.
+data Kept { has: Int, wanted: Int, is_played: Bool }
+
+// How a tick left the effect. A parent counts as thinned only in the tick that lost it.
+data Outcome { time: Int, childless: List<Kept>, thinned_a_parent: Bool }
 
 // Plays a random effect on a budget that's short from the start, or from when a more important
-// effect takes some of it. Returns what it kept in each tick, up to the first that lost a parent.
-fn thin_random_effect(seed: u64) -> List<List<Kept>> {
+// effect takes some of it for a while. Each tick is one step, and rules.tests checks that a longer
+// one does what its steps would.
+fn thin_random_effect(seed: u64, lives_vary: Bool) -> List<Outcome> {
+  var rng = random.new(~seed)
+  lengths = List.filled_by(60, _ => min(rng.below(2 * shortest_life), shortest_life))
+
   var roomy = Stage(1_000_000)
-  played = roomy.play_random(seed)
-  wanted = List.filled_by(25, _ => roomy.run(1))
+  played = roomy.play_random(seed, lives_vary)
+  wanted = lengths.map(length => roomy.tick(length))
   peak = wanted.map(counts => counts.sum()).max() else panic("there were ticks")
+  textures = roomy.emitters.map(emitter => Int(emitter.texture))
+  parents = textures.filter(at => is_parent(roomy.emitters[at]))
+  childless = textures.filter(at => not is_parent(roomy.emitters[at]))
 
-  var shortage = random.new(~seed)
-  taken = if shortage.chance(0.5) { shortage.between(0, peak) } else { 0 }
-  rival_tick = shortage.below(wanted.size)
-  var thinned = Stage(shortage.between(taken, peak))
-  _ = thinned.play_random(seed)
+  taken = if rng.chance(0.5) { rng.between(0, peak) } else { 0 }
+  rival = burst_of(taken, rng.between(shortest_life, 500 * ms))
+  rival_tick = rng.below(lengths.size)
+  var thinned = Stage(rng.between(taken, peak))
+  _ = thinned.play_random(seed, lives_vary)
 
-  var history = List<List<Kept>>()
-  for tick, counts in wanted {
-    if tick == rival_tick { thinned.play([burst_of(taken)], priority: 1) }
-    has = thinned.run(1)
-    kept = List.filled_by(counts.size, at => Kept {
-      has: has[at],
-      wanted: counts[at],
-      is_parent: roomy.emitters[at].trail is not none or roomy.emitters[at].on_death is not none,
-      is_played: at >= counts.size - played,
-    })
+  List.filled_by(lengths.size, tick => {
+    if tick == rival_tick { thinned.play([rival], priority: 1) }
+    var spared = Stage { ..thinned, scene: particles.with_room(thinned.scene) }
+    could_have = spared.tick(lengths[tick])
+    has = thinned.tick(lengths[tick])
+    Outcome {
+      time: lengths[..=tick].sum(),
+      childless: childless.map(at => Kept {
+        has: has[at],
+        wanted: wanted[tick][at],
+        is_played: at >= roomy.emitters.size - played,
+      }),
+      thinned_a_parent: parents.any(at => has[at] < could_have[at]),
+    }
+  })
+}
 
-    history.push(kept)
-    if has_lost_parent(kept) { break }
+test "no parent is lost while more than half of the childless particles are kept" (
+  seed: u64,
+  lives_vary: Bool,
+) {
+  for outcome in thin_random_effect(seed, lives_vary) {
+    if not outcome.thinned_a_parent { continue }
+    excused = outcome.childless.count(emitter => emitter.is_played and emitter.has > 0)
+    has = outcome.childless.sum(emitter => emitter.has) - excused
+    expect 2 * has <= outcome.childless.sum(emitter => emitter.wanted)
   }
-
-  history
 }
 
-fn has_lost_parent(kept: [Kept]) -> Bool {
-  kept.any(emitter => emitter.is_parent and emitter.has < emitter.wanted)
+fn Outcome.fraction(self) -> F64 {
+  wanted = @childless.sum(emitter => emitter.wanted)
+  if wanted == 0 { 1.0 } else { F64(@childless.sum(emitter => emitter.has)) / F64(wanted) }
 }
 
-test "no parent is lost while more than half of the childless particles are kept" (seed: u64) {
-  for kept in thin_random_effect(seed).filter(kept => has_lost_parent(kept)) {
-    childless = kept.filter(emitter => not emitter.is_parent)
-    excused = childless.count(emitter => emitter.is_played and emitter.has > 0)
-    has = childless.sum(emitter => emitter.has) - excused
-    expect 2 * has <= childless.sum(emitter => emitter.wanted)
-  }
+test "childless emitters keep the same fraction of their particles" (seed: u64, lives_vary: Bool) {
+  expect_same_fraction(seed, lives_vary)
 }
 
-test "childless emitters keep the same fraction of their particles" (seed: u64) {
-  var lowest = 1.0
-  for kept in thin_random_effect(seed).filter(kept => not has_lost_parent(kept)) {
-    childless = kept.filter(emitter => not emitter.is_parent and emitter.wanted > 0)
-    if childless.is_empty() { continue }
+test "they do when a design is both a short trail and a death's child" {
+  expect_same_fraction(18410829992374431001, false)
+}
 
-    // If the fraction has been lower, room has come free, and that may go to any births.
-    has = childless.sum(emitter => emitter.has)
-    fraction = F64(has) / F64(childless.sum(emitter => emitter.wanted))
-    if fraction > lowest { continue }
-    lowest = fraction
+fn expect_same_fraction(seed: u64, lives_vary: Bool) {
+  outcomes = thin_random_effect(seed, lives_vary)
+  for at, outcome in outcomes {
+    // A lost parent takes all of its children with it, whatever the others keep.
+    if outcome.thinned_a_parent { break }
+
+    // If the fraction has been lower within a life, room has come free, and that may go to any
+    // births.
+    fraction = outcome.fraction()
+    recent = outcomes[..at].filter(earlier => outcome.time - earlier.time <= longest_life)
+    if recent.any(earlier => earlier.fraction() < fraction) { continue }
 
     // "About" is within 5, and one more for each emitter, since its rounding falls on the others.
+    childless = outcome.childless.filter(emitter => emitter.wanted > 0)
     for emitter in childless {
-      expect (F64(emitter.has) - fraction * F64(emitter.wanted)).abs() <= F64(5 + childless.size)
+      expected = fraction * F64(emitter.wanted)
+
+      // Where lives vary, it's chance whether the kept particles or the others have died first.
+      chance = if lives_vary { 3.0 * (expected * (1.0 - fraction)).sqrt() } else { 0.0 }
+      expect (F64(emitter.has) - expected).abs() <= F64(5 + childless.size) + chance
     }
   }
 }
