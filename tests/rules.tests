@@ -112,7 +112,8 @@ test "one tick and many leave exactly the same sprites" (seed: u64) {
 type Played { id: EffectId, cue: Cue, live: Int = 0 }
 
 fn Played.matters_less_than(self, other: Played) -> Bool {
-  (@cue.priority, -@cue.position.z) < (other.cue.priority, -other.cue.position.z)
+  (@cue.priority, -@cue.position.z, -@id.number)
+    < (other.cue.priority, -other.cue.position.z, -other.id.number)
 }
 
 fn expect_fair(played: [Played], reports: [Report], budget: Int) {
@@ -126,8 +127,36 @@ fn expect_fair(played: [Played], reports: [Report], budget: Int) {
         expect other.live == 0
       }
 
+      if report.live < thinned.cue.reserved { expect other.live <= other.cue.reserved }
       if other.cue.priority < thinned.cue.priority { expect other.live <= other.cue.reserved }
     }
+  }
+}
+
+// Runs a tick, and checks that its reports account for every particle.
+fn tick_and_count(edit scene: Scene, edit played: [Played], length: Int, budget: Int) {
+  live = scene.tick(length, camera).live
+  for report in scene.reports() {
+    edit effect = played[report.effect.number - 1]
+    effect.live += report.born - report.expired - report.evicted
+    expect effect.live == report.live
+  }
+
+  expect live <= budget and live == played.sum(effect => effect.live)
+  expect live == scene.sprites().size
+  expect scene.sprites().map(sprite => -sprite.distance).is_sorted()
+}
+
+// Adds up the reports of several ticks, as one long tick's should.
+fn add_reports(edit sums: List<Report>, reports: [Report]) {
+  if sums.is_empty() { return sums.extend(reports) }
+  for edit sum in sums {
+    report = reports.first_where(each => each.effect == sum.effect) else continue
+    sum.live = report.live
+    sum.born += report.born
+    sum.expired += report.expired
+    sum.skipped += report.skipped
+    sum.evicted += report.evicted
   }
 }
 
@@ -135,33 +164,37 @@ test "a crowded scene keeps its budget and reserves, and accounts for every part
   var rng = random.new(seed)
   budget = rng.below(30)
   var scene = scene_with(draw_designs(edit rng, 30 * ms), u32(budget)), played = List<Played>()
+
+  // This makes no particles, but keeps the steps of a long tick to a known length.
+  metronome = scene.define([Emitter { ..lasting(shortest_life), delay_us: 100 * second }])
+  beat = Cue { ..outermost, design: metronome }
+  played.push(Played { id: scene.play(beat), cue: beat })
+
   for _ in 0..25 {
     position: Vector = vec3(0.0, 0.0, F32(rng.between(1, 4)))
-    if played.is_empty() or rng.chance(0.4) {
+    if played.size == 1 or rng.chance(0.4) {
       priority = i32(rng.between(-1, 1))
       cue = Cue { ..outermost, position, priority, reserved: u32(rng.below(12)) }
       played.push(Played { id: scene.play(cue), cue })
     } else {
-      edit chosen = played[rng.below(played.size)]
+      edit chosen = played[rng.between(1, played.size - 1)]
       if rng.chance(0.2) { scene.stop(chosen.id) }
       if scene.is_playing(chosen.id) { scene.move_to(chosen.id, position) }
       chosen.cue.position = position
     }
 
-    length = if rng.chance(0.8) { rng.between(0, shortest_life) } else { draw_time(edit rng) }
-    live = scene.tick(length, camera).live
-    for report in scene.reports() {
-      edit effect = played[report.effect.number - 1]
-      effect.live += report.born - report.expired - report.evicted
-      expect effect.live == report.live
+    // A long tick's report doesn't say which of its steps was crowded. So a copy is ticked a step
+    // at a time, and each of those has to be fair, and together they have to do the same.
+    length = if rng.chance(0.6) { rng.between(0, shortest_life) } else { draw_time(edit rng) }
+    var stepped = copy scene, counted = copy played, sums = List<Report>()
+    for start in 0..max(length, 1) by shortest_life {
+      tick_and_count(edit stepped, edit counted, min(length - start, shortest_life), budget)
+      expect_fair(counted, stepped.reports(), budget)
+      add_reports(edit sums, stepped.reports())
     }
 
-    expect live <= budget and live == played.sum(effect => effect.live)
-    expect live == scene.sprites().size
-    expect scene.sprites().map(sprite => -sprite.distance).is_sorted()
-
-    // A longer tick has several steps, and its report doesn't say which of them was crowded.
-    if length <= shortest_life { expect_fair(played, scene.reports(), budget) }
+    tick_and_count(edit scene, edit played, length, budget)
+    expect scene.reports() == sums
   }
 }
 
