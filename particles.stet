@@ -47,7 +47,6 @@ export fn field_name(field: Field) -> Str { field.name }
 pub type Scene {
   budget: Count,
   catalog: Catalog = Catalog(),
-  // Between ticks, these are in the order that they were played.
   effects: List<Playing> = [],
   played: Int = 0,
   now: Micros = 0,
@@ -59,6 +58,8 @@ pub type Scene {
   claim stepping.live(@effects) <= @budget
   claim @canvas.far_to_near.size == stepping.live(@effects)
   claim sprites.is_far_to_near(@canvas.far_to_near)
+  claim stepping.in_play_order(@effects)
+  claim every playing in @effects { playing.id.number <= @played }
 
 // Makes an empty scene that will never have more than `budget` live particles.
 export fn Scene.new(budget: u32) -> Scene {

@@ -20,37 +20,78 @@ pub spec fn live(effects: [Playing]) -> Int {
 }
 
 spec fn matters_less(a: Playing, b: Playing) -> Bool {
-  a.priority < b.priority or (a.priority == b.priority and a.distance > b.distance)
+  if a.priority != b.priority { return a.priority < b.priority }
+  if a.distance != b.distance { return a.distance > b.distance }
+  a.id.number > b.id.number
+}
+
+pub spec fn in_play_order(effects: [Playing]) -> Bool {
+  every i in 0..effects.size {
+    every j in i + 1..effects.size { effects[i].id.number < effects[j].id.number }
+  }
 }
 
 spec fn most_important_first(effects: [Playing]) -> Bool {
   every i in 0..effects.size {
-    every j in i + 1..effects.size { not matters_less(effects[i], effects[j]) }
+    every j in i + 1..effects.size { matters_less(effects[j], effects[i]) }
   }
 }
 
-spec fn are_same_effects(a: [Playing], b: [Playing]) -> Bool {
-  a.size == b.size and every i in 0..a.size {
-    a[i].priority == b[i].priority
-      and a[i].distance == b[i].distance
-      and a[i].reserved == b[i].reserved
-  }
+// All that decides an effect's share.
+pub spec data Terms { id: Int, priority: Int, distance: Int, reserved: Int }
+
+pub spec fn Playing.terms(self) -> Terms {
+  Terms { id: @id.number, priority: @priority, distance: @distance, reserved: @reserved }
+}
+
+pub spec fn are_same_effects(a: [Playing], b: [Playing]) -> Bool {
+  a.size == b.size and every i in 0..a.size { a[i].terms() == b[i].terms() }
 }
 
 // Runs the time from `start` to `end`. The effects come and go in the order they were played.
 pub fn run(edit effects: [Playing], catalog: Catalog, start: Micros, end: Micros, limit: Count) {
+  proved require in_play_order(effects)
+
+  claim are_same_effects(effects, old effects)
   claim if live(old effects) <= limit { live(effects) <= limit }
 
   // The sort is stable, so the earlier effect wins a tie.
   effects.sort_by_int(playing => playing.distance - Int(playing.priority) * budget.max_distance)
+  spec ranked = effects
 
   var now = start
   while now < end {
+    invariant are_same_effects(effects, ranked)
+
     now = min(now + longest_step(effects), end)
     step(edit effects, catalog, now, limit)
   }
 
+  spec stepped = effects
   effects.sort_by_int(playing => playing.id.number)
+  proof order_is_restored(old effects, ranked, stepped, effects)
+}
+
+proof fn order_is_restored(
+  before: [Playing],
+  ranked: [Playing],
+  stepped: [Playing],
+  after: [Playing],
+) {
+  require in_play_order(before) and is_permutation(ranked, before)
+  require are_same_effects(stepped, ranked) and is_permutation(after, stepped)
+  require after.sorted((a, b) => a.id.number < b.id.number)
+
+  claim are_same_effects(after, before)
+
+  permutation_map(ranked, before, playing => playing.terms())
+  permutation_map(after, stepped, playing => playing.terms())
+  prove stepped.map(playing => playing.terms()) == ranked.map(playing => playing.terms())
+  permutation_sorted(
+    after.map(playing => playing.terms()),
+    before.map(playing => playing.terms()),
+    (a, b) => a.id < b.id,
+  )
 }
 
 // No particle is born and dies within one step. So each birth needs a place at the step's end, and
