@@ -7,6 +7,7 @@ import ./src/budget { Count, Demand, Distance }
 import ./src/catalog { BadEmitter, Catalog, DesignId, Emitter, Field }
 import ./src/effect { Effect, EffectId, Report }
 import ./src/motion { Vector }
+import ./src/reserves { Outcome, Terms }
 import ./src/schedule { Micros }
 import ./src/sprites { Canvas, Sprite }
 import ./src/stepping { Playing }
@@ -59,7 +60,9 @@ pub type Scene {
   claim @canvas.far_to_near.size == stepping.live(@effects)
   claim sprites.is_far_to_near(@canvas.far_to_near)
   claim stepping.in_play_order(@effects)
-  claim every playing in @effects { playing.id.number <= @played }
+  claim every playing in @effects {
+    playing.id.number <= @played and playing.effect.thinned() == 0
+  }
 
 // Makes an empty scene that will never have more than `budget` live particles.
 export fn Scene.new(budget: u32) -> Scene {
@@ -123,10 +126,18 @@ export fn Scene.tick(edit self, elapsed_us: Int, camera: Camera) -> Totals fails
   claim if fails { identical(self, old self) }
   claim @budget == old @budget
 
+  // No effect loses any of its reserved share to a less important one.
+  claim if succeeds {
+    @reports.size == old @effects.size
+      and reserves.are_kept(outcomes(old @effects, camera, @reports), @budget)
+  }
+
   if not catalog.is_time(elapsed_us) { fail :bad_time }
   if not camera.is_valid() { fail :bad_camera }
 
-  for edit playing in @effects {
+  for at, edit playing in @effects {
+    invariant every i in 0..at { @effects[i].terms() == terms_of((old @effects)[i], camera) }
+
     playing.effect.begin_tick(@now, elapsed_us)
     playing.distance = camera.distance_to(playing.effect.position)
   }
@@ -134,12 +145,18 @@ export fn Scene.tick(edit self, elapsed_us: Int, camera: Camera) -> Totals fails
   stepping.run(edit @effects, @catalog, @now, @now + elapsed_us, @budget)
   @now += elapsed_us
 
+  spec stepped = @effects
   @reports.clear()
-  for edit playing in @effects {
+  for at, edit playing in @effects {
+    invariant @reports.size == at and every i in 0..at {
+      @reports[i] == Report { ..stepped[i].effect.report, live: stepped[i].effect.particles.size }
+    }
+
     @reports.push(playing.effect.take_report())
     playing.effect.trim_memory()
   }
 
+  prove outcomes(old @effects, camera, @reports) == stepping.outcomes(stepped)
   @effects.retain(playing => not playing.effect.is_finished())
 
   @canvas.clear()
@@ -151,6 +168,18 @@ export fn Scene.tick(edit self, elapsed_us: Int, camera: Camera) -> Totals fails
 
   @canvas.sort()
   add_up(@reports)
+}
+
+// Sets each effect that began a tick beside its report.
+spec fn outcomes(effects: [Playing], camera: Camera, reports: [Report]) -> [Outcome] {
+  range_list(0, min(effects.size, reports.size)).map(at => {
+    Report { live, expired, skipped, evicted, .. } = reports[at]
+    Outcome { terms: terms_of(effects[at], camera), live, expired, skipped, evicted }
+  })
+}
+
+spec fn terms_of(playing: Playing, camera: Camera) -> Terms {
+  Terms { ..playing.terms(), distance: camera.distance_to(playing.effect.position) }
 }
 
 // Returns a sprite for each particle that was alive after the last tick, from far to near. It's

@@ -30,6 +30,13 @@ pub data Report {
   evicted: Size = 0,
 }
 
+pub spec fn Report.adds_to(self, earlier: Report) -> Bool {
+  @live == earlier.live
+    and @born >= earlier.born
+    and @skipped >= earlier.skipped
+    and @evicted >= earlier.evicted
+}
+
 // A birth that will happen if its rank is low enough.
 type Candidate { rank: Rank, source: Size, number: Int }
 
@@ -41,10 +48,13 @@ pub type Effect {
   pub readonly position: Vector,
   stroke: Stroke,
   direction: Vector,
-  report: Report,
+  // What has happened since the last report was taken. Its `live` is still that report's.
+  pub readonly report: Report,
   // The most particles and sources that its lists have held since they last shrank.
   peak: Size = 0,
 }
+  // No particle comes or goes unreported.
+  claim @particles.size == @report.live + @report.born - @report.expired - @report.evicted
 
 // `direction` has to be a unit vector.
 pub fn Effect.new(
@@ -86,7 +96,7 @@ pub fn Effect.begin_tick(edit self, start: Micros, length: Micros) {
 
 // Removes the particles whose lives ended before `now`, and starts their children.
 pub fn Effect.expire(edit self, catalog: Catalog, now: Micros) {
-  claim @thinned() == (old self).thinned()
+  claim @thinned() == (old self).thinned() and @report.adds_to(old @report)
 
   before = @particles.size
   @particles.retain(particle => {
@@ -104,7 +114,7 @@ pub fn Effect.expire(edit self, catalog: Catalog, now: Micros) {
 // Finds the births that are due before `now`, and returns how many particles the effect would have
 // with all of them.
 pub fn Effect.count_wanted(edit self, catalog: Catalog, now: Micros) -> Demand {
-  claim result == @wanted() and @thinned() == (old self).thinned()
+  claim result == @wanted() and @report == old @report
   claim result >= @particles.size and @particles.size == old @particles.size
 
   for edit source in @sources {
@@ -127,7 +137,7 @@ fn Effect.waiting(self) -> Demand { @sources.sum(source => source.due - source.n
 pub fn Effect.settle(edit self, catalog: Catalog, now: Micros, grant: Count) -> Bool {
   proved require grant <= @wanted()
 
-  claim @particles.size == grant
+  claim @particles.size == grant and @report.adds_to(old @report)
 
   // Every birth that was due has either happened or been reported, and so has every eviction.
   claim @report.born + @report.skipped
@@ -189,6 +199,9 @@ fn Effect.list_candidates(
   due: Demand,
   grant: Count,
 ) -> List<Candidate> {
+  claim result.size <= @wanted() - @particles.size and @wanted() == (old self).wanted()
+  claim @report == old @report and identical(@particles, old @particles)
+
   var candidates = List<Candidate>()
   if grant == 0 { return candidates }
 
@@ -201,8 +214,13 @@ fn Effect.list_candidates(
   parent_stride = max(parents / grant, 1)
   childless_stride = max((due - parents) / grant, 1)
   for at, edit source in @sources {
+    invariant candidates.size <= (old @sources)[..at].sum(each => each.due - each.next)
+
+    spec listed = candidates.size
     stride = if source.makes_parents(catalog) { parent_stride } else { childless_stride }
     for number in source.next..source.due by stride {
+      invariant candidates.size - listed <= number - source.next
+
       rank = source.take_rank(catalog, number, min(stride, source.due - number))
       candidates.push(Candidate { rank, source: at, number })
     }
@@ -214,6 +232,9 @@ fn Effect.list_candidates(
 // Returns how many of the `grant` lowest ranks belong to the living. Both lists are sorted by rank,
 // and the living win a tie.
 fn count_kept(living: [Particle], candidates: [Candidate], grant: Count) -> Size {
+  claim result <= min(living.size, grant)
+  claim result == min(living.size, grant) or grant - result <= candidates.size
+
   var kept = min(living.size, grant)
   while kept > 0
       and candidates.get(grant - kept) is some(next)
@@ -237,6 +258,6 @@ pub fn Effect.trim_memory(edit self) {
 // Returns what has happened since the last call.
 pub fn Effect.take_report(edit self) -> Report {
   report = Report { ..@report, live: @particles.size }
-  @report = Report { effect: report.effect }
+  @report = Report { effect: report.effect, live: report.live }
   report
 }

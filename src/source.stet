@@ -24,7 +24,7 @@ pub type Source {
   fraction: u64 = 0,
   // Whether its first particle gets the lowest of them, so that a single flash is kept.
   keeps_first: Bool = true,
-}
+} where 0 <= next <= due
 
 // Stepping by the golden ratio keeps any run of a source's ranks evenly spread. Sources start a
 // step of root two apart, so that they're also spread across many sources that have few births.

@@ -2,7 +2,8 @@
 
 import ./budget { Count, Distance, Request }
 import ./catalog { Catalog, Life }
-import ./effect { Effect, EffectId }
+import ./effect { Effect, EffectId, Report }
+import ./reserves { Outcome, Terms, matters_less }
 import ./schedule { Micros }
 
 // An effect, and what decides how much it matters.
@@ -19,12 +20,6 @@ pub spec fn live(effects: [Playing]) -> Int {
   effects.sum(playing => playing.effect.particles.size)
 }
 
-spec fn matters_less(a: Playing, b: Playing) -> Bool {
-  if a.priority != b.priority { return a.priority < b.priority }
-  if a.distance != b.distance { return a.distance > b.distance }
-  a.id.number > b.id.number
-}
-
 pub spec fn in_play_order(effects: [Playing]) -> Bool {
   every i in 0..effects.size {
     every j in i + 1..effects.size { effects[i].id.number < effects[j].id.number }
@@ -33,15 +28,24 @@ pub spec fn in_play_order(effects: [Playing]) -> Bool {
 
 spec fn most_important_first(effects: [Playing]) -> Bool {
   every i in 0..effects.size {
-    every j in i + 1..effects.size { matters_less(effects[j], effects[i]) }
+    every j in i + 1..effects.size { matters_less(effects[j].terms(), effects[i].terms()) }
   }
 }
 
-// All that decides an effect's share.
-pub spec data Terms { id: Int, priority: Int, distance: Int, reserved: Int }
-
 pub spec fn Playing.terms(self) -> Terms {
   Terms { id: @id.number, priority: @priority, distance: @distance, reserved: @reserved }
+}
+
+pub spec fn Playing.outcome(self) -> Outcome {
+  Report { expired, skipped, evicted, .. } = @effect.report
+  Outcome { terms: @terms(), live: @effect.particles.size, expired, skipped, evicted }
+}
+
+pub spec fn outcomes(effects: [Playing]) -> [Outcome] { effects.map(playing => playing.outcome()) }
+
+spec fn reports_grew(before: [Playing], after: [Playing]) -> Bool {
+  before.size == after.size
+    and every i in 0..after.size { after[i].effect.report.adds_to(before[i].effect.report) }
 }
 
 pub spec fn are_same_effects(a: [Playing], b: [Playing]) -> Bool {
@@ -51,7 +55,9 @@ pub spec fn are_same_effects(a: [Playing], b: [Playing]) -> Bool {
 // Runs the time from `start` to `end`. The effects come and go in the order they were played.
 pub fn run(edit effects: [Playing], catalog: Catalog, start: Micros, end: Micros, limit: Count) {
   proved require in_play_order(effects)
+    and every playing in effects { playing.effect.thinned() == 0 }
 
+  claim reserves.are_kept(outcomes(effects), limit)
   claim are_same_effects(effects, old effects)
   claim if live(old effects) <= limit { live(effects) <= limit }
 
@@ -61,15 +67,58 @@ pub fn run(edit effects: [Playing], catalog: Catalog, start: Micros, end: Micros
 
   var now = start
   while now < end {
-    invariant are_same_effects(effects, ranked)
+    invariant are_same_effects(effects, ranked) and reserves.are_kept(outcomes(effects), limit)
 
+    spec before = effects
     now = min(now + longest_step(effects), end)
     step(edit effects, catalog, now, limit)
+    proof fair_step_keeps_reserves(before, effects, limit)
   }
 
   spec stepped = effects
   effects.sort_by_int(playing => playing.id.number)
   proof order_is_restored(old effects, ranked, stepped, effects)
+  proof permutation_map(effects, stepped, playing => playing.outcome())
+  proof reserves.order_is_ignored(outcomes(effects), outcomes(stepped), limit)
+}
+
+proof fn fair_step_keeps_reserves(before: [Playing], after: [Playing], limit: Int) {
+  require most_important_first(after) and are_same_effects(after, before)
+  require is_fair(before, after, limit) and reports_grew(before, after)
+  require reserves.are_kept(outcomes(before), limit)
+
+  claim reserves.are_kept(outcomes(after), limit)
+
+  prove every i in 0..after.size {
+    reserves.used_ahead_of(after[i].terms(), outcomes(before))
+      <= reserves.used_ahead_of(after[i].terms(), outcomes(after))
+  } by {
+    reserves.use_only_grows(after[i].terms(), outcomes(before), outcomes(after))
+  }
+
+  prove every i in 0..after.size {
+    if was_thinned_fairly(after, i, limit) and after[i].effect.particles.size < after[i].reserved {
+      limit
+        <= after[i].effect.particles.size
+          + reserves.used_ahead_of(after[i].terms(), outcomes(after))
+    }
+  } by {
+    only_reserves_are_ahead(after, i, after.size)
+  }
+}
+
+// Beside an effect that was thinned below its reserve, there are only more important reserves.
+proof fn only_reserves_are_ahead(effects: [Playing], at: Int, n: Int) {
+  require most_important_first(effects) and 0 <= at < effects.size and 0 <= n <= effects.size
+
+  spec thinned = effects[at]
+  claim if thinned.effect.particles.size < thinned.reserved
+      and every other in effects { may_keep(other, thinned) } {
+    live(effects[..n]) - reserves.used_ahead_of(thinned.terms(), outcomes(effects)[..n])
+      <= if at < n { thinned.effect.particles.size } else { 0 }
+  }
+
+  if n > 0 { only_reserves_are_ahead(effects, at, n - 1) }
 }
 
 proof fn order_is_restored(
@@ -109,7 +158,7 @@ fn step(edit effects: [Playing], catalog: Catalog, now: Micros, limit: Count) {
   proved require most_important_first(effects)
 
   claim are_same_effects(effects, old effects) and live(effects) <= limit
-  claim is_fair(old effects, effects, limit)
+  claim is_fair(old effects, effects, limit) and reports_grew(old effects, effects)
 
   for edit playing in effects { playing.effect.expire(catalog, now) }
 
@@ -136,7 +185,7 @@ spec fn may_keep(other: Playing, thinned: Playing) -> Bool {
   if thinned.effect.particles.size >= thinned.reserved {
     other.priority >= thinned.priority or has <= other.reserved
   } else {
-    if matters_less(other, thinned) { has == 0 } else { has <= other.reserved }
+    if matters_less(other.terms(), thinned.terms()) { has == 0 } else { has <= other.reserved }
   }
 }
 
@@ -164,7 +213,7 @@ fn share_round(edit effects: [Playing], catalog: Catalog, now: Micros, limit: Co
   proved require most_important_first(effects)
 
   claim are_same_effects(effects, old effects) and live(effects) <= limit
-  claim is_fair(old effects, effects, limit)
+  claim is_fair(old effects, effects, limit) and reports_grew(old effects, effects)
 
   // What was fair after one round is still fair after the next.
   claim every i in 0..effects.size {
