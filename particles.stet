@@ -84,6 +84,15 @@ export fn Scene.play(edit self, cue: Cue) -> EffectId fails Problem {
   claim if fails { identical(self, old self) }
   claim @budget == old @budget
 
+  // It comes after all the others, and matters as much as its cue says.
+  claim if succeeds {
+    @effects.size == old @effects.size + 1
+      and identical(@effects[..old @effects.size], old @effects)
+      and @effects.last() is some(new)
+      and (new.id, new.priority, new.reserved) == (result, cue.priority, cue.reserved)
+      and identical(new.effect.position, cue.position)
+  }
+
   design = @catalog.design(cue.design) else fail :unknown_design
   if not catalog.is_in_range(cue.position) { fail :bad_position }
   direction = cue.direction.to_f64().normalize() else fail :bad_direction
@@ -107,7 +116,7 @@ export fn Scene.is_playing(self, id: EffectId) -> Bool { @find(id) is not none }
 // Moves an effect in a straight line during the next tick. Its living particles stay behind.
 export fn Scene.move_to(edit self, id: EffectId, position: Vector) fails Problem {
   claim if fails { identical(self, old self) }
-  claim @budget == old @budget
+  claim @budget == old @budget and stepping.are_same_effects(@effects, old @effects)
 
   if not catalog.is_in_range(position) { fail :bad_position }
   at = @find(id) else fail :not_playing
@@ -116,7 +125,7 @@ export fn Scene.move_to(edit self, id: EffectId, position: Vector) fails Problem
 
 // Ends an effect's emitters, if it's still playing. Its particles live out their lives.
 export fn Scene.stop(edit self, id: EffectId) {
-  claim @budget == old @budget
+  claim @budget == old @budget and stepping.are_same_effects(@effects, old @effects)
 
   if @find(id) is some(at) { @effects[at].effect.stop() }
 }
@@ -125,10 +134,19 @@ export fn Scene.stop(edit self, id: EffectId) {
 export fn Scene.tick(edit self, elapsed_us: Int, camera: Camera) -> Totals fails Problem {
   claim if fails { identical(self, old self) }
   claim @budget == old @budget
+  claim succeeds == (catalog.is_time(elapsed_us) and camera.is_valid())
+
+  // The effects that play on matter as much as they did.
+  claim every playing in @effects {
+    any was in old @effects {
+      (playing.id, playing.priority, playing.reserved) == (was.id, was.priority, was.reserved)
+    }
+  }
 
   // No effect loses any of its reserved share to a less important one.
   claim if succeeds {
     @reports.size == old @effects.size
+      and @reports.sum(report => report.live) == stepping.live(@effects)
       and reserves.are_kept(outcomes(old @effects, camera, @reports), @budget)
   }
 
@@ -191,6 +209,9 @@ export fn Scene.sprites(self) -> [Sprite] { @canvas.far_to_near }
 export fn Scene.reports(self) -> [Report] { @reports }
 
 fn Scene.find(self, id: EffectId) -> Size? {
+  claim (result is not none) == @effects.any(playing => playing.id == id)
+  claim if result is some(at) { at < @effects.size and @effects[at].id == id }
+
   at = @effects.partition_point(playing => playing.id.number < id.number)
   if at < @effects.size and @effects[at].id == id { at } else { none }
 }
