@@ -29,4 +29,5 @@
 - Distance is measured from the camera's position, and not along its view. An effect's is that of the position where it was played or last moved to, wherever its particles have gone.
 - A tick of no time makes no births, sorts the sprites for the new camera, and completes a `move_to` without leaving a trail.
 - The same calls give the same particles. Each play of a design looks different, since its seed comes from its id.
+- A scene's clock stops after 36,000 years, and a tick that would pass that is refused as a bad time. A count of skipped births stops at 2^63 - 1.
 - A life is at least 1 ms, no time is over a day, a rate is at most a million a second, and no coordinate, speed, force, size or color is beyond a billion.

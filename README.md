@@ -85,4 +85,4 @@ These hold for every call that returns.
 - Random effects are run with room and without. Their childless emitters keep the same fraction, to within a few particles, and at most half of the childless particles are left when the first parent is lost. That doesn't count the one that each of the played design's own emitters may keep.
 - The split by distance agrees with handing out particles one at a time.
 - Paths, cones, curves, even thinning, single flashes and the C++ wrapper have example tests.
-- No input is meant to stop the process, but that isn't proved. Indexes and sums are checked at run time, and a failed check aborts, as running out of memory does. The known ways to fail one are a scene that's 36,000 years old, and a single tick that asks for 2^63 particles.
+- No input is meant to stop the process, but that isn't proved. Indexes and sums are checked at run time, and a failed check aborts, as running out of memory does.

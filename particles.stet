@@ -4,11 +4,10 @@
 // fails changes nothing.
 
 import ./src/budget { Count, Demand, Distance }
-import ./src/catalog { BadEmitter, Catalog, DesignId, Emitter, Field }
+import ./src/catalog { BadEmitter, Catalog, DesignId, Emitter, Field, Moment }
 import ./src/effect { Effect, EffectId, Report }
 import ./src/motion { Vector }
 import ./src/reserves { Outcome, Terms }
-import ./src/schedule { Micros }
 import ./src/sprites { Canvas, Sprite }
 import ./src/stepping { Playing }
 
@@ -30,7 +29,7 @@ pub data Camera {
   near_distance: F32,
 }
 
-// The sums of one tick's reports.
+// The sums of one tick's reports. `skipped` stops at the largest Int.
 pub data Totals { live: Size, born: Size, expired: Size, skipped: Demand, evicted: Size }
 
 pub type Problem =
@@ -50,7 +49,7 @@ pub type Scene {
   catalog: Catalog = Catalog(),
   effects: List<Playing> = [],
   played: Int = 0,
-  now: Micros = 0,
+  now: Moment = 0,
   reports: List<Report> = [],
   canvas: Canvas = Canvas(),
 }
@@ -134,7 +133,10 @@ export fn Scene.stop(edit self, id: EffectId) {
 export fn Scene.tick(edit self, elapsed_us: Int, camera: Camera) -> Totals fails Problem {
   claim if fails { identical(self, old self) }
   claim @budget == old @budget
-  claim succeeds == (catalog.is_time(elapsed_us) and camera.is_valid())
+  claim succeeds
+    == (catalog.is_time(elapsed_us)
+      and old @now + elapsed_us <= catalog.end_of_time
+      and camera.is_valid())
 
   // The effects that play on matter as much as they did.
   claim every playing in @effects {
@@ -150,7 +152,7 @@ export fn Scene.tick(edit self, elapsed_us: Int, camera: Camera) -> Totals fails
       and reserves.are_kept(outcomes(old @effects, camera, @reports), @budget)
   }
 
-  if not catalog.is_time(elapsed_us) { fail :bad_time }
+  if not catalog.is_time(elapsed_us) or @now + elapsed_us > catalog.end_of_time { fail :bad_time }
   if not camera.is_valid() { fail :bad_camera }
 
   for at, edit playing in @effects {
@@ -221,7 +223,7 @@ fn add_up(reports: [Report]) -> Totals {
     live: reports.sum(report => report.live),
     born: reports.sum(report => report.born),
     expired: reports.sum(report => report.expired),
-    skipped: reports.sum(report => report.skipped),
+    skipped: budget.capped(reports.sum(report => i128(report.skipped))),
     evicted: reports.sum(report => report.evicted),
   }
 }

@@ -238,3 +238,18 @@ test "with a quarter of what it wants, an effect keeps every rocket and thins th
   for _ in 0..10 { _ = scene.tick(99 * ms, camera) }
   expect scene.heights(1).size == 10 and scene.heights(0).size == 240
 }
+
+test "a tick that would run the clock out is refused, and shorter ones still work" {
+  day = catalog.max_time_us
+  var scene = Scene { budget: 10, now: catalog.end_of_time - ms }
+  _ = scene.play(cue_for(scene.define([Emitter { ..lasting(day), rate: 1000.0 }])))
+  expect scene.tick(day, camera) fails :bad_time
+  expect scene.tick(ms + 1, camera) fails :bad_time
+  expect scene.tick(ms, camera).live == 1
+  expect scene.tick(0, camera).live == 1
+}
+
+test "the total of skipped births stops at the largest Int" {
+  report = Report { effect: EffectId { number: 1 }, skipped: Int.max_value() - 1 }
+  expect add_up([report, report]).skipped == Int.max_value()
+}

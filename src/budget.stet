@@ -8,6 +8,10 @@ pub type Count = Int where 0 <= it < 1 << 32
 // A number of particles that were asked for, which can be far more than would fit in memory.
 pub type Demand = Int where it >= 0
 
+// Even more can be asked for than an Int can count.
+pub const max_demand = Int.max_value()
+pub fn capped(wanted: i128) -> Demand { Int(min(wanted, max_demand)) }
+
 // Only the ratios between distances matter here.
 pub const max_distance = 1 << 30
 pub type Distance = Int where 1 <= it <= max_distance

@@ -11,6 +11,11 @@ import ./schedule { Rate, Schedule }
 export const max_time_us = 86_400_000_000
 export const max_magnitude: F32 = 1_000_000_000.0
 
+// A scene's clock stops here, after 36,000 years, so that it can still tell when each particle
+// dies.
+pub const end_of_time = schedule.max_micros - max_time_us
+pub type Moment = Int where 0 <= it <= end_of_time
+
 // A tick is run in steps no longer than the shortest life, so this bounds the number of steps.
 export const min_life_us = 1000
 

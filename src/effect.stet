@@ -7,7 +7,7 @@
 // has a rank, which is spread evenly among those born close together, and an effect keeps its
 // lowest ranks. It then has the same shape, only sparser.
 
-import ./budget { Count, Demand }
+import ./budget { Count, Demand, capped, max_demand }
 import ./catalog { Catalog, Design }
 import ./motion { Stroke, Vector }
 import ./particle { Particle, Rank }
@@ -26,6 +26,7 @@ pub data Report {
   // How many reached the end of their lives.
   expired: Size = 0,
   // These two are what was thinned: births that didn't happen, and lives that were cut short.
+  // `skipped` stops at the largest Int.
   skipped: Demand = 0,
   evicted: Size = 0,
 }
@@ -114,7 +115,7 @@ pub fn Effect.expire(edit self, catalog: Catalog, now: Micros) {
 // Finds the births that are due before `now`, and returns how many particles the effect would have
 // with all of them.
 pub fn Effect.count_wanted(edit self, catalog: Catalog, now: Micros) -> Demand {
-  claim result == @wanted() and @report == old @report
+  claim result == min(@wanted(), max_demand) and @report == old @report
   claim result >= @particles.size and @particles.size == old @particles.size
 
   for edit source in @sources {
@@ -123,14 +124,18 @@ pub fn Effect.count_wanted(edit self, catalog: Catalog, now: Micros) -> Demand {
     if is_new and source.due > 0 { @children.spread(edit source) }
   }
 
-  @particles.size + @waiting()
+  capped(@waiting() + @particles.size)
 }
 
 pub spec fn Effect.wanted(self) -> Int {
   @particles.size + @sources.sum(source => source.due - source.next)
 }
 
-fn Effect.waiting(self) -> Demand { @sources.sum(source => source.due - source.next) }
+fn Effect.waiting(self) -> i128 {
+  claim result == @wanted() - @particles.size and result >= 0
+
+  @sources.sum(source => i128(source.waiting()))
+}
 
 // Makes as many of the births that `count_wanted` found, and keeps as many of the living, as add up
 // to `grant`. Returns true if a newborn began a trail, whose own births haven't been counted yet.
@@ -140,9 +145,10 @@ pub fn Effect.settle(edit self, catalog: Catalog, now: Micros, grant: Count) -> 
   claim @particles.size == grant and @report.adds_to(old @report)
 
   // Every birth that was due has either happened or been reported, and so has every eviction.
-  claim @report.born + @report.skipped
-    == old (@report.born + @report.skipped + @wanted() - @particles.size)
-  claim @thinned() == old (@thinned() + @wanted()) - grant
+  claim @report.skipped == max_demand
+    or @report.born + @report.skipped
+      == old (@report.born + @report.skipped + @wanted() - @particles.size)
+  claim if grant == (old self).wanted() { @thinned() == (old self).thinned() }
 
   due = @waiting()
   var candidates = @list_candidates(catalog, due, grant)
@@ -155,7 +161,7 @@ pub fn Effect.settle(edit self, catalog: Catalog, now: Micros, grant: Count) -> 
 
   born = grant - kept
   @report.born += born
-  @report.skipped += due - born
+  @report.skipped = capped(due - born + @report.skipped)
   var trails = List<Source>()
   evicted = @particles.split_off(kept)
   @report.evicted += evicted.size
@@ -193,12 +199,7 @@ fn end_trails(edit sources: List<Source>, parents: [Particle], catalog: Catalog)
 
 // Ranks the births that are due. If there are far more than could be granted, it takes an even
 // sample, so that the work depends on the budget and not on what an emitter asks for.
-fn Effect.list_candidates(
-  edit self,
-  catalog: Catalog,
-  due: Demand,
-  grant: Count,
-) -> List<Candidate> {
+fn Effect.list_candidates(edit self, catalog: Catalog, due: i128, grant: Count) -> List<Candidate> {
   claim result.size <= @wanted() - @particles.size and @wanted() == (old self).wanted()
   claim @report == old @report and identical(@particles, old @particles)
 
@@ -206,13 +207,13 @@ fn Effect.list_candidates(
   if grant == 0 { return candidates }
 
   // Parents are sampled apart, so that no number of childless births can push one out.
-  var parents: Demand = 0
+  var parents: i128 = 0
   for source in @sources {
     if source.makes_parents(catalog) { parents += source.waiting() }
   }
 
-  parent_stride = max(parents / grant, 1)
-  childless_stride = max((due - parents) / grant, 1)
+  parent_stride = max(capped(parents) / grant, 1)
+  childless_stride = max(capped(due - parents) / grant, 1)
   for at, edit source in @sources {
     invariant candidates.size <= (old @sources)[..at].sum(each => each.due - each.next)
 

@@ -73,3 +73,15 @@ test "a huge burst costs no more than its grant, and doesn't crowd out a lone fl
   expect report.born == 10 and report.skipped == (1 << 32) - 10
   expect rig.effect.particles.count(p => p.recipe == 1) == 1
 }
+
+test "more births than an Int can count are thinned, and reported as the largest Int" {
+  var rig = Rig(List.filled(40, Emitter { ..lasting(second), rate: 1e6 }))
+  report = rig.step(1 << 58, 10)
+  expect report.born == 10 and report.skipped == Int.max_value()
+}
+
+test "skipped births stop at the largest Int over the steps of one tick" {
+  var rig = Rig([Emitter { ..lasting(second), burst: 100 }])
+  rig.effect.report.skipped = Int.max_value() - 1
+  expect rig.step(ms, 10).skipped == Int.max_value()
+}

@@ -5,7 +5,7 @@
 
 // A length of time, or the time since the scene began, in microseconds.
 pub type Micros = Int where 0 <= it <= max_micros
-const max_micros = 1 << 60
+pub const max_micros = 1 << 60
 
 // A rate is a count of particles in 1,000 seconds, and is at most one in each microsecond.
 pub const rate_period = 1_000_000_000

@@ -1,6 +1,7 @@
 // A source is one emitter that's running. It numbers, times and ranks its births.
 
 import splitmix
+import ./budget { Demand }
 import ./catalog { Catalog, Design }
 import ./motion { Stroke, Vector }
 import ./particle { Birth, Particle, Rank, childless_rank }
@@ -89,7 +90,7 @@ pub fn Children.spread(edit self, edit source: Source) {
   next.fraction = next.fraction +% source_step
 }
 
-pub fn Source.waiting(self) -> Size { @due - @next }
+pub fn Source.waiting(self) -> Demand { @due - @next }
 
 pub fn Source.makes_parents(self, catalog: Catalog) -> Bool { catalog.recipes[@recipe].is_parent() }
 

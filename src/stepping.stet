@@ -234,7 +234,7 @@ fn share_round(edit effects: [Playing], catalog: Catalog, now: Micros, limit: Co
 
     invariant every i in 0..at {
       requests[i].wanted >= effects[i].effect.particles.size
-        and requests[i].wanted == effects[i].effect.wanted()
+        and requests[i].wanted == min(effects[i].effect.wanted(), budget.max_demand)
         and requests[i].priority == effects[i].priority
         and requests[i].reserved == effects[i].reserved
     }
@@ -250,8 +250,9 @@ fn share_round(edit effects: [Playing], catalog: Catalog, now: Micros, limit: Co
   for at, edit playing in effects {
     invariant every i in 0..at {
       effects[i].effect.particles.size == grants[i]
-        and effects[i].effect.thinned()
-          == counted[i].effect.thinned() + requests[i].wanted - grants[i]
+        and if grants[i] == requests[i].wanted {
+          effects[i].effect.thinned() == counted[i].effect.thinned()
+        }
     }
 
     invariant live(effects[..at]) == grants[..at].sum()
