@@ -10,7 +10,12 @@ pub type Demand = Int where it >= 0
 
 // Even more can be asked for than an Int can count.
 pub const max_demand = Int.max_value()
-pub fn capped(wanted: i128) -> Demand { Int(min(wanted, max_demand)) }
+
+pub fn capped(wanted: i128) -> Demand {
+  require wanted >= 0
+
+  Int(min(wanted, max_demand))
+}
 
 // Only the ratios between distances matter here.
 pub const max_distance = 1 << 30
@@ -147,8 +152,11 @@ fn end_of_priority(requests: [Request], start: Size) -> Size {
   end
 }
 
+// The highest level would give the farthest effect more than the largest budget.
+type Level = Int where 0 <= it <= (1 << 32) * max_distance
+
 // At a given level, an effect that's twice as far away gets half as many spare particles.
-fn Request.share_at(self, level: Int) -> Demand { min(@wanted, @protected() + level / @distance) }
+fn Request.share_at(self, level: Level) -> Demand { min(@wanted, @protected() + level / @distance) }
 
 // How many particles the requests take at this level, beyond their reserves.
 spec fn needed_at(requests: [Request], level: Int) -> Int {
@@ -160,8 +168,8 @@ spec fn Request.extra_at(self, level: Int) -> Int {
 }
 
 // Returns the highest level at which the requests need no more than `spare` beyond their reserves.
-fn fair_level(requests: [Request], spare: Count) -> Int {
-  claim result >= 0
+fn fair_level(requests: [Request], spare: Count) -> Level {
+  claim result < (1 << 32) * max_distance
   claim needed_at(requests, result + 1) > spare or every request in requests {
     request.extra_at(result + 1) == request.wanted - request.protected()
   }
@@ -177,7 +185,7 @@ fn fair_level(requests: [Request], spare: Count) -> Int {
     }
 
     level = low + (high - low) / 2
-    needed = requests.sum(request => request.share_at(level) - request.protected())
+    needed = requests.sum(request => i128(request.share_at(level) - request.protected()))
     prove needed == needed_at(requests, level)
     if needed <= spare { low = level } else { high = level }
   }

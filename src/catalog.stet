@@ -4,7 +4,7 @@ import math { pi }
 import vectors { vec3 }
 import ./curve { ColorKey, SizeKey }
 import ./motion { Forces, Vector }
-import ./schedule { Rate, Schedule }
+import ./schedule { Micros, Rate, Schedule }
 
 // No time that the engine gives may be over a day, and no coordinate, speed, force, size or color
 // may be beyond a billion. Within those, no particle can travel far enough to overflow a float.
@@ -87,6 +87,8 @@ pub type Recipe {
   // flash is beside a burst of sparks that have trails.
   pub readonly is_outnumbered: Bool = false,
 }
+  claim @min_life <= @max_life and @schedule.delay <= max_time_us
+  claim not @emitter.sizes.is_empty() and not @emitter.colors.is_empty()
 
 pub fn Recipe.is_parent(self) -> Bool { @on_death is not none or @trail is not none }
 
@@ -94,11 +96,24 @@ pub fn Recipe.is_parent(self) -> Bool { @on_death is not none or @trail is not n
 pub data Design { first: Size, end: Size, shortest_life: Life, is_endless: Bool }
 
 pub type Catalog { pub readonly recipes: List<Recipe> = [], designs: List<Design> = [] }
+  claim every design in @designs { design.is_within(@recipes.size) }
+  claim every recipe in @recipes { recipe.has_children_within(@recipes.size) }
+
+pub spec fn Design.is_within(self, recipes: Int) -> Bool { @first <= @end <= recipes }
+
+pub spec fn Recipe.has_children_within(self, recipes: Int) -> Bool {
+  (if @on_death is some(child) { child.is_within(recipes) })
+    and (if @trail is some(child) { child.is_within(recipes) })
+}
 
 pub fn Catalog.new() -> Catalog { Catalog {} }
 
 pub fn Catalog.define(edit self, emitters: [Emitter]) -> DesignId fails BadEmitter {
   claim if fails { identical(self, old self) }
+
+  // The effects that are playing still find their recipes.
+  claim @recipes.size >= old @recipes.size
+    and every i in 0..old @recipes.size { identical(@recipes[i], (old @recipes)[i]) }
 
   var recipes = List<Recipe>(), shortest_life: Life = max_time_us
   for at, emitter in emitters {
@@ -124,6 +139,10 @@ pub fn Catalog.design(self, id: DesignId) -> Design? {
 // Marks the recipes whose first particles live only while the design's largest burst gives it two
 // childless particles for each emitter. Keeping those can't amount to keeping more than half.
 fn Catalog.mark_outnumbered(self, edit recipes: [Recipe]) {
+  proved require every recipe in recipes { recipe.has_children_within(@recipes.size) }
+
+  claim every recipe in recipes { recipe.has_children_within(@recipes.size) }
+
   largest = recipes.max_by(recipe => recipe.schedule.burst) else return
   if largest.schedule.burst < 2 * recipes.size { return }
 
@@ -135,7 +154,9 @@ fn Catalog.mark_outnumbered(self, edit recipes: [Recipe]) {
 }
 
 // Returns how long after its birth a particle is sure to be childless, or to trail one that is.
-fn Catalog.childless_time(self, recipe: Recipe) -> Int {
+fn Catalog.childless_time(self, recipe: Recipe) -> Micros {
+  proved require recipe.has_children_within(@recipes.size)
+
   if not recipe.is_parent() { return recipe.min_life }
   trail = recipe.trail else return 0
 
@@ -150,6 +171,8 @@ fn Catalog.childless_time(self, recipe: Recipe) -> Int {
 }
 
 fn Catalog.check(self, emitter: Emitter) -> Recipe fails Field {
+  claim if succeeds { result.has_children_within(@recipes.size) }
+
   schedule = check_schedule(emitter)
   min_life = Life.of(emitter.min_life_us) else fail :life
   max_life = Life.of(emitter.max_life_us) else fail :life

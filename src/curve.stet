@@ -10,11 +10,15 @@ pub data SizeKey { at: F32, size: F32 }
 pub data ColorKey { at: F32, color: Color }
 
 pub fn size_at(keys: [SizeKey], age: F32) -> F32 {
+  require not keys.is_empty()
+
   (from, to, blend) = locate(keys, age, key => key.at)
   keys[from].size + (keys[to].size - keys[from].size) * blend
 }
 
 pub fn color_at(keys: [ColorKey], age: F32) -> Color {
+  require not keys.is_empty()
+
   (from, to, blend) = locate(keys, age, key => key.at)
   keys[from].color + (keys[to].color - keys[from].color) * blend
 }
@@ -28,6 +32,10 @@ pub fn are_in_order(times: [F32]) -> Bool {
 // Returns the keys on each side of this age, and how far it is from one to the other. A curve is
 // flat before its first key and after its last.
 fn locate<Key>(keys: [Key], age: F32, time: fn(Key) -> F32) -> (Int, Int, F32) {
+  require not keys.is_empty()
+
+  claim 0 <= result.0 <= result.1 < keys.size
+
   // Curves are short and ages are mixed, so counting is faster than a search that branches.
   passed = keys.count(key => time(key) <= age)
   (from, to) = (max(passed - 1, 0), min(passed, keys.size - 1))

@@ -5,6 +5,7 @@
 
 import math { tau }
 import vectors { vec3 }
+import ./schedule { Micros }
 
 pub type Vector = vectors.Vec3<F32>
 
@@ -54,9 +55,9 @@ fn perpendiculars(axis: Vector) -> (Vector, Vector) {
 }
 
 // The straight line that an effect moves along in one tick.
-pub data Stroke { from: Vector, to: Vector, start: Int = 0, length: Int = 0 }
+pub data Stroke { from: Vector, to: Vector, start: Micros = 0, length: Micros = 0 }
 
 // Returns where the effect is at a time within the tick.
-pub fn Stroke.at(self, time: Int) -> Vector {
+pub fn Stroke.at(self, time: Micros) -> Vector {
   @from + (@to - @from) * (F32(time - @start) / F32(@length))
 }
