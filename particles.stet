@@ -3,9 +3,11 @@
 // The engine defines designs, plays them as effects, and calls `tick` once a frame. A call that
 // fails changes nothing.
 
+must only panic explicitly
+
 import ./src/budget { Count, Demand, Distance }
 import ./src/catalog { BadEmitter, Catalog, DesignId, Emitter, Field, Moment }
-import ./src/effect { Effect, EffectId, Report }
+import ./src/effect { Effect, EffectId, Report, tally }
 import ./src/motion { Vector }
 import ./src/reserves { Outcome, Terms }
 import ./src/sprites { Canvas, Sprite }
@@ -58,8 +60,8 @@ pub type Scene {
   claim stepping.live(@effects) <= @budget
   claim @canvas.far_to_near.size == stepping.live(@effects)
   claim sprites.is_far_to_near(@canvas.far_to_near)
-  claim stepping.in_play_order(@effects)
-  claim every playing in @effects {
+  claim stepping.in_play_order(@effects) and stepping.all_fit(@effects, @catalog, @now)
+  claim @played >= 0 and every playing in @effects {
     playing.id.number <= @played and playing.effect.thinned() == 0
   }
 
@@ -172,6 +174,8 @@ export fn Scene.tick(edit self, elapsed_us: Int, camera: Camera) -> Totals fails
       @reports[i] == Report { ..stepped[i].effect.report, live: stepped[i].effect.particles.size }
     }
 
+    invariant every i in 0..at { @effects[i].effect.thinned() == 0 }
+
     @reports.push(playing.effect.take_report())
     playing.effect.trim_memory()
   }
@@ -219,13 +223,16 @@ fn Scene.find(self, id: EffectId) -> Size? {
 }
 
 fn add_up(reports: [Report]) -> Totals {
-  Totals {
-    live: reports.sum(report => report.live),
-    born: reports.sum(report => report.born),
-    expired: reports.sum(report => report.expired),
-    skipped: budget.capped(reports.sum(report => i128(report.skipped))),
-    evicted: reports.sum(report => report.evicted),
+  var totals = Totals { live: 0, born: 0, expired: 0, skipped: 0, evicted: 0 }
+  for report in reports {
+    totals.live = tally(totals.live, report.live)
+    totals.born = tally(totals.born, report.born)
+    totals.expired = tally(totals.expired, report.expired)
+    totals.skipped = budget.capped(i128(totals.skipped) + report.skipped)
+    totals.evicted = tally(totals.evicted, report.evicted)
   }
+
+  totals
 }
 
 fn Camera.is_valid(self) -> Bool {

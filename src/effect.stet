@@ -8,9 +8,9 @@
 // lowest ranks. It then has the same shape, only sparser.
 
 import ./budget { Count, Demand, capped, max_demand }
-import ./catalog { Catalog, Design }
+import ./catalog { Catalog, Design, Moment }
 import ./motion { Stroke, Vector }
-import ./particle { Particle, Rank }
+import ./particle { Particle, Rank, childless_rank }
 import ./schedule { Micros }
 import ./source { Children, Origin, Source }
 
@@ -31,6 +31,11 @@ pub data Report {
   evicted: Size = 0,
 }
 
+// Adds to one tick's count of particles that really lived. To make 2^56 would take it decades.
+pub fn tally(count: Size, more: Size) -> Size {
+  Size.of(count + more) else panic("a tick made 2^56 particles")
+}
+
 pub spec fn Report.adds_to(self, earlier: Report) -> Bool {
   @live == earlier.live
     and @born >= earlier.born
@@ -40,6 +45,16 @@ pub spec fn Report.adds_to(self, earlier: Report) -> Bool {
 
 // A birth that will happen if its rank is low enough.
 type Candidate { rank: Rank, source: Size, number: Int }
+
+spec fn Candidate.is_due(self, sources: [Source], catalog: Catalog) -> Bool {
+  source = sources.get(@source) else return false
+  source.next <= @number < source.due
+    and (@rank < childless_rank or not source.is_of_parents(catalog))
+}
+
+spec fn are_same_but_for_ranks(a: [Source], b: [Source]) -> Bool {
+  a.size == b.size and every i in 0..a.size { a[i].is_same_but_for_ranks(b[i]) }
+}
 
 pub type Effect {
   pub readonly particles: List<Particle> = [],
@@ -57,6 +72,22 @@ pub type Effect {
   // No particle comes or goes unreported.
   claim @particles.size == @report.live + @report.born - @report.expired - @report.evicted
 
+// Says that all of its particles and sources belong to the catalog, and none is ahead of `now`.
+pub spec fn Effect.fits(self, catalog: Catalog, now: Int) -> Bool {
+  (every particle in @particles { particle.fits(catalog) })
+    and every source in @sources { source.fits(catalog, now) }
+}
+
+pub proof fn fits_later(effect: Effect, catalog: Catalog, now: Int, later: Int) {
+  require effect.fits(catalog, now) and now <= later
+
+  claim effect.fits(catalog, later)
+
+  prove every each in effect.sources { each.fits(catalog, later) } by {
+    source.fits_later(each, catalog, now, later)
+  }
+}
+
 // `direction` has to be a unit vector.
 pub fn Effect.new(
   id: EffectId,
@@ -65,6 +96,8 @@ pub fn Effect.new(
   direction: Vector,
   now: Micros,
 ) -> Effect {
+  proved require id.number >= 0
+
   stroke = Stroke { from: position, to: position }
   var effect = Effect { position, stroke, direction, report: Report { effect: id } }
   origin = Origin {
@@ -97,10 +130,15 @@ pub fn Effect.begin_tick(edit self, start: Micros, length: Micros) {
 
 // Removes the particles whose lives ended before `now`, and starts their children.
 pub fn Effect.expire(edit self, catalog: Catalog, now: Micros) {
+  proved require @fits(catalog, now)
+
+  claim @fits(catalog, now)
   claim @thinned() == (old self).thinned() and @report.adds_to(old @report)
 
   before = @particles.size
   @particles.retain(particle => {
+    invariant every source in @sources { source.fits(catalog, now) }
+
     if particle.dies >= now { return true }
     if catalog.recipes[particle.recipe].on_death is some(child) {
       @children.start(edit @sources, catalog, child, Origin.at_death(particle, catalog))
@@ -109,12 +147,15 @@ pub fn Effect.expire(edit self, catalog: Catalog, now: Micros) {
     false
   })
 
-  @report.expired += before - @particles.size
+  @report.expired = tally(@report.expired, before - @particles.size)
 }
 
 // Finds the births that are due before `now`, and returns how many particles the effect would have
 // with all of them.
 pub fn Effect.count_wanted(edit self, catalog: Catalog, now: Micros) -> Demand {
+  proved require @fits(catalog, now)
+
+  claim @fits(catalog, now)
   claim result == min(@wanted(), max_demand) and @report == old @report
   claim result >= @particles.size and @particles.size == old @particles.size
 
@@ -139,9 +180,10 @@ fn Effect.waiting(self) -> i128 {
 
 // Makes as many of the births that `count_wanted` found, and keeps as many of the living, as add up
 // to `grant`. Returns true if a newborn began a trail, whose own births haven't been counted yet.
-pub fn Effect.settle(edit self, catalog: Catalog, now: Micros, grant: Count) -> Bool {
-  proved require grant <= @wanted()
+pub fn Effect.settle(edit self, catalog: Catalog, now: Moment, grant: Count) -> Bool {
+  proved require @fits(catalog, now) and grant <= @wanted()
 
+  claim @fits(catalog, now)
   claim @particles.size == grant and @report.adds_to(old @report)
 
   // Every birth that was due has either happened or been reported, and so has every eviction.
@@ -152,6 +194,7 @@ pub fn Effect.settle(edit self, catalog: Catalog, now: Micros, grant: Count) -> 
 
   due = @waiting()
   var candidates = @list_candidates(catalog, due, grant)
+  prove @fits(catalog, now)
   var kept = min(@particles.size, grant)
   if @particles.size + due > grant {
     @particles.sort_by_int(particle => particle.rank)
@@ -160,13 +203,24 @@ pub fn Effect.settle(edit self, catalog: Catalog, now: Micros, grant: Count) -> 
   }
 
   born = grant - kept
-  @report.born += born
+  prove born <= due
+    and if grant == due + @particles.size { born == due and kept == @particles.size }
+  @report.born = tally(@report.born, born)
   @report.skipped = capped(due - born + @report.skipped)
   var trails = List<Source>()
   evicted = @particles.split_off(kept)
-  @report.evicted += evicted.size
+  @report.evicted = tally(@report.evicted, evicted.size)
   for candidate in candidates[..born] {
-    birth = @sources[candidate.source].birth(catalog, candidate.number, candidate.rank, @stroke)
+    invariant every particle in @particles { particle.fits(catalog) }
+    invariant every source in trails { source.fits(catalog, now) }
+
+    birth = @sources[candidate.source].birth(
+      catalog,
+      candidate.number,
+      candidate.rank,
+      @stroke,
+      proof_only(now),
+    )
     particle = Particle(catalog, birth, @direction)
     @particles.push(particle)
     if catalog.recipes[particle.recipe].trail is some(trail) {
@@ -176,16 +230,30 @@ pub fn Effect.settle(edit self, catalog: Catalog, now: Micros, grant: Count) -> 
 
   @peak = max(@peak, @particles.size + @sources.size + trails.size)
 
-  // A skipped birth is gone for good. Making it up later would only add to the next shortage.
-  for edit source in @sources { source.clear_waiting() }
-  @sources.retain(source => not source.is_over(catalog, now))
+  move_on(edit @sources, catalog, now)
   end_trails(edit @sources, evicted, catalog)
   @sources.extend(trails)
   not trails.is_empty()
 }
 
+// A skipped birth is gone for good. Making it up later would only add to the next shortage.
+fn move_on(edit sources: List<Source>, catalog: Catalog, now: Micros) {
+  proved require every source in sources { source.fits(catalog, now) }
+
+  claim every source in sources { source.fits(catalog, now) }
+
+  for edit source in sources { source.clear_waiting() }
+  sources.retain(source => not source.is_over(catalog, now))
+}
+
 // Ends the trails that ride on these particles, which are told apart by their seeds.
 fn end_trails(edit sources: List<Source>, parents: [Particle], catalog: Catalog) {
+  proved require every parent in parents { parent.fits(catalog) }
+
+  claim every kept in sources {
+    any was in old sources { identical(kept, was) }
+  }
+
   var seeds = Set<u64>()
   for parent in parents {
     if catalog.recipes[parent.recipe].trail is not none { seeds.add(parent.seed) }
@@ -200,34 +268,69 @@ fn end_trails(edit sources: List<Source>, parents: [Particle], catalog: Catalog)
 // Ranks the births that are due. If there are far more than could be granted, it takes an even
 // sample, so that the work depends on the budget and not on what an emitter asks for.
 fn Effect.list_candidates(edit self, catalog: Catalog, due: i128, grant: Count) -> List<Candidate> {
-  claim result.size <= @wanted() - @particles.size and @wanted() == (old self).wanted()
-  claim @report == old @report and identical(@particles, old @particles)
+  proved require due == @wanted() - @particles.size
+  proved require every source in @sources {
+    source.recipe < catalog.recipes.size and source.origin.lowest_rank < childless_rank
+  }
+
+  claim min(due, grant) <= result.size <= due
+  claim every candidate in result { candidate.is_due(@sources, catalog) }
+  claim identical(self, Effect { ..old self, sources: @sources })
+  claim are_same_but_for_ranks(@sources, old @sources)
 
   var candidates = List<Candidate>()
   if grant == 0 { return candidates }
 
   // Parents are sampled apart, so that no number of childless births can push one out.
   var parents: i128 = 0
-  for source in @sources {
+  for at, source in @sources {
+    invariant parents == waiting_in(@sources[..at], catalog, true)
+    invariant 0 <= parents <= at * max_demand
+    invariant parents + waiting_in(@sources[..at], catalog, false)
+      == @sources[..at].sum(each => each.due - each.next)
+
     if source.makes_parents(catalog) { parents += source.waiting() }
   }
 
   parent_stride = max(capped(parents) / grant, 1)
+  prove 0 <= parents <= due
+  prove due - parents == waiting_in(@sources, catalog, false)
   childless_stride = max(capped(due - parents) / grant, 1)
+  spec var of_parents = 0
+  spec var of_childless = 0
   for at, edit source in @sources {
+    invariant are_same_but_for_ranks(@sources, old @sources)
+    invariant every candidate in candidates { candidate.is_due(old @sources, catalog) }
     invariant candidates.size <= (old @sources)[..at].sum(each => each.due - each.next)
+    invariant candidates.size == of_parents + of_childless and of_parents >= 0 and of_childless >= 0
+    invariant of_parents * parent_stride >= waiting_in((old @sources)[..at], catalog, true)
+    invariant of_childless * childless_stride >= waiting_in((old @sources)[..at], catalog, false)
 
     spec listed = candidates.size
     stride = if source.makes_parents(catalog) { parent_stride } else { childless_stride }
     for number in source.next..source.due by stride {
-      invariant candidates.size - listed <= number - source.next
+      invariant (candidates.size - listed) * stride == number - source.next
+      invariant every candidate in candidates { candidate.is_due(old @sources, catalog) }
+      invariant source.is_same_but_for_ranks((old @sources)[at])
 
       rank = source.take_rank(catalog, number, min(stride, source.due - number))
       candidates.push(Candidate { rank, source: at, number })
     }
+
+    prove (candidates.size - listed) * stride >= source.due - source.next
+    spec of_parents += if source.is_of_parents(catalog) { candidates.size - listed } else { 0 }
+    spec of_childless += if source.is_of_parents(catalog) { 0 } else { candidates.size - listed }
   }
 
   candidates
+}
+
+spec fn waiting_in(sources: [Source], catalog: Catalog, of_parents: Bool) -> Int {
+  sources.sum(source => if source.is_of_parents(catalog) == of_parents {
+    source.due - source.next
+  } else {
+    0
+  })
 }
 
 // Returns how many of the `grant` lowest ranks belong to the living. Both lists are sorted by rank,
@@ -249,6 +352,8 @@ fn count_kept(living: [Particle], candidates: [Candidate], grant: Count) -> Size
 // Gives back memory that's mostly unused. Otherwise every effect that once had the whole budget
 // would go on holding that much.
 pub fn Effect.trim_memory(edit self) {
+  claim identical(self, Effect { ..old self, peak: @peak })
+
   held = @particles.size + @sources.size
   if held >= @peak / 4 { return }
   @particles.shrink_to_fit()
@@ -258,6 +363,12 @@ pub fn Effect.trim_memory(edit self) {
 
 // Returns what has happened since the last call.
 pub fn Effect.take_report(edit self) -> Report {
+  claim result == Report { ..old @report, live: @particles.size }
+  claim identical(self, Effect {
+    ..old self,
+    report: Report { effect: result.effect, live: result.live },
+  })
+
   report = Report { ..@report, live: @particles.size }
   @report = Report { effect: report.effect, live: report.live }
   report

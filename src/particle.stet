@@ -1,7 +1,7 @@
 // A particle never changes after its birth. Where it is and how it looks follow from its age.
 
 import random
-import ./catalog { Catalog }
+import ./catalog { Catalog, Moment }
 import ./motion { Vector }
 import ./schedule { Micros }
 
@@ -11,7 +11,7 @@ pub const childless_rank = 1 << 61
 pub type Rank = Int where 0 <= it < 2 * childless_rank
 
 pub data Particle {
-  recipe: u32,
+  recipe: Size,
   rank: Rank,
   origin: Vector,
   velocity: Vector,
@@ -20,10 +20,21 @@ pub data Particle {
   seed: u64,
 }
 
+// Says that its recipe is in the catalog, and that a parent ranks with the parents.
+pub spec fn Particle.fits(self, catalog: Catalog) -> Bool {
+  recipe = catalog.recipes.get(@recipe) else return false
+  (recipe.on_death is none and recipe.trail is none) or @rank < childless_rank
+}
+
 // Where and when a particle begins, before its life and velocity are drawn.
-pub data Birth { recipe: u32, rank: Rank, position: Vector, time: Micros, seed: u64 }
+pub data Birth { recipe: Size, rank: Rank, position: Vector, time: Moment, seed: u64 }
 
 pub fn Particle.new(catalog: Catalog, birth: Birth, direction: Vector) -> Particle {
+  proved require birth.recipe < catalog.recipes.size
+
+  claim (result.recipe, result.rank, result.born) == (birth.recipe, birth.rank, birth.time)
+  claim result.born < result.dies
+
   recipe = catalog.recipes[birth.recipe]
   emitter = recipe.emitter
 
@@ -45,5 +56,7 @@ pub fn Particle.new(catalog: Catalog, birth: Birth, direction: Vector) -> Partic
 pub fn Particle.seconds_old(self, time: Micros) -> F32 { F32(time - @born) / 1_000_000.0 }
 
 pub fn Particle.position(self, catalog: Catalog, time: Micros) -> Vector {
+  proved require @recipe < catalog.recipes.size
+
   @origin + catalog.recipes[@recipe].forces.travel(@velocity, @seconds_old(time))
 }

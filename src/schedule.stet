@@ -37,6 +37,13 @@ pub spec fn Schedule.exact_count(self, age: Int) -> Int {
 // Returns the emitter's age when a particle is born. Particles are numbered from 0, and this one
 // has to be among those that `count_before` has counted.
 pub fn Schedule.birth_age(self, number: Int) -> Micros {
+  proved require 0 <= number < @exact_count(max_micros)
+
+  // A particle is never counted before it's born.
+  claim every age: Micros {
+    if number < @exact_count(age) { result < age }
+  }
+
   if number < @burst { return @delay }
   in_stream = number - @burst
   @delay + in_stream / @rate * rate_period + in_stream % @rate * rate_period / @rate

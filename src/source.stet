@@ -2,7 +2,7 @@
 
 import splitmix
 import ./budget { Demand }
-import ./catalog { Catalog, Design }
+import ./catalog { Catalog, Design, Moment }
 import ./motion { Stroke, Vector }
 import ./particle { Birth, Particle, Rank, childless_rank }
 import ./schedule { Micros }
@@ -16,7 +16,7 @@ pub type Anchor = effect | point(Vector) | particle(Particle)
 pub data Origin { anchor: Anchor, start: Micros, seed: u64, lowest_rank: Rank }
 
 pub type Source {
-  recipe: u32,
+  pub readonly recipe: Size,
   pub readonly origin: Origin,
   // The particles numbered from `next` up to `due` are waiting to be born.
   pub readonly next: Int = 0,
@@ -27,6 +27,32 @@ pub type Source {
   keeps_first: Bool = true,
 } where 0 <= next <= due
 
+// Says that it had begun by `now`, and that any particle which it rides on is one of the catalog's.
+pub spec fn Origin.fits(self, catalog: Catalog, now: Int) -> Bool {
+  @start <= now
+    and @lowest_rank < childless_rank
+    and if @anchor is :particle(parent) {
+      parent.recipe < catalog.recipes.size and @start <= parent.dies
+    }
+}
+
+// Says that its recipe is in the catalog, and that it hasn't run ahead of `now`.
+pub spec fn Source.fits(self, catalog: Catalog, now: Int) -> Bool {
+  @recipe < catalog.recipes.size and @origin.fits(catalog, now) and @due <= @count_at(catalog, now)
+}
+
+pub proof fn fits_later(source: Source, catalog: Catalog, now: Int, later: Int) {
+  require source.fits(catalog, now) and now <= later
+
+  claim source.fits(catalog, later)
+
+  schedule.count_never_falls(
+    catalog.recipes[source.recipe].schedule,
+    source.age_at(now),
+    source.age_at(later),
+  )
+}
+
 // Stepping by the golden ratio keeps any run of a source's ranks evenly spread. Sources start a
 // step of root two apart, so that they're also spread across many sources that have few births.
 const birth_step: u64 = 0x9e37_79b9_7f4a_7c15
@@ -34,13 +60,15 @@ const source_step: u64 = 0x6a09_e667_f3bc_c908
 
 // Starts one effect's children. A child's emitter has a source for each parent, and is thinned as a
 // whole, so those sources mustn't all begin with the same ranks.
-pub type Children { by_recipe: Map<u32, NextSource> = Map() }
+pub type Children { by_recipe: Map<Size, NextSource> = Map() }
 
 // What a childless recipe's next source begins with. Only one source at a time keeps its first
 // particle, or else an emitter that has many parents would keep more than its share.
 type NextSource { fraction: u64 = 0, keeps_first_from: Int = 0 }
 
 pub fn Origin.at_death(parent: Particle, catalog: Catalog) -> Origin {
+  proved require parent.fits(catalog)
+
   anchor = Anchor.point(parent.position(catalog, parent.dies))
   Origin { anchor, start: parent.dies, seed: derive_seed(parent.seed, 0), lowest_rank: parent.rank }
 }
@@ -50,11 +78,24 @@ pub fn Origin.trailing(parent: Particle) -> Origin {
   Origin { anchor, start: parent.born, seed: derive_seed(parent.seed, 1), lowest_rank: parent.rank }
 }
 
+// Says that `after` is `before`, and then a new source for each of the design's emitters.
+pub spec fn are_started(before: [Source], after: [Source], design: Design, origin: Origin) -> Bool {
+  after.size == before.size + max(design.end - design.first, 0)
+    and (every i in 0..before.size { identical(after[i], before[i]) })
+    and every i in before.size..after.size {
+      after[i].recipe == design.first + i - before.size
+        and after[i].due == 0
+        and identical(after[i].origin, Origin { ..origin, seed: after[i].origin.seed })
+    }
+}
+
 // Adds a source for each of a design's emitters.
 pub fn start(edit sources: List<Source>, design: Design, origin: Origin) {
+  claim are_started(old sources, sources, design, origin)
+
   for recipe in design.first..design.end {
     seed = derive_seed(origin.seed, recipe - design.first)
-    sources.push(Source { recipe: u32(recipe), origin: Origin { ..origin, seed } })
+    sources.push(Source { recipe, origin: Origin { ..origin, seed } })
   }
 }
 
@@ -67,6 +108,10 @@ pub fn Children.start(
   design: Design,
   origin: Origin,
 ) {
+  proved require design.is_within(catalog.recipes.size)
+
+  claim are_started(old sources, sources, design, origin)
+
   first = sources.size
   start(edit sources, design, origin)
   for edit source in sources[first..] {
@@ -83,6 +128,8 @@ pub fn Children.start(
 // Says where a childless source's ranks begin, once its first birth is due. If that were settled at
 // its start, the trails that end before any birth would leave holes in the others' spread.
 pub fn Children.spread(edit self, edit source: Source) {
+  claim source.is_same_but_for_ranks(old source)
+
   if source.origin.anchor is :effect or not @by_recipe.has(source.recipe) { return }
 
   edit next = @by_recipe[source.recipe]
@@ -92,18 +139,39 @@ pub fn Children.spread(edit self, edit source: Source) {
 
 pub fn Source.waiting(self) -> Demand { @due - @next }
 
-pub fn Source.makes_parents(self, catalog: Catalog) -> Bool { catalog.recipes[@recipe].is_parent() }
+pub fn Source.makes_parents(self, catalog: Catalog) -> Bool {
+  proved require @recipe < catalog.recipes.size
+
+  catalog.recipes[@recipe].is_parent()
+}
+
+pub spec fn Source.is_of_parents(self, catalog: Catalog) -> Bool {
+  catalog.recipes.get(@recipe) is some(recipe)
+    and (recipe.on_death is not none or recipe.trail is not none)
+}
+
+pub spec fn Source.is_same_but_for_ranks(self, other: Source) -> Bool {
+  (@recipe, @next, @due) == (other.recipe, other.next, other.due)
+    and identical(@origin, other.origin)
+}
 
 // How many births there are from the source's start up to `now`, by the emitter's description.
-spec fn Source.count_at(self, catalog: Catalog, now: Int) -> Int {
+pub spec fn Source.count_at(self, catalog: Catalog, now: Int) -> Int {
   recipe = catalog.recipes.get(@recipe) else return 0
+  recipe.schedule.exact_count(@age_at(now))
+}
+
+// A trail gets no older once its particle has died.
+spec fn Source.age_at(self, now: Int) -> Int {
   until = if @origin.anchor is :particle(parent) { min(now, parent.dies) } else { now }
-  recipe.schedule.exact_count(until - @origin.start)
+  until - @origin.start
 }
 
 // Finds the births that are due before `now`.
 pub fn Source.advance(edit self, catalog: Catalog, now: Micros) {
-  claim @due == @count_at(catalog, now) and @next == old @next
+  proved require @fits(catalog, now)
+
+  claim @due == @count_at(catalog, now) and identical(self, Source { ..old self, due: @due })
 
   until = if @origin.anchor is :particle(parent) { min(now, parent.dies) } else { now }
   @due = catalog.recipes[@recipe].schedule.count_before(until - @origin.start)
@@ -113,6 +181,8 @@ pub fn Source.advance(edit self, catalog: Catalog, now: Micros) {
 pub fn Source.clear_waiting(edit self) { @next = @due }
 
 pub fn Source.is_over(self, catalog: Catalog, now: Micros) -> Bool {
+  proved require @fits(catalog, now)
+
   // A source is never dropped while it has births to come.
   claim if result {
     every later: Micros {
@@ -128,6 +198,10 @@ pub fn Source.is_over(self, catalog: Catalog, now: Micros) -> Bool {
 // would have had, or else they'd be thinned twice: once by the sample, and again by their ranks.
 pub fn Source.take_rank(edit self, catalog: Catalog, number: Int, weight: Int) -> Rank {
   require weight > 0
+  proved require @recipe < catalog.recipes.size and @origin.lowest_rank < childless_rank
+
+  claim @is_same_but_for_ranks(old self)
+  claim if @is_of_parents(catalog) { result < childless_rank }
 
   is_lowest = number == 0 and @keeps_first
   fraction = if is_lowest { 0 } else { @fraction / u64(weight) }
@@ -146,10 +220,30 @@ pub fn Source.take_rank(edit self, catalog: Catalog, number: Int, weight: Int) -
 
 // `fraction` is in 2^64ths of the way from `low` to `high`.
 fn rank_between(low: Int, high: Int, fraction: u64) -> Rank {
+  require 0 <= low < high <= 2 * childless_rank
+
+  claim low <= result < high
+
   low + Int(fraction.mul_high(u64(high - low)))
 }
 
-pub fn Source.birth(self, catalog: Catalog, number: Int, rank: Rank, stroke: Stroke) -> Birth {
+pub fn Source.birth(
+  self,
+  catalog: Catalog,
+  number: Int,
+  rank: Rank,
+  stroke: Stroke,
+  now: ProofOnly<Moment>,
+) -> Birth {
+  proved require @fits(catalog, now) and 0 <= number < @due
+
+  claim result.recipe == @recipe and result.rank == rank and result.time < now
+
+  proof schedule.count_never_falls(
+    catalog.recipes[@recipe].schedule,
+    @age_at(now),
+    schedule.max_micros,
+  )
   time = @origin.start + catalog.recipes[@recipe].schedule.birth_age(number)
   position = match @origin.anchor {
     :effect => stroke.at(time)
@@ -163,21 +257,7 @@ pub fn Source.birth(self, catalog: Catalog, number: Int, rank: Rank, stroke: Str
 // Each seed comes from its parent's and its own number, and not from a shared generator. So a
 // particle looks the same wherever the ticks fall, and whichever others are thinned.
 pub fn derive_seed(seed: u64, number: Int) -> u64 {
-  splitmix.mix(seed +% u64(number + 1) *% splitmix.increment)
-}
+  require number >= 0
 
-// Steps a source to each of these times, as an effect does, and returns how many births fell due.
-// The answer depends on the last time alone, so it's the same however the period is cut.
-pub fn births_over_steps(catalog: Catalog, source: Source, cuts: [Micros], end: Micros) -> Int {
-  claim result == source.count_at(catalog, end) - source.next
-
-  var stepped = copy source, total = 0
-  for now in cuts {
-    stepped.advance(catalog, now)
-    total += stepped.waiting()
-    stepped.clear_waiting()
-  }
-
-  stepped.advance(catalog, end)
-  total + stepped.waiting()
+  splitmix.mix(seed +% (u64(number) + 1) *% splitmix.increment)
 }

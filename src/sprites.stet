@@ -41,6 +41,8 @@ pub simd fn Canvas.paint(
   now: Micros,
   eye: Vector,
 ) {
+  proved require every particle in particles { particle.recipe < catalog.recipes.size }
+
   claim @unsorted.size == old @unsorted.size + particles.size
 
   // The drag is worked out for a whole block first, since e^x is far cheaper in a vector.
@@ -69,6 +71,8 @@ pub spec fn is_far_to_near(sprites: [Sprite]) -> Bool {
 
 // Sorts what was painted. Sprites at the same distance stay in the order they were painted in.
 pub fn Canvas.sort(edit self) {
+  proved require @painted() <= 1 << 32
+
   claim @far_to_near.size == old @unsorted.size
   claim is_far_to_near(@far_to_near)
 
@@ -105,6 +109,8 @@ inline fn sprite_of(
   now: Micros,
   eye: Vector,
 ) -> Sprite {
+  proved require not emitter.sizes.is_empty() and not emitter.colors.is_empty()
+
   age = F32(now - particle.born) / F32(particle.dies - particle.born)
   Sprite {
     position,

@@ -1,10 +1,9 @@
 // Moves all of a scene's effects through a tick together, within one budget.
 
 import ./budget { Count, Distance, Request }
-import ./catalog { Catalog, Life }
+import ./catalog { Catalog, Life, Moment }
 import ./effect { Effect, EffectId, Report }
 import ./reserves { Outcome, Terms, matters_less }
-import ./schedule { Micros }
 
 // An effect, and what decides how much it matters.
 pub data Playing {
@@ -18,6 +17,10 @@ pub data Playing {
 
 pub spec fn live(effects: [Playing]) -> Int {
   effects.sum(playing => playing.effect.particles.size)
+}
+
+pub spec fn all_fit(effects: [Playing], catalog: Catalog, now: Int) -> Bool {
+  every playing in effects { playing.effect.fits(catalog, now) }
 }
 
 pub spec fn in_play_order(effects: [Playing]) -> Bool {
@@ -53,10 +56,13 @@ pub spec fn are_same_effects(a: [Playing], b: [Playing]) -> Bool {
 }
 
 // Runs the time from `start` to `end`. The effects come and go in the order they were played.
-pub fn run(edit effects: [Playing], catalog: Catalog, start: Micros, end: Micros, limit: Count) {
+pub fn run(edit effects: [Playing], catalog: Catalog, start: Moment, end: Moment, limit: Count) {
   proved require in_play_order(effects)
     and every playing in effects { playing.effect.thinned() == 0 }
 
+  proved require start <= end and all_fit(effects, catalog, start)
+
+  claim all_fit(effects, catalog, end)
   claim reserves.are_kept(outcomes(effects), limit)
   claim are_same_effects(effects, old effects)
   claim if live(old effects) <= limit { live(effects) <= limit }
@@ -69,8 +75,15 @@ pub fn run(edit effects: [Playing], catalog: Catalog, start: Micros, end: Micros
   while now < end {
     invariant are_same_effects(effects, ranked) and reserves.are_kept(outcomes(effects), limit)
 
+    invariant now <= end and all_fit(effects, catalog, now)
+
     spec before = effects
+    spec then = now
     now = min(now + longest_step(effects), end)
+    prove every playing in effects { playing.effect.fits(catalog, now) } by {
+      effect.fits_later(playing.effect, catalog, then, now)
+    }
+
     step(edit effects, catalog, now, limit)
     proof fair_step_keeps_reserves(before, effects, limit)
   }
@@ -154,9 +167,10 @@ fn longest_step(effects: [Playing]) -> Life {
   step
 }
 
-fn step(edit effects: [Playing], catalog: Catalog, now: Micros, limit: Count) {
-  proved require most_important_first(effects)
+fn step(edit effects: [Playing], catalog: Catalog, now: Moment, limit: Count) {
+  proved require most_important_first(effects) and all_fit(effects, catalog, now)
 
+  claim all_fit(effects, catalog, now)
   claim are_same_effects(effects, old effects) and live(effects) <= limit
   claim is_fair(old effects, effects, limit) and reports_grew(old effects, effects)
 
@@ -209,9 +223,10 @@ proof fn none_gains_unless_one_loses(before: [Playing], after: [Playing]) {
 
 // Shares the budget among the living and the births that are due. Returns true if that began
 // trails.
-fn share_round(edit effects: [Playing], catalog: Catalog, now: Micros, limit: Count) -> Bool {
-  proved require most_important_first(effects)
+fn share_round(edit effects: [Playing], catalog: Catalog, now: Moment, limit: Count) -> Bool {
+  proved require most_important_first(effects) and all_fit(effects, catalog, now)
 
+  claim all_fit(effects, catalog, now)
   claim are_same_effects(effects, old effects) and live(effects) <= limit
   claim is_fair(old effects, effects, limit) and reports_grew(old effects, effects)
 
@@ -224,12 +239,10 @@ fn share_round(edit effects: [Playing], catalog: Catalog, now: Micros, limit: Co
   for at, edit playing in effects {
     invariant requests.size == at
     invariant are_same_effects(effects, old effects)
+    invariant all_fit(effects, catalog, now)
     invariant every i in 0..effects.size {
-      effects[i].effect.thinned() == (old effects)[i].effect.thinned()
-    }
-
-    invariant every i in 0..effects.size {
-      effects[i].effect.particles.size == (old effects)[i].effect.particles.size
+      effects[i].effect.report == (old effects)[i].effect.report
+        and effects[i].effect.particles.size == (old effects)[i].effect.particles.size
     }
 
     invariant every i in 0..at {
@@ -255,6 +268,9 @@ fn share_round(edit effects: [Playing], catalog: Catalog, now: Micros, limit: Co
         }
     }
 
+    invariant are_same_effects(effects, counted) and reports_grew(counted, effects)
+    invariant all_fit(effects, catalog, now)
+    invariant every i in at..effects.size { identical(effects[i], counted[i]) }
     invariant live(effects[..at]) == grants[..at].sum()
 
     if playing.effect.settle(catalog, now, grants[at]) { began_trails = true }
