@@ -61,8 +61,13 @@ pub type Scene {
   claim @canvas.far_to_near.size == stepping.live(@effects)
   claim sprites.is_far_to_near(@canvas.far_to_near)
   claim stepping.in_play_order(@effects) and stepping.all_fit(@effects, @catalog, @now)
+  // Each running emitter's count depends on its age alone, and so not on where the ticks fell.
+  claim stepping.all_up_to(@effects, @catalog, @now)
+  claim every playing in @effects { playing.effect.report.effect == playing.id }
   claim @played >= 0 and every playing in @effects {
-    playing.id.number <= @played and playing.effect.thinned() == 0
+    playing.id.number <= @played
+      and playing.effect.thinned() == 0
+      and playing.effect.report.born == 0
   }
 
 // Makes an empty scene that will never have more than `budget` live particles.
@@ -154,6 +159,16 @@ export fn Scene.tick(edit self, elapsed_us: Int, camera: Camera) -> Totals fails
       and reserves.are_kept(outcomes(old @effects, camera, @reports), @budget)
   }
 
+  // Each birth that fell due has happened, or is reported as skipped.
+  claim if succeeds {
+    @now == old @now + elapsed_us
+      and @reports.size == old @effects.size
+      and every i in 0..@reports.size {
+        @reports[i].effect == (old @effects)[i].id
+          and (old @effects)[i].effect.is_counted_in(@reports[i], @catalog, old @now, @now)
+      }
+  }
+
   if not catalog.is_time(elapsed_us) or @now + elapsed_us > catalog.end_of_time { fail :bad_time }
   if not camera.is_valid() { fail :bad_camera }
 
@@ -164,17 +179,32 @@ export fn Scene.tick(edit self, elapsed_us: Int, camera: Camera) -> Totals fails
     playing.distance = camera.distance_to(playing.effect.position)
   }
 
+  spec begun = @effects
   stepping.run(edit @effects, @catalog, @now, @now + elapsed_us, @budget)
   @now += elapsed_us
 
   spec stepped = @effects
+  prove every i in 0..stepped.size {
+    (old @effects)[i].effect.is_counted_in(stepped[i].effect.report, @catalog, old @now, @now)
+  } by {
+    effect.whole_tick_is_counted(
+      (old @effects)[i].effect,
+      begun[i].effect,
+      stepped[i].effect,
+      @catalog,
+      old @now,
+    )
+  }
+
   @reports.clear()
   for at, edit playing in @effects {
     invariant @reports.size == at and every i in 0..at {
       @reports[i] == Report { ..stepped[i].effect.report, live: stepped[i].effect.particles.size }
     }
 
-    invariant every i in 0..at { @effects[i].effect.thinned() == 0 }
+    invariant every i in 0..at {
+      @effects[i].effect.thinned() == 0 and @effects[i].effect.report.born == 0
+    }
 
     @reports.push(playing.effect.take_report())
     playing.effect.trim_memory()

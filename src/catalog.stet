@@ -106,6 +106,10 @@ pub spec fn Recipe.has_children_within(self, recipes: Int) -> Bool {
     and (if @trail is some(child) { child.is_within(recipes) })
 }
 
+pub spec fn Catalog.has_parent_at(self, at: Int) -> Bool {
+  @recipes.get(at) is some(recipe) and (recipe.on_death is not none or recipe.trail is not none)
+}
+
 pub fn Catalog.new() -> Catalog { Catalog {} }
 
 pub fn Catalog.define(edit self, emitters: [Emitter]) -> DesignId fails BadEmitter {

@@ -12,7 +12,7 @@ import ./catalog { Catalog, Design, Moment }
 import ./motion { Stroke, Vector }
 import ./particle { Particle, Rank, childless_rank }
 import ./schedule { Micros }
-import ./source { Children, Origin, Source }
+import ./source { Children, Origin, Source, to_come }
 
 // Names an effect that was played. The number is never 0, and is never used again.
 pub data EffectId { number: Int }
@@ -37,7 +37,7 @@ pub fn tally(count: Size, more: Size) -> Size {
 }
 
 pub spec fn Report.adds_to(self, earlier: Report) -> Bool {
-  @live == earlier.live
+  (@effect, @live) == (earlier.effect, earlier.live)
     and @born >= earlier.born
     and @skipped >= earlier.skipped
     and @evicted >= earlier.evicted
@@ -49,7 +49,7 @@ type Candidate { rank: Rank, source: Size, number: Int }
 spec fn Candidate.is_due(self, sources: [Source], catalog: Catalog) -> Bool {
   source = sources.get(@source) else return false
   source.next <= @number < source.due
-    and (@rank < childless_rank or not source.is_of_parents(catalog))
+    and (@rank < childless_rank or not catalog.has_parent_at(source.recipe))
 }
 
 spec fn are_same_but_for_ranks(a: [Source], b: [Source]) -> Bool {
@@ -58,7 +58,7 @@ spec fn are_same_but_for_ranks(a: [Source], b: [Source]) -> Bool {
 
 pub type Effect {
   pub readonly particles: List<Particle> = [],
-  sources: List<Source> = [],
+  pub readonly sources: List<Source> = [],
   children: Children = Children(),
   // Where it will be at the end of the next tick.
   pub readonly position: Vector,
@@ -76,6 +76,67 @@ pub type Effect {
 pub spec fn Effect.fits(self, catalog: Catalog, now: Int) -> Bool {
   (every particle in @particles { particle.fits(catalog) })
     and every source in @sources { source.fits(catalog, now) }
+}
+
+// Says that each running emitter, a child's too, has had exactly the births that its description
+// gives it by `now`.
+pub spec fn Effect.is_up_to(self, catalog: Catalog, now: Int) -> Bool {
+  every source in @sources { source.next == source.count_at(catalog, now) }
+}
+
+// Says that it can start no more children.
+pub spec fn Effect.is_childless(self, catalog: Catalog) -> Bool {
+  (every source in @sources { not catalog.has_parent_at(source.recipe) })
+    and every particle in @particles { not catalog.has_parent_at(particle.recipe) }
+}
+
+// Says that a report has the births that the running emitters' descriptions give them from `start`
+// to `end`. Children that start on the way add to those, and an eviction may end a trail.
+pub spec fn Effect.is_counted_in(
+  self,
+  report: Report,
+  catalog: Catalog,
+  start: Int,
+  end: Int,
+) -> Bool {
+  due = @sources.sum(source => source.count_at(catalog, end) - source.count_at(catalog, start))
+  if report.skipped == max_demand { return true }
+  if @is_childless(catalog) { return report.born + report.skipped == due }
+  report.evicted > 0 or report.born + report.skipped >= due
+}
+
+pub spec fn Effect.tick_end(self) -> Int { @stroke.start + @stroke.length }
+
+// The births that it has had in this tick, and those that its running emitters have yet to have.
+pub spec fn Effect.tick_births(self, catalog: Catalog) -> Int {
+  @report.born + @report.skipped + to_come(@sources, catalog, @tick_end())
+}
+
+// Says that no birth has been lost or counted twice since earlier in the tick.
+pub spec fn Effect.follows(self, earlier: Effect, catalog: Catalog) -> Bool {
+  gained = @tick_births(catalog) - earlier.tick_births(catalog)
+  is_capped = @report.skipped == max_demand
+  @tick_end() == earlier.tick_end()
+    and @report.adds_to(earlier.report)
+    and if earlier.is_childless(catalog) {
+      @is_childless(catalog) and (is_capped or gained == 0)
+    } else {
+      is_capped or gained >= 0 or @report.evicted > earlier.report.evicted
+    }
+}
+
+pub proof fn whole_tick_is_counted(
+  before: Effect,
+  begun: Effect,
+  after: Effect,
+  catalog: Catalog,
+  start: Int,
+) {
+  require identical(begun.sources, before.sources) and identical(begun.particles, before.particles)
+  require begun.report.born == 0 and begun.thinned() == 0 and before.is_up_to(catalog, start)
+  require after.follows(begun, catalog) and after.is_up_to(catalog, after.tick_end())
+
+  claim before.is_counted_in(after.report, catalog, start, after.tick_end())
 }
 
 pub proof fn fits_later(effect: Effect, catalog: Catalog, now: Int, later: Int) {
@@ -132,12 +193,16 @@ pub fn Effect.begin_tick(edit self, start: Micros, length: Micros) {
 pub fn Effect.expire(edit self, catalog: Catalog, now: Micros) {
   proved require @fits(catalog, now)
 
-  claim @fits(catalog, now)
-  claim @thinned() == (old self).thinned() and @report.adds_to(old @report)
+  claim @fits(catalog, now) and @follows(old self, catalog)
+  claim @thinned() == (old self).thinned()
 
   before = @particles.size
   @particles.retain(particle => {
     invariant every source in @sources { source.fits(catalog, now) }
+    invariant @sources.size >= old @sources.size
+    invariant every i in 0..old @sources.size { identical(@sources[i], (old @sources)[i]) }
+    invariant every i in old @sources.size..@sources.size { @sources[i].next == 0 }
+    invariant if (old self).is_childless(catalog) { @sources.size == old @sources.size }
 
     if particle.dies >= now { return true }
     if catalog.recipes[particle.recipe].on_death is some(child) {
@@ -147,6 +212,8 @@ pub fn Effect.expire(edit self, catalog: Catalog, now: Micros) {
     false
   })
 
+  proof source.more_to_come(old @sources, @sources, catalog, @tick_end())
+  prove if @sources.size == old @sources.size { identical(@sources, old @sources) }
   @report.expired = tally(@report.expired, before - @particles.size)
 }
 
@@ -155,7 +222,7 @@ pub fn Effect.expire(edit self, catalog: Catalog, now: Micros) {
 pub fn Effect.count_wanted(edit self, catalog: Catalog, now: Micros) -> Demand {
   proved require @fits(catalog, now)
 
-  claim @fits(catalog, now)
+  claim @fits(catalog, now) and @follows(old self, catalog) and are_advanced(@sources, catalog, now)
   claim result == min(@wanted(), max_demand) and @report == old @report
   claim result >= @particles.size and @particles.size == old @particles.size
 
@@ -165,7 +232,12 @@ pub fn Effect.count_wanted(edit self, catalog: Catalog, now: Micros) -> Demand {
     if is_new and source.due > 0 { @children.spread(edit source) }
   }
 
+  proof source.same_to_come(old @sources, @sources, catalog, @tick_end())
   capped(@waiting() + @particles.size)
+}
+
+pub spec fn are_advanced(sources: [Source], catalog: Catalog, now: Int) -> Bool {
+  every source in sources { source.due == source.count_at(catalog, now) }
 }
 
 pub spec fn Effect.wanted(self) -> Int {
@@ -182,9 +254,10 @@ fn Effect.waiting(self) -> i128 {
 // to `grant`. Returns true if a newborn began a trail, whose own births haven't been counted yet.
 pub fn Effect.settle(edit self, catalog: Catalog, now: Moment, grant: Count) -> Bool {
   proved require @fits(catalog, now) and grant <= @wanted()
+  proved require are_advanced(@sources, catalog, now) and now <= @tick_end() <= schedule.max_micros
 
-  claim @fits(catalog, now)
-  claim @particles.size == grant and @report.adds_to(old @report)
+  claim @fits(catalog, now) and @follows(old self, catalog)
+  claim @particles.size == grant and (result or @is_up_to(catalog, now))
 
   // Every birth that was due has either happened or been reported, and so has every eviction.
   claim @report.skipped == max_demand
@@ -194,7 +267,12 @@ pub fn Effect.settle(edit self, catalog: Catalog, now: Moment, grant: Count) -> 
 
   due = @waiting()
   var candidates = @list_candidates(catalog, due, grant)
-  prove @fits(catalog, now)
+  prove @fits(catalog, now) and are_advanced(@sources, catalog, now)
+  spec end = @tick_end()
+  spec was_childless = (old self).is_childless(catalog)
+  proof source.same_to_come(old @sources, @sources, catalog, end)
+  prove due == @sources.sum(source => source.due - source.next)
+  prove if was_childless { @is_childless(catalog) }
   var kept = min(@particles.size, grant)
   if @particles.size + due > grant {
     @particles.sort_by_int(particle => particle.rank)
@@ -212,7 +290,8 @@ pub fn Effect.settle(edit self, catalog: Catalog, now: Moment, grant: Count) -> 
   @report.evicted = tally(@report.evicted, evicted.size)
   for candidate in candidates[..born] {
     invariant every particle in @particles { particle.fits(catalog) }
-    invariant every source in trails { source.fits(catalog, now) }
+    invariant every source in trails { source.fits(catalog, now) and source.next == 0 }
+    invariant if was_childless { trails.is_empty() and @is_childless(catalog) }
 
     birth = @sources[candidate.source].birth(
       catalog,
@@ -230,19 +309,50 @@ pub fn Effect.settle(edit self, catalog: Catalog, now: Moment, grant: Count) -> 
 
   @peak = max(@peak, @particles.size + @sources.size + trails.size)
 
-  move_on(edit @sources, catalog, now)
+  clear_waiting(edit @sources, catalog, proof_only(end))
+  drop_finished(edit @sources, catalog, now, proof_only(end))
   end_trails(edit @sources, evicted, catalog)
+  spec running = @sources
   @sources.extend(trails)
+  proof source.more_to_come(running, @sources, catalog, end)
   not trails.is_empty()
 }
 
 // A skipped birth is gone for good. Making it up later would only add to the next shortage.
-fn move_on(edit sources: List<Source>, catalog: Catalog, now: Micros) {
-  proved require every source in sources { source.fits(catalog, now) }
+fn clear_waiting(edit sources: [Source], catalog: Catalog, end: ProofOnly<Micros>) {
+  claim every i in 0..sources.size {
+    was = (old sources)[i]
+    (sources[i].recipe, sources[i].next, sources[i].due) == (was.recipe, was.due, was.due)
+      and identical(sources[i].origin, was.origin)
+  }
 
-  claim every source in sources { source.fits(catalog, now) }
+  claim to_come(sources, catalog, end)
+    == to_come(old sources, catalog, end) - (old sources).sum(source => source.due - source.next)
 
-  for edit source in sources { source.clear_waiting() }
+  for at, edit source in sources {
+    invariant to_come(sources, catalog, end)
+      == to_come(old sources, catalog, end) - (old sources)[..at].sum(each => each.due - each.next)
+
+    source.clear_waiting()
+  }
+}
+
+fn drop_finished(
+  edit sources: List<Source>,
+  catalog: Catalog,
+  now: Micros,
+  end: ProofOnly<Micros>,
+) {
+  proved require now <= end and every source in sources {
+    source.fits(catalog, now) and source.next == source.count_at(catalog, now)
+  }
+
+  claim every kept in sources {
+    any was in old sources { identical(kept, was) }
+  }
+
+  claim to_come(sources, catalog, end) == to_come(old sources, catalog, end)
+
   sources.retain(source => not source.is_over(catalog, now))
 }
 
@@ -252,6 +362,10 @@ fn end_trails(edit sources: List<Source>, parents: [Particle], catalog: Catalog)
 
   claim every kept in sources {
     any was in old sources { identical(kept, was) }
+  }
+
+  claim if every parent in parents { not catalog.has_parent_at(parent.recipe) } {
+    identical(sources, old sources)
   }
 
   var seeds = Set<u64>()
@@ -318,15 +432,24 @@ fn Effect.list_candidates(edit self, catalog: Catalog, due: i128, grant: Count) 
     }
 
     prove (candidates.size - listed) * stride >= source.due - source.next
-    spec of_parents += if source.is_of_parents(catalog) { candidates.size - listed } else { 0 }
-    spec of_childless += if source.is_of_parents(catalog) { 0 } else { candidates.size - listed }
+    spec of_parents += if catalog.has_parent_at(source.recipe) {
+      candidates.size - listed
+    } else {
+      0
+    }
+
+    spec of_childless += if catalog.has_parent_at(source.recipe) {
+      0
+    } else {
+      candidates.size - listed
+    }
   }
 
   candidates
 }
 
 spec fn waiting_in(sources: [Source], catalog: Catalog, of_parents: Bool) -> Int {
-  sources.sum(source => if source.is_of_parents(catalog) == of_parents {
+  sources.sum(source => if catalog.has_parent_at(source.recipe) == of_parents {
     source.due - source.next
   } else {
     0

@@ -22,8 +22,7 @@ pub data Particle {
 
 // Says that its recipe is in the catalog, and that a parent ranks with the parents.
 pub spec fn Particle.fits(self, catalog: Catalog) -> Bool {
-  recipe = catalog.recipes.get(@recipe) else return false
-  (recipe.on_death is none and recipe.trail is none) or @rank < childless_rank
+  @recipe < catalog.recipes.size and (@rank < childless_rank or not catalog.has_parent_at(@recipe))
 }
 
 // Where and when a particle begins, before its life and velocity are drawn.

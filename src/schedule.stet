@@ -29,6 +29,8 @@ pub fn Schedule.count_before(self, age: Micros) -> Int {
 
 // The burst, and the rate times the time that the stream has run, rounded up.
 pub spec fn Schedule.exact_count(self, age: Int) -> Int {
+  claim result >= 0
+
   if age <= @delay { return 0 }
   running = if @duration is some(duration) { min(age - @delay, duration) } else { age - @delay }
   @burst + (running * @rate + rate_period - 1) / rate_period

@@ -145,11 +145,6 @@ pub fn Source.makes_parents(self, catalog: Catalog) -> Bool {
   catalog.recipes[@recipe].is_parent()
 }
 
-pub spec fn Source.is_of_parents(self, catalog: Catalog) -> Bool {
-  catalog.recipes.get(@recipe) is some(recipe)
-    and (recipe.on_death is not none or recipe.trail is not none)
-}
-
 pub spec fn Source.is_same_but_for_ranks(self, other: Source) -> Bool {
   (@recipe, @next, @due) == (other.recipe, other.next, other.due)
     and identical(@origin, other.origin)
@@ -159,6 +154,30 @@ pub spec fn Source.is_same_but_for_ranks(self, other: Source) -> Bool {
 pub spec fn Source.count_at(self, catalog: Catalog, now: Int) -> Int {
   recipe = catalog.recipes.get(@recipe) else return 0
   recipe.schedule.exact_count(@age_at(now))
+}
+
+// How many more births these sources have before `end`.
+pub spec fn to_come(sources: [Source], catalog: Catalog, end: Int) -> Int {
+  sources.sum(source => source.count_at(catalog, end) - source.next)
+}
+
+pub proof fn same_to_come(a: [Source], b: [Source], catalog: Catalog, end: Int) {
+  require a.size == b.size and every i in 0..a.size {
+    a[i].count_at(catalog, end) - a[i].next == b[i].count_at(catalog, end) - b[i].next
+  }
+
+  claim to_come(a, catalog, end) == to_come(b, catalog, end)
+}
+
+// Starting sources takes away no births.
+pub proof fn more_to_come(before: [Source], after: [Source], catalog: Catalog, end: Int) {
+  require before.size <= after.size
+  require every i in 0..before.size { identical(after[i], before[i]) }
+  require every i in before.size..after.size { after[i].next == 0 }
+
+  claim to_come(after, catalog, end) >= to_come(before, catalog, end)
+
+  if after.size > before.size { more_to_come(before, after[..after.size - 1], catalog, end) }
 }
 
 // A trail gets no older once its particle has died.
@@ -181,7 +200,7 @@ pub fn Source.advance(edit self, catalog: Catalog, now: Micros) {
 pub fn Source.clear_waiting(edit self) { @next = @due }
 
 pub fn Source.is_over(self, catalog: Catalog, now: Micros) -> Bool {
-  proved require @fits(catalog, now)
+  require @recipe < catalog.recipes.size and @origin.start <= now
 
   // A source is never dropped while it has births to come.
   claim if result {
@@ -201,7 +220,7 @@ pub fn Source.take_rank(edit self, catalog: Catalog, number: Int, weight: Int) -
   proved require @recipe < catalog.recipes.size and @origin.lowest_rank < childless_rank
 
   claim @is_same_but_for_ranks(old self)
-  claim if @is_of_parents(catalog) { result < childless_rank }
+  claim if catalog.has_parent_at(@recipe) { result < childless_rank }
 
   is_lowest = number == 0 and @keeps_first
   fraction = if is_lowest { 0 } else { @fraction / u64(weight) }

@@ -4,6 +4,7 @@ import ./budget { Count, Distance, Request }
 import ./catalog { Catalog, Life, Moment }
 import ./effect { Effect, EffectId, Report }
 import ./reserves { Outcome, Terms, matters_less }
+import ./schedule
 
 // An effect, and what decides how much it matters.
 pub data Playing {
@@ -46,9 +47,18 @@ pub spec fn Playing.outcome(self) -> Outcome {
 
 pub spec fn outcomes(effects: [Playing]) -> [Outcome] { effects.map(playing => playing.outcome()) }
 
-spec fn reports_grew(before: [Playing], after: [Playing]) -> Bool {
+pub spec fn all_follow(before: [Playing], after: [Playing], catalog: Catalog) -> Bool {
   before.size == after.size
-    and every i in 0..after.size { after[i].effect.report.adds_to(before[i].effect.report) }
+    and every i in 0..after.size { after[i].effect.follows(before[i].effect, catalog) }
+}
+
+pub spec fn all_up_to(effects: [Playing], catalog: Catalog, now: Int) -> Bool {
+  every playing in effects { playing.effect.is_up_to(catalog, now) }
+}
+
+// Says that each effect's tick lasts until `now` at least.
+spec fn all_last_until(effects: [Playing], now: Int) -> Bool {
+  every playing in effects { now <= playing.effect.tick_end() <= schedule.max_micros }
 }
 
 pub spec fn are_same_effects(a: [Playing], b: [Playing]) -> Bool {
@@ -61,8 +71,10 @@ pub fn run(edit effects: [Playing], catalog: Catalog, start: Moment, end: Moment
     and every playing in effects { playing.effect.thinned() == 0 }
 
   proved require start <= end and all_fit(effects, catalog, start)
+  proved require all_up_to(effects, catalog, start) and all_last_until(effects, end)
 
-  claim all_fit(effects, catalog, end)
+  claim all_fit(effects, catalog, end) and all_up_to(effects, catalog, end)
+  claim all_follow(old effects, effects, catalog)
   claim reserves.are_kept(outcomes(effects), limit)
   claim are_same_effects(effects, old effects)
   claim if live(old effects) <= limit { live(effects) <= limit }
@@ -76,6 +88,7 @@ pub fn run(edit effects: [Playing], catalog: Catalog, start: Moment, end: Moment
     invariant are_same_effects(effects, ranked) and reserves.are_kept(outcomes(effects), limit)
 
     invariant now <= end and all_fit(effects, catalog, now)
+    invariant all_up_to(effects, catalog, now) and all_follow(ranked, effects, catalog)
 
     spec before = effects
     spec then = now
@@ -85,19 +98,39 @@ pub fn run(edit effects: [Playing], catalog: Catalog, start: Moment, end: Moment
     }
 
     step(edit effects, catalog, now, limit)
-    proof fair_step_keeps_reserves(before, effects, limit)
+    proof fair_step_keeps_reserves(before, effects, catalog, limit)
   }
 
   spec stepped = effects
   effects.sort_by_int(playing => playing.id.number)
   proof order_is_restored(old effects, ranked, stepped, effects)
+  proof each_follows_itself(old effects, ranked, stepped, effects, catalog)
   proof permutation_map(effects, stepped, playing => playing.outcome())
   proof reserves.order_is_ignored(outcomes(effects), outcomes(stepped), limit)
 }
 
-proof fn fair_step_keeps_reserves(before: [Playing], after: [Playing], limit: Int) {
+proof fn each_follows_itself(
+  before: [Playing],
+  ranked: [Playing],
+  stepped: [Playing],
+  after: [Playing],
+  catalog: Catalog,
+) {
+  require in_play_order(before) and is_permutation(ranked, before)
+  require are_same_effects(stepped, ranked) and all_follow(ranked, stepped, catalog)
+  require is_permutation(after, stepped) and are_same_effects(after, before)
+
+  claim all_follow(before, after, catalog)
+}
+
+proof fn fair_step_keeps_reserves(
+  before: [Playing],
+  after: [Playing],
+  catalog: Catalog,
+  limit: Int,
+) {
   require most_important_first(after) and are_same_effects(after, before)
-  require is_fair(before, after, limit) and reports_grew(before, after)
+  require is_fair(before, after, limit) and all_follow(before, after, catalog)
   require reserves.are_kept(outcomes(before), limit)
 
   claim reserves.are_kept(outcomes(after), limit)
@@ -169,15 +202,19 @@ fn longest_step(effects: [Playing]) -> Life {
 
 fn step(edit effects: [Playing], catalog: Catalog, now: Moment, limit: Count) {
   proved require most_important_first(effects) and all_fit(effects, catalog, now)
+  proved require all_last_until(effects, now)
 
   claim all_fit(effects, catalog, now)
   claim are_same_effects(effects, old effects) and live(effects) <= limit
-  claim is_fair(old effects, effects, limit) and reports_grew(old effects, effects)
+  claim is_fair(old effects, effects, limit) and all_follow(old effects, effects, catalog)
+  claim all_up_to(effects, catalog, now)
 
   for edit playing in effects { playing.effect.expire(catalog, now) }
 
   // A trail's births depend on which parents were born, so each level of nesting takes a round.
-  while share_round(edit effects, catalog, now, limit) {}
+  while share_round(edit effects, catalog, now, limit) {
+    invariant all_follow(old effects, effects, catalog)
+  }
 }
 
 spec fn is_fair(before: [Playing], after: [Playing], limit: Int) -> Bool {
@@ -225,10 +262,12 @@ proof fn none_gains_unless_one_loses(before: [Playing], after: [Playing]) {
 // trails.
 fn share_round(edit effects: [Playing], catalog: Catalog, now: Moment, limit: Count) -> Bool {
   proved require most_important_first(effects) and all_fit(effects, catalog, now)
+  proved require all_last_until(effects, now)
 
   claim all_fit(effects, catalog, now)
   claim are_same_effects(effects, old effects) and live(effects) <= limit
-  claim is_fair(old effects, effects, limit) and reports_grew(old effects, effects)
+  claim is_fair(old effects, effects, limit) and all_follow(old effects, effects, catalog)
+  claim result or all_up_to(effects, catalog, now)
 
   // What was fair after one round is still fair after the next.
   claim every i in 0..effects.size {
@@ -237,7 +276,8 @@ fn share_round(edit effects: [Playing], catalog: Catalog, now: Moment, limit: Co
 
   var requests = List<Request>()
   for at, edit playing in effects {
-    invariant requests.size == at
+    invariant requests.size == at and all_follow(old effects, effects, catalog)
+    invariant every i in 0..at { effect.are_advanced(effects[i].effect.sources, catalog, now) }
     invariant are_same_effects(effects, old effects)
     invariant all_fit(effects, catalog, now)
     invariant every i in 0..effects.size {
@@ -268,9 +308,10 @@ fn share_round(edit effects: [Playing], catalog: Catalog, now: Moment, limit: Co
         }
     }
 
-    invariant are_same_effects(effects, counted) and reports_grew(counted, effects)
+    invariant are_same_effects(effects, counted) and all_follow(counted, effects, catalog)
     invariant all_fit(effects, catalog, now)
     invariant every i in at..effects.size { identical(effects[i], counted[i]) }
+    invariant began_trails or every i in 0..at { effects[i].effect.is_up_to(catalog, now) }
     invariant live(effects[..at]) == grants[..at].sum()
 
     if playing.effect.settle(catalog, now, grants[at]) { began_trails = true }
