@@ -72,6 +72,7 @@ pub type Scene {
 
 // Makes an empty scene that will never have more than `budget` live particles.
 export fn Scene.new(budget: u32) -> Scene {
+  claim never panics
   claim result.budget == budget
 
   Scene { budget }
@@ -79,6 +80,7 @@ export fn Scene.new(budget: u32) -> Scene {
 
 // Adds a design, whose emitters all run together whenever it's played.
 export fn Scene.define(edit self, emitters: [Emitter]) -> DesignId fails BadEmitter {
+  claim never panics
   claim if fails { identical(self, old self) }
   claim @budget == old @budget
 
@@ -87,6 +89,7 @@ export fn Scene.define(edit self, emitters: [Emitter]) -> DesignId fails BadEmit
 
 // Starts an effect. Its first particles are born in the next tick.
 export fn Scene.play(edit self, cue: Cue) -> EffectId fails Problem {
+  claim never panics except [next_number]
   claim if fails { identical(self, old self) }
   claim @budget == old @budget
 
@@ -103,7 +106,7 @@ export fn Scene.play(edit self, cue: Cue) -> EffectId fails Problem {
   if not catalog.is_in_range(cue.position) { fail :bad_position }
   direction = cue.direction.to_f64().normalize() else fail :bad_direction
 
-  @played += 1
+  @played = next_number(@played)
   id = EffectId { number: @played }
   @effects.push(Playing {
     id,
@@ -117,10 +120,16 @@ export fn Scene.play(edit self, cue: Cue) -> EffectId fails Problem {
 }
 
 // An effect plays until a tick ends with none of its particles alive, and none to come.
-export fn Scene.is_playing(self, id: EffectId) -> Bool { @find(id) is not none }
+export fn Scene.is_playing(self, id: EffectId) -> Bool {
+  claim never panics
+  claim result == @effects.any(playing => playing.id == id)
+
+  @find(id) is not none
+}
 
 // Moves an effect in a straight line during the next tick. Its living particles stay behind.
 export fn Scene.move_to(edit self, id: EffectId, position: Vector) fails Problem {
+  claim never panics
   claim if fails { identical(self, old self) }
   claim @budget == old @budget and stepping.are_same_effects(@effects, old @effects)
 
@@ -131,6 +140,7 @@ export fn Scene.move_to(edit self, id: EffectId, position: Vector) fails Problem
 
 // Ends an effect's emitters, if it's still playing. Its particles live out their lives.
 export fn Scene.stop(edit self, id: EffectId) {
+  claim never panics
   claim @budget == old @budget and stepping.are_same_effects(@effects, old @effects)
 
   if @find(id) is some(at) { @effects[at].effect.stop() }
@@ -138,6 +148,7 @@ export fn Scene.stop(edit self, id: EffectId) {
 
 // Moves the scene on by `elapsed_us` microseconds, which may be 0.
 export fn Scene.tick(edit self, elapsed_us: Int, camera: Camera) -> Totals fails Problem {
+  claim never panics except [tally]
   claim if fails { identical(self, old self) }
   claim @budget == old @budget
   claim succeeds
@@ -251,6 +262,8 @@ fn Scene.find(self, id: EffectId) -> Size? {
   at = @effects.partition_point(playing => playing.id.number < id.number)
   if at < @effects.size and @effects[at].id == id { at } else { none }
 }
+
+fn next_number(played: Int) -> Int { played.checked_add(1) else panic("2^63 effects were played") }
 
 fn add_up(reports: [Report]) -> Totals {
   var totals = Totals { live: 0, born: 0, expired: 0, skipped: 0, evicted: 0 }

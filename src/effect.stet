@@ -245,7 +245,7 @@ pub spec fn Effect.wanted(self) -> Int {
 }
 
 fn Effect.waiting(self) -> i128 {
-  claim result == @wanted() - @particles.size and result >= 0
+  claim result == @wanted() - @particles.size and 0 <= result <= @sources.size * max_demand
 
   @sources.sum(source => i128(source.waiting()))
 }

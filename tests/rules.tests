@@ -4,6 +4,7 @@ import random { Rng }
 import vectors { vec3 }
 import /particles { Camera, Cue, Scene }
 import /src/catalog { DesignId, Emitter }
+import /src/curve { Color, ColorKey, SizeKey }
 import /src/effect { EffectId, Report }
 import /src/motion { Vector }
 import /src/samples { lasting, ms, second }
@@ -227,5 +228,67 @@ test "the largest numbers that are accepted give finite sprites" {
     expect scene.tick(day, Camera { position: -far, near_distance: 1e-40 }).live == 100
     expect scene.sprites()
       .all(sprite => sprite.position.is_finite() and sprite.distance.is_finite())
+  }
+}
+
+// Numbers that are at a limit or beyond one.
+fn draw_float(edit rng: Rng, usual: F32) -> F32 {
+  most = catalog.max_magnitude
+  odd = [F32.nan(), F32.infinity(), -F32.infinity(), 3e38, most, -most, 1e-45, 0.0, -0.0, -1.0, 1.0]
+  if rng.chance(0.06) { odd[rng.below(odd.size)] } else { usual }
+}
+
+fn draw_vector(edit rng: Rng) -> Vector {
+  vec3(draw_float(edit rng, 0.0), draw_float(edit rng, 1.0), draw_float(edit rng, 0.0))
+}
+
+fn draw_int(edit rng: Rng, usual: Int) -> Int {
+  day = catalog.max_time_us
+  odd = [Int.min_value(), -1, 0, 1, day, day + 1, Int.max_value()]
+  if rng.chance(0.06) { odd[rng.below(odd.size)] } else { usual }
+}
+
+// Every life that's accepted is an hour or more, so that a tick of a day has few steps.
+const hour = 3600 * second
+
+fn draw_odd_emitter(edit rng: Rng) -> Emitter {
+  color = Color { r: draw_float(edit rng, 1.0), g: 1.0, b: 1.0, a: draw_float(edit rng, 0.0) }
+  Emitter {
+    delay_us: draw_int(edit rng, 0),
+    burst: [u32(0), 1, u32.max_value()][rng.below(3)],
+    rate: F64(draw_float(edit rng, 1e6)),
+    duration_us: draw_int(edit rng, hour),
+    min_life_us: draw_int(edit rng, hour),
+    max_life_us: draw_int(edit rng, 2 * hour),
+    min_speed: draw_float(edit rng, 0.0),
+    max_speed: draw_float(edit rng, 1.0),
+    cone: draw_float(edit rng, 3.0),
+    acceleration: draw_vector(edit rng),
+    drag: draw_float(edit rng, 0.5),
+    sizes: List.filled_by(2, _ => SizeKey {
+      at: draw_float(edit rng, 0.5),
+      size: draw_float(edit rng, 2.0),
+    }),
+    colors: [ColorKey { at: draw_float(edit rng, 0.0), color }],
+    on_death: if rng.chance(0.3) { DesignId { number: draw_int(edit rng, 1) } } else { none },
+    trail: if rng.chance(0.3) { DesignId { number: draw_int(edit rng, 2) } } else { none },
+  }
+}
+
+test "odd numbers are refused, or else give sprites that can be drawn" (seed: u64) {
+  var rng = random.new(seed), scene = Scene(20)
+  for _ in 0..20 {
+    design = scene.define([draw_odd_emitter(edit rng)]) catch _ { continue }
+    cue = Cue { design, position: draw_vector(edit rng), direction: draw_vector(edit rng) }
+    id = scene.play(cue) catch _ { continue }
+    scene.move_to(id, draw_vector(edit rng)) catch _ {}
+
+    eye = Camera { position: draw_vector(edit rng), near_distance: draw_float(edit rng, 1.0) }
+    _ = scene.tick(draw_int(edit rng, rng.below(2 * hour)), eye) catch _ { continue }
+    for sprite in scene.sprites() {
+      Color { r, g, b, a } = sprite.color
+      expect sprite.position.is_finite() and 0.0 <= sprite.age <= 1.0
+      expect [sprite.size, sprite.distance, r, g, b, a].all(x => x.is_finite() and x >= 0.0)
+    }
   }
 }
