@@ -73,7 +73,7 @@ pub spec fn is_far_to_near(sprites: [Sprite]) -> Bool {
 pub fn Canvas.sort(edit self) {
   proved require @painted() <= 1 << 32
 
-  claim @far_to_near.size == old @unsorted.size
+  claim @far_to_near.size == old @unsorted.size and is_permutation(@far_to_near, old @unsorted)
   claim is_far_to_near(@far_to_near)
 
   // Sorting a number for each sprite is faster than moving the sprites. Its high half is the
@@ -81,25 +81,46 @@ pub fn Canvas.sort(edit self) {
   @keys.clear()
   for at, sprite in @unsorted {
     invariant every key in @keys { is_key_in(@unsorted, key) }
+    invariant @keys.size == at and every i in 0..at { @keys[i] % (1 << 32) == i }
 
     @keys.push(u64(nearness(sprite)) * (1 << 32) + u64(u32(at)))
   }
 
+  spec in_order = @keys
   numbers.sort_u64s(edit @keys)
 
   @far_to_near.clear()
   for at, key in @keys {
     invariant @far_to_near.size == at
     invariant every i in 0..at { nearness(@far_to_near[i]) == @keys[i] / (1 << 32) }
+    invariant every i in 0..at { identical(@far_to_near[i], @unsorted[@keys[i] % (1 << 32)]) }
 
     @far_to_near.push(@unsorted[Int(key % (1 << 32))])
   }
+
+  proof each_is_drawn_once(@unsorted, in_order, @keys, @far_to_near)
 }
 
 fn nearness(sprite: Sprite) -> u32 { u32.max_value() - sprite.distance.ordered_bits() }
 
 spec fn is_key_in(sprites: [Sprite], key: Int) -> Bool {
   sprites.get(key % (1 << 32)) is some(sprite) and nearness(sprite) == key / (1 << 32)
+}
+
+proof fn each_is_drawn_once(painted: [Sprite], in_order: [u64], keys: [u64], drawn: [Sprite]) {
+  require in_order.size == painted.size
+    and is_permutation(keys, in_order)
+    and drawn.size == keys.size
+  require every i in 0..in_order.size { in_order[i] % (1 << 32) == i }
+  require every i in 0..keys.size { identical(painted.get(keys[i] % (1 << 32)), drawn.get(i)) }
+
+  claim is_permutation(drawn, painted)
+
+  if painted.first() is some(spare) {
+    permutation_map(keys, in_order, key => painted.get(key % (1 << 32)) else spare)
+    prove identical(keys.map(key => painted.get(key % (1 << 32)) else spare), drawn)
+    prove identical(in_order.map(key => painted.get(key % (1 << 32)) else spare), painted)
+  }
 }
 
 inline fn sprite_of(
