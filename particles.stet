@@ -170,6 +170,11 @@ export fn Scene.tick(edit self, elapsed_us: Int, camera: Camera) -> Totals fails
       and reserves.are_kept(outcomes(old @effects, camera, @reports), @budget)
   }
 
+  // Nothing is thinned while there's room.
+  claim if succeeds {
+    reserves.no_room_was_wasted(outcomes(old @effects, camera, @reports), @budget)
+  }
+
   // Each birth that fell due has happened, or is reported as skipped.
   claim if succeeds {
     @now == old @now + elapsed_us

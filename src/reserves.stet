@@ -29,6 +29,15 @@ pub spec fn used_ahead_of(terms: Terms, outcomes: [Outcome]) -> Int {
 
 pub spec fn Outcome.reserve_used(self) -> Int { min(@terms.reserved, @live + @expired + @evicted) }
 
+// Nothing was thinned, or else the budget was full at some time in the tick.
+pub spec fn no_room_was_wasted(outcomes: [Outcome], budget: Int) -> Bool {
+  outcomes.all(outcome => outcome.skipped + outcome.evicted == 0) or not_evicted(outcomes) >= budget
+}
+
+pub spec fn not_evicted(outcomes: [Outcome]) -> Int {
+  outcomes.sum(outcome => outcome.live + outcome.expired)
+}
+
 pub proof fn use_only_grows(terms: Terms, before: [Outcome], after: [Outcome]) {
   require before.size == after.size
   require every i in 0..after.size {
@@ -46,6 +55,7 @@ pub proof fn order_is_ignored(a: [Outcome], b: [Outcome], budget: Int) {
   require is_permutation(a, b) and are_kept(b, budget)
 
   claim are_kept(a, budget)
+  claim if no_room_was_wasted(b, budget) { no_room_was_wasted(a, budget) }
 
   prove every outcome in a {
     used_ahead_of(outcome.terms, a) == used_ahead_of(outcome.terms, b)

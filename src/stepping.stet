@@ -76,6 +76,7 @@ pub fn run(edit effects: [Playing], catalog: Catalog, start: Moment, end: Moment
   claim all_fit(effects, catalog, end) and all_up_to(effects, catalog, end)
   claim all_follow(old effects, effects, catalog)
   claim reserves.are_kept(outcomes(effects), limit)
+  claim reserves.no_room_was_wasted(outcomes(effects), limit)
   claim are_same_effects(effects, old effects)
   claim if live(old effects) <= limit { live(effects) <= limit }
 
@@ -86,7 +87,7 @@ pub fn run(edit effects: [Playing], catalog: Catalog, start: Moment, end: Moment
   var now = start
   while now < end {
     invariant are_same_effects(effects, ranked) and reserves.are_kept(outcomes(effects), limit)
-
+    invariant reserves.no_room_was_wasted(outcomes(effects), limit)
     invariant now <= end and all_fit(effects, catalog, now)
     invariant all_up_to(effects, catalog, now) and all_follow(ranked, effects, catalog)
 
@@ -99,6 +100,7 @@ pub fn run(edit effects: [Playing], catalog: Catalog, start: Moment, end: Moment
 
     step(edit effects, catalog, now, limit)
     proof fair_step_keeps_reserves(before, effects, catalog, limit)
+    proof fair_step_wastes_no_room(before, effects, catalog, limit)
   }
 
   spec stepped = effects
@@ -150,6 +152,33 @@ proof fn fair_step_keeps_reserves(
     }
   } by {
     only_reserves_are_ahead(after, i, after.size)
+  }
+}
+
+proof fn fair_step_wastes_no_room(
+  before: [Playing],
+  after: [Playing],
+  catalog: Catalog,
+  limit: Int,
+) {
+  require is_fair(before, after, limit) and all_follow(before, after, catalog)
+  require reserves.no_room_was_wasted(outcomes(before), limit)
+
+  claim reserves.no_room_was_wasted(outcomes(after), limit)
+
+  only_thinning_evicts(before, after, catalog)
+}
+
+proof fn only_thinning_evicts(before: [Playing], after: [Playing], catalog: Catalog) {
+  require all_follow(before, after, catalog)
+
+  claim reserves.not_evicted(outcomes(after)) >= live(after)
+  claim if every i in 0..after.size { after[i].effect.thinned() == before[i].effect.thinned() } {
+    reserves.not_evicted(outcomes(after)) >= reserves.not_evicted(outcomes(before))
+  }
+
+  if after.size > 0 {
+    only_thinning_evicts(before[..after.size - 1], after[..after.size - 1], catalog)
   }
 }
 
