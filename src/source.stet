@@ -7,6 +7,8 @@ import ./motion { Stroke, Vector }
 import ./particle { Birth, Particle, Rank, childless_rank }
 import ./schedule { Micros }
 
+part proofs/source
+
 // Where a source's particles are born: on the played effect, where a particle died, or along a
 // living particle's path.
 pub type Anchor = effect | point(Vector) | particle(Particle)
@@ -39,18 +41,6 @@ pub spec fn Origin.fits(self, catalog: Catalog, now: Int) -> Bool {
 // Says that its recipe is in the catalog, and that it hasn't run ahead of `now`.
 pub spec fn Source.fits(self, catalog: Catalog, now: Int) -> Bool {
   @recipe < catalog.recipes.size and @origin.fits(catalog, now) and @due <= @count_at(catalog, now)
-}
-
-pub proof fn fits_later(source: Source, catalog: Catalog, now: Int, later: Int) {
-  require source.fits(catalog, now) and now <= later
-
-  claim source.fits(catalog, later)
-
-  schedule.count_never_falls(
-    catalog.recipes[source.recipe].schedule,
-    source.age_at(now),
-    source.age_at(later),
-  )
 }
 
 // Stepping by the golden ratio keeps any run of a source's ranks evenly spread. Sources start a
@@ -159,25 +149,6 @@ pub spec fn Source.count_at(self, catalog: Catalog, now: Int) -> Int {
 // How many more births these sources have before `end`.
 pub spec fn to_come(sources: [Source], catalog: Catalog, end: Int) -> Int {
   sources.sum(source => source.count_at(catalog, end) - source.next)
-}
-
-pub proof fn same_to_come(a: [Source], b: [Source], catalog: Catalog, end: Int) {
-  require a.size == b.size and every i in 0..a.size {
-    a[i].count_at(catalog, end) - a[i].next == b[i].count_at(catalog, end) - b[i].next
-  }
-
-  claim to_come(a, catalog, end) == to_come(b, catalog, end)
-}
-
-// Starting sources takes away no births.
-pub proof fn more_to_come(before: [Source], after: [Source], catalog: Catalog, end: Int) {
-  require before.size <= after.size
-  require every i in 0..before.size { identical(after[i], before[i]) }
-  require every i in before.size..after.size { after[i].next == 0 }
-
-  claim to_come(after, catalog, end) >= to_come(before, catalog, end)
-
-  if after.size > before.size { more_to_come(before, after[..after.size - 1], catalog, end) }
 }
 
 // A trail gets no older once its particle has died.

@@ -6,6 +6,8 @@ import ./effect { Effect, EffectId, Report }
 import ./reserves { Outcome, Terms, matters_less }
 import ./schedule
 
+part proofs/stepping
+
 // An effect, and what decides how much it matters.
 pub data Playing {
   id: EffectId,
@@ -111,113 +113,6 @@ pub fn run(edit effects: [Playing], catalog: Catalog, start: Moment, end: Moment
   proof reserves.order_is_ignored(outcomes(effects), outcomes(stepped), limit)
 }
 
-proof fn each_follows_itself(
-  before: [Playing],
-  ranked: [Playing],
-  stepped: [Playing],
-  after: [Playing],
-  catalog: Catalog,
-) {
-  require in_play_order(before) and is_permutation(ranked, before)
-  require are_same_effects(stepped, ranked) and all_follow(ranked, stepped, catalog)
-  require is_permutation(after, stepped) and are_same_effects(after, before)
-
-  claim all_follow(before, after, catalog)
-}
-
-proof fn fair_step_keeps_reserves(
-  before: [Playing],
-  after: [Playing],
-  catalog: Catalog,
-  limit: Int,
-) {
-  require most_important_first(after) and are_same_effects(after, before)
-  require is_fair(before, after, limit) and all_follow(before, after, catalog)
-  require reserves.are_kept(outcomes(before), limit)
-
-  claim reserves.are_kept(outcomes(after), limit)
-
-  prove every i in 0..after.size {
-    reserves.used_ahead_of(after[i].terms(), outcomes(before))
-      <= reserves.used_ahead_of(after[i].terms(), outcomes(after))
-  } by {
-    reserves.use_only_grows(after[i].terms(), outcomes(before), outcomes(after))
-  }
-
-  prove every i in 0..after.size {
-    if was_thinned_fairly(after, i, limit) and after[i].effect.particles.size < after[i].reserved {
-      limit
-        <= after[i].effect.particles.size
-          + reserves.used_ahead_of(after[i].terms(), outcomes(after))
-    }
-  } by {
-    only_reserves_are_ahead(after, i, after.size)
-  }
-}
-
-proof fn fair_step_wastes_no_room(
-  before: [Playing],
-  after: [Playing],
-  catalog: Catalog,
-  limit: Int,
-) {
-  require is_fair(before, after, limit) and all_follow(before, after, catalog)
-  require reserves.no_room_was_wasted(outcomes(before), limit)
-
-  claim reserves.no_room_was_wasted(outcomes(after), limit)
-
-  only_thinning_evicts(before, after, catalog)
-}
-
-proof fn only_thinning_evicts(before: [Playing], after: [Playing], catalog: Catalog) {
-  require all_follow(before, after, catalog)
-
-  claim reserves.not_evicted(outcomes(after)) >= live(after)
-  claim if every i in 0..after.size { after[i].effect.thinned() == before[i].effect.thinned() } {
-    reserves.not_evicted(outcomes(after)) >= reserves.not_evicted(outcomes(before))
-  }
-
-  if after.size > 0 {
-    only_thinning_evicts(before[..after.size - 1], after[..after.size - 1], catalog)
-  }
-}
-
-// Beside an effect that was thinned below its reserve, there are only more important reserves.
-proof fn only_reserves_are_ahead(effects: [Playing], at: Int, n: Int) {
-  require most_important_first(effects) and 0 <= at < effects.size and 0 <= n <= effects.size
-
-  spec thinned = effects[at]
-  claim if thinned.effect.particles.size < thinned.reserved
-      and every other in effects { may_keep(other, thinned) } {
-    live(effects[..n]) - reserves.used_ahead_of(thinned.terms(), outcomes(effects)[..n])
-      <= if at < n { thinned.effect.particles.size } else { 0 }
-  }
-
-  if n > 0 { only_reserves_are_ahead(effects, at, n - 1) }
-}
-
-proof fn order_is_restored(
-  before: [Playing],
-  ranked: [Playing],
-  stepped: [Playing],
-  after: [Playing],
-) {
-  require in_play_order(before) and is_permutation(ranked, before)
-  require are_same_effects(stepped, ranked) and is_permutation(after, stepped)
-  require after.sorted((a, b) => a.id.number < b.id.number)
-
-  claim are_same_effects(after, before)
-
-  permutation_map(ranked, before, playing => playing.terms())
-  permutation_map(after, stepped, playing => playing.terms())
-  prove stepped.map(playing => playing.terms()) == ranked.map(playing => playing.terms())
-  permutation_sorted(
-    after.map(playing => playing.terms()),
-    before.map(playing => playing.terms()),
-    (a, b) => a.id < b.id,
-  )
-}
-
 // No particle is born and dies within one step. So each birth needs a place at the step's end, and
 // a long tick isn't thinned for particles that would never have been alive together.
 fn longest_step(effects: [Playing]) -> Life {
@@ -266,24 +161,6 @@ spec fn may_keep(other: Playing, thinned: Playing) -> Bool {
     other.priority >= thinned.priority or has <= other.reserved
   } else {
     if matters_less(other.terms(), thinned.terms()) { has == 0 } else { has <= other.reserved }
-  }
-}
-
-// If no effect has lost a particle and the total hasn't risen, none has gained one.
-proof fn none_gains_unless_one_loses(before: [Playing], after: [Playing]) {
-  require before.size == after.size
-
-  claim if every i in 0..after.size {
-    after[i].effect.particles.size >= before[i].effect.particles.size
-  } {
-    live(after) >= live(before)
-      and (live(after) > live(before) or every i in 0..after.size {
-        after[i].effect.particles.size == before[i].effect.particles.size
-      })
-  }
-
-  if after.size > 0 {
-    none_gains_unless_one_loses(before[..after.size - 1], after[..after.size - 1])
   }
 }
 
