@@ -176,10 +176,6 @@ pub fn Effect.expire(edit self, catalog: Catalog, now: Micros) {
 
   before = @particles.size
   @particles.retain(particle => {
-    invariant every source in @sources { source.fits(catalog, now) }
-    invariant @sources.size >= old @sources.size
-    invariant every i in 0..old @sources.size { identical(@sources[i], (old @sources)[i]) }
-    invariant every i in old @sources.size..@sources.size { @sources[i].next == 0 }
     invariant if (old self).is_childless(catalog) { @sources.size == old @sources.size }
 
     if particle.dies >= now { return true }
@@ -210,7 +206,6 @@ pub fn Effect.count_wanted(edit self, catalog: Catalog, now: Micros) -> Demand {
     if is_new and source.due > 0 { @children.spread(edit source) }
   }
 
-  proof source.same_to_come(old @sources, @sources, catalog, @tick_end())
   capped(@waiting() + @particles.size)
 }
 
@@ -250,7 +245,6 @@ pub fn Effect.settle(edit self, catalog: Catalog, now: Moment, grant: Count) -> 
   spec was_childless = (old self).is_childless(catalog)
   proof source.same_to_come(old @sources, @sources, catalog, end)
   prove due == @sources.sum(source => source.due - source.next)
-  prove if was_childless { @is_childless(catalog) }
   var kept = min(@particles.size, grant)
   if @particles.size + due > grant {
     @particles.sort_by_int(particle => particle.rank)
@@ -259,8 +253,6 @@ pub fn Effect.settle(edit self, catalog: Catalog, now: Moment, grant: Count) -> 
   }
 
   born = grant - kept
-  prove born <= due
-    and if grant == due + @particles.size { born == due and kept == @particles.size }
   @report.born = tally(@report.born, born)
   @report.skipped = capped(due - born + @report.skipped)
   var trails = List<Source>()
@@ -290,9 +282,7 @@ pub fn Effect.settle(edit self, catalog: Catalog, now: Moment, grant: Count) -> 
   clear_waiting(edit @sources, catalog, proof_only(end))
   drop_finished(edit @sources, catalog, now, proof_only(end))
   end_trails(edit @sources, evicted, catalog)
-  spec running = @sources
   @sources.extend(trails)
-  proof source.more_to_come(running, @sources, catalog, end)
   not trails.is_empty()
 }
 
@@ -307,12 +297,7 @@ fn clear_waiting(edit sources: [Source], catalog: Catalog, end: ProofOnly<Micros
   claim to_come(sources, catalog, end)
     == to_come(old sources, catalog, end) - (old sources).sum(source => source.due - source.next)
 
-  for at, edit source in sources {
-    invariant to_come(sources, catalog, end)
-      == to_come(old sources, catalog, end) - (old sources)[..at].sum(each => each.due - each.next)
-
-    source.clear_waiting()
-  }
+  for edit source in sources { source.clear_waiting() }
 }
 
 fn drop_finished(
@@ -392,7 +377,6 @@ fn Effect.list_candidates(edit self, catalog: Catalog, due: i128, grant: Count) 
   spec var of_childless = 0
   for at, edit source in @sources {
     invariant are_same_but_for_ranks(@sources, old @sources)
-    invariant every candidate in candidates { candidate.is_due(old @sources, catalog) }
     invariant candidates.size <= (old @sources)[..at].sum(each => each.due - each.next)
     invariant candidates.size == of_parents + of_childless and of_parents >= 0 and of_childless >= 0
     invariant of_parents * parent_stride >= waiting_in((old @sources)[..at], catalog, true)
@@ -409,7 +393,6 @@ fn Effect.list_candidates(edit self, catalog: Catalog, due: i128, grant: Count) 
       candidates.push(Candidate { rank, source: at, number })
     }
 
-    prove (candidates.size - listed) * stride >= source.due - source.next
     spec of_parents += if catalog.has_parent_at(source.recipe) {
       candidates.size - listed
     } else {

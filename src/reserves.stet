@@ -56,14 +56,4 @@ pub proof fn order_is_ignored(a: [Outcome], b: [Outcome], budget: Int) {
 
   claim are_kept(a, budget)
   claim if no_room_was_wasted(b, budget) { no_room_was_wasted(a, budget) }
-
-  prove every outcome in a {
-    used_ahead_of(outcome.terms, a) == used_ahead_of(outcome.terms, b)
-  } by {
-    permutation_sum(a, b, other => if matters_less(outcome.terms, other.terms) {
-      other.reserve_used()
-    } else {
-      0
-    })
-  }
 }

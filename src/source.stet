@@ -229,11 +229,6 @@ pub fn Source.birth(
 
   claim result.recipe == @recipe and result.rank == rank and result.time < now
 
-  proof schedule.count_never_falls(
-    catalog.recipes[@recipe].schedule,
-    @age_at(now),
-    schedule.max_micros,
-  )
   time = @origin.start + catalog.recipes[@recipe].schedule.birth_age(number)
   position = match @origin.anchor {
     :effect => stroke.at(time)

@@ -83,6 +83,8 @@ pub fn Canvas.sort(edit self) {
   @keys.clear()
   for at, sprite in @unsorted {
     invariant every key in @keys { is_key_in(@unsorted, key) }
+
+    // So each sprite has just one key.
     invariant @keys.size == at and every i in 0..at { @keys[i] % (1 << 32) == i }
 
     @keys.push(u64(nearness(sprite)) * (1 << 32) + u64(u32(at)))
@@ -95,6 +97,8 @@ pub fn Canvas.sort(edit self) {
   for at, key in @keys {
     invariant @far_to_near.size == at
     invariant every i in 0..at { nearness(@far_to_near[i]) == @keys[i] / (1 << 32) }
+
+    // And each key gives its own sprite.
     invariant every i in 0..at { identical(@far_to_near[i], @unsorted[@keys[i] % (1 << 32)]) }
 
     @far_to_near.push(@unsorted[Int(key % (1 << 32))])

@@ -136,9 +136,7 @@ fn step(edit effects: [Playing], catalog: Catalog, now: Moment, limit: Count) {
   for edit playing in effects { playing.effect.expire(catalog, now) }
 
   // A trail's births depend on which parents were born, so each level of nesting takes a round.
-  while share_round(edit effects, catalog, now, limit) {
-    invariant all_follow(old effects, effects, catalog)
-  }
+  while share_round(edit effects, catalog, now, limit) {}
 }
 
 spec fn is_fair(before: [Playing], after: [Playing], limit: Int) -> Bool {

@@ -5,6 +5,7 @@ pub proof fn fits_later(source: Source, catalog: Catalog, now: Int, later: Int) 
 
   claim source.fits(catalog, later)
 
+  // Its count only rises with its age.
   schedule.count_never_falls(
     catalog.recipes[source.recipe].schedule,
     source.age_at(now),

@@ -9,6 +9,7 @@ proof fn each_is_drawn_once(painted: [Sprite], in_order: [u64], keys: [u64], dra
 
   claim is_permutation(drawn, painted)
 
+  // Each list is what its keys point to.
   if painted.first() is some(spare) {
     permutation_map(keys, in_order, key => painted.get(key % (1 << 32)) else spare)
     prove identical(keys.map(key => painted.get(key % (1 << 32)) else spare), drawn)

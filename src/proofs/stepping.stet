@@ -97,6 +97,7 @@ proof fn order_is_restored(
 
   claim are_same_effects(after, before)
 
+  // Both sorts only reorder the terms, and those have just one order by id.
   permutation_map(ranked, before, playing => playing.terms())
   permutation_map(after, stepped, playing => playing.terms())
   prove stepped.map(playing => playing.terms()) == ranked.map(playing => playing.terms())
