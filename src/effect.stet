@@ -174,6 +174,9 @@ pub fn Effect.expire(edit self, catalog: Catalog, now: Micros) {
   claim @fits(catalog, now) and @follows(old self, catalog)
   claim @thinned() == (old self).thinned()
 
+  // What's reported as expired really has.
+  claim @particles.size == (old @particles).count(particle => particle.dies >= now)
+
   before = @particles.size
   @particles.retain(particle => {
     invariant if (old self).is_childless(catalog) { @sources.size == old @sources.size }
