@@ -3,6 +3,7 @@
 ## Open questions about the spec
 - **Does a child design keep its flash beside a burst of parents that's being thinned?** Only the played design's own emitters may keep a particle at a parent's cost when it's most of what's childless. So a child's flash is kept there only if it's sure to be outnumbered for its whole life, by the design's largest burst or that burst's trails. Beside sparks that only have an `on_death`, it's thinned first.
 - **Is each flash "single" when many parents start the same child at once?** Here it isn't, since keeping them all would break the proportions. An emitter's first particle is spared for one parent at a time, and its others are thinned like any particle.
+- **Should the budget also limit children's emitters?** It doesn't, since the spec's budget is of particles. So a design whose short-lived particles each start a child with a long delay is accepted, and can use up memory, which would crash the game.
 
 ## Rules that must always hold
 1. Live particles never exceed the budget, children included.

@@ -73,16 +73,31 @@ hosts/cpp/load.cpp times one core of a Xeon, with a budget of 100,000 that's ful
 A tick is run in steps that are no longer than the shortest life of any playing effect, so keep lives longer than a frame. A child's emitter takes a little time and memory until it ends, even while it has no particles, and the budget doesn't limit those.
 
 ## What's proved
-These hold for every call that returns.
-- Live particles never exceed the budget, children included.
-- In each step, an effect is only thinned if the budget is full and every lower priority is within its reserve. It's only thinned below its own reserve if every effect with a lower priority, or the same priority and a greater distance, has no particles at all. Measuring the distance, and passing on the priority and the reserve that `play` was given, are only tested.
-- The births that fall due for an emitter are its burst plus its rate times its running time, rounded up, however the time is cut. As many as fall due are born or counted as skipped. Rounding the rate to thousandths, adding these up over a whole scene and starting children at the right times are only tested.
-- There are as many sprites as live particles, and their distances never rise along the list. That each shows the right particle in the right place is only tested.
-- A call that's refused changes nothing. Which inputs are refused is only tested.
+These hold for every call that returns. Each says where its proof stops.
+- **The budget.** Live particles never exceed it, children included, and no call changes it.
+- **Reserved shares.** If an effect is thinned in a tick of any length, its live and expired particles add up to at least its reserve, or else to all the budget that more important effects can't have used for theirs. More important means a higher priority, then nearer, then played earlier, and an effect keeps the priority and reserve that `play` was given. Measuring the distance is only tested.
+- **Each step of a tick,** for which more is proved. An effect is only thinned if the budget is full and every lower priority is within its reserve. It's only thinned below its own reserve if every less important effect has no particles at all.
+- **The reports.** Each effect's live count changes by just its births, less what expired or was evicted. If a tick thinned anything, its live and expired particles add up to at least the budget. Adding the reports up into `tick`'s totals is only tested.
+- **Exact counts.** After any ticks, the births that have fallen due for a running emitter are its burst plus its rate times its running time, rounded up. For an effect that has no trails or children to start, a tick reports exactly those that fell due in it, as born or skipped. For another effect it reports at least those of the emitters that were already running, unless it had an eviction. Neither is claimed of a `skipped` that has reached 2^63 - 1. An emitter only counts as over when it has no births to come. Rounding the rate to thousandths, and starting and stopping the right emitters at the right times, are only tested.
+- **The sprites.** There are as many as live particles, sorting them loses and repeats none, and their distances never rise along the list. That each shows the right particle in the right place is only tested.
+- **Refusals.** A call that's refused changes nothing. Which inputs are refused is only tested.
+
+It's also proved that **no description or number makes a call panic**: no index is out of range, no sum overflows, and no conversion fails. That leaves out what's in the next list.
+
+## What's checked at run time
+Each of these aborts the process.
+- Playing 2^63 effects in one scene, or really making 2^56 particles in one tick. Either would take decades.
+- Running out of memory. The budget doesn't limit the emitters of children, as Speed says.
+- Giving `problem_name` or `field_name` a value that isn't in its enum.
+
+Nothing proves that a tick ends, or checks that the engine's pointers are good. A tick of a day can have 86 million steps.
 
 ## What's only tested
-- Random scenes that nest three deep have the same births as a model that has no ticks, and exactly the same sprites after one tick as after many. In crowded ones, the reports account for every particle.
-- Random effects are run with room and without. Their childless emitters keep the same fraction, to within a few particles, and at most half of the childless particles are left when the first parent is lost. That doesn't count the one that each of the played design's own emitters may keep.
+- Random scenes that nest three deep have the same births as a model that has no ticks, and exactly the same sprites after one tick as after many.
+- In crowded ones, a long tick reports just what its steps would as separate ticks, and each of those is fair, ties included.
+- Which of its own particles a thinned effect keeps. Random effects are run with room and without, on uneven ticks, with lives that are fixed or vary, and through shortages that go on.
+  - In every tick that thins a parent, at most half of the childless particles are left. That doesn't count the one that each of the played design's own emitters may keep.
+  - Until a parent is thinned, childless emitters keep the same fraction, to within a few particles. Where lives vary, that allows for chance in which die first. It isn't checked just after room has come free.
+- Random descriptions and calls that have NaNs, infinities and numbers at the limits are refused, or give finite sprites.
 - The split by distance agrees with handing out particles one at a time.
 - Paths, cones, curves, even thinning, single flashes and the C++ wrapper have example tests.
-- No input is meant to stop the process, but that isn't proved. Indexes and sums are checked at run time, and a failed check aborts, as running out of memory does.
