@@ -41,6 +41,23 @@ test "equal priorities share by distance from the camera" {
   expect scene.live_counts() == [50, 100, 100]
 }
 
+test "distance still counts when the near distance is tiny" {
+  var scene = Scene(1100)
+  design = scene.define_burst(5000)
+  for distance in [F32(100), 10.0] { _ = scene.play(cue_for(design, distance)) }
+  _ = scene.tick(ms, Camera { ..camera, near_distance: each(1e-6, 1e-45) })
+  expect scene.live_counts() == [100, 1000]
+}
+
+test "a reserve isn't lost to a farther effect that was played first" {
+  (near_distance, nearer, farther) = each((F32(1e-6), F32(10), F32(100)), (1000.0, 1001.0, 1003.0))
+  var scene = Scene(100)
+  design = scene.define_burst(100)
+  for distance in [farther, nearer] { _ = scene.play(cue_for(design, distance, reserved: 100)) }
+  _ = scene.tick(ms, Camera { ..camera, near_distance })
+  expect scene.live_counts() == [0, 100]
+}
+
 test "reserves that don't fit go by priority, then by distance, then by age" {
   var scene = Scene(25)
   design = scene.define_burst(10)
