@@ -199,6 +199,47 @@ test "a crowded scene keeps its budget and reserves, and accounts for every part
   }
 }
 
+// A length from the least F32 to nearly a billion. Every order of magnitude is as likely.
+fn draw_length(edit rng: Rng) -> F32 { F32((rng.float() * 178.0 - 149.0).exp2()) }
+
+test "at any scale, the budget goes as it would one particle at a time" (seed: u64) {
+  var rng = random.new(seed)
+  budget = rng.below(200)
+  near_distance = draw_length(edit rng)
+  var scene = Scene(u32(budget)), asked = List<(Int, Int, F64)>()
+
+  // Most effects are about as far as each other, and some are all but equally far.
+  usual = draw_length(edit rng)
+  for _ in 0..rng.between(2, 6) {
+    spread = [0.001, 0.9][rng.below(2)]
+    z = if rng.chance(0.2) {
+      draw_length(edit rng)
+    } else {
+      usual * F32(1.0 - spread * rng.float())
+    }
+
+    (wanted, reserved) = (rng.below(200), rng.below(2) * rng.below(100))
+    design = scene.define([Emitter { ..lasting(second), burst: u32(wanted) }])
+    cue = Cue { design, position: vec3(0.0, 0.0, z), direction: up, reserved: u32(reserved) }
+    _ = scene.play(cue)
+    asked.push((wanted, reserved, F64(max(z, near_distance))))
+  }
+
+  var grants = List.filled(asked.size, 0)
+  for _ in 0..budget {
+    waiting = List.filled_by(asked.size, at => at).filter(at => grants[at] < asked[at].0)
+    next = waiting.min_by(at => {
+      (_, reserved, distance) = asked[at]
+      (F64(max(grants[at] + 1 - reserved, 0)) * distance, distance)
+    })
+
+    if next is some(at) { grants[at] += 1 }
+  }
+
+  _ = scene.tick(ms, Camera { ..camera, near_distance })
+  expect scene.reports().map(report => Int(report.live)) == grants
+}
+
 test "the largest numbers that are accepted give finite sprites" {
   (most, day) = (catalog.max_magnitude, catalog.max_time_us)
   far: Vector = vec3(most, most, most)
