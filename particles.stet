@@ -249,7 +249,7 @@ spec fn outcomes(effects: [Playing], camera: Camera, reports: [Report]) -> [Outc
 }
 
 spec fn terms_of(playing: Playing, camera: Camera) -> Terms {
-  Terms { ..playing.terms(), distance: camera.distance_to(playing.effect.position) }
+  Terms { ..playing.terms(), distance: camera.distance_to(playing.effect.position).ordered_bits() }
 }
 
 // Returns a sprite for each particle that was alive after the last tick, from far to near. It's
@@ -287,9 +287,7 @@ fn Camera.is_valid(self) -> Bool {
   catalog.is_in_range(@position) and catalog.is_amount(@near_distance) and @near_distance > 0.0
 }
 
-// Measures in 256ths of the near distance. Whatever is over four million times that counts as
-// equally far.
+// The square of a tiny distance wouldn't fit in an F32.
 fn Camera.distance_to(self, position: Vector) -> Distance {
-  ratio = (position - @position).length() / @near_distance
-  (ratio * 256.0).to_int_clamped(256, budget.max_distance)
+  max(F32((position - @position).to_f64().length()), @near_distance)
 }

@@ -17,9 +17,8 @@ pub fn capped(wanted: i128) -> Demand {
   Int(min(wanted, max_demand))
 }
 
-// Only the ratios between distances matter here.
-pub const max_distance = 1 << 30
-pub type Distance = Int where 1 <= it <= max_distance
+// It's over 0 and finite. Only the ratios between distances matter here.
+pub type Distance = F32
 
 // What one effect asks for. `wanted` includes the particles that it already has.
 pub data Request { priority: i32, distance: Distance, reserved: Count, wanted: Demand }
@@ -152,40 +151,45 @@ fn end_of_priority(requests: [Request], start: Size) -> Size {
   end
 }
 
-// The highest level would give the farthest effect more than the largest budget.
-type Level = Int where 0 <= it <= (1 << 32) * max_distance
+// At a given level, an effect may have a spare particle for each time that its distance goes into
+// the level. So one that's twice as far away gets half as many.
+//
+// A level is an F64, which spans every ratio of distances. It's held as its bits, which are in the
+// same order, so that levels can be counted through. The highest is infinity's.
+const max_level = 0x7ff0_0000_0000_0000
+type Level = Int where 0 <= it <= max_level
 
-// At a given level, an effect that's twice as far away gets half as many spare particles.
-fn Request.share_at(self, level: Level) -> Demand { min(@wanted, @protected() + level / @distance) }
+fn Request.allowance_at(self, level: Level) -> Demand {
+  if level == max_level { return max_demand }
+  (F64.from_bits(u64(level)) / F64(@distance)).to_int_clamped(0, 1 << 32)
+}
+
+fn Request.extra_at(self, level: Level) -> Demand {
+  min(@wanted - @protected(), @allowance_at(level))
+}
+
+fn Request.share_at(self, level: Level) -> Demand { @protected() + @extra_at(level) }
 
 // How many particles the requests take at this level, beyond their reserves.
-spec fn needed_at(requests: [Request], level: Int) -> Int {
+spec fn needed_at(requests: [Request], level: Level) -> Int {
   requests.sum(request => request.extra_at(level))
 }
 
-spec fn Request.extra_at(self, level: Int) -> Int {
-  min(@wanted - min(@wanted, @reserved), level / @distance)
-}
-
-// Returns the highest level at which the requests need no more than `spare` beyond their reserves.
+// Returns the highest finite level at which the requests need no more than `spare` beyond their
+// reserves.
 fn fair_level(requests: [Request], spare: Count) -> Level {
-  claim result < (1 << 32) * max_distance
-  claim needed_at(requests, result + 1) > spare or every request in requests {
-    request.extra_at(result + 1) == request.wanted - request.protected()
-  }
+  claim result < max_level
+  claim needed_at(requests, result + 1) > spare or result + 1 == max_level
 
-  // At this level, even the farthest effect could have more than there is.
-  var farthest: Distance = 1
-  for request in requests { farthest = max(farthest, request.distance) }
-  var low = 0, high = (spare + 1) * farthest
-  prove every request in requests { high / request.distance > spare }
+  // Most priorities are served in full, and need no search.
+  if requests.sum(request => i128(request.extra_at(max_level))) <= spare { return max_level - 1 }
+
+  var low: Level = 0, high: Level = max_level
   while high - low > 1 {
-    invariant needed_at(requests, high) > spare or every request in requests {
-      request.extra_at(high) == request.wanted - request.protected()
-    }
+    invariant low < high and (needed_at(requests, high) > spare or high == max_level)
 
     level = low + (high - low) / 2
-    needed = requests.sum(request => i128(request.share_at(level) - request.protected()))
+    needed = requests.sum(request => i128(request.extra_at(level)))
     prove needed == needed_at(requests, level)
     if needed <= spare { low = level } else { high = level }
   }
@@ -200,10 +204,10 @@ proof fn gains_cover_need(
   after: [Count],
   start: Int,
   end: Int,
-  level: Int,
+  level: Level,
   n: Int,
 ) {
-  require 0 <= start <= end <= requests.size and 0 <= n <= requests.size and level >= 0
+  require 0 <= start <= end <= requests.size and 0 <= n <= requests.size
   require before.size == requests.size and after.size == requests.size
   require every i in 0..requests.size { before[i] <= after[i] }
   require every i in start..end { after[i] - before[i] >= requests[i].extra_at(level) }

@@ -1,19 +1,19 @@
 fn asking(
   wanted: Demand,
   priority: i32 = 0,
-  distance: Distance = 1,
+  distance: Distance = 1.0,
   reserved: Count = 0,
 ) -> Request {
   Request { priority, distance, reserved, wanted }
 }
 
 test "everyone gets what they want if it fits" {
-  expect share([asking(60, priority: 1), asking(40, distance: 900)], 100) == [60, 40]
+  expect share([asking(60, priority: 1), asking(40, distance: 900.0)], 100) == [60, 40]
   expect share([], 100).is_empty()
 }
 
 test "a higher priority is served in full, however far away it is" {
-  expect share([asking(80, priority: 1, distance: 900), asking(80)], 100) == [80, 20]
+  expect share([asking(80, priority: 1, distance: 900.0), asking(80)], 100) == [80, 20]
 }
 
 test "a reserved share comes before a higher priority's extra particles" {
@@ -29,7 +29,7 @@ test "reserved shares that don't all fit are met in order of importance" {
 }
 
 test "twice as far gets half as many, and a small effect is left whole" {
-  requests = [asking(900, distance: 10), asking(900, distance: 20), asking(10, distance: 40)]
+  requests = [asking(900, distance: 10.0), asking(900, distance: 20.0), asking(10, distance: 40.0)]
   expect share(requests, 100) == [60, 30, 10]
 }
 
@@ -39,7 +39,7 @@ test "what doesn't divide evenly goes to the first" {
 
 test "the largest numbers don't overflow" {
   most = (1 << 32) - 1
-  far = asking(Int.max_value(), distance: max_distance)
+  far = asking(Int.max_value(), distance: each(1e-45, 1.0, F32.max_value()))
   expect share([far], most) == [most]
   expect share([far, far, far], most) == [most / 3, most / 3, most / 3]
 }
@@ -52,7 +52,11 @@ fn share_one_by_one(requests: [Request], budget: Int) -> List<Int> {
     next = waiting.min_by(at => {
       request = requests[at]
       extra = grants[at] + 1 - request.reserved
-      if extra <= 0 { (0, 0, 0) } else { (1, -Int(request.priority), extra * request.distance) }
+      if extra <= 0 {
+        (0, 0, F32(0))
+      } else {
+        (1, -Int(request.priority), F32(extra) * request.distance)
+      }
     })
 
     if next is some(at) { grants[at] += 1 }
@@ -63,7 +67,7 @@ fn share_one_by_one(requests: [Request], budget: Int) -> List<Int> {
 
 test "sharing agrees with doing it one by one" (drawn: List<(u8, u8, u8, u8)>, budget: u8) {
   var requests = drawn.map(((wanted, priority, distance, reserved)) => {
-    asking(wanted, i32(priority % 3) - 1, Int(distance) + 1, reserved % 16)
+    asking(wanted, i32(priority % 3) - 1, F32(distance) + 1.0, reserved % 16)
   })
 
   requests.sort_by(request => (-request.priority, request.distance))

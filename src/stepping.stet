@@ -15,7 +15,7 @@ pub data Playing {
   priority: i32,
   reserved: Count,
   shortest_life: Life,
-  distance: Distance = 1,
+  distance: Distance = 1.0,
 }
 
 pub spec fn live(effects: [Playing]) -> Int {
@@ -39,7 +39,14 @@ spec fn most_important_first(effects: [Playing]) -> Bool {
 }
 
 pub spec fn Playing.terms(self) -> Terms {
-  Terms { id: @id.number, priority: @priority, distance: @distance, reserved: @reserved }
+  distance = @distance.ordered_bits()
+  Terms { id: @id.number, priority: @priority, distance, reserved: @reserved }
+}
+
+// A lower place is more important. Its high half is the priority, reversed, and its low half is the
+// distance.
+fn Playing.place(self) -> Int {
+  (-1 - Int(@priority)) * (1 << 32) + Int(@distance.ordered_bits())
 }
 
 pub spec fn Playing.outcome(self) -> Outcome {
@@ -83,7 +90,7 @@ pub fn run(edit effects: [Playing], catalog: Catalog, start: Moment, end: Moment
   claim if live(old effects) <= limit { live(effects) <= limit }
 
   // The sort is stable, so the earlier effect wins a tie.
-  effects.sort_by_int(playing => playing.distance - Int(playing.priority) * budget.max_distance)
+  effects.sort_by_int(playing => playing.place())
   spec ranked = effects
 
   var now = start
