@@ -1,5 +1,7 @@
 // Tests the built library, as a C++ engine would call it.
 
+#include <sys/resource.h>
+
 #include <algorithm>
 #include <cmath>
 #include <cstdio>
@@ -37,6 +39,26 @@ std::string refusal(Call call) {
     return refused.what();
   }
   return "";
+}
+
+long peak_megabytes() {
+  rusage usage;
+  getrusage(RUSAGE_SELF, &usage);
+  return usage.ru_maxrss / 1024;
+}
+
+// Skips through a show in which each effect has the whole budget in turn. The budget's particles
+// take under 1 MB, and all 300 effects' would take 190 MB.
+void needs_no_more_memory_for_a_long_tick() {
+  long before = peak_megabytes();
+  Scene scene(10'000);
+  for (int turn = 0; turn < 300; turn++) {
+    Emitter flood = spray(10'000, 0);
+    flood.delay_us = turn * second;
+    scene.play({.design = scene.define({flood}), .direction = up});
+  }
+  CHECK(scene.tick(300 * second, camera).born == 300 * 10'000);
+  CHECK(peak_megabytes() - before < 20);
 }
 
 void fills_sprites_from_far_to_near() {
@@ -133,6 +155,7 @@ void counts_an_absurd_demand() {
 }  // namespace
 
 int main() {
+  needs_no_more_memory_for_a_long_tick();  // First, since a higher peak would hide its own.
   fills_sprites_from_far_to_near();
   keeps_the_budget_and_the_reserve();
   counts_the_same_at_any_frame_rate();
