@@ -436,6 +436,9 @@ fn count_kept(living: [Particle], candidates: [Candidate], grant: Count) -> Size
   kept
 }
 
+// Says that it's using at least a quarter of the most that its lists have had to make room for.
+pub spec fn Effect.is_trim(self) -> Bool { @particles.size + @sources.size >= @peak / 4 }
+
 // Gives back memory that's mostly unused. Otherwise every effect that once had the whole budget
 // would go on holding that much.
 pub fn Effect.trim_memory(edit self) {

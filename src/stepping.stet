@@ -180,6 +180,9 @@ fn share_round(edit effects: [Playing], catalog: Catalog, now: Moment, limit: Co
   claim is_fair(old effects, effects, limit) and all_follow(old effects, effects, catalog)
   claim result or all_up_to(effects, catalog, now)
 
+  // No effect keeps the memory for a share that has gone to another, however long the tick is.
+  claim every playing in effects { playing.effect.is_trim() }
+
   // What was fair after one round is still fair after the next.
   claim every i in 0..effects.size {
     if was_thinned_fairly(old effects, i, limit) { was_thinned_fairly(effects, i, limit) }
