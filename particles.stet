@@ -223,7 +223,6 @@ export fn Scene.tick(edit self, elapsed_us: Int, camera: Camera) -> Totals fails
     }
 
     @reports.push(playing.effect.take_report())
-    playing.effect.trim_memory()
   }
 
   prove outcomes(old @effects, camera, @reports) == stepping.outcomes(stepped)

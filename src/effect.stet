@@ -233,7 +233,7 @@ pub fn Effect.settle(edit self, catalog: Catalog, now: Moment, grant: Count) -> 
   proved require are_advanced(@sources, catalog, now) and now <= @tick_end() <= schedule.max_micros
 
   claim @fits(catalog, now) and @follows(old self, catalog)
-  claim @particles.size == grant and (result or @is_up_to(catalog, now))
+  claim @particles.size == grant and (result or @is_up_to(catalog, now)) and @is_trim()
 
   // Every birth that was due has either happened or been reported, and so has every eviction.
   claim @report.skipped == max_demand
@@ -286,6 +286,7 @@ pub fn Effect.settle(edit self, catalog: Catalog, now: Moment, grant: Count) -> 
   drop_finished(edit @sources, catalog, now, proof_only(end))
   end_trails(edit @sources, evicted, catalog)
   @sources.extend(trails)
+  @trim_memory()
   not trails.is_empty()
 }
 
@@ -441,8 +442,8 @@ pub spec fn Effect.is_trim(self) -> Bool { @particles.size + @sources.size >= @p
 
 // Gives back memory that's mostly unused. Otherwise every effect that once had the whole budget
 // would go on holding that much.
-pub fn Effect.trim_memory(edit self) {
-  claim identical(self, Effect { ..old self, peak: @peak })
+fn Effect.trim_memory(edit self) {
+  claim @is_trim() and identical(self, Effect { ..old self, peak: @peak })
 
   held = @particles.size + @sources.size
   if held >= @peak / 4 { return }
