@@ -86,6 +86,18 @@ test "a finished effect is reported once more, and then forgotten" {
   expect scene.reports().is_empty()
 }
 
+test "an effect finishes with its last particle, though an emitter's time isn't up" {
+  var scene = Scene(10)
+  slow = Emitter { ..lasting(second), rate: 0.1, duration_us: 20 * second }
+  turned_off = Emitter { ..lasting(second), delay_us: 30 * second }
+  late = Emitter { ..lasting(second), burst: 1, delay_us: 10 * second }
+  id = scene.play(cue_for(scene.define([late, each(slow, turned_off)])))
+  _ = scene.tick(11 * second, camera)
+  expect scene.is_playing(id)
+  _ = scene.tick(1, camera)
+  expect not scene.is_playing(id)
+}
+
 test "a bad cue or tick is refused, and changes nothing" {
   var scene = Scene(10)
   good = cue_for(scene.define_burst(3))
