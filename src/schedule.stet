@@ -64,9 +64,7 @@ pub fn Schedule.unbroken_time(self, life: Micros) -> Micros {
 
 // Says whether every particle has been born by this age.
 pub fn Schedule.is_over(self, age: Micros) -> Bool {
-  claim if result {
-    every later: Micros { later < age or @exact_count(later) == @exact_count(age) }
-  }
+  claim result == every later: Micros { later < age or @exact_count(later) == @exact_count(age) }
 
   age > @delay and (@rate == 0 or (@duration is some(duration) and age - @delay >= duration))
 }

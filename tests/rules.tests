@@ -92,6 +92,24 @@ test "after any ticks, an unthinned effect has had the model's births" (seed: u6
   }
 }
 
+test "an effect plays for just as long as it has particles, or the model has more" (seed: u64) {
+  var rng = random.new(seed)
+  designs = draw_designs(edit rng, 0)
+  var scene = scene_with(designs, 1000), now = 0, born = 0
+  id = scene.play(outermost)
+  for _ in 0..12 {
+    length = draw_time(edit rng)
+    totals = scene.tick(length, camera)
+    born += totals.born
+    now += length
+
+    // No emitter waits for as long as this between births.
+    later = now + second / 2
+    has_more = totals.live > 0 or births(designs, outermost.design, 0, later, later) > born
+    expect scene.is_playing(id) == has_more
+  }
+}
+
 fn in_fixed_order(sprites: [Sprite]) -> List<Sprite> {
   sprites.sorted_by(sprite => (sprite.distance, sprite.age, sprite.position.x, sprite.texture))
 }
