@@ -110,7 +110,7 @@ export fn Scene.play(edit self, cue: Cue) -> EffectId fails Problem {
   id = EffectId { number: @played }
   @effects.push(Playing {
     id,
-    effect: Effect(id, design, cue.position, direction.to_f32(), @now),
+    effect: Effect(id, @catalog, design, cue.position, direction.to_f32(), @now),
     priority: cue.priority,
     reserved: cue.reserved,
     shortest_life: design.shortest_life,

@@ -98,6 +98,13 @@ test "an effect finishes with its last particle, though an emitter's time isn't 
   expect not scene.is_playing(id)
 }
 
+test "an effect that makes nothing is finished even by a tick of no time" {
+  var scene = Scene(10)
+  id = scene.play(cue_for(scene.define_burst(0)))
+  _ = scene.tick(0, camera)
+  expect not scene.is_playing(id)
+}
+
 test "a bad cue or tick is refused, and changes nothing" {
   var scene = Scene(10)
   good = cue_for(scene.define_burst(3))

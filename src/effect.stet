@@ -130,12 +130,13 @@ pub spec fn Effect.follows(self, earlier: Effect, catalog: Catalog) -> Bool {
 // `direction` has to be a unit vector.
 pub fn Effect.new(
   id: EffectId,
+  catalog: Catalog,
   design: Design,
   position: Vector,
   direction: Vector,
   now: Micros,
 ) -> Effect {
-  proved require id.number >= 0
+  proved require id.number >= 0 and design.is_within(catalog.recipes.size)
 
   stroke = Stroke { from: position, to: position }
   var effect = Effect { position, stroke, direction, report: Report { effect: id } }
@@ -147,6 +148,7 @@ pub fn Effect.new(
   }
 
   source.start(edit effect.sources, design, origin)
+  effect.sources.retain(source => not source.is_over(catalog, now))
   effect
 }
 

@@ -7,7 +7,8 @@ type Rig { catalog: Catalog, effect: Effect, now: Micros = 0 }
 fn Rig.new(emitters: [Emitter]) -> Rig {
   var catalog = Catalog()
   design = catalog.design(catalog.define(emitters)) else panic("it was just defined")
-  effect = Effect(EffectId { number: 1 }, design, vec3(0.0, 0.0, 0.0), vec3(0.0, 1.0, 0.0), 0)
+  effect =
+    Effect(EffectId { number: 1 }, catalog, design, vec3(0.0, 0.0, 0.0), vec3(0.0, 1.0, 0.0), 0)
   Rig { catalog, effect }
 }
 

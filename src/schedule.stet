@@ -66,7 +66,7 @@ pub fn Schedule.unbroken_time(self, life: Micros) -> Micros {
 pub fn Schedule.is_over(self, age: Micros) -> Bool {
   claim result == every later: Micros { later < age or @exact_count(later) == @exact_count(age) }
 
-  age > @delay and (@rate == 0 or (@duration is some(duration) and age - @delay >= duration))
+  @count_before(age) == @count_before(max_micros)
 }
 
 pub proof fn count_never_falls(schedule: Schedule, earlier: Int, later: Int) {

@@ -12,7 +12,7 @@ test "a burst and a stream wait for the delay, and the stream ends" {
   expect schedule.count_before(second) == 0
   expect schedule.count_before(second + 1) == 8
   expect schedule.count_before(60 * second) == 12
-  expect not schedule.is_over(3 * second - 1) and schedule.is_over(3 * second)
+  expect not schedule.is_over(2_600_000) and schedule.is_over(2_600_001)
 }
 
 test "a burst alone is over as soon as it's born" {

@@ -184,8 +184,9 @@ test "a crowded scene keeps its budget and reserves, and accounts for every part
   budget = rng.below(30)
   var scene = scene_with(draw_designs(edit rng, 30 * ms), u32(budget)), played = List<Played>()
 
-  // This makes no particles, but keeps the steps of a long tick to a known length.
-  metronome = scene.define([Emitter { ..lasting(shortest_life), delay_us: 100 * second }])
+  // Its particle comes after the test is over, but keeps the steps of a long tick to a known
+  // length.
+  metronome = scene.define([Emitter { ..lasting(shortest_life), burst: 1, delay_us: 100 * second }])
   beat = Cue { ..outermost, design: metronome }
   played.push(Played { id: scene.play(beat), cue: beat })
 
