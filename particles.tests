@@ -77,6 +77,16 @@ test "a long tick isn't thinned for particles that were never alive together" {
   expect totals == Totals { live: 10, born: 6000, expired: 5990, skipped: 0, evicted: 0 }
 }
 
+test "a flash that's over doesn't slow the ticks that follow" {
+  day = catalog.max_time_us
+  var scene = Scene(100)
+  flash = Emitter { ..lasting(ms), burst: 1 }
+  _ = scene.play(cue_for(scene.define([flash, Emitter { ..lasting(day), burst: 99 }])))
+
+  // In steps as short as the flash, this would run past the test's time limit.
+  expect scene.tick(day, camera).live == 99
+}
+
 test "a finished effect is reported once more, and then forgotten" {
   var scene = Scene(10)
   id = scene.play(cue_for(scene.define_burst(3)))
