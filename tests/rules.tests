@@ -218,6 +218,32 @@ test "a crowded scene keeps its budget and reserves, and accounts for every part
   }
 }
 
+// What's thinned in a crowded tick shows where its steps fell.
+test "short lives that are over make no difference to the steps of a tick" (seed: u64) {
+  var rng = random.new(seed)
+  designs = draw_designs(edit rng, 30 * ms)
+  var plain = scene_with(designs, u32(rng.between(1, 10)))
+  flash = Emitter {
+    ..lasting(rng.between(ms, shortest_life)),
+    burst: 1,
+    rate: [0.0, 50.0][rng.below(2)],
+    duration_us: draw_time(edit rng),
+  }
+
+  child = plain.define([flash])
+  parent = Emitter { ..lasting(shortest_life), burst: 1 }
+  opening = each(flash, Emitter { ..parent, on_death: child }, Emitter { ..parent, trail: child })
+
+  // The rest of the effect waits until the opening is over.
+  wait = 150 * ms
+  rest = designs[2].map(emitter => Emitter { ..emitter, delay_us: emitter.delay_us + wait })
+  var opened = copy plain
+  _ = plain.play(Cue { ..outermost, design: plain.define(rest) })
+  _ = opened.play(Cue { ..outermost, design: opened.define(rest + [opening]) })
+  _ = (plain.tick(wait, camera), opened.tick(wait, camera))
+  expect opened.tick(300 * ms, camera) == plain.tick(300 * ms, camera)
+}
+
 // A length from the least F32 to nearly a billion. Every order of magnitude is as likely.
 fn draw_length(edit rng: Rng) -> F32 { F32((rng.float() * 178.0 - 149.0).exp2()) }
 
