@@ -92,6 +92,14 @@ pub type Recipe {
 
 pub fn Recipe.is_parent(self) -> Bool { @on_death is not none or @trail is not none }
 
+// The shortest life of its particles, and of all that come from them.
+pub fn Recipe.shortest_life(self) -> Life {
+  var life = @min_life
+  if @on_death is some(child) { life = min(life, child.shortest_life) }
+  if @trail is some(child) { life = min(life, child.shortest_life) }
+  life
+}
+
 // A design's recipes are those from `first` up to `end`. Its shortest life includes its children's.
 pub data Design { first: Size, end: Size, shortest_life: Life, is_endless: Bool }
 
@@ -122,9 +130,7 @@ pub fn Catalog.define(edit self, emitters: [Emitter]) -> DesignId fails BadEmitt
   var recipes = List<Recipe>(), shortest_life: Life = max_time_us
   for at, emitter in emitters {
     recipe = @check(emitter) catch field { fail BadEmitter { emitter: at, field } }
-    shortest_life = min(shortest_life, recipe.min_life)
-    if recipe.on_death is some(child) { shortest_life = min(shortest_life, child.shortest_life) }
-    if recipe.trail is some(child) { shortest_life = min(shortest_life, child.shortest_life) }
+    shortest_life = min(shortest_life, recipe.shortest_life())
     recipes.push(recipe)
   }
 

@@ -8,7 +8,7 @@
 // lowest ranks. It then has the same shape, only sparser.
 
 import ./budget { Count, Demand, capped, max_demand }
-import ./catalog { Catalog, Design, Moment }
+import ./catalog { Catalog, Design, Life, Moment, max_time_us }
 import ./motion { Stroke, Vector }
 import ./particle { Particle, Rank, childless_rank }
 import ./schedule { Micros }
@@ -156,6 +156,25 @@ pub fn Effect.new(
 pub spec fn Effect.thinned(self) -> Int { @report.skipped + @report.evicted }
 
 pub fn Effect.is_finished(self) -> Bool { @particles.is_empty() and @sources.is_empty() }
+
+// The shortest life that any particle which it has yet to make could have.
+pub fn Effect.shortest_life_to_come(self, catalog: Catalog, now: ProofOnly<Micros>) -> Life {
+  proved require @fits(catalog, now)
+
+  var life: Life = max_time_us
+  for source in @sources {
+    life = min(life, catalog.recipes[source.recipe].shortest_life())
+  }
+
+  // A living particle's trail is already among the sources.
+  for particle in @particles {
+    if catalog.recipes[particle.recipe].on_death is some(child) {
+      life = min(life, child.shortest_life)
+    }
+  }
+
+  life
+}
 
 pub fn Effect.move_to(edit self, position: Vector) { @position = position }
 

@@ -14,6 +14,7 @@ pub data Playing {
   effect: Effect,
   priority: i32,
   reserved: Count,
+  // Of its whole design, including the emitters that are over.
   shortest_life: Life,
   distance: Distance = 1.0,
 }
@@ -102,7 +103,7 @@ pub fn run(edit effects: [Playing], catalog: Catalog, start: Moment, end: Moment
 
     spec before = effects
     spec then = now
-    now = min(now + longest_step(effects), end)
+    now = end_of_step(effects, catalog, now, end)
     prove every playing in effects { playing.effect.fits(catalog, now) } by {
       effect.fits_later(playing.effect, catalog, then, now)
     }
@@ -122,13 +123,19 @@ pub fn run(edit effects: [Playing], catalog: Catalog, start: Moment, end: Moment
 
 // No particle is born and dies within one step. So each birth needs a place at the step's end, and
 // a long tick isn't thinned for particles that would never have been alive together.
-fn longest_step(effects: [Playing]) -> Life {
-  var step: Life = catalog.max_time_us
+fn end_of_step(effects: [Playing], catalog: Catalog, now: Moment, end: Moment) -> Moment {
+  proved require now < end and all_fit(effects, catalog, now)
+
+  claim now < result <= end
+
+  var step = end - now
   for playing in effects {
-    if not playing.effect.is_finished() { step = min(step, playing.shortest_life) }
+    // Most designs have no life as short as a frame, so their particles needn't be looked at.
+    if playing.shortest_life >= step { continue }
+    step = min(step, playing.effect.shortest_life_to_come(catalog, proof_only(now)))
   }
 
-  step
+  now + step
 }
 
 fn step(edit effects: [Playing], catalog: Catalog, now: Moment, limit: Count) {
