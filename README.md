@@ -70,7 +70,7 @@ hosts/cpp/load.cpp times one core of a Xeon, with a budget of 100,000 that's ful
 | 1,000 effects that each emit a million a second | 6.2 ms |
 | 100 effects that want ten times the budget, and have an emitter with a life of 1 ms | 22 ms |
 
-A tick is run in steps that are no longer than the shortest life of any playing effect, so keep lives longer than a frame. A child's emitter takes a little time and memory until it ends, even while it has no particles, and the budget doesn't limit those.
+A tick is run in steps that are no longer than the shortest life of any particle that's yet to be born. So keep lives longer than a frame, and limit the tick that follows a pause. A child's emitter takes a little time and memory until it ends, even while it has no particles, and the budget doesn't limit those.
 
 ## What's proved
 These hold for every call that returns. Each says where its proof stops.
@@ -93,11 +93,13 @@ Each of these aborts the process.
 Nothing proves that a tick ends, or checks that the engine's pointers are good. A tick of a day can have 86 million steps.
 
 ## What's only tested
-- Random scenes that nest three deep have the same births as a model that has no ticks, and exactly the same sprites after one tick as after many.
+- Random scenes that nest three deep have the same births as a model that has no ticks, play for just as long, and have exactly the same sprites after one tick as after many.
 - In crowded ones, a long tick reports just what its steps would as separate ticks, and each of those is fair, ties included.
 - Which of its own particles a thinned effect keeps. Random effects are run with room and without, on uneven ticks, with lives that are fixed or vary, and through shortages that go on.
   - In every tick that thins a parent, at most half of the childless particles are left. That doesn't count the one that each of the played design's own emitters may keep.
   - Until a parent is thinned, childless emitters keep the same fraction, to within a few particles. Where lives vary, that allows for chance in which die first. It isn't checked just after room has come free.
 - Random descriptions and calls that have NaNs, infinities and numbers at the limits are refused, or give finite sprites.
-- The split by distance agrees with handing out particles one at a time.
+- The split by distance agrees with handing out particles one at a time, at any scale of distance and `near_distance`.
+- Short lives that are over don't shorten the steps of later ticks.
+- A long tick needs no more memory than the budget does. It's proved that each step trims an effect's lists, by the effect's own count of what they've held, but the real memory is only measured in one scene.
 - Paths, cones, curves, even thinning, single flashes and the C++ wrapper have example tests.
