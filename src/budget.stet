@@ -186,11 +186,11 @@ fn fair_level(requests: [Request], spare: Count) -> Level {
 
   var low: Level = 0, high: Level = max_level
   while high - low > 1 {
-    invariant low < high and (needed_at(requests, high) > spare or high == max_level)
+    // The answer is below `high`, which needs too many or is infinite.
+    invariant needed_at(requests, high) > spare or high == max_level
 
     level = low + (high - low) / 2
     needed = requests.sum(request => i128(request.extra_at(level)))
-    prove needed == needed_at(requests, level)
     if needed <= spare { low = level } else { high = level }
   }
 

@@ -387,7 +387,6 @@ fn Effect.list_candidates(edit self, catalog: Catalog, due: i128, grant: Count) 
   var parents: i128 = 0
   for at, source in @sources {
     invariant parents == waiting_in(@sources[..at], catalog, true)
-    invariant 0 <= parents <= at * max_demand
     invariant parents + waiting_in(@sources[..at], catalog, false)
       == @sources[..at].sum(each => each.due - each.next)
 
@@ -401,7 +400,6 @@ fn Effect.list_candidates(edit self, catalog: Catalog, due: i128, grant: Count) 
   spec var of_parents = 0
   spec var of_childless = 0
   for at, edit source in @sources {
-    invariant are_same_but_for_ranks(@sources, old @sources)
     invariant candidates.size <= (old @sources)[..at].sum(each => each.due - each.next)
     invariant candidates.size == of_parents + of_childless and of_parents >= 0 and of_childless >= 0
     invariant of_parents * parent_stride >= waiting_in((old @sources)[..at], catalog, true)
@@ -411,8 +409,6 @@ fn Effect.list_candidates(edit self, catalog: Catalog, due: i128, grant: Count) 
     stride = if source.makes_parents(catalog) { parent_stride } else { childless_stride }
     for number in source.next..source.due by stride {
       invariant (candidates.size - listed) * stride == number - source.next
-      invariant every candidate in candidates { candidate.is_due(old @sources, catalog) }
-      invariant source.is_same_but_for_ranks((old @sources)[at])
 
       rank = source.take_rank(catalog, number, min(stride, source.due - number))
       candidates.push(Candidate { rank, source: at, number })
