@@ -101,5 +101,5 @@ Nothing proves that a tick ends, or checks that the engine's pointers are good. 
 - Random descriptions and calls that have NaNs, infinities and numbers at the limits are refused, or give finite sprites.
 - The split by distance agrees with handing out particles one at a time, at any scale of distance and `near_distance`.
 - Short lives that are over don't shorten the steps of later ticks.
-- A long tick needs no more memory than the budget does. It's proved that each step trims an effect's lists, by the effect's own count of what they've held, but the real memory is only measured in one scene.
+- A long tick needs about as much memory as short ones. It's proved that each step trims an effect's lists, by the effect's own count of what they've held, but the real memory is only measured in one scene.
 - Paths, cones, curves, even thinning, single flashes and the C++ wrapper have example tests.
