@@ -104,13 +104,32 @@ test "a child keeps its flash beside a burst of parents that have trails" {
   expect stage.run(20) == [0, 9, 1, 0]
 }
 
-test "a child's flash gives way to parents if it could be the only childless particle" {
+test "a child keeps its flash beside parents, even as the only childless particle" {
   var stage = Stage(10)
   puffs = stage.define([Emitter { ..stream_of(2, 300 * ms), duration_us: 2 * second }])
   stars =
     each(Emitter { ..burst_of(1000), on_death: puffs }, Emitter { ..burst_of(1000), trail: puffs })
   stage.play_shells(burst_of(1, 100 * ms), [stars, burst_of(1)])
-  expect stage.run(20) == [0, 10, 0, 0]
+  expect stage.run(20) == [0, 9, 1, 0]
+}
+
+// Each shell's death starts 1,000 sparks and a flash, and each spark's death starts a pop.
+fn crackling(budget: Int, shells: Emitter) -> Stage {
+  var stage = Stage(budget)
+  sparks = Emitter { ..burst_of(1000), on_death: stage.define([burst_of(1)]) }
+  stage.play_shells(shells, [sparks, burst_of(1, 200 * ms)])
+  stage
+}
+
+test "a child keeps its flash beside sparks that crackle" {
+  (budget, sparks) = each((1001, 1000), (1000, 999), (10, 9))
+  var stage = crackling(budget, burst_of(1, 100 * ms))
+  expect stage.run(20) == [0, sparks, 1, 0]
+}
+
+test "many crackling explosions at once keep one flash" {
+  var stage = crackling(100, burst_of(100, 100 * ms))
+  expect stage.run(20) == [0, 99, 1, 0]
 }
 
 // Proportions
