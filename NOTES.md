@@ -1,11 +1,7 @@
 # Notes
 
 ## Open questions about the spec
-- **Does a child design keep its flash beside a burst of parents that's being thinned?** Only the played design's own emitters may keep a particle at a parent's cost when it's most of what's childless. So a child's flash is kept there only if it's sure to be outnumbered for its whole life, by the design's largest burst or that burst's trails. Beside sparks that only have an `on_death`, it's thinned first.
-- **Is each flash "single" when many parents start the same child at once?** Here it isn't, since keeping them all would break the proportions. An emitter's first particle is spared for one parent at a time, and its others are thinned like any particle.
 - **Should the budget also limit children's emitters?** It doesn't, since the spec's budget is of particles. So a design whose short-lived particles each start a child with a long delay is accepted, and can use up memory, which would crash the game against rule 6. On a budget of 1,000, with 40,000 deaths a second and a delay of a minute, it takes 160 MB and 130 ms a frame after 30 seconds, and is still growing. A limit would have to thin children while the budget has room, against rule 4, or else refuse such designs in `define`.
-- **Should a very long tick be refused, or cut short?** It's run in full, as rule 3 needs, so its cost grows with its length. While a 1 ms life is being emitted, catching up a minute with 100,000 particles takes about half a minute. So an engine has to limit the time that it passes after a pause.
-- **Should free room be shared evenly among an effect's emitters?** It goes to the next births, as rule 8 allows, and that favors short lives. Take smoke that lives 5 s and flames that live 0.1 s, which each want 1,000, on a budget of 1,000. If their effect also has a burst of 9,000 every second, then between bursts it shows 139 smoke and 861 flames. Keeping them even would mean leaving room empty, against rule 4.
 
 ## Rules that must always hold
 1. Live particles never exceed the budget, children included.
@@ -14,8 +10,9 @@
 4. Nothing is thinned while the budget has room, and all that's thinned is reported.
 5. Every live particle is drawn once, and the sprites go from far to near.
 6. A bad description or number is refused, and changes nothing. It never crashes the game.
-7. An effect gives up most of its childless particles before it loses a parent. No parent is thinned while the effect keeps more than half of the childless particles that it would have had, apart from one for each of the played design's own emitters.
-8. A thinned effect is a sparser copy of itself: its childless emitters keep about the same fraction of the particles that they would have had, whether the shortage began before a burst or after it. Room that comes free later may go to whichever births come next.
+7. An effect gives up most of its childless particles before it loses a parent. No parent is thinned while the effect keeps more than half of the childless particles that it would have had, apart from one for each emitter that's described in its designs, children's included, however many parents start it.
+8. A thinned effect is a sparser copy of itself: its childless emitters keep about the same fraction of the particles that they would have had, whether the shortage began before a burst or after it. Room that comes free later goes to whichever births come next.
+9. A thinned effect keeps its single flash, whether that's the played design's or a child's.
 
 ## Other rules that a user would notice
 - "Less important" means a lower priority, then farther, then played later. Effects within the camera's `near_distance` are equally near.
@@ -25,8 +22,13 @@
 - An emitter ends with its last birth, even if its duration or delay isn't up. So one that makes no particles doesn't keep an effect playing.
 - A skipped birth isn't made up later.
 - An evicted particle starts no child, and its trail ends. The births that those would have had aren't reported.
-- A single flash beside a huge burst is kept, and a huge burst costs no more time or memory than its share does.
-- A parent is a particle that has a trail or starts a child. An effect that has room for no more than its parents shows only those, and its single flashes.
+- A single flash is the particle of a childless emitter that makes only one. Flashes are the last particles that an effect loses.
+- A childless emitter that makes more keeps its first particle beside thinned parents, unless it's in a trail.
+- When many parents start the same child at once, its first particle is spared for one parent at a time, and the others are thinned like any particle.
+- Free room favors short lives, since it goes to the next births. Between an effect's bursts, smoke and flames that want the same can have 139 and 861.
+- A huge burst costs no more time or memory than its share does.
+- A long tick is run in full, so its cost grows with its length. The engine limits the tick after a pause.
+- A parent is a particle that has a trail or starts a child. An effect that has room for no more than its parents shows only those, and the first particles that are spared.
 - A child's cones point in the played effect's direction. Its particles don't inherit their parent's velocity.
 - `stop` ends only the played design's own emitters. Living particles still trail and start children.
 - A design that's started by a death has to end by itself. A trail needn't, since it ends with its particle.

@@ -244,8 +244,7 @@ fn Stage.draw_emitters(
   })
 }
 
-// Returns how many emitters the played design has. They're the last that were defined.
-fn Stage.play_random(edit self, seed: u64, lives_vary: Bool) -> Int {
+fn Stage.play_random(edit self, seed: u64, lives_vary: Bool) {
   var rng = random.new(seed)
   levels = rng.between(1, 3)
   var emitters = @draw_emitters(edit rng, levels, 600, lives_vary)
@@ -254,14 +253,13 @@ fn Stage.play_random(edit self, seed: u64, lives_vary: Bool) -> Int {
   }
 
   @play(emitters)
-  emitters.size
 }
 
 fn is_parent(emitter: Emitter) -> Bool { emitter.trail is not none or emitter.on_death is not none }
 
 // What one of the effect's childless emitters has, and what it would have had if there had always
 // been room.
-data Kept { has: Int, wanted: Int, is_played: Bool }
+data Kept { has: Int, wanted: Int }
 
 // How a tick left the effect. A parent counts as thinned only in the tick that lost it.
 data Outcome { time: Int, childless: List<Kept>, thinned_a_parent: Bool }
@@ -274,7 +272,7 @@ fn thin_random_effect(seed: u64, lives_vary: Bool) -> List<Outcome> {
   lengths = List.filled_by(60, _ => min(rng.below(2 * shortest_life), shortest_life))
 
   var roomy = Stage(1_000_000)
-  played = roomy.play_random(seed, lives_vary)
+  roomy.play_random(seed, lives_vary)
   wanted = lengths.map(length => roomy.tick(length))
   peak = wanted.map(counts => counts.sum()).max() else panic("there were ticks")
   textures = roomy.emitters.map(emitter => Int(emitter.texture))
@@ -285,7 +283,7 @@ fn thin_random_effect(seed: u64, lives_vary: Bool) -> List<Outcome> {
   rival = burst_of(taken, rng.between(shortest_life, 500 * ms))
   rival_tick = rng.below(lengths.size)
   var thinned = Stage(rng.between(taken, peak))
-  _ = thinned.play_random(seed, lives_vary)
+  thinned.play_random(seed, lives_vary)
 
   List.filled_by(lengths.size, tick => {
     if tick == rival_tick { thinned.play([rival], priority: 1) }
@@ -294,11 +292,7 @@ fn thin_random_effect(seed: u64, lives_vary: Bool) -> List<Outcome> {
     has = thinned.tick(lengths[tick])
     Outcome {
       time: lengths[..=tick].sum(),
-      childless: childless.map(at => Kept {
-        has: has[at],
-        wanted: wanted[tick][at],
-        is_played: at >= roomy.emitters.size - played,
-      }),
+      childless: childless.map(at => Kept { has: has[at], wanted: wanted[tick][at] }),
       thinned_a_parent: parents.any(at => has[at] < could_have[at]),
     }
   })
@@ -310,7 +304,7 @@ test "no parent is lost while more than half of the childless particles are kept
 ) {
   for outcome in thin_random_effect(seed, lives_vary) {
     if not outcome.thinned_a_parent { continue }
-    excused = outcome.childless.count(emitter => emitter.is_played and emitter.has > 0)
+    excused = outcome.childless.count(emitter => emitter.has > 0)
     has = outcome.childless.sum(emitter => emitter.has) - excused
     expect 2 * has <= outcome.childless.sum(emitter => emitter.wanted)
   }
@@ -350,5 +344,62 @@ fn expect_same_fraction(seed: u64, lives_vary: Bool) {
       chance = if lives_vary { 3.0 * (expected * (1.0 - fraction)).sqrt() } else { 0.0 }
       expect (F64(emitter.has) - expected).abs() <= F64(5 + childless.size) + chance
     }
+  }
+}
+
+// Single flashes
+
+type Start = played | on_death | trail
+
+// Plays a random design with a flash added, and returns the flash's texture. Unless the design is
+// itself played, it's started by shells that come at random and that may be children too.
+fn Stage.play_with_flash(edit self, edit rng: Rng, start: Start) -> Size {
+  var emitters = @draw_emitters(edit rng, 2, 600, true)
+
+  // A trail's flash comes in a later tick than its shell, so that it isn't skipped with the shell.
+  delay_us = if start == :trail or rng.chance(0.3) { rng.between(10 * ms, 60 * ms) } else { 0 }
+  flash = Emitter { ..burst_of(1, 20 * ms), max_life_us: rng.between(20 * ms, second), delay_us }
+  at = rng.below(emitters.size + 1)
+  emitters.insert(at, flash)
+  texture = @emitters.size + at
+  if start == :played {
+    @play(emitters)
+    return texture
+  }
+
+  child = @define(emitters)
+  shells = Emitter {
+    ..burst_of(rng.below(4), shortest_life),
+    max_life_us: 100 * ms,
+    rate: F64(rng.between(1, 10)),
+    duration_us: second,
+    on_death: if start == :on_death { child } else { none },
+    trail: if start == :trail { child } else { none },
+  }
+
+  if rng.chance(0.5) { @play([shells]) } else { @play_shells(burst_of(2, 30 * ms), [shells]) }
+  texture
+}
+
+test "a flash that comes alone is kept, however it was started" (seed: u64, start: Start) {
+  var rng = random.new(seed)
+  budget = if rng.chance(0.2) { 1 } else { rng.between(2, 40) }
+  var stage = Stage(budget)
+  flash = stage.play_with_flash(edit rng, start)
+
+  // Any other emitter of one particle needs room for its own flash. A stream runs for 0.2 s.
+  flashes = stage.emitters.count(e => F64(e.burst) + e.rate / 5.0 == 1.0 and not is_parent(e))
+  if budget < flashes { return }
+
+  var had = 0, was_alone = false
+  for _ in 0..100 {
+    var spared = Stage { ..stage, scene: particles.with_room(stage.scene) }
+    could_have = spared.run(1)[flash]
+    has = stage.run(1)[flash]
+
+    // It lives through the tick after its birth too.
+    is_alone = had == 0 and could_have > 0
+    if is_alone or was_alone { expect has > 0 }
+    (had, was_alone) = (has, is_alone)
   }
 }
