@@ -57,7 +57,7 @@ out/particles.h documents each field and call. hosts/cpp/particles.hpp is a thin
 2. What's left goes to the highest priority, then to the next, and so on.
 3. Where it runs out, the effects of that priority split it by distance. One that's twice as far gets half as many, and all within the camera's `near_distance` count as equally near.
 
-A thinned effect keeps its shape and gets sparser. Its childless emitters each keep about the same fraction of their particles, and a single flash is spared. Particles that have a trail or start a child are thinned last. Its report counts the births that were `skipped`, and the particles that were `evicted` early.
+A thinned effect keeps its shape and gets sparser. Its childless emitters each keep about the same fraction of their particles, and a single flash is spared, a child's too. Particles that have a trail or start a child are thinned last. Its report counts the births that were `skipped`, and the particles that were `evicted` early.
 
 ## Speed
 hosts/cpp/load.cpp times one core of a Xeon, with a budget of 100,000 that's full or nearly so.
@@ -96,8 +96,9 @@ Nothing proves that a tick ends, or checks that the engine's pointers are good. 
 - Random scenes that nest three deep have the same births as a model that has no ticks, play for just as long, and have exactly the same sprites after one tick as after many.
 - In crowded ones, a long tick reports just what its steps would as separate ticks, and each of those is fair, ties included.
 - Which of its own particles a thinned effect keeps. Random effects are run with room and without, on uneven ticks, with lives that are fixed or vary, and through shortages that go on.
-  - In every tick that thins a parent, at most half of the childless particles are left. That doesn't count the one that each of the played design's own emitters may keep.
+  - In every tick that thins a parent, at most half of the childless particles are left. That doesn't count the one that each described emitter may keep.
   - Until a parent is thinned, childless emitters keep the same fraction, to within a few particles. Where lives vary, that allows for chance in which die first. It isn't checked just after room has come free.
+  - A flash that's born while its emitter has no other is kept, whether it's the played design's, a death's or a trail's.
 - Random descriptions and calls that have NaNs, infinities and numbers at the limits are refused, or give finite sprites.
 - The split by distance agrees with handing out particles one at a time, at any scale of distance and `near_distance`.
 - Short lives that are over don't shorten the steps of later ticks.

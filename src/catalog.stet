@@ -4,7 +4,7 @@ import math { pi }
 import vectors { vec3 }
 import ./curve { ColorKey, SizeKey }
 import ./motion { Forces, Vector }
-import ./schedule { Micros, Rate, Schedule }
+import ./schedule { Rate, Schedule }
 
 // No time that the engine gives may be over a day, and no coordinate, speed, force, size or color
 // may be beyond a billion. Within those, no particle can travel far enough to overflow a float.
@@ -83,9 +83,6 @@ pub type Recipe {
   pub readonly max_life: Life,
   pub readonly on_death: Design?,
   pub readonly trail: Design?,
-  // Whether its first particle is sure to be among many childless ones for its whole life, as a
-  // flash is beside a burst of sparks that have trails.
-  pub readonly is_outnumbered: Bool = false,
 }
   claim @min_life <= @max_life and @schedule.delay <= max_time_us
   claim not @emitter.sizes.is_empty() and not @emitter.colors.is_empty()
@@ -134,7 +131,6 @@ pub fn Catalog.define(edit self, emitters: [Emitter]) -> DesignId fails BadEmitt
     recipes.push(recipe)
   }
 
-  @mark_outnumbered(edit recipes)
   first = @recipes.size
   is_endless = recipes.any(recipe => recipe.schedule.is_endless())
   @recipes.append(recipes)
@@ -144,40 +140,6 @@ pub fn Catalog.define(edit self, emitters: [Emitter]) -> DesignId fails BadEmitt
 
 pub fn Catalog.design(self, id: DesignId) -> Design? {
   if 1 <= id.number <= @designs.size { @designs[id.number - 1] } else { none }
-}
-
-// Marks the recipes whose first particles live only while the design's largest burst gives it two
-// childless particles for each emitter. Keeping those can't amount to keeping more than half.
-fn Catalog.mark_outnumbered(self, edit recipes: [Recipe]) {
-  proved require every recipe in recipes { recipe.has_children_within(@recipes.size) }
-
-  claim every recipe in recipes { recipe.has_children_within(@recipes.size) }
-
-  largest = recipes.max_by(recipe => recipe.schedule.burst) else return
-  if largest.schedule.burst < 2 * recipes.size { return }
-
-  from = largest.schedule.delay
-  until = from + @childless_time(largest)
-  for edit recipe in recipes {
-    recipe.is_outnumbered = from <= recipe.schedule.delay <= until - recipe.max_life
-  }
-}
-
-// Returns how long after its birth a particle is sure to be childless, or to trail one that is.
-fn Catalog.childless_time(self, recipe: Recipe) -> Micros {
-  proved require recipe.has_children_within(@recipes.size)
-
-  if not recipe.is_parent() { return recipe.min_life }
-  trail = recipe.trail else return 0
-
-  var time = 0
-  for puffs in @recipes[trail.first..trail.end] {
-    if not puffs.is_parent() {
-      time = max(time, puffs.schedule.unbroken_time(puffs.min_life))
-    }
-  }
-
-  min(time, recipe.min_life)
 }
 
 fn Catalog.check(self, emitter: Emitter) -> Recipe fails Field {

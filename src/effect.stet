@@ -10,7 +10,7 @@
 import ./budget { Count, Demand, capped, max_demand }
 import ./catalog { Catalog, Design, Life, Moment, max_time_us }
 import ./motion { Stroke, Vector }
-import ./particle { Particle, Rank, childless_rank }
+import ./particle { Particle, Rank, childless_rank, parent_rank }
 import ./schedule { Micros }
 import ./source { Children, Origin, Source, to_come }
 
@@ -144,7 +144,7 @@ pub fn Effect.new(
     anchor: :effect,
     start: now,
     seed: source.derive_seed(0, id.number),
-    lowest_rank: 0,
+    lowest_rank: parent_rank,
   }
 
   source.start(edit effect.sources, design, origin)
@@ -204,7 +204,7 @@ pub fn Effect.expire(edit self, catalog: Catalog, now: Micros) {
 
     if particle.dies >= now { return true }
     if catalog.recipes[particle.recipe].on_death is some(child) {
-      @children.start(edit @sources, catalog, child, Origin.at_death(particle, catalog))
+      source.start(edit @sources, child, Origin.at_death(particle, catalog))
     }
 
     false
@@ -227,7 +227,7 @@ pub fn Effect.count_wanted(edit self, catalog: Catalog, now: Micros) -> Demand {
   for edit source in @sources {
     is_new = source.due == 0
     source.advance(catalog, now)
-    if is_new and source.due > 0 { @children.spread(edit source) }
+    if is_new and source.due > 0 { @children.spread(edit source, catalog) }
   }
 
   capped(@waiting() + @particles.size)
@@ -297,7 +297,7 @@ pub fn Effect.settle(edit self, catalog: Catalog, now: Moment, grant: Count) -> 
     particle = Particle(catalog, birth, @direction)
     @particles.push(particle)
     if catalog.recipes[particle.recipe].trail is some(trail) {
-      @children.start(edit trails, catalog, trail, Origin.trailing(particle))
+      source.start(edit trails, trail, Origin.trailing(particle))
     }
   }
 

@@ -1,12 +1,15 @@
 // A particle never changes after its birth. Where it is and how it looks follow from its age.
 
-import random
-import ./catalog { Catalog, Moment }
+import random { Rng }
+import ./catalog { Catalog, Life, Moment, Recipe }
 import ./motion { Vector }
 import ./schedule { Micros }
 
 // When an effect is thinned, it keeps the particles that have the lowest ranks. Losing a parent
 // loses all of its children, so parents have the lower half, and childless particles the upper.
+// Only a single flash ranks below the parents.
+pub const flash_rank = 0
+pub const parent_rank = 1
 pub const childless_rank = 1 << 61
 pub type Rank = Int where 0 <= it < 2 * childless_rank
 
@@ -38,7 +41,7 @@ pub fn Particle.new(catalog: Catalog, birth: Birth, direction: Vector) -> Partic
   emitter = recipe.emitter
 
   var rng = random.new(birth.seed)
-  life = rng.between(recipe.min_life, recipe.max_life)
+  life = draw_life(edit rng, recipe)
   (tilt, turn) = rng.float32_pair()
   speed = emitter.min_speed + (emitter.max_speed - emitter.min_speed) * rng.float32_pair().0
   Particle {
@@ -50,6 +53,16 @@ pub fn Particle.new(catalog: Catalog, birth: Birth, direction: Vector) -> Partic
     dies: birth.time + life,
     seed: birth.seed,
   }
+}
+
+// Returns how long the particle that's born with this seed will live.
+pub fn life_of(recipe: Recipe, seed: u64) -> Life {
+  var rng = random.new(seed)
+  draw_life(edit rng, recipe)
+}
+
+fn draw_life(edit rng: Rng, recipe: Recipe) -> Life {
+  rng.between(recipe.min_life, recipe.max_life)
 }
 
 pub fn Particle.seconds_old(self, time: Micros) -> F32 { F32(time - @born) / 1_000_000.0 }

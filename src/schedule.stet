@@ -53,14 +53,7 @@ pub fn Schedule.birth_age(self, number: Int) -> Micros {
 
 pub fn Schedule.is_endless(self) -> Bool { @rate > 0 and @duration is none }
 
-// Returns an age up to which the emitter always has a particle, if each lives this long.
-pub fn Schedule.unbroken_time(self, life: Micros) -> Micros {
-  require life > 0
-
-  if @count_before(1) == 0 { return 0 }
-  has_gaps = @rate < rate_period.ceil_div(life)
-  if has_gaps { life } else { max(life, @duration else max_micros) }
-}
+pub fn Schedule.is_single(self) -> Bool { @count_before(max_micros) == 1 }
 
 // Says whether every particle has been born by this age.
 pub fn Schedule.is_over(self, age: Micros) -> Bool {

@@ -33,15 +33,3 @@ test "a particle is first counted just after its birth" (schedule: Schedule, age
   birth = schedule.birth_age(number)
   expect schedule.count_before(birth) <= number < schedule.count_before(birth + 1)
 }
-
-test "an emitter has a particle all through its unbroken time" (
-  schedule: Schedule,
-  n: u32,
-  at: Size,
-) {
-  life = Int(n) + 1
-  time = schedule.unbroken_time(life)
-  if time == 0 { return }
-  age = each(time, at % time + 1)
-  expect schedule.count_before(age) > schedule.count_before(max(age - life, 0))
-}

@@ -4,7 +4,7 @@ import splitmix
 import ./budget { Demand }
 import ./catalog { Catalog, Design, Moment }
 import ./motion { Stroke, Vector }
-import ./particle { Birth, Particle, Rank, childless_rank }
+import ./particle { Birth, Particle, Rank, childless_rank, flash_rank, parent_rank }
 import ./schedule { Micros }
 
 part proofs/source
@@ -13,8 +13,8 @@ part proofs/source
 // living particle's path.
 pub type Anchor = effect | point(Vector) | particle(Particle)
 
-// What a design's sources have in common. None of their particles ranks below `lowest_rank`, which
-// is their parent's rank, so a parent is never thinned in favor of its own children.
+// What a design's sources have in common. `lowest_rank` is their parent's rank, and only a spared
+// first particle ranks below it. So a parent isn't thinned in favor of its other children.
 pub data Origin { anchor: Anchor, start: Micros, seed: u64, lowest_rank: Rank }
 
 pub type Source {
@@ -25,7 +25,7 @@ pub type Source {
   pub readonly due: Int = 0,
   // Where its next rank falls among those that it can give, in 2^64ths.
   fraction: u64 = 0,
-  // Whether its first particle gets the lowest of them, so that a single flash is kept.
+  // Whether its first particle is spared, so that a single flash is kept.
   keeps_first: Bool = true,
 } where 0 <= next <= due
 
@@ -48,7 +48,7 @@ pub spec fn Source.fits(self, catalog: Catalog, now: Int) -> Bool {
 const birth_step: u64 = 0x9e37_79b9_7f4a_7c15
 const source_step: u64 = 0x6a09_e667_f3bc_c908
 
-// Starts one effect's children. A child's emitter has a source for each parent, and is thinned as a
+// Ranks one effect's children. A child's emitter has a source for each parent, and is thinned as a
 // whole, so those sources mustn't all begin with the same ranks.
 pub type Children { by_recipe: Map<Size, NextSource> = Map() }
 
@@ -91,40 +91,25 @@ pub fn start(edit sources: List<Source>, design: Design, origin: Origin) {
 
 pub fn Children.new() -> Children { Children {} }
 
-pub fn Children.start(
-  edit self,
-  edit sources: List<Source>,
-  catalog: Catalog,
-  design: Design,
-  origin: Origin,
-) {
-  proved require design.is_within(catalog.recipes.size)
-
-  claim are_started(old sources, sources, design, origin)
-
-  first = sources.size
-  start(edit sources, design, origin)
-  for edit source in sources[first..] {
-    if source.makes_parents(catalog) { continue }
-
-    edit next = @by_recipe.get_or_insert(source.recipe, NextSource {})
-    source.keeps_first = origin.start >= next.keeps_first_from
-    if source.keeps_first {
-      next.keeps_first_from = origin.start + catalog.recipes[source.recipe].max_life
-    }
-  }
-}
-
 // Says where a childless source's ranks begin, once its first birth is due. If that were settled at
-// its start, the trails that end before any birth would leave holes in the others' spread.
-pub fn Children.spread(edit self, edit source: Source) {
+// its start, a source that ends before any birth would leave a hole in the others' spread, and
+// could keep their flashes from being spared.
+pub fn Children.spread(edit self, edit source: Source, catalog: Catalog) {
+  proved require source.recipe < catalog.recipes.size
+
   claim source.is_same_but_for_ranks(old source)
 
-  if source.origin.anchor is :effect or not @by_recipe.has(source.recipe) { return }
+  if source.origin.anchor is :effect or source.makes_parents(catalog) { return }
 
-  edit next = @by_recipe[source.recipe]
+  edit next = @by_recipe.get_or_insert(source.recipe, NextSource {})
   source.fraction = next.fraction
   next.fraction = next.fraction +% source_step
+
+  source.keeps_first = source.origin.start >= next.keeps_first_from
+  if source.keeps_first {
+    life = particle.life_of(catalog.recipes[source.recipe], derive_seed(source.origin.seed, 0))
+    next.keeps_first_from = source.origin.start + life
+  }
 }
 
 pub fn Source.waiting(self) -> Demand { @due - @next }
@@ -197,15 +182,16 @@ pub fn Source.take_rank(edit self, catalog: Catalog, number: Int, weight: Int) -
   fraction = if is_lowest { 0 } else { @fraction / u64(weight) }
   @fraction = @fraction +% birth_step
 
-  // A single flash is kept with the parents, where that can't be most of the childless particles.
-  // The played design's own emitters may always keep one.
   recipe = catalog.recipes[@recipe]
-  is_flash = is_lowest and (@origin.anchor is :effect or recipe.is_outnumbered)
-  if recipe.is_parent() or is_flash {
-    rank_between(@origin.lowest_rank, childless_rank, fraction)
-  } else {
-    rank_between(childless_rank, 2 * childless_rank, fraction)
+  if recipe.is_parent() {
+    return rank_between(@origin.lowest_rank, childless_rank, fraction)
   }
+
+  if is_lowest and recipe.schedule.is_single() { return flash_rank }
+
+  // The first of many is kept with the parents, but one puff of a trail isn't worth a parent.
+  if is_lowest and @origin.anchor is not :particle(_) { return parent_rank }
+  rank_between(childless_rank, 2 * childless_rank, fraction)
 }
 
 // `fraction` is in 2^64ths of the way from `low` to `high`.

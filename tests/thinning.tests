@@ -132,6 +132,24 @@ test "many crackling explosions at once keep one flash" {
   expect stage.run(20) == [0, 99, 1, 0]
 }
 
+test "each of a series of crackling explosions keeps its flash beside the last one's sparks" {
+  var stage = crackling(10, stream_of(2, 100 * ms))
+  expect stage.run(15)[2] == 1
+  for _ in 0..8 { expect stage.run(50)[2] == 1 }
+}
+
+test "a flash is the last particle to go, whether its design is played or is a child" {
+  var stage = Stage(1)
+  explosion = [Emitter { ..burst_of(1000), on_death: stage.define([burst_of(1)]) }, burst_of(1)]
+  if each(true, false) {
+    stage.play(explosion)
+  } else {
+    stage.play_shells(burst_of(1, 100 * ms), explosion)
+  }
+
+  expect stage.run(20)[..3] == [0, 0, 1]
+}
+
 // Proportions
 
 // The total has to be exact, and each count within 5 particles.
