@@ -230,7 +230,7 @@ pub fn Effect.count_wanted(edit self, catalog: Catalog, now: Micros) -> Demand {
     if is_new and source.due > 0 { @children.spread(edit source, catalog) }
   }
 
-  capped(@waiting() + @particles.size)
+  capped(@pending() + @particles.size)
 }
 
 pub spec fn are_advanced(sources: [Source], catalog: Catalog, now: Int) -> Bool {
@@ -241,10 +241,10 @@ pub spec fn Effect.wanted(self) -> Int {
   @particles.size + @sources.sum(source => source.due - source.next)
 }
 
-fn Effect.waiting(self) -> i128 {
+fn Effect.pending(self) -> i128 {
   claim result == @wanted() - @particles.size and 0 <= result <= @sources.size * max_demand
 
-  @sources.sum(source => i128(source.waiting()))
+  @sources.sum(source => i128(source.pending()))
 }
 
 // Makes as many of the births that `count_wanted` found, and keeps as many of the living, as add up
@@ -262,7 +262,7 @@ pub fn Effect.settle(edit self, catalog: Catalog, now: Moment, grant: Count) -> 
       == old (@report.born + @report.skipped + @wanted() - @particles.size)
   claim if grant == (old self).wanted() { @thinned() == (old self).thinned() }
 
-  due = @waiting()
+  due = @pending()
   var candidates = @list_candidates(catalog, due, grant)
   prove @fits(catalog, now) and are_advanced(@sources, catalog, now)
   spec end = @tick_end()
@@ -303,7 +303,7 @@ pub fn Effect.settle(edit self, catalog: Catalog, now: Moment, grant: Count) -> 
 
   @peak = max(@peak, @particles.size + @sources.size + trails.size)
 
-  clear_waiting(edit @sources, catalog, proof_only(end))
+  clear_pending(edit @sources, catalog, proof_only(end))
   drop_finished(edit @sources, catalog, now, proof_only(end))
   end_trails(edit @sources, evicted, catalog)
   @sources.extend(trails)
@@ -312,7 +312,7 @@ pub fn Effect.settle(edit self, catalog: Catalog, now: Moment, grant: Count) -> 
 }
 
 // A skipped birth is gone for good. Making it up later would only add to the next shortage.
-fn clear_waiting(edit sources: [Source], catalog: Catalog, end: ProofOnly<Micros>) {
+fn clear_pending(edit sources: [Source], catalog: Catalog, end: ProofOnly<Micros>) {
   claim every i in 0..sources.size {
     was = (old sources)[i]
     (sources[i].recipe, sources[i].next, sources[i].due) == (was.recipe, was.due, was.due)
@@ -322,7 +322,7 @@ fn clear_waiting(edit sources: [Source], catalog: Catalog, end: ProofOnly<Micros
   claim to_come(sources, catalog, end)
     == to_come(old sources, catalog, end) - (old sources).sum(source => source.due - source.next)
 
-  for edit source in sources { source.clear_waiting() }
+  for edit source in sources { source.clear_pending() }
 }
 
 fn drop_finished(
@@ -386,24 +386,24 @@ fn Effect.list_candidates(edit self, catalog: Catalog, due: i128, grant: Count) 
   // Parents are sampled apart, so that no number of childless births can push one out.
   var parents: i128 = 0
   for at, source in @sources {
-    invariant parents == waiting_in(@sources[..at], catalog, true)
-    invariant parents + waiting_in(@sources[..at], catalog, false)
+    invariant parents == pending_in(@sources[..at], catalog, true)
+    invariant parents + pending_in(@sources[..at], catalog, false)
       == @sources[..at].sum(each => each.due - each.next)
 
-    if source.makes_parents(catalog) { parents += source.waiting() }
+    if source.makes_parents(catalog) { parents += source.pending() }
   }
 
   parent_stride = max(capped(parents) / grant, 1)
   prove 0 <= parents <= due
-  prove due - parents == waiting_in(@sources, catalog, false)
+  prove due - parents == pending_in(@sources, catalog, false)
   childless_stride = max(capped(due - parents) / grant, 1)
   spec var of_parents = 0
   spec var of_childless = 0
   for at, edit source in @sources {
     invariant candidates.size <= (old @sources)[..at].sum(each => each.due - each.next)
     invariant candidates.size == of_parents + of_childless and of_parents >= 0 and of_childless >= 0
-    invariant of_parents * parent_stride >= waiting_in((old @sources)[..at], catalog, true)
-    invariant of_childless * childless_stride >= waiting_in((old @sources)[..at], catalog, false)
+    invariant of_parents * parent_stride >= pending_in((old @sources)[..at], catalog, true)
+    invariant of_childless * childless_stride >= pending_in((old @sources)[..at], catalog, false)
 
     spec listed = candidates.size
     stride = if source.makes_parents(catalog) { parent_stride } else { childless_stride }
@@ -430,7 +430,7 @@ fn Effect.list_candidates(edit self, catalog: Catalog, due: i128, grant: Count) 
   candidates
 }
 
-spec fn waiting_in(sources: [Source], catalog: Catalog, of_parents: Bool) -> Int {
+spec fn pending_in(sources: [Source], catalog: Catalog, of_parents: Bool) -> Int {
   sources.sum(source => if catalog.has_parent_at(source.recipe) == of_parents {
     source.due - source.next
   } else {

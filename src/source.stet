@@ -20,7 +20,7 @@ pub data Origin { anchor: Anchor, start: Micros, seed: u64, lowest_rank: Rank }
 pub type Source {
   pub readonly recipe: Size,
   pub readonly origin: Origin,
-  // The particles numbered from `next` up to `due` are waiting to be born.
+  // The particles numbered from `next` up to `due` are pending: due, but not yet born.
   pub readonly next: Int = 0,
   pub readonly due: Int = 0,
   // Where its next rank falls among those that it can give, in 2^64ths.
@@ -112,7 +112,7 @@ pub fn Children.spread(edit self, edit source: Source, catalog: Catalog) {
   }
 }
 
-pub fn Source.waiting(self) -> Demand { @due - @next }
+pub fn Source.pending(self) -> Demand { @due - @next }
 
 pub fn Source.makes_parents(self, catalog: Catalog) -> Bool {
   proved require @recipe < catalog.recipes.size
@@ -152,8 +152,8 @@ pub fn Source.advance(edit self, catalog: Catalog, now: Micros) {
   @due = catalog.recipes[@recipe].schedule.count_before(until - @origin.start)
 }
 
-// Leaves behind the waiting births, whether they happened or were skipped.
-pub fn Source.clear_waiting(edit self) { @next = @due }
+// Leaves behind the pending births, whether they happened or were skipped.
+pub fn Source.clear_pending(edit self) { @next = @due }
 
 pub fn Source.is_over(self, catalog: Catalog, now: Micros) -> Bool {
   require @recipe < catalog.recipes.size and @origin.start <= now
