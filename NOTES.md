@@ -1,7 +1,7 @@
 # Notes
 
 ## Open questions about the spec
-- **Should the budget also limit children's emitters?** It doesn't, since the spec's budget is of particles. So a design whose short-lived particles each start a child with a long delay is accepted, and can use up memory, which would crash the game against rule 6. On a budget of 1,000, with 40,000 deaths a second and a delay of a minute, it takes 160 MB and 130 ms a frame after 30 seconds, and is still growing. A limit would have to thin children while the budget has room, against rule 4, or else refuse such designs in `define`.
+None.
 
 ## Rules that must always hold
 1. Live particles never exceed the budget, children included.
@@ -13,6 +13,10 @@
 7. An effect gives up most of its childless particles before it loses a parent. No parent is thinned while the effect keeps more than half of the childless particles that it would have had, apart from one for each emitter that's described in its designs, children's included, however many parents start it.
 8. A thinned effect is a sparser copy of itself: its childless emitters keep about the same fraction of the particles that they would have had, whether the shortage began before a burst or after it. Room that comes free later goes to whichever births come next.
 9. A thinned effect keeps its single flash, whether that's the played design's or a child's.
+10. Waiting emitters never exceed their limit, which is four for each particle of the budget, or 10,000 if that's more. An emitter is waiting if a death started it and it still has births to come. Each one that's dropped is reported.
+11. None is dropped while the limit has room, or while a less important effect keeps one.
+
+Dropping is thinning. It's the one exception to rules 4, 7 and 8, and only while that limit is reached.
 
 ## Other rules that a user would notice
 - "Less important" means a lower priority, then farther, then played later. Effects within the camera's `near_distance` are equally near.

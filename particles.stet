@@ -55,9 +55,10 @@ pub type Scene {
   reports: List<Report> = [],
   canvas: Canvas = Canvas(),
 }
-  // Live particles never exceed the budget. Each method claims to leave that alone, since the
-  // header would list one `claim every method` as not proved.
+  // Live particles never exceed the budget, nor waiting emitters their limit. Each method claims to
+  // leave the budget alone, since the header would list one `claim every method` as not proved.
   claim stepping.live(@effects) <= @budget
+  claim stepping.waiting(@effects, @catalog, @now) <= max(4 * @budget, 10_000)
   claim @canvas.far_to_near.size == stepping.live(@effects)
   claim sprites.is_far_to_near(@canvas.far_to_near)
   claim stepping.in_play_order(@effects) and stepping.all_fit(@effects, @catalog, @now)

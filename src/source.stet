@@ -136,6 +136,16 @@ pub spec fn to_come(sources: [Source], catalog: Catalog, end: Int) -> Int {
   sources.sum(source => source.count_at(catalog, end) - source.next)
 }
 
+// Says that a death started it, and that it has births to come at `now` or later.
+pub spec fn Source.waits_at(self, catalog: Catalog, now: Int) -> Bool {
+  @origin.anchor is :point(_)
+    and @count_at(catalog, now) < @count_at(catalog, @origin.start + schedule.max_micros)
+}
+
+pub spec fn waiting(sources: [Source], catalog: Catalog, now: Int) -> Int {
+  sources.count(source => source.waits_at(catalog, now))
+}
+
 // A trail gets no older once its particle has died.
 spec fn Source.age_at(self, now: Int) -> Int {
   until = if @origin.anchor is :particle(parent) { min(now, parent.dies) } else { now }

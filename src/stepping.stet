@@ -5,6 +5,7 @@ import ./catalog { Catalog, Life, Moment }
 import ./effect { Effect, EffectId, Report }
 import ./reserves { Outcome, Terms, matters_less }
 import ./schedule
+import ./source
 
 part proofs/stepping
 
@@ -21,6 +22,10 @@ pub data Playing {
 
 pub spec fn live(effects: [Playing]) -> Int {
   effects.sum(playing => playing.effect.particles.size)
+}
+
+pub spec fn waiting(effects: [Playing], catalog: Catalog, now: Int) -> Int {
+  effects.sum(playing => source.waiting(playing.effect.sources, catalog, now))
 }
 
 pub spec fn all_fit(effects: [Playing], catalog: Catalog, now: Int) -> Bool {
@@ -146,6 +151,7 @@ fn step(edit effects: [Playing], catalog: Catalog, now: Moment, limit: Count) {
   claim are_same_effects(effects, old effects) and live(effects) <= limit
   claim is_fair(old effects, effects, limit) and all_follow(old effects, effects, catalog)
   claim all_up_to(effects, catalog, now)
+  claim waiting(effects, catalog, now) <= max(4 * limit, 10_000)
 
   for edit playing in effects { playing.effect.expire(catalog, now) }
 
