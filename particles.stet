@@ -32,7 +32,14 @@ pub data Camera {
 }
 
 // The sums of one tick's reports. `skipped` stops at the largest Int.
-pub data Totals { live: Size, born: Size, expired: Size, skipped: Demand, evicted: Size }
+pub data Totals {
+  live: Size,
+  born: Size,
+  expired: Size,
+  skipped: Demand,
+  evicted: Size,
+  dropped: Size = 0,
+}
 
 pub type Problem =
   | unknown_design
@@ -176,7 +183,8 @@ export fn Scene.tick(edit self, elapsed_us: Int, camera: Camera) -> Totals fails
     reserves.no_room_was_wasted(outcomes(old @effects, camera, @reports), @budget)
   }
 
-  // Each birth that fell due has happened, or is reported as skipped.
+  // Each birth that fell due has happened, or is reported as skipped, unless its emitter was
+  // dropped.
   claim if succeeds {
     @now == old @now + elapsed_us
       and @reports.size == old @effects.size
@@ -278,6 +286,7 @@ fn add_up(reports: [Report]) -> Totals {
     totals.expired = tally(totals.expired, report.expired)
     totals.skipped = budget.capped(i128(totals.skipped) + report.skipped)
     totals.evicted = tally(totals.evicted, report.evicted)
+    totals.dropped = tally(totals.dropped, report.dropped)
   }
 
   totals

@@ -5,6 +5,9 @@
 
 pub type Count = Int where 0 <= it < 1 << 32
 
+// How many emitters that deaths started may still have births to come, in a scene of this budget.
+pub fn most_waiting(budget: Count) -> Size { max(4 * budget, 10_000) }
+
 // A number of particles that were asked for, which can be far more than would fit in memory.
 pub type Demand = Int where it >= 0
 

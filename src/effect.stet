@@ -31,11 +31,14 @@ pub data Report {
   // `skipped` stops at the largest Int.
   skipped: Demand = 0,
   evicted: Size = 0,
+  // How many waiting emitters were over the scene's limit. Their births aren't counted as skipped.
+  dropped: Size = 0,
 }
 
-// Adds to one tick's count of particles that really lived. To make 2^56 would take it decades.
+// Adds to one tick's count of particles or emitters that were really made. To make 2^56 would take
+// it decades.
 pub fn tally(count: Size, more: Size) -> Size {
-  Size.of(count + more) else panic("a tick made 2^56 particles")
+  Size.of(count + more) else panic("a tick made 2^56 particles or emitters")
 }
 
 pub spec fn Report.adds_to(self, earlier: Report) -> Bool {
@@ -43,6 +46,7 @@ pub spec fn Report.adds_to(self, earlier: Report) -> Bool {
     and @born >= earlier.born
     and @skipped >= earlier.skipped
     and @evicted >= earlier.evicted
+    and @dropped >= earlier.dropped
 }
 
 // A birth that will happen if its rank is low enough.
@@ -93,7 +97,8 @@ pub spec fn Effect.is_childless(self, catalog: Catalog) -> Bool {
 }
 
 // Says that a report has the births that the running emitters' descriptions give them from `start`
-// to `end`. Children that start on the way add to those, and an eviction may end a trail.
+// to `end`. Children that start on the way add to those, and an eviction may end a trail. A
+// dropped emitter's births are left out.
 pub spec fn Effect.is_counted_in(
   self,
   report: Report,
@@ -102,7 +107,7 @@ pub spec fn Effect.is_counted_in(
   end: Int,
 ) -> Bool {
   due = @sources.sum(source => source.count_at(catalog, end) - source.count_at(catalog, start))
-  if report.skipped == max_demand { return true }
+  if report.skipped == max_demand or report.dropped > 0 { return true }
   if @is_childless(catalog) { return report.born + report.skipped == due }
   report.evicted > 0 or report.born + report.skipped >= due
 }
@@ -117,13 +122,13 @@ pub spec fn Effect.tick_births(self, catalog: Catalog) -> Int {
 // Says that no birth has been lost or counted twice since earlier in the tick.
 pub spec fn Effect.follows(self, earlier: Effect, catalog: Catalog) -> Bool {
   gained = @tick_births(catalog) - earlier.tick_births(catalog)
-  is_capped = @report.skipped == max_demand
+  is_excused = @report.skipped == max_demand or @report.dropped > earlier.report.dropped
   @tick_end() == earlier.tick_end()
     and @report.adds_to(earlier.report)
     and if earlier.is_childless(catalog) {
-      @is_childless(catalog) and (is_capped or gained == 0)
+      @is_childless(catalog) and (is_excused or gained == 0)
     } else {
-      is_capped or gained >= 0 or @report.evicted > earlier.report.evicted
+      is_excused or gained >= 0 or @report.evicted > earlier.report.evicted
     }
 }
 
@@ -365,6 +370,23 @@ fn end_trails(edit sources: List<Source>, parents: [Particle], catalog: Catalog)
   sources.retain(
     source => not (source.origin.anchor is :particle(parent) and seeds.has(parent.seed))
   )
+}
+
+// Drops the waiting emitters that don't fit in `room`, and returns how many are left.
+pub fn Effect.limit_waiting(edit self, catalog: Catalog, now: Micros, room: Size) -> Size {
+  proved require @fits(catalog, now)
+
+  claim result == min(source.waiting(old @sources, catalog, now), room)
+  claim result == source.waiting(@sources, catalog, now)
+  claim @report.dropped - old @report.dropped == old @sources.size - @sources.size
+
+  waiting = @sources.count(source => source.is_waiting(catalog, now))
+  if waiting <= room { return waiting }
+
+  source.drop_waiting(edit @sources, catalog, now, waiting - room)
+  @report.dropped = tally(@report.dropped, waiting - room)
+  @trim_memory()
+  room
 }
 
 // Ranks the births that are due. If there are far more than could be granted, it takes an even

@@ -179,6 +179,47 @@ pub fn Source.is_over(self, catalog: Catalog, now: Micros) -> Bool {
   catalog.recipes[@recipe].schedule.is_over(now - @origin.start)
 }
 
+pub fn Source.is_waiting(self, catalog: Catalog, now: Micros) -> Bool {
+  proved require @fits(catalog, now)
+
+  claim result == @waits_at(catalog, now)
+
+  @origin.anchor is :point(_) and not @is_over(catalog, now)
+}
+
+// Drops `excess` of the waiting sources. It takes the newest, from the emitters that have the most,
+// so that a delayed flash isn't lost among thousands of embers.
+pub fn drop_waiting(edit sources: List<Source>, catalog: Catalog, now: Micros, excess: Size) {
+  proved require every source in sources { source.fits(catalog, now) }
+  proved require excess <= waiting(sources, catalog, now)
+
+  claim sources.size == old sources.size - excess
+  claim waiting(sources, catalog, now) == waiting(old sources, catalog, now) - excess
+  claim every kept in sources {
+    any was in old sources { identical(kept, was) }
+  }
+
+  var counts = Map<Size, Int>()
+  for source in sources {
+    if source.is_waiting(catalog, now) { counts.increment(source.recipe) }
+  }
+
+  var left = excess, allowed = counts.values().max() else 0
+  while left > 0 {
+    allowed /= 2
+    for at in reverse 0..sources.size {
+      if left == 0 { break }
+      if sources[at].is_waiting(catalog, now)
+          and edit counts.get(sources[at].recipe) is some(count)
+          and count > allowed {
+        count -= 1
+        left -= 1
+        _ = sources.swap_remove(at)
+      }
+    }
+  }
+}
+
 // Ranks a birth that was sampled to stand for `weight` of them. It gets the lowest rank that those
 // would have had, or else they'd be thinned twice: once by the sample, and again by their ranks.
 pub fn Source.take_rank(edit self, catalog: Catalog, number: Int, weight: Int) -> Rank {

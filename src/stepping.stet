@@ -157,6 +157,19 @@ fn step(edit effects: [Playing], catalog: Catalog, now: Moment, limit: Count) {
 
   // A trail's births depend on which parents were born, so each level of nesting takes a round.
   while share_round(edit effects, catalog, now, limit) {}
+
+  drop_excess(edit effects, catalog, now, budget.most_waiting(limit))
+}
+
+// Keeps the `most` waiting emitters of the most important effects, and drops the rest.
+fn drop_excess(edit effects: [Playing], catalog: Catalog, now: Moment, most: Size) {
+  proved require all_fit(effects, catalog, now)
+
+  // Most scenes have too few emitters of any kind for them to need counting.
+  if effects.sum(playing => i128(playing.effect.sources.size)) <= most { return }
+
+  var room = most
+  for edit playing in effects { room -= playing.effect.limit_waiting(catalog, now, room) }
 }
 
 spec fn is_fair(before: [Playing], after: [Playing], limit: Int) -> Bool {

@@ -176,6 +176,7 @@ fn add_reports(edit sums: List<Report>, reports: [Report]) {
     sum.expired += report.expired
     sum.skipped += report.skipped
     sum.evicted += report.evicted
+    sum.dropped += report.dropped
   }
 }
 

@@ -4,10 +4,12 @@
 import vectors { vec3 }
 import /particles { Camera, Cue, Scene }
 import /src/catalog { Emitter }
-import /src/effect { EffectId }
+import /src/effect { EffectId, Report }
+import /src/motion { Vector }
 import /src/samples { lasting, ms, second }
 
 const camera = Camera { position: vec3(0.0, 0.0, 0.0), near_distance: 1.0 }
+const up: Vector = vec3(0.0, 1.0, 0.0)
 
 fn burst_of(burst: Int, life: Int = 100 * ms) -> Emitter {
   Emitter { ..lasting(life), burst: u32(burst) }
@@ -20,13 +22,113 @@ fn one_after(delay_us: Int, life: Int = 100 * ms) -> Emitter {
 // Plays an emitter, and has each of its particles start `child` as it dies.
 fn play(edit scene: Scene, parents: Emitter, child: [Emitter], priority: i32 = 0) -> EffectId {
   design = scene.define([Emitter { ..parents, on_death: scene.define(child) }])
-  scene.play(Cue { design, position: camera.position, direction: vec3(0.0, 1.0, 0.0), priority })
+  scene.play(Cue { design, position: up, direction: up, priority })
+}
+
+// Runs ticks for `time`, and adds up each effect's reports, in the order that they were played.
+fn run(edit scene: Scene, time: Int, length: Int = 10 * ms) -> List<Report> {
+  var sums = Map<Int, Report>()
+  for _ in 0..time by length {
+    expect scene.tick(length, camera).dropped == scene.reports().sum(report => report.dropped)
+    for report in scene.reports() {
+      edit sum = sums.get_or_insert(report.effect.number, Report { effect: report.effect })
+      sum.live = report.live
+      sum.born += report.born
+      sum.skipped += report.skipped
+      sum.evicted += report.evicted
+      sum.dropped += report.dropped
+    }
+  }
+
+  sums.values()
+}
+
+// A scene in which 5,000 children a second each begin to wait for a minute.
+fn piling_up() -> Scene {
+  var scene = Scene(1000)
+  _ = play(edit scene, Emitter { ..burst_of(0), rate: 5000.0 }, [one_after(60 * second)])
+  scene
+}
+
+test "children that would pile up are dropped, in short ticks or a long one" {
+  set_time_limit(120s)
+  var scene = piling_up()
+  expect run(edit scene, 30 * second, each(10 * ms, 30 * second))
+    == [Report { effect: EffectId { number: 1 }, live: 500, born: 150_000, dropped: 139_500 }]
 }
 
 test "no more than 10,000 children wait on a small budget" {
-  var scene = Scene(2000), born = 0
-  sparks = Emitter { ..burst_of(1), rate: 10_000.0, duration_us: second }
-  _ = play(edit scene, sparks, [one_after(5 * second)])
-  for _ in 0..700 { born += scene.tick(10 * ms, camera).born }
-  expect born == 10_001 + 10_000
+  excess = each(0, 1)
+  var scene = Scene(2000)
+  sparks = Emitter { ..burst_of(excess), rate: 10_000.0, duration_us: second }
+  id = play(edit scene, sparks, [one_after(5 * second)])
+  expect run(edit scene, 7 * second)
+    == [Report { effect: id, born: 20_000 + excess, dropped: excess }]
+}
+
+test "four children for each particle can wait on a large budget" {
+  set_time_limit(120s)
+  (emitters, dropped) = each((4, 0), (5, 100_000))
+  var scene = Scene(100_000)
+  id = play(
+    edit scene,
+    burst_of(100_000),
+    List.filled_by(emitters, n => one_after((n + 1) * second)),
+  )
+  expect run(edit scene, 6 * second, 50 * ms) == [Report { effect: id, born: 500_000, dropped }]
+}
+
+test "a more important effect's children take the places of another's" {
+  var scene = piling_up()
+  _ = run(edit scene, 3 * second)
+  _ = play(edit scene, burst_of(100), [one_after(second, 2 * second)], priority: 1)
+  expect run(edit scene, 500 * ms).map(report => report.dropped) == [2600, 0]
+  expect run(edit scene, 1500 * ms)[1].live == 100
+}
+
+test "a less important effect's children are dropped, and it stops playing" {
+  var scene = piling_up()
+  _ = run(edit scene, 3 * second)
+  id = play(edit scene, burst_of(100), [one_after(second, 2 * second)], priority: -1)
+  expect run(edit scene, 500 * ms).map(report => report.dropped) == [2500, 100]
+  expect not scene.is_playing(id)
+}
+
+test "a child's burst that has no delay is never dropped" {
+  var scene = piling_up()
+  _ = run(edit scene, 3 * second)
+  id = play(edit scene, burst_of(100), [burst_of(1, 2 * second)], priority: -1)
+  expect run(edit scene, 500 * ms)[1] == Report { effect: id, live: 100, born: 200 }
+}
+
+test "a played design's own emitters and trails neither count nor are dropped" {
+  var scene = piling_up()
+  _ = run(edit scene, 3 * second)
+  late = one_after(50 * ms, second)
+  design = scene.define([late, Emitter { ..burst_of(100), trail: scene.define([late]) }])
+  id = scene.play(Cue { design, position: up, direction: up, priority: each(-1, 1) })
+  reports = run(edit scene, 500 * ms)
+  expect reports[0].dropped == 2500 and reports[1] == Report { effect: id, live: 101, born: 201 }
+}
+
+test "a dropped stream makes no more births, and its particles live on" {
+  var scene = piling_up()
+  smoke = Emitter { ..lasting(9 * second), rate: 1.0, duration_us: 60 * second }
+  id = play(edit scene, burst_of(10), [smoke], priority: -1)
+  expect run(edit scene, 5 * second)[1] == Report { effect: id, live: 20, born: 30, dropped: 10 }
+  expect scene.is_playing(id)
+}
+
+test "an effect keeps a delayed flash, though its own embers fill the limit" {
+  var scene = Scene(1000)
+  embers = scene.define([one_after(60 * second)])
+  sparks = Emitter { ..burst_of(0), rate: 5000.0, on_death: embers }
+  flash = scene.define([Emitter { ..one_after(500 * ms), texture: 1 }])
+  shells = Emitter { ..burst_of(0), rate: 4.0, on_death: flash }
+  _ = scene.play(Cue { design: scene.define([sparks, shells]), position: up, direction: up })
+  expect run(edit scene, 3150 * ms)[0].dropped > 0
+  for _ in 0..8 {
+    _ = run(edit scene, 250 * ms)
+    expect scene.sprites().count(sprite => sprite.texture == 1) == 1
+  }
 }
