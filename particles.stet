@@ -122,6 +122,7 @@ export fn Scene.play(edit self, cue: Cue) -> EffectId fails Problem {
     priority: cue.priority,
     reserved: cue.reserved,
     shortest_life: design.shortest_life,
+    waiters_per_death: design.waiters_per_death,
   })
 
   id

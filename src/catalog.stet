@@ -97,8 +97,24 @@ pub fn Recipe.shortest_life(self) -> Life {
   life
 }
 
+fn Recipe.waiters_per_death(self) -> Size {
+  var most: Size = 0
+  if @on_death is some(child) { most = max(child.waiters, child.waiters_per_death) }
+  if @trail is some(child) { most = max(most, child.waiters_per_death) }
+  most
+}
+
 // A design's recipes are those from `first` up to `end`. Its shortest life includes its children's.
-pub data Design { first: Size, end: Size, shortest_life: Life, is_endless: Bool }
+pub data Design {
+  first: Size,
+  end: Size,
+  shortest_life: Life,
+  is_endless: Bool,
+  // How many of its emitters have births after their start, and so wait if a death starts it.
+  waiters: Size = 0,
+  // The most waiters that one death can start, of its particles or of any that come from them.
+  waiters_per_death: Size = 0,
+}
 
 pub type Catalog { pub readonly recipes: List<Recipe> = [], designs: List<Design> = [] }
   claim every design in @designs { design.is_within(@recipes.size) }
@@ -133,8 +149,11 @@ pub fn Catalog.define(edit self, emitters: [Emitter]) -> DesignId fails BadEmitt
 
   first = @recipes.size
   is_endless = recipes.any(recipe => recipe.schedule.is_endless())
+  waiters = recipes.count(recipe => not recipe.schedule.is_over(1))
+  waiters_per_death = recipes.map(recipe => recipe.waiters_per_death()).max() else 0
   @recipes.append(recipes)
-  @designs.push(Design { first, end: @recipes.size, shortest_life, is_endless })
+  end = @recipes.size
+  @designs.push(Design { first, end, shortest_life, is_endless, waiters, waiters_per_death })
   DesignId { number: @designs.size }
 }
 

@@ -8,9 +8,21 @@ test "each design gets its own id and recipes" {
   expect catalog.design(pair)
     == Design { first: 0, end: 2, shortest_life: 5 * ms, is_endless: false }
   expect catalog.design(single)
-    == Design { first: 2, end: 3, shortest_life: second, is_endless: true }
+    == Design { first: 2, end: 3, shortest_life: second, is_endless: true, waiters: 1 }
   expect catalog.recipes[2].schedule.rate == 100
   expect catalog.design(DesignId { number: each(Int.min_value(), 0, 3) }) is none
+}
+
+test "a design knows the most waiting emitters that one death can start, at any depth" {
+  var catalog = Catalog()
+  burst = Emitter { ..lasting(second), burst: 5 }
+  stream = Emitter { ..lasting(second), rate: 5.0, duration_us: second }
+  child = catalog.define([burst, Emitter { ..burst, delay_us: 1 }, stream, lasting(second)])
+  middle = catalog.define([burst, Emitter { ..burst, on_death: child }])
+  outer = catalog.define([
+    each(Emitter { ..burst, on_death: middle }, Emitter { ..burst, trail: middle }),
+  ])
+  expect catalog.design(outer)?.waiters_per_death == 2
 }
 
 fn expect_refused(emitter: Emitter, field: Field) {

@@ -181,6 +181,16 @@ pub fn Effect.shortest_life_to_come(self, catalog: Catalog, now: ProofOnly<Micro
   life
 }
 
+// How many emitters would begin to wait at the deaths that come before `time`.
+pub fn Effect.waiters_before(self, catalog: Catalog, time: Micros) -> i128 {
+  proved require every particle in @particles { particle.fits(catalog) }
+
+  @particles.sum(particle => {
+    if particle.dies >= time { return i128(0) }
+    i128(catalog.recipes[particle.recipe].on_death?.waiters else 0)
+  })
+}
+
 pub fn Effect.move_to(edit self, position: Vector) { @position = position }
 
 // Children that have started run their course.

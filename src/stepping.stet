@@ -1,7 +1,7 @@
 // Moves all of a scene's effects through a tick together, within one budget.
 
 import ./budget { Count, Distance, Request }
-import ./catalog { Catalog, Life, Moment }
+import ./catalog { Catalog, Life, Moment, min_life_us }
 import ./effect { Effect, EffectId, Report }
 import ./reserves { Outcome, Terms, matters_less }
 import ./schedule
@@ -15,8 +15,9 @@ pub data Playing {
   effect: Effect,
   priority: i32,
   reserved: Count,
-  // Of its whole design, including the emitters that are over.
+  // These two are of its whole design, including the emitters that are over.
   shortest_life: Life,
+  waiters_per_death: Size,
   distance: Distance = 1.0,
 }
 
@@ -108,7 +109,7 @@ pub fn run(edit effects: [Playing], catalog: Catalog, start: Moment, end: Moment
 
     spec before = effects
     spec then = now
-    now = end_of_step(effects, catalog, now, end)
+    now = end_of_step(effects, catalog, now, end, limit)
     prove every playing in effects { playing.effect.fits(catalog, now) } by {
       effect.fits_later(playing.effect, catalog, then, now)
     }
@@ -128,7 +129,13 @@ pub fn run(edit effects: [Playing], catalog: Catalog, start: Moment, end: Moment
 
 // No particle is born and dies within one step. So each birth needs a place at the step's end, and
 // a long tick isn't thinned for particles that would never have been alive together.
-fn end_of_step(effects: [Playing], catalog: Catalog, now: Moment, end: Moment) -> Moment {
+fn end_of_step(
+  effects: [Playing],
+  catalog: Catalog,
+  now: Moment,
+  end: Moment,
+  limit: Count,
+) -> Moment {
   proved require now < end and all_fit(effects, catalog, now)
 
   claim now < result <= end
@@ -140,7 +147,23 @@ fn end_of_step(effects: [Playing], catalog: Catalog, now: Moment, end: Moment) -
     step = min(step, playing.effect.shortest_life_to_come(catalog, proof_only(now)))
   }
 
+  // Waiting emitters are counted at a step's end, so a long step could let a crowd come and go.
+  while step > min_life_us and starts_too_many(effects, catalog, now + step, limit) {
+    step = max(step / 2, min_life_us)
+  }
+
   now + step
+}
+
+// Says whether the deaths before `time` would start more waiting emitters than the scene may have.
+fn starts_too_many(effects: [Playing], catalog: Catalog, time: Moment, limit: Count) -> Bool {
+  proved require all_fit(effects, catalog, time)
+
+  most = budget.most_waiting(limit)
+
+  // Few designs start enough for that, so most particles needn't be looked at.
+  effects.sum(playing => i128(playing.waiters_per_death) * playing.effect.particles.size) > most
+    and effects.sum(playing => playing.effect.waiters_before(catalog, time)) > most
 }
 
 fn step(edit effects: [Playing], catalog: Catalog, now: Moment, limit: Count) {

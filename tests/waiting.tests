@@ -132,3 +132,9 @@ test "an effect keeps a delayed flash, though its own embers fill the limit" {
     expect scene.sprites().count(sprite => sprite.texture == 1) == 1
   }
 }
+
+test "the limit holds in a long tick, though each wait is shorter than any life" {
+  var scene = Scene(1000)
+  _ = play(edit scene, burst_of(1000, 10 * second), List.filled(11, one_after(second, 10 * second)))
+  expect run(edit scene, 12 * second, each(100 * ms, 12 * second))[0].dropped == 1000
+}
