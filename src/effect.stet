@@ -203,31 +203,38 @@ pub fn Effect.begin_tick(edit self, start: Micros, length: Micros) {
   @stroke = Stroke { from: @stroke.to, to: @position, start, length }
 }
 
-// Removes the particles whose lives ended before `now`, and starts their children.
-pub fn Effect.expire(edit self, catalog: Catalog, now: Micros) {
+// Removes the particles whose lives ended before `now`, and returns those that have a child to
+// start.
+pub fn Effect.expire(edit self, catalog: Catalog, now: Micros) -> List<Particle> {
   proved require @fits(catalog, now)
 
   claim @fits(catalog, now) and @follows(old self, catalog)
   claim @thinned() == (old self).thinned()
+  claim every parent in result { parent.fits(catalog) and parent.dies < now }
+  claim if (old self).is_childless(catalog) { result.is_empty() }
 
   // What's reported as expired really has.
   claim @particles.size == (old @particles).count(particle => particle.dies >= now)
 
   before = @particles.size
+  var parents = List<Particle>()
   @particles.retain(particle => {
-    invariant if (old self).is_childless(catalog) { @sources.size == old @sources.size }
-
     if particle.dies >= now { return true }
-    if catalog.recipes[particle.recipe].on_death is some(child) {
-      source.start(edit @sources, child, Origin.at_death(particle, catalog))
-    }
-
+    if catalog.recipes[particle.recipe].on_death is not none { parents.push(particle) }
     false
   })
 
-  proof source.more_to_come(old @sources, @sources, catalog, @tick_end())
-  prove if @sources.size == old @sources.size { identical(@sources, old @sources) }
   @report.expired = tally(@report.expired, before - @particles.size)
+  parents
+}
+
+// Starts the child of a particle that has expired, and returns how many of its emitters will wait.
+pub fn Effect.start_child(edit self, catalog: Catalog, parent: Particle) -> Size {
+  proved require parent.fits(catalog)
+
+  child = catalog.recipes[parent.recipe].on_death else return 0
+  source.start(edit @sources, child, Origin.at_death(parent, catalog))
+  child.waiters
 }
 
 // Finds the births that are due before `now`, and returns how many particles the effect would have
@@ -393,6 +400,7 @@ pub fn Effect.limit_waiting(edit self, catalog: Catalog, now: Micros, room: Size
   waiting = @sources.count(source => source.is_waiting(catalog, now))
   if waiting <= room { return waiting }
 
+  @peak = max(@peak, @particles.size + @sources.size)
   source.drop_waiting(edit @sources, catalog, now, waiting - room)
   @report.dropped = tally(@report.dropped, waiting - room)
   @trim_memory()

@@ -15,7 +15,7 @@ fn Rig.new(emitters: [Emitter]) -> Rig {
 fn Rig.step(edit self, length: Int, limit: Count = 1_000_000) -> Report {
   @effect.begin_tick(@now, length)
   @now += length
-  @effect.expire(@catalog, @now)
+  expect @effect.expire(@catalog, @now).is_empty()
   wanted = @effect.count_wanted(@catalog, @now)
   _ = @effect.settle(@catalog, @now, min(wanted, limit))
   @effect.take_report()

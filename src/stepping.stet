@@ -176,12 +176,30 @@ fn step(edit effects: [Playing], catalog: Catalog, now: Moment, limit: Count) {
   claim all_up_to(effects, catalog, now)
   claim waiting(effects, catalog, now) <= max(4 * limit, 10_000)
 
-  for edit playing in effects { playing.effect.expire(catalog, now) }
+  most = budget.most_waiting(limit)
+  expire(edit effects, catalog, now, most)
 
   // A trail's births depend on which parents were born, so each level of nesting takes a round.
   while share_round(edit effects, catalog, now, limit) {}
 
-  drop_excess(edit effects, catalog, now, budget.most_waiting(limit))
+  drop_excess(edit effects, catalog, now, most)
+}
+
+// Removes the particles whose lives have ended, and starts their children. A burst can start far
+// more than `most` waiting emitters at once, so the excess is dropped before it can fill memory.
+fn expire(edit effects: [Playing], catalog: Catalog, now: Moment, most: Size) {
+  proved require all_fit(effects, catalog, now)
+
+  var started = 0
+  for at in 0..effects.size {
+    for parent in effects[at].effect.expire(catalog, now) {
+      started += effects[at].effect.start_child(catalog, parent)
+      if started > most {
+        drop_excess(edit effects, catalog, now, most)
+        started = 0
+      }
+    }
+  }
 }
 
 // Keeps the `most` waiting emitters of the most important effects, and drops the rest.

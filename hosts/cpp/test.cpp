@@ -61,6 +61,27 @@ void needs_no_more_memory_for_a_long_tick() {
   CHECK(peak_megabytes() - before < 20);
 }
 
+// Each of 10,000 particles starts 200 emitters that wait. The 40,000 that may would take 5 MB, and
+// all of them 250 MB. The deaths are in one effect or in many, and come all at once or in a stream.
+void needs_little_memory_for_children_that_it_drops() {
+  long before = peak_megabytes();
+  for (int effects : {1, 100}) {
+    for (bool at_once : {true, false}) {
+      Scene scene(10'000);
+      Emitter ember = spray(1, 0);
+      ember.delay_us = 60 * second;
+      Emitter sparks = at_once ? spray(10'000 / effects, 0) : spray(0, 10'000 / effects);
+      sparks.on_death = {true, scene.define(std::vector(200, ember))};
+      DesignId design = scene.define({sparks});
+      for (int i = 0; i < effects; i++) {
+        scene.play({.design = design, .direction = up, .priority = i});
+      }
+      CHECK(scene.tick(2 * second, camera).dropped == 200 * 10'000 - 40'000);
+    }
+  }
+  CHECK(peak_megabytes() - before < 60);
+}
+
 void fills_sprites_from_far_to_near() {
   Scene scene(1000);
   scene.play({.design = scene.define({spray(500, 0)}), .position = {0, 0, 4}, .direction = up});
@@ -155,7 +176,9 @@ void counts_an_absurd_demand() {
 }  // namespace
 
 int main() {
-  needs_no_more_memory_for_a_long_tick();  // First, since a higher peak would hide its own.
+  // These two are first, since a higher peak would hide their own.
+  needs_no_more_memory_for_a_long_tick();
+  needs_little_memory_for_children_that_it_drops();
   fills_sprites_from_far_to_near();
   keeps_the_budget_and_the_reserve();
   counts_the_same_at_any_frame_rate();
