@@ -1,6 +1,7 @@
 // Checks the limit on waiting emitters, which are those that a death started and that still have
 // births to come.
 
+import random
 import vectors { vec3 }
 import /particles { Camera, Cue, Scene }
 import /src/catalog { Emitter }
@@ -137,4 +138,49 @@ test "the limit holds in a long tick, though each wait is shorter than any life"
   var scene = Scene(1000)
   _ = play(edit scene, burst_of(1000, 10 * second), List.filled(11, one_after(second, 10 * second)))
   expect run(edit scene, 12 * second, each(100 * ms, 12 * second))[0].dropped == 1000
+}
+
+// What the model knows of an effect, whose parents all die in one tick. Each emitter of its child
+// has a single birth, so the reports show how many have stopped waiting.
+type Modeled {
+  id: EffectId,
+  priority: i32,
+  distance: F32,
+  dies: Int,
+  starts: Int,
+  waiting: Int = 0,
+}
+
+test "just the excess is dropped, from the least important effects first" (seed: u64) {
+  var rng = random.new(seed)
+  (budget, limit) = [(2000, 10_000), (2501, 10_004), (2600, 10_400)][rng.below(3)]
+  var scene = Scene(u32(budget)), effects = List<Modeled>()
+  for _ in 0..4 {
+    (parents, dies) = (rng.between(0, 500), rng.between(1, 5) * 10 * ms)
+    child = List.filled_by(rng.between(1, 30), _ => one_after(rng.below(6) * 10 * ms))
+    design = scene.define([Emitter { ..burst_of(parents, dies), on_death: scene.define(child) }])
+    (priority, distance) = (i32(rng.below(2)), F32(rng.between(1, 2)))
+
+    // The reserve keeps its parents from being evicted.
+    position: Vector = vec3(0.0, 0.0, distance)
+    id = scene.play(Cue { design, position, direction: up, priority, reserved: u32(parents) })
+    effects.push(Modeled { id, priority, distance, dies, starts: parents * child.size })
+  }
+
+  effects.sort_by(effect => (-effect.priority, effect.distance))
+  expect scene.tick(10 * ms, camera).dropped == 0
+  for now in 10 * ms..110 * ms by 10 * ms {
+    _ = scene.tick(10 * ms, camera)
+    var room = limit
+    for edit effect in effects {
+      report = scene.reports().first_where(each => each.effect == effect.id) else continue
+      if effect.dies == now { effect.waiting += effect.starts }
+      effect.waiting -= report.born + report.skipped
+      expect report.dropped == max(effect.waiting - room, 0)
+      effect.waiting -= report.dropped
+      room -= effect.waiting
+    }
+  }
+
+  expect effects.all(effect => effect.waiting == 0)
 }

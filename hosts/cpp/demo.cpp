@@ -130,7 +130,7 @@ int main(int argc, char **argv) {
     scene.move_to(comet, comet_at(frame / 60.0f));
     scene.tick(16'667, camera);
     for (int i = 0; const Report &report : scene.reports()) {
-      thinned[i++] += report.skipped + report.evicted;
+      thinned[i++] += report.skipped + report.evicted + report.dropped;
     }
   }
 

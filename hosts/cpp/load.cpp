@@ -53,7 +53,8 @@ void run(const char *name, uint32_t budget, int effects, Define define) {
 
   std::ranges::sort(times);
   std::printf("%-28s %9lld %11lld %8.2f %8.2f\n", name, (long long)totals.live,
-              (long long)(totals.skipped + totals.evicted), times[times.size() / 2], times.back());
+              (long long)(totals.skipped + totals.evicted + totals.dropped),
+              times[times.size() / 2], times.back());
 }
 
 // Each new effect takes the whole budget from the last, which goes on playing with nothing.
@@ -94,6 +95,14 @@ int main(int argc, char **argv) {
     Emitter flicker = stream(100);
     flicker.min_life_us = flicker.max_life_us = particles_min_life_us;
     return scene.define({stream(budget * 10.0 / 100), flicker});
+  });
+  run("children that pile up", budget, 100, [&](Scene &scene) {
+    Emitter ember = stream(0), sparks = stream(budget * 5.0 / 100);
+    ember.burst = 1;
+    ember.delay_us = 60'000'000;
+    sparks.min_life_us = sparks.max_life_us = 100'000;
+    sparks.on_death = {true, scene.define({ember})};
+    return scene.define({sparks});
   });
   take_turns(budget);
 
