@@ -74,6 +74,8 @@ pub type Effect {
   pub readonly report: Report,
   // The most particles and sources that its lists have held since they last shrank.
   peak: Size = 0,
+  // How many of its emitters were waiting when it last counted its births.
+  pub readonly waiting: Size = 0,
 }
   // No particle comes or goes unreported.
   claim @particles.size == @report.live + @report.born - @report.expired - @report.evicted
@@ -182,13 +184,15 @@ pub fn Effect.shortest_life_to_come(self, catalog: Catalog, now: ProofOnly<Micro
 }
 
 // How many emitters would begin to wait at the deaths that come before `time`.
-pub fn Effect.waiters_before(self, catalog: Catalog, time: Micros) -> i128 {
+pub fn Effect.waiters_before(self, catalog: Catalog, time: Micros) -> Demand {
   proved require every particle in @particles { particle.fits(catalog) }
 
-  @particles.sum(particle => {
+  waiters = @particles.sum(particle => {
     if particle.dies >= time { return i128(0) }
     i128(catalog.recipes[particle.recipe].on_death?.waiters else 0)
   })
+
+  capped(waiters)
 }
 
 pub fn Effect.move_to(edit self, position: Vector) { @position = position }
@@ -246,12 +250,15 @@ pub fn Effect.count_wanted(edit self, catalog: Catalog, now: Micros) -> Demand {
   claim result == min(@wanted(), max_demand) and @report == old @report
   claim result >= @particles.size and @particles.size == old @particles.size
 
+  var waiting = 0
   for edit source in @sources {
     is_new = source.due == 0
     source.advance(catalog, now)
     if is_new and source.due > 0 { @children.spread(edit source, catalog) }
+    if source.is_waiting(catalog, now) { waiting += 1 }
   }
 
+  @waiting = waiting
   capped(@pending() + @particles.size)
 }
 
@@ -409,7 +416,14 @@ pub fn Effect.limit_waiting(edit self, catalog: Catalog, now: Micros, room: Size
 
 // Ranks the births that are due. If there are far more than could be granted, it takes an even
 // sample, so that the work depends on the budget and not on what an emitter asks for.
-fn Effect.list_candidates(edit self, catalog: Catalog, due: i128, grant: Count) -> List<Candidate> {
+//
+// Unless it's inlined, the loops of `settle` aren't built for AVX2, and take a fifth longer.
+inline fn Effect.list_candidates(
+  edit self,
+  catalog: Catalog,
+  due: i128,
+  grant: Count,
+) -> List<Candidate> {
   proved require due == @wanted() - @particles.size
   proved require every source in @sources {
     source.recipe < catalog.recipes.size and source.origin.lowest_rank < childless_rank

@@ -61,7 +61,7 @@ pub fn life_of(recipe: Recipe, seed: u64) -> Life {
   draw_life(edit rng, recipe)
 }
 
-fn draw_life(edit rng: Rng, recipe: Recipe) -> Life {
+inline fn draw_life(edit rng: Rng, recipe: Recipe) -> Life {
   rng.between(recipe.min_life, recipe.max_life)
 }
 

@@ -59,6 +59,8 @@ pub fn Schedule.is_single(self) -> Bool { @count_before(max_micros) == 1 }
 pub fn Schedule.is_over(self, age: Micros) -> Bool {
   claim result == every later: Micros { later < age or @exact_count(later) == @exact_count(age) }
 
+  // A delayed burst is asked this in every step, so it gets a quick answer.
+  if age <= @delay < max_micros and @burst > 0 { return false }
   @count_before(age) == @count_before(max_micros)
 }
 

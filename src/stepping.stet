@@ -162,8 +162,12 @@ fn starts_too_many(effects: [Playing], catalog: Catalog, time: Moment, limit: Co
   most = budget.most_waiting(limit)
 
   // Few designs start enough for that, so most particles needn't be looked at.
-  effects.sum(playing => i128(playing.waiters_per_death) * playing.effect.particles.size) > most
-    and effects.sum(playing => playing.effect.waiters_before(catalog, time)) > most
+  at_most = effects.sum(playing => {
+    i128(budget.capped(i128(playing.waiters_per_death) * playing.effect.particles.size))
+  })
+
+  at_most > most
+    and effects.sum(playing => i128(playing.effect.waiters_before(catalog, time))) > most
 }
 
 fn step(edit effects: [Playing], catalog: Catalog, now: Moment, limit: Count) {
@@ -182,7 +186,9 @@ fn step(edit effects: [Playing], catalog: Catalog, now: Moment, limit: Count) {
   // A trail's births depend on which parents were born, so each level of nesting takes a round.
   while share_round(edit effects, catalog, now, limit) {}
 
-  drop_excess(edit effects, catalog, now, most)
+  if effects.sum(playing => i128(playing.effect.waiting)) > most {
+    drop_excess(edit effects, catalog, now, most)
+  }
 }
 
 // Removes the particles whose lives have ended, and starts their children. A burst can start far
@@ -205,9 +211,6 @@ fn expire(edit effects: [Playing], catalog: Catalog, now: Moment, most: Size) {
 // Keeps the `most` waiting emitters of the most important effects, and drops the rest.
 fn drop_excess(edit effects: [Playing], catalog: Catalog, now: Moment, most: Size) {
   proved require all_fit(effects, catalog, now)
-
-  // Most scenes have too few emitters of any kind for them to need counting.
-  if effects.sum(playing => i128(playing.effect.sources.size)) <= most { return }
 
   var room = most
   for edit playing in effects { room -= playing.effect.limit_waiting(catalog, now, room) }
