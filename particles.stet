@@ -206,6 +206,7 @@ export fn Scene.tick(edit self, elapsed_us: Int, camera: Camera) -> Totals fails
   }
 
   spec begun = @effects
+  prove stepping.waiting(begun, @catalog, @now) == stepping.waiting(old @effects, @catalog, @now)
   stepping.run(edit @effects, @catalog, @now, @now + elapsed_us, @budget)
   @now += elapsed_us
 
@@ -236,7 +237,11 @@ export fn Scene.tick(edit self, elapsed_us: Int, camera: Camera) -> Totals fails
   }
 
   prove outcomes(old @effects, camera, @reports) == stepping.outcomes(stepped)
+  prove stepping.waiting(@effects, @catalog, @now) == stepping.waiting(stepped, @catalog, @now)
+  prove stepping.in_play_order(@effects) and stepping.all_fit(@effects, @catalog, @now)
   @effects.retain(playing => not playing.effect.is_finished())
+  prove stepping.in_play_order(@effects) and stepping.all_fit(@effects, @catalog, @now)
+  prove stepping.waiting(@effects, @catalog, @now) <= stepping.waiting(stepped, @catalog, @now)
 
   @canvas.clear()
   for at, playing in @effects {

@@ -12,7 +12,7 @@ import ./catalog { Catalog, Design, Life, Moment, max_time_us }
 import ./motion { Stroke, Vector }
 import ./particle { Particle, Rank, childless_rank, parent_rank }
 import ./schedule { Micros }
-import ./source { Children, Origin, Source, to_come }
+import ./source { Children, Origin, Source, count_waiting, to_come }
 
 part proofs/effect
 
@@ -233,11 +233,20 @@ pub fn Effect.expire(edit self, catalog: Catalog, now: Micros) -> List<Particle>
 }
 
 // Starts the child of a particle that has expired, and returns how many of its emitters will wait.
-pub fn Effect.start_child(edit self, catalog: Catalog, parent: Particle) -> Size {
-  proved require parent.fits(catalog)
+pub fn Effect.start_child(
+  edit self,
+  catalog: Catalog,
+  parent: Particle,
+  now: ProofOnly<Micros>,
+) -> Size {
+  proved require @fits(catalog, now) and parent.fits(catalog) and parent.dies < now
+
+  claim @fits(catalog, now) and identical(self, Effect { ..old self, sources: @sources })
+  claim @tick_births(catalog) >= (old self).tick_births(catalog)
 
   child = catalog.recipes[parent.recipe].on_death else return 0
   source.start(edit @sources, child, Origin.at_death(parent, catalog))
+  proof source.more_to_come(old @sources, @sources, catalog, @tick_end())
   child.waiters
 }
 
@@ -249,9 +258,12 @@ pub fn Effect.count_wanted(edit self, catalog: Catalog, now: Micros) -> Demand {
   claim @fits(catalog, now) and @follows(old self, catalog) and are_advanced(@sources, catalog, now)
   claim result == min(@wanted(), max_demand) and @report == old @report
   claim result >= @particles.size and @particles.size == old @particles.size
+  claim @has_counted_waiting(catalog, now)
 
   var waiting = 0
-  for edit source in @sources {
+  for at, edit source in @sources {
+    invariant 0 <= waiting <= at and waiting == count_waiting(@sources[..at], catalog, now)
+
     is_new = source.due == 0
     source.advance(catalog, now)
     if is_new and source.due > 0 { @children.spread(edit source, catalog) }
@@ -260,6 +272,11 @@ pub fn Effect.count_wanted(edit self, catalog: Catalog, now: Micros) -> Demand {
 
   @waiting = waiting
   capped(@pending() + @particles.size)
+}
+
+// Says that no more of its emitters are waiting than it counted.
+pub spec fn Effect.has_counted_waiting(self, catalog: Catalog, now: Int) -> Bool {
+  count_waiting(@sources, catalog, now) <= @waiting
 }
 
 pub spec fn are_advanced(sources: [Source], catalog: Catalog, now: Int) -> Bool {
@@ -284,6 +301,7 @@ pub fn Effect.settle(edit self, catalog: Catalog, now: Moment, grant: Count) -> 
 
   claim @fits(catalog, now) and @follows(old self, catalog)
   claim @particles.size == grant and (result or @is_up_to(catalog, now)) and @is_trim()
+  claim if (old self).has_counted_waiting(catalog, now) { @has_counted_waiting(catalog, now) }
 
   // Every birth that was due has either happened or been reported, and so has every eviction.
   claim @report.skipped == max_demand
@@ -297,6 +315,7 @@ pub fn Effect.settle(edit self, catalog: Catalog, now: Moment, grant: Count) -> 
   spec end = @tick_end()
   spec was_childless = (old self).is_childless(catalog)
   proof source.same_to_come(old @sources, @sources, catalog, end)
+  proof source.same_waiting(old @sources, @sources, catalog, now)
   prove due == @sources.sum(source => source.due - source.next)
   var kept = min(@particles.size, grant)
   if @particles.size + due > grant {
@@ -314,6 +333,7 @@ pub fn Effect.settle(edit self, catalog: Catalog, now: Moment, grant: Count) -> 
   for candidate in candidates[..born] {
     invariant every particle in @particles { particle.fits(catalog) }
     invariant every source in trails { source.fits(catalog, now) and source.next == 0 }
+    invariant every source in trails { source.origin.anchor is :particle(_) }
     invariant if was_childless { trails.is_empty() and @is_childless(catalog) }
 
     birth = @sources[candidate.source].birth(
@@ -332,9 +352,12 @@ pub fn Effect.settle(edit self, catalog: Catalog, now: Moment, grant: Count) -> 
 
   @peak = max(@peak, @particles.size + @sources.size + trails.size)
 
+  spec uncleared = @sources
   clear_pending(edit @sources, catalog, proof_only(end))
+  proof source.same_waiting(uncleared, @sources, catalog, now)
   drop_finished(edit @sources, catalog, now, proof_only(end))
-  end_trails(edit @sources, evicted, catalog)
+  end_trails(edit @sources, evicted, catalog, proof_only(now))
+  prove count_waiting(trails, catalog, now) == 0
   @sources.extend(trails)
   @trim_memory()
   not trails.is_empty()
@@ -369,14 +392,21 @@ fn drop_finished(
   }
 
   claim to_come(sources, catalog, end) == to_come(old sources, catalog, end)
+  claim count_waiting(sources, catalog, now) <= count_waiting(old sources, catalog, now)
 
   sources.retain(source => not source.is_over(catalog, now))
 }
 
 // Ends the trails that ride on these particles, which are told apart by their seeds.
-fn end_trails(edit sources: List<Source>, parents: [Particle], catalog: Catalog) {
+fn end_trails(
+  edit sources: List<Source>,
+  parents: [Particle],
+  catalog: Catalog,
+  now: ProofOnly<Micros>,
+) {
   proved require every parent in parents { parent.fits(catalog) }
 
+  claim count_waiting(sources, catalog, now) <= count_waiting(old sources, catalog, now)
   claim every kept in sources {
     any was in old sources { identical(kept, was) }
   }
@@ -396,13 +426,24 @@ fn end_trails(edit sources: List<Source>, parents: [Particle], catalog: Catalog)
   )
 }
 
+// Says that it has lost nothing but waiting emitters, and has reported each of those.
+pub spec fn Effect.has_only_dropped(self, earlier: Effect, catalog: Catalog, now: Int) -> Bool {
+  dropped = @report.dropped - earlier.report.dropped
+  identical(@particles, earlier.particles)
+    and @report == Report { ..earlier.report, dropped: @report.dropped }
+    and source.are_some_of(@sources, earlier.sources)
+    and dropped == earlier.sources.size - @sources.size
+    and dropped
+      == count_waiting(earlier.sources, catalog, now) - count_waiting(@sources, catalog, now)
+}
+
 // Drops the waiting emitters that don't fit in `room`, and returns how many are left.
 pub fn Effect.limit_waiting(edit self, catalog: Catalog, now: Micros, room: Size) -> Size {
   proved require @fits(catalog, now)
 
-  claim result == min(source.waiting(old @sources, catalog, now), room)
-  claim result == source.waiting(@sources, catalog, now)
-  claim @report.dropped - old @report.dropped == old @sources.size - @sources.size
+  claim result == min(count_waiting(old @sources, catalog, now), room)
+  claim result == count_waiting(@sources, catalog, now)
+  claim @has_only_dropped(old self, catalog, now) and @follows(old self, catalog)
 
   waiting = @sources.count(source => source.is_waiting(catalog, now))
   if waiting <= room { return waiting }

@@ -60,7 +60,11 @@ pub fn Schedule.is_over(self, age: Micros) -> Bool {
   claim result == every later: Micros { later < age or @exact_count(later) == @exact_count(age) }
 
   // A delayed burst is asked this in every step, so it gets a quick answer.
-  if age <= @delay < max_micros and @burst > 0 { return false }
+  if age <= @delay < max_micros and @burst > 0 {
+    prove @exact_count(max_micros) > @exact_count(age)
+    return false
+  }
+
   @count_before(age) == @count_before(max_micros)
 }
 

@@ -142,8 +142,14 @@ pub spec fn Source.waits_at(self, catalog: Catalog, now: Int) -> Bool {
     and @count_at(catalog, now) < @count_at(catalog, @origin.start + schedule.max_micros)
 }
 
-pub spec fn waiting(sources: [Source], catalog: Catalog, now: Int) -> Int {
-  sources.count(source => source.waits_at(catalog, now))
+pub spec fn count_waiting(sources: [Source], catalog: Catalog, now: Int) -> Int {
+  sources.sum(source => Int(source.waits_at(catalog, now)))
+}
+
+pub spec fn are_some_of(kept: [Source], all: [Source]) -> Bool {
+  every source in kept {
+    any was in all { identical(source, was) }
+  }
 }
 
 // A trail gets no older once its particle has died.
@@ -191,13 +197,11 @@ pub fn Source.is_waiting(self, catalog: Catalog, now: Micros) -> Bool {
 // so that a delayed flash isn't lost among thousands of embers.
 pub fn drop_waiting(edit sources: List<Source>, catalog: Catalog, now: Micros, excess: Size) {
   proved require every source in sources { source.fits(catalog, now) }
-  proved require excess <= waiting(sources, catalog, now)
+  proved require excess <= count_waiting(sources, catalog, now)
 
   claim sources.size == old sources.size - excess
-  claim waiting(sources, catalog, now) == waiting(old sources, catalog, now) - excess
-  claim every kept in sources {
-    any was in old sources { identical(kept, was) }
-  }
+  claim count_waiting(sources, catalog, now) == count_waiting(old sources, catalog, now) - excess
+  claim are_some_of(sources, old sources)
 
   var counts = Map<Size, Int>()
   for source in sources {
@@ -206,8 +210,18 @@ pub fn drop_waiting(edit sources: List<Source>, catalog: Catalog, now: Micros, e
 
   var left = excess, allowed = counts.values().max() else 0
   while left > 0 {
+    invariant are_some_of(sources, old sources) and sources.size == old sources.size - excess + left
+    invariant count_waiting(sources, catalog, now)
+      == count_waiting(old sources, catalog, now) - excess + left
+
     allowed /= 2
     for at in reverse 0..sources.size {
+      invariant at <= sources.size and left >= 0
+      invariant are_some_of(sources, old sources)
+        and sources.size == old sources.size - excess + left
+      invariant count_waiting(sources, catalog, now)
+        == count_waiting(old sources, catalog, now) - excess + left
+
       if left == 0 { break }
       if sources[at].is_waiting(catalog, now)
           and edit counts.get(sources[at].recipe) is some(count)

@@ -26,7 +26,7 @@ pub spec fn live(effects: [Playing]) -> Int {
 }
 
 pub spec fn waiting(effects: [Playing], catalog: Catalog, now: Int) -> Int {
-  effects.sum(playing => source.waiting(playing.effect.sources, catalog, now))
+  effects.sum(playing => source.count_waiting(playing.effect.sources, catalog, now))
 }
 
 pub spec fn all_fit(effects: [Playing], catalog: Catalog, now: Int) -> Bool {
@@ -95,6 +95,8 @@ pub fn run(edit effects: [Playing], catalog: Catalog, start: Moment, end: Moment
   claim reserves.no_room_was_wasted(outcomes(effects), limit)
   claim are_same_effects(effects, old effects)
   claim if live(old effects) <= limit { live(effects) <= limit }
+  claim waiting(effects, catalog, end)
+    <= max(waiting(old effects, catalog, start), max(4 * limit, 10_000))
 
   // The sort is stable, so the earlier effect wins a tie.
   effects.sort_by_int(playing => playing.place())
@@ -106,6 +108,8 @@ pub fn run(edit effects: [Playing], catalog: Catalog, start: Moment, end: Moment
     invariant reserves.no_room_was_wasted(outcomes(effects), limit)
     invariant now <= end and all_fit(effects, catalog, now)
     invariant all_up_to(effects, catalog, now) and all_follow(ranked, effects, catalog)
+    invariant waiting(effects, catalog, now)
+      <= max(waiting(old effects, catalog, start), max(4 * limit, 10_000))
 
     spec before = effects
     spec then = now
@@ -186,8 +190,12 @@ fn step(edit effects: [Playing], catalog: Catalog, now: Moment, limit: Count) {
   // A trail's births depend on which parents were born, so each level of nesting takes a round.
   while share_round(edit effects, catalog, now, limit) {}
 
+  spec shared = effects
+  prove is_fair(old effects, shared, limit) and all_follow(old effects, shared, catalog)
+  prove waiting(effects, catalog, now) <= effects.sum(playing => playing.effect.waiting)
   if effects.sum(playing => i128(playing.effect.waiting)) > most {
     drop_excess(edit effects, catalog, now, most)
+    proof dropping_keeps_step(old effects, shared, effects, catalog, now, limit)
   }
 }
 
@@ -196,10 +204,24 @@ fn step(edit effects: [Playing], catalog: Catalog, now: Moment, limit: Count) {
 fn expire(edit effects: [Playing], catalog: Catalog, now: Moment, most: Size) {
   proved require all_fit(effects, catalog, now)
 
+  claim all_fit(effects, catalog, now) and all_follow(old effects, effects, catalog)
+  claim are_same_effects(effects, old effects) and none_was_thinned(old effects, effects)
+
   var started = 0
   for at in 0..effects.size {
-    for parent in effects[at].effect.expire(catalog, now) {
-      started += effects[at].effect.start_child(catalog, parent)
+    invariant all_fit(effects, catalog, now) and all_follow(old effects, effects, catalog)
+    invariant are_same_effects(effects, old effects) and none_was_thinned(old effects, effects)
+    invariant 0 <= started <= most
+
+    parents = effects[at].effect.expire(catalog, now)
+    prove parents.is_empty() or not (old effects)[at].effect.is_childless(catalog)
+    for parent in parents {
+      invariant all_fit(effects, catalog, now) and all_follow(old effects, effects, catalog)
+      invariant are_same_effects(effects, old effects) and none_was_thinned(old effects, effects)
+      invariant 0 <= started <= most
+
+      started += effects[at].effect.start_child(catalog, parent, proof_only(now))
+      prove all_fit(effects, catalog, now) and all_follow(old effects, effects, catalog)
       if started > most {
         drop_excess(edit effects, catalog, now, most)
         started = 0
@@ -212,8 +234,47 @@ fn expire(edit effects: [Playing], catalog: Catalog, now: Moment, most: Size) {
 fn drop_excess(edit effects: [Playing], catalog: Catalog, now: Moment, most: Size) {
   proved require all_fit(effects, catalog, now)
 
+  claim all_fit(effects, catalog, now) and all_follow(old effects, effects, catalog)
+  claim are_same_effects(effects, old effects)
+    and all_only_dropped(old effects, effects, catalog, now)
+  claim waiting(effects, catalog, now) == min(waiting(old effects, catalog, now), most)
+
+  // None is dropped while a less important effect keeps one.
+  claim every i in 0..effects.size {
+    every j in i + 1..effects.size {
+      effects[i].effect.report.dropped == (old effects)[i].effect.report.dropped
+        or source.count_waiting(effects[j].effect.sources, catalog, now) == 0
+    }
+  }
+
   var room = most
-  for edit playing in effects { room -= playing.effect.limit_waiting(catalog, now, room) }
+  for at, edit playing in effects {
+    invariant all_fit(effects, catalog, now) and all_follow(old effects, effects, catalog)
+    invariant are_same_effects(effects, old effects)
+      and all_only_dropped(old effects, effects, catalog, now)
+    invariant every i in at..effects.size { identical(effects[i], (old effects)[i]) }
+    invariant room == most - waiting(effects[..at], catalog, now)
+    invariant room == max(most - waiting((old effects)[..at], catalog, now), 0)
+    invariant every i in 0..at {
+      effects[i].effect.report.dropped == (old effects)[i].effect.report.dropped
+        or (room == 0 and every j in i + 1..at {
+          source.count_waiting(effects[j].effect.sources, catalog, now) == 0
+        })
+    }
+
+    room -= playing.effect.limit_waiting(catalog, now, room)
+  }
+}
+
+spec fn all_only_dropped(before: [Playing], after: [Playing], catalog: Catalog, now: Int) -> Bool {
+  before.size == after.size and every i in 0..after.size {
+    after[i].effect.has_only_dropped(before[i].effect, catalog, now)
+  }
+}
+
+spec fn none_was_thinned(before: [Playing], after: [Playing]) -> Bool {
+  before.size == after.size
+    and every i in 0..after.size { after[i].effect.thinned() == before[i].effect.thinned() }
 }
 
 spec fn is_fair(before: [Playing], after: [Playing], limit: Int) -> Bool {
@@ -249,6 +310,7 @@ fn share_round(edit effects: [Playing], catalog: Catalog, now: Moment, limit: Co
   claim are_same_effects(effects, old effects) and live(effects) <= limit
   claim is_fair(old effects, effects, limit) and all_follow(old effects, effects, catalog)
   claim result or all_up_to(effects, catalog, now)
+  claim every playing in effects { playing.effect.has_counted_waiting(catalog, now) }
 
   // No effect keeps the memory for a share that has gone to another, however long the tick is.
   claim every playing in effects { playing.effect.is_trim() }
@@ -261,6 +323,7 @@ fn share_round(edit effects: [Playing], catalog: Catalog, now: Moment, limit: Co
   var requests = List<Request>()
   for at, edit playing in effects {
     invariant requests.size == at and all_follow(old effects, effects, catalog)
+    invariant every i in 0..at { effects[i].effect.has_counted_waiting(catalog, now) }
     invariant every i in 0..at { effect.are_advanced(effects[i].effect.sources, catalog, now) }
     invariant are_same_effects(effects, old effects)
     invariant all_fit(effects, catalog, now)
@@ -296,6 +359,7 @@ fn share_round(edit effects: [Playing], catalog: Catalog, now: Moment, limit: Co
     invariant all_fit(effects, catalog, now)
     invariant every i in at..effects.size { identical(effects[i], counted[i]) }
     invariant began_trails or every i in 0..at { effects[i].effect.is_up_to(catalog, now) }
+    invariant every each in effects { each.effect.has_counted_waiting(catalog, now) }
     invariant live(effects[..at]) == grants[..at].sum()
 
     if playing.effect.settle(catalog, now, grants[at]) { began_trails = true }

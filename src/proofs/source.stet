@@ -31,3 +31,10 @@ pub proof fn more_to_come(before: [Source], after: [Source], catalog: Catalog, e
 
   if after.size > before.size { more_to_come(before, after[..after.size - 1], catalog, end) }
 }
+
+pub proof fn same_waiting(a: [Source], b: [Source], catalog: Catalog, now: Int) {
+  require a.size == b.size
+    and every i in 0..a.size { a[i].waits_at(catalog, now) == b[i].waits_at(catalog, now) }
+
+  claim count_waiting(a, catalog, now) == count_waiting(b, catalog, now)
+}

@@ -125,3 +125,22 @@ proof fn none_gains_unless_one_loses(before: [Playing], after: [Playing]) {
     none_gains_unless_one_loses(before[..after.size - 1], after[..after.size - 1])
   }
 }
+
+// Dropping emitters leaves every particle where it was, so the step is as fair as before.
+proof fn dropping_keeps_step(
+  before: [Playing],
+  shared: [Playing],
+  after: [Playing],
+  catalog: Catalog,
+  now: Int,
+  limit: Int,
+) {
+  require is_fair(before, shared, limit) and all_up_to(shared, catalog, now)
+  require are_same_effects(after, shared) and all_only_dropped(shared, after, catalog, now)
+
+  claim live(after) == live(shared) and all_up_to(after, catalog, now)
+  claim is_fair(before, after, limit)
+
+  none_gains_unless_one_loses(shared, after)
+  none_gains_unless_one_loses(after, shared)
+}
