@@ -1,7 +1,7 @@
 # Notes
 
 ## Open questions about the spec
-None.
+- **Does an emitter count if it begins and finishes waiting within one step of a tick?** Here it doesn't. Waiting emitters are counted at the end of each step, as particles are. A step that would start more than the whole limit is shortened, down to 1 ms, so memory stays bounded. But near the limit, a long tick can drop fewer than short ones would.
 
 ## Rules that must always hold
 1. Live particles never exceed the budget, children included.
@@ -33,6 +33,8 @@ Dropping is thinning. It's the one exception to rules 4, 7 and 8, and only while
 - A huge burst costs no more time or memory than its share does.
 - A long tick is run in full, so its cost grows with its length. The engine limits the tick after a pause.
 - A parent is a particle that has a trail or starts a child. An effect that has room for no more than its parents shows only those, and the first particles that are spared.
+- Of an effect's own waiting emitters, the newest of the commonest kinds are dropped first. So a delayed flash outlasts a pile of embers.
+- A dropped emitter makes no more births, and those that it would have had aren't reported. Its particles live on.
 - A child's cones point in the played effect's direction. Its particles don't inherit their parent's velocity.
 - `stop` ends only the played design's own emitters. Living particles still trail and start children.
 - A design that's started by a death has to end by itself. A trail needn't, since it ends with its particle.

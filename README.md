@@ -59,6 +59,16 @@ out/particles.h documents each field and call. hosts/cpp/particles.hpp is a thin
 
 A thinned effect keeps its shape and gets sparser. Its childless emitters each keep about the same fraction of their particles, and a single flash is spared, a child's too. Particles that have a trail or start a child are thinned last. Its report counts the births that were `skipped`, and the particles that were `evicted` early.
 
+## Children that wait
+An emitter is *waiting* if a death started it and it still has births to come. A scene may have four waiting emitters for each particle of its budget, or 10,000 if that's more. Just the excess is dropped, from the least important effect first, and the reports count it as `dropped`. A dropped emitter makes no more births, and its particles live on. A played design's own emitters, trails, and a child's bursts that have no delay don't count, and are never dropped.
+
+A scene's memory still grows with:
+- its budget, and so with that limit
+- the designs that were defined, which are never freed
+- the effects that are playing, and their own emitters
+- the emitters in a trail's design, times the particles that carry it
+- for one step, the undelayed bursts in a child's design, times the deaths in that step
+
 ## Speed
 hosts/cpp/load.cpp times one core of a Xeon, with a budget of 100,000 that's full or nearly so.
 
@@ -70,15 +80,16 @@ hosts/cpp/load.cpp times one core of a Xeon, with a budget of 100,000 that's ful
 | 1,000 effects that each emit a million a second | 6.2 ms |
 | 100 effects that want ten times the budget, and have an emitter with a life of 1 ms | 22 ms |
 
-A tick is run in steps that are no longer than the shortest life of any particle that's yet to be born. So keep lives longer than a frame, and limit the tick that follows a pause. A child's emitter takes a little time and memory until it ends, even while it has no particles, and the budget doesn't limit those.
+A tick is run in steps that are no longer than the shortest life of any particle that's yet to be born. So keep lives longer than a frame, and limit the tick that follows a pause. An emitter takes a little time in each step until it ends, even while it has no particles. So a scene that's full of waiting ones takes about five times as long as one that has only particles.
 
 ## What's proved
-These hold for every call that returns. Each says where its proof stops.
+These hold for every call that returns. Each says where its proof stops. Here "thinned" means skipped or evicted, and not dropped.
 - **The budget.** Live particles never exceed it, children included, and no call changes it.
+- **Waiting emitters.** After any call, and after each step of a tick, they're within their limit. Each time that the excess is dropped, just the limit is left, nothing else is lost, each one is counted in its effect's report, and no effect loses one while a later one in the order of importance keeps any. That nothing else in a tick drops one is only tested.
 - **Reserved shares.** If an effect is thinned in a tick of any length, its live and expired particles add up to at least its reserve, or else to all the budget that more important effects can't have used for theirs. More important means a higher priority, then nearer, then played earlier, and an effect keeps the priority and reserve that `play` was given. Measuring the distance is only tested.
 - **Each step of a tick,** for which more is proved. An effect is only thinned if the budget is full and every lower priority is within its reserve. It's only thinned below its own reserve if every less important effect has no particles at all.
-- **The reports.** Each effect's live count changes by just its births, less what expired or was evicted. If a tick thinned anything, its live and expired particles add up to at least the budget. Adding the reports up into `tick`'s totals is only tested.
-- **Exact counts.** After any ticks, the births that have fallen due for a running emitter are its burst plus its rate times its running time, rounded up. For an effect that has no trails or children to start, a tick reports exactly those that fell due in it, as born or skipped. For another effect it reports at least those of the emitters that were already running, unless it had an eviction. Neither is claimed of a `skipped` that has reached 2^63 - 1. An emitter only counts as over when it has no births to come. Rounding the rate to thousandths, and starting and stopping the right emitters at the right times, are only tested.
+- **The reports.** Each effect's live count changes by just its births, less what expired or was evicted. If a tick skipped or evicted anything, its live and expired particles add up to at least the budget. Adding the reports up into `tick`'s totals is only tested.
+- **Exact counts.** After any ticks, the births that have fallen due for a running emitter are its burst plus its rate times its running time, rounded up. For an effect that has no trails or children to start, a tick reports exactly those that fell due in it, as born or skipped. For another effect it reports at least those of the emitters that were already running, unless it had an eviction. Neither is claimed of an effect that had an emitter dropped in the tick, or of a `skipped` that has reached 2^63 - 1. An emitter only counts as over when it has no births to come. Rounding the rate to thousandths, and starting and stopping the right emitters at the right times, are only tested.
 - **The sprites.** There are as many as live particles, sorting them loses and repeats none, and their distances never rise along the list. That each shows the right particle in the right place is only tested.
 - **Refusals.** A call that's refused changes nothing. Which inputs are refused is only tested.
 
@@ -86,8 +97,8 @@ It's also proved that **no description or number makes a call panic**: no index 
 
 ## What's checked at run time
 Each of these aborts the process.
-- Playing 2^63 effects in one scene, or really making 2^56 particles in one tick. Either would take decades.
-- Running out of memory. The budget doesn't limit the emitters of children, as Speed says.
+- Playing 2^63 effects in one scene, or really making 2^56 particles or emitters in one tick. Either would take decades.
+- Running out of memory. "Children that wait" says what it grows with.
 - Giving `problem_name` or `field_name` a value that isn't in its enum.
 
 Nothing proves that a tick ends, or checks that the engine's pointers are good. A tick of a day can have 86 million steps.
@@ -101,6 +112,7 @@ Nothing proves that a tick ends, or checks that the engine's pointers are good. 
   - A flash that's born while its emitter has no other is kept, whether it's the played design's, a death's or a trail's.
 - Random descriptions and calls that have NaNs, infinities and numbers at the limits are refused, or give finite sprites.
 - The split by distance agrees with handing out particles one at a time, at any scale of distance and `near_distance`.
+- Over whole ticks of random scenes, each effect has just as many emitters dropped as a model says. Which of its own go has one example.
 - Short lives that are over don't shorten the steps of later ticks.
-- A long tick needs about as much memory as short ones. It's proved that each step trims an effect's lists, by the effect's own count of what they've held, but the real memory is only measured in one scene.
+- A long tick needs about as much memory as short ones. It's proved that each step trims an effect's lists, by the effect's own count of what they've held, but the real memory is only measured in a few scenes.
 - Paths, cones, curves, even thinning, single flashes and the C++ wrapper have example tests.
