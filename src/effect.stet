@@ -246,7 +246,6 @@ pub fn Effect.start_child(
 
   child = catalog.recipes[parent.recipe].on_death else return 0
   source.start(edit @sources, child, Origin.at_death(parent, catalog))
-  proof source.more_to_come(old @sources, @sources, catalog, @tick_end())
   child.waiters
 }
 

@@ -105,7 +105,6 @@ pub fn run(edit effects: [Playing], catalog: Catalog, start: Moment, end: Moment
   var now = start
   while now < end {
     invariant are_same_effects(effects, ranked) and reserves.are_kept(outcomes(effects), limit)
-    invariant reserves.no_room_was_wasted(outcomes(effects), limit)
     invariant now <= end and all_fit(effects, catalog, now)
     invariant all_up_to(effects, catalog, now) and all_follow(ranked, effects, catalog)
     invariant waiting(effects, catalog, now)
@@ -127,7 +126,6 @@ pub fn run(edit effects: [Playing], catalog: Catalog, start: Moment, end: Moment
   effects.sort_by_int(playing => playing.id.number)
   proof order_is_restored(old effects, ranked, stepped, effects)
   proof each_follows_itself(old effects, ranked, stepped, effects, catalog)
-  proof permutation_map(effects, stepped, playing => playing.outcome())
   proof reserves.order_is_ignored(outcomes(effects), outcomes(stepped), limit)
 }
 
@@ -192,7 +190,6 @@ fn step(edit effects: [Playing], catalog: Catalog, now: Moment, limit: Count) {
 
   spec shared = effects
   prove is_fair(old effects, shared, limit) and all_follow(old effects, shared, catalog)
-  prove waiting(effects, catalog, now) <= effects.sum(playing => playing.effect.waiting)
   if effects.sum(playing => i128(playing.effect.waiting)) > most {
     drop_excess(edit effects, catalog, now, most)
     proof dropping_keeps_step(old effects, shared, effects, catalog, now, limit)
@@ -210,18 +207,11 @@ fn expire(edit effects: [Playing], catalog: Catalog, now: Moment, most: Size) {
   var started = 0
   for at in 0..effects.size {
     invariant all_fit(effects, catalog, now) and all_follow(old effects, effects, catalog)
-    invariant are_same_effects(effects, old effects) and none_was_thinned(old effects, effects)
-    invariant 0 <= started <= most
 
     parents = effects[at].effect.expire(catalog, now)
     prove parents.is_empty() or not (old effects)[at].effect.is_childless(catalog)
     for parent in parents {
-      invariant all_fit(effects, catalog, now) and all_follow(old effects, effects, catalog)
-      invariant are_same_effects(effects, old effects) and none_was_thinned(old effects, effects)
-      invariant 0 <= started <= most
-
       started += effects[at].effect.start_child(catalog, parent, proof_only(now))
-      prove all_fit(effects, catalog, now) and all_follow(old effects, effects, catalog)
       if started > most {
         drop_excess(edit effects, catalog, now, most)
         started = 0
@@ -249,10 +239,6 @@ fn drop_excess(edit effects: [Playing], catalog: Catalog, now: Moment, most: Siz
 
   var room = most
   for at, edit playing in effects {
-    invariant all_fit(effects, catalog, now) and all_follow(old effects, effects, catalog)
-    invariant are_same_effects(effects, old effects)
-      and all_only_dropped(old effects, effects, catalog, now)
-    invariant every i in at..effects.size { identical(effects[i], (old effects)[i]) }
     invariant room == most - waiting(effects[..at], catalog, now)
     invariant room == max(most - waiting((old effects)[..at], catalog, now), 0)
     invariant every i in 0..at {

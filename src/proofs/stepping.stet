@@ -99,7 +99,6 @@ proof fn order_is_restored(
 
   // Both sorts only reorder the terms, and those have just one order by id.
   permutation_map(ranked, before, playing => playing.terms())
-  permutation_map(after, stepped, playing => playing.terms())
   prove stepped.map(playing => playing.terms()) == ranked.map(playing => playing.terms())
   permutation_sorted(
     after.map(playing => playing.terms()),
@@ -140,7 +139,4 @@ proof fn dropping_keeps_step(
 
   claim live(after) == live(shared) and all_up_to(after, catalog, now)
   claim is_fair(before, after, limit)
-
-  none_gains_unless_one_loses(shared, after)
-  none_gains_unless_one_loses(after, shared)
 }
