@@ -80,7 +80,7 @@ hosts/cpp/load.cpp times one core of a Xeon, with a budget of 100,000 that's ful
 | 1,000 effects that each emit a million a second | 6.2 ms |
 | 100 effects that want ten times the budget, and have an emitter with a life of 1 ms | 22 ms |
 
-A tick is run in steps that are no longer than the shortest life of any particle that's yet to be born. So keep lives longer than a frame, and limit the tick that follows a pause. An emitter takes a little time in each step until it ends, even while it has no particles. So a scene that's full of waiting ones takes about five times as long as one that has only particles.
+A tick is run in steps that are no longer than the shortest life of any particle that's yet to be born. So keep lives longer than a frame, and limit the tick that follows a pause. An emitter takes a little time in each step until it ends, even while it has no particles. So a scene that's full of waiting ones takes about four times as long as one that has only particles.
 
 ## What's proved
 These hold for every call that returns. Each says where its proof stops. Here "thinned" means skipped or evicted, and not dropped.

@@ -484,7 +484,7 @@ inline fn Effect.list_candidates(
     invariant parents + pending_in(@sources[..at], catalog, false)
       == @sources[..at].sum(each => each.due - each.next)
 
-    if source.makes_parents(catalog) { parents += source.pending() }
+    if source.pending() > 0 and source.makes_parents(catalog) { parents += source.pending() }
   }
 
   parent_stride = max(capped(parents) / grant, 1)
@@ -498,6 +498,8 @@ inline fn Effect.list_candidates(
     invariant candidates.size == of_parents + of_childless and of_parents >= 0 and of_childless >= 0
     invariant of_parents * parent_stride >= pending_in((old @sources)[..at], catalog, true)
     invariant of_childless * childless_stride >= pending_in((old @sources)[..at], catalog, false)
+
+    if source.pending() == 0 { continue }
 
     spec listed = candidates.size
     stride = if source.makes_parents(catalog) { parent_stride } else { childless_stride }
