@@ -12,6 +12,7 @@ import ./src/motion { Vector }
 import ./src/reserves { Outcome, Terms }
 import ./src/sprites { Canvas, Sprite }
 import ./src/stepping { Playing }
+import ./src/view { View, ViewPlane }
 
 // Says which design to play, where, and how much it matters.
 pub data Cue {
@@ -29,6 +30,8 @@ pub data Camera {
   position: Vector,
   // All effects within this distance count as equally near. It has to be over 0.
   near_distance: F32,
+  // Up to six. Only what's in view is drawn, and with no planes, everything is.
+  planes: List<ViewPlane> = [],
 }
 
 // The sums of one tick's reports. `skipped` stops at the largest Int.
@@ -39,6 +42,7 @@ pub data Totals {
   skipped: Demand,
   evicted: Size,
   dropped: Size = 0,
+  drawn: Size = 0,
 }
 
 pub type Problem =
@@ -66,7 +70,8 @@ pub type Scene {
   // leave the budget alone, since the header would list one `claim every method` as not proved.
   claim stepping.live(@effects) <= @budget
   claim stepping.waiting(@effects, @catalog, @now) <= max(4 * @budget, 10_000)
-  claim @canvas.far_to_near.size == stepping.live(@effects)
+  claim @canvas.painted.size == stepping.live(@effects)
+  claim @canvas.far_to_near.size == @reports.sum(report => report.drawn)
   claim sprites.is_far_to_near(@canvas.far_to_near)
   claim stepping.in_play_order(@effects) and stepping.all_fit(@effects, @catalog, @now)
   // Each running emitter's count depends on its age alone, and so not on where the ticks fell.
@@ -195,9 +200,15 @@ export fn Scene.tick(edit self, elapsed_us: Int, camera: Camera) -> Totals fails
       }
   }
 
+  // Each live particle that's in view is drawn once, and no other is.
+  claim if succeeds {
+    is_permutation(@canvas.far_to_near, sprites.in_view(@canvas.painted, View(camera.planes)))
+  }
+
   if not catalog.is_time(elapsed_us) or @now + elapsed_us > catalog.end_of_time { fail :bad_time }
   if not camera.is_valid() { fail :bad_camera }
 
+  view = View(camera.planes)
   for at, edit playing in @effects {
     invariant every i in 0..at { @effects[i].terms() == terms_of((old @effects)[i], camera) }
 
@@ -224,16 +235,22 @@ export fn Scene.tick(edit self, elapsed_us: Int, camera: Camera) -> Totals fails
   }
 
   @reports.clear()
+  @canvas.clear()
   for at, edit playing in @effects {
     invariant @reports.size == at and every i in 0..at {
-      @reports[i] == Report { ..stepped[i].effect.report, live: stepped[i].effect.particles.size }
+      live = stepped[i].effect.particles.size
+      @reports[i] == Report { ..stepped[i].effect.report, live, drawn: @reports[i].drawn }
     }
 
     invariant every i in 0..at {
       @effects[i].effect.thinned() == 0 and @effects[i].effect.report.born == 0
     }
 
-    @reports.push(playing.effect.take_report())
+    invariant @canvas.painted.size == stepping.live(@effects[..at])
+
+    start = @canvas.painted.size
+    @canvas.paint(playing.effect.particles, @catalog, @now, camera.position)
+    @reports.push(Report { ..playing.effect.take_report(), drawn: @canvas.pick(start, view) })
   }
 
   prove outcomes(old @effects, camera, @reports) == stepping.outcomes(stepped)
@@ -242,13 +259,6 @@ export fn Scene.tick(edit self, elapsed_us: Int, camera: Camera) -> Totals fails
   @effects.retain(playing => not playing.effect.is_finished())
   prove stepping.in_play_order(@effects) and stepping.all_fit(@effects, @catalog, @now)
   prove stepping.waiting(@effects, @catalog, @now) <= stepping.waiting(stepped, @catalog, @now)
-
-  @canvas.clear()
-  for at, playing in @effects {
-    invariant @canvas.painted() == stepping.live(@effects[..at])
-
-    @canvas.paint(playing.effect.particles, @catalog, @now, camera.position)
-  }
 
   @canvas.sort()
   add_up(@reports)
@@ -266,8 +276,8 @@ spec fn terms_of(playing: Playing, camera: Camera) -> Terms {
   Terms { ..playing.terms(), distance: camera.distance_to(playing.effect.position).ordered_bits() }
 }
 
-// Returns a sprite for each particle that was alive after the last tick, from far to near. It's
-// valid until the scene is next changed.
+// Returns a sprite for each particle that was alive and in view after the last tick, from far to
+// near. It's valid until the scene is next changed.
 export fn Scene.sprites(self) -> [Sprite] { @canvas.far_to_near }
 
 // Returns a report on each effect that played in the last tick, in the order they were played. It's
@@ -293,13 +303,17 @@ fn add_up(reports: [Report]) -> Totals {
     totals.skipped = budget.capped(i128(totals.skipped) + report.skipped)
     totals.evicted = tally(totals.evicted, report.evicted)
     totals.dropped = tally(totals.dropped, report.dropped)
+    totals.drawn = tally(totals.drawn, report.drawn)
   }
 
   totals
 }
 
 fn Camera.is_valid(self) -> Bool {
-  catalog.is_in_range(@position) and catalog.is_amount(@near_distance) and @near_distance > 0.0
+  catalog.is_in_range(@position)
+    and catalog.is_amount(@near_distance)
+    and @near_distance > 0.0
+    and view.are_valid(@planes)
 }
 
 // The square of a tiny distance wouldn't fit in an F32.

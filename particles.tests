@@ -26,10 +26,10 @@ test "a new, important effect takes another's particles, down to its reserve" {
 
   major = scene.play(cue_for(design, priority: 1))
   expect scene.tick(ms, camera)
-    == Totals { live: 100, born: 75, expired: 0, skipped: 25, evicted: 75 }
+    == Totals { live: 100, born: 75, expired: 0, skipped: 25, evicted: 75, drawn: 100 }
   expect scene.reports() == [
-    Report { effect: minor, live: 25, evicted: 75 },
-    Report { effect: major, live: 75, born: 75, skipped: 25 },
+    Report { effect: minor, live: 25, evicted: 75, drawn: 25 },
+    Report { effect: major, live: 75, born: 75, skipped: 25, drawn: 75 },
   ]
 }
 
@@ -74,7 +74,7 @@ test "a long tick isn't thinned for particles that were never alive together" {
   var scene = Scene(10)
   _ = scene.play(cue_for(scene.define([Emitter { ..lasting(100 * ms), rate: 100.0 }])))
   totals = scene.tick(60 * second, camera)
-  expect totals == Totals { live: 10, born: 6000, expired: 5990, skipped: 0, evicted: 0 }
+  expect totals == Totals { live: 10, born: 6000, expired: 5990, skipped: 0, evicted: 0, drawn: 10 }
 }
 
 test "a flash that's over doesn't slow the ticks that follow" {

@@ -33,6 +33,8 @@ pub data Report {
   evicted: Size = 0,
   // How many waiting emitters were over the scene's limit. Their births aren't counted as skipped.
   dropped: Size = 0,
+  // How many of its live particles are in view, and so have sprites.
+  drawn: Size = 0,
 }
 
 // Adds to one tick's count of particles or emitters that were really made. To make 2^56 would take

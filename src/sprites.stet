@@ -6,6 +6,7 @@ import ./curve { Color }
 import ./motion { Vector }
 import ./particle { Particle }
 import ./schedule { Micros }
+import ./view { View }
 
 part proofs/sprites
 
@@ -24,16 +25,23 @@ pub data Sprite {
 
 // Its lists are kept from tick to tick, so that their memory is used again.
 pub type Canvas {
-  unsorted: List<Sprite> = [],
+  // A sprite for every particle, in view or not.
+  pub readonly painted: List<Sprite> = [],
+  // A key for each of those that was picked to be drawn. Sorting these is faster than moving the
+  // sprites. A key's high half is the nearness, and its low half is the sprite's position.
   keys: List<u64> = [],
   pub readonly far_to_near: List<Sprite> = [],
 }
+  claim every key in @keys { is_key_in(@painted, key) }
 
 pub fn Canvas.new() -> Canvas { Canvas {} }
 
-pub spec fn Canvas.painted(self) -> Int { @unsorted.size }
+pub spec fn Canvas.picked(self) -> [Sprite] { @keys.filter_map(key => sprite_at(@painted, key)) }
 
-pub fn Canvas.clear(edit self) { @unsorted.clear() }
+pub fn Canvas.clear(edit self) {
+  @painted.clear()
+  @keys.clear()
+}
 
 // Adds a sprite for each particle.
 pub simd fn Canvas.paint(
@@ -45,13 +53,14 @@ pub simd fn Canvas.paint(
 ) {
   proved require every particle in particles { particle.recipe < catalog.recipes.size }
 
-  claim @unsorted.size == old @unsorted.size + particles.size
+  claim @painted.size == old @painted.size + particles.size
+  claim identical(@painted[..old @painted.size], old @painted) and @keys == old @keys
 
   // The drag is worked out for a whole block first, since e^x is far cheaper in a vector.
   var drags = [F32(0); block_size], coasting = [F32(0); block_size], falling = [F32(0); block_size]
   for block in particles.chunks(block_size) {
-    invariant @unsorted.size + _rest.remaining().sum(each => each.size)
-      == old @unsorted.size + particles.size
+    invariant @painted.size + _rest.remaining().sum(each => each.size)
+      == old @painted.size + particles.size
 
     for k, particle in block {
       drags[k] = catalog.recipes[particle.recipe].forces.drag * particle.seconds_old(now)
@@ -62,35 +71,42 @@ pub simd fn Canvas.paint(
       recipe = catalog.recipes[particle.recipe]
       seconds = particle.seconds_old(now)
       travel = recipe.forces.travel_with(particle.velocity, seconds, (coasting[k], falling[k]))
-      @unsorted.push(sprite_of(particle, recipe.emitter, particle.origin + travel, now, eye))
+      @painted.push(sprite_of(particle, recipe.emitter, particle.origin + travel, now, eye))
     }
   }
+}
+
+// Picks the sprites that are in view, of those painted from `start` on, and returns how many.
+pub fn Canvas.pick(edit self, start: Size, view: View) -> Size {
+  proved require start <= @painted.size <= 1 << 32
+
+  claim identical(@picked(), (old self).picked() + in_view(@painted[start..], view))
+  claim result == in_view(@painted[start..], view).size
+
+  before = @keys.size
+  for at in start..@painted.size {
+    sprite = @painted[at]
+    if sprite.is_in(view) { @keys.push(u64(nearness(sprite)) * (1 << 32) + u64(u32(at))) }
+  }
+
+  @keys.size - before
+}
+
+pub inline fn Sprite.is_in(self, view: View) -> Bool { view.has_ball(@position, @size) }
+
+pub spec fn in_view(sprites: [Sprite], view: View) -> [Sprite] {
+  sprites.filter(sprite => sprite.is_in(view))
 }
 
 pub spec fn is_far_to_near(sprites: [Sprite]) -> Bool {
   every i in 1..sprites.size { not sprites[i - 1].distance < sprites[i].distance }
 }
 
-// Sorts what was painted. Sprites at the same distance stay in the order they were painted in.
+// Sorts what was picked. Sprites at the same distance stay in the order they were painted in.
 pub fn Canvas.sort(edit self) {
-  proved require @painted() <= 1 << 32
-
-  claim @far_to_near.size == old @unsorted.size and is_permutation(@far_to_near, old @unsorted)
+  claim @far_to_near.size == old @keys.size and is_permutation(@far_to_near, (old self).picked())
   claim is_far_to_near(@far_to_near)
 
-  // Sorting a number for each sprite is faster than moving the sprites. Its high half is the
-  // nearness, and its low half is the sprite's position.
-  @keys.clear()
-  for at, sprite in @unsorted {
-    invariant every key in @keys { is_key_in(@unsorted, key) }
-
-    // So each sprite has just one key.
-    invariant @keys.size == at and every i in 0..at { @keys[i] % (1 << 32) == i }
-
-    @keys.push(u64(nearness(sprite)) * (1 << 32) + u64(u32(at)))
-  }
-
-  spec in_order = @keys
   numbers.sort_u64s(edit @keys)
 
   @far_to_near.clear()
@@ -99,12 +115,12 @@ pub fn Canvas.sort(edit self) {
     invariant every i in 0..at { nearness(@far_to_near[i]) == @keys[i] / (1 << 32) }
 
     // And each key gives its own sprite.
-    invariant every i in 0..at { identical(@far_to_near[i], @unsorted[@keys[i] % (1 << 32)]) }
+    invariant every i in 0..at { identical(@far_to_near[i], @painted[@keys[i] % (1 << 32)]) }
 
-    @far_to_near.push(@unsorted[Int(key % (1 << 32))])
+    @far_to_near.push(@painted[Int(key % (1 << 32))])
   }
 
-  proof each_is_drawn_once(@unsorted, in_order, @keys, @far_to_near)
+  proof each_is_drawn_once(@painted, old @keys, @keys, @far_to_near)
 }
 
 fn nearness(sprite: Sprite) -> u32 { u32.max_value() - sprite.distance.ordered_bits() }
@@ -112,6 +128,8 @@ fn nearness(sprite: Sprite) -> u32 { u32.max_value() - sprite.distance.ordered_b
 spec fn is_key_in(sprites: [Sprite], key: Int) -> Bool {
   sprites.get(key % (1 << 32)) is some(sprite) and nearness(sprite) == key / (1 << 32)
 }
+
+spec fn sprite_at(sprites: [Sprite], key: Int) -> Sprite? { sprites.get(key % (1 << 32)) }
 
 inline fn sprite_of(
   particle: Particle,

@@ -172,6 +172,7 @@ fn add_reports(edit sums: List<Report>, reports: [Report]) {
   for edit sum in sums {
     report = reports.first_where(each => each.effect == sum.effect) else continue
     sum.live = report.live
+    sum.drawn = report.drawn
     sum.born += report.born
     sum.expired += report.expired
     sum.skipped += report.skipped
