@@ -1,7 +1,8 @@
 // Shares the budget among effects.
 //
 // Reserved shares are met first. What's left goes to the highest priority, then to the next, and so
-// on. Where it runs out, the effects of that priority split it by nearness.
+// on. Where it runs out, the effects of that priority split it by nearness. Hidden effects come
+// after all the others, and share what those can't use in the same way.
 
 pub type Count = Int where 0 <= it < 1 << 32
 
@@ -24,13 +25,76 @@ pub fn capped(wanted: i128) -> Demand {
 pub type Distance = F32
 
 // What one effect asks for. `wanted` includes the particles that it already has.
-pub data Request { priority: i32, distance: Distance, reserved: Count, wanted: Demand }
+pub data Request {
+  priority: i32,
+  distance: Distance,
+  reserved: Count,
+  wanted: Demand,
+  is_hidden: Bool = false,
+}
 
 // The part of the reserved share that the effect has a use for.
 fn Request.protected(self) -> Count { min(@wanted, @reserved) }
 
 // Returns how many particles each effect may have. The most important request has to come first.
 pub fn share(requests: [Request], budget: Count) -> List<Count> {
+  claim result.size == requests.size and result.sum() <= budget
+  claim every i in 0..requests.size { result[i] <= requests[i].wanted }
+
+  // Nobody is thinned while there's room.
+  claim every i in 0..requests.size { result[i] == requests[i].wanted or result.sum() == budget }
+
+  // If an effect is thinned below its reserve, those that matter less get nothing at all.
+  claim every i in 0..requests.size {
+    every j in i + 1..requests.size {
+      if result[i] < requests[i].wanted and result[i] < requests[i].reserved { result[j] == 0 }
+    }
+  }
+
+  // And nobody gets more than a reserve until every reserve is met.
+  claim every i in 0..requests.size {
+    every j in 0..requests.size {
+      if result[j] > requests[j].reserved {
+        result[i] >= min(requests[i].wanted, requests[i].reserved)
+      }
+    }
+  }
+
+  // If an effect is thinned at all, those that are served after it get no more than their reserves.
+  claim every i in 0..requests.size {
+    every j in 0..requests.size {
+      is_served_later = if requests[i].is_hidden == requests[j].is_hidden {
+        i < j and requests[j].priority < requests[i].priority
+      } else {
+        requests[j].is_hidden
+      }
+
+      if result[i] < requests[i].wanted and is_served_later { result[j] <= requests[j].reserved }
+    }
+  }
+
+  if not requests.any(request => request.is_hidden) { return share_by_priority(requests, budget) }
+
+  // Only one of the two groups can have anything to split. Either there's none to spare for the
+  // hidden effects, or else the others get all that they want, as if they had reserved it.
+  if requests.sum(request => i128(request.served_first())) > budget {
+    share_by_priority(requests.map(each => Request { ..each, wanted: each.served_first() }), budget)
+  } else {
+    share_by_priority(requests.map(each => each.reserving_unless_hidden(budget)), budget)
+  }
+}
+
+// What it's owed before any hidden effect may have more than a reserve.
+fn Request.served_first(self) -> Demand {
+  if @is_hidden { @protected() } else { @wanted }
+}
+
+fn Request.reserving_unless_hidden(self, reserved: Count) -> Request {
+  if @is_hidden { self } else { Request { ..self, reserved } }
+}
+
+// The same as `share`, but it takes no notice of which effects are hidden.
+fn share_by_priority(requests: [Request], budget: Count) -> List<Count> {
   claim result.size == requests.size and result.sum() <= budget
   claim every i in 0..requests.size { result[i] <= requests[i].wanted }
 

@@ -3,8 +3,9 @@ fn asking(
   priority: i32 = 0,
   distance: Distance = 1.0,
   reserved: Count = 0,
+  is_hidden: Bool = false,
 ) -> Request {
-  Request { priority, distance, reserved, wanted }
+  Request { priority, distance, reserved, wanted, is_hidden }
 }
 
 test "everyone gets what they want if it fits" {
@@ -37,11 +38,19 @@ test "what doesn't divide evenly goes to the first" {
   expect share([asking(9), asking(9), asking(9)], 8) == [3, 3, 2]
 }
 
+test "a hidden effect has its reserve, and then only what the others can't use" {
+  hidden = asking(500, priority: 1, reserved: 10, is_hidden: true)
+  expect share([hidden, asking(500)], 100) == [10, 90]
+  expect share([hidden, asking(90)], 100) == [10, 90]
+  expect share([hidden, asking(60)], 100) == [40, 60]
+}
+
 test "the largest numbers don't overflow" {
   most = (1 << 32) - 1
   far = asking(Int.max_value(), distance: each(1e-45, 1.0, F32.max_value()))
   expect share([far], most) == [most]
   expect share([far, far, far], most) == [most / 3, most / 3, most / 3]
+  expect share([Request { ..far, is_hidden: true }, far, far], most) == [0, most / 2 + 1, most / 2]
 }
 
 // Hands out one particle at a time, each to the effect that has the best case for it.
@@ -55,7 +64,11 @@ fn share_one_by_one(requests: [Request], budget: Int) -> List<Int> {
       if extra <= 0 {
         (0, 0, F32(0))
       } else {
-        (1, -Int(request.priority), F32(extra) * request.distance)
+        (
+          if request.is_hidden { 2 } else { 1 },
+          -Int(request.priority),
+          F32(extra) * request.distance,
+        )
       }
     })
 
@@ -65,9 +78,9 @@ fn share_one_by_one(requests: [Request], budget: Int) -> List<Int> {
   grants
 }
 
-test "sharing agrees with doing it one by one" (drawn: List<(u8, u8, u8, u8)>, budget: u8) {
-  var requests = drawn.map(((wanted, priority, distance, reserved)) => {
-    asking(wanted, i32(priority % 3) - 1, F32(distance) + 1.0, reserved % 16)
+test "sharing agrees with doing it one by one" (drawn: List<(u8, u8, u8, u8, Bool)>, budget: u8) {
+  var requests = drawn.map(((wanted, priority, distance, reserved, is_hidden)) => {
+    asking(wanted, i32(priority % 3) - 1, F32(distance) + 1.0, reserved % 16, is_hidden)
   })
 
   requests.sort_by(request => (-request.priority, request.distance))
