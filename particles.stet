@@ -24,6 +24,9 @@ pub data Cue {
   priority: i32 = 0,
   // How many particles it can keep from every less important effect.
   reserved: u32 = 0,
+  // How far its particles reach from its position. It's hidden while neither that ball nor any of
+  // its particles is in view. With none, it's never hidden.
+  radius: F32? = none,
 }
 
 pub data Camera {
@@ -52,6 +55,7 @@ pub type Problem =
   | bad_direction
   | bad_time
   | bad_camera
+  | bad_radius
 
 // These two are for the engine's log.
 export fn problem_name(problem: Problem) -> Str { problem.name }
@@ -112,12 +116,13 @@ export fn Scene.play(edit self, cue: Cue) -> EffectId fails Problem {
       and identical(@effects[..old @effects.size], old @effects)
       and @effects.last() is some(new)
       and (new.id, new.priority, new.reserved) == (result, cue.priority, cue.reserved)
-      and identical(new.effect.position, cue.position)
+      and identical((new.effect.position, new.radius), (cue.position, cue.radius))
   }
 
   design = @catalog.design(cue.design) else fail :unknown_design
   if not catalog.is_in_range(cue.position) { fail :bad_position }
   direction = cue.direction.to_f64().normalize() else fail :bad_direction
+  if cue.radius is some(radius) and not catalog.is_amount(radius) { fail :bad_radius }
 
   @played = next_number(@played)
   id = EffectId { number: @played }
@@ -128,6 +133,7 @@ export fn Scene.play(edit self, cue: Cue) -> EffectId fails Problem {
     reserved: cue.reserved,
     shortest_life: design.shortest_life,
     waiters_per_death: design.waiters_per_death,
+    radius: cue.radius,
   })
 
   id
@@ -209,11 +215,20 @@ export fn Scene.tick(edit self, elapsed_us: Int, camera: Camera) -> Totals fails
   if not camera.is_valid() { fail :bad_camera }
 
   view = View(camera.planes)
+  var first = 0
   for at, edit playing in @effects {
-    invariant every i in 0..at { @effects[i].terms() == terms_of((old @effects)[i], camera) }
+    invariant first == stepping.live(@effects[..at])
+    invariant every i in 0..at {
+      @effects[i].terms() == terms_of((old @effects)[i], camera, @effects[i].is_hidden)
+    }
 
     playing.effect.begin_tick(@now, elapsed_us)
     playing.distance = camera.distance_to(playing.effect.position)
+
+    // The last tick painted each effect's particles in turn.
+    end = first + playing.effect.particles.size
+    playing.look(view, @canvas.painted[first..end])
+    first = end
   }
 
   spec begun = @effects
@@ -239,7 +254,8 @@ export fn Scene.tick(edit self, elapsed_us: Int, camera: Camera) -> Totals fails
   for at, edit playing in @effects {
     invariant @reports.size == at and every i in 0..at {
       live = stepped[i].effect.particles.size
-      @reports[i] == Report { ..stepped[i].effect.report, live, drawn: @reports[i].drawn }
+      (drawn, hidden) = (@reports[i].drawn, stepped[i].is_hidden)
+      @reports[i] == Report { ..stepped[i].effect.report, live, drawn, hidden }
     }
 
     invariant every i in 0..at {
@@ -250,7 +266,8 @@ export fn Scene.tick(edit self, elapsed_us: Int, camera: Camera) -> Totals fails
 
     start = @canvas.painted.size
     @canvas.paint(playing.effect.particles, @catalog, @now, camera.position)
-    @reports.push(Report { ..playing.effect.take_report(), drawn: @canvas.pick(start, view) })
+    drawn = @canvas.pick(start, view)
+    @reports.push(Report { ..playing.effect.take_report(), drawn, hidden: playing.is_hidden })
   }
 
   prove outcomes(old @effects, camera, @reports) == stepping.outcomes(stepped)
@@ -267,13 +284,14 @@ export fn Scene.tick(edit self, elapsed_us: Int, camera: Camera) -> Totals fails
 // Sets each effect that began a tick beside its report.
 spec fn outcomes(effects: [Playing], camera: Camera, reports: [Report]) -> [Outcome] {
   range_list(0, min(effects.size, reports.size)).map(at => {
-    Report { live, expired, skipped, evicted, .. } = reports[at]
-    Outcome { terms: terms_of(effects[at], camera), live, expired, skipped, evicted }
+    Report { live, expired, skipped, evicted, hidden, .. } = reports[at]
+    Outcome { terms: terms_of(effects[at], camera, hidden), live, expired, skipped, evicted }
   })
 }
 
-spec fn terms_of(playing: Playing, camera: Camera) -> Terms {
-  Terms { ..playing.terms(), distance: camera.distance_to(playing.effect.position).ordered_bits() }
+spec fn terms_of(playing: Playing, camera: Camera, is_hidden: Bool) -> Terms {
+  distance = camera.distance_to(playing.effect.position).ordered_bits()
+  Terms { ..playing.terms(), distance, is_hidden }
 }
 
 // Returns a sprite for each particle that was alive and in view after the last tick, from far to

@@ -35,6 +35,8 @@ pub data Report {
   dropped: Size = 0,
   // How many of its live particles are in view, and so have sprites.
   drawn: Size = 0,
+  // Whether it was hidden, and so had only its reserve and what the others couldn't use.
+  hidden: Bool = false,
 }
 
 // Adds to one tick's count of particles or emitters that were really made. To make 2^56 would take

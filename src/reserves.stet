@@ -1,7 +1,7 @@
 // What a whole tick owes each effect, however many steps it takes. This module is only for proofs.
 
 // All that decides an effect's share. `distance` is a number that's in the order of the distances.
-pub spec data Terms { id: Int, priority: Int, distance: Int, reserved: Int }
+pub spec data Terms { id: Int, priority: Int, distance: Int, reserved: Int, is_hidden: Bool }
 
 pub spec fn matters_less(a: Terms, b: Terms) -> Bool {
   if a.priority != b.priority { return a.priority < b.priority }

@@ -6,6 +6,8 @@ import ./effect { Effect, EffectId, Report }
 import ./reserves { Outcome, Terms, matters_less }
 import ./schedule
 import ./source
+import ./sprites { Sprite }
+import ./view { View }
 
 part proofs/stepping
 
@@ -18,7 +20,21 @@ pub data Playing {
   // These two are of its whole design, including the emitters that are over.
   shortest_life: Life,
   waiters_per_death: Size,
+  radius: F32?,
+  // These two are by the last tick's camera.
   distance: Distance = 1.0,
+  is_hidden: Bool = false,
+}
+
+// Decides whether it's hidden in the tick that's beginning. `painted` has its particles, as the
+// last tick left them.
+pub fn Playing.look(edit self, view: View, painted: [Sprite]) {
+  @is_hidden = not @is_seen(view, painted)
+}
+
+fn Playing.is_seen(self, view: View, painted: [Sprite]) -> Bool {
+  radius = @radius else return true
+  view.has_ball(@effect.position, radius) or painted.any(sprite => sprite.is_in(view))
 }
 
 pub spec fn live(effects: [Playing]) -> Int {
@@ -47,7 +63,13 @@ spec fn most_important_first(effects: [Playing]) -> Bool {
 
 pub spec fn Playing.terms(self) -> Terms {
   distance = @distance.ordered_bits()
-  Terms { id: @id.number, priority: @priority, distance, reserved: @reserved }
+  Terms {
+    id: @id.number,
+    priority: @priority,
+    distance,
+    reserved: @reserved,
+    is_hidden: @is_hidden,
+  }
 }
 
 // A lower place is more important. Its high half is the priority, reversed, and its low half is the
@@ -269,8 +291,8 @@ spec fn is_fair(before: [Playing], after: [Playing], limit: Int) -> Bool {
   }
 }
 
-// An effect may only be thinned when the budget is full and lower priorities are down to their
-// reserves. It may only go below its own reserve when less important effects have nothing.
+// An effect may only be thinned when the budget is full and those that are served after it are down
+// to their reserves. It may only go below its own reserve when less important effects have nothing.
 spec fn was_thinned_fairly(effects: [Playing], at: Int, limit: Int) -> Bool {
   thinned = effects.get(at) else return false
   live(effects) == limit and every other in effects { may_keep(other, thinned) }
@@ -280,10 +302,14 @@ spec fn was_thinned_fairly(effects: [Playing], at: Int, limit: Int) -> Bool {
 spec fn may_keep(other: Playing, thinned: Playing) -> Bool {
   has = other.effect.particles.size
   if thinned.effect.particles.size >= thinned.reserved {
-    other.priority >= thinned.priority or has <= other.reserved
+    not is_served_after(other, thinned) or has <= other.reserved
   } else {
     if matters_less(other.terms(), thinned.terms()) { has == 0 } else { has <= other.reserved }
   }
+}
+
+spec fn is_served_after(a: Playing, b: Playing) -> Bool {
+  if a.is_hidden == b.is_hidden { a.priority < b.priority } else { a.is_hidden }
 }
 
 // Shares the budget among the living and the births that are due. Returns true if that began
@@ -323,11 +349,12 @@ fn share_round(edit effects: [Playing], catalog: Catalog, now: Moment, limit: Co
         and requests[i].wanted == min(effects[i].effect.wanted(), budget.max_demand)
         and requests[i].priority == effects[i].priority
         and requests[i].reserved == effects[i].reserved
+        and requests[i].is_hidden == effects[i].is_hidden
     }
 
     wanted = playing.effect.count_wanted(catalog, now)
-    Playing { priority, distance, reserved, .. } = playing
-    requests.push(Request { priority, distance, reserved, wanted })
+    Playing { priority, distance, reserved, is_hidden, .. } = playing
+    requests.push(Request { priority, distance, reserved, wanted, is_hidden })
   }
 
   grants = budget.share(requests, limit)

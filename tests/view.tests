@@ -3,7 +3,7 @@
 import vectors { vec3 }
 import /particles { Camera, Cue, Scene }
 import /src/catalog { Emitter }
-import /src/effect { EffectId }
+import /src/effect { EffectId, Report }
 import /src/motion { Vector }
 import /src/samples { lasting, ms, second }
 import /src/view { ViewPlane }
@@ -22,12 +22,29 @@ fn with_planes(planes: [ViewPlane]) -> Camera {
 
 fn burst_of(burst: u32, life: Int = 10 * second) -> Emitter { Emitter { ..lasting(life), burst } }
 
-fn play(edit scene: Scene, emitter: Emitter, position: Vector) -> EffectId {
-  scene.play(Cue { design: scene.define([emitter]), position, direction: up })
+fn play(
+  edit scene: Scene,
+  emitter: Emitter,
+  position: Vector,
+  priority: i32 = 0,
+  reserved: u32 = 0,
+  radius: F32? = 2.0,
+) -> EffectId {
+  design = scene.define([emitter])
+  scene.play(Cue { design, position, direction: up, priority, reserved, radius })
+}
+
+// A burst ahead, and a more important one behind.
+fn two_bursts(budget: u32 = 1000, radius_behind: F32? = 2.0) -> Scene {
+  var scene = Scene(budget)
+  _ = play(edit scene, burst_of(800), ahead)
+  _ = play(edit scene, burst_of(800), behind, priority: 5, radius: radius_behind)
+  scene
 }
 
 fn live(scene: Scene) -> List<Int> { scene.reports().map(report => report.live) }
 fn drawn(scene: Scene) -> List<Int> { scene.reports().map(report => report.drawn) }
+fn hidden(scene: Scene) -> List<Bool> { scene.reports().map(report => report.hidden) }
 
 test "only the particles that are inside every plane, or touch it, are drawn" {
   var scene = Scene(1000)
@@ -41,6 +58,7 @@ test "only the particles that are inside every plane, or touch it, are drawn" {
   totals = scene.tick(10 * ms, corner)
   expect (totals.live, totals.drawn) == (6, 2) and drawn(scene) == [1, 1, 0, 0, 0, 0]
   expect scene.sprites().map(sprite => sprite.position.x) == [6.0, 0.0]
+  expect hidden(scene) == [false, false, false, false, false, true]
 }
 
 test "a particle that's out of view lives on, and trails and starts children" {
@@ -53,8 +71,7 @@ test "a particle that's out of view lives on, and trails and starts children" {
 }
 
 test "a bad camera is refused, and changes nothing" {
-  var scene = Scene(1000)
-  for position in [ahead, behind] { _ = play(edit scene, burst_of(400), position) }
+  var scene = two_bursts()
   _ = scene.tick(10 * ms, forward)
   before = copy scene
   bad = each(
@@ -65,4 +82,131 @@ test "a bad camera is refused, and changes nothing" {
 
   expect scene.tick(10 * ms, bad) fails :bad_camera
   expect scene.sprites() == before.sprites() and scene.reports() == before.reports()
+}
+
+test "a bad radius is refused, and changes nothing" {
+  var scene = two_bursts()
+  _ = scene.tick(10 * ms, forward)
+  var before = copy scene
+  radius = each(F32(-1), -1e-45, F32.nan(), F32.infinity(), 1.0000001e9)
+  expect play(edit scene, burst_of(1), ahead, radius: radius) fails :bad_radius
+  expect scene.sprites() == before.sprites() and scene.reports() == before.reports()
+  expect scene.tick(10 * ms, forward) == before.tick(10 * ms, forward)
+}
+
+test "a radius can be from a point to a billion" {
+  var scene = Scene(1000)
+  for (z, radius) in [(F32(0), F32(0)), (-0.001, 0.0), (-1e9, 1e9)] {
+    _ = play(edit scene, burst_of(1), at_depth(z), radius: radius)
+  }
+
+  _ = scene.tick(10 * ms, forward)
+  expect hidden(scene) == [false, true, false]
+}
+
+test "a hidden effect gets only what the others can't use, whatever its priority" {
+  var scene = two_bursts()
+  _ = scene.tick(10 * ms, with_planes([
+    ViewPlane { normal: at_depth(each(1.0, 1e-30)), offset: 0.0 },
+  ]))
+  expect scene.sprites().size == 800
+    and scene.reports() == [
+      Report { effect: EffectId { number: 1 }, live: 800, born: 800, drawn: 800 },
+      Report { effect: EffectId { number: 2 }, live: 200, born: 200, skipped: 600, hidden: true },
+    ]
+}
+
+test "an effect that has no radius is never hidden" {
+  var scene = two_bursts(radius_behind: none)
+  _ = scene.tick(10 * ms, forward)
+  expect hidden(scene) == [false, false] and live(scene) == [200, 800]
+  expect scene.sprites().size == 200
+}
+
+test "with no planes, nothing is hidden and everything is drawn" {
+  var scene = two_bursts()
+  _ = scene.tick(10 * ms, with_planes([]))
+  expect hidden(scene) == [false, false] and live(scene) == [200, 800]
+  expect scene.sprites().size == 1000
+}
+
+test "a hidden effect isn't thinned while there's room" {
+  var scene = two_bursts(1600)
+  totals = scene.tick(10 * ms, forward)
+  expect live(scene) == [800, 800] and totals.skipped + totals.evicted == 0
+  expect scene.sprites().size == 800
+}
+
+test "reserves are met in order of importance, hidden or not" {
+  (reserves, expected) = each(([u32(0), 500], [500, 500]), ([700, 700], [300, 700]))
+  var scene = Scene(1000)
+  _ = play(edit scene, burst_of(800), ahead, reserved: reserves[0])
+  _ = play(edit scene, burst_of(800), behind, priority: 5, reserved: reserves[1])
+  _ = scene.tick(10 * ms, forward)
+  expect live(scene) == expected
+}
+
+test "hidden effects split what's left by distance" {
+  (seen, expected) = each((u32(300), [300, 400, 200]), (2000, [900, 0, 0]))
+  var scene = Scene(900)
+  _ = play(edit scene, burst_of(seen), at_depth(40.0))
+  for z in [F32(-10), -20.0] { _ = play(edit scene, burst_of(1000), at_depth(z)) }
+  _ = scene.tick(10 * ms, forward)
+  expect live(scene) == expected
+}
+
+test "an effect that has moved away is seen until its last particle in view has died" {
+  var scene = Scene(1000)
+  id = play(edit scene, Emitter { ..lasting(995 * ms), rate: 100.0 }, ahead)
+  for _ in 0..100 { _ = scene.tick(10 * ms, forward) }
+  scene.move_to(id, behind)
+  _ = scene.tick(0, forward)
+  for _ in 0..99 {
+    expect hidden(scene) == [false] and drawn(scene)[0] > 0
+    _ = scene.tick(10 * ms, forward)
+  }
+
+  expect hidden(scene) == [false] and drawn(scene) == [0]
+  _ = scene.tick(10 * ms, forward)
+  expect hidden(scene) == [true]
+}
+
+test "an effect is seen by particles that the last tick didn't draw" {
+  var scene = Scene(1000)
+  id = play(edit scene, burst_of(100), ahead)
+  _ = scene.tick(10 * ms, reversed)
+  expect hidden(scene) == [true]
+  scene.move_to(id, behind)
+  _ = scene.tick(10 * ms, forward)
+  expect hidden(scene) == [false] and drawn(scene) == [100]
+}
+
+test "skipped births aren't made up on coming into view" {
+  var scene = two_bursts()
+  _ = scene.tick(10 * ms, forward)
+  expect scene.tick(10 * ms, reversed).born == 0
+  expect hidden(scene) == [true, false] and live(scene) == [800, 200]
+}
+
+// Runs ticks for `time`, and returns how many emitters each of two effects had dropped.
+fn run(edit scene: Scene, time: Int) -> [Int; 2] {
+  var dropped = [0, 0]
+  for _ in 0..time by 10 * ms {
+    _ = scene.tick(10 * ms, forward)
+    for report in scene.reports() { dropped[report.effect.number - 1] += report.dropped }
+  }
+
+  dropped
+}
+
+test "the view doesn't decide whose waiting emitters are dropped" {
+  var scene = Scene(1000)
+  late = scene.define([Emitter { ..burst_of(1), delay_us: 60 * second }])
+  _ = play(edit scene, Emitter { ..lasting(100 * ms), rate: 5000.0, on_death: late }, ahead)
+  _ = run(edit scene, 3 * second)
+  ember = scene.define([Emitter { ..burst_of(1), delay_us: second }])
+  _ = play(edit scene, Emitter { ..burst_of(100, 100 * ms), on_death: ember }, behind, priority: 1)
+  expect run(edit scene, 500 * ms) == [2600, 0] and hidden(scene) == [false, true]
+  _ = run(edit scene, 1500 * ms)
+  expect live(scene)[1] == 100 and scene.sprites().size == 500
 }
