@@ -35,6 +35,8 @@ pub data Camera {
   near_distance: F32,
   // Up to six. Only what's in view is drawn, and with no planes, everything is.
   planes: List<ViewPlane> = [],
+  // How long an effect stays unhidden after the last tick that saw it.
+  linger_us: Int = 0,
 }
 
 // The sums of one tick's reports. `skipped` stops at the largest Int.
@@ -227,7 +229,7 @@ export fn Scene.tick(edit self, elapsed_us: Int, camera: Camera) -> Totals fails
 
     // The last tick painted each effect's particles in turn.
     end = first + playing.effect.particles.size
-    playing.look(view, @canvas.painted[first..end])
+    playing.look(view, @canvas.painted[first..end], camera.linger_us, @now, @now + elapsed_us)
     first = end
   }
 
@@ -332,6 +334,7 @@ fn Camera.is_valid(self) -> Bool {
     and catalog.is_amount(@near_distance)
     and @near_distance > 0.0
     and view.are_valid(@planes)
+    and catalog.is_time(@linger_us)
 }
 
 // The square of a tiny distance wouldn't fit in an F32.

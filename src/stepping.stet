@@ -24,12 +24,26 @@ pub data Playing {
   // These two are by the last tick's camera.
   distance: Distance = 1.0,
   is_hidden: Bool = false,
+  // The end of the last tick that saw it.
+  last_seen: Moment? = none,
 }
 
-// Decides whether it's hidden in the tick that's beginning. `painted` has its particles, as the
-// last tick left them.
-pub fn Playing.look(edit self, view: View, painted: [Sprite]) {
-  @is_hidden = not @is_seen(view, painted)
+// Decides whether it's hidden in the tick from `start` to `end`. `painted` has its particles, as
+// the last tick left them.
+pub fn Playing.look(
+  edit self,
+  view: View,
+  painted: [Sprite],
+  linger: Int,
+  start: Moment,
+  end: Moment,
+) {
+  if @is_seen(view, painted) {
+    @is_hidden = false
+    @last_seen = end
+  } else {
+    @is_hidden = not (@last_seen is some(seen) and start - seen < linger)
+  }
 }
 
 fn Playing.is_seen(self, view: View, painted: [Sprite]) -> Bool {

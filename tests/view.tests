@@ -20,6 +20,8 @@ fn with_planes(planes: [ViewPlane]) -> Camera {
   Camera { position: at_depth(0.0), near_distance: 1.0, planes }
 }
 
+fn lingering(camera: Camera, linger_us: Int = 50 * ms) -> Camera { Camera { ..camera, linger_us } }
+
 fn burst_of(burst: u32, life: Int = 10 * second) -> Emitter { Emitter { ..lasting(life), burst } }
 
 fn play(
@@ -78,6 +80,8 @@ test "a bad camera is refused, and changes nothing" {
     with_planes(List.filled(7, forward.planes[0])),
     with_planes([ViewPlane { normal: at_depth(0.0), offset: 0.0 }]),
     with_planes([ViewPlane { normal: at_depth(1.0), offset: F32.nan() }]),
+    lingering(forward, -1),
+    lingering(forward, 86_400 * second + 1),
   )
 
   expect scene.tick(10 * ms, bad) fails :bad_camera
@@ -186,6 +190,30 @@ test "skipped births aren't made up on coming into view" {
   _ = scene.tick(10 * ms, forward)
   expect scene.tick(10 * ms, reversed).born == 0
   expect hidden(scene) == [true, false] and live(scene) == [800, 200]
+}
+
+test "an effect that was seen lingers, and one that never was doesn't" {
+  var scene = Scene(1000)
+  _ = play(edit scene, burst_of(1000), ahead)
+  _ = play(edit scene, Emitter { ..burst_of(0), rate: 20_000.0 }, behind)
+  _ = scene.tick(10 * ms, lingering(forward, each(50 * ms, 86_400 * second)))
+  expect live(scene) == [1000, 0] and hidden(scene) == [false, true]
+
+  for _ in 0..5 { _ = scene.tick(10 * ms, lingering(reversed)) }
+  expect live(scene) == [500, 500] and hidden(scene) == [false, false]
+  _ = scene.tick(10 * ms, lingering(reversed))
+  expect live(scene) == [300, 700] and hidden(scene) == [true, false]
+}
+
+test "a tick of no time sees effects and lists sprites, and thins nothing" {
+  var scene = two_bursts()
+  _ = scene.tick(0, lingering(reversed))
+  _ = scene.tick(10 * ms, lingering(forward))
+  expect hidden(scene) == [false, false] and live(scene) == [200, 800]
+  expect scene.sprites().size == 200
+
+  totals = scene.tick(0, lingering(reversed))
+  expect scene.sprites().size == 800 and totals.skipped + totals.evicted == 0
 }
 
 // Runs ticks for `time`, and returns how many emitters each of two effects had dropped.
