@@ -2,13 +2,14 @@
 
 import random { Rng }
 import vectors { vec3 }
-import /particles { Camera, Cue, Scene }
+import /particles { Camera, Cue, Scene, Totals }
 import /src/catalog { DesignId, Emitter }
 import /src/curve { Color, ColorKey, SizeKey }
 import /src/effect { EffectId, Report }
 import /src/motion { Vector }
 import /src/samples { lasting, ms, second }
 import /src/sprites { Sprite }
+import /src/view { ViewPlane }
 
 const camera = Camera { position: vec3(0.0, 0.0, 0.0), near_distance: 1.0 }
 const up: Vector = vec3(0.0, 1.0, 0.0)
@@ -128,7 +129,7 @@ test "one tick and many leave exactly the same sprites" (seed: u64) {
 }
 
 // What the test remembers of an effect that it played.
-type Played { id: EffectId, cue: Cue, live: Int = 0 }
+type Played { id: EffectId, cue: Cue, live: Int = 0, last_seen: Int? = none }
 
 fn Played.matters_less_than(self, other: Played) -> Bool {
   (@cue.priority, -@cue.position.z, -@id.number)
@@ -147,7 +148,12 @@ fn expect_fair(played: [Played], reports: [Report], budget: Int) {
       }
 
       if report.live < thinned.cue.reserved { expect other.live <= other.cue.reserved }
-      if other.cue.priority < thinned.cue.priority { expect other.live <= other.cue.reserved }
+
+      is_hidden = reports.any(each => each.effect == other.id and each.hidden)
+      if is_hidden and not report.hidden { expect other.live <= other.cue.reserved }
+      if is_hidden == report.hidden and other.cue.priority < thinned.cue.priority {
+        expect other.live <= other.cue.reserved
+      }
     }
   }
 }
@@ -217,6 +223,119 @@ test "a crowded scene keeps its budget and reserves, and accounts for every part
 
     tick_and_count(edit scene, edit played, length, budget)
     expect scene.reports() == sums
+  }
+}
+
+// Whole numbers, so that balls often touch the planes.
+fn draw_place(edit rng: Rng, most: Int) -> Vector {
+  vec3(F32(rng.between(-most, most)), F32(rng.between(-most, most)), F32(rng.between(-most, most)))
+}
+
+fn draw_camera(edit rng: Rng) -> Camera {
+  planes = List.filled_by(rng.between(0, 6), _ => {
+    ViewPlane { normal: draw_place(edit rng, 1), offset: F32(rng.between(-2, 4)) }
+  })
+
+  Camera {
+    ..camera,
+    planes: planes.filter(plane => plane.normal != vec3(0.0, 0.0, 0.0)),
+    linger_us: rng.below(3) * 10 * ms,
+  }
+}
+
+// The model of a view, which takes no square root.
+fn is_in_view(eye: Camera, center: Vector, radius: F32) -> Bool {
+  not eye.planes.any(plane => {
+    normal = plane.normal.to_f64()
+    height = normal.dot(center.to_f64()) + F64(plane.offset)
+    height < 0.0 and height * height > F64(radius) * F64(radius) * normal.dot(normal)
+  })
+}
+
+// Plays random designs whose particles grow, and whose texture is the effect's number.
+fn play_marked(edit scene: Scene, edit rng: Rng, number: Int) -> Played {
+  earlier = 3 * (number - 1)
+  var design = outermost.design
+  for emitters in draw_designs(edit rng, 30 * ms) {
+    design = scene.define(emitters.map(emitter => Emitter {
+      ..emitter,
+      max_speed: 40.0,
+      sizes: [SizeKey { at: 0.0, size: 0.0 }, SizeKey { at: 1.0, size: 2.0 }],
+      texture: u32(number),
+      on_death: emitter.on_death.map(child => DesignId { number: earlier + child.number }),
+      trail: emitter.trail.map(child => DesignId { number: earlier + child.number }),
+    }))
+  }
+
+  cue = Cue {
+    design,
+    position: vec3(0.0, 0.0, F32(rng.between(1, 4))),
+    direction: up,
+    priority: i32(rng.between(-1, 1)),
+    reserved: u32(rng.below(5)),
+    radius: if rng.chance(0.8) { F32(rng.below(3)) } else { none },
+  }
+
+  Played { id: scene.play(cue), cue }
+}
+
+// A sprite for every live particle, in view or not.
+fn all_sprites(scene: Scene) -> List<Sprite> {
+  var unlimited = copy scene
+  _ = unlimited.tick(0, camera)
+  copy unlimited.sprites()
+}
+
+fn sprites_in_view(scene: Scene, eye: Camera) -> List<Sprite> {
+  all_sprites(scene).filter(sprite => is_in_view(eye, sprite.position, sprite.size))
+}
+
+test "under any views, a crowded scene hides, draws and thins what it should" (seed: u64) {
+  var rng = random.new(seed)
+  budget = rng.below(30)
+  var scene = Scene(u32(budget)), played = List<Played>(), now = 0
+  for _ in 0..30 {
+    if played.size < 2 or rng.chance(0.3) {
+      played.push(play_marked(edit scene, edit rng, played.size + 1))
+    } else {
+      edit chosen = played[rng.below(played.size)]
+      chosen.cue.position.z = F32(rng.between(1, 4))
+      if scene.is_playing(chosen.id) { scene.move_to(chosen.id, chosen.cue.position) }
+    }
+
+    (eye, length) = (draw_camera(edit rng), rng.below(3) * shortest_life / 2)
+    shown_before = sprites_in_view(scene, eye)
+    totals = scene.tick(length, eye)
+    expect scene.sprites() == sprites_in_view(scene, eye)
+    expect totals.drawn == scene.sprites().size
+
+    for report in scene.reports() {
+      edit effect = played[report.effect.number - 1]
+      effect.live = report.live
+      expect report.drawn == scene.sprites().count(sprite => sprite.texture == effect.id.number)
+
+      is_seen = effect.cue.radius is none
+        or (effect.cue.radius is some(radius) and is_in_view(eye, effect.cue.position, radius))
+        or shown_before.any(sprite => sprite.texture == effect.id.number)
+      lingers = effect.last_seen is some(end) and now < end + eye.linger_us
+      expect report.hidden == not (is_seen or lingers)
+      if is_seen { effect.last_seen = now + length }
+    }
+
+    expect_fair(played, scene.reports(), budget)
+    now += length
+  }
+}
+
+test "while the budget has room, the view changes no particle" (seed: u64) {
+  var rng = random.new(seed), viewed = Scene(10_000)
+  for number in 1..=3 { _ = play_marked(edit viewed, edit rng, number) }
+  var plain = copy viewed
+  for _ in 0..8 {
+    length = draw_time(edit rng)
+    totals = viewed.tick(length, draw_camera(edit rng))
+    expect Totals { ..totals, drawn: totals.live } == plain.tick(length, camera)
+    expect all_sprites(viewed) == plain.sprites()
   }
 }
 
@@ -368,12 +487,20 @@ test "odd numbers are refused, or else give sprites that can be drawn" (seed: u6
   for _ in 0..20 {
     design = scene.define([draw_odd_emitter(edit rng)]) catch _ { continue }
     cue = Cue { design, position: draw_vector(edit rng), direction: draw_vector(edit rng) }
-    id = scene.play(cue) catch _ { continue }
+    id = scene.play(Cue { ..cue, radius: draw_float(edit rng, 1.0) }) catch _ { continue }
     scene.move_to(id, draw_vector(edit rng)) catch _ {}
 
-    eye = Camera { position: draw_vector(edit rng), near_distance: draw_float(edit rng, 1.0) }
+    eye = Camera {
+      position: draw_vector(edit rng),
+      near_distance: draw_float(edit rng, 1.0),
+      planes: List.filled_by(rng.below(2), _ => {
+        ViewPlane { normal: draw_vector(edit rng), offset: draw_float(edit rng, 0.0) }
+      }),
+      linger_us: draw_int(edit rng, hour),
+    }
+
     _ = scene.tick(draw_int(edit rng, rng.below(2 * hour)), eye) catch _ { continue }
-    for sprite in scene.sprites() {
+    for sprite in all_sprites(scene) + scene.sprites() {
       Color { r, g, b, a } = sprite.color
       expect sprite.position.is_finite() and 0.0 <= sprite.age <= 1.0
       expect [sprite.size, sprite.distance, r, g, b, a].all(x => x.is_finite() and x >= 0.0)
