@@ -23,6 +23,7 @@ using SizeKey = particles_SizeKey;
 using Sprite = particles_Sprite;
 using Totals = particles_Totals;
 using Vector = particles_Vec3F32;
+using ViewPlane = particles_ViewPlane;
 
 // These lend an array or a vector of keys to an Emitter, so it has to last until `define` returns.
 inline particles_SizeKeyList curve(std::span<const SizeKey> keys) {
@@ -31,6 +32,11 @@ inline particles_SizeKeyList curve(std::span<const SizeKey> keys) {
 
 inline particles_ColorKeyList curve(std::span<const ColorKey> keys) {
   return {const_cast<ColorKey *>(keys.data()), keys.size(), 0};
+}
+
+// This lends planes to a Camera, so they have to last for as long as it's used.
+constexpr particles_ViewPlaneList view_planes(std::span<const ViewPlane> planes) {
+  return {const_cast<ViewPlane *>(planes.data()), planes.size(), 0};
 }
 
 // Thrown by a call that was refused. The scene is as it was before the call.

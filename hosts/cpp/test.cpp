@@ -111,6 +111,24 @@ void keeps_the_budget_and_the_reserve() {
   CHECK(reports[0].live == 25 && reports[0].evicted == 75 && reports[1].skipped == 25);
 }
 
+void spends_the_budget_on_what_is_in_view() {
+  Scene scene(1000);
+  DesignId burst = scene.define({spray(800, 0)});
+  scene.play({.design = burst, .position = {0, 0, 10}, .direction = up, .radius = {true, 2}});
+  scene.play({.design = burst, .position = {0, 0, -10}, .direction = up, .priority = 5,
+              .radius = {true, 2}});
+  ViewPlane planes[] = {{.normal = {0, 0, 1e-45f}, .offset = 0}};
+  Camera viewer{.near_distance = 1, .planes = view_planes(planes), .linger_us = second};
+  CHECK(scene.tick(1000, viewer).drawn == 800 && scene.sprites().size() == 800);
+
+  auto reports = scene.reports();
+  CHECK(!reports[0].hidden && reports[0].live == 800 && reports[0].drawn == 800);
+  CHECK(reports[1].hidden && reports[1].live == 200 && reports[1].drawn == 0);
+
+  planes[0].normal.z = -1;
+  CHECK(scene.tick(0, viewer).drawn == 200 && !scene.reports()[0].hidden);
+}
+
 void counts_the_same_at_any_frame_rate() {
   for (int frames : {1, 7, 300, 1440}) {
     Scene scene(1000);
@@ -158,6 +176,11 @@ void refuses_bad_input_and_carries_on() {
   CHECK(refusal([&] { scene.play({}); }) == "unknown_design");
   CHECK(refusal([&] { scene.tick(INT64_MAX, camera); }) == "bad_time");
   CHECK(refusal([&] { scene.tick(0, {}); }) == "bad_camera");
+  std::vector<ViewPlane> seven(7, {.normal = up});
+  Camera boxed_in{.near_distance = 1, .planes = view_planes(seven)};
+  CHECK(refusal([&] { scene.tick(0, boxed_in); }) == "bad_camera");
+  Cue inside_out{.design = scene.define({spray(1, 0)}), .direction = up, .radius = {true, -1}};
+  CHECK(refusal([&] { scene.play(inside_out); }) == "bad_radius");
   scene.play({.design = scene.define({spray(3, 0)}), .direction = up});
   CHECK(scene.tick(1, camera).live == 3);
 }
@@ -181,6 +204,7 @@ int main() {
   needs_little_memory_for_children_that_it_drops();
   fills_sprites_from_far_to_near();
   keeps_the_budget_and_the_reserve();
+  spends_the_budget_on_what_is_in_view();
   counts_the_same_at_any_frame_rate();
   moves_and_stops_an_effect();
   copies_the_curves_that_it_is_lent();
