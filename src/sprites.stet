@@ -84,9 +84,14 @@ pub fn Canvas.pick(edit self, start: Size, view: View) -> Size {
   claim result == in_view(@painted[start..], view).size
 
   before = @keys.size
-  for at in start..@painted.size {
-    sprite = @painted[at]
-    if sprite.is_in(view) { @keys.push(u64(nearness(sprite)) * (1 << 32) + u64(u32(at))) }
+
+  // A loop of its own saves a caller that has no planes from paying for the test.
+  if view.is_everything() {
+    for at in start..@painted.size { @keys.push(key_of(@painted[at], at)) }
+  } else {
+    for at in start..@painted.size {
+      if @painted[at].is_in(view) { @keys.push(key_of(@painted[at], at)) }
+    }
   }
 
   @keys.size - before
@@ -121,6 +126,10 @@ pub fn Canvas.sort(edit self) {
   }
 
   proof each_is_drawn_once(@painted, old @keys, @keys, @far_to_near)
+}
+
+inline fn key_of(sprite: Sprite, at: Int) -> u64 {
+  u64(nearness(sprite)) * (1 << 32) + u64(u32(at))
 }
 
 fn nearness(sprite: Sprite) -> u32 { u32.max_value() - sprite.distance.ordered_bits() }

@@ -36,6 +36,8 @@ pub fn View.new(planes: [ViewPlane]) -> View {
   View { sides }
 }
 
+pub fn View.is_everything(self) -> Bool { @sides.is_empty() }
+
 // A ball is in view unless it's wholly outside one of the planes.
 pub inline fn View.has_ball(self, center: Vector, radius: F32) -> Bool {
   @sides.all(side => side.normal.dot(center.to_f64()) + side.offset >= -side.normal_length * radius)
