@@ -11,12 +11,14 @@ compile() {
 compile test
 dist/test
 
-# With room for everything the demo thins nothing. Without, it spares the fire and the comet's reserve.
+# With room for everything the demo thins nothing. Without, it spares the fire that's in view, and
+# the reserves of the comet and the hidden fire.
 compile demo
-test "$(dist/demo 20000 dist/roomy.ppm | grep -c ' 0 thinned')" = 4
+test "$(dist/demo 20000 dist/roomy.ppm | grep -c ' 0 thinned')" = 5
 dist/demo 2500 dist/tight.ppm > dist/tight.txt
 grep -q '^campfire .* 0 thinned' dist/tight.txt
 grep -q '^comet  *150 live' dist/tight.txt
+grep -q '^fire behind  *50 live  *0 drawn .*(hidden)' dist/tight.txt
 
 compile load
 dist/load

@@ -1,5 +1,5 @@
-// A tiny engine. It plays a campfire, a comet and fireworks for six seconds, prints what was
-// thinned, and draws the last frame.
+// A tiny engine. It plays a campfire, a comet and fireworks for six seconds, with a second fire
+// behind the camera. It prints what was thinned, and draws the last frame.
 // Usage: demo BUDGET PICTURE.ppm
 
 #include <algorithm>
@@ -17,7 +17,23 @@ namespace {
 constexpr int64_t ms = 1000;
 constexpr float everywhere = float(M_PI);
 constexpr Vector up{0, 1, 0}, gravity{0, -9.8f, 0};
-constexpr Camera camera{.position = {0, 2, 0}, .near_distance = 10};
+
+// The camera looks along z, and the horizon is low in its picture. These four are in pixels.
+constexpr int width = 960, height = 540;
+constexpr float focal_length = 500, horizon = height * 0.78f;
+constexpr Vector eye{0, 2, 0};
+
+constexpr ViewPlane through_eye(Vector normal) {
+  return {normal, -(normal.x * eye.x + normal.y * eye.y + normal.z * eye.z)};
+}
+
+// The picture's left, right, top and bottom edges, and a near plane. Each normal points inward.
+constexpr ViewPlane planes[] = {
+    through_eye({focal_length, 0, width / 2}), through_eye({-focal_length, 0, width / 2}),
+    through_eye({0, -focal_length, horizon}), through_eye({0, focal_length, height - horizon}),
+    {{0, 0, 1}, -(eye.z + 1)}};
+constexpr Camera camera{.position = eye, .near_distance = 10, .planes = view_planes(planes),
+                        .linger_us = 1000 * ms};
 
 // This engine's textures. A glow adds light, and smoke covers what's behind it.
 enum Texture : uint32_t { glow, smoke };
@@ -71,16 +87,15 @@ Vector comet_at(float seconds) {
   return {5 + 4 * std::cos(seconds * 4), 2 + std::sin(seconds * 4), 18 + 4 * std::sin(seconds * 4)};
 }
 
-// Draws each sprite as a soft disc, in the order given. The camera looks along z.
+// Draws each sprite as a soft disc, in the order given.
 bool draw(std::span<const Sprite> sprites, const char *path) {
-  constexpr int width = 960, height = 540;
   std::vector<Color> pixels(width * height, {0.002f, 0.003f, 0.01f, 1});
   for (const Sprite &sprite : sprites) {
     float depth = sprite.position.z - camera.position.z;
     if (depth < 1) continue;
-    float scale = 500 / depth, radius = sprite.size * scale;
+    float scale = focal_length / depth, radius = sprite.size * scale;
     float cx = width / 2 + (sprite.position.x - camera.position.x) * scale;
-    float cy = height * 0.78f - (sprite.position.y - camera.position.y) * scale;
+    float cy = horizon - (sprite.position.y - camera.position.y) * scale;
     for (int y = std::max(0, int(cy - radius)); y < height && y <= cy + radius; y++) {
       for (int x = std::max(0, int(cx - radius)); x < width && x <= cx + radius; x++) {
         float inside = std::max(0.0f, 1 - std::hypot(x - cx, y - cy) / radius);
@@ -114,18 +129,22 @@ int main(int argc, char **argv) {
   }
 
   Scene scene(budget);
-  scene.play({.design = define_campfire(scene), .position = {-5, 0, 11}, .direction = up,
-              .priority = 2});
+  DesignId fire = define_campfire(scene);
+  scene.play({.design = fire, .position = {-5, 0, 11}, .direction = up, .priority = 2,
+              .radius = {true, 8}});
   EffectId comet = scene.play({.design = define_trail(scene, 900, 0.15f, 0.7f, {0.2f, 0.7f, 1, 0.5f}),
-                               .position = comet_at(0), .direction = up, .reserved = 150});
+                               .position = comet_at(0), .direction = up, .reserved = 150,
+                               .radius = {true, 1}});
   scene.play({.design = define_fireworks(scene, {1, 0.15f, 0.3f, 0.6f}, 0),
-              .position = {-8, 0, 55}, .direction = up, .priority = 1});
+              .position = {-8, 0, 55}, .direction = up, .priority = 1, .radius = {true, 50}});
   scene.play({.design = define_fireworks(scene, {0.2f, 1, 0.3f, 0.6f}, 100 * ms),
-              .position = {40, 0, 85}, .direction = up, .priority = 1});
+              .position = {40, 0, 85}, .direction = up, .priority = 1, .radius = {true, 50}});
+  scene.play({.design = fire, .position = {3, 0, -12}, .direction = up, .priority = 2,
+              .reserved = 50, .radius = {true, 8}});
 
   // None of these effects ends, so each keeps its place in the reports.
-  const char *names[] = {"campfire", "comet", "near fireworks", "far fireworks"};
-  long long thinned[4] = {};
+  const char *names[] = {"campfire", "comet", "near fireworks", "far fireworks", "fire behind"};
+  long long thinned[5] = {};
   for (int frame = 1; frame <= 360; frame++) {
     scene.move_to(comet, comet_at(frame / 60.0f));
     scene.tick(16'667, camera);
@@ -134,9 +153,10 @@ int main(int argc, char **argv) {
     }
   }
 
-  for (int i = 0; i < 4; i++) {
-    long long live = scene.reports()[i].live;
-    std::printf("%-15s %5lld live %6lld thinned\n", names[i], live, thinned[i]);
+  for (int i = 0; const Report &report : scene.reports()) {
+    std::printf("%-15s %5lld live %5lld drawn %6lld thinned%s\n", names[i], (long long)report.live,
+                (long long)report.drawn, thinned[i], report.hidden ? " (hidden)" : "");
+    i++;
   }
 
   if (!draw(scene.sprites(), argv[2])) {
