@@ -20,5 +20,6 @@ grep -q '^campfire .* 0 thinned' dist/tight.txt
 grep -q '^comet  *150 live' dist/tight.txt
 grep -q '^fire behind  *50 live  *0 drawn .*(hidden)' dist/tight.txt
 
+# slow/load.sh runs these scenes at their full size.
 compile load
-dist/load
+dist/load 20000

@@ -15,6 +15,13 @@ using namespace particles;
 namespace {
 
 constexpr Camera camera{.position = {0, 2, -20}, .near_distance = 10};
+
+// A box that has about a fifth of the effects in it or near it.
+constexpr ViewPlane box[] = {{{1, 0, 0}, 0},    {{-1, 0, 0}, 35}, {{0, 1, 0}, 50},
+                             {{0, -1, 0}, 50}, {{0, 0, 1}, 0},   {{0, 0, -1}, 80}};
+constexpr Camera boxed_in{.position = camera.position, .near_distance = camera.near_distance,
+                          .planes = view_planes(box), .linger_us = 500'000};
+
 constexpr SizeKey sizes[] = {{0, 0.1f}, {0.2f, 0.5f}, {1, 1}};
 constexpr ColorKey colors[] = {{0, {1, 1, 1, 0}}, {0.1f, {1, 0.6f, 0.2f, 1}}, {1, {0, 0, 0, 0}}};
 
@@ -27,24 +34,27 @@ Emitter stream(double rate) {
 
 // Plays a design `effects` times for four seconds at 60 frames a second, and times the last two.
 template <typename Define>
-void run(const char *name, uint32_t budget, int effects, Define define) {
+void run(const char *name, uint32_t budget, int effects, Define define,
+         const Camera &viewer = camera) {
   Scene scene(budget);
   DesignId design = define(scene);
   for (int i = 0; i < effects; i++) {
     scene.play({.design = design, .position = {float(i * 37 % 101), 0, float(i * 53 % 211)},
-                .direction = {0, 1, 0}, .priority = i % 3, .reserved = budget / effects / 4});
+                .direction = {0, 1, 0}, .priority = i % 3, .reserved = budget / effects / 4,
+                .radius = {true, 8}});
   }
 
   std::vector<double> times;
   Totals totals{};
   for (int frame = 0; frame < 240; frame++) {
     auto start = std::chrono::steady_clock::now();
-    totals = scene.tick(16'667, camera);
+    totals = scene.tick(16'667, viewer);
     std::chrono::duration<double, std::milli> time = std::chrono::steady_clock::now() - start;
     if (frame >= 120) times.push_back(time.count());
 
     auto sprites = scene.sprites();
-    if (totals.live > budget || sprites.size() != size_t(totals.live) ||
+    if (totals.live > budget || sprites.size() != size_t(totals.drawn) ||
+        (viewer.planes.size == 0 && totals.drawn != totals.live) ||
         !std::ranges::is_sorted(sprites, std::greater{}, &Sprite::distance)) {
       std::fprintf(stderr, "%s: a rule broke in frame %d\n", name, frame);
       std::exit(1);
@@ -52,8 +62,8 @@ void run(const char *name, uint32_t budget, int effects, Define define) {
   }
 
   std::ranges::sort(times);
-  std::printf("%-28s %9lld %11lld %8.2f %8.2f\n", name, (long long)totals.live,
-              (long long)(totals.skipped + totals.evicted + totals.dropped),
+  std::printf("%-28s %9lld %9lld %11lld %8.2f %8.2f\n", name, (long long)totals.live,
+              (long long)totals.drawn, (long long)(totals.skipped + totals.evicted + totals.dropped),
               times[times.size() / 2], times.back());
 }
 
@@ -78,10 +88,11 @@ int main(int argc, char **argv) {
     return 2;
   }
 
-  std::printf("%-28s %9s %11s %8s %8s\n", "scene", "live", "thinned", "ms", "worst");
+  std::printf("%-28s %9s %9s %11s %8s %8s\n", "scene", "live", "drawn", "thinned", "ms", "worst");
   auto streams = [&](double rate) { return [=](Scene &s) { return s.define({stream(rate)}); }; };
   run("100 effects that fit", budget, 100, streams(budget * 0.98 / 100));
   run("100 effects, 10x over", budget, 100, streams(budget * 10.0 / 100));
+  run("100 effects, mostly unseen", budget, 100, streams(budget * 2.0 / 100), boxed_in);
   run("10,000 effects, 10x over", budget, 10'000, streams(budget * 10.0 / 10'000));
   run("1,000 effects, 1M/s each", budget, 1000, streams(1e6));
   run("trails and children", budget, 100, [&](Scene &scene) {
