@@ -197,6 +197,18 @@ export fn Scene.tick(edit self, elapsed_us: Int, camera: Camera) -> Totals fails
     reserves.no_room_was_wasted(outcomes(old @effects, camera, @reports), @budget)
   }
 
+  // No effect that isn't hidden is thinned for what a hidden one has beyond its reserve.
+  claim if succeeds {
+    reserves.hidden_came_last(outcomes(old @effects, camera, @reports), @budget)
+  }
+
+  // An effect is never hidden while its ball is in view, or if it has none.
+  claim if succeeds {
+    @reports.size == old @effects.size and every i in 0..@reports.size {
+      not @reports[i].hidden or (old @effects)[i].has_ball_outside(View(camera.planes))
+    }
+  }
+
   // Each birth that fell due has happened, or is reported as skipped, unless its emitter was
   // dropped.
   claim if succeeds {
@@ -217,21 +229,7 @@ export fn Scene.tick(edit self, elapsed_us: Int, camera: Camera) -> Totals fails
   if not camera.is_valid() { fail :bad_camera }
 
   view = View(camera.planes)
-  var first = 0
-  for at, edit playing in @effects {
-    invariant first == stepping.live(@effects[..at])
-    invariant every i in 0..at {
-      @effects[i].terms() == terms_of((old @effects)[i], camera, @effects[i].is_hidden)
-    }
-
-    playing.effect.begin_tick(@now, elapsed_us)
-    playing.distance = camera.distance_to(playing.effect.position)
-
-    // The last tick painted each effect's particles in turn.
-    end = first + playing.effect.particles.size
-    playing.look(view, @canvas.painted[first..end], camera.linger_us, @now, @now + elapsed_us)
-    first = end
-  }
+  begin_tick(edit @effects, @canvas.painted, camera, view, @now, @now + elapsed_us)
 
   spec begun = @effects
   prove stepping.waiting(begun, @catalog, @now) == stepping.waiting(old @effects, @catalog, @now)
@@ -251,25 +249,10 @@ export fn Scene.tick(edit self, elapsed_us: Int, camera: Camera) -> Totals fails
     )
   }
 
-  @reports.clear()
-  @canvas.clear()
-  for at, edit playing in @effects {
-    invariant @reports.size == at and every i in 0..at {
-      live = stepped[i].effect.particles.size
-      (drawn, hidden) = (@reports[i].drawn, stepped[i].is_hidden)
-      @reports[i] == Report { ..stepped[i].effect.report, live, drawn, hidden }
-    }
+  report_and_draw(edit @effects, edit @reports, edit @canvas, @catalog, @now, camera.position, view)
 
-    invariant every i in 0..at {
-      @effects[i].effect.thinned() == 0 and @effects[i].effect.report.born == 0
-    }
-
-    invariant @canvas.painted.size == stepping.live(@effects[..at])
-
-    start = @canvas.painted.size
-    @canvas.paint(playing.effect.particles, @catalog, @now, camera.position)
-    drawn = @canvas.pick(start, view)
-    @reports.push(Report { ..playing.effect.take_report(), drawn, hidden: playing.is_hidden })
+  prove every i in 0..stepped.size {
+    stepped[i].terms() == terms_of((old @effects)[i], camera, @reports[i].hidden)
   }
 
   prove outcomes(old @effects, camera, @reports) == stepping.outcomes(stepped)
@@ -279,8 +262,88 @@ export fn Scene.tick(edit self, elapsed_us: Int, camera: Camera) -> Totals fails
   prove stepping.in_play_order(@effects) and stepping.all_fit(@effects, @catalog, @now)
   prove stepping.waiting(@effects, @catalog, @now) <= stepping.waiting(stepped, @catalog, @now)
 
-  @canvas.sort()
   add_up(@reports)
+}
+
+// Finds how far away each effect is, and whether it's hidden. `painted` is from the last tick, and
+// has each effect's particles in turn.
+fn begin_tick(
+  edit effects: [Playing],
+  painted: [Sprite],
+  camera: Camera,
+  view: View,
+  start: Moment,
+  end: Moment,
+) {
+  proved require start <= end and painted.size == stepping.live(effects)
+
+  claim every i in 0..effects.size { has_begun(effects[i], (old effects)[i], camera, view, end) }
+
+  var first = 0
+  for at, edit playing in effects {
+    invariant first == stepping.live((old effects)[..at])
+    invariant every i in 0..at { has_begun(effects[i], (old effects)[i], camera, view, end) }
+
+    playing.effect.begin_tick(start, end - start)
+    playing.distance = camera.distance_to(playing.effect.position)
+
+    count = playing.effect.particles.size
+    playing.look(view, painted[first..first + count], camera.linger_us, start, end)
+    first += count
+  }
+}
+
+spec fn has_begun(playing: Playing, was: Playing, camera: Camera, view: View, end: Int) -> Bool {
+  playing.terms() == terms_of(was, camera, playing.is_hidden)
+    and playing.has_contents_of(was)
+    and playing.effect.report == was.effect.report
+    and playing.effect.tick_end() == end
+    and (not playing.is_hidden or was.has_ball_outside(view))
+}
+
+// Takes each effect's report, and lists the sprites that are in view.
+fn report_and_draw(
+  edit effects: [Playing],
+  edit reports: List<Report>,
+  edit canvas: Canvas,
+  catalog: Catalog,
+  now: Moment,
+  eye: Vector,
+  view: View,
+) {
+  proved require stepping.all_fit(effects, catalog, now) and stepping.live(effects) < 1 << 32
+
+  claim reports.size == effects.size
+    and every i in 0..effects.size { has_reported(effects[i], (old effects)[i], reports[i]) }
+  claim canvas.painted.size == stepping.live(old effects)
+  claim is_permutation(canvas.far_to_near, sprites.in_view(canvas.painted, view))
+  claim canvas.far_to_near.size == reports.sum(report => report.drawn)
+  claim sprites.is_far_to_near(canvas.far_to_near)
+
+  reports.clear()
+  canvas.clear()
+  for at, edit playing in effects {
+    invariant reports.size == at
+      and every i in 0..at { has_reported(effects[i], (old effects)[i], reports[i]) }
+    invariant canvas.painted.size == stepping.live((old effects)[..at])
+    invariant identical(canvas.picked(), sprites.in_view(canvas.painted, view))
+    invariant canvas.picked().size == reports.sum(report => report.drawn)
+
+    first = canvas.painted.size
+    canvas.paint(playing.effect.particles, catalog, now, eye)
+    drawn = canvas.pick(first, view)
+    reports.push(Report { ..playing.effect.take_report(), drawn, hidden: playing.is_hidden })
+  }
+
+  canvas.sort()
+}
+
+spec fn has_reported(playing: Playing, was: Playing, report: Report) -> Bool {
+  live = was.effect.particles.size
+  report == Report { ..was.effect.report, live, drawn: report.drawn, hidden: was.is_hidden }
+    and playing.effect.report == Report { effect: report.effect, live }
+    and playing.terms() == was.terms()
+    and playing.has_contents_of(was)
 }
 
 // Sets each effect that began a tick beside its report.

@@ -38,6 +38,21 @@ pub spec fn not_evicted(outcomes: [Outcome]) -> Int {
   outcomes.sum(outcome => outcome.live + outcome.expired)
 }
 
+// Only hidden effects were thinned, or else at some time in the tick the budget was full without
+// anything that those had beyond their reserves.
+pub spec fn hidden_came_last(outcomes: [Outcome], budget: Int) -> Bool {
+  outcomes.all(outcome => outcome.terms.is_hidden or outcome.skipped + outcome.evicted == 0)
+    or served_first(outcomes) >= budget
+}
+
+pub spec fn served_first(outcomes: [Outcome]) -> Int {
+  outcomes.sum(each => if each.terms.is_hidden {
+    each.reserve_used()
+  } else {
+    each.live + each.expired
+  })
+}
+
 pub proof fn use_only_grows(terms: Terms, before: [Outcome], after: [Outcome]) {
   require before.size == after.size
   require every i in 0..after.size {
@@ -56,4 +71,5 @@ pub proof fn order_is_ignored(a: [Outcome], b: [Outcome], budget: Int) {
 
   claim are_kept(a, budget)
   claim if no_room_was_wasted(b, budget) { no_room_was_wasted(a, budget) }
+  claim if hidden_came_last(b, budget) { hidden_came_last(a, budget) }
 }

@@ -54,7 +54,8 @@ pub simd fn Canvas.paint(
   proved require every particle in particles { particle.recipe < catalog.recipes.size }
 
   claim @painted.size == old @painted.size + particles.size
-  claim identical(@painted[..old @painted.size], old @painted) and @keys == old @keys
+  claim identical(@painted[..old @painted.size], old @painted)
+  claim identical(@picked(), (old self).picked())
 
   // The drag is worked out for a whole block first, since e^x is far cheaper in a vector.
   var drags = [F32(0); block_size], coasting = [F32(0); block_size], falling = [F32(0); block_size]
@@ -109,10 +110,11 @@ pub spec fn is_far_to_near(sprites: [Sprite]) -> Bool {
 
 // Sorts what was picked. Sprites at the same distance stay in the order they were painted in.
 pub fn Canvas.sort(edit self) {
-  claim @far_to_near.size == old @keys.size and is_permutation(@far_to_near, (old self).picked())
+  claim is_permutation(@far_to_near, (old self).picked())
   claim is_far_to_near(@far_to_near)
 
   numbers.sort_u64s(edit @keys)
+  prove every key in @keys { is_key_in(@painted, key) }
 
   @far_to_near.clear()
   for at, key in @keys {

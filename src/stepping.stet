@@ -46,6 +46,10 @@ pub fn Playing.look(
   }
 }
 
+pub spec fn Playing.has_ball_outside(self, view: View) -> Bool {
+  @radius is some(radius) and not view.has_ball(@effect.position, radius)
+}
+
 fn Playing.is_seen(self, view: View, painted: [Sprite]) -> Bool {
   radius = @radius else return true
   view.has_ball(@effect.position, radius) or painted.any(sprite => sprite.is_in(view))
@@ -92,6 +96,11 @@ fn Playing.place(self) -> Int {
   (-1 - Int(@priority)) * (1 << 32) + Int(@distance.ordered_bits())
 }
 
+pub spec fn Playing.has_contents_of(self, other: Playing) -> Bool {
+  identical(@effect.particles, other.effect.particles)
+    and identical(@effect.sources, other.effect.sources)
+}
+
 pub spec fn Playing.outcome(self) -> Outcome {
   Report { expired, skipped, evicted, .. } = @effect.report
   Outcome { terms: @terms(), live: @effect.particles.size, expired, skipped, evicted }
@@ -129,6 +138,7 @@ pub fn run(edit effects: [Playing], catalog: Catalog, start: Moment, end: Moment
   claim all_follow(old effects, effects, catalog)
   claim reserves.are_kept(outcomes(effects), limit)
   claim reserves.no_room_was_wasted(outcomes(effects), limit)
+  claim reserves.hidden_came_last(outcomes(effects), limit)
   claim are_same_effects(effects, old effects)
   claim if live(old effects) <= limit { live(effects) <= limit }
   claim waiting(effects, catalog, end)
@@ -141,6 +151,7 @@ pub fn run(edit effects: [Playing], catalog: Catalog, start: Moment, end: Moment
   var now = start
   while now < end {
     invariant are_same_effects(effects, ranked) and reserves.are_kept(outcomes(effects), limit)
+    invariant reserves.hidden_came_last(outcomes(effects), limit)
     invariant now <= end and all_fit(effects, catalog, now)
     invariant all_up_to(effects, catalog, now) and all_follow(ranked, effects, catalog)
     invariant waiting(effects, catalog, now)
@@ -156,6 +167,7 @@ pub fn run(edit effects: [Playing], catalog: Catalog, start: Moment, end: Moment
     step(edit effects, catalog, now, limit)
     proof fair_step_keeps_reserves(before, effects, catalog, limit)
     proof fair_step_wastes_no_room(before, effects, catalog, limit)
+    proof fair_step_serves_hidden_last(before, effects, catalog, limit)
   }
 
   spec stepped = effects

@@ -71,6 +71,41 @@ proof fn only_thinning_evicts(before: [Playing], after: [Playing], catalog: Cata
   }
 }
 
+proof fn fair_step_serves_hidden_last(
+  before: [Playing],
+  after: [Playing],
+  catalog: Catalog,
+  limit: Int,
+) {
+  require are_same_effects(after, before)
+  require is_fair(before, after, limit) and all_follow(before, after, catalog)
+  require reserves.hidden_came_last(outcomes(before), limit)
+
+  claim reserves.hidden_came_last(outcomes(after), limit)
+
+  only_thinning_lowers_first_served(before, after, catalog)
+}
+
+proof fn only_thinning_lowers_first_served(before: [Playing], after: [Playing], catalog: Catalog) {
+  require are_same_effects(after, before) and all_follow(before, after, catalog)
+
+  claim if every each in after {
+    not each.is_hidden or each.effect.particles.size <= each.reserved
+  } {
+    reserves.served_first(outcomes(after)) >= live(after)
+  }
+
+  claim if every i in 0..after.size {
+    after[i].is_hidden or after[i].effect.thinned() == before[i].effect.thinned()
+  } {
+    reserves.served_first(outcomes(after)) >= reserves.served_first(outcomes(before))
+  }
+
+  if after.size > 0 {
+    only_thinning_lowers_first_served(before[..after.size - 1], after[..after.size - 1], catalog)
+  }
+}
+
 // Beside an effect that was thinned below its reserve, there are only more important reserves.
 proof fn only_reserves_are_ahead(effects: [Playing], at: Int, n: Int) {
   require most_important_first(effects) and 0 <= at < effects.size and 0 <= n <= effects.size
