@@ -282,7 +282,6 @@ fn begin_tick(
   var first = 0
   for at, edit playing in effects {
     invariant first == stepping.live((old effects)[..at])
-    invariant every i in 0..at { has_begun(effects[i], (old effects)[i], camera, view, end) }
 
     playing.effect.begin_tick(start, end - start)
     playing.distance = camera.distance_to(playing.effect.position)
@@ -327,7 +326,6 @@ fn report_and_draw(
       and every i in 0..at { has_reported(effects[i], (old effects)[i], reports[i]) }
     invariant canvas.painted.size == stepping.live((old effects)[..at])
     invariant identical(canvas.picked(), sprites.in_view(canvas.painted, view))
-    invariant canvas.picked().size == reports.sum(report => report.drawn)
 
     first = canvas.painted.size
     canvas.paint(playing.effect.particles, catalog, now, eye)

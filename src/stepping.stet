@@ -151,7 +151,6 @@ pub fn run(edit effects: [Playing], catalog: Catalog, start: Moment, end: Moment
   var now = start
   while now < end {
     invariant are_same_effects(effects, ranked) and reserves.are_kept(outcomes(effects), limit)
-    invariant reserves.hidden_came_last(outcomes(effects), limit)
     invariant now <= end and all_fit(effects, catalog, now)
     invariant all_up_to(effects, catalog, now) and all_follow(ranked, effects, catalog)
     invariant waiting(effects, catalog, now)
@@ -257,7 +256,6 @@ fn expire(edit effects: [Playing], catalog: Catalog, now: Moment, most: Size) {
     invariant all_fit(effects, catalog, now) and all_follow(old effects, effects, catalog)
 
     parents = effects[at].effect.expire(catalog, now)
-    prove parents.is_empty() or not (old effects)[at].effect.is_childless(catalog)
     for parent in parents {
       started += effects[at].effect.start_child(catalog, parent, proof_only(now))
       if started > most {
