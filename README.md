@@ -1,5 +1,5 @@
 # Particles
-Sparks, smoke and trails for a C++ engine, within a fixed budget of particles. The engine describes emitters and plays them as effects. Each tick gives it a list of sprites from far to near, and a report of what was thinned to fit.
+Sparks, smoke and trails for a C++ engine, within a fixed budget of particles. The engine describes emitters and plays them as effects. Each tick gives it a list of the sprites in view, from far to near, and a report of what was thinned to fit.
 
 ## Using it
 ```cpp
@@ -23,10 +23,13 @@ int main() {
                                    .sizes = curve(sizes), .colors = curve(fade),
                                    .on_death = {true, puff}}});
   scene.play({.design = sparks, .position = {0, 0, 8}, .direction = {0, 1, 0},
-              .priority = 1, .reserved = 100});
+              .priority = 1, .reserved = 100, .radius = {true, 4}});
 
+  // This camera sees 90 degrees across, along z.
+  const ViewPlane sides[] = {{.normal = {1, 0, 1}, .offset = 0}, {.normal = {-1, 0, 1}, .offset = 0}};
   for (int frame = 0; frame < 120; frame++) {
-    scene.tick(16'667, {.position = {0, 2, 0}, .near_distance = 10});
+    scene.tick(16'667, {.position = {0, 2, 0}, .near_distance = 10,
+                        .planes = view_planes(sides), .linger_us = 1'000'000});
     // Draw scene.sprites() here, in order.
   }
 
@@ -47,20 +50,37 @@ out/particles.h documents each field and call. hosts/cpp/particles.hpp is a thin
 | Call | What it does |
 |-|-|
 | `define` | Adds a design, which is a list of emitters. An emitter can name an earlier design to start where each of its particles dies (`on_death`), or to ride on each (`trail`). |
-| `play` | Starts a design at a position, with a priority and a reserved share. Its children count as part of it. |
+| `play` | Starts a design at a position, with a priority, a reserved share and perhaps a radius. Its children count as part of it. |
 | `move_to`, `stop`, `is_playing` | Move a playing effect, end its emitters, or ask whether it has finished. |
 | `tick` | Moves the scene on, and returns the totals of its reports. |
 | `sprites`, `reports` | Lend the last tick's sprites, and a report for each effect. |
 
+## What the camera sees
+A camera may have up to six `planes`. Each has a `normal`, which points inward and has any length but 0, and an `offset`. A point p is inside it if normal·p + offset ≥ 0. A ball is *in view* unless it's wholly outside one of the planes, so with no planes, everything is.
+
+A particle is a ball whose radius is its size, and only those in view get sprites. The others live on, and count against the budget. If you draw a sprite larger than that ball, as a square's corners are, move the planes out a little.
+
+An effect that was played with a `radius` is *hidden* in a tick if neither the ball of that radius around its position, nor any of its particles where the last tick left them, is in view. It isn't hidden until the camera's `linger_us` has passed since the last tick that saw it. Each report says whether its effect was `hidden`, and how many of its particles were `drawn`.
+
+**Choosing a radius.** Take the farthest that its particles get from its position, children's included, and add their size. With no drag, a particle goes at most speed × life + acceleration × life² / 2.
+- If it's too small, an effect that's just off screen can be thinned to nothing, and then the smoke that would have drifted into view is never born. If it's too large, the effect only keeps its share when it needn't.
+- A moving effect's radius needn't cover the trail that it has left, since those particles are seen for themselves.
+- Give no radius to an effect that should never be hidden. To keep some of a hidden one for when the player turns around, give it a reserve.
+
+**Choosing a linger.** Make it as long as a glance away, such as half a second to two seconds. Skipped births aren't made up, so a stream that was stripped takes a particle's life to fill again, and a burst never does. A longer linger spends more of the budget on what was last seen a while ago. It's 0 by default.
+
+**A mirror or a second player.** After the frame's tick, call `tick(0, other_camera)`, which lists the sprites for that view and thins nothing. Give the frame's camera a linger over 0, or what only the other sees will be hidden in the next frame. A tick of no time replaces the sprites and reports, and completes any `move_to` without a trail, so use those first, and move effects afterward.
+
 ## How the budget is shared
-1. Each effect gets as much of its reserved share as it can use, most important first.
-2. What's left goes to the highest priority, then to the next, and so on.
+1. Each effect gets as much of its reserved share as it can use, most important first, hidden or not.
+2. What's left goes to the effects that aren't hidden: to the highest priority, then to the next, and so on.
 3. Where it runs out, the effects of that priority split it by distance. One that's twice as far gets half as many, and all within the camera's `near_distance` count as equally near.
+4. Hidden effects share whatever those can't use, in the same way.
 
 A thinned effect keeps its shape and gets sparser. Its childless emitters each keep about the same fraction of their particles, and a single flash is spared, a child's too. Particles that have a trail or start a child are thinned last. Its report counts the births that were `skipped`, and the particles that were `evicted` early.
 
 ## Children that wait
-An emitter is *waiting* if a death started it and it still has births to come. A scene may have four waiting emitters for each particle of its budget, or 10,000 if that's more. Just the excess is dropped, from the least important effect first, and the reports count it as `dropped`. A dropped emitter makes no more births, and its particles live on. A played design's own emitters, trails, and a child's bursts that have no delay don't count, and are never dropped.
+An emitter is *waiting* if a death started it and it still has births to come. A scene may have four waiting emitters for each particle of its budget, or 10,000 if that's more. Just the excess is dropped, from the least important effect first, hidden or not, and the reports count it as `dropped`. A dropped emitter makes no more births, and its particles live on. A played design's own emitters, trails, and a child's bursts that have no delay don't count, and are never dropped.
 
 A scene's memory still grows with:
 - its budget, and so with that limit
@@ -70,15 +90,18 @@ A scene's memory still grows with:
 - for one step, the undelayed bursts in a child's design, times the deaths in that step
 
 ## Speed
-hosts/cpp/load.cpp times one core of a Xeon, with a budget of 100,000 that's full or nearly so.
+slow/load.sh times one core of a busy, shared Xeon, with a budget of 100,000 that's full or nearly so. These are the best of three runs. Only one scene has planes.
 
 | Scene | A tick of 1/60 s |
 |-|-:|
-| 100 effects that fit | 3.5 ms |
-| 100 effects that want ten times the budget | 4.8 ms |
-| 10,000 effects that want ten times the budget | 7.3 ms |
-| 1,000 effects that each emit a million a second | 6.2 ms |
-| 100 effects that want ten times the budget, and have an emitter with a life of 1 ms | 22 ms |
+| 100 effects that fit | 6.5 ms |
+| 100 effects that want ten times the budget | 9.1 ms |
+| 100 effects that want twice the budget, with four fifths of them out of a view of six planes | 7.9 ms |
+| 10,000 effects that want ten times the budget | 21 ms |
+| 1,000 effects that each emit a million a second | 14 ms |
+| 100 effects that want ten times the budget, and have an emitter with a life of 1 ms | 40 ms |
+
+A view saves sorting and drawing, but each live particle is still moved and tested, so a tick costs about the same.
 
 A tick is run in steps that are no longer than the shortest life of any particle that's yet to be born. So keep lives longer than a frame, and limit the tick that follows a pause. An emitter takes a little time in each step until it ends, even while it has no particles. So a scene that's full of waiting ones takes about four times as long as one that has only particles.
 
@@ -87,10 +110,11 @@ These hold for every call that returns. Each says where its proof stops. Here "t
 - **The budget.** Live particles never exceed it, children included, and no call changes it.
 - **Waiting emitters.** After any call, and after each step of a tick, they're within their limit. Each time that the excess is dropped, just the limit is left, nothing else is lost, each one is counted in its effect's report, and no effect loses one while a later one in the order of importance keeps any. That nothing else in a tick drops one is only tested.
 - **Reserved shares.** If an effect is thinned in a tick of any length, its live and expired particles add up to at least its reserve, or else to all the budget that more important effects can't have used for theirs. More important means a higher priority, then nearer, then played earlier, and an effect keeps the priority and reserve that `play` was given. Measuring the distance is only tested.
-- **Each step of a tick,** for which more is proved. An effect is only thinned if the budget is full and every lower priority is within its reserve. It's only thinned below its own reserve if every less important effect has no particles at all.
+- **Each step of a tick,** for which more is proved. An effect is only thinned if the budget is full and all that are served after it are within their reserves. Those are the lower priorities and every hidden effect, or for a hidden effect, the hidden ones of lower priority. It's only thinned below its own reserve if every less important effect has no particles at all.
+- **Hidden effects.** If an effect that isn't hidden is thinned in a tick of any length, the live and expired particles of all such effects, and what the hidden ones used of their reserves, add up to at least the budget. An effect is never hidden if it has no radius, or while its ball is in view. The rest of when it's hidden, by its particles and the linger, is only tested.
 - **The reports.** Each effect's live count changes by just its births, less what expired or was evicted. If a tick skipped or evicted anything, its live and expired particles add up to at least the budget. Adding the reports up into `tick`'s totals is only tested.
 - **Exact counts.** After any ticks, the births that have fallen due for a running emitter are its burst plus its rate times its running time, rounded up. For an effect that has no trails or children to start, a tick reports exactly those that fell due in it, as born or skipped. For another effect it reports at least those of the emitters that were already running, unless it had an eviction. Neither is claimed of an effect that had an emitter dropped in the tick, or of a `skipped` that has reached 2^63 - 1. An emitter only counts as over when it has no births to come. Rounding the rate to thousandths, and starting and stopping the right emitters at the right times, are only tested.
-- **The sprites.** There are as many as live particles, sorting them loses and repeats none, and their distances never rise along the list. That each shows the right particle in the right place is only tested.
+- **The sprites.** As many are worked out as there are live particles. The list has each of those that's in view just once, and no other, and their distances never rise along it. The reports' `drawn` add up to its length. That each shows the right particle in the right place, and the geometry that says whether a ball is in view, are only tested.
 - **Refusals.** A call that's refused changes nothing. Which inputs are refused is only tested.
 
 It's also proved that **no description or number makes a call panic**: no index is out of range, no sum overflows, and no conversion fails. That leaves out what's in the next list.
@@ -106,12 +130,13 @@ Nothing proves that a tick ends, or checks that the engine's pointers are good. 
 ## What's only tested
 - Random scenes that nest three deep have the same births as a model that has no ticks, play for just as long, and have exactly the same sprites after one tick as after many.
 - In crowded ones, a long tick reports just what its steps would as separate ticks, and each of those is fair, ties included.
+- Under random views, each effect is hidden just when a model says, and has just the model's sprites. With room in the budget, the particles are the same as with no view.
 - Which of its own particles a thinned effect keeps. Random effects are run with room and without, on uneven ticks, with lives that are fixed or vary, and through shortages that go on.
   - In every tick that thins a parent, at most half of the childless particles are left. That doesn't count the one that each described emitter may keep.
   - Until a parent is thinned, childless emitters keep the same fraction, to within a few particles. Where lives vary, that allows for chance in which die first. It isn't checked just after room has come free.
   - A flash that's born while its emitter has no other is kept, whether it's the played design's, a death's or a trail's.
 - Random descriptions and calls that have NaNs, infinities and numbers at the limits are refused, or give finite sprites.
-- The split by distance agrees with handing out particles one at a time, at any scale of distance and `near_distance`.
+- The split by distance agrees with handing out particles one at a time, at any scale of distance and `near_distance`. So does the split among hidden effects.
 - Over whole ticks of random scenes, each effect has just as many emitters dropped as a model says. Which of its own go has one example.
 - Short lives that are over don't shorten the steps of later ticks.
 - A long tick needs about as much memory as short ones. It's proved that each step trims an effect's lists, by the effect's own count of what they've held, but the real memory is only measured in a few scenes.
