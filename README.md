@@ -96,7 +96,7 @@ slow/load.sh times one core of a busy, shared Xeon, with a budget of 100,000 tha
 |-|-:|
 | 100 effects that fit | 6.5 ms |
 | 100 effects that want ten times the budget | 9.1 ms |
-| 100 effects that want twice the budget, with four fifths of them out of a view of six planes | 7.9 ms |
+| 100 effects that want twice the budget, with three quarters of them out of a view of six planes | 7.9 ms |
 | 10,000 effects that want ten times the budget | 21 ms |
 | 1,000 effects that each emit a million a second | 14 ms |
 | 100 effects that want ten times the budget, and have an emitter with a life of 1 ms | 40 ms |

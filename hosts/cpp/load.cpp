@@ -16,7 +16,7 @@ namespace {
 
 constexpr Camera camera{.position = {0, 2, -20}, .near_distance = 10};
 
-// A box that has about a fifth of the effects in it or near it.
+// A box that has about a quarter of the effects in it or near it.
 constexpr ViewPlane box[] = {{{1, 0, 0}, 0},    {{-1, 0, 0}, 35}, {{0, 1, 0}, 50},
                              {{0, -1, 0}, 50}, {{0, 0, 1}, 0},   {{0, 0, -1}, 80}};
 constexpr Camera boxed_in{.position = camera.position, .near_distance = camera.near_distance,
