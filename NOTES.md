@@ -1,14 +1,14 @@
 # Notes
 
 ## Open questions about the spec
-None.
+- What should setting the budget below what's in use do? No case shows it. The budget is in force at once and rules 1 and 10 always hold, so the call itself evicts and drops the excess, and the next tick reports it. So lowering the budget and raising it again before a tick still loses particles. Waiting for the next tick would spare those, but would break both rules until then.
 
 ## Rules that must always hold
 1. Live particles never exceed the budget, children included.
 2. An effect never loses particles below its reserved share to a less important one.
 3. An unthinned emitter produces exactly the same count over a period, however that period is cut into ticks.
 4. Nothing is thinned while the budget has room, and all that's thinned is reported.
-5. Every live particle in view is drawn once, no other is, and the sprites go from far to near.
+5. Each tick draws every live particle in view once, and no other, and the sprites go from far to near.
 6. A bad description or number is refused, and changes nothing. It never crashes the game.
 7. An effect gives up most of its childless particles before it loses a parent. No parent is thinned while the effect keeps more than half of the childless particles that it would have had, apart from one for each emitter that's described in its designs, children's included, however many parents start it.
 8. A thinned effect is a sparser copy of itself: its childless emitters keep about the same fraction of the particles that they would have had, whether the shortage began before a burst or after it. Room that comes free later goes to whichever births come next.
@@ -17,6 +17,11 @@ None.
 11. None is dropped while the limit has room, or while a less important effect keeps one.
 12. No effect that isn't hidden is thinned while a hidden one has more than its reserved share.
 13. While the budget has room, the view changes no particle's birth, path or death.
+14. Setting the budget that a scene already has changes nothing.
+15. A scene whose budget is set before its first tick behaves exactly like one that was made with that budget.
+16. Setting the budget moves no time on, makes no births, and leaves the last tick's sprites and reports as they were.
+
+The budget is the one that was last set, from the moment that call returns.
 
 Dropping is thinning. It's the one exception to rules 4, 7, 8 and 12, and only while that limit is reached.
 
@@ -24,6 +29,8 @@ Dropping is thinning. It's the one exception to rules 4, 7, 8 and 12, and only w
 - "Less important" means a lower priority, then farther, then played later. Effects within the camera's `near_distance` are equally near. The view has no part in it, so it doesn't decide whose reserve is met, or whose waiting emitters are dropped.
 - Reserved shares that don't all fit are met in order of importance, and every effect is still played. So an effect can fall below its share, but only to more important ones.
 - What the reserves leave goes to the effects that aren't hidden, and hidden ones share whatever those can't use. Each group shares by priority and distance.
+- A lower budget is shared among the live particles as a tick would share it, by the distances and hidden effects of the last tick, even one of no time. A pending move doesn't count yet.
+- What a lower budget evicts or drops is added to the reports of the next tick that isn't refused. An effect that it leaves with nothing plays until that tick ends, and a particle that it evicts doesn't make its effect seen.
 - A ball is in view unless it's wholly outside one of the camera's planes, and touching counts as in. A particle is a ball whose radius is its size.
 - An effect is seen in a tick if it has no radius, if the ball of that radius around its position is in view, or if one of its particles is in view where the last tick left it.
 - An effect that isn't seen is hidden for the whole tick, unless the tick begins less than its camera's linger after the end of the last tick that saw it. One that has never been seen doesn't linger.
@@ -31,7 +38,7 @@ Dropping is thinning. It's the one exception to rules 4, 7, 8 and 12, and only w
 - A child has no priority or share of its own. Its particles count as those of the played effect that it came from.
 - A stream's first particle is born as its emitter starts. A period includes its start and not its end, so 10 a second gives 10 in the first second.
 - An emitter ends with its last birth, even if its duration or delay isn't up. So one that makes no particles doesn't keep an effect playing.
-- A skipped birth isn't made up later, even when its effect comes back into view.
+- A skipped birth isn't made up later, even when its effect comes back into view or the budget is raised.
 - An evicted particle starts no child, and its trail ends. The births that those would have had aren't reported.
 - A single flash is the particle of a childless emitter that makes only one. Flashes are the last particles that an effect loses.
 - A childless emitter that makes more keeps its first particle beside thinned parents, unless it's in a trail.
@@ -47,7 +54,7 @@ Dropping is thinning. It's the one exception to rules 4, 7, 8 and 12, and only w
 - `stop` ends only the played design's own emitters. Living particles still trail and start children.
 - A design that's started by a death has to end by itself. A trail needn't, since it ends with its particle.
 - Distance is measured from the camera's position, and not along its view. An effect's is that of the position where it was played or last moved to, wherever its particles have gone.
-- A tick of no time makes no births and thins nothing. It sees effects and lists sprites for its camera like any other, and completes a `move_to` without leaving a trail.
+- A tick of no time makes no births and thins nothing, though it reports what a lower budget took. It sees effects and lists sprites for its camera like any other, and completes a `move_to` without leaving a trail.
 - The same calls give the same particles. Each play of a design looks different, since its seed comes from its id.
 - A scene's clock stops after 36,000 years, and a tick that would pass that is refused as a bad time. A count of skipped births stops at 2^63 - 1.
 - A life is at least 1 ms, no time is over a day, a rate is at most a million a second, and no coordinate, speed, force, size or color is beyond a billion.
