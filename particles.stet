@@ -72,8 +72,8 @@ pub type Scene {
   reports: List<Report> = [],
   canvas: Canvas = Canvas(),
 }
-  // Live particles never exceed the budget, nor waiting emitters their limit. Each method claims to
-  // leave the budget alone, since the header would list one `claim every method` as not proved.
+  // Live particles never exceed the budget, nor waiting emitters their limit. Each method claims
+  // what it does to the budget, since the header would list one `claim every method` as not proved.
   claim stepping.live(@effects) <= @budget
   claim stepping.waiting(@effects, @catalog, @now) <= max(4 * @budget, 10_000)
   claim @canvas.painted.size == stepping.live(@effects)
@@ -89,12 +89,42 @@ pub type Scene {
       and playing.effect.report.born == 0
   }
 
-// Makes an empty scene that will never have more than `budget` live particles.
+// Makes an empty scene that may have up to `budget` live particles.
 export fn Scene.new(budget: u32) -> Scene {
   claim never panics
   claim result.budget == budget
 
   Scene { budget }
+}
+
+// Returns how many live particles the scene may have.
+export fn Scene.budget(self) -> u32 {
+  claim never panics
+  claim result == @budget
+
+  u32(@budget)
+}
+
+// Changes the budget at once. Particles and waiting emitters that no longer fit are thinned now,
+// and the next tick reports them. The last tick's sprites and reports stay as they were.
+export fn Scene.set_budget(edit self, budget: u32) {
+  if budget < @budget and not stepping.is_within(@effects, @catalog, @now, budget) {
+    stepping.cut_down(edit @effects, @catalog, @now, budget)
+    repaint(edit @canvas, @effects, @catalog, @now)
+  }
+
+  @budget = budget
+}
+
+// The next tick sees effects by what's painted, so that mustn't have any evicted particles. It
+// doesn't read their distances, so any eye will do.
+fn repaint(edit canvas: Canvas, effects: [Playing], catalog: Catalog, now: Moment) {
+  proved require stepping.all_fit(effects, catalog, now)
+
+  canvas.clear()
+  for playing in effects {
+    canvas.paint(playing.effect.particles, catalog, now, playing.effect.position)
+  }
 }
 
 // Adds a design, whose emitters all run together whenever it's played.

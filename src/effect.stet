@@ -19,7 +19,7 @@ part proofs/effect
 // Names an effect that was played. The number is never 0, and is never used again.
 pub data EffectId { number: Int }
 
-// What happened to one effect in one tick.
+// What happened to one effect in one tick, and what a lower budget took from it since the last.
 pub data Report {
   effect: EffectId,
   // How many particles it has now.
@@ -440,6 +440,14 @@ pub spec fn Effect.has_only_dropped(self, earlier: Effect, catalog: Catalog, now
       == count_waiting(earlier.sources, catalog, now) - count_waiting(@sources, catalog, now)
 }
 
+pub fn Effect.waiting_at(self, catalog: Catalog, now: Micros) -> Size {
+  proved require @fits(catalog, now)
+
+  claim result == count_waiting(@sources, catalog, now)
+
+  @sources.count(source => source.is_waiting(catalog, now))
+}
+
 // Drops the waiting emitters that don't fit in `room`, and returns how many are left.
 pub fn Effect.limit_waiting(edit self, catalog: Catalog, now: Micros, room: Size) -> Size {
   proved require @fits(catalog, now)
@@ -448,7 +456,7 @@ pub fn Effect.limit_waiting(edit self, catalog: Catalog, now: Micros, room: Size
   claim result == count_waiting(@sources, catalog, now)
   claim @has_only_dropped(old self, catalog, now) and @follows(old self, catalog)
 
-  waiting = @sources.count(source => source.is_waiting(catalog, now))
+  waiting = @waiting_at(catalog, now)
   if waiting <= room { return waiting }
 
   @peak = max(@peak, @particles.size + @sources.size)

@@ -176,6 +176,26 @@ pub fn run(edit effects: [Playing], catalog: Catalog, start: Moment, end: Moment
   proof reserves.order_is_ignored(outcomes(effects), outcomes(stepped), limit)
 }
 
+// Says whether a budget has room for all of the particles and waiting emitters.
+pub fn is_within(effects: [Playing], catalog: Catalog, now: Moment, limit: Count) -> Bool {
+  proved require all_fit(effects, catalog, now)
+
+  effects.sum(playing => i128(playing.effect.particles.size)) <= limit
+    and effects.sum(playing => i128(playing.effect.waiting_at(catalog, now)))
+      <= budget.most_waiting(limit)
+}
+
+// Thins the effects to a lower budget between ticks, by the last tick's camera. They come and go in
+// the order they were played.
+pub fn cut_down(edit effects: [Playing], catalog: Catalog, now: Moment, limit: Count) {
+  effects.sort_by_int(playing => playing.place())
+
+  // No births are due, so this only evicts, and begins no trails.
+  _ = share_round(edit effects, catalog, now, limit)
+  drop_excess(edit effects, catalog, now, budget.most_waiting(limit))
+  effects.sort_by_int(playing => playing.id.number)
+}
+
 // No particle is born and dies within one step. So each birth needs a place at the step's end, and
 // a long tick isn't thinned for particles that would never have been alive together.
 fn end_of_step(
