@@ -172,3 +172,89 @@ test "a lower budget drops waiting emitters at once, from the least important ef
   expect scene.reports().map(report => Int(report.dropped)) == dropped
   expect run(edit scene, 1) == Run { live: 0 }
 }
+
+test "a lower budget is shared by reserve, priority and distance" {
+  (budget, expected) = each((u32(900), [400, 200, 300]), (2500, [1000, 1000, 500]), (9, [0, 0, 9]))
+  var scene = Scene(3000)
+  play_three_bursts(edit scene)
+  _ = run(edit scene, 1)
+  scene.set_budget(budget)
+  expect run(edit scene, 1) == Run { live: budget, thinned: 3000 - budget }
+  expect live(scene) == expected
+}
+
+test "a lower budget goes by the last tick's view, and by where that left each effect" {
+  var scene = Scene(3000)
+  near = play(edit scene, burst_of(1000))
+  _ = play(edit scene, burst_of(1000), 20.0)
+  _ = play(edit scene, burst_of(1000), -10.0, priority: 5, reserved: 100, radius: 2.0)
+  _ = run(edit scene, 1, forward)
+  scene.move_to(near, at_depth(1000.0))
+  scene.set_budget(1000)
+  _ = run(edit scene, 1)
+  expect live(scene) == [600, 300, 100]
+}
+
+test "an effect that's left with nothing plays until a tick has reported that" {
+  var scene = Scene(100)
+  child = scene.define([Emitter { ..burst_of(1), delay_us: 50 * ms }])
+  id = play(edit scene, Emitter { ..burst_of(10, 100 * ms), trail: child, on_death: child })
+  _ = run(edit scene, 1)
+  scene.set_budget(0)
+  scene.set_budget(100)
+  expect scene.is_playing(id)
+
+  // Its trails have ended, and it starts no children.
+  _ = scene.tick(second, camera)
+  expect scene.reports() == [Report { effect: id, evicted: 10 }] and not scene.is_playing(id)
+}
+
+test "streams, and effects that have had no tick, play on after a budget of nothing" {
+  var scene = Scene(1000)
+  first = play(edit scene, stream)
+  _ = run(edit scene, 2)
+  late = play(edit scene, burst_of(50), priority: 1)
+  scene.set_budget(0)
+  scene.set_budget(1000)
+  _ = run(edit scene, 1)
+  expect scene.reports() == [
+    Report { effect: first, live: 100, born: 100, evicted: 200, drawn: 100 },
+    Report { effect: late, live: 50, born: 50, drawn: 50 },
+  ]
+}
+
+test "a pending move carries over" {
+  var scene = Scene(100)
+  id = play(edit scene, Emitter { ..burst_of(0), rate: 4.0 }, 0.0)
+  _ = scene.tick(second, camera)
+  scene.move_to(id, at_depth(8.0))
+  scene.set_budget(0)
+  scene.set_budget(100)
+  _ = scene.tick(second, camera)
+  expect scene.sprites().map(sprite => sprite.position.z) == [6.0, 4.0, 2.0, 0.0]
+}
+
+test "a linger carries over" {
+  var scene = Scene(100)
+  _ = play(edit scene, burst_of(100), -10.0, radius: 2.0)
+  _ = run(edit scene, 1)
+  for tick in 1..=6 {
+    scene.set_budget(scene.budget() - 10)
+    _ = run(edit scene, 1, Camera { ..forward, linger_us: 50 * ms })
+    expect scene.reports()[0].hidden == (tick == 6)
+  }
+}
+
+test "after a lower budget, each effect is seen by just the particles that it still has" {
+  var scene = Scene(300)
+  for (z, priority) in [(F32(10), i32(-1)), (-10.0, 0), (10.0, 0)] {
+    _ = play(edit scene, burst_of(100), z, priority, radius: 2.0)
+  }
+
+  _ = run(edit scene, 1)
+  for number in 1..=3 { scene.move_to(EffectId { number }, at_depth(-10.0)) }
+  scene.set_budget(200)
+  _ = run(edit scene, 1, forward)
+  expect scene.reports().map(report => report.hidden) == [true, true, false]
+  expect live(scene) == [0, 100, 100]
+}
