@@ -128,8 +128,9 @@ test "one tick and many leave exactly the same sprites" (seed: u64) {
   expect in_fixed_order(whole.sprites()) == in_fixed_order(cut.sprites())
 }
 
-// What the test remembers of an effect that it played.
-type Played { id: EffectId, cue: Cue, live: Int = 0, last_seen: Int? = none }
+// What the test remembers of an effect that it played. `cut` is how many particles it has lost to
+// lower budgets since the last tick.
+type Played { id: EffectId, cue: Cue, live: Int = 0, last_seen: Int? = none, cut: Int = 0 }
 
 fn Played.matters_less_than(self, other: Played) -> Bool {
   (@cue.priority, -@cue.position.z, -@id.number)
@@ -290,11 +291,45 @@ fn sprites_in_view(scene: Scene, eye: Camera) -> List<Sprite> {
   all_sprites(scene).filter(sprite => is_in_view(eye, sprite.position, sprite.size))
 }
 
-test "under any views, a crowded scene hides, draws and thins what it should" (seed: u64) {
-  var rng = random.new(seed)
-  budget = rng.below(30)
+// Sets the budget, and checks that it took just the excess, fairly by the last tick's camera.
+fn set_and_count(edit scene: Scene, edit played: [Played], budget: Int) {
+  before = copy scene
+  scene.set_budget(u32(budget))
+  expect scene.sprites() == before.sprites() and scene.reports() == before.reports()
+
+  had = all_sprites(before)
+  var probe = copy scene
+  expect probe.tick(0, camera) is Totals { born: 0, expired: 0, skipped: 0, dropped: 0, .. }
+  expect probe.sprites().size == min(had.size, budget)
+  expect probe.sprites().all(sprite => had.has(sprite))
+
+  var cuts = List<Report>()
+  for report in probe.reports() {
+    edit effect = played[report.effect.number - 1]
+    evicted = effect.live - report.live
+    effect.live = report.live
+    effect.cut += evicted
+    expect report.evicted == effect.cut
+
+    hidden = before.reports().any(last => last.effect == report.effect and last.hidden)
+    cuts.push(Report { ..report, evicted, hidden })
+  }
+
+  expect_fair(played, cuts, budget)
+}
+
+test "under any views and budgets, a crowded scene hides, draws and thins what it should" (
+  seed: u64,
+) {
+  var rng = random.new(seed), budget = rng.below(30)
   var scene = Scene(u32(budget)), played = List<Played>(), now = 0
+  budget_varies = each(false, true)
   for _ in 0..30 {
+    while budget_varies and rng.chance(0.4) {
+      budget = rng.below(30)
+      set_and_count(edit scene, edit played, budget)
+    }
+
     if played.size < 2 or rng.chance(0.3) {
       played.push(play_marked(edit scene, edit rng, played.size + 1))
     } else {
@@ -309,9 +344,12 @@ test "under any views, a crowded scene hides, draws and thins what it should" (s
     expect scene.sprites() == sprites_in_view(scene, eye)
     expect totals.drawn == scene.sprites().size
 
+    var in_tick = List<Report>()
     for report in scene.reports() {
       edit effect = played[report.effect.number - 1]
-      effect.live = report.live
+      expect report.live == effect.live + report.born - report.expired - report.evicted + effect.cut
+      in_tick.push(Report { ..report, evicted: report.evicted - effect.cut })
+      (effect.live, effect.cut) = (report.live, 0)
       expect report.drawn == scene.sprites().count(sprite => sprite.texture == effect.id.number)
 
       is_seen = effect.cue.radius is none
@@ -322,8 +360,25 @@ test "under any views, a crowded scene hides, draws and thins what it should" (s
       if is_seen { effect.last_seen = now + length }
     }
 
-    expect_fair(played, scene.reports(), budget)
+    expect_fair(played, in_tick, budget)
     now += length
+  }
+}
+
+test "a budget that's set at the start, or that the scene fits, leaves no trace" (seed: u64) {
+  var rng = random.new(seed)
+  (designs, budget) = (draw_designs(edit rng, 30 * ms), u32(rng.below(30)))
+  var made = scene_with(designs, budget), set = scene_with(designs, u32(rng.below(30))), live = 0
+  for _ in 0..10 {
+    cue = Cue { ..outermost, position: draw_place(edit rng, 4), radius: 1.0 }
+    expect set.play(cue) == made.play(cue)
+    set.set_budget([budget, u32(live), u32.max_value()][rng.below(3)])
+    set.set_budget(budget)
+
+    (eye, length) = (draw_camera(edit rng), draw_time(edit rng))
+    live = made.tick(length, eye).live
+    _ = set.tick(length, eye)
+    expect set.sprites() == made.sprites() and set.reports() == made.reports()
   }
 }
 

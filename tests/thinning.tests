@@ -222,6 +222,30 @@ test "the flashes of many explosions at once don't crowd out their sparks" {
   expect stage.run(20) == [99, 1, 0]
 }
 
+// A lower budget
+
+test "a lower budget keeps an effect's proportions, then its parents, and last its flash" {
+  var stage = Stage(2000)
+  shells = Emitter { ..burst_of(50), on_death: stage.define([burst_of(1)]) }
+  stage.play([
+    burst_of(1000),
+    Emitter { ..stream_of(200), duration_us: second },
+    shells,
+    burst_of(1),
+  ])
+  expect stage.run(100) == [0, 1000, 200, 50, 1]
+
+  stage.scene.set_budget(171)
+  counts = stage.run(1)
+  expect_about(counts[1..3], [100, 20])
+  expect counts[3..] == [50, 1]
+
+  stage.scene.set_budget(53)
+  expect stage.run(1) == [0, 1, 1, 50, 1]
+  stage.scene.set_budget(1)
+  expect stage.run(1) == [0, 0, 0, 0, 1]
+}
+
 // Random effects
 
 const shortest_life = 10 * ms
