@@ -33,9 +33,10 @@ Emitter stream(double rate) {
 }
 
 // Plays a design `effects` times for four seconds at 60 frames a second, and times the last two.
+// An engine that steers takes 1% off the budget in each frame, and puts it back in every tenth.
 template <typename Define>
 void run(const char *name, uint32_t budget, int effects, Define define,
-         const Camera &viewer = camera) {
+         const Camera &viewer = camera, bool steers = false) {
   Scene scene(budget);
   DesignId design = define(scene);
   for (int i = 0; i < effects; i++) {
@@ -48,12 +49,13 @@ void run(const char *name, uint32_t budget, int effects, Define define,
   Totals totals{};
   for (int frame = 0; frame < 240; frame++) {
     auto start = std::chrono::steady_clock::now();
+    if (steers) scene.set_budget(budget - budget / 100 * (frame % 10));
     totals = scene.tick(16'667, viewer);
     std::chrono::duration<double, std::milli> time = std::chrono::steady_clock::now() - start;
     if (frame >= 120) times.push_back(time.count());
 
     auto sprites = scene.sprites();
-    if (totals.live > budget || sprites.size() != size_t(totals.drawn) ||
+    if (totals.live > scene.budget() || sprites.size() != size_t(totals.drawn) ||
         (viewer.planes.size == 0 && totals.drawn != totals.live) ||
         !std::ranges::is_sorted(sprites, std::greater{}, &Sprite::distance)) {
       std::fprintf(stderr, "%s: a rule broke in frame %d\n", name, frame);
@@ -92,6 +94,7 @@ int main(int argc, char **argv) {
   auto streams = [&](double rate) { return [=](Scene &s) { return s.define({stream(rate)}); }; };
   run("100 effects that fit", budget, 100, streams(budget * 0.98 / 100));
   run("100 effects, 10x over", budget, 100, streams(budget * 10.0 / 100));
+  run("the same, cut in each frame", budget, 100, streams(budget * 10.0 / 100), camera, true);
   run("100 effects, mostly unseen", budget, 100, streams(budget * 2.0 / 100), boxed_in);
   run("10,000 effects, 10x over", budget, 10'000, streams(budget * 10.0 / 10'000));
   run("1,000 effects, 1M/s each", budget, 1000, streams(1e6));

@@ -52,6 +52,11 @@ class __attribute__((visibility("hidden"))) Scene {
   Scene(const Scene &) = delete;
   Scene &operator=(const Scene &) = delete;
 
+  uint32_t budget() const { return particles_Scene_budget(&scene_); }
+
+  // What no longer fits is thinned at once, and the next tick reports it.
+  void set_budget(uint32_t budget) { particles_Scene_set_budget(&scene_, budget); }
+
   DesignId define(const std::vector<Emitter> &emitters) {
     auto result = particles_Scene_define(&scene_, {emitters.data(), emitters.size()});
     if (result.kind == particles_DesignIdOrBadEmitter_ok) return result.ok;

@@ -82,6 +82,18 @@ void needs_little_memory_for_children_that_it_drops() {
   CHECK(peak_megabytes() - before < 60);
 }
 
+void needs_no_memory_for_a_budget_that_it_does_not_use() {
+  long before = peak_megabytes();
+  Scene scene(10);
+  scene.play({.design = scene.define({spray(0, 100'000)}), .direction = up});
+  for (int frame = 0; frame < 1000; frame++) {
+    scene.set_budget(UINT32_MAX);
+    CHECK(scene.budget() == UINT32_MAX && scene.tick(10'000, camera).live == 1000);
+    scene.set_budget(0);
+  }
+  CHECK(peak_megabytes() - before < 10);
+}
+
 void fills_sprites_from_far_to_near() {
   Scene scene(1000);
   scene.play({.design = scene.define({spray(500, 0)}), .position = {0, 0, 4}, .direction = up});
@@ -109,6 +121,18 @@ void keeps_the_budget_and_the_reserve() {
   auto reports = scene.reports();
   CHECK(reports.size() == 2 && reports[0].effect.number == minor.number);
   CHECK(reports[0].live == 25 && reports[0].evicted == 75 && reports[1].skipped == 25);
+}
+
+void changes_the_budget_while_an_effect_plays() {
+  Scene scene(500);
+  scene.play({.design = scene.define({spray(0, 10'000)}), .direction = up});
+  CHECK(scene.tick(100'000, camera).live == 500 && scene.budget() == 500);
+  scene.set_budget(2000);
+  CHECK(scene.budget() == 2000 && scene.tick(10'000, camera).live == 600);
+
+  scene.set_budget(200);
+  CHECK(scene.sprites().size() == 600 && scene.reports()[0].evicted == 0);
+  CHECK(scene.tick(0, camera).evicted == 400 && scene.sprites().size() == 200);
 }
 
 void spends_the_budget_on_what_is_in_view() {
@@ -199,11 +223,13 @@ void counts_an_absurd_demand() {
 }  // namespace
 
 int main() {
-  // These two are first, since a higher peak would hide their own.
+  // These three are first, since a higher peak would hide their own.
+  needs_no_memory_for_a_budget_that_it_does_not_use();
   needs_no_more_memory_for_a_long_tick();
   needs_little_memory_for_children_that_it_drops();
   fills_sprites_from_far_to_near();
   keeps_the_budget_and_the_reserve();
+  changes_the_budget_while_an_effect_plays();
   spends_the_budget_on_what_is_in_view();
   counts_the_same_at_any_frame_rate();
   moves_and_stops_an_effect();
