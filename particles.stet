@@ -76,16 +76,21 @@ pub type Scene {
   // what it does to the budget, since the header would list one `claim every method` as not proved.
   claim stepping.live(@effects) <= @budget
   claim stepping.waiting(@effects, @catalog, @now) <= max(4 * @budget, 10_000)
+  claim if @now == 0 {
+    stepping.live(@effects) == 0 and stepping.waiting(@effects, @catalog, @now) == 0
+  }
+
   claim @canvas.painted.size == stepping.live(@effects)
   claim @canvas.far_to_near.size == @reports.sum(report => report.drawn)
   claim sprites.is_far_to_near(@canvas.far_to_near)
   claim stepping.in_play_order(@effects) and stepping.all_fit(@effects, @catalog, @now)
   // Each running emitter's count depends on its age alone, and so not on where the ticks fell.
   claim stepping.all_up_to(@effects, @catalog, @now)
+  claim stepping.all_last_until(@effects, @now)
   claim every playing in @effects { playing.effect.report.effect == playing.id }
   claim @played >= 0 and every playing in @effects {
     playing.id.number <= @played
-      and playing.effect.thinned() == 0
+      and playing.effect.report.skipped == 0
       and playing.effect.report.born == 0
   }
 
@@ -108,6 +113,23 @@ export fn Scene.budget(self) -> u32 {
 // Changes the budget at once. Particles and waiting emitters that no longer fit are thinned now,
 // and the next tick reports them. The last tick's sprites and reports stay as they were.
 export fn Scene.set_budget(edit self, budget: u32) {
+  claim never panics except [tally]
+  claim identical(self, Scene { ..old self, budget, effects: @effects, canvas: @canvas })
+  claim identical(@canvas.far_to_near, old @canvas.far_to_near)
+  claim stepping.are_same_effects(@effects, old @effects)
+
+  // If the scene fits, only the budget changes. It fits its own, and any before its first tick.
+  claim if stepping.is_within(old @effects, @catalog, @now, budget)
+      or budget >= old @budget
+      or @now == 0 {
+    identical(@effects, old @effects) and identical(@canvas, old @canvas)
+  }
+
+  // Nothing is born, and just the excess is evicted, as fairly as in a step of a tick.
+  claim stepping.all_only_lost(old @effects, @effects)
+  claim stepping.live(@effects) == min(stepping.live(old @effects), budget)
+  claim stepping.is_fair(old @effects, @effects, budget)
+
   if budget < @budget and not stepping.is_within(@effects, @catalog, @now, budget) {
     stepping.cut_down(edit @effects, @catalog, @now, budget)
     repaint(edit @canvas, @effects, @catalog, @now)
@@ -121,8 +143,13 @@ export fn Scene.set_budget(edit self, budget: u32) {
 fn repaint(edit canvas: Canvas, effects: [Playing], catalog: Catalog, now: Moment) {
   proved require stepping.all_fit(effects, catalog, now)
 
+  claim canvas.painted.size == stepping.live(effects)
+  claim identical(canvas.far_to_near, old canvas.far_to_near)
+
   canvas.clear()
-  for playing in effects {
+  for at, playing in effects {
+    invariant canvas.painted.size == stepping.live(effects[..at])
+
     canvas.paint(playing.effect.particles, catalog, now, playing.effect.position)
   }
 }
@@ -326,6 +353,7 @@ spec fn has_begun(playing: Playing, was: Playing, camera: Camera, view: View, en
   playing.terms() == terms_of(was, camera, playing.is_hidden)
     and playing.has_contents_of(was)
     and playing.effect.report == was.effect.report
+    and playing.effect.evicted_before_tick == was.effect.report.evicted
     and playing.effect.tick_end() == end
     and (not playing.is_hidden or was.has_ball_outside(view))
 }
@@ -371,13 +399,15 @@ spec fn has_reported(playing: Playing, was: Playing, report: Report) -> Bool {
   report == Report { ..was.effect.report, live, drawn: report.drawn, hidden: was.is_hidden }
     and playing.effect.report == Report { effect: report.effect, live }
     and playing.terms() == was.terms()
+    and playing.effect.tick_end() == was.effect.tick_end()
     and playing.has_contents_of(was)
 }
 
-// Sets each effect that began a tick beside its report.
+// Sets each effect that began a tick beside its report, less what a lower budget had evicted.
 spec fn outcomes(effects: [Playing], camera: Camera, reports: [Report]) -> [Outcome] {
   range_list(0, min(effects.size, reports.size)).map(at => {
-    Report { live, expired, skipped, evicted, hidden, .. } = reports[at]
+    Report { live, expired, skipped, hidden, .. } = reports[at]
+    evicted = reports[at].evicted - effects[at].effect.report.evicted
     Outcome { terms: terms_of(effects[at], camera, hidden), live, expired, skipped, evicted }
   })
 }

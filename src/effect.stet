@@ -53,6 +53,10 @@ pub spec fn Report.adds_to(self, earlier: Report) -> Bool {
     and @dropped >= earlier.dropped
 }
 
+pub spec fn Report.only_adds_losses_to(self, earlier: Report) -> Bool {
+  @adds_to(earlier) and self == Report { ..earlier, evicted: @evicted, dropped: @dropped }
+}
+
 // A birth that will happen if its rank is low enough.
 type Candidate { rank: Rank, source: Size, number: Int }
 
@@ -76,6 +80,8 @@ pub type Effect {
   direction: Vector,
   // What has happened since the last report was taken. Its `live` is still that report's.
   pub readonly report: Report,
+  // How many of that report's evictions came before the tick began, from a lower budget.
+  pub readonly evicted_before_tick: Size = 0,
   // The most particles and sources that its lists have held since they last shrank.
   peak: Size = 0,
   // How many of its emitters were waiting when it last counted its births.
@@ -83,6 +89,7 @@ pub type Effect {
 }
   // No particle comes or goes unreported.
   claim @particles.size == @report.live + @report.born - @report.expired - @report.evicted
+  claim @evicted_before_tick <= @report.evicted
 
 // Says that all of its particles and sources belong to the catalog, and none is ahead of `now`.
 pub spec fn Effect.fits(self, catalog: Catalog, now: Int) -> Bool {
@@ -113,9 +120,9 @@ pub spec fn Effect.is_counted_in(
   end: Int,
 ) -> Bool {
   due = @sources.sum(source => source.count_at(catalog, end) - source.count_at(catalog, start))
-  if report.skipped == max_demand or report.dropped > 0 { return true }
+  if report.skipped == max_demand or report.dropped > @report.dropped { return true }
   if @is_childless(catalog) { return report.born + report.skipped == due }
-  report.evicted > 0 or report.born + report.skipped >= due
+  report.evicted > @report.evicted or report.born + report.skipped >= due
 }
 
 pub spec fn Effect.tick_end(self) -> Int { @stroke.start + @stroke.length }
@@ -130,6 +137,7 @@ pub spec fn Effect.follows(self, earlier: Effect, catalog: Catalog) -> Bool {
   gained = @tick_births(catalog) - earlier.tick_births(catalog)
   is_excused = @report.skipped == max_demand or @report.dropped > earlier.report.dropped
   @tick_end() == earlier.tick_end()
+    and @evicted_before_tick == earlier.evicted_before_tick
     and @report.adds_to(earlier.report)
     and if earlier.is_childless(catalog) {
       @is_childless(catalog) and (is_excused or gained == 0)
@@ -149,7 +157,7 @@ pub fn Effect.new(
 ) -> Effect {
   proved require id.number >= 0 and design.is_within(catalog.recipes.size)
 
-  stroke = Stroke { from: position, to: position }
+  stroke = Stroke { from: position, to: position, start: now }
   var effect = Effect { position, stroke, direction, report: Report { effect: id } }
   origin = Origin {
     anchor: :effect,
@@ -163,8 +171,8 @@ pub fn Effect.new(
   effect
 }
 
-// How many particles it has lost to thinning since its last report.
-pub spec fn Effect.thinned(self) -> Int { @report.skipped + @report.evicted }
+// How many particles it has lost to thinning since the tick began.
+pub spec fn Effect.thinned(self) -> Int { @report.skipped + @report.evicted - @evicted_before_tick }
 
 pub fn Effect.is_finished(self) -> Bool { @particles.is_empty() and @sources.is_empty() }
 
@@ -209,6 +217,7 @@ pub fn Effect.stop(edit self) {
 // Births are spread along the way that the effect moves in a tick, so that a trail has no gaps.
 pub fn Effect.begin_tick(edit self, start: Micros, length: Micros) {
   @stroke = Stroke { from: @stroke.to, to: @position, start, length }
+  @evicted_before_tick = @report.evicted
 }
 
 // Removes the particles whose lives ended before `now`, and returns those that have a child to
@@ -262,6 +271,7 @@ pub fn Effect.count_wanted(edit self, catalog: Catalog, now: Micros) -> Demand {
   claim result == min(@wanted(), max_demand) and @report == old @report
   claim result >= @particles.size and @particles.size == old @particles.size
   claim @has_counted_waiting(catalog, now)
+  claim if (old self).is_up_to(catalog, now) { @wanted() == @particles.size }
 
   var waiting = 0
   for at, edit source in @sources {
@@ -311,6 +321,9 @@ pub fn Effect.settle(edit self, catalog: Catalog, now: Moment, grant: Count) -> 
     or @report.born + @report.skipped
       == old (@report.born + @report.skipped + @wanted() - @particles.size)
   claim if grant == (old self).wanted() { @thinned() == (old self).thinned() }
+  claim if (old self).wanted() == old @particles.size {
+    not result and @report.only_adds_losses_to(old @report)
+  }
 
   due = @pending()
   var candidates = @list_candidates(catalog, due, grant)
@@ -434,6 +447,7 @@ pub spec fn Effect.has_only_dropped(self, earlier: Effect, catalog: Catalog, now
   dropped = @report.dropped - earlier.report.dropped
   identical(@particles, earlier.particles)
     and @report == Report { ..earlier.report, dropped: @report.dropped }
+    and @evicted_before_tick == earlier.evicted_before_tick
     and source.are_some_of(@sources, earlier.sources)
     and dropped == earlier.sources.size - @sources.size
     and dropped
@@ -583,9 +597,11 @@ pub fn Effect.take_report(edit self) -> Report {
   claim identical(self, Effect {
     ..old self,
     report: Report { effect: result.effect, live: result.live },
+    evicted_before_tick: @evicted_before_tick,
   })
 
   report = Report { ..@report, live: @particles.size }
   @report = Report { effect: report.effect, live: report.live }
+  @evicted_before_tick = 0
   report
 }

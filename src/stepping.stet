@@ -102,7 +102,8 @@ pub spec fn Playing.has_contents_of(self, other: Playing) -> Bool {
 }
 
 pub spec fn Playing.outcome(self) -> Outcome {
-  Report { expired, skipped, evicted, .. } = @effect.report
+  Report { expired, skipped, .. } = @effect.report
+  evicted = @effect.report.evicted - @effect.evicted_before_tick
   Outcome { terms: @terms(), live: @effect.particles.size, expired, skipped, evicted }
 }
 
@@ -118,7 +119,7 @@ pub spec fn all_up_to(effects: [Playing], catalog: Catalog, now: Int) -> Bool {
 }
 
 // Says that each effect's tick lasts until `now` at least.
-spec fn all_last_until(effects: [Playing], now: Int) -> Bool {
+pub spec fn all_last_until(effects: [Playing], now: Int) -> Bool {
   every playing in effects { now <= playing.effect.tick_end() <= schedule.max_micros }
 }
 
@@ -141,6 +142,11 @@ pub fn run(edit effects: [Playing], catalog: Catalog, start: Moment, end: Moment
   claim reserves.hidden_came_last(outcomes(effects), limit)
   claim are_same_effects(effects, old effects)
   claim if live(old effects) <= limit { live(effects) <= limit }
+  claim if start == end {
+    live(effects) == live(old effects)
+      and waiting(effects, catalog, end) == waiting(old effects, catalog, start)
+  }
+
   claim waiting(effects, catalog, end)
     <= max(waiting(old effects, catalog, start), max(4 * limit, 10_000))
 
@@ -151,6 +157,7 @@ pub fn run(edit effects: [Playing], catalog: Catalog, start: Moment, end: Moment
   var now = start
   while now < end {
     invariant are_same_effects(effects, ranked) and reserves.are_kept(outcomes(effects), limit)
+    invariant now > start or identical(effects, ranked)
     invariant now <= end and all_fit(effects, catalog, now)
     invariant all_up_to(effects, catalog, now) and all_follow(ranked, effects, catalog)
     invariant waiting(effects, catalog, now)
@@ -180,6 +187,9 @@ pub fn run(edit effects: [Playing], catalog: Catalog, start: Moment, end: Moment
 pub fn is_within(effects: [Playing], catalog: Catalog, now: Moment, limit: Count) -> Bool {
   proved require all_fit(effects, catalog, now)
 
+  claim result
+    == (live(effects) <= limit and waiting(effects, catalog, now) <= max(4 * limit, 10_000))
+
   effects.sum(playing => i128(playing.effect.particles.size)) <= limit
     and effects.sum(playing => i128(playing.effect.waiting_at(catalog, now)))
       <= budget.most_waiting(limit)
@@ -188,12 +198,36 @@ pub fn is_within(effects: [Playing], catalog: Catalog, now: Moment, limit: Count
 // Thins the effects to a lower budget between ticks, by the last tick's camera. They come and go in
 // the order they were played.
 pub fn cut_down(edit effects: [Playing], catalog: Catalog, now: Moment, limit: Count) {
+  proved require in_play_order(effects) and all_fit(effects, catalog, now)
+  proved require all_up_to(effects, catalog, now) and all_last_until(effects, now)
+
+  claim all_fit(effects, catalog, now) and all_up_to(effects, catalog, now)
+  claim are_same_effects(effects, old effects) and all_last_until(effects, now)
+  claim all_only_lost(old effects, effects) and is_fair(old effects, effects, limit)
+  claim live(effects) == min(live(old effects), limit)
+  claim waiting(effects, catalog, now) <= max(4 * limit, 10_000)
+
   effects.sort_by_int(playing => playing.place())
+  spec ranked = effects
 
   // No births are due, so this only evicts, and begins no trails.
   _ = share_round(edit effects, catalog, now, limit)
+  spec shared = effects
   drop_excess(edit effects, catalog, now, budget.most_waiting(limit))
+  proof dropping_keeps_step(ranked, shared, effects, catalog, now, limit)
+  proof just_the_excess_is_lost(ranked, effects, catalog, limit)
+
+  spec cut = effects
   effects.sort_by_int(playing => playing.id.number)
+  proof order_is_restored(old effects, ranked, cut, effects)
+  proof each_is_cut_from_itself(old effects, ranked, cut, effects, limit)
+}
+
+// Says that nothing was born, was skipped or expired.
+pub spec fn all_only_lost(before: [Playing], after: [Playing]) -> Bool {
+  before.size == after.size and every i in 0..after.size {
+    after[i].effect.report.only_adds_losses_to(before[i].effect.report)
+  }
 }
 
 // No particle is born and dies within one step. So each birth needs a place at the step's end, and
@@ -329,7 +363,7 @@ spec fn none_was_thinned(before: [Playing], after: [Playing]) -> Bool {
     and every i in 0..after.size { after[i].effect.thinned() == before[i].effect.thinned() }
 }
 
-spec fn is_fair(before: [Playing], after: [Playing], limit: Int) -> Bool {
+pub spec fn is_fair(before: [Playing], after: [Playing], limit: Int) -> Bool {
   before.size == after.size and every i in 0..after.size {
     after[i].effect.thinned() == before[i].effect.thinned() or was_thinned_fairly(after, i, limit)
   }
@@ -356,6 +390,10 @@ spec fn is_served_after(a: Playing, b: Playing) -> Bool {
   if a.is_hidden == b.is_hidden { a.priority < b.priority } else { a.is_hidden }
 }
 
+spec fn none_is_due(effects: [Playing]) -> Bool {
+  every playing in effects { playing.effect.wanted() == playing.effect.particles.size }
+}
+
 // Shares the budget among the living and the births that are due. Returns true if that began
 // trails.
 fn share_round(edit effects: [Playing], catalog: Catalog, now: Moment, limit: Count) -> Bool {
@@ -366,6 +404,10 @@ fn share_round(edit effects: [Playing], catalog: Catalog, now: Moment, limit: Co
   claim are_same_effects(effects, old effects) and live(effects) <= limit
   claim is_fair(old effects, effects, limit) and all_follow(old effects, effects, catalog)
   claim result or all_up_to(effects, catalog, now)
+  claim if all_up_to(old effects, catalog, now) {
+    not result and all_only_lost(old effects, effects)
+  }
+
   claim every playing in effects { playing.effect.has_counted_waiting(catalog, now) }
 
   // No effect keeps the memory for a share that has gone to another, however long the tick is.
@@ -396,6 +438,8 @@ fn share_round(edit effects: [Playing], catalog: Catalog, now: Moment, limit: Co
         and requests[i].is_hidden == effects[i].is_hidden
     }
 
+    invariant if all_up_to(old effects, catalog, now) { none_is_due(effects[..at]) }
+
     wanted = playing.effect.count_wanted(catalog, now)
     Playing { priority, distance, reserved, is_hidden, .. } = playing
     requests.push(Request { priority, distance, reserved, wanted, is_hidden })
@@ -418,6 +462,7 @@ fn share_round(edit effects: [Playing], catalog: Catalog, now: Moment, limit: Co
     invariant began_trails or every i in 0..at { effects[i].effect.is_up_to(catalog, now) }
     invariant every each in effects { each.effect.has_counted_waiting(catalog, now) }
     invariant live(effects[..at]) == grants[..at].sum()
+    invariant if none_is_due(counted) { not began_trails and all_only_lost(counted, effects) }
 
     if playing.effect.settle(catalog, now, grants[at]) { began_trails = true }
   }

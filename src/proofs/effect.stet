@@ -8,7 +8,8 @@ pub proof fn whole_tick_is_counted(
   start: Int,
 ) {
   require identical(begun.sources, before.sources) and identical(begun.particles, before.particles)
-  require begun.report.born == 0 and begun.thinned() == 0 and before.is_up_to(catalog, start)
+  require begun.report == before.report and before.report.born == 0 and before.report.skipped == 0
+  require before.is_up_to(catalog, start)
   require after.follows(begun, catalog) and after.is_up_to(catalog, after.tick_end())
 
   claim before.is_counted_in(after.report, catalog, start, after.tick_end())

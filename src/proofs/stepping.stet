@@ -175,3 +175,35 @@ proof fn dropping_keeps_step(
   claim live(after) == live(shared) and all_up_to(after, catalog, now)
   claim is_fair(before, after, limit)
 }
+
+proof fn just_the_excess_is_lost(
+  before: [Playing],
+  after: [Playing],
+  catalog: Catalog,
+  limit: Int,
+) {
+  require all_only_lost(before, after) and all_follow(before, after, catalog)
+  require is_fair(before, after, limit) and live(after) <= limit
+
+  claim live(after) == min(live(before), limit)
+
+  none_gains_unless_one_loses(before, after)
+  none_gains_unless_one_loses(after, before)
+}
+
+proof fn each_is_cut_from_itself(
+  before: [Playing],
+  ranked: [Playing],
+  cut: [Playing],
+  after: [Playing],
+  limit: Int,
+) {
+  require in_play_order(before) and is_permutation(ranked, before)
+  require are_same_effects(cut, ranked) and all_only_lost(ranked, cut)
+  require is_fair(ranked, cut, limit)
+  require is_permutation(after, cut) and are_same_effects(after, before)
+
+  claim all_only_lost(before, after) and is_fair(before, after, limit)
+
+  prove live(after) == live(cut)
+}
