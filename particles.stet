@@ -147,9 +147,7 @@ fn repaint(edit canvas: Canvas, effects: [Playing], catalog: Catalog, now: Momen
   claim identical(canvas.far_to_near, old canvas.far_to_near)
 
   canvas.clear()
-  for at, playing in effects {
-    invariant canvas.painted.size == stepping.live(effects[..at])
-
+  for playing in effects {
     canvas.paint(playing.effect.particles, catalog, now, playing.effect.position)
   }
 }

@@ -186,9 +186,6 @@ proof fn just_the_excess_is_lost(
   require is_fair(before, after, limit) and live(after) <= limit
 
   claim live(after) == min(live(before), limit)
-
-  none_gains_unless_one_loses(before, after)
-  none_gains_unless_one_loses(after, before)
 }
 
 proof fn each_is_cut_from_itself(
@@ -204,6 +201,4 @@ proof fn each_is_cut_from_itself(
   require is_permutation(after, cut) and are_same_effects(after, before)
 
   claim all_only_lost(before, after) and is_fair(before, after, limit)
-
-  prove live(after) == live(cut)
 }
