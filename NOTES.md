@@ -29,7 +29,6 @@ Dropping is thinning. It's the one exception to rules 4, 7, 8 and 12, and only w
 - "Less important" means a lower priority, then farther, then played later. Effects within the camera's `near_distance` are equally near. The view has no part in it, so it doesn't decide whose reserve is met, or whose waiting emitters are dropped.
 - Reserved shares that don't all fit are met in order of importance, and every effect is still played. So an effect can fall below its share, but only to more important ones.
 - What the reserves leave goes to the effects that aren't hidden, and hidden ones share whatever those can't use. Each group shares by priority and distance.
-- A lower budget is shared among the live particles as a tick would share it, by the distances and hidden effects of the last tick, even one of no time. A pending move doesn't count yet.
 - What a lower budget evicts or drops is added to the reports of the next tick that isn't refused. An effect that it leaves with nothing plays until that tick ends, and a particle that it evicts doesn't make its effect seen.
 - A ball is in view unless it's wholly outside one of the camera's planes, and touching counts as in. A particle is a ball whose radius is its size.
 - An effect is seen in a tick if it has no radius, if the ball of that radius around its position is in view, or if one of its particles is in view where the last tick left it.

@@ -1,5 +1,5 @@
 # Particles
-Sparks, smoke and trails for a C++ engine, within a fixed budget of particles. The engine describes emitters and plays them as effects. Each tick gives it a list of the sprites in view, from far to near, and a report of what was thinned to fit.
+Sparks, smoke and trails for a C++ engine, within a budget of particles. The engine describes emitters and plays them as effects. Each tick gives it a list of the sprites in view, from far to near, and a report of what was thinned to fit.
 
 ## Using it
 ```cpp
@@ -54,6 +54,7 @@ out/particles.h documents each field and call. hosts/cpp/particles.hpp is a thin
 | `move_to`, `stop`, `is_playing` | Move a playing effect, end its emitters, or ask whether it has finished. |
 | `tick` | Moves the scene on, and returns the totals of its reports. |
 | `sprites`, `reports` | Lend the last tick's sprites, and a report for each effect. |
+| `set_budget`, `budget` | Change the budget while effects play, or ask what it is. |
 
 ## What the camera sees
 A camera may have up to six `planes`. Each has a `normal`, which points inward and has any length but 0, and an `offset`. A point p is inside it if normal·p + offset ≥ 0. A ball is *in view* unless it's wholly outside one of the planes, so with no planes, everything is.
@@ -79,11 +80,21 @@ An effect that was played with a `radius` is *hidden* in a tick if neither the b
 
 A thinned effect keeps its shape and gets sparser. Its childless emitters each keep about the same fraction of their particles, and a single flash is spared, a child's too. Particles that have a trail or start a child are thinned last. Its report counts the births that were `skipped`, and the particles that were `evicted` early.
 
+## Changing the budget
+Call `scene.set_budget(2000)` at any time between ticks, even in every frame, with any budget from 0 to 4,294,967,295. It's in force when the call returns, and so is the limit on waiting emitters that goes with it. `scene.budget()` says what it is. Designs stay defined, and effects play on from where they were. The call moves no time on and makes no births. `sprites` and `reports` still give the last tick's, but ask for them again, as after any change.
+
+**Raising it** gives the room to the births that come next. Those that were skipped aren't made up. A large budget takes no memory until it's used.
+
+**Lowering it** thins nothing if the scene still fits. Otherwise the call itself evicts the particles and drops the waiting emitters that don't fit, and the next tick's reports count them, even if it's a tick of no time.
+- The budget is shared as a tick would share it, by the last tick's distances and hidden effects. A pending move doesn't count yet. If you tick for a mirror, set the budget before that, or it goes by the mirror's camera.
+- Raising it again brings nothing back, even before the next tick. So work out a frame's budget first, and set it once.
+- Until the next tick, `sprites` still has the particles that were evicted, so it can be longer than the budget.
+
 ## Children that wait
 An emitter is *waiting* if a death started it and it still has births to come. A scene may have four waiting emitters for each particle of its budget, or 10,000 if that's more. Just the excess is dropped, from the least important effect first, hidden or not, and the reports count it as `dropped`. A dropped emitter makes no more births, and its particles live on. A played design's own emitters, trails, and a child's bursts that have no delay don't count, and are never dropped.
 
 A scene's memory still grows with:
-- its budget, and so with that limit
+- its budget, and so with that limit. The lists of sprites keep the most room that they've needed, even after the budget is lowered.
 - the designs that were defined, which are never freed
 - the effects that are playing, and their own emitters
 - the emitters in a trail's design, times the particles that carry it
@@ -103,11 +114,14 @@ slow/load.sh times one core of a busy, shared Xeon, with a budget of 100,000 tha
 
 A view saves sorting and drawing, but each live particle is still moved and tested, so a tick costs about the same.
 
+Raising the budget takes no time to speak of, and lowering it to one that the scene fits only counts its emitters. A call that has to evict goes over every particle, however few it takes. That adds about 2 ms for 100,000, or a third of a tick.
+
 A tick is run in steps that are no longer than the shortest life of any particle that's yet to be born. So keep lives longer than a frame, and limit the tick that follows a pause. An emitter takes a little time in each step until it ends, even while it has no particles. So a scene that's full of waiting ones takes about four times as long as one that has only particles.
 
 ## What's proved
-These hold for every call that returns. Each says where its proof stops. Here "thinned" means skipped or evicted, and not dropped.
-- **The budget.** Live particles never exceed it, children included, and no call changes it.
+These hold for every call that returns. Each says where its proof stops. Here "thinned" means skipped or evicted, and not dropped. What a lower budget took doesn't count as thinned or dropped in the next tick, though it's in that tick's reports.
+- **The budget.** Live particles never exceed it, children included. It's the one that the scene was made with or that was last set, and `budget` returns it.
+- **Setting the budget.** If it's no lower than it was, or the scene fits it, or no time has passed yet, nothing else changes. Otherwise just the excess of particles is evicted, as fairly as in a step of a tick, and none is born or expires. The clock, the designs, the last tick's sprites and reports, and each effect's id, priority and reserve stay as they were. That radii, pending moves and lingers carry over such a cut, that it drops no more waiting emitters than the new limit calls for, and that the next tick reports those, are only tested.
 - **Waiting emitters.** After any call, and after each step of a tick, they're within their limit. Each time that the excess is dropped, just the limit is left, nothing else is lost, each one is counted in its effect's report, and no effect loses one while a later one in the order of importance keeps any. That nothing else in a tick drops one is only tested.
 - **Reserved shares.** If an effect is thinned in a tick of any length, its live and expired particles add up to at least its reserve, or else to all the budget that more important effects can't have used for theirs. More important means a higher priority, then nearer, then played earlier, and an effect keeps the priority and reserve that `play` was given. Measuring the distance is only tested.
 - **Each step of a tick,** for which more is proved. An effect is only thinned if the budget is full and all that are served after it are within their reserves. Those are the lower priorities and every hidden effect, or for a hidden effect, the hidden ones of lower priority. It's only thinned below its own reserve if every less important effect has no particles at all.
@@ -131,7 +145,8 @@ Nothing proves that a tick ends, or checks that the engine's pointers are good. 
 - Random scenes that nest three deep have the same births as a model that has no ticks, play for just as long, and have exactly the same sprites after one tick as after many.
 - In crowded ones, a long tick reports just what its steps would as separate ticks, and each of those is fair, ties included.
 - Under random views, each effect is hidden just when a model says, and has just the model's sprites. With room in the budget, the particles are the same as with no view.
-- Which of its own particles a thinned effect keeps. Random effects are run with room and without, on uneven ticks, with lives that are fixed or vary, and through shortages that go on.
+- Under budgets that change at random, each cut leaves some of the same particles where they were, and the next tick reports just those that it took. Setting a budget that the scene fits, and then the old one again, changes no later sprite or report.
+- Which of its own particles a thinned effect keeps. A lower budget has one example. Random effects are run with room and without, on uneven ticks, with lives that are fixed or vary, and through shortages that go on.
   - In every tick that thins a parent, at most half of the childless particles are left. That doesn't count the one that each described emitter may keep.
   - Until a parent is thinned, childless emitters keep the same fraction, to within a few particles. Where lives vary, that allows for chance in which die first. It isn't checked just after room has come free.
   - A flash that's born while its emitter has no other is kept, whether it's the played design's, a death's or a trail's.
