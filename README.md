@@ -119,17 +119,33 @@ Raising the budget takes no time to speak of, and lowering it to one that the sc
 A tick is run in steps that are no longer than the shortest life of any particle that's yet to be born. So keep lives longer than a frame, and limit the tick that follows a pause. An emitter takes a little time in each step until it ends, even while it has no particles. So a scene that's full of waiting ones takes about four times as long as one that has only particles.
 
 ## What's proved
-These hold for every call that returns. Each says where its proof stops. Here "thinned" means skipped or evicted, and not dropped. What a lower budget took doesn't count as thinned or dropped in the next tick, though it's in that tick's reports.
+These hold for every call that returns. Here "thinned" means skipped or evicted, and not dropped. What a lower budget took is in the next tick's reports, but doesn't count below as that tick's doing. "More important" means a higher priority, then nearer, then played earlier.
+
 - **The budget.** Live particles never exceed it, children included. It's the one that the scene was made with or that was last set, and `budget` returns it.
-- **Setting the budget.** If it's no lower than it was, or the scene fits it, or no time has passed yet, nothing else changes. Otherwise just the excess of particles is evicted, as fairly as in a step of a tick, and none is born or expires. The clock, the designs, the last tick's sprites and reports, and each effect's id, priority and reserve stay as they were. That radii, pending moves and lingers carry over such a cut, that it drops no more waiting emitters than the new limit calls for, and that the next tick reports those, are only tested.
-- **Waiting emitters.** After any call, and after each step of a tick, they're within their limit. Each time that the excess is dropped, just the limit is left, nothing else is lost, each one is counted in its effect's report, and no effect loses one while a later one in the order of importance keeps any. That nothing else in a tick drops one is only tested.
-- **Reserved shares.** If an effect is thinned in a tick of any length, its live and expired particles add up to at least its reserve, or else to all the budget that more important effects can't have used for theirs. More important means a higher priority, then nearer, then played earlier, and an effect keeps the priority and reserve that `play` was given. Measuring the distance is only tested.
-- **Each step of a tick,** for which more is proved. An effect is only thinned if the budget is full and all that are served after it are within their reserves. Those are the lower priorities and every hidden effect, or for a hidden effect, the hidden ones of lower priority. It's only thinned below its own reserve if every less important effect has no particles at all.
-- **Hidden effects.** If an effect that isn't hidden is thinned in a tick of any length, the live and expired particles of all such effects, and what the hidden ones used of their reserves, add up to at least the budget. An effect is never hidden if it has no radius, or while its ball is in view. The rest of when it's hidden, by its particles and the linger, is only tested.
-- **The reports.** Each effect's live count changes by just its births, less what expired or was evicted. If a tick skipped or evicted anything, its live and expired particles add up to at least the budget. Adding the reports up into `tick`'s totals is only tested.
-- **Exact counts.** After any ticks, the births that have fallen due for a running emitter are its burst plus its rate times its running time, rounded up. For an effect that has no trails or children to start, a tick reports exactly those that fell due in it, as born or skipped. For another effect it reports at least those of the emitters that were already running, unless it had an eviction. Neither is claimed of an effect that had an emitter dropped in the tick, or of a `skipped` that has reached 2^63 - 1. An emitter only counts as over when it has no births to come. Rounding the rate to thousandths, and starting and stopping the right emitters at the right times, are only tested.
-- **The sprites.** As many are worked out as there are live particles. The list has each of those that's in view just once, and no other, and their distances never rise along it. The reports' `drawn` add up to its length. That each shows the right particle in the right place, and the geometry that says whether a ball is in view, are only tested.
+- **Sharing, in each step of a tick.** An effect is only thinned if the budget is full, and those that are served after it have no more than their reserves. Hidden effects are served after all the others, and within each group, lower priorities after higher ones. An effect is only thinned below its own reserve if every less important effect has no particles at all.
+- **Sharing, over a whole tick of any length.** Count an effect's particles that are live or that expired in the tick.
+  - If anything was thinned, the counts add up to at least the budget.
+  - If an effect that isn't hidden was thinned, they still do when a hidden effect counts only for what it used of its reserve.
+  - A thinned effect's count is at least its reserve, or else all that more important effects left of the budget after using theirs.
+- **Priorities and reserves.** An effect keeps those that `play` was given.
+- **Hidden effects.** An effect is never hidden if it has no radius, or while its ball is in view. Whether any other effect is hidden, by its particles and the linger, is only tested.
+- **Setting the budget.** Nothing else changes if the new one is no lower, or the scene fits it, or no time has passed yet. Otherwise just the excess of particles is evicted, by the rule for a step above, and none is born or expires. The clock, the designs, and the last tick's sprites and reports stay as they were. That the remaining particles and emitters play on as before, with any pending move and linger, is only tested.
+- **Waiting emitters.** They're within their limit after every call, and after each step of a tick. Dropping takes only waiting emitters, counts each one, and takes none from an effect while a less important one keeps any. That none is dropped while the limit has room, and that the next tick reports those that a lower budget dropped, are only tested.
+- **The reports.** Each effect's live count changes by just its births, less what expired or was evicted. Adding the reports up into `tick`'s totals is only tested.
+- **Exact counts.** However time is cut into ticks, a running emitter is due its burst, plus its rate times its running time, rounded up. It only counts as over when it has no births to come. A tick reports the births that fell due in it as born or skipped:
+  - exactly those, for an effect that has no trails or children to start
+  - at least those of the emitters that were already running, for any other effect that had no eviction
+
+  Neither is proved for an effect that had an emitter dropped in the tick, or whose `skipped` has reached 2^63 - 1.
+- **The sprites.** As many are worked out as there are live particles. The list has each of those that's in view just once, and no other, and their `distance` never rises along it. The reports' `drawn` add up to its length. That each shows the right particle in the right place is only tested.
 - **Refusals.** A call that's refused changes nothing. Which inputs are refused is only tested.
+
+Those rules rely on these jobs, which are only tested:
+- taking an emitter's burst, rate, delay, duration and lives from its description, and starting and stopping the right emitters at the right times
+- keeping track of an effect's position and radius once it's playing
+- measuring the distance to an effect or a sprite, and working out whether a ball is in view
+
+No proof says how effects of one priority split their part by distance, or which of its own particles and waiting emitters an effect keeps.
 
 It's also proved that **no description or number makes a call panic**: no index is out of range, no sum overflows, and no conversion fails. That leaves out what's in the next list.
 
