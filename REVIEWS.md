@@ -31,3 +31,34 @@ These may be deliberate, but each could hurt a game.
 - 600 random effects under falling budgets. None lost a parent. Their childless emitters kept their proportions to within 20 particles, and the two widest gaps came just after room had come free.
 - Paths against the exact formula, for drags from 0 to a billion. Directions that are tiny, huge, infinite or NaN, an empty design, curves that are freed after `define`, and README.md's example.
 - Bursts of 4,294,967,295 nested three deep, trails nested 1,000 deep, 200,000 tied effects, 5 million waiting emitters in one step, 1,000 cuts in a row, a cut of 10 million particles, and a tick of a day. The slowest took 7.5 s. I didn't run it out of memory.
+
+## 2027-01-07, at 9182d04
+One bug, which takes a crowded scene to show. This review looked where the one above didn't: at what each sprite shows, at moving effects and second cameras, at what one effect can do to another, and at the library inside an engine. The code hasn't changed since that review, and I didn't try its two bugs again. The defaults are the same as above.
+
+### Bugs
+**1. A less important effect can cancel a reserved effect's explosion, while the whole budget is free.**
+- Input: a budget of 2,500, so 10,000 emitters may wait. "Embers" is a design of ten emitters, each a burst of 1 that's delayed by 60 s and lives 1 s. Play these three together, and tick to 0.51 s.
+  - Priority 2: a burst of 1,000 that live 0.1 s, and start embers when they die. That fills the limit.
+  - Priority 1, with a reserve of 300: a rocket, which is a burst of 1 that lives 0.5 s. Its death starts one emitter that has no delay, a burst of 200, and a rate of 10 a second for 1 s. Its particles live 1 s.
+  - Priority 0: a burst of 1,000 that live 0.5 s, and start embers when they die.
+- Right answer: the rocket's effect has 201 live, and 1 dropped, which ends its stream. That's what it has when the third effect is left out, or has a burst of 999. README.md says that a child's bursts that have no delay are never dropped, and NOTES.md says that waiting emitters are counted at the end of each step, by when this burst has been born. And SPEC.md says that a less important effect can't cost an effect its reserved share. NOTES.md doesn't make dropping an exception to that rule.
+- What it did: 0 live, 0 skipped, 0 evicted and 1 dropped, and no particle in the whole scene. So the report has the same losses as when the explosion shows.
+- It's the same with ticks of 1 ms or 1/60 s. If the burst and the stream are described as two emitters, the 200 are born.
+
+### For the owner to decide
+These follow NOTES.md, but each could hurt a game. In the first three, the budget is 1,000, and a stream of priority 0 with no radius (2,000 a second, living 1 s) has filled it. The effect that loses has priority 5. In the second and third, the camera sees 90 degrees across, as in README.md's example.
+- **A second player loses the explosions that only they can see.** I followed README.md: the frame's tick, then `tick(0, other_camera)`, with a linger of 1 s. A burst of 200 with a radius of 2, played 10 in front of the second player and behind the first, had all 200 skipped. It has never been seen, so it doesn't linger. Another `tick(0, other_camera)` between `play` and the frame's tick saves all 200, but README.md doesn't say so. Distance is the first player's too: alone in a scene, two such streams that were each 10 from their own player kept 910 and 90, since the second was 100 from the first player.
+- **A tracer that leaves the view in its first tick draws nothing.** A stream of 10,000 a second for 10 ms, with a radius of 1, is played in the middle of the view and moved to (12, 0, 10). It's hidden, and all 100 are skipped. With no radius, 96 are drawn. README.md says that a moving effect's radius needn't cover its trail.
+- **A moving effect's delayed child is lost in the middle of the view.** A bomber with a radius of 2 moves 1 along x in each tick. It leaves a bomb at (0, 0, 10) that lives 0.5 s, and then starts a burst of 200. With no delay, all 200 are born. With a delay of 0.1 s and no linger, or of 2 s and a linger of 1 s, none is.
+- **A firework with a very small share loses its rocket, and keeps its launch smoke.** A design has a flash, bursts of 20 and 50, and then one rocket. On a budget of 3 it keeps one particle of each of the first three, so it never explodes, though those are gone 0.7 s before it would have. Rule 7 allows this.
+- **`play` and then `stop` before a tick shows nothing,** even of a burst that has no delay, and nothing is reported as skipped. A trigger that's tapped within one frame would have no muzzle flash.
+- **A curve's length has no limit, and costs time for each particle.** With 100,000 live, a tick took 7 ms with 2 keys in each curve, 28 ms with 256, and 102 ms with 1,024. An engine that bakes its curves into tables would meet this, and README.md's "Speed" doesn't mention it.
+- **An engine's struct that holds a `Scene` or an `EffectId` doesn't build with GCC 12's `-Werror`.** `struct Game { particles::Scene scene{5}; };` gets "declared with greater visibility than the type of its field". It builds with `-fvisibility=hidden`, which README.md doesn't mention.
+
+### Tried, and found right
+- 3,000 random nested scenes against a model that I wrote in C++, with moves, stops, refused ticks, ticks of no time and curves that have steps. A third began after 400 days. The position, size, color, age and distance of 416,688 sprites agreed, and so did each tick's counts of births and deaths.
+- 577 random effects, each with a reserve that covers it, had the same sprites alone as in a crowd of less important ones under a changing budget. In 202 of those scenes, emitters were dropped. None had a more important effect, as the bug above does.
+- Lives, speeds and directions are even and independent, for cones from 0.001 to pi, thinned or not. Streams that are thinned as far as a hundredth keep their spread of ages, with a few more of the youngest.
+- The sprites are the same to the bit if the engine flushes tiny floats to zero, rounds toward zero, traps on float exceptions or uses `-ffast-math`. So they are on a fiber, and with each tick on a new thread. A global `Scene` can be made before `main`, the archive links into a shared library, and Valgrind found no leak or bad access.
+- Memory stayed at 21 MB over 2 million played effects. 300,000 designs took 0.2 s to define.
+- The demo, with budgets of 0, 1 and 4,294,967,295, bad budgets, and a picture that can't be written. I had no Clang to try.
