@@ -1,5 +1,6 @@
 // Checks that a thinned firework keeps its rockets, and that their explosions are equally full.
 
+import random { Rng }
 import vectors { vec3 }
 import /particles { Camera, Cue, Scene }
 import /src/catalog { DesignId, Emitter }
@@ -61,4 +62,109 @@ test "five rockets whose stars crackle all burst" {
   var scene = Scene(200)
   pop = scene.define([burst_of(1, 100 * ms)])
   expect_five_explosions(edit scene, Emitter { ..stars_of(200), on_death: pop }, 35, 45)
+}
+
+// Random fireworks
+
+// What a firework's explosions have in common. Each has one of `designs`, or makes a new one.
+type Show { stars: Int, colors: Int, are_parents: Bool, designs: List<List<Emitter>> = [] }
+
+// Its stars outlive the test. If they're parents, they have a trail, a child or a grandchild.
+fn Show.draw_explosion(edit self, edit scene: Scene, edit rng: Rng) -> List<Emitter> {
+  if rng.chance(0.5) and rng.choice(@designs) is some(design) { return design }
+
+  var child = scene.define([burst_of(rng.between(1, 5), 100 * ms)])
+  if rng.chance(0.3) {
+    child = scene.define([Emitter { ..burst_of(3), on_death: child }])
+  }
+
+  puffs = scene.define([Emitter { ..lasting(100 * ms), rate: 20.0 }])
+  design = List.filled_by(@colors, _ => {
+    stars = stars_of(@stars / @colors, 10 * second)
+    if not @are_parents { return stars }
+    if rng.chance(0.5) {
+      Emitter { ..stars, trail: puffs }
+    } else {
+      Emitter { ..stars, on_death: child }
+    }
+  })
+
+  @designs.push(design)
+  design
+}
+
+// An emitter of rockets, and how many rockets and explosions it makes, later stages included.
+type Launch { emitter: Emitter, rockets: Int, explosions: Int }
+
+// Each rocket ends in an explosion, in more rockets, or in both.
+fn Show.draw_launch(edit self, edit scene: Scene, edit rng: Rng, most: Int) -> Launch {
+  has_stage = most >= 4 and rng.chance(0.3)
+  explodes = not has_stage or rng.chance(0.5)
+  var child = if explodes { @draw_explosion(edit scene, edit rng) } else { List<Emitter>() }
+  var rockets = 1, explosions = Int(explodes)
+  if has_stage {
+    stage = @draw_launch(edit scene, edit rng, most / 4)
+    child.push(stage.emitter)
+    rockets += stage.rockets
+    explosions += stage.explosions
+  }
+
+  count = rng.between(1, most)
+  in_burst = [0, count / 2, count][rng.below(3)]
+  emitter = Emitter {
+    ..burst_of(in_burst, 100 * ms),
+    max_life_us: [100 * ms, 300 * ms][rng.below(2)],
+    rate: F64(count - in_burst) * 5.0,
+    duration_us: 200 * ms,
+  }
+
+  Launch {
+    emitter: launching(emitter, scene.define(child)),
+    rockets: count * rockets,
+    explosions: count * explosions,
+  }
+}
+
+test "with room for a few stars each, every rocket bursts and is about as full" (seed: u64) {
+  var rng = random.new(seed), scene = Scene(0)
+  var show = Show {
+    stars: [120, 240, 2400, 2_400_000_000][rng.below(4)],
+    colors: [1, 1, 2, 3, 6][rng.below(5)],
+    are_parents: rng.chance(0.8),
+  }
+
+  launches = List.filled_by(rng.between(1, 3), _ => show.draw_launch(edit scene, edit rng, 16))
+  expected = launches.sum(launch => launch.explosions)
+
+  // Each color of each design needs room for the first star that it spares.
+  stars = expected * [3, 8, 40][rng.below(3)] + show.designs.size * show.colors
+  scene.set_budget(u32(launches.sum(launch => launch.rockets) + stars))
+  play(edit scene, launches.map(launch => launch.emitter))
+  run(edit scene, 1600 * ms, [20 * ms, 1600 * ms][rng.below(2)])
+
+  counts = explosions(scene)
+  expect counts.size == expected
+
+  // "About" is within 3, and one more for each color, whose first star may be spared.
+  mean = counts.sum() / expected
+  for count in counts { expect (count - mean).abs() <= 3 + show.colors }
+}
+
+test "with room for just its rockets, a firework loses none to another's stars" (seed: u64) {
+  var rng = random.new(seed), scene = Scene(0)
+  var show = Show { stars: 120, colors: rng.between(1, 3), are_parents: rng.chance(0.5) }
+  launches = List.filled_by(rng.between(1, 3), _ => show.draw_launch(edit scene, edit rng, 4))
+  play(edit scene, launches.map(launch => launch.emitter))
+
+  var roomy = particles.with_room(scene)
+  flying = List.filled_by(50, _ => {
+    _ = roomy.tick(20 * ms, camera)
+    roomy.sprites().filter(sprite => sprite.texture == rocket_texture)
+  })
+
+  scene.set_budget(u32(flying.map(rockets => rockets.size).max() else panic("there were ticks")))
+  for rockets in flying {
+    _ = scene.tick(20 * ms, camera)
+    expect scene.sprites().count(sprite => sprite.texture == rocket_texture) == rockets.size
+  }
 }
