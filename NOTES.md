@@ -2,6 +2,7 @@
 
 ## Open questions about the spec
 - What should setting the budget below what's in use do? No case shows it. The budget is in force at once and rules 1 and 10 always hold, so the call itself evicts and drops the excess, and the next tick reports it. So lowering the budget and raising it again before a tick still loses particles. Waiting for the next tick would spare those, but would break both rules until then.
+- Which parents are a firework's rockets, and which its stars? A description doesn't say, and it matters once a design has several kinds. So it goes by size, as the rules below say, and rockets are kept first. That suits rockets in stages, and beside a fountain of crackling sparks. But 50 stars that each burst into 60 count as rockets, so they're all kept before another kind's stars get any room.
 
 ## Rules that must always hold
 1. Live particles never exceed the budget, children included.
@@ -20,6 +21,7 @@
 14. Setting the budget that a scene already has changes nothing.
 15. A scene whose budget is set before its first tick behaves exactly like one that was made with that budget.
 16. Setting the budget moves no time on, makes no births, and leaves the last tick's sprites and reports as they were.
+17. While the budget has room for all of a firework's rockets and a few stars for each, every rocket bursts, and the explosions are about equally full.
 
 The budget is the one that was last set, from the moment that call returns.
 
@@ -40,7 +42,10 @@ Dropping is thinning. It's the one exception to rules 4, 7, 8 and 12, and only w
 - A skipped birth isn't made up later, even when its effect comes back into view or the budget is raised.
 - An evicted particle starts no child, and its trail ends. The births that those would have had aren't reported.
 - A single flash is the particle of a childless emitter that makes only one. Flashes are the last particles that an effect loses.
-- A childless emitter that makes more keeps its first particle beside thinned parents, unless it's in a trail.
+- A childless emitter that makes more keeps its first particle beside thinned parents, unless it's in a trail. A child's isn't kept at the cost of a rocket.
+- Where many parents start the same child, each parent's child keeps about the same fraction of its particles, whether or not those have children.
+- Parents are thinned a generation at a time, from the last, so none is lost to make room for a sibling's children. Rockets go after all other parents.
+- A rocket is a parent whose emitter has fewer at once than an emitter that a death starts, among all that it leads to. In the played design, it's enough that any of the design's emitters leads to one.
 - When many parents start the same child at once, its first particle is spared for one parent at a time, and the others are thinned like any particle.
 - Free room favors short lives, since it goes to the next births. Between an effect's bursts, smoke and flames that want the same can have 139 and 861.
 - A huge burst costs no more time or memory than its share does.

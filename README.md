@@ -78,7 +78,7 @@ An effect that was played with a `radius` is *hidden* in a tick if neither the b
 3. Where it runs out, the effects of that priority split it by distance. One that's twice as far gets half as many, and all within the camera's `near_distance` count as equally near.
 4. Hidden effects share whatever those can't use, in the same way.
 
-A thinned effect keeps its shape and gets sparser. Its childless emitters each keep about the same fraction of their particles, and a single flash is spared, a child's too. Particles that have a trail or start a child are thinned last. Its report counts the births that were `skipped`, and the particles that were `evicted` early.
+A thinned effect keeps its shape and gets sparser. Its childless emitters each keep about the same fraction of their particles, and a single flash is spared, a child's too. Particles that have a trail or start a child are thinned last, and a later generation of them before an earlier one. So a firework keeps its rockets, and thins all of their explosions alike. Its report counts the births that were `skipped`, and the particles that were `evicted` early.
 
 ## Changing the budget
 Call `scene.set_budget(2000)` at any time between ticks, even in every frame, with any budget from 0 to 4,294,967,295. It's in force when the call returns, and so is the limit on waiting emitters that goes with it. `scene.budget()` says what it is. Designs stay defined, and effects play on from where they were. The call moves no time on and makes no births. `sprites` and `reports` still give the last tick's, but ask for them again, as after any change.
@@ -165,6 +165,7 @@ Nothing proves that a tick ends, or checks that the engine's pointers are good. 
 - Which of its own particles a thinned effect keeps. A lower budget has one example. Random effects are run with room and without, on uneven ticks, with lives that are fixed or vary, and through shortages that go on.
   - In every tick that thins a parent, at most half of the childless particles are left. That doesn't count the one that each described emitter may keep.
   - Until a parent is thinned, childless emitters keep the same fraction, to within a few particles. Where lives vary, that allows for chance in which die first. It isn't checked just after room has come free.
+  - Random fireworks, with several kinds and stages of rocket, lose no rocket while there's room for them all. With room for three stars each, and one for each described emitter of stars, every rocket bursts, and the explosions are equally full to within a few stars.
   - A flash that's born while its emitter has no other is kept, whether it's the played design's, a death's or a trail's.
 - Random descriptions and calls that have NaNs, infinities and numbers at the limits are refused, or give finite sprites.
 - The split by distance agrees with handing out particles one at a time, at any scale of distance and `near_distance`. So does the split among hidden effects.

@@ -83,6 +83,8 @@ pub type Recipe {
   pub readonly max_life: Life,
   pub readonly on_death: Design?,
   pub readonly trail: Design?,
+  // About how many particles its design's earlier emitters have at once.
+  pub readonly ahead: u64,
 }
   claim @min_life <= @max_life and @schedule.delay <= max_time_us
   claim not @emitter.sizes.is_empty() and not @emitter.colors.is_empty()
@@ -104,6 +106,16 @@ fn Recipe.waiters_per_death(self) -> Size {
   most
 }
 
+// About the most particles that it has alive at once, each time that it's started.
+pub fn Recipe.at_once(self) -> Int { @schedule.count_before(@schedule.delay + @max_life) }
+
+pub fn Recipe.largest_explosion(self) -> Int {
+  var most = 0
+  if @on_death is some(child) { most = max(child.at_once, child.largest_explosion) }
+  if @trail is some(child) { most = max(most, child.largest_explosion) }
+  most
+}
+
 // A design's recipes are those from `first` up to `end`. Its shortest life includes its children's.
 pub data Design {
   first: Size,
@@ -114,6 +126,10 @@ pub data Design {
   waiters: Size = 0,
   // The most waiters that one death can start, of its particles or of any that come from them.
   waiters_per_death: Size = 0,
+  // The most particles that one of its emitters has at once.
+  at_once: Int = 0,
+  // The same, of any design that a death starts, among its particles or any that come from them.
+  largest_explosion: Int = 0,
 }
 
 pub type Catalog { pub readonly recipes: List<Recipe> = [], designs: List<Design> = [] }
@@ -140,9 +156,10 @@ pub fn Catalog.define(edit self, emitters: [Emitter]) -> DesignId fails BadEmitt
   claim @recipes.size >= old @recipes.size
     and every i in 0..old @recipes.size { identical(@recipes[i], (old @recipes)[i]) }
 
-  var recipes = List<Recipe>(), shortest_life: Life = max_time_us
+  var recipes = List<Recipe>(), shortest_life: Life = max_time_us, ahead: u64 = 0
   for at, emitter in emitters {
-    recipe = @check(emitter) catch field { fail BadEmitter { emitter: at, field } }
+    recipe = @check(emitter, ahead) catch field { fail BadEmitter { emitter: at, field } }
+    ahead = ahead +% u64(recipe.at_once())
     shortest_life = min(shortest_life, recipe.shortest_life())
     recipes.push(recipe)
   }
@@ -151,9 +168,20 @@ pub fn Catalog.define(edit self, emitters: [Emitter]) -> DesignId fails BadEmitt
   is_endless = recipes.any(recipe => recipe.schedule.is_endless())
   waiters = recipes.count(recipe => not recipe.schedule.is_over(1))
   waiters_per_death = recipes.map(recipe => recipe.waiters_per_death()).max() else 0
+  at_once = recipes.map(recipe => recipe.at_once()).max() else 0
+  largest_explosion = recipes.map(recipe => recipe.largest_explosion()).max() else 0
   @recipes.append(recipes)
-  end = @recipes.size
-  @designs.push(Design { first, end, shortest_life, is_endless, waiters, waiters_per_death })
+  @designs.push(Design {
+    first,
+    end: @recipes.size,
+    shortest_life,
+    is_endless,
+    waiters,
+    waiters_per_death,
+    at_once,
+    largest_explosion,
+  })
+
   DesignId { number: @designs.size }
 }
 
@@ -161,7 +189,7 @@ pub fn Catalog.design(self, id: DesignId) -> Design? {
   if 1 <= id.number <= @designs.size { @designs[id.number - 1] } else { none }
 }
 
-fn Catalog.check(self, emitter: Emitter) -> Recipe fails Field {
+fn Catalog.check(self, emitter: Emitter, ahead: u64) -> Recipe fails Field {
   claim if succeeds { result.has_children_within(@recipes.size) }
 
   schedule = check_schedule(emitter)
@@ -186,7 +214,7 @@ fn Catalog.check(self, emitter: Emitter) -> Recipe fails Field {
   trail = @child(emitter.trail, :trail)
 
   forces = Forces { acceleration: emitter.acceleration, drag: emitter.drag }
-  Recipe { emitter, schedule, forces, min_life, max_life, on_death, trail }
+  Recipe { emitter, schedule, forces, min_life, max_life, on_death, trail, ahead }
 }
 
 // A child has to be defined before its parent, so no design can contain itself.

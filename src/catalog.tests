@@ -8,7 +8,7 @@ test "each design gets its own id and recipes" {
   expect catalog.design(pair)
     == Design { first: 0, end: 2, shortest_life: 5 * ms, is_endless: false }
   expect catalog.design(single)
-    == Design { first: 2, end: 3, shortest_life: second, is_endless: true, waiters: 1 }
+    == Design { first: 2, end: 3, shortest_life: second, is_endless: true, waiters: 1, at_once: 1 }
   expect catalog.recipes[2].schedule.rate == 100
   expect catalog.design(DesignId { number: each(Int.min_value(), 0, 3) }) is none
 }

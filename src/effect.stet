@@ -7,10 +7,11 @@
 // has a rank, which is spread evenly among those born close together, and an effect keeps its
 // lowest ranks. It then has the same shape, only sparser.
 
+import arrays
 import ./budget { Count, Demand, capped, max_demand }
 import ./catalog { Catalog, Design, Life, Moment, max_time_us }
 import ./motion { Stroke, Vector }
-import ./particle { Particle, Rank, childless_rank, parent_rank }
+import ./particle { Particle, Rank, childless_rank }
 import ./schedule { Micros }
 import ./source { Children, Origin, Source, count_waiting, to_come }
 
@@ -73,7 +74,7 @@ spec fn are_same_but_for_ranks(a: [Source], b: [Source]) -> Bool {
 pub type Effect {
   pub readonly particles: List<Particle> = [],
   pub readonly sources: List<Source> = [],
-  children: Children = Children(),
+  children: Children,
   // Where it will be at the end of the next tick.
   pub readonly position: Vector,
   stroke: Stroke,
@@ -158,14 +159,9 @@ pub fn Effect.new(
   proved require id.number >= 0 and design.is_within(catalog.recipes.size)
 
   stroke = Stroke { from: position, to: position, start: now }
-  var effect = Effect { position, stroke, direction, report: Report { effect: id } }
-  origin = Origin {
-    anchor: :effect,
-    start: now,
-    seed: source.derive_seed(0, id.number),
-    lowest_rank: parent_rank,
-  }
-
+  children = Children(catalog, design)
+  var effect = Effect { children, position, stroke, direction, report: Report { effect: id } }
+  origin = Origin { anchor: :effect, start: now, seed: source.derive_seed(0, id.number) }
   source.start(edit effect.sources, design, origin)
   effect.sources.retain(source => not source.is_over(catalog, now))
   effect
@@ -491,9 +487,7 @@ inline fn Effect.list_candidates(
   grant: Count,
 ) -> List<Candidate> {
   proved require due == @wanted() - @particles.size
-  proved require every source in @sources {
-    source.recipe < catalog.recipes.size and source.origin.lowest_rank < childless_rank
-  }
+  proved require every source in @sources { source.recipe < catalog.recipes.size }
 
   claim min(due, grant) <= result.size <= due
   claim every candidate in result { candidate.is_due(@sources, catalog) }
@@ -503,61 +497,60 @@ inline fn Effect.list_candidates(
   var candidates = List<Candidate>()
   if grant == 0 { return candidates }
 
-  // Parents are sampled apart, so that no number of childless births can push one out.
-  var parents: i128 = 0
-  for at, source in @sources {
-    invariant parents == pending_in(@sources[..at], catalog, true)
-    invariant parents + pending_in(@sources[..at], catalog, false)
-      == @sources[..at].sum(each => each.due - each.next)
+  // The generation that would fill the grant is sampled apart from those before and after it, so
+  // that no number of later births can push out an earlier one.
+  var filling: Rank = childless_rank, strides = [1, 1, 1]
+  if due >= 2 * grant {
+    filling = generation_that_fills(@sources, catalog, grant)
+    var totals = [i128(0); 3]
+    for source in @sources {
+      if source.pending() > 0 {
+        totals[side_of(source, catalog, filling)] += source.pending()
+      }
+    }
 
-    if source.pending() > 0 and source.makes_parents(catalog) { parents += source.pending() }
+    strides = arrays.map(totals, total => max(capped(total) / grant, 1))
   }
 
-  parent_stride = max(capped(parents) / grant, 1)
-  prove 0 <= parents <= due
-  prove due - parents == pending_in(@sources, catalog, false)
-  childless_stride = max(capped(due - parents) / grant, 1)
-  spec var of_parents = 0
-  spec var of_childless = 0
   for at, edit source in @sources {
-    invariant candidates.size <= (old @sources)[..at].sum(each => each.due - each.next)
-    invariant candidates.size == of_parents + of_childless and of_parents >= 0 and of_childless >= 0
-    invariant of_parents * parent_stride >= pending_in((old @sources)[..at], catalog, true)
-    invariant of_childless * childless_stride >= pending_in((old @sources)[..at], catalog, false)
-
     if source.pending() == 0 { continue }
 
-    spec listed = candidates.size
-    stride = if source.makes_parents(catalog) { parent_stride } else { childless_stride }
+    stride = strides[side_of(source, catalog, filling)]
     for number in source.next..source.due by stride {
-      invariant (candidates.size - listed) * stride == number - source.next
-
       rank = source.take_rank(catalog, number, min(stride, source.due - number))
       candidates.push(Candidate { rank, source: at, number })
-    }
-
-    spec of_parents += if catalog.has_parent_at(source.recipe) {
-      candidates.size - listed
-    } else {
-      0
-    }
-
-    spec of_childless += if catalog.has_parent_at(source.recipe) {
-      0
-    } else {
-      candidates.size - listed
     }
   }
 
   candidates
 }
 
-spec fn pending_in(sources: [Source], catalog: Catalog, of_parents: Bool) -> Int {
-  sources.sum(source => if catalog.has_parent_at(source.recipe) == of_parents {
-    source.due - source.next
-  } else {
-    0
-  })
+// Returns the first generation whose pending births, with all earlier ones', are `grant` or more.
+fn generation_that_fills(sources: [Source], catalog: Catalog, grant: Count) -> Rank {
+  proved require every source in sources { source.recipe < catalog.recipes.size }
+
+  var parents = List<(Rank, Demand)>()
+  for source in sources {
+    if source.pending() == 0 { continue }
+    generation = source.generation(catalog)
+    if generation < childless_rank { parents.push((generation, source.pending())) }
+  }
+
+  parents.sort_by_int(((generation, _)) => generation)
+  var left = grant
+  for (generation, pending) in parents {
+    if pending >= left { return generation }
+    left -= pending
+  }
+
+  childless_rank
+}
+
+// Returns 0, 1 or 2, for a source that's before that generation, in it or after it.
+fn side_of(source: Source, catalog: Catalog, generation: Rank) -> Int {
+  proved require source.recipe < catalog.recipes.size
+
+  1 + (source.generation(catalog) - generation).sign()
 }
 
 // Returns how many of the `grant` lowest ranks belong to the living. Both lists are sorted by rank,

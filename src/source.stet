@@ -3,8 +3,9 @@
 import splitmix
 import ./budget { Demand }
 import ./catalog { Catalog, Design, Moment }
+import ./generations { Band, band_size }
 import ./motion { Stroke, Vector }
-import ./particle { Birth, Particle, Rank, childless_rank, flash_rank, parent_rank }
+import ./particle { Birth, Particle, Rank, childless_rank, flash_rank, parent_rank, star_rank }
 import ./schedule { Micros }
 
 part proofs/source
@@ -13,9 +14,8 @@ part proofs/source
 // living particle's path.
 pub type Anchor = effect | point(Vector) | particle(Particle)
 
-// What a design's sources have in common. `lowest_rank` is their parent's rank, and only a spared
-// first particle ranks below it. So a parent isn't thinned in favor of its other children.
-pub data Origin { anchor: Anchor, start: Micros, seed: u64, lowest_rank: Rank }
+// What a design's sources have in common.
+pub data Origin { anchor: Anchor, start: Micros, seed: u64 }
 
 pub type Source {
   pub readonly recipe: Size,
@@ -23,6 +23,8 @@ pub type Source {
   // The particles numbered from `next` up to `due` are pending: due, but not yet born.
   pub readonly next: Int = 0,
   pub readonly due: Int = 0,
+  // The ranks that it gives, if it makes parents. It's set when its first birth is due.
+  band: Band = parent_rank,
   // Where its next rank falls among those that it can give, in 2^64ths.
   fraction: u64 = 0,
   // Whether its first particle is spared, so that a single flash is kept.
@@ -32,7 +34,6 @@ pub type Source {
 // Says that it had begun by `now`, and that any particle which it rides on is one of the catalog's.
 pub spec fn Origin.fits(self, catalog: Catalog, now: Int) -> Bool {
   @start <= now
-    and @lowest_rank < childless_rank
     and if @anchor is :particle(parent) {
       parent.recipe < catalog.recipes.size and @start <= parent.dies
     }
@@ -50,22 +51,22 @@ const source_step: u64 = 0x6a09_e667_f3bc_c908
 
 // Ranks one effect's children. A child's emitter has a source for each parent, and is thinned as a
 // whole, so those sources mustn't all begin with the same ranks.
-pub type Children { by_recipe: Map<Size, NextSource> = Map() }
+pub type Children { bands: Map<Size, Band>, by_recipe: Map<Size, NextSource> = Map() }
 
-// What a childless recipe's next source begins with. Only one source at a time keeps its first
-// particle, or else an emitter that has many parents would keep more than its share.
+// What a recipe's next source begins with. Only one source at a time keeps its first particle, or
+// else an emitter that has many parents would keep more than its share.
 type NextSource { fraction: u64 = 0, keeps_first_from: Int = 0 }
 
 pub fn Origin.at_death(parent: Particle, catalog: Catalog) -> Origin {
   proved require parent.fits(catalog)
 
   anchor = Anchor.point(parent.position(catalog, parent.dies))
-  Origin { anchor, start: parent.dies, seed: derive_seed(parent.seed, 0), lowest_rank: parent.rank }
+  Origin { anchor, start: parent.dies, seed: derive_seed(parent.seed, 0) }
 }
 
 pub fn Origin.trailing(parent: Particle) -> Origin {
   anchor = Anchor.particle(parent)
-  Origin { anchor, start: parent.born, seed: derive_seed(parent.seed, 1), lowest_rank: parent.rank }
+  Origin { anchor, start: parent.born, seed: derive_seed(parent.seed, 1) }
 }
 
 // Says that `after` is `before`, and then a new source for each of the design's emitters.
@@ -89,17 +90,22 @@ pub fn start(edit sources: List<Source>, design: Design, origin: Origin) {
   }
 }
 
-pub fn Children.new() -> Children { Children {} }
+pub fn Children.new(catalog: Catalog, played: Design) -> Children {
+  proved require played.is_within(catalog.recipes.size)
 
-// Says where a childless source's ranks begin, once its first birth is due. If that were settled at
-// its start, a source that ends before any birth would leave a hole in the others' spread, and
-// could keep their flashes from being spared.
+  Children { bands: generations.bands(catalog, played) }
+}
+
+// Says where a source's ranks begin, once its first birth is due. If that were settled at its
+// start, a source that ends before any birth would leave a hole in the others' spread, and could
+// keep their flashes from being spared.
 pub fn Children.spread(edit self, edit source: Source, catalog: Catalog) {
   proved require source.recipe < catalog.recipes.size
 
   claim source.is_same_but_for_ranks(old source)
 
-  if source.origin.anchor is :effect or source.makes_parents(catalog) { return }
+  if @bands.get(source.recipe) is some(band) { source.band = band }
+  if source.origin.anchor is :effect { return }
 
   edit next = @by_recipe.get_or_insert(source.recipe, NextSource {})
   source.fraction = next.fraction
@@ -114,10 +120,11 @@ pub fn Children.spread(edit self, edit source: Source, catalog: Catalog) {
 
 pub fn Source.pending(self) -> Demand { @due - @next }
 
-pub fn Source.makes_parents(self, catalog: Catalog) -> Bool {
+// The lowest rank of its generation. Childless particles are all in the last one.
+pub fn Source.generation(self, catalog: Catalog) -> Rank {
   proved require @recipe < catalog.recipes.size
 
-  catalog.recipes[@recipe].is_parent()
+  if catalog.recipes[@recipe].is_parent() { @band } else { childless_rank }
 }
 
 pub spec fn Source.is_same_but_for_ranks(self, other: Source) -> Bool {
@@ -238,24 +245,29 @@ pub fn drop_waiting(edit sources: List<Source>, catalog: Catalog, now: Micros, e
 // would have had, or else they'd be thinned twice: once by the sample, and again by their ranks.
 pub fn Source.take_rank(edit self, catalog: Catalog, number: Int, weight: Int) -> Rank {
   require weight > 0
-  proved require @recipe < catalog.recipes.size and @origin.lowest_rank < childless_rank
+  proved require @recipe < catalog.recipes.size
 
   claim @is_same_but_for_ranks(old self)
   claim if catalog.has_parent_at(@recipe) { result < childless_rank }
+
+  // Each of an explosion's emitters carries on the ranks of those before it. If they all had the
+  // same ones, a sparse explosion would keep a particle of every emitter, or else of none.
+  recipe = catalog.recipes[@recipe]
+  if number == 0 and @origin.anchor is :point(_) {
+    @fraction = @fraction +% recipe.ahead / u64(weight) *% birth_step
+  }
 
   is_lowest = number == 0 and @keeps_first
   fraction = if is_lowest { 0 } else { @fraction / u64(weight) }
   @fraction = @fraction +% birth_step
 
-  recipe = catalog.recipes[@recipe]
-  if recipe.is_parent() {
-    return rank_between(@origin.lowest_rank, childless_rank, fraction)
-  }
-
+  if recipe.is_parent() { return rank_between(@band, @band + band_size, fraction) }
   if is_lowest and recipe.schedule.is_single() { return flash_rank }
 
-  // The first of many is kept with the parents, but one puff of a trail isn't worth a parent.
-  if is_lowest and @origin.anchor is not :particle(_) { return parent_rank }
+  // The first of many is kept with the parents. But an explosion's isn't worth a rocket, and one
+  // puff of a trail isn't worth any parent.
+  if is_lowest and @origin.anchor is :effect { return parent_rank }
+  if is_lowest and @origin.anchor is :point(_) { return star_rank }
   rank_between(childless_rank, 2 * childless_rank, fraction)
 }
 

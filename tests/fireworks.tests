@@ -64,6 +64,37 @@ test "five rockets whose stars crackle all burst" {
   expect_five_explosions(edit scene, Emitter { ..stars_of(200), on_death: pop }, 35, 45)
 }
 
+test "a large salvo isn't lost to the stars of a small one" {
+  var scene = Scene(200)
+  crackling = Emitter { ..stars_of(200), on_death: scene.define([burst_of(1)]) }
+  early = launching(burst_of(2, 500 * ms), scene.define([crackling]))
+  play(edit scene, [early, launching(burst_of(50), scene.define([stars_of(20)]))])
+  run(edit scene, second)
+  expect scene.sprites().count(sprite => sprite.texture == rocket_texture) == 50
+  expect explosions(scene).sum() == 150
+}
+
+test "a fountain of crackling sparks is thinned like the stars, and costs no rocket" {
+  var scene = Scene(200)
+  pop = scene.define([burst_of(1)])
+  rockets = launching(burst_of(5), scene.define([Emitter { ..stars_of(200), on_death: pop }]))
+  play(edit scene, [Emitter { ..burst_of(1000, 2 * second), on_death: pop }, rockets])
+  run(edit scene, 1500 * ms)
+  counts = explosions(scene)
+  expect counts.size == 5 and counts.all(count => 18 <= count <= 22)
+}
+
+test "the last of a thousand nested trails is thinned before any that it rides on" {
+  var scene = Scene(1100)
+  var rider = Emitter { ..stars_of(1_000_000), on_death: scene.define([burst_of(1)]) }
+  for _ in 0..1000 {
+    rider = Emitter { ..burst_of(1), trail: scene.define([rider]) }
+  }
+
+  play(edit scene, [rider])
+  expect scene.tick(10 * ms, camera).evicted == 0 and explosions(scene) == [100]
+}
+
 // Random fireworks
 
 // What a firework's explosions have in common. Each has one of `designs`, or makes a new one.
