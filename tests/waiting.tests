@@ -102,6 +102,18 @@ test "a child's burst that has no delay is never dropped" {
   expect run(edit scene, 500 * ms)[1] == Report { effect: id, live: 100, born: 200 }
 }
 
+test "a reserved explosion has its burst, though a less important effect's children come with it" {
+  var scene = Scene(2500)
+  embers = List.filled(10, one_after(60 * second))
+  _ = play(edit scene, burst_of(1000), embers, priority: 2)
+  explosion = scene.define([Emitter { ..burst_of(200, second), rate: 10.0, duration_us: second }])
+  design = scene.define([Emitter { ..burst_of(1, 500 * ms), on_death: explosion }])
+  id = scene.play(Cue { design, position: up, direction: up, priority: 1, reserved: 300 })
+  _ = play(edit scene, burst_of(each(1000, 999, 0), 500 * ms), embers)
+  expect run(edit scene, 510 * ms, each(10 * ms, ms, 510 * ms))[1]
+    == Report { effect: id, live: 201, born: 202, dropped: 1 }
+}
+
 test "a played design's own emitters and trails neither count nor are dropped" {
   var scene = piling_up()
   _ = run(edit scene, 3 * second)
