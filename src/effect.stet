@@ -460,7 +460,7 @@ pub fn Effect.waiting_at(self, catalog: Catalog, now: Micros) -> Size {
 
 // Drops the waiting emitters that don't fit in `room`, and returns how many are left.
 pub fn Effect.limit_waiting(edit self, catalog: Catalog, now: Micros, room: Size) -> Size {
-  proved require @fits(catalog, now)
+  proved require @fits(catalog, now) and source.no_waiter_is_behind(@sources, catalog, now)
 
   claim result == min(count_waiting(old @sources, catalog, now), room)
   claim result == count_waiting(@sources, catalog, now)

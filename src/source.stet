@@ -153,6 +153,13 @@ pub spec fn count_waiting(sources: [Source], catalog: Catalog, now: Int) -> Int 
   sources.sum(source => Int(source.waits_at(catalog, now)))
 }
 
+// Says that each one that's waiting has had the births that fell due before `now`.
+pub spec fn no_waiter_is_behind(sources: [Source], catalog: Catalog, now: Int) -> Bool {
+  every source in sources {
+    if source.waits_at(catalog, now) { source.next == source.count_at(catalog, now) }
+  }
+}
+
 pub spec fn are_some_of(kept: [Source], all: [Source]) -> Bool {
   every source in kept {
     any was in all { identical(source, was) }
@@ -205,6 +212,9 @@ pub fn Source.is_waiting(self, catalog: Catalog, now: Micros) -> Bool {
 pub fn drop_waiting(edit sources: List<Source>, catalog: Catalog, now: Micros, excess: Size) {
   proved require every source in sources { source.fits(catalog, now) }
   proved require excess <= count_waiting(sources, catalog, now)
+
+  // A dropped emitter has first had the births that were due, whether they happened or were skipped.
+  proved require no_waiter_is_behind(sources, catalog, now)
 
   claim sources.size == old sources.size - excess
   claim count_waiting(sources, catalog, now) == count_waiting(old sources, catalog, now) - excess

@@ -323,6 +323,9 @@ fn expire(edit effects: [Playing], catalog: Catalog, now: Moment, most: Size) {
 // Keeps the `most` waiting emitters of the most important effects, and drops the rest.
 fn drop_excess(edit effects: [Playing], catalog: Catalog, now: Moment, most: Size) {
   proved require all_fit(effects, catalog, now)
+  proved require every playing in effects {
+    source.no_waiter_is_behind(playing.effect.sources, catalog, now)
+  }
 
   claim all_fit(effects, catalog, now) and all_follow(old effects, effects, catalog)
   claim are_same_effects(effects, old effects)

@@ -196,3 +196,39 @@ test "just the excess is dropped, from the least important effects first" (seed:
 
   expect effects.all(effect => effect.waiting == 0)
 }
+
+// Every effect's parents die at the same moment, and start emitters that each have a burst, and
+// perhaps a stream whose second particle comes in a later tick.
+test "however many emitters start at once, each has its first births, dropped or not" (seed: u64) {
+  var rng = random.new(seed), budget = rng.between(2000, 2500)
+  var scene = Scene(u32(budget)), due = List<Int>(), reserves = List<Int>(), waiting = 0
+  for _ in 0..4 {
+    parents = [1, rng.between(1, 500), 500][rng.below(3)]
+    child = List.filled_by(rng.between(1, 30), _ => Emitter {
+      ..burst_of(rng.between(1, 3)),
+      delay_us: [0, 0, 500, 50 * ms][rng.below(4)],
+      rate: [0.0, 10.0, 10.0][rng.below(3)],
+      duration_us: second,
+    })
+
+    started = child.filter(emitter => emitter.delay_us < ms)
+    due.push(parents * started.sum(emitter => Int(emitter.burst) + Int(emitter.rate > 0.0)))
+    waiting += parents * child.count(emitter => emitter.rate > 0.0 or emitter.delay_us > ms)
+    reserves.push(parents)
+    _ = scene.play(Cue {
+      design: scene.define([Emitter { ..burst_of(parents), on_death: scene.define(child) }]),
+      position: up,
+      direction: up,
+      priority: i32(rng.below(3)),
+      reserved: u32(parents),
+    })
+  }
+
+  _ = scene.tick(100 * ms, camera)
+  totals = scene.tick(10 * ms, camera)
+  expect totals.live == min(due.sum(), budget) and totals.dropped == max(waiting - 10_000, 0)
+  for at, report in scene.reports() {
+    expect report.born + report.skipped == due[at]
+    expect report.live >= min(due[at], reserves[at])
+  }
+}
