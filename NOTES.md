@@ -22,6 +22,7 @@
 15. A scene whose budget is set before its first tick behaves exactly like one that was made with that budget.
 16. Setting the budget moves no time on, makes no births, and leaves the last tick's sprites and reports as they were.
 17. While the budget has room for all of a firework's rockets and a few stars for each, every rocket bursts, and the explosions are about equally full.
+18. A child's burst that has no delay is never lost to the limit on waiting emitters.
 
 The budget is the one that was last set, from the moment that call returns.
 
@@ -53,7 +54,7 @@ Dropping is thinning. It's the one exception to rules 4, 7, 8 and 12, and only w
 - A parent is a particle that has a trail or starts a child. An effect that has room for no more than its parents shows only those, and the first particles that are spared.
 - Waiting emitters are counted at the end of each step, as particles are. A step that would start more than the whole limit is shortened, down to 1 ms. So near the limit, a long tick can drop fewer than short ones would.
 - Of an effect's own waiting emitters, the newest of the commonest kinds are dropped first. So a delayed flash outlasts a pile of embers.
-- A dropped emitter makes no more births, and those that it would have had aren't reported. Its particles live on.
+- A dropped emitter has first had the births that fell due in that step, each born or reported as skipped. It makes no more, and those that it would have had aren't reported. Its particles live on.
 - A child's cones point in the played effect's direction. Its particles don't inherit their parent's velocity.
 - `stop` ends only the played design's own emitters. Living particles still trail and start children.
 - A design that's started by a death has to end by itself. A trail needn't, since it ends with its particle.

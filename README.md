@@ -91,12 +91,12 @@ Call `scene.set_budget(2000)` at any time between ticks, even in every frame, wi
 - Until the next tick, `sprites` still has the particles that were evicted, so it can be longer than the budget.
 
 ## Children that wait
-An emitter is *waiting* if a death started it and it still has births to come. A scene may have four waiting emitters for each particle of its budget, or 10,000 if that's more. Just the excess is dropped, from the least important effect first, hidden or not, and the reports count it as `dropped`. A dropped emitter makes no more births, and its particles live on. A played design's own emitters, trails, and a child's bursts that have no delay don't count, and are never dropped.
+An emitter is *waiting* if a death started it and it still has births to come. A scene may have four waiting emitters for each particle of its budget, or 10,000 if that's more. Just the excess is dropped, from the least important effect first, hidden or not, and the reports count it as `dropped`. They're counted at the end of a step, so a dropped emitter has first had the births that fell due in it, and a burst that has no delay is never lost this way. It makes no more births, and its particles live on. A played design's own emitters, trails, and a child's emitter that's only an undelayed burst don't count, and are never dropped.
 
 A scene's memory still grows with:
 - its budget, and so with that limit. The lists of sprites keep the most room that they've needed, even after the budget is lowered.
 - the designs that were defined, which are never freed
-- the effects that are playing, and their own emitters
+- the effects that are playing, times the emitters that their designs describe, children's included
 - the emitters in a trail's design, times the particles that carry it
 - for one step, the undelayed bursts in a child's design, times the deaths in that step
 

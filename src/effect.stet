@@ -241,21 +241,18 @@ pub fn Effect.expire(edit self, catalog: Catalog, now: Micros) -> List<Particle>
   parents
 }
 
-// Starts the child of a particle that has expired, and returns how many of its emitters will wait.
-pub fn Effect.start_child(
-  edit self,
-  catalog: Catalog,
-  parent: Particle,
-  now: ProofOnly<Micros>,
-) -> Size {
+// Starts the child of a particle that has expired, and returns how many of its emitters are still
+// waiting at `now`.
+pub fn Effect.start_child(edit self, catalog: Catalog, parent: Particle, now: Micros) -> Size {
   proved require @fits(catalog, now) and parent.fits(catalog) and parent.dies < now
 
   claim @fits(catalog, now) and identical(self, Effect { ..old self, sources: @sources })
   claim @tick_births(catalog) >= (old self).tick_births(catalog)
 
   child = catalog.recipes[parent.recipe].on_death else return 0
+  first = @sources.size
   source.start(edit @sources, child, Origin.at_death(parent, catalog))
-  child.waiters
+  @sources[first..].count(source => source.is_waiting(catalog, now))
 }
 
 // Finds the births that are due before `now`, and returns how many particles the effect would have
@@ -456,6 +453,17 @@ pub fn Effect.waiting_at(self, catalog: Catalog, now: Micros) -> Size {
   claim result == count_waiting(@sources, catalog, now)
 
   @sources.count(source => source.is_waiting(catalog, now))
+}
+
+// Says whether one of its waiting emitters has yet to have a birth that's due before `now`.
+pub fn Effect.has_waiter_behind(self, catalog: Catalog, now: Micros) -> Bool {
+  proved require @fits(catalog, now)
+
+  claim result == not source.no_waiter_is_behind(@sources, catalog, now)
+
+  @sources.any(
+    source => source.due_at(catalog, now) != source.next and source.is_waiting(catalog, now)
+  )
 }
 
 // Drops the waiting emitters that don't fit in `room`, and returns how many are left.

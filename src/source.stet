@@ -178,8 +178,16 @@ pub fn Source.advance(edit self, catalog: Catalog, now: Micros) {
 
   claim @due == @count_at(catalog, now) and identical(self, Source { ..old self, due: @due })
 
+  @due = @due_at(catalog, now)
+}
+
+pub inline fn Source.due_at(self, catalog: Catalog, now: Micros) -> Int {
+  proved require @fits(catalog, now)
+
+  claim result == @count_at(catalog, now)
+
   until = if @origin.anchor is :particle(parent) { min(now, parent.dies) } else { now }
-  @due = catalog.recipes[@recipe].schedule.count_before(until - @origin.start)
+  catalog.recipes[@recipe].schedule.count_before(until - @origin.start)
 }
 
 // Leaves behind the pending births, whether they happened or were skipped.
@@ -213,7 +221,8 @@ pub fn drop_waiting(edit sources: List<Source>, catalog: Catalog, now: Micros, e
   proved require every source in sources { source.fits(catalog, now) }
   proved require excess <= count_waiting(sources, catalog, now)
 
-  // A dropped emitter has first had the births that were due, whether they happened or were skipped.
+  // A dropped emitter has first had the births that were due, whether they happened or were
+  // skipped.
   proved require no_waiter_is_behind(sources, catalog, now)
 
   claim sources.size == old sources.size - excess

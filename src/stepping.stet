@@ -3,6 +3,7 @@
 import ./budget { Count, Distance, Request }
 import ./catalog { Catalog, Life, Moment, min_life_us }
 import ./effect { Effect, EffectId, Report }
+import ./particle { Particle }
 import ./reserves { Outcome, Terms, matters_less }
 import ./schedule
 import ./source
@@ -284,10 +285,9 @@ fn step(edit effects: [Playing], catalog: Catalog, now: Moment, limit: Count) {
   claim waiting(effects, catalog, now) <= max(4 * limit, 10_000)
 
   most = budget.most_waiting(limit)
-  expire(edit effects, catalog, now, most)
-
-  // A trail's births depend on which parents were born, so each level of nesting takes a round.
-  while share_round(edit effects, catalog, now, limit) {}
+  deaths = expire(edit effects, catalog, now)
+  start_children(edit effects, deaths, catalog, now, limit)
+  share(edit effects, catalog, now, limit)
 
   spec shared = effects
   prove is_fair(old effects, shared, limit) and all_follow(old effects, shared, catalog)
@@ -297,27 +297,55 @@ fn step(edit effects: [Playing], catalog: Catalog, now: Moment, limit: Count) {
   }
 }
 
-// Removes the particles whose lives have ended, and starts their children. A burst can start far
-// more than `most` waiting emitters at once, so the excess is dropped before it can fill memory.
-fn expire(edit effects: [Playing], catalog: Catalog, now: Moment, most: Size) {
+// The particles of the effect at this position that have expired, and have a child to start.
+type Deaths { at: Size, parents: List<Particle> }
+
+// Removes the particles whose lives have ended.
+fn expire(edit effects: [Playing], catalog: Catalog, now: Moment) -> List<Deaths> {
   proved require all_fit(effects, catalog, now)
 
   claim all_fit(effects, catalog, now) and all_follow(old effects, effects, catalog)
   claim are_same_effects(effects, old effects) and none_was_thinned(old effects, effects)
 
-  var started = 0
-  for at in 0..effects.size {
-    invariant all_fit(effects, catalog, now) and all_follow(old effects, effects, catalog)
+  var deaths = List<Deaths>()
+  for at, edit playing in effects {
+    parents = playing.effect.expire(catalog, now)
+    if not parents.is_empty() { deaths.push(Deaths { at, parents }) }
+  }
 
-    parents = effects[at].effect.expire(catalog, now)
+  deaths
+}
+
+// A burst can start far more waiting emitters at once than the limit, so the excess is dropped
+// before it can fill memory. If any of them has births due, the budget is shared first.
+fn start_children(
+  edit effects: [Playing],
+  deaths: [Deaths],
+  catalog: Catalog,
+  now: Moment,
+  limit: Count,
+) {
+  most = budget.most_waiting(limit)
+  var started = 0
+  for Deaths { at, parents } in deaths {
     for parent in parents {
-      started += effects[at].effect.start_child(catalog, parent, proof_only(now))
-      if started > most {
-        drop_excess(edit effects, catalog, now, most)
-        started = 0
+      started += effects[at].effect.start_child(catalog, parent, now)
+      if started <= most { continue }
+
+      if effects.any(playing => playing.effect.has_waiter_behind(catalog, now)) {
+        share(edit effects, catalog, now, limit)
       }
+
+      drop_excess(edit effects, catalog, now, most)
+      started = 0
     }
   }
+}
+
+// Makes or skips all of the births that are due.
+fn share(edit effects: [Playing], catalog: Catalog, now: Moment, limit: Count) {
+  // A trail's births depend on which parents were born, so each level of nesting takes a round.
+  while share_round(edit effects, catalog, now, limit) {}
 }
 
 // Keeps the `most` waiting emitters of the most important effects, and drops the rest.

@@ -82,6 +82,25 @@ void needs_little_memory_for_children_that_it_drops() {
   CHECK(peak_megabytes() - before < 60);
 }
 
+// The same, but each emitter has two births to make or skip before it's dropped.
+void needs_little_memory_for_the_births_of_children_that_it_drops() {
+  long before = peak_megabytes();
+  for (int effects : {1, 100}) {
+    Scene scene(10'000);
+    Emitter smoke = spray(1, 10), sparks = spray(10'000 / effects, 0);
+    smoke.duration_us = {true, second};
+    sparks.on_death = {true, scene.define(std::vector(200, smoke))};
+    DesignId design = scene.define({sparks});
+    for (int i = 0; i < effects; i++) scene.play({.design = design, .direction = up});
+    scene.tick(second, camera);
+
+    Totals totals = scene.tick(10'000, camera);
+    CHECK(totals.live == 10'000 && totals.born + totals.skipped == 2 * 200 * 10'000);
+    CHECK(totals.dropped == 200 * 10'000 - 40'000);
+  }
+  CHECK(peak_megabytes() - before < 60);
+}
+
 void needs_no_memory_for_a_budget_that_it_does_not_use() {
   long before = peak_megabytes();
   Scene scene(10);
@@ -223,10 +242,11 @@ void counts_an_absurd_demand() {
 }  // namespace
 
 int main() {
-  // These three are first, since a higher peak would hide their own.
+  // These four are first, since a higher peak would hide their own.
   needs_no_memory_for_a_budget_that_it_does_not_use();
   needs_no_more_memory_for_a_long_tick();
   needs_little_memory_for_children_that_it_drops();
+  needs_little_memory_for_the_births_of_children_that_it_drops();
   fills_sprites_from_far_to_near();
   keeps_the_budget_and_the_reserve();
   changes_the_budget_while_an_effect_plays();
