@@ -216,6 +216,71 @@ test "a tick of no time sees effects and lists sprites, and thins nothing" {
   expect scene.sprites().size == 800 and totals.skipped + totals.evicted == 0
 }
 
+// Moving effects
+
+const right_angle = with_planes([
+  ViewPlane { normal: vec3(1.0, 0.0, 1.0), offset: 0.0 },
+  ViewPlane { normal: vec3(-1.0, 0.0, 1.0), offset: 0.0 },
+])
+
+fn across(x: F32) -> Vector { vec3(x, 0.0, 10.0) }
+
+// A stream has filled its budget of 1,000.
+fn full_scene() -> Scene {
+  var scene = Scene(1000)
+  _ = play(edit scene, Emitter { ..lasting(second), rate: 2000.0 }, ahead, radius: none)
+  for _ in 0..200 { _ = scene.tick(10 * ms, right_angle) }
+  scene
+}
+
+// Plays a tracer, moves it in one tick, and returns its report.
+fn fire_tracer(from: F32, to: F32, length: Int = 10 * ms) -> Report {
+  var scene = full_scene()
+  tracer = Emitter { ..lasting(second), rate: 10_000.0, duration_us: 10 * ms }
+  scene.move_to(play(edit scene, tracer, across(from), priority: 5, radius: 1.0), across(to))
+  _ = scene.tick(length, right_angle)
+  scene.reports()[1]
+}
+
+test "an effect is seen if its ball is in view along its move" {
+  expect fire_tracer(0.0, 12.0) is Report { hidden: false, born: 100, drawn: 96, .. }
+  expect fire_tracer(-12.0, 12.0) is Report { hidden: false, born: 100, drawn: 95, .. }
+  expect fire_tracer(12.0, 30.0) is Report { hidden: true, skipped: 100, .. }
+}
+
+test "a tick of no time looks only at where a move ends" {
+  expect fire_tracer(each(0.0, -12.0), 12.0, 0).hidden
+  expect not fire_tracer(12.0, 0.0, 0).hidden
+}
+
+// Plays a bomber that flies on from `x`, and returns its reports up to its bomb's delayed burst.
+fn fly_bomber(x: F32, delay_us: Int, linger_us: Int = 0, reserved: u32 = 0) -> List<Report> {
+  var scene = full_scene()
+  explosion = scene.define([Emitter { ..burst_of(200, second), delay_us }])
+  bomb = Emitter { ..burst_of(1, 500 * ms), on_death: explosion }
+  id = play(edit scene, bomb, across(x), priority: 5, reserved: reserved)
+  List.filled_by(51 + delay_us / (10 * ms), tick => {
+    scene.move_to(id, across(x + F32(tick + 1)))
+    _ = scene.tick(10 * ms, lingering(right_angle, linger_us))
+    scene.reports()[1]
+  })
+}
+
+test "an effect is seen while one of its emitters waits in view" {
+  (delay, linger) = each((100 * ms, 0), (2 * second, second))
+  reports = fly_bomber(0.0, delay, linger)
+  expect not reports.any(report => report.hidden)
+  expect reports.last() is some(Report { live: 200, drawn: 200, .. })
+}
+
+test "an emitter that waits out of view doesn't make its effect seen" {
+  reports = fly_bomber(20.0, 100 * ms, reserved: 1)
+  expect reports.all(report => report.hidden)
+  expect reports.last() is some(Report { born: 1, skipped: 199, .. })
+}
+
+// Waiting emitters
+
 // Runs ticks for `time`, and returns how many emitters each of two effects had dropped.
 fn run(edit scene: Scene, time: Int) -> [Int; 2] {
   var dropped = [0, 0]
