@@ -257,10 +257,11 @@ export fn Scene.tick(edit self, elapsed_us: Int, camera: Camera) -> Totals fails
     reserves.hidden_came_last(outcomes(old @effects, camera, @reports), @budget)
   }
 
-  // An effect is never hidden while its ball is in view, or if it has none.
+  // An effect is never hidden if it has no ball, if that's in view along its move, or if one of its
+  // emitters is waiting in view.
   claim if succeeds {
     @reports.size == old @effects.size and every i in 0..@reports.size {
-      not @reports[i].hidden or (old @effects)[i].has_ball_outside(View(camera.planes))
+      not @reports[i].hidden or (old @effects)[i].may_be_hidden(View(camera.planes), elapsed_us)
     }
   }
 
@@ -332,7 +333,10 @@ fn begin_tick(
 ) {
   proved require start <= end and painted.size == stepping.live(effects)
 
-  claim every i in 0..effects.size { has_begun(effects[i], (old effects)[i], camera, view, end) }
+  claim every i in 0..effects.size { has_begun(effects[i], (old effects)[i], camera, end) }
+  claim every i in 0..effects.size {
+    not effects[i].is_hidden or (old effects)[i].may_be_hidden(view, end - start)
+  }
 
   var first = 0
   for at, edit playing in effects {
@@ -347,13 +351,12 @@ fn begin_tick(
   }
 }
 
-spec fn has_begun(playing: Playing, was: Playing, camera: Camera, view: View, end: Int) -> Bool {
+spec fn has_begun(playing: Playing, was: Playing, camera: Camera, end: Int) -> Bool {
   playing.terms() == terms_of(was, camera, playing.is_hidden)
     and playing.has_contents_of(was)
     and playing.effect.report == was.effect.report
     and playing.effect.evicted_before_tick == was.effect.report.evicted
     and playing.effect.tick_end() == end
-    and (not playing.is_hidden or was.has_ball_outside(view))
 }
 
 // Takes each effect's report, and lists the sprites that are in view.

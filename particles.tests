@@ -16,6 +16,14 @@ fn Scene.define_burst(edit self, burst: u32) -> DesignId {
 // A copy whose next tick thins nothing.
 pub fn with_room(scene: Scene) -> Scene { Scene { ..scene, budget: u32.max_value() } }
 
+// Where the deaths were, that started those of an effect's emitters which are still running.
+pub fn waiting_points(scene: Scene, id: EffectId) -> List<Vector> {
+  at = scene.find(id) else return []
+  scene.effects[at].effect.sources.filter_map(source => {
+    if source.origin.anchor is :point(point) { point } else { none }
+  })
+}
+
 fn Scene.live_counts(self) -> List<Int> { @reports().map(report => report.live) }
 
 test "a new, important effect takes another's particles, down to its reserve" {

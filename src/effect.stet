@@ -77,7 +77,7 @@ pub type Effect {
   children: Children,
   // Where it will be at the end of the next tick.
   pub readonly position: Vector,
-  stroke: Stroke,
+  pub readonly stroke: Stroke,
   direction: Vector,
   // What has happened since the last report was taken. Its `live` is still that report's.
   pub readonly report: Report,

@@ -47,8 +47,15 @@ pub fn Playing.look(
   }
 }
 
-pub spec fn Playing.has_ball_outside(self, view: View) -> Bool {
-  @radius is some(radius) and not view.has_ball(@effect.position, radius)
+// Says that its ball stays out of view in a tick of this length that's about to begin, and that no
+// emitter that a death started is in view.
+pub spec fn Playing.may_be_hidden(self, view: View, length: Int) -> Bool {
+  radius = @radius else return false
+  not view.has_ball(@effect.position, radius)
+    and (length == 0 or view.shuts_out(@effect.stroke.to, @effect.position, radius))
+    and every each in @effect.sources {
+      if each.origin.anchor is :point(point) { not view.has_ball(point, 0.0) }
+    }
 }
 
 fn Playing.is_seen(self, view: View, painted: [Sprite]) -> Bool {

@@ -40,5 +40,16 @@ pub fn View.is_everything(self) -> Bool { @sides.is_empty() }
 
 // A ball is in view unless it's wholly outside one of the planes.
 pub inline fn View.has_ball(self, center: Vector, radius: F32) -> Bool {
-  @sides.all(side => side.normal.dot(center.to_f64()) + side.offset >= -side.normal_length * radius)
+  @sides.all(side => side.has_ball(center, radius))
+}
+
+// Says that a ball is wholly outside one and the same plane at both ends of a move.
+pub spec fn View.shuts_out(self, from: Vector, to: Vector, radius: F32) -> Bool {
+  any side in @sides {
+    not side.has_ball(from, radius) and not side.has_ball(to, radius)
+  }
+}
+
+inline fn Side.has_ball(self, center: Vector, radius: F32) -> Bool {
+  @normal.dot(center.to_f64()) + @offset >= -@normal_length * radius
 }

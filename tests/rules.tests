@@ -253,6 +253,13 @@ fn is_in_view(eye: Camera, center: Vector, radius: F32) -> Bool {
   })
 }
 
+fn passes_view(eye: Camera, from: Vector, to: Vector, radius: F32) -> Bool {
+  eye.planes.all(plane => {
+    side = Camera { ..eye, planes: [plane] }
+    is_in_view(side, from, radius) or is_in_view(side, to, radius)
+  })
+}
+
 // Plays random designs whose particles grow, and whose texture is the effect's number.
 fn play_marked(edit scene: Scene, edit rng: Rng, number: Int) -> Played {
   earlier = 3 * (number - 1)
@@ -330,8 +337,11 @@ test "under any views and budgets, a crowded scene hides, draws and thins what i
       set_and_count(edit scene, edit played, budget)
     }
 
+    var were_at = played.map(effect => effect.cue.position)
     if played.size < 2 or rng.chance(0.3) {
-      played.push(play_marked(edit scene, edit rng, played.size + 1))
+      effect = play_marked(edit scene, edit rng, played.size + 1)
+      were_at.push(effect.cue.position)
+      played.push(effect)
     } else {
       edit chosen = played[rng.below(played.size)]
       chosen.cue.position.z = F32(rng.between(1, 4))
@@ -340,6 +350,7 @@ test "under any views and budgets, a crowded scene hides, draws and thins what i
 
     (eye, length) = (draw_camera(edit rng), rng.below(3) * shortest_life / 2)
     shown_before = sprites_in_view(scene, eye)
+    waiting_at = played.map(effect => particles.waiting_points(scene, effect.id))
     totals = scene.tick(length, eye)
     expect scene.sprites() == sprites_in_view(scene, eye)
     expect totals.drawn == scene.sprites().size
@@ -352,8 +363,11 @@ test "under any views and budgets, a crowded scene hides, draws and thins what i
       (effect.live, effect.cut) = (report.live, 0)
       expect report.drawn == scene.sprites().count(sprite => sprite.texture == effect.id.number)
 
+      to = effect.cue.position
+      from = if length > 0 { were_at[effect.id.number - 1] } else { to }
       is_seen = effect.cue.radius is none
-        or (effect.cue.radius is some(radius) and is_in_view(eye, effect.cue.position, radius))
+        or (effect.cue.radius is some(radius) and passes_view(eye, from, to, radius))
+        or waiting_at[effect.id.number - 1].any(point => is_in_view(eye, point, 0.0))
         or shown_before.any(sprite => sprite.texture == effect.id.number)
       lingers = effect.last_seen is some(end) and now < end + eye.linger_us
       expect report.hidden == not (is_seen or lingers)
@@ -391,6 +405,29 @@ test "while the budget has room, the view changes no particle" (seed: u64) {
     totals = viewed.tick(length, draw_camera(edit rng))
     expect Totals { ..totals, drawn: totals.live } == plain.tick(length, camera)
     expect all_sprites(viewed) == plain.sprites()
+  }
+}
+
+// Its particles are points that stay where they're born, so a radius of 0 covers them all.
+test "however an effect moves, it's never hidden in a tick that it has something to show" (
+  seed: u64,
+) {
+  var rng = random.new(seed)
+  designs = draw_designs(edit rng, 30 * ms).map(emitters => emitters.map(emitter => Emitter {
+    ..emitter,
+    max_speed: 0.0,
+    acceleration: vec3(0.0, 0.0, 0.0),
+    sizes: [SizeKey { at: 0.0, size: 0.0 }],
+  }))
+
+  var scene = scene_with(designs, 10_000)
+  id = scene.play(Cue { ..outermost, position: draw_place(edit rng, 6), radius: 0.0 })
+  eye = Camera { ..draw_camera(edit rng), linger_us: 0 }
+  for _ in 0..30 {
+    if not scene.is_playing(id) { break }
+    if rng.chance(0.5) { scene.move_to(id, draw_place(edit rng, 6)) }
+    drawn = scene.tick(rng.below(3) * shortest_life / 2, eye).drawn
+    expect drawn == 0 or not scene.reports()[0].hidden
   }
 }
 
