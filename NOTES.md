@@ -34,7 +34,8 @@ Dropping is thinning. It's the one exception to rules 4, 7, 8 and 12, and only w
 - What the reserves leave goes to the effects that aren't hidden, and hidden ones share whatever those can't use. Each group shares by priority and distance.
 - What a lower budget evicts or drops is added to the reports of the next tick that isn't refused. An effect that it leaves with nothing plays until that tick ends, and a particle that it evicts doesn't make its effect seen.
 - A ball is in view unless it's wholly outside one of the camera's planes, and touching counts as in. A particle is a ball whose radius is its size.
-- An effect is seen in a tick if it has no radius, if the ball of that radius around its position is in view, or if one of its particles is in view where the last tick left it.
+- An effect is seen in a tick if it has no radius, if the ball of that radius is in view along its move, if one of its particles is in view where the last tick left it, or if one of its emitters that's waiting as the tick begins is at a point that's in view.
+- A ball is in view along a move unless it's wholly outside one and the same plane at both ends. A tick of no time looks only at where the move ends.
 - An effect that isn't seen is hidden for the whole tick, unless the tick begins less than its camera's linger after the end of the last tick that saw it. One that has never been seen doesn't linger.
 - A particle that's out of view lives on, counts against the budget, and trails and starts children. The view doesn't decide which of its own particles a thinned effect keeps.
 - A child has no priority or share of its own. Its particles count as those of the played effect that it came from.

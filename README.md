@@ -61,11 +61,16 @@ A camera may have up to six `planes`. Each has a `normal`, which points inward a
 
 A particle is a ball whose radius is its size, and only those in view get sprites. The others live on, and count against the budget. If you draw a sprite larger than that ball, as a square's corners are, move the planes out a little.
 
-An effect that was played with a `radius` is *hidden* in a tick if neither the ball of that radius around its position, nor any of its particles where the last tick left them, is in view. It isn't hidden until the camera's `linger_us` has passed since the last tick that saw it. Each report says whether its effect was `hidden`, and how many of its particles were `drawn`.
+An effect that was played with a `radius` is *hidden* in a tick if none of these is in view:
+- the ball of that radius, along the effect's move. It's out of view only if it's wholly outside one and the same plane at both ends. A tick of no time looks only at where the move ends.
+- any of its particles, where the last tick left them
+- the point of any of its emitters that's waiting as the tick begins
+
+It isn't hidden until the camera's `linger_us` has passed since the last tick that saw it. Each report says whether its effect was `hidden`, and how many of its particles were `drawn`.
 
 **Choosing a radius.** Take the farthest that its particles get from its position, children's included, and add their size. With no drag, a particle goes at most speed × life + acceleration × life² / 2.
 - If it's too small, an effect that's just off screen can be thinned to nothing, and then the smoke that would have drifted into view is never born. If it's too large, the effect only keeps its share when it needn't.
-- A moving effect's radius needn't cover the trail that it has left, since those particles are seen for themselves.
+- A moving effect's radius needn't cover its move, the trail that it has left or the children that wait there, since those are seen for themselves. A waiting emitter counts only as a point, so use a linger for one that may be just off screen.
 - Give no radius to an effect that should never be hidden. To keep some of a hidden one for when the player turns around, give it a reserve.
 
 **Choosing a linger.** Make it as long as a glance away, such as half a second to two seconds. Skipped births aren't made up, so a stream that was stripped takes a particle's life to fill again, and a burst never does. A longer linger spends more of the budget on what was last seen a while ago. It's 0 by default.
@@ -128,7 +133,7 @@ These hold for every call that returns. Here "thinned" means skipped or evicted,
   - If an effect that isn't hidden was thinned, they still do when a hidden effect counts only for what it used of its reserve.
   - A thinned effect's count is at least its reserve, or else all that more important effects left of the budget after using theirs.
 - **Priorities and reserves.** An effect keeps those that `play` was given.
-- **Hidden effects.** An effect is never hidden if it has no radius, or while its ball is in view. Whether any other effect is hidden, by its particles and the linger, is only tested.
+- **Hidden effects.** An effect is never hidden if it has no radius, if its ball is in view along its move, or if one of its waiting emitters is at a point in view. Whether any other effect is hidden, by its particles and the linger, is only tested.
 - **Setting the budget.** Nothing else changes if the new one is no lower, or the scene fits it, or no time has passed yet. Otherwise just the excess of particles is evicted, by the rule for a step above, and none is born or expires. The clock, the designs, and the last tick's sprites and reports stay as they were. That the remaining particles and emitters play on as before, with any pending move and linger, is only tested.
 - **Waiting emitters.** They're within their limit after every call, and after each step of a tick. Dropping takes only waiting emitters, counts each one, and takes none from an effect while a less important one keeps any. That none is dropped while the limit has room, and that the next tick reports those that a lower budget dropped, are only tested.
 - **The reports.** Each effect's live count changes by just its births, less what expired or was evicted. Adding the reports up into `tick`'s totals is only tested.
@@ -160,7 +165,7 @@ Nothing proves that a tick ends, or checks that the engine's pointers are good. 
 ## What's only tested
 - Random scenes that nest three deep have the same births as a model that has no ticks, play for just as long, and have exactly the same sprites after one tick as after many.
 - In crowded ones, a long tick reports just what its steps would as separate ticks, and each of those is fair, ties included.
-- Under random views, each effect is hidden just when a model says, and has just the model's sprites. With room in the budget, the particles are the same as with no view.
+- Under random views, each effect is hidden just when a model says, and has just the model's sprites. With room in the budget, the particles are the same as with no view. One whose particles stay still is never hidden in a tick that draws any, however it moves.
 - Under budgets that change at random, each cut leaves some of the same particles where they were, and the next tick reports just those that it took. Setting a budget that the scene fits, and then the old one again, changes no later sprite or report.
 - Which of its own particles a thinned effect keeps. A lower budget has one example. Random effects are run with room and without, on uneven ticks, with lives that are fixed or vary, and through shortages that go on.
   - In every tick that thins a parent, at most half of the childless particles are left. That doesn't count the one that each described emitter may keep.

@@ -24,8 +24,8 @@ pub data Cue {
   priority: i32 = 0,
   // How many particles it can keep from every less important effect.
   reserved: u32 = 0,
-  // How far its particles reach from its position. It's hidden while neither that ball nor any of
-  // its particles is in view. With none, it's never hidden.
+  // How far its particles reach from its position. It's hidden while that ball is out of view
+  // all along its move, as are its particles and waiting emitters. With none, it's never hidden.
   radius: F32? = none,
 }
 

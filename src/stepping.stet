@@ -3,6 +3,7 @@
 import ./budget { Count, Distance, Request }
 import ./catalog { Catalog, Life, Moment, min_life_us }
 import ./effect { Effect, EffectId, Report }
+import ./motion { Stroke }
 import ./particle { Particle }
 import ./reserves { Outcome, Terms, matters_less }
 import ./schedule
@@ -29,8 +30,8 @@ pub data Playing {
   last_seen: Moment? = none,
 }
 
-// Decides whether it's hidden in the tick from `start` to `end`. `painted` has its particles, as
-// the last tick left them.
+// Decides whether it's hidden in the tick from `start` to `end`, which its effect has begun.
+// `painted` has its particles, as the last tick left them.
 pub fn Playing.look(
   edit self,
   view: View,
@@ -60,7 +61,17 @@ pub spec fn Playing.may_be_hidden(self, view: View, length: Int) -> Bool {
 
 fn Playing.is_seen(self, view: View, painted: [Sprite]) -> Bool {
   radius = @radius else return true
-  view.has_ball(@effect.position, radius) or painted.any(sprite => sprite.is_in(view))
+
+  // A tick of no time has no births along the way.
+  Stroke { from, to, length, .. } = @effect.stroke
+  side = view.side_hiding(if length > 0 { from } else { to }, to, radius) else return true
+  if painted.any(sprite => sprite.is_in(view)) { return true }
+
+  // Between ticks, each emitter that a death started is waiting. Most are behind the same side as
+  // the ball, so it's quicker to try that first.
+  @effect.sources.any(each => {
+    each.origin.anchor is :point(point) and side.has_ball(point, 0.0) and view.has_ball(point, 0.0)
+  })
 }
 
 pub spec fn live(effects: [Playing]) -> Int {

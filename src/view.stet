@@ -23,7 +23,7 @@ pub fn are_valid(planes: [ViewPlane]) -> Bool {
 
 // A plane in F64s, where a product of two F32s is exact, however small they are. It isn't scaled to
 // a unit normal, since that rounding could move it off a ball that touches it.
-type Side { normal: vectors.Vec3<F64>, offset: F64, normal_length: F64 }
+pub type Side { normal: vectors.Vec3<F64>, offset: F64, normal_length: F64 }
 
 pub type View { sides: List<Side> }
 
@@ -43,6 +43,13 @@ pub inline fn View.has_ball(self, center: Vector, radius: F32) -> Bool {
   @sides.all(side => side.has_ball(center, radius))
 }
 
+// Returns a side that a ball stays outside of along a straight move, or none if it's in view.
+pub fn View.side_hiding(self, from: Vector, to: Vector, radius: F32) -> Side? {
+  claim (result is not none) == @shuts_out(from, to, radius)
+
+  @sides.first_where(side => not side.has_ball(to, radius) and not side.has_ball(from, radius))
+}
+
 // Says that a ball is wholly outside one and the same plane at both ends of a move.
 pub spec fn View.shuts_out(self, from: Vector, to: Vector, radius: F32) -> Bool {
   any side in @sides {
@@ -50,6 +57,6 @@ pub spec fn View.shuts_out(self, from: Vector, to: Vector, radius: F32) -> Bool 
   }
 }
 
-inline fn Side.has_ball(self, center: Vector, radius: F32) -> Bool {
+pub inline fn Side.has_ball(self, center: Vector, radius: F32) -> Bool {
   @normal.dot(center.to_f64()) + @offset >= -@normal_length * radius
 }

@@ -253,6 +253,7 @@ test "after a lower budget, each effect is seen by just the particles that it st
 
   _ = run(edit scene, 1)
   for number in 1..=3 { scene.move_to(EffectId { number }, at_depth(-10.0)) }
+  _ = scene.tick(0, camera)
   scene.set_budget(200)
   _ = run(edit scene, 1, forward)
   expect scene.reports().map(report => report.hidden) == [true, true, false]

@@ -273,6 +273,23 @@ test "an effect is seen while one of its emitters waits in view" {
   expect reports.last() is some(Report { live: 200, drawn: 200, .. })
 }
 
+test "a move through the view and a waiting emitter each start the linger" {
+  var scene = Scene(1000)
+  late = scene.define([Emitter { ..burst_of(1), delay_us: second }])
+  id = play(edit scene, Emitter { ..burst_of(1, 5 * ms), on_death: late }, across(-20.0))
+  is_by_move = each(true, false)
+  scene.move_to(id, across(if is_by_move { 20.0 } else { -40.0 }))
+  _ = scene.tick(10 * ms, right_angle)
+  if not is_by_move {
+    _ = scene.tick(0, with_planes([ViewPlane { normal: vec3(1.0, 0.0, 0.0), offset: 20.0 }]))
+  }
+
+  for tick in 1..=6 {
+    _ = scene.tick(10 * ms, lingering(right_angle))
+    expect hidden(scene) == [tick == 6]
+  }
+}
+
 test "an emitter that waits out of view doesn't make its effect seen" {
   reports = fly_bomber(20.0, 100 * ms, reserved: 1)
   expect reports.all(report => report.hidden)
