@@ -222,6 +222,24 @@ test "the flashes of many explosions at once don't crowd out their sparks" {
   expect stage.run(20) == [99, 1, 0]
 }
 
+test "an explosion keeps its flash, though the last one's was evicted" {
+  var stage = Stage(100)
+  explosion = stage.define([burst_of(1), burst_of(1000, 500 * ms)])
+  rocket = Emitter { ..burst_of(1, 500 * ms), on_death: explosion }
+  stage.play([rocket, Emitter { ..rocket, delay_us: second }])
+  expect stage.run(70)[..2] == [1, 99]
+
+  if each(true, false) {
+    stage.scene.set_budget(0)
+  } else {
+    stage.play([burst_of(100, 100 * ms)], priority: 5)
+  }
+
+  expect stage.run(1)[..2] == [0, 0]
+  stage.scene.set_budget(100)
+  expect stage.run(80)[..2] == [1, 99]
+}
+
 // A lower budget
 
 test "a lower budget keeps an effect's proportions, then its parents, and last its flash" {
