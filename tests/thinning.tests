@@ -463,3 +463,62 @@ test "a flash that comes alone is kept, however it was started" (seed: u64, star
     (had, was_alone) = (has, is_alone)
   }
 }
+
+// A design of a flash, or of a few puffs, is started beside enough sparks to fill any budget.
+// Shortages come and go, and take everything while they last.
+test "a first particle that's born alone is kept, whatever became of earlier ones" (seed: u64) {
+  var rng = random.new(seed), budget = rng.between(3, 10)
+  var stage = Stage(budget)
+  (is_flash, has_trail) = (rng.chance(0.7), rng.chance(0.3))
+  flash = Emitter {
+    ..burst_of(if is_flash { 1 } else { 3 }, rng.between(50 * ms, 300 * ms)),
+    max_life_us: 300 * ms,
+    delay_us: [10 * ms, 30 * ms][rng.below(2)],
+  }
+
+  child = stage.define([flash])
+  shells = Emitter {
+    ..burst_of(rng.below(3), 50 * ms),
+    max_life_us: 150 * ms,
+    rate: F64(rng.between(2, 8)),
+    on_death: if has_trail and is_flash { none } else { child },
+    trail: if has_trail and is_flash { child } else { none },
+  }
+
+  stage.play([shells, stream_of(1_000_000, 50 * ms)])
+  var had = 0
+  for _ in 0..100 {
+    is_short = rng.chance(0.1)
+    if is_short and rng.chance(0.5) {
+      stage.scene.set_budget(0)
+      had = 0
+      if rng.chance(0.5) { _ = stage.run(1) }
+      stage.scene.set_budget(u32(budget))
+    } else if is_short {
+      stage.play([burst_of(budget, 15 * ms)], priority: 1)
+      had = stage.run(2)[0]
+    }
+
+    var spared = Stage { ..stage, scene: particles.with_room(stage.scene) }
+    could_have = spared.run(1)[0]
+    has = stage.run(1)[0]
+    if had == 0 and could_have > 0 { expect has > 0 }
+    had = has
+  }
+}
+
+test "of flashes that are born in one tick, the one that came alone is kept" (seed: u64) {
+  var rng = random.new(seed), stage = Stage(20)
+  shells = Emitter { ..burst_of(rng.between(2, 10), 500 * ms), max_life_us: 900 * ms }
+  stage.play_shells(shells, [burst_of(1), burst_of(1_000_000)])
+  var spared = Stage(20)
+  spared.play_shells(shells, [burst_of(1)])
+
+  length = [100 * ms, second][rng.below(2)]
+  for _ in 0..second by length { _ = (stage.tick(length), spared.tick(length)) }
+  oldest = [stage, spared].map(each => {
+    each.scene.sprites().filter(sprite => sprite.texture == 0).map(sprite => sprite.age).max()
+  })
+
+  expect oldest[0] == oldest[1]
+}
