@@ -23,6 +23,7 @@
 16. Setting the budget moves no time on, makes no births, and leaves the last tick's sprites and reports as they were.
 17. While the budget has room for all of a firework's rockets and a few stars for each, every rocket bursts, and the explosions are about equally full.
 18. A child's burst that has no delay is never lost to the limit on waiting emitters.
+19. A thinned effect keeps a flash that's born while its emitter has no other alive, whether the earlier ones expired, were evicted or were skipped.
 
 The budget is the one that was last set, from the moment that call returns.
 
@@ -48,7 +49,7 @@ Dropping is thinning. It's the one exception to rules 4, 7, 8 and 12, and only w
 - Where many parents start the same child, each parent's child keeps about the same fraction of its particles, whether or not those have children.
 - Parents are thinned a generation at a time, from the last, so none is lost to make room for a sibling's children. Rockets go after all other parents.
 - A rocket is a parent whose emitter has fewer at once than an emitter that a death starts, among all that it leads to. In the played design, it's enough that any of the design's emitters leads to one.
-- When many parents start the same child at once, its first particle is spared for one parent at a time, and the others are thinned like any particle.
+- When many parents start the same child at once, its first particle is spared for one parent at a time, and the others are thinned like any particle. The turn passes on when that particle dies or is evicted. Of those that are born in one step it goes to the earliest, except that a newborn's trail comes after the rest, as do deaths beyond a whole limit of waiting emitters.
 - Free room favors short lives, since it goes to the next births. Between an effect's bursts, smoke and flames that want the same can have 139 and 861.
 - A huge burst costs no more time or memory than its share does.
 - A long tick is run in full, so its cost grows with its length. The engine limits the tick after a pause.

@@ -171,7 +171,7 @@ Nothing proves that a tick ends, or checks that the engine's pointers are good. 
   - In every tick that thins a parent, at most half of the childless particles are left. That doesn't count the one that each described emitter may keep.
   - Until a parent is thinned, childless emitters keep the same fraction, to within a few particles. Where lives vary, that allows for chance in which die first. It isn't checked just after room has come free.
   - Random fireworks, with several kinds and stages of rocket, lose no rocket while there's room for them all. With room for three stars each, and one for each described emitter of stars, every rocket bursts, and the explosions are equally full to within a few stars.
-  - A flash that's born while its emitter has no other is kept, whether it's the played design's, a death's or a trail's.
+  - A flash that's born while its emitter has no other is kept, whether it's the played design's, a death's or a trail's, and whatever became of the earlier ones.
 - Random descriptions and calls that have NaNs, infinities and numbers at the limits are refused, or give finite sprites.
 - The split by distance agrees with handing out particles one at a time, at any scale of distance and `near_distance`. So does the split among hidden effects.
 - Over whole ticks of random scenes, each effect has just as many emitters dropped as a model says. Which of its own go has one example.

@@ -354,11 +354,16 @@ pub fn Effect.settle(edit self, catalog: Catalog, now: Moment, grant: Count) -> 
     )
     particle = Particle(catalog, birth, @direction)
     @particles.push(particle)
+    if @children.spares(@sources[candidate.source], candidate.number) {
+      @children.note_spared(particle)
+    }
+
     if catalog.recipes[particle.recipe].trail is some(trail) {
       source.start(edit trails, trail, Origin.trailing(particle))
     }
   }
 
+  @children.end_round(evicted)
   @peak = max(@peak, @particles.size + @sources.size + trails.size)
 
   spec uncleared = @sources
@@ -525,7 +530,8 @@ inline fn Effect.list_candidates(
 
     stride = strides[side_of(source, catalog, filling)]
     for number in source.next..source.due by stride {
-      rank = source.take_rank(catalog, number, min(stride, source.due - number))
+      is_spared = @children.spares(source, number)
+      rank = source.take_rank(catalog, number, min(stride, source.due - number), is_spared)
       candidates.push(Candidate { rank, source: at, number })
     }
   }

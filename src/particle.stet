@@ -1,7 +1,7 @@
 // A particle never changes after its birth. Where it is and how it looks follow from its age.
 
-import random { Rng }
-import ./catalog { Catalog, Life, Moment, Recipe }
+import random
+import ./catalog { Catalog, Moment }
 import ./motion { Vector }
 import ./schedule { Micros }
 
@@ -42,7 +42,7 @@ pub fn Particle.new(catalog: Catalog, birth: Birth, direction: Vector) -> Partic
   emitter = recipe.emitter
 
   var rng = random.new(birth.seed)
-  life = draw_life(edit rng, recipe)
+  life = rng.between(recipe.min_life, recipe.max_life)
   (tilt, turn) = rng.float32_pair()
   speed = emitter.min_speed + (emitter.max_speed - emitter.min_speed) * rng.float32_pair().0
   Particle {
@@ -54,16 +54,6 @@ pub fn Particle.new(catalog: Catalog, birth: Birth, direction: Vector) -> Partic
     dies: birth.time + life,
     seed: birth.seed,
   }
-}
-
-// Returns how long the particle that's born with this seed will live.
-pub fn life_of(recipe: Recipe, seed: u64) -> Life {
-  var rng = random.new(seed)
-  draw_life(edit rng, recipe)
-}
-
-inline fn draw_life(edit rng: Rng, recipe: Recipe) -> Life {
-  rng.between(recipe.min_life, recipe.max_life)
 }
 
 pub fn Particle.seconds_old(self, time: Micros) -> F32 { F32(time - @born) / 1_000_000.0 }

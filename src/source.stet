@@ -27,8 +27,6 @@ pub type Source {
   band: Band = parent_rank,
   // Where its next rank falls among those that it can give, in 2^64ths.
   fraction: u64 = 0,
-  // Whether its first particle is spared, so that a single flash is kept.
-  keeps_first: Bool = true,
 } where 0 <= next <= due
 
 // Says that it had begun by `now`, and that any particle which it rides on is one of the catalog's.
@@ -51,11 +49,21 @@ const source_step: u64 = 0x6a09_e667_f3bc_c908
 
 // Ranks one effect's children. A child's emitter has a source for each parent, and is thinned as a
 // whole, so those sources mustn't all begin with the same ranks.
-pub type Children { bands: Map<Size, Band>, by_recipe: Map<Size, NextSource> = Map() }
+pub type Children {
+  bands: Map<Size, Band>,
+  by_recipe: Map<Size, Siblings> = Map(),
+  // For each recipe, the source whose first particle is spared in this round of births.
+  to_spare: Map<Size, Chosen> = Map(),
+}
 
-// What a recipe's next source begins with. Only one source at a time keeps its first particle, or
-// else an emitter that has many parents would keep more than its share.
-type NextSource { fraction: u64 = 0, keeps_first_from: Int = 0 }
+// What a recipe's sources share: where the next one's ranks begin, and the last first particle that
+// was spared, unless it was evicted. Only one is spared at a time, or else an emitter that has many
+// parents would keep more than its share.
+type Siblings { fraction: u64 = 0, spared: Spared? = none }
+
+// Sources and particles are told apart by their seeds.
+type Chosen { seed: u64, start: Micros }
+type Spared { seed: u64, dies: Micros }
 
 pub fn Origin.at_death(parent: Particle, catalog: Catalog) -> Origin {
   proved require parent.fits(catalog)
@@ -97,8 +105,7 @@ pub fn Children.new(catalog: Catalog, played: Design) -> Children {
 }
 
 // Says where a source's ranks begin, once its first birth is due. If that were settled at its
-// start, a source that ends before any birth would leave a hole in the others' spread, and could
-// keep their flashes from being spared.
+// start, a source that ends before any birth would leave a hole in the others' spread.
 pub fn Children.spread(edit self, edit source: Source, catalog: Catalog) {
   proved require source.recipe < catalog.recipes.size
 
@@ -107,14 +114,41 @@ pub fn Children.spread(edit self, edit source: Source, catalog: Catalog) {
   if @bands.get(source.recipe) is some(band) { source.band = band }
   if source.origin.anchor is :effect { return }
 
-  edit next = @by_recipe.get_or_insert(source.recipe, NextSource {})
-  source.fraction = next.fraction
-  next.fraction = next.fraction +% source_step
+  edit siblings = @by_recipe.get_or_insert(source.recipe, Siblings {})
+  source.fraction = siblings.fraction
+  siblings.fraction = siblings.fraction +% source_step
 
-  source.keeps_first = source.origin.start >= next.keeps_first_from
-  if source.keeps_first {
-    life = particle.life_of(catalog.recipes[source.recipe], derive_seed(source.origin.seed, 0))
-    next.keeps_first_from = source.origin.start + life
+  // Of the first particles that come after the last spared one has died, the earliest is spared.
+  Origin { seed, start, .. } = source.origin
+  born = start + catalog.recipes[source.recipe].schedule.delay
+  if siblings.spared is some(last) and born < last.dies { return }
+  if @to_spare.get(source.recipe) is some(other) and other.start <= start { return }
+  @to_spare[source.recipe] = Chosen { seed, start }
+}
+
+// Says whether this birth is spared, so that a single flash is kept.
+pub inline fn Children.spares(self, source: Source, number: Int) -> Bool {
+  if number > 0 { return false }
+  source.origin.anchor is :effect or @to_spare.get(source.recipe)?.seed == source.origin.seed
+}
+
+// Notes that a spared particle was really born.
+pub fn Children.note_spared(edit self, particle: Particle) {
+  if edit @by_recipe.get(particle.recipe) is some(siblings) {
+    siblings.spared = Spared { seed: particle.seed, dies: particle.dies }
+  }
+}
+
+// Ends a round of births, in which these particles were evicted.
+pub fn Children.end_round(edit self, evicted: [Particle]) {
+  if @by_recipe.is_empty() { return }
+
+  @to_spare = Map()
+  for particle in evicted {
+    if edit @by_recipe.get(particle.recipe) is some(siblings)
+        and siblings.spared?.seed == particle.seed {
+      siblings.spared = none
+    }
   }
 }
 
@@ -262,7 +296,13 @@ pub fn drop_waiting(edit sources: List<Source>, catalog: Catalog, now: Micros, e
 
 // Ranks a birth that was sampled to stand for `weight` of them. It gets the lowest rank that those
 // would have had, or else they'd be thinned twice: once by the sample, and again by their ranks.
-pub fn Source.take_rank(edit self, catalog: Catalog, number: Int, weight: Int) -> Rank {
+pub fn Source.take_rank(
+  edit self,
+  catalog: Catalog,
+  number: Int,
+  weight: Int,
+  is_spared: Bool,
+) -> Rank {
   require weight > 0
   proved require @recipe < catalog.recipes.size
 
@@ -276,17 +316,16 @@ pub fn Source.take_rank(edit self, catalog: Catalog, number: Int, weight: Int) -
     @fraction = @fraction +% recipe.ahead / u64(weight) *% birth_step
   }
 
-  is_lowest = number == 0 and @keeps_first
-  fraction = if is_lowest { 0 } else { @fraction / u64(weight) }
+  fraction = if is_spared { 0 } else { @fraction / u64(weight) }
   @fraction = @fraction +% birth_step
 
   if recipe.is_parent() { return rank_between(@band, @band + band_size, fraction) }
-  if is_lowest and recipe.schedule.is_single() { return flash_rank }
+  if is_spared and recipe.schedule.is_single() { return flash_rank }
 
   // The first of many is kept with the parents. But an explosion's isn't worth a rocket, and one
   // puff of a trail isn't worth any parent.
-  if is_lowest and @origin.anchor is :effect { return parent_rank }
-  if is_lowest and @origin.anchor is :point(_) { return star_rank }
+  if is_spared and @origin.anchor is :effect { return parent_rank }
+  if is_spared and @origin.anchor is :point(_) { return star_rank }
   rank_between(childless_rank, 2 * childless_rank, fraction)
 }
 

@@ -485,7 +485,7 @@ test "a first particle that's born alone is kept, whatever became of earlier one
     trail: if has_trail and is_flash { child } else { none },
   }
 
-  stage.play([shells, stream_of(1_000_000, 50 * ms)])
+  stage.play([shells, stream_of(2000, 50 * ms)])
   var had = 0
   for _ in 0..100 {
     is_short = rng.chance(0.1)
