@@ -146,6 +146,36 @@ test "an effect keeps a delayed flash, though its own embers fill the limit" {
   }
 }
 
+// Plays a stream for 10 s at each rate, whose deaths start a kind of ember of their own.
+fn leave_embers(edit scene: Scene, rates: [F64]) {
+  streams = List.filled_by(rates.size, kind => Emitter {
+    ..burst_of(0),
+    rate: rates[kind],
+    duration_us: 10 * second,
+    on_death: scene.define([Emitter { ..one_after(60 * second, second), texture: u32(kind) }]),
+  })
+
+  _ = scene.play(Cue { design: scene.define(streams), position: up, direction: up })
+  _ = run(edit scene, 11 * second, 100 * ms)
+}
+
+test "a deep cut keeps the oldest of each kind" {
+  var scene = Scene(10_000)
+  leave_embers(edit scene, [3000.0, 1000.0])
+  scene.set_budget(2500)
+  expect scene.tick(49_100 * ms, camera).dropped == 30_000
+
+  // Each ember lives a second, so those that show are the last second's births.
+  scene.set_budget(10_000)
+  births = List.filled_by(10, _ => {
+    _ = scene.tick(second, camera)
+    [0, 1].map(kind => scene.sprites().count(sprite => sprite.texture == kind))
+  })
+
+  expect births.map(kinds => kinds[0]) == [3000, 3000, 250, 0, 0, 0, 0, 0, 0, 0]
+  expect births.map(kinds => kinds[1]) == [1000, 1000, 1000, 750, 0, 0, 0, 0, 0, 0]
+}
+
 test "the limit holds in a long tick, though each wait is shorter than any life" {
   var scene = Scene(1000)
   _ = play(edit scene, burst_of(1000, 10 * second), List.filled(11, one_after(second, 10 * second)))
