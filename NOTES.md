@@ -55,7 +55,7 @@ Dropping is thinning. It's the one exception to rules 4, 7, 8 and 12, and only w
 - A long tick is run in full, so its cost grows with its length. The engine limits the tick after a pause.
 - A parent is a particle that has a trail or starts a child. An effect that has room for no more than its parents shows only those, and the first particles that are spared.
 - Waiting emitters are counted at the end of each step, as particles are. A step that would start more than the whole limit is shortened, down to 1 ms. So near the limit, a long tick can drop fewer than short ones would.
-- Of an effect's own waiting emitters, the newest of the commonest kinds are dropped first. So a delayed flash outlasts a pile of embers.
+- Of an effect's own waiting emitters, the newest of the commonest kinds are dropped first. So a delayed flash outlasts a pile of embers. Of each kind, those that it keeps are its oldest, however many are dropped.
 - A dropped emitter has first had the births that fell due in that step, each born or reported as skipped. It makes no more, and those that it would have had aren't reported. Its particles live on.
 - A child's cones point in the played effect's direction. Its particles don't inherit their parent's velocity.
 - `stop` ends only the played design's own emitters. Living particles still trail and start children.

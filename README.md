@@ -174,7 +174,7 @@ Nothing proves that a tick ends, or checks that the engine's pointers are good. 
   - A flash that's born while its emitter has no other is kept, whether it's the played design's, a death's or a trail's, and whatever became of the earlier ones.
 - Random descriptions and calls that have NaNs, infinities and numbers at the limits are refused, or give finite sprites.
 - The split by distance agrees with handing out particles one at a time, at any scale of distance and `near_distance`. So does the split among hidden effects.
-- Over whole ticks of random scenes, each effect has just as many emitters dropped as a model says. Which of its own go has one example.
+- Over whole ticks of random scenes, each effect has just as many emitters dropped as a model says. In random piles, each kind keeps its oldest. How the loss is split between kinds has two examples.
 - Short lives that are over don't shorten the steps of later ticks.
 - A long tick needs about as much memory as short ones. It's proved that each step trims an effect's lists, by the effect's own count of what they've held, but the real memory is only measured in a few scenes.
 - Paths, cones, curves, even thinning, single flashes and the C++ wrapper have example tests.

@@ -268,28 +268,50 @@ pub fn drop_waiting(edit sources: List<Source>, catalog: Catalog, now: Micros, e
     if source.is_waiting(catalog, now) { counts.increment(source.recipe) }
   }
 
-  var left = excess, allowed = counts.values().max() else 0
-  while left > 0 {
-    invariant are_some_of(sources, old sources) and sources.size == old sources.size - excess + left
-    invariant count_waiting(sources, catalog, now)
-      == count_waiting(old sources, catalog, now) - excess + left
-
+  // This settles how many of each kind go, by moving that many to the end of the list.
+  var kept = sources.size, allowed = counts.values().max() else 0
+  goal = sources.size - excess
+  while kept > goal {
     allowed /= 2
-    for at in reverse 0..sources.size {
-      invariant at <= sources.size and left >= 0
-      invariant are_some_of(sources, old sources)
-        and sources.size == old sources.size - excess + left
-      invariant count_waiting(sources, catalog, now)
-        == count_waiting(old sources, catalog, now) - excess + left
-
-      if left == 0 { break }
+    for at in reverse 0..kept {
+      if kept == goal { break }
       if sources[at].is_waiting(catalog, now)
           and edit counts.get(sources[at].recipe) is some(count)
           and count > allowed {
         count -= 1
-        left -= 1
-        _ = sources.swap_remove(at)
+        kept -= 1
+        sources.swap(at, kept)
       }
+    }
+  }
+
+  keep_oldest(edit sources, kept, catalog, now)
+  sources.truncate(kept)
+}
+
+// The sources from `kept` on are to be dropped. The list isn't in order of age, so this trades each
+// of those for any newer waiting one of the same kind.
+fn keep_oldest(edit sources: [Source], kept: Size, catalog: Catalog, now: Micros) {
+  var oldest = now
+  for source in sources[kept..] { oldest = min(oldest, source.origin.start) }
+
+  var newer = List<Size>()
+  for at, source in sources[..kept] {
+    if source.origin.start > oldest and source.is_waiting(catalog, now) { newer.push(at) }
+  }
+
+  if newer.is_empty() { return }
+
+  // Each kind's newest that would stay meets its oldest that would leave, and so on.
+  var leaving = List.filled_by(sources.size - kept, at => kept + at)
+  newer.sort_by_int(at => -sources[at].origin.start)
+  leaving.sort_by_int(at => -sources[at].origin.start)
+  var by_kind = leaving.group_by(at => sources[at].recipe)
+  for at in newer {
+    if edit by_kind.get(sources[at].recipe) is some(rivals)
+        and rivals.pop() is some(rival)
+        and sources[rival].origin.start < sources[at].origin.start {
+      sources.swap(at, rival)
     }
   }
 }
