@@ -515,28 +515,85 @@ inline fn Effect.list_candidates(
   var filling: Rank = childless_rank, strides = [1, 1, 1]
   if due >= 2 * grant {
     filling = generation_that_fills(@sources, catalog, grant)
-    var totals = [i128(0); 3]
-    for source in @sources {
-      if source.pending() > 0 {
-        totals[side_of(source, catalog, filling)] += source.pending()
-      }
-    }
-
-    strides = arrays.map(totals, total => max(capped(total) / grant, 1))
+    strides = strides_around(@sources, catalog, filling, grant)
   }
 
+  proof sides_add_up(@sources, catalog, filling)
+  spec var listed = [0, 0, 0]
   for at, edit source in @sources {
+    invariant candidates.size <= (old @sources)[..at].sum(each => each.due - each.next)
+    invariant every candidate in candidates { candidate.is_due(old @sources, catalog) }
+    invariant candidates.size == listed[0] + listed[1] + listed[2]
+    invariant listed[0] >= 0 and listed[1] >= 0 and listed[2] >= 0
+    invariant listed[0] * strides[0] >= pending_in((old @sources)[..at], catalog, filling, 0)
+    invariant listed[1] * strides[1] >= pending_in((old @sources)[..at], catalog, filling, 1)
+    invariant listed[2] * strides[2] >= pending_in((old @sources)[..at], catalog, filling, 2)
+
     if source.pending() == 0 { continue }
 
-    stride = strides[side_of(source, catalog, filling)]
+    spec first = candidates.size
+    side = side_of(source, catalog, filling)
+    stride = strides[side]
     for number in source.next..source.due by stride {
+      invariant (candidates.size - first) * stride == number - source.next
+      invariant every candidate in candidates { candidate.is_due(old @sources, catalog) }
+
       is_spared = @children.spares(source, number)
       rank = source.take_rank(catalog, number, min(stride, source.due - number), is_spared)
       candidates.push(Candidate { rank, source: at, number })
     }
+
+    spec listed[side] += candidates.size - first
+  }
+
+  prove every side in 0..3 {
+    listed[side] >= min(pending_in(old @sources, catalog, filling, side), grant)
+  } by {
+    sample_is_enough(
+      pending_in(old @sources, catalog, filling, side),
+      grant,
+      strides[side],
+      listed[side],
+    )
   }
 
   candidates
+}
+
+// Returns how many births each candidate stands for, before a generation, in it and after it.
+fn strides_around(sources: [Source], catalog: Catalog, generation: Rank, grant: Count) -> [Int; 3] {
+  proved require grant > 0 and every source in sources { source.recipe < catalog.recipes.size }
+
+  claim every side in 0..3 {
+    result[side] == 1 or 0 < result[side] * grant <= pending_in(sources, catalog, generation, side)
+  }
+
+  claim every stride in result { stride > 0 }
+
+  var totals = [i128(0); 3]
+  for at, source in sources {
+    invariant every side in 0..3 {
+      0 <= totals[side] <= at * max_demand
+        and totals[side] == pending_in(sources[..at], catalog, generation, side)
+    }
+
+    if source.pending() > 0 {
+      totals[side_of(source, catalog, generation)] += source.pending()
+    }
+  }
+
+  arrays.map(totals, total => max(capped(total) / grant, 1))
+}
+
+spec fn pending_in(sources: [Source], catalog: Catalog, generation: Rank, side: Int) -> Int {
+  sources.sum(
+    source => if source.recipe < catalog.recipes.size
+        and side_of(source, catalog, generation) == side {
+      source.due - source.next
+    } else {
+      0
+    }
+  )
 }
 
 // Returns the first generation whose pending births, with all earlier ones', are `grant` or more.

@@ -27,10 +27,14 @@ pub fn bands(catalog: Catalog, played: Design) -> Map<Size, Band> {
   starts.push(Start { design: played, lowest: parent_rank }, comes_before)
   var last: Design? = none
   while starts.pop(comes_before) is some(start) {
+    invariant every each in starts.items() { each.design.is_within(catalog.recipes.size) }
+
     if start.design == last { continue }
     last = start.design
 
     for at in start.design.first..start.design.end {
+      invariant every each in starts.items() { each.design.is_within(catalog.recipes.size) }
+
       recipe = catalog.recipes[at]
       if not recipe.is_parent() { continue }
 

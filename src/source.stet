@@ -272,48 +272,103 @@ pub fn drop_waiting(edit sources: List<Source>, catalog: Catalog, now: Micros, e
   var kept = sources.size, allowed = counts.values().max() else 0
   goal = sources.size - excess
   while kept > goal {
+    invariant goal <= kept and has_set_aside(sources, old sources, kept, catalog, now)
+
     allowed /= 2
     for at in reverse 0..kept {
+      invariant at <= kept and goal <= kept
+      invariant has_set_aside(sources, old sources, kept, catalog, now)
+
       if kept == goal { break }
       if sources[at].is_waiting(catalog, now)
           and edit counts.get(sources[at].recipe) is some(count)
           and count > allowed {
         count -= 1
         kept -= 1
+        spec unswapped = sources
         sources.swap(at, kept)
+        prove count_waiting(sources, catalog, now) == count_waiting(unswapped, catalog, now)
       }
     }
   }
 
   keep_oldest(edit sources, kept, catalog, now)
+  prove count_waiting(sources[kept..], catalog, now) == excess
+  prove count_waiting(sources[..kept], catalog, now) + excess
+    == count_waiting(sources, catalog, now)
   sources.truncate(kept)
+}
+
+// Says that these are the sources that there were, and that all from `kept` on are waiting.
+spec fn has_set_aside(
+  sources: [Source],
+  were: [Source],
+  kept: Int,
+  catalog: Catalog,
+  now: Int,
+) -> Bool {
+  0 <= kept <= sources.size == were.size
+    and are_some_of(sources, were)
+    and count_waiting(sources, catalog, now) == count_waiting(were, catalog, now)
+    and every i in kept..sources.size { sources[i].waits_at(catalog, now) }
+}
+
+// Where a source is in its list, and when it began.
+type Place { at: Size, start: Micros }
+
+spec fn are_all_within(by_kind: Map<Size, List<Place>>, first: Int, end: Int) -> Bool {
+  every _, places in by_kind {
+    every place in places { first <= place.at < end }
+  }
 }
 
 // The sources from `kept` on are to be dropped. The list isn't in order of age, so this trades each
 // of those for any newer waiting one of the same kind.
 fn keep_oldest(edit sources: [Source], kept: Size, catalog: Catalog, now: Micros) {
+  proved require every source in sources { source.fits(catalog, now) }
+  proved require has_set_aside(sources, sources, kept, catalog, now)
+
+  claim has_set_aside(sources, old sources, kept, catalog, now)
+
   var oldest = now
   for source in sources[kept..] { oldest = min(oldest, source.origin.start) }
 
-  var newer = List<Size>()
+  var newer = List<Place>()
   for at, source in sources[..kept] {
-    if source.origin.start > oldest and source.is_waiting(catalog, now) { newer.push(at) }
+    if source.origin.start > oldest and source.is_waiting(catalog, now) {
+      newer.push(Place { at, start: source.origin.start })
+    }
   }
 
   if newer.is_empty() { return }
 
+  var leaving = Map<Size, List<Place>>()
+  for at in kept..sources.size {
+    invariant are_all_within(leaving, kept, sources.size)
+
+    leaving.get_or_insert(sources[at].recipe, [])
+      .push(Place { at, start: sources[at].origin.start })
+  }
+
   // Each kind's newest that would stay meets its oldest that would leave, and so on.
-  var leaving = List.filled_by(sources.size - kept, at => kept + at)
-  newer.sort_by_int(at => -sources[at].origin.start)
-  leaving.sort_by_int(at => -sources[at].origin.start)
-  var by_kind = leaving.group_by(at => sources[at].recipe)
-  for at in newer {
-    if edit by_kind.get(sources[at].recipe) is some(rivals)
+  newer.sort_by_int(place => -place.start)
+  for _, edit rivals in leaving { rivals.sort_by_int(place => -place.start) }
+  for place in newer {
+    invariant are_some_of(sources, old sources)
+    invariant every i in 0..sources.size {
+      sources[i].waits_at(catalog, now) == (old sources)[i].waits_at(catalog, now)
+    }
+
+    invariant are_all_within(leaving, kept, sources.size)
+
+    if edit leaving.get(sources[place.at].recipe) is some(rivals)
         and rivals.pop() is some(rival)
-        and sources[rival].origin.start < sources[at].origin.start {
-      sources.swap(at, rival)
+        and rival.start < place.start {
+      sources.swap(place.at, rival.at)
     }
   }
+
+  proof same_waiting(old sources, sources, catalog, now)
 }
 
 // Ranks a birth that was sampled to stand for `weight` of them. It gets the lowest rank that those

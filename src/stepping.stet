@@ -303,8 +303,9 @@ fn step(edit effects: [Playing], catalog: Catalog, now: Moment, limit: Count) {
   claim waiting(effects, catalog, now) <= max(4 * limit, 10_000)
 
   most = budget.most_waiting(limit)
+  spec before = effects
   deaths = expire(edit effects, catalog, now)
-  start_children(edit effects, deaths, catalog, now, limit)
+  start_children(edit effects, deaths, catalog, now, limit, proof_only(before))
   share(edit effects, catalog, now, limit)
 
   spec shared = effects
@@ -318,15 +319,25 @@ fn step(edit effects: [Playing], catalog: Catalog, now: Moment, limit: Count) {
 // The particles of the effect at this position that have expired, and have a child to start.
 type Deaths { at: Size, parents: List<Particle> }
 
+spec fn Deaths.came_from(self, effects: [Playing], catalog: Catalog, now: Int) -> Bool {
+  playing = effects.get(@at) else return false
+  not playing.effect.is_childless(catalog)
+    and every parent in @parents { parent.fits(catalog) and parent.dies < now }
+}
+
 // Removes the particles whose lives have ended.
 fn expire(edit effects: [Playing], catalog: Catalog, now: Moment) -> List<Deaths> {
   proved require all_fit(effects, catalog, now)
 
   claim all_fit(effects, catalog, now) and all_follow(old effects, effects, catalog)
   claim are_same_effects(effects, old effects) and none_was_thinned(old effects, effects)
+  claim every each in result { each.came_from(old effects, catalog, now) }
 
   var deaths = List<Deaths>()
   for at, edit playing in effects {
+    invariant all_fit(effects, catalog, now) and all_follow(old effects, effects, catalog)
+    invariant every each in deaths { each.came_from(old effects, catalog, now) }
+
     parents = playing.effect.expire(catalog, now)
     if not parents.is_empty() { deaths.push(Deaths { at, parents }) }
   }
@@ -342,26 +353,65 @@ fn start_children(
   catalog: Catalog,
   now: Moment,
   limit: Count,
+  before: ProofOnly<[Playing]>,
 ) {
+  proved require most_important_first(before) and all_last_until(before, now)
+  proved require every each in deaths { each.came_from(before, catalog, now) }
+  proved require is_fair_so_far(before, effects, catalog, now, limit)
+
+  claim is_fair_so_far(before, effects, catalog, now, limit)
+
   most = budget.most_waiting(limit)
   var started = 0
   for Deaths { at, parents } in deaths {
+    invariant is_fair_so_far(before, effects, catalog, now, limit) and 0 <= started <= most
+
     for parent in parents {
+      invariant is_fair_so_far(before, effects, catalog, now, limit) and 0 <= started <= most
+
       started += effects[at].effect.start_child(catalog, parent, now)
+      prove is_fair_so_far(before, effects, catalog, now, limit)
       if started <= most { continue }
 
       if effects.any(playing => playing.effect.has_waiter_behind(catalog, now)) {
         share(edit effects, catalog, now, limit)
       }
 
+      spec shared = effects
+      prove is_fair_so_far(before, shared, catalog, now, limit)
       drop_excess(edit effects, catalog, now, most)
+      proof dropping_keeps_step(before, shared, effects, catalog, now, limit)
       started = 0
     }
   }
 }
 
+// What holds all through a step, of the effects that began it as `before`.
+spec fn is_fair_so_far(
+  before: [Playing],
+  effects: [Playing],
+  catalog: Catalog,
+  now: Int,
+  limit: Int,
+) -> Bool {
+  all_fit(effects, catalog, now)
+    and are_same_effects(effects, before)
+    and all_follow(before, effects, catalog)
+    and is_fair(before, effects, limit)
+}
+
 // Makes or skips all of the births that are due.
 fn share(edit effects: [Playing], catalog: Catalog, now: Moment, limit: Count) {
+  proved require most_important_first(effects) and all_fit(effects, catalog, now)
+  proved require all_last_until(effects, now)
+
+  claim is_fair_so_far(old effects, effects, catalog, now, limit)
+  claim live(effects) <= limit and all_up_to(effects, catalog, now)
+  claim every playing in effects { playing.effect.has_counted_waiting(catalog, now) }
+  claim every i in 0..effects.size {
+    if was_thinned_fairly(old effects, i, limit) { was_thinned_fairly(effects, i, limit) }
+  }
+
   // A trail's births depend on which parents were born, so each level of nesting takes a round.
   while share_round(edit effects, catalog, now, limit) {}
 }

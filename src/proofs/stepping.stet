@@ -169,11 +169,11 @@ proof fn dropping_keeps_step(
   now: Int,
   limit: Int,
 ) {
-  require is_fair(before, shared, limit) and all_up_to(shared, catalog, now)
+  require is_fair(before, shared, limit)
   require are_same_effects(after, shared) and all_only_dropped(shared, after, catalog, now)
 
-  claim live(after) == live(shared) and all_up_to(after, catalog, now)
-  claim is_fair(before, after, limit)
+  claim live(after) == live(shared) and is_fair(before, after, limit)
+  claim if all_up_to(shared, catalog, now) { all_up_to(after, catalog, now) }
 }
 
 proof fn just_the_excess_is_lost(
