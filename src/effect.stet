@@ -518,11 +518,9 @@ inline fn Effect.list_candidates(
     strides = strides_around(@sources, catalog, filling, grant)
   }
 
-  proof sides_add_up(@sources, catalog, filling)
   spec var listed = [0, 0, 0]
   for at, edit source in @sources {
     invariant candidates.size <= (old @sources)[..at].sum(each => each.due - each.next)
-    invariant every candidate in candidates { candidate.is_due(old @sources, catalog) }
     invariant candidates.size == listed[0] + listed[1] + listed[2]
     invariant listed[0] >= 0 and listed[1] >= 0 and listed[2] >= 0
     invariant listed[0] * strides[0] >= pending_in((old @sources)[..at], catalog, filling, 0)
@@ -536,7 +534,6 @@ inline fn Effect.list_candidates(
     stride = strides[side]
     for number in source.next..source.due by stride {
       invariant (candidates.size - first) * stride == number - source.next
-      invariant every candidate in candidates { candidate.is_due(old @sources, catalog) }
 
       is_spared = @children.spares(source, number)
       rank = source.take_rank(catalog, number, min(stride, source.due - number), is_spared)

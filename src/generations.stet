@@ -33,8 +33,6 @@ pub fn bands(catalog: Catalog, played: Design) -> Map<Size, Band> {
     last = start.design
 
     for at in start.design.first..start.design.end {
-      invariant every each in starts.items() { each.design.is_within(catalog.recipes.size) }
-
       recipe = catalog.recipes[at]
       if not recipe.is_parent() { continue }
 

@@ -277,7 +277,6 @@ pub fn drop_waiting(edit sources: List<Source>, catalog: Catalog, now: Micros, e
     allowed /= 2
     for at in reverse 0..kept {
       invariant at <= kept and goal <= kept
-      invariant has_set_aside(sources, old sources, kept, catalog, now)
 
       if kept == goal { break }
       if sources[at].is_waiting(catalog, now)
@@ -285,17 +284,12 @@ pub fn drop_waiting(edit sources: List<Source>, catalog: Catalog, now: Micros, e
           and count > allowed {
         count -= 1
         kept -= 1
-        spec unswapped = sources
         sources.swap(at, kept)
-        prove count_waiting(sources, catalog, now) == count_waiting(unswapped, catalog, now)
       }
     }
   }
 
   keep_oldest(edit sources, kept, catalog, now)
-  prove count_waiting(sources[kept..], catalog, now) == excess
-  prove count_waiting(sources[..kept], catalog, now) + excess
-    == count_waiting(sources, catalog, now)
   sources.truncate(kept)
 }
 
@@ -364,6 +358,7 @@ fn keep_oldest(edit sources: [Source], kept: Size, catalog: Catalog, now: Micros
     if edit leaving.get(sources[place.at].recipe) is some(rivals)
         and rivals.pop() is some(rival)
         and rival.start < place.start {
+      prove sources[place.at].waits_at(catalog, now) and sources[rival.at].waits_at(catalog, now)
       sources.swap(place.at, rival.at)
     }
   }

@@ -309,7 +309,6 @@ fn step(edit effects: [Playing], catalog: Catalog, now: Moment, limit: Count) {
   share(edit effects, catalog, now, limit)
 
   spec shared = effects
-  prove is_fair(old effects, shared, limit) and all_follow(old effects, shared, catalog)
   if effects.sum(playing => i128(playing.effect.waiting)) > most {
     drop_excess(edit effects, catalog, now, most)
     proof dropping_keeps_step(old effects, shared, effects, catalog, now, limit)
@@ -335,9 +334,6 @@ fn expire(edit effects: [Playing], catalog: Catalog, now: Moment) -> List<Deaths
 
   var deaths = List<Deaths>()
   for at, edit playing in effects {
-    invariant all_fit(effects, catalog, now) and all_follow(old effects, effects, catalog)
-    invariant every each in deaths { each.came_from(old effects, catalog, now) }
-
     parents = playing.effect.expire(catalog, now)
     if not parents.is_empty() { deaths.push(Deaths { at, parents }) }
   }

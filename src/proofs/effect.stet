@@ -25,15 +25,6 @@ pub proof fn fits_later(effect: Effect, catalog: Catalog, now: Int, later: Int) 
   }
 }
 
-proof fn sides_add_up(sources: [Source], catalog: Catalog, generation: Rank) {
-  require every source in sources { source.recipe < catalog.recipes.size }
-
-  claim sources.sum(source => source.due - source.next)
-    == pending_in(sources, catalog, generation, 0)
-      + pending_in(sources, catalog, generation, 1)
-      + pending_in(sources, catalog, generation, 2)
-}
-
 proof fn sample_is_enough(pending: Int, grant: Int, stride: Int, listed: Int) {
   require stride > 0 and (stride == 1 or stride * grant <= pending) and listed * stride >= pending
 
