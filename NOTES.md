@@ -48,7 +48,7 @@ Dropping is thinning. It's the one exception to rules 4, 7, 8 and 12, and only w
 - A childless emitter that makes more keeps its first particle beside thinned parents, unless it's in a trail. A child's isn't kept at the cost of a rocket.
 - Where many parents start the same child, each parent's child keeps about the same fraction of its particles, whether or not those have children.
 - Parents are thinned a generation at a time, from the last, so none is lost to make room for a sibling's children. Rockets go after all other parents.
-- A rocket is a parent whose emitter has fewer at once than an emitter that a death starts, among all that it leads to. In the played design, it's enough that any of the design's emitters leads to one.
+- The played design's parents are rockets, except for a fountain: one that has as many at once as the design's largest explosion, and whose own explosions are under the square root of that. A child's parents are rockets if they lead to an explosion that's larger than their own emitter. An explosion's size is that of its largest emitter.
 - When many parents start the same child at once, its first particle is spared for one parent at a time, and the others are thinned like any particle. The turn passes on when that particle dies or is evicted. Of those that are born in one step it goes to the earliest, except that a newborn's trail comes after the rest, as do deaths beyond a whole limit of waiting emitters.
 - Free room favors short lives, since it goes to the next births. Between an effect's bursts, smoke and flames that want the same can have 139 and 861.
 - A huge burst costs no more time or memory than its share does.

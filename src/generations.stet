@@ -7,7 +7,7 @@
 // Rockets have the lower bands, and other parents begin at `star_rank`. So stars are thinned
 // together, however many stages of rockets led up to them.
 
-import ./catalog { Catalog, Design }
+import ./catalog { Catalog, Design, Recipe }
 import ./particle { childless_rank, parent_rank, star_rank }
 
 pub const band_size = 1 << 44
@@ -36,15 +36,13 @@ pub fn bands(catalog: Catalog, played: Design) -> Map<Size, Band> {
       recipe = catalog.recipes[at]
       if not recipe.is_parent() { continue }
 
-      // A rocket's emitter is smaller than an explosion that it leads to. In the played design any
-      // explosion will do, so that a large salvo isn't lost to the stars of a small one.
-      explosion = if start.design == played {
-        played.largest_explosion
+      is_rocket = if start.design == played {
+        not is_fountain(recipe, played)
       } else {
-        recipe.largest_explosion()
+        is_stage(recipe)
       }
 
-      band = if recipe.at_once() < explosion { start.lowest } else { max(start.lowest, star_rank) }
+      band = if is_rocket { start.lowest } else { max(start.lowest, star_rank) }
       found[at] = band
       lowest = min(band + band_size, last_band)
       for child in [recipe.on_death, recipe.trail] {
@@ -55,6 +53,16 @@ pub fn bands(catalog: Catalog, played: Design) -> Map<Size, Band> {
 
   found
 }
+
+// The played design's parents are rockets, unless they outnumber its largest explosion, and their
+// own are tiny beside that.
+fn is_fountain(recipe: Recipe, played: Design) -> Bool {
+  own = i128(recipe.largest_explosion())
+  own * own < played.largest_explosion <= recipe.at_once()
+}
+
+// A child's parents are a further stage of rockets if they lead to a larger emitter than their own.
+fn is_stage(recipe: Recipe) -> Bool { recipe.at_once() < recipe.largest_explosion() }
 
 // A child is defined before its parents, so this reaches it after all of them, and with the highest
 // of their bands first.

@@ -74,6 +74,16 @@ test "a large salvo isn't lost to the stars of a small one" {
   expect explosions(scene).sum() == 150
 }
 
+test "a salvo bursts evenly beside a small one, though it has more rockets than stars" {
+  var scene = Scene(175)
+  stars = Emitter { ..stars_of(20), on_death: scene.define([burst_of(1)]) }
+  early = launching(burst_of(5, 500 * ms), scene.define([stars]))
+  play(edit scene, [early, launching(burst_of(30), scene.define([stars]))])
+  run(edit scene, 1500 * ms)
+  counts = explosions(scene)
+  expect counts.size == 35 and counts.all(count => 3 <= count <= 7)
+}
+
 test "a fountain of crackling sparks is thinned like the stars, and costs no rocket" {
   var scene = Scene(200)
   pop = scene.define([burst_of(1)])
