@@ -1,8 +1,8 @@
 # Notes
 
 ## Open questions about the spec
-- What should setting the budget below what's in use do? No case shows it. The budget is in force at once and rules 1 and 10 always hold, so the call itself evicts and drops the excess, and the next tick reports it. So lowering the budget and raising it again before a tick still loses particles. Waiting for the next tick would spare those, but would break both rules until then.
 - Which parents are a firework's rockets, and which its stars? A description doesn't say, and it matters once a design has several kinds. So it goes by size, as the rules below say, and rockets are kept first. That suits rockets in stages, and beside a fountain of crackling sparks. But 50 stars that each burst into 60 count as rockets, so they're all kept before another kind's stars get any room.
+- What if one firework has both plain stars and stars with trails? Rule 17 wants its explosions equally full, but rule 7 has childless particles go first. Rule 7 wins, so the plain explosions are thinned to nearly nothing before the others lose a star.
 
 ## Rules that must always hold
 1. Live particles never exceed the budget, children included.
@@ -33,7 +33,7 @@ Dropping is thinning. It's the one exception to rules 4, 7, 8 and 12, and only w
 - "Less important" means a lower priority, then farther, then played later. Effects within the camera's `near_distance` are equally near. The view has no part in it, so it doesn't decide whose reserve is met, or whose waiting emitters are dropped.
 - Reserved shares that don't all fit are met in order of importance, and every effect is still played. So an effect can fall below its share, but only to more important ones.
 - What the reserves leave goes to the effects that aren't hidden, and hidden ones share whatever those can't use. Each group shares by priority and distance.
-- What a lower budget evicts or drops is added to the reports of the next tick that isn't refused. An effect that it leaves with nothing plays until that tick ends, and a particle that it evicts doesn't make its effect seen.
+- A lower budget evicts and drops in the call, and raising it again brings nothing back. What it took is added to the reports of the next tick that isn't refused. An effect that it leaves with nothing plays until that tick ends, and a particle that it evicts doesn't make its effect seen.
 - A ball is in view unless it's wholly outside one of the camera's planes, and touching counts as in. A particle is a ball whose radius is its size.
 - An effect is seen in a tick if it has no radius, if the ball of that radius is in view along its move, if one of its particles is in view where the last tick left it, or if one of its emitters that's waiting as the tick begins is at a point that's in view.
 - A ball is in view along a move unless it's wholly outside one and the same plane at both ends. A tick of no time looks only at where the move ends.
@@ -54,7 +54,7 @@ Dropping is thinning. It's the one exception to rules 4, 7, 8 and 12, and only w
 - A huge burst costs no more time or memory than its share does.
 - A long tick is run in full, so its cost grows with its length. The engine limits the tick after a pause.
 - A parent is a particle that has a trail or starts a child. An effect that has room for no more than its parents shows only those, and the first particles that are spared.
-- Waiting emitters are counted at the end of each step, as particles are. A step that would start more than the whole limit is shortened, down to 1 ms. So near the limit, a long tick can drop fewer than short ones would.
+- Waiting emitters are counted at the end of each step, as particles are. A step that would start more than the whole limit is shortened, down to 1 ms. So near the limit, a long tick can drop fewer than short ones would. If even 1 ms starts more, a birth in it may be reported as born and evicted, and not as skipped.
 - Of an effect's own waiting emitters, the newest of the commonest kinds are dropped first. So a delayed flash outlasts a pile of embers. Of each kind, those that it keeps are its oldest, however many are dropped.
 - A dropped emitter has first had the births that fell due in that step, each born or reported as skipped. It makes no more, and those that it would have had aren't reported. Its particles live on.
 - A child's cones point in the played effect's direction. Its particles don't inherit their parent's velocity.

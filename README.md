@@ -121,7 +121,7 @@ A view saves sorting and drawing, but each live particle is still moved and test
 
 Raising the budget takes no time to speak of, and lowering it to one that the scene fits only counts its emitters. A call that has to evict goes over every particle, however few it takes. That adds about 2 ms for 100,000, or a third of a tick.
 
-A tick is run in steps that are no longer than the shortest life of any particle that's yet to be born. So keep lives longer than a frame, and limit the tick that follows a pause. An emitter takes a little time in each step until it ends, even while it has no particles. So a scene that's full of waiting ones takes about four times as long as one that has only particles.
+A tick is run in steps that are no longer than the shortest life of any particle that's yet to be born. So keep lives longer than a frame, and limit the tick that follows a pause. An emitter takes a little time in each step until it ends, even while it has no particles. So a scene that's full of waiting ones takes about four times as long as one that has only particles. Those that are dropped as they start take their time too: 2 million in one tick take about 0.15 s, or 0.5 s if each has births due.
 
 ## What's proved
 These hold for every call that returns. Here "thinned" means skipped or evicted, and not dropped. What a lower budget took is in the next tick's reports, but doesn't count below as that tick's doing. "More important" means a higher priority, then nearer, then played earlier.
@@ -135,7 +135,7 @@ These hold for every call that returns. Here "thinned" means skipped or evicted,
 - **Priorities and reserves.** An effect keeps those that `play` was given.
 - **Hidden effects.** An effect is never hidden if it has no radius, if its ball is in view along its move, or if one of its waiting emitters is at a point in view. Whether any other effect is hidden, by its particles and the linger, is only tested.
 - **Setting the budget.** Nothing else changes if the new one is no lower, or the scene fits it, or no time has passed yet. Otherwise just the excess of particles is evicted, by the rule for a step above, and none is born or expires. The clock, the designs, and the last tick's sprites and reports stay as they were. That the remaining particles and emitters play on as before, with any pending move and linger, is only tested.
-- **Waiting emitters.** They're within their limit after every call, and after each step of a tick. Dropping takes only waiting emitters, counts each one, and takes none from an effect while a less important one keeps any. That none is dropped while the limit has room, and that the next tick reports those that a lower budget dropped, are only tested.
+- **Waiting emitters.** They're within their limit after every call, and after each step of a tick. Dropping takes only waiting emitters, none of which still has a birth that's due. It counts each one, and takes none from an effect while a less important one keeps any. That none is dropped while the limit has room, and that the next tick reports those that a lower budget dropped, are only tested.
 - **The reports.** Each effect's live count changes by just its births, less what expired or was evicted. Adding the reports up into `tick`'s totals is only tested.
 - **Exact counts.** However time is cut into ticks, a running emitter is due its burst, plus its rate times its running time, rounded up. It only counts as over when it has no births to come. A tick reports the births that fell due in it as born or skipped:
   - exactly those, for an effect that has no trails or children to start
@@ -175,6 +175,7 @@ Nothing proves that a tick ends, or checks that the engine's pointers are good. 
 - Random descriptions and calls that have NaNs, infinities and numbers at the limits are refused, or give finite sprites.
 - The split by distance agrees with handing out particles one at a time, at any scale of distance and `near_distance`. So does the split among hidden effects.
 - Over whole ticks of random scenes, each effect has just as many emitters dropped as a model says. In random piles, each kind keeps its oldest. How the loss is split between kinds has two examples.
+- When crowds of emitters start at once, each birth that's due is born or reported as skipped, whether or not its emitter is dropped.
 - Short lives that are over don't shorten the steps of later ticks.
 - A long tick needs about as much memory as short ones. It's proved that each step trims an effect's lists, by the effect's own count of what they've held, but the real memory is only measured in a few scenes.
 - Paths, cones, curves, even thinning, single flashes and the C++ wrapper have example tests.
