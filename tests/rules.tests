@@ -449,7 +449,12 @@ test "short lives that are over make no difference to the steps of a tick" (seed
 
   // The rest of the effect waits until the opening is over.
   wait = 150 * ms
-  rest = designs[2].map(emitter => Emitter { ..emitter, delay_us: emitter.delay_us + wait })
+  var rest = designs[2].map(emitter => Emitter { ..emitter, delay_us: emitter.delay_us + wait })
+
+  // A design's largest explosion says which parents are rockets, so both get one that's no smaller
+  // than the opening's. It never happens, and has no short life.
+  unused = plain.define([Emitter { ..lasting(second), burst: 2 }])
+  rest.push(Emitter { ..lasting(second), on_death: unused })
   var opened = copy plain
   _ = plain.play(Cue { ..outermost, design: plain.define(rest) })
   _ = opened.play(Cue { ..outermost, design: opened.define(rest + [opening]) })
