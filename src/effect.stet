@@ -7,7 +7,6 @@
 // has a rank, which is spread evenly among those born close together, and an effect keeps its
 // lowest ranks. It then has the same shape, only sparser.
 
-import arrays
 import ./budget { Count, Demand, capped, max_demand }
 import ./catalog { Catalog, Design, Life, Moment, max_time_us }
 import ./motion { Stroke, Vector }
@@ -579,7 +578,13 @@ fn strides_around(sources: [Source], catalog: Catalog, generation: Rank, grant: 
     }
   }
 
-  arrays.map(totals, total => max(capped(total) / grant, 1))
+  [stride_for(totals[0], grant), stride_for(totals[1], grant), stride_for(totals[2], grant)]
+}
+
+fn stride_for(pending: i128, grant: Count) -> Int {
+  proved require pending >= 0 and grant > 0
+
+  max(capped(pending) / grant, 1)
 }
 
 spec fn pending_in(sources: [Source], catalog: Catalog, generation: Rank, side: Int) -> Int {

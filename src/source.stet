@@ -329,6 +329,8 @@ fn keep_oldest(edit sources: [Source], kept: Size, catalog: Catalog, now: Micros
 
   var newer = List<Place>()
   for at, source in sources[..kept] {
+    invariant every place in newer { place.at < kept and sources[place.at].waits_at(catalog, now) }
+
     if source.origin.start > oldest and source.is_waiting(catalog, now) {
       newer.push(Place { at, start: source.origin.start })
     }
@@ -358,7 +360,7 @@ fn keep_oldest(edit sources: [Source], kept: Size, catalog: Catalog, now: Micros
     if edit leaving.get(sources[place.at].recipe) is some(rivals)
         and rivals.pop() is some(rival)
         and rival.start < place.start {
-      prove sources[place.at].waits_at(catalog, now) and sources[rival.at].waits_at(catalog, now)
+      prove (old sources)[place.at].waits_at(catalog, now)
       sources.swap(place.at, rival.at)
     }
   }
