@@ -47,6 +47,8 @@ c++ -std=c++20 -O2 -Iout -Ihosts/cpp game.cpp out/libparticles.a -pthread -o gam
 ```
 out/particles.h documents each field and call. hosts/cpp/particles.hpp is a thin wrapper that throws `Refused` for bad input. An engine without exceptions can call the C functions, which return the problem. Times are in microseconds.
 
+If a struct of yours holds a `Scene` or an `EffectId`, add `-fvisibility=hidden`, or it won't build with GCC's `-Werror`.
+
 | Call | What it does |
 |-|-|
 | `define` | Adds a design, which is a list of emitters. An emitter can name an earlier design to start where each of its particles dies (`on_death`), or to ride on each (`trail`). |
@@ -56,17 +58,19 @@ out/particles.h documents each field and call. hosts/cpp/particles.hpp is a thin
 | `sprites`, `reports` | Lend the last tick's sprites, and a report for each effect. |
 | `set_budget`, `budget` | Change the budget while effects play, or ask what it is. |
 
+An effect's first particles are born in the next tick. So `play` and then `stop` before a tick shows nothing, even of a burst, and nothing is reported as skipped.
+
 ## What the camera sees
 A camera may have up to six `planes`. Each has a `normal`, which points inward and has any length but 0, and an `offset`. A point p is inside it if normal·p + offset ≥ 0. A ball is *in view* unless it's wholly outside one of the planes, so with no planes, everything is.
 
-A particle is a ball whose radius is its size, and only those in view get sprites. The others live on, and count against the budget. If you draw a sprite larger than that ball, as a square's corners are, move the planes out a little.
+A particle is a ball whose radius is its size, and only those in view get sprites. The others live on, trail and start children, and count against the budget. A thinned effect doesn't favor its particles that are in view. If you draw a sprite larger than that ball, as a square's corners are, move the planes out a little.
 
 An effect that was played with a `radius` is *hidden* in a tick if none of these is in view:
 - the ball of that radius, along the effect's move. It's out of view only if it's wholly outside one and the same plane at both ends. A tick of no time looks only at where the move ends.
 - any of its particles, where the last tick left them
 - the point of any of its emitters that's waiting as the tick begins
 
-It isn't hidden until the camera's `linger_us` has passed since the last tick that saw it. Each report says whether its effect was `hidden`, and how many of its particles were `drawn`.
+It isn't hidden until the camera's `linger_us` has passed since the last tick that saw it. One that has never been seen doesn't linger. Each report says whether its effect was `hidden`, and how many of its particles were `drawn`.
 
 **Choosing a radius.** Take the farthest that its particles get from its position, children's included, and add their size. With no drag, a particle goes at most speed × life + acceleration × life² / 2.
 - If it's too small, an effect that's just off screen can be thinned to nothing, and then the smoke that would have drifted into view is never born. If it's too large, the effect only keeps its share when it needn't.
@@ -75,7 +79,11 @@ It isn't hidden until the camera's `linger_us` has passed since the last tick th
 
 **Choosing a linger.** Make it as long as a glance away, such as half a second to two seconds. Skipped births aren't made up, so a stream that was stripped takes a particle's life to fill again, and a burst never does. A longer linger spends more of the budget on what was last seen a while ago. It's 0 by default.
 
-**A mirror or a second player.** After the frame's tick, call `tick(0, other_camera)`, which lists the sprites for that view and thins nothing. Give the frame's camera a linger over 0, or what only the other sees will be hidden in the next frame. A tick of no time replaces the sprites and reports, and completes any `move_to` without a trail, so use those first, and move effects afterward.
+**A mirror or a second player.** After the frame's tick, call `tick(0, other_camera)`, which lists the sprites for that view, makes no births and thins nothing.
+- Give the frame's camera a linger over 0, or what only the other sees will be hidden in the next frame.
+- The second camera also has to look between `play` and the frame's tick, with another `tick(0, other_camera)`. Otherwise an explosion that only the second player can see may be skipped.
+- Distance is still measured from the first player, whose camera has the frame's tick.
+- A tick of no time replaces the sprites and reports, and completes any `move_to` without a trail. So use those first, and move effects afterward.
 
 ## How the budget is shared
 1. Each effect gets as much of its reserved share as it can use, most important first, hidden or not.
@@ -84,6 +92,10 @@ It isn't hidden until the camera's `linger_us` has passed since the last tick th
 4. Hidden effects share whatever those can't use, in the same way.
 
 A thinned effect keeps its shape and gets sparser. Its childless emitters each keep about the same fraction of their particles, and a single flash is spared, a child's too. Particles that have a trail or start a child are thinned last, and a later generation of them before an earlier one. So a firework keeps its rockets, and thins all of their explosions alike. Its report counts the births that were `skipped`, and the particles that were `evicted` early.
+
+There are two limits on equally full explosions.
+- **Rockets are told from stars by size,** since a description doesn't say which is which. Stars that each start an explosion larger than their own count as rockets. So 50 stars that each burst into 60 are all kept before another kind's stars get any room. NOTES.md has the exact rule.
+- **Plain stars are thinned before stars that are parents.** If a firework has both, its plain explosions are thinned to nearly nothing before the others lose a star.
 
 ## Changing the budget
 Call `scene.set_budget(2000)` at any time between ticks, even in every frame, with any budget from 0 to 4,294,967,295. It's in force when the call returns, and so is the limit on waiting emitters that goes with it. `scene.budget()` says what it is. Designs stay defined, and effects play on from where they were. The call moves no time on and makes no births. `sprites` and `reports` still give the last tick's, but ask for them again, as after any change.
@@ -117,11 +129,13 @@ slow/load.sh times one core of a busy, shared Xeon, with a budget of 100,000 tha
 | 1,000 effects that each emit a million a second | 14 ms |
 | 100 effects that want ten times the budget, and have an emitter with a life of 1 ms | 40 ms |
 
+Each key of a curve costs time for each particle, so don't bake a curve into a table. With 100,000 live, a tick that takes 7 ms with 2 keys in each curve takes 28 ms with 256.
+
 A view saves sorting and drawing, but each live particle is still moved and tested, so a tick costs about the same.
 
 Raising the budget takes no time to speak of, and lowering it to one that the scene fits only counts its emitters. A call that has to evict goes over every particle, however few it takes. That adds about 2 ms for 100,000, or a third of a tick.
 
-A tick is run in steps that are no longer than the shortest life of any particle that's yet to be born. So keep lives longer than a frame, and limit the tick that follows a pause. An emitter takes a little time in each step until it ends, even while it has no particles. So a scene that's full of waiting ones takes about four times as long as one that has only particles. Those that are dropped as they start take their time too: 2 million in one tick take about 0.15 s, or 0.5 s if each has births due.
+A tick is run in full, however long it is, in steps that are no longer than the shortest life of any particle that's yet to be born. So keep lives longer than a frame, and limit the tick that follows a pause. An emitter takes a little time in each step until it ends, even while it has no particles. So a scene that's full of waiting ones takes about four times as long as one that has only particles. Those that are dropped as they start take their time too: 2 million in one tick take about 0.15 s, or 0.5 s if each has births due.
 
 ## What's proved
 These hold for every call that returns. Here "thinned" means skipped or evicted, and not dropped. What a lower budget took is in the next tick's reports, but doesn't count below as that tick's doing. "More important" means a higher priority, then nearer, then played earlier.
