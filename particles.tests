@@ -1,8 +1,7 @@
 import vectors { vec3 }
 import ./src/curve { Color, ColorKey, SizeKey }
 import ./src/samples { lasting, ms, second }
-
-const camera = Camera { position: vec3(0.0, 0.0, 0.0), near_distance: 1.0 }
+import ./tests/helpers { camera, live }
 
 fn cue_for(design: DesignId, distance: F32 = 0.0, priority: i32 = 0, reserved: u32 = 0) -> Cue {
   position: Vector = vec3(0.0, 0.0, distance)
@@ -24,8 +23,6 @@ pub fn waiting_points(scene: Scene, id: EffectId) -> List<Vector> {
   })
 }
 
-fn Scene.live_counts(self) -> List<Int> { @reports().map(report => report.live) }
-
 test "a new, important effect takes another's particles, down to its reserve" {
   var scene = Scene(100)
   design = scene.define_burst(100)
@@ -46,7 +43,7 @@ test "equal priorities share by distance from the camera" {
   design = scene.define_burst(1000)
   for distance in [F32(2), 0.25, 1.0] { _ = scene.play(cue_for(design, distance)) }
   _ = scene.tick(ms, camera)
-  expect scene.live_counts() == [50, 100, 100]
+  expect live(scene) == [50, 100, 100]
 }
 
 test "distance still counts when the near distance is tiny" {
@@ -54,7 +51,7 @@ test "distance still counts when the near distance is tiny" {
   design = scene.define_burst(5000)
   for distance in [F32(100), 10.0] { _ = scene.play(cue_for(design, distance)) }
   _ = scene.tick(ms, Camera { ..camera, near_distance: each(1e-6, 1e-45) })
-  expect scene.live_counts() == [100, 1000]
+  expect live(scene) == [100, 1000]
 }
 
 test "a reserve isn't lost to a farther effect that was played first" {
@@ -63,7 +60,7 @@ test "a reserve isn't lost to a farther effect that was played first" {
   design = scene.define_burst(100)
   for distance in [farther, nearer] { _ = scene.play(cue_for(design, distance, reserved: 100)) }
   _ = scene.tick(ms, Camera { ..camera, near_distance })
-  expect scene.live_counts() == [0, 100]
+  expect live(scene) == [0, 100]
 }
 
 test "reserves that don't fit go by priority, then by distance, then by age" {
@@ -75,7 +72,7 @@ test "reserves that don't fit go by priority, then by distance, then by age" {
   _ = scene.play(cue_for(design, 5.0, 0, 10))
   _ = scene.play(cue_for(design, 1e9, 1, 10))
   _ = scene.tick(ms, camera)
-  expect scene.live_counts() == [0, 5, 0, 10, 10]
+  expect live(scene) == [0, 5, 0, 10, 10]
 }
 
 test "a long tick isn't thinned for particles that were never alive together" {
@@ -197,7 +194,7 @@ test "a stopped effect plays until its last particle dies, and others carry on" 
   _ = scene.tick(second, camera)
   scene.stop(stopped)
   _ = scene.tick(500 * ms, camera)
-  expect scene.live_counts() == [5, 10] and scene.is_playing(stopped)
+  expect live(scene) == [5, 10] and scene.is_playing(stopped)
 
   _ = scene.tick(500 * ms, camera)
   expect not scene.is_playing(stopped) and scene.is_playing(other)
@@ -238,7 +235,7 @@ test "children count against the budget, and use their effect's reserve" {
   _ = scene.play(cue_for(scene.define([Emitter { ..rocket(4), on_death: sparks }]), reserved: 40))
   _ = scene.play(cue_for(scene.define([Emitter { ..lasting(second), rate: 999.0 }]), priority: 1))
   _ = scene.tick(1500 * ms, camera)
-  expect scene.live_counts() == [40, 60] and scene.reports()[0].skipped == 3960
+  expect live(scene) == [40, 60] and scene.reports()[0].skipped == 3960
 }
 
 test "an evicted particle starts no child" {

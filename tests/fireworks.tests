@@ -5,14 +5,10 @@ import vectors { vec3 }
 import /particles { Camera, Cue, Scene }
 import /src/catalog { DesignId, Emitter }
 import /src/samples { lasting, ms, second }
+import ./helpers { burst_of, camera, stream_of }
 
-const camera = Camera { position: vec3(0.0, 0.0, 0.0), near_distance: 1.0 }
 const rocket_texture: u32 = 1
 const star_texture: u32 = 2
-
-fn burst_of(burst: Int, life: Int = second) -> Emitter {
-  Emitter { ..lasting(life), burst: u32(burst) }
-}
 
 fn stars_of(burst: Int, life: Int = 2 * second) -> Emitter {
   Emitter { ..burst_of(burst, life), texture: star_texture }
@@ -44,7 +40,7 @@ fn explosions(scene: Scene) -> List<Int> {
 }
 
 fn expect_five_explosions(edit scene: Scene, stars: Emitter, fewest: Int, most: Int) {
-  rockets = Emitter { ..lasting(second), rate: 10.0, duration_us: 500 * ms }
+  rockets = Emitter { ..stream_of(10, second), duration_us: 500 * ms }
   play(edit scene, [launching(rockets, scene.define([stars]))])
   run(edit scene, 1500 * ms, each(10 * ms, 1500 * ms))
   counts = explosions(scene)
@@ -54,7 +50,7 @@ fn expect_five_explosions(edit scene: Scene, stars: Emitter, fewest: Int, most: 
 
 test "five rockets whose stars have trails all burst" {
   var scene = Scene(600)
-  trail = scene.define([Emitter { ..lasting(100 * ms), rate: 20.0 }])
+  trail = scene.define([stream_of(20, 100 * ms)])
   expect_five_explosions(edit scene, Emitter { ..stars_of(200), trail }, 110, 130)
 }
 
@@ -66,9 +62,9 @@ test "five rockets whose stars crackle all burst" {
 
 test "a large salvo isn't lost to the stars of a small one" {
   var scene = Scene(200)
-  crackling = Emitter { ..stars_of(200), on_death: scene.define([burst_of(1)]) }
+  crackling = Emitter { ..stars_of(200), on_death: scene.define([burst_of(1, second)]) }
   early = launching(burst_of(2, 500 * ms), scene.define([crackling]))
-  play(edit scene, [early, launching(burst_of(50), scene.define([stars_of(20)]))])
+  play(edit scene, [early, launching(burst_of(50, second), scene.define([stars_of(20)]))])
   run(edit scene, second)
   expect scene.sprites().count(sprite => sprite.texture == rocket_texture) == 50
   expect explosions(scene).sum() == 150
@@ -76,9 +72,9 @@ test "a large salvo isn't lost to the stars of a small one" {
 
 test "a salvo bursts evenly beside a small one, though it has more rockets than stars" {
   var scene = Scene(175)
-  stars = Emitter { ..stars_of(20), on_death: scene.define([burst_of(1)]) }
+  stars = Emitter { ..stars_of(20), on_death: scene.define([burst_of(1, second)]) }
   early = launching(burst_of(5, 500 * ms), scene.define([stars]))
-  play(edit scene, [early, launching(burst_of(30), scene.define([stars]))])
+  play(edit scene, [early, launching(burst_of(30, second), scene.define([stars]))])
   run(edit scene, 1500 * ms)
   counts = explosions(scene)
   expect counts.size == 35 and counts.all(count => 3 <= count <= 7)
@@ -86,8 +82,9 @@ test "a salvo bursts evenly beside a small one, though it has more rockets than 
 
 test "a fountain of crackling sparks is thinned like the stars, and costs no rocket" {
   var scene = Scene(200)
-  pop = scene.define([burst_of(1)])
-  rockets = launching(burst_of(5), scene.define([Emitter { ..stars_of(200), on_death: pop }]))
+  pop = scene.define([burst_of(1, second)])
+  rockets =
+    launching(burst_of(5, second), scene.define([Emitter { ..stars_of(200), on_death: pop }]))
   play(edit scene, [Emitter { ..burst_of(1000, 2 * second), on_death: pop }, rockets])
   run(edit scene, 1500 * ms)
   counts = explosions(scene)
@@ -96,9 +93,9 @@ test "a fountain of crackling sparks is thinned like the stars, and costs no roc
 
 test "the last of a thousand nested trails is thinned before any that it rides on" {
   var scene = Scene(1100)
-  var rider = Emitter { ..stars_of(1_000_000), on_death: scene.define([burst_of(1)]) }
+  var rider = Emitter { ..stars_of(1_000_000), on_death: scene.define([burst_of(1, second)]) }
   for _ in 0..1000 {
-    rider = Emitter { ..burst_of(1), trail: scene.define([rider]) }
+    rider = Emitter { ..burst_of(1, second), trail: scene.define([rider]) }
   }
 
   play(edit scene, [rider])
@@ -116,10 +113,10 @@ fn Show.draw_explosion(edit self, edit scene: Scene, edit rng: Rng) -> List<Emit
 
   var child = scene.define([burst_of(rng.between(1, 5), 100 * ms)])
   if rng.chance(0.3) {
-    child = scene.define([Emitter { ..burst_of(3), on_death: child }])
+    child = scene.define([Emitter { ..burst_of(3, second), on_death: child }])
   }
 
-  puffs = scene.define([Emitter { ..lasting(100 * ms), rate: 20.0 }])
+  puffs = scene.define([stream_of(20, 100 * ms)])
   design = List.filled_by(@colors, _ => {
     stars = stars_of(@stars / @colors, 10 * second)
     if not @are_parents { return stars }

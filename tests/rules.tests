@@ -10,9 +10,8 @@ import /src/motion { Vector }
 import /src/samples { lasting, ms, second }
 import /src/sprites { Sprite }
 import /src/view { ViewPlane }
+import ./helpers { camera, up }
 
-const camera = Camera { position: vec3(0.0, 0.0, 0.0), near_distance: 1.0 }
-const up: Vector = vec3(0.0, 1.0, 0.0)
 const shortest_life = 20 * ms
 
 // Makes designs that nest three deep. Design n + 1 is at position n, and the last is the outermost.

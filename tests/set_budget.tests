@@ -7,14 +7,9 @@ import /src/effect { EffectId, Report }
 import /src/motion { Vector }
 import /src/samples { lasting, ms, second }
 import /src/view { ViewPlane }
+import ./helpers { at_depth, burst_of, camera, forward, live, stream_of }
 
-const camera = Camera { position: at_depth(0.0), near_distance: 1.0 }
-const forward = Camera { ..camera, planes: [ViewPlane { normal: at_depth(1.0), offset: 0.0 }] }
-const stream = Emitter { ..burst_of(0), rate: 10_000.0 }
-
-fn at_depth(z: F32) -> Vector { vec3(0.0, 0.0, z) }
-
-fn burst_of(burst: u32, life: Int = 10 * second) -> Emitter { Emitter { ..lasting(life), burst } }
+const stream = stream_of(10_000)
 
 fn play(
   edit scene: Scene,
@@ -43,8 +38,6 @@ fn run(edit scene: Scene, ticks: Int, eye: Camera = camera) -> Run {
 
   sums
 }
-
-fn live(scene: Scene) -> List<Int> { scene.reports().map(report => report.live) }
 
 fn expect_alike(a: Scene, b: Scene) {
   expect a.sprites() == b.sprites() and a.reports() == b.reports()
@@ -123,7 +116,7 @@ const ember = Emitter { ..burst_of(1), delay_us: 60 * second }
 
 test "more emitters can wait on a higher budget" {
   var scene = Scene(1000)
-  sparks = Emitter { ..lasting(100 * ms), rate: 5000.0, on_death: scene.define([ember]) }
+  sparks = Emitter { ..stream_of(5000, 100 * ms), on_death: scene.define([ember]) }
   _ = play(edit scene, sparks)
   expect run(edit scene, 100).dropped == 0
   scene.set_budget(5000)
@@ -225,7 +218,7 @@ test "streams, and effects that have had no tick, play on after a budget of noth
 
 test "a pending move carries over" {
   var scene = Scene(100)
-  id = play(edit scene, Emitter { ..burst_of(0), rate: 4.0 }, 0.0)
+  id = play(edit scene, stream_of(4), 0.0)
   _ = scene.tick(second, camera)
   scene.move_to(id, at_depth(8.0))
   scene.set_budget(0)

@@ -5,8 +5,7 @@ import vectors { vec3 }
 import /particles { Camera, Cue, Scene }
 import /src/catalog { DesignId, Emitter }
 import /src/samples { lasting, ms, second }
-
-const camera = Camera { position: vec3(0.0, 0.0, 0.0), near_distance: 1.0 }
+import ./helpers { burst_of, camera, stream_of }
 
 // A scene in which each emitter's texture is its position in `emitters`, so that it can be counted.
 type Stage { scene: Scene, emitters: List<Emitter> = [] }
@@ -52,14 +51,6 @@ fn Stage.counts(self) -> List<Int> {
   var counts = List.filled(@emitters.size, 0)
   for sprite in @scene.sprites() { counts[sprite.texture] += 1 }
   counts
-}
-
-fn burst_of(burst: Int, life: Int = 2 * second) -> Emitter {
-  Emitter { ..lasting(life), burst: u32(burst) }
-}
-
-fn stream_of(rate: Int, life: Int = 2 * second) -> Emitter {
-  Emitter { ..lasting(life), rate: F64(rate) }
 }
 
 // Parents
@@ -116,7 +107,8 @@ test "a child keeps its flash beside parents, even as the only childless particl
 // Each shell's death starts 1,000 sparks and a flash, and each spark's death starts a pop.
 fn crackling(budget: Int, shells: Emitter) -> Stage {
   var stage = Stage(budget)
-  sparks = Emitter { ..burst_of(1000), on_death: stage.define([burst_of(1)]) }
+  pop = stage.define([burst_of(1, 2 * second)])
+  sparks = Emitter { ..burst_of(1000, 2 * second), on_death: pop }
   stage.play_shells(shells, [sparks, burst_of(1, 200 * ms)])
   stage
 }
@@ -161,13 +153,13 @@ fn expect_about(counts: [Int], expected: [Int]) {
 test "a thinned explosion keeps five sparks for each puff" {
   (budget, delay_us) = each((1200, 0), (600, 0), (300, 0), (120, 0), (120, 500 * ms))
   var stage = Stage(budget)
-  stage.play([Emitter { ..burst_of(1000), delay_us }, stream_of(200)])
+  stage.play([Emitter { ..burst_of(1000), delay_us }, stream_of(200, 2 * second)])
   expect_about(stage.run(100), [budget / 6 * 5, budget / 6])
 }
 
 test "an explosion keeps its proportions when the shortage begins later" {
   var stage = Stage(1200)
-  stage.play([burst_of(1000), stream_of(200)])
+  stage.play([burst_of(1000), stream_of(200, 2 * second)])
   expect stage.run(99) == [1000, 198]
   stage.play([burst_of(1080)], priority: 1)
   counts = stage.run(1)
@@ -211,7 +203,7 @@ test "huge bursts keep their proportions, whenever each comes" {
 
 test "each of a series of explosions keeps its flash" {
   var stage = Stage(10)
-  stage.play_shells(stream_of(2, 100 * ms), [burst_of(1000), burst_of(1, 100 * ms)])
+  stage.play_shells(stream_of(2, 100 * ms), [burst_of(1000, 2 * second), burst_of(1, 100 * ms)])
   expect stage.run(15)[1] == 1
   for _ in 0..8 { expect stage.run(50)[1] == 1 }
 }
@@ -247,7 +239,7 @@ test "a lower budget keeps an effect's proportions, then its parents, and last i
   shells = Emitter { ..burst_of(50), on_death: stage.define([burst_of(1)]) }
   stage.play([
     burst_of(1000),
-    Emitter { ..stream_of(200), duration_us: second },
+    Emitter { ..stream_of(200, 2 * second), duration_us: second },
     shells,
     burst_of(1),
   ])

@@ -7,22 +7,13 @@ import /src/effect { EffectId, Report }
 import /src/motion { Vector }
 import /src/samples { lasting, ms, second }
 import /src/view { ViewPlane }
+import ./helpers { ahead, at_depth, behind, burst_of, camera, forward, live, stream_of, up }
 
-const up: Vector = vec3(0.0, 1.0, 0.0)
-const ahead = at_depth(10.0)
-const behind = at_depth(-10.0)
-const forward = with_planes([ViewPlane { normal: at_depth(1.0), offset: 0.0 }])
 const reversed = with_planes([ViewPlane { normal: at_depth(-1.0), offset: 0.0 }])
 
-fn at_depth(z: F32) -> Vector { vec3(0.0, 0.0, z) }
+fn with_planes(planes: [ViewPlane]) -> Camera { Camera { ..camera, planes } }
 
-fn with_planes(planes: [ViewPlane]) -> Camera {
-  Camera { position: at_depth(0.0), near_distance: 1.0, planes }
-}
-
-fn lingering(camera: Camera, linger_us: Int = 50 * ms) -> Camera { Camera { ..camera, linger_us } }
-
-fn burst_of(burst: u32, life: Int = 10 * second) -> Emitter { Emitter { ..lasting(life), burst } }
+fn lingering(eye: Camera, linger_us: Int = 50 * ms) -> Camera { Camera { ..eye, linger_us } }
 
 fn play(
   edit scene: Scene,
@@ -44,7 +35,6 @@ fn two_bursts(budget: u32 = 1000, radius_behind: F32? = 2.0) -> Scene {
   scene
 }
 
-fn live(scene: Scene) -> List<Int> { scene.reports().map(report => report.live) }
 fn drawn(scene: Scene) -> List<Int> { scene.reports().map(report => report.drawn) }
 fn hidden(scene: Scene) -> List<Bool> { scene.reports().map(report => report.hidden) }
 
@@ -161,7 +151,7 @@ test "hidden effects split what's left by distance" {
 
 test "an effect that has moved away is seen until its last particle in view has died" {
   var scene = Scene(1000)
-  id = play(edit scene, Emitter { ..lasting(995 * ms), rate: 100.0 }, ahead)
+  id = play(edit scene, stream_of(100, 995 * ms), ahead)
   for _ in 0..100 { _ = scene.tick(10 * ms, forward) }
   scene.move_to(id, behind)
   _ = scene.tick(0, forward)
@@ -195,7 +185,7 @@ test "skipped births aren't made up on coming into view" {
 test "an effect that was seen lingers, and one that never was doesn't" {
   var scene = Scene(1000)
   _ = play(edit scene, burst_of(1000), ahead)
-  _ = play(edit scene, Emitter { ..burst_of(0), rate: 20_000.0 }, behind)
+  _ = play(edit scene, stream_of(20_000), behind)
   _ = scene.tick(10 * ms, lingering(forward, each(50 * ms, 86_400 * second)))
   expect live(scene) == [1000, 0] and hidden(scene) == [false, true]
 
@@ -228,7 +218,7 @@ fn across(x: F32) -> Vector { vec3(x, 0.0, 10.0) }
 // A stream has filled its budget of 1,000.
 fn full_scene() -> Scene {
   var scene = Scene(1000)
-  _ = play(edit scene, Emitter { ..lasting(second), rate: 2000.0 }, ahead, radius: none)
+  _ = play(edit scene, stream_of(2000, second), ahead, radius: none)
   for _ in 0..200 { _ = scene.tick(10 * ms, right_angle) }
   scene
 }
@@ -236,7 +226,7 @@ fn full_scene() -> Scene {
 // Plays a tracer, moves it in one tick, and returns its report.
 fn fire_tracer(from: F32, to: F32, length: Int = 10 * ms) -> Report {
   var scene = full_scene()
-  tracer = Emitter { ..lasting(second), rate: 10_000.0, duration_us: 10 * ms }
+  tracer = Emitter { ..stream_of(10_000, second), duration_us: 10 * ms }
   scene.move_to(play(edit scene, tracer, across(from), priority: 5, radius: 1.0), across(to))
   _ = scene.tick(length, right_angle)
   scene.reports()[1]
@@ -312,7 +302,7 @@ fn run(edit scene: Scene, time: Int) -> [Int; 2] {
 test "the view doesn't decide whose waiting emitters are dropped" {
   var scene = Scene(1000)
   late = scene.define([Emitter { ..burst_of(1), delay_us: 60 * second }])
-  _ = play(edit scene, Emitter { ..lasting(100 * ms), rate: 5000.0, on_death: late }, ahead)
+  _ = play(edit scene, Emitter { ..stream_of(5000, 100 * ms), on_death: late }, ahead)
   _ = run(edit scene, 3 * second)
   ember = scene.define([Emitter { ..burst_of(1), delay_us: second }])
   _ = play(edit scene, Emitter { ..burst_of(100, 100 * ms), on_death: ember }, behind, priority: 1)

@@ -8,15 +8,12 @@ import /src/catalog { Emitter }
 import /src/effect { EffectId, Report }
 import /src/motion { Vector }
 import /src/samples { lasting, ms, second }
+import ./helpers { burst_of, camera, stream_of, up }
 
-const camera = Camera { position: vec3(0.0, 0.0, 0.0), near_distance: 1.0 }
-const up: Vector = vec3(0.0, 1.0, 0.0)
+// Most particles here live this long, so that their children soon start.
+const brief = 100 * ms
 
-fn burst_of(burst: Int, life: Int = 100 * ms) -> Emitter {
-  Emitter { ..lasting(life), burst: u32(burst) }
-}
-
-fn one_after(delay_us: Int, life: Int = 100 * ms) -> Emitter {
+fn one_after(delay_us: Int, life: Int = brief) -> Emitter {
   Emitter { ..burst_of(1, life), delay_us }
 }
 
@@ -47,7 +44,7 @@ fn run(edit scene: Scene, time: Int, length: Int = 10 * ms) -> List<Report> {
 // A scene in which 5,000 children a second each begin to wait for a minute.
 fn piling_up() -> Scene {
   var scene = Scene(1000)
-  _ = play(edit scene, Emitter { ..burst_of(0), rate: 5000.0 }, [one_after(60 * second)])
+  _ = play(edit scene, stream_of(5000, brief), [one_after(60 * second)])
   scene
 }
 
@@ -61,7 +58,7 @@ test "children that would pile up are dropped, in short ticks or a long one" {
 test "no more than 10,000 children wait on a small budget" {
   excess = each(0, 1)
   var scene = Scene(2000)
-  sparks = Emitter { ..burst_of(excess), rate: 10_000.0, duration_us: second }
+  sparks = Emitter { ..burst_of(excess, brief), rate: 10_000.0, duration_us: second }
   id = play(edit scene, sparks, [one_after(5 * second)])
   expect run(edit scene, 7 * second)
     == [Report { effect: id, born: 20_000 + excess, dropped: excess }]
@@ -73,7 +70,7 @@ test "four children for each particle can wait on a large budget" {
   var scene = Scene(100_000)
   id = play(
     edit scene,
-    burst_of(100_000),
+    burst_of(100_000, brief),
     List.filled_by(emitters, n => one_after((n + 1) * second)),
   )
   expect run(edit scene, 6 * second, 50 * ms) == [Report { effect: id, born: 500_000, dropped }]
@@ -82,7 +79,7 @@ test "four children for each particle can wait on a large budget" {
 test "a more important effect's children take the places of another's" {
   var scene = piling_up()
   _ = run(edit scene, 3 * second)
-  _ = play(edit scene, burst_of(100), [one_after(second, 2 * second)], priority: 1)
+  _ = play(edit scene, burst_of(100, brief), [one_after(second, 2 * second)], priority: 1)
   expect run(edit scene, 500 * ms).map(report => report.dropped) == [2600, 0]
   expect run(edit scene, 1500 * ms)[1].live == 100
 }
@@ -90,7 +87,7 @@ test "a more important effect's children take the places of another's" {
 test "a less important effect's children are dropped, and it stops playing" {
   var scene = piling_up()
   _ = run(edit scene, 3 * second)
-  id = play(edit scene, burst_of(100), [one_after(second, 2 * second)], priority: -1)
+  id = play(edit scene, burst_of(100, brief), [one_after(second, 2 * second)], priority: -1)
   expect run(edit scene, 500 * ms).map(report => report.dropped) == [2500, 100]
   expect not scene.is_playing(id)
 }
@@ -98,14 +95,14 @@ test "a less important effect's children are dropped, and it stops playing" {
 test "a child's burst that has no delay is never dropped" {
   var scene = piling_up()
   _ = run(edit scene, 3 * second)
-  id = play(edit scene, burst_of(100), [burst_of(1, 2 * second)], priority: -1)
+  id = play(edit scene, burst_of(100, brief), [burst_of(1, 2 * second)], priority: -1)
   expect run(edit scene, 500 * ms)[1] == Report { effect: id, live: 100, born: 200 }
 }
 
 test "a reserved explosion has its burst, though a less important effect's children come with it" {
   var scene = Scene(2500)
   embers = List.filled(10, one_after(60 * second))
-  _ = play(edit scene, burst_of(1000), embers, priority: 2)
+  _ = play(edit scene, burst_of(1000, brief), embers, priority: 2)
   explosion = scene.define([Emitter { ..burst_of(200, second), rate: 10.0, duration_us: second }])
   design = scene.define([Emitter { ..burst_of(1, 500 * ms), on_death: explosion }])
   id = scene.play(Cue { design, position: up, direction: up, priority: 1, reserved: 300 })
@@ -118,7 +115,7 @@ test "a played design's own emitters and trails neither count nor are dropped" {
   var scene = piling_up()
   _ = run(edit scene, 3 * second)
   late = one_after(50 * ms, second)
-  design = scene.define([late, Emitter { ..burst_of(100), trail: scene.define([late]) }])
+  design = scene.define([late, Emitter { ..burst_of(100, brief), trail: scene.define([late]) }])
   id = scene.play(Cue { design, position: up, direction: up, priority: each(-1, 1) })
   reports = run(edit scene, 500 * ms)
   expect reports[0].dropped == 2500 and reports[1] == Report { effect: id, live: 101, born: 201 }
@@ -126,8 +123,8 @@ test "a played design's own emitters and trails neither count nor are dropped" {
 
 test "a dropped stream makes no more births, and its particles live on" {
   var scene = piling_up()
-  smoke = Emitter { ..lasting(9 * second), rate: 1.0, duration_us: 60 * second }
-  id = play(edit scene, burst_of(10), [smoke], priority: -1)
+  smoke = Emitter { ..stream_of(1, 9 * second), duration_us: 60 * second }
+  id = play(edit scene, burst_of(10, brief), [smoke], priority: -1)
   expect run(edit scene, 5 * second)[1] == Report { effect: id, live: 20, born: 30, dropped: 10 }
   expect scene.is_playing(id)
 }
@@ -135,9 +132,9 @@ test "a dropped stream makes no more births, and its particles live on" {
 test "an effect keeps a delayed flash, though its own embers fill the limit" {
   var scene = Scene(1000)
   embers = scene.define([one_after(60 * second)])
-  sparks = Emitter { ..burst_of(0), rate: 5000.0, on_death: embers }
+  sparks = Emitter { ..stream_of(5000, brief), on_death: embers }
   flash = scene.define([Emitter { ..one_after(500 * ms), texture: 1 }])
-  shells = Emitter { ..burst_of(0), rate: 4.0, on_death: flash }
+  shells = Emitter { ..stream_of(4, brief), on_death: flash }
   _ = scene.play(Cue { design: scene.define([sparks, shells]), position: up, direction: up })
   expect run(edit scene, 3150 * ms)[0].dropped > 0
   for _ in 0..8 {
@@ -147,10 +144,9 @@ test "an effect keeps a delayed flash, though its own embers fill the limit" {
 }
 
 // Plays a stream for 10 s at each rate, whose deaths start a kind of ember of their own.
-fn leave_embers(edit scene: Scene, rates: [F64]) {
+fn leave_embers(edit scene: Scene, rates: [Int]) {
   streams = List.filled_by(rates.size, kind => Emitter {
-    ..burst_of(0),
-    rate: rates[kind],
+    ..stream_of(rates[kind], brief),
     duration_us: 10 * second,
     on_death: scene.define([Emitter { ..one_after(60 * second, second), texture: u32(kind) }]),
   })
@@ -161,7 +157,7 @@ fn leave_embers(edit scene: Scene, rates: [F64]) {
 
 test "a deep cut keeps the oldest of each kind" {
   var scene = Scene(10_000)
-  leave_embers(edit scene, [3000.0, 1000.0])
+  leave_embers(edit scene, [3000, 1000])
   scene.set_budget(2500)
   expect scene.tick(49_100 * ms, camera).dropped == 30_000
 
@@ -235,7 +231,7 @@ test "however many emitters start at once, each has its first births, dropped or
   for _ in 0..4 {
     parents = [1, rng.between(1, 500), 500][rng.below(3)]
     child = List.filled_by(rng.between(1, 30), _ => Emitter {
-      ..burst_of(rng.between(1, 3)),
+      ..burst_of(rng.between(1, 3), brief),
       delay_us: [0, 0, 500, 50 * ms][rng.below(4)],
       rate: [0.0, 10.0, 10.0][rng.below(3)],
       duration_us: second,
@@ -246,7 +242,7 @@ test "however many emitters start at once, each has its first births, dropped or
     waiting += parents * child.count(emitter => emitter.rate > 0.0 or emitter.delay_us > ms)
     reserves.push(parents)
     _ = scene.play(Cue {
-      design: scene.define([Emitter { ..burst_of(parents), on_death: scene.define(child) }]),
+      design: scene.define([Emitter { ..burst_of(parents, brief), on_death: scene.define(child) }]),
       position: up,
       direction: up,
       priority: i32(rng.below(3)),
