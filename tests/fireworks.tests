@@ -1,11 +1,10 @@
 // Checks that a thinned firework keeps its rockets, and that their explosions are equally full.
 
 import random { Rng }
-import vectors { vec3 }
-import /particles { Camera, Cue, Scene }
+import /particles { Scene }
 import /src/catalog { DesignId, Emitter }
-import /src/samples { lasting, ms, second }
-import ./helpers { burst_of, camera, stream_of }
+import /src/samples { ms, second }
+import ./helpers { burst_of, camera, play, run, stream_of }
 
 const rocket_texture: u32 = 1
 const star_texture: u32 = 2
@@ -17,15 +16,6 @@ fn stars_of(burst: Int, life: Int = 2 * second) -> Emitter {
 // Rockets fly apart and stars stay still, so each explosion has a place of its own.
 fn launching(emitter: Emitter, child: DesignId) -> Emitter {
   Emitter { ..emitter, max_speed: 10.0, cone: 1.0, texture: rocket_texture, on_death: child }
-}
-
-fn play(edit scene: Scene, emitters: [Emitter]) {
-  design = scene.define(emitters)
-  _ = scene.play(Cue { design, position: vec3(0.0, 0.0, 10.0), direction: vec3(0.0, 1.0, 0.0) })
-}
-
-fn run(edit scene: Scene, time: Int, length: Int = 10 * ms) {
-  for _ in 0..time by length { _ = scene.tick(length, camera) }
 }
 
 // How many stars each explosion has, if it has any.
@@ -41,8 +31,8 @@ fn explosions(scene: Scene) -> List<Int> {
 
 fn expect_five_explosions(edit scene: Scene, stars: Emitter, fewest: Int, most: Int) {
   rockets = Emitter { ..stream_of(10, second), duration_us: 500 * ms }
-  play(edit scene, [launching(rockets, scene.define([stars]))])
-  run(edit scene, 1500 * ms, each(10 * ms, 1500 * ms))
+  _ = play(edit scene, [launching(rockets, scene.define([stars]))])
+  _ = run(edit scene, 1500 * ms, each(10 * ms, 1500 * ms))
   counts = explosions(scene)
   expect counts.size == 5 and counts.sum() == scene.budget()
   expect counts.all(count => fewest <= count <= most)
@@ -64,8 +54,8 @@ test "a large salvo isn't lost to the stars of a small one" {
   var scene = Scene(200)
   crackling = Emitter { ..stars_of(200), on_death: scene.define([burst_of(1, second)]) }
   early = launching(burst_of(2, 500 * ms), scene.define([crackling]))
-  play(edit scene, [early, launching(burst_of(50, second), scene.define([stars_of(20)]))])
-  run(edit scene, second)
+  _ = play(edit scene, [early, launching(burst_of(50, second), scene.define([stars_of(20)]))])
+  _ = run(edit scene, second)
   expect scene.sprites().count(sprite => sprite.texture == rocket_texture) == 50
   expect explosions(scene).sum() == 150
 }
@@ -74,8 +64,8 @@ test "a salvo bursts evenly beside a small one, though it has more rockets than 
   var scene = Scene(175)
   stars = Emitter { ..stars_of(20), on_death: scene.define([burst_of(1, second)]) }
   early = launching(burst_of(5, 500 * ms), scene.define([stars]))
-  play(edit scene, [early, launching(burst_of(30, second), scene.define([stars]))])
-  run(edit scene, 1500 * ms)
+  _ = play(edit scene, [early, launching(burst_of(30, second), scene.define([stars]))])
+  _ = run(edit scene, 1500 * ms)
   counts = explosions(scene)
   expect counts.size == 35 and counts.all(count => 3 <= count <= 7)
 }
@@ -85,8 +75,8 @@ test "a fountain of crackling sparks is thinned like the stars, and costs no roc
   pop = scene.define([burst_of(1, second)])
   rockets =
     launching(burst_of(5, second), scene.define([Emitter { ..stars_of(200), on_death: pop }]))
-  play(edit scene, [Emitter { ..burst_of(1000, 2 * second), on_death: pop }, rockets])
-  run(edit scene, 1500 * ms)
+  _ = play(edit scene, [Emitter { ..burst_of(1000, 2 * second), on_death: pop }, rockets])
+  _ = run(edit scene, 1500 * ms)
   counts = explosions(scene)
   expect counts.size == 5 and counts.all(count => 18 <= count <= 22)
 }
@@ -98,7 +88,7 @@ test "the last of a thousand nested trails is thinned before any that it rides o
     rider = Emitter { ..burst_of(1, second), trail: scene.define([rider]) }
   }
 
-  play(edit scene, [rider])
+  _ = play(edit scene, [rider])
   expect scene.tick(10 * ms, camera).evicted == 0 and explosions(scene) == [100]
 }
 
@@ -177,8 +167,8 @@ test "with room for a few stars each, every rocket bursts and is about as full" 
   // Each color of each design needs room for the first star that it spares.
   stars = expected * [3, 8, 40][rng.below(3)] + show.designs.size * show.colors
   scene.set_budget(u32(launches.sum(launch => launch.rockets) + stars))
-  play(edit scene, launches.map(launch => launch.emitter))
-  run(edit scene, 1600 * ms, [20 * ms, 1600 * ms][rng.below(2)])
+  _ = play(edit scene, launches.map(launch => launch.emitter))
+  _ = run(edit scene, 1600 * ms, [20 * ms, 1600 * ms][rng.below(2)])
 
   counts = explosions(scene)
   expect counts.size == expected
@@ -192,7 +182,7 @@ test "with room for just its rockets, a firework loses none to another's stars" 
   var rng = random.new(seed), scene = Scene(0)
   var show = Show { stars: 120, colors: rng.between(1, 3), are_parents: rng.chance(0.5) }
   launches = List.filled_by(rng.between(1, 3), _ => show.draw_launch(edit scene, edit rng, 4))
-  play(edit scene, launches.map(launch => launch.emitter))
+  _ = play(edit scene, launches.map(launch => launch.emitter))
 
   var roomy = particles.with_room(scene)
   flying = List.filled_by(50, _ => {

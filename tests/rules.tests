@@ -10,7 +10,7 @@ import /src/motion { Vector }
 import /src/samples { lasting, ms, second }
 import /src/sprites { Sprite }
 import /src/view { ViewPlane }
-import ./helpers { camera, up }
+import ./helpers { add_reports, camera, up }
 
 const shortest_life = 20 * ms
 
@@ -170,21 +170,6 @@ fn tick_and_count(edit scene: Scene, edit played: [Played], length: Int, budget:
   expect live <= budget and live == played.sum(effect => effect.live)
   expect live == scene.sprites().size
   expect scene.sprites().map(sprite => -sprite.distance).is_sorted()
-}
-
-// Adds up the reports of several ticks, as one long tick's should.
-fn add_reports(edit sums: List<Report>, reports: [Report]) {
-  if sums.is_empty() { return sums.extend(reports) }
-  for edit sum in sums {
-    report = reports.first_where(each => each.effect == sum.effect) else continue
-    sum.live = report.live
-    sum.drawn = report.drawn
-    sum.born += report.born
-    sum.expired += report.expired
-    sum.skipped += report.skipped
-    sum.evicted += report.evicted
-    sum.dropped += report.dropped
-  }
 }
 
 test "a crowded scene keeps its budget and reserves, and accounts for every particle" (seed: u64) {

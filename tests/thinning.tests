@@ -1,44 +1,41 @@
 // Checks which of its own particles a thinned effect keeps, against what it has when there's room.
 
 import random { Rng }
-import vectors { vec3 }
-import /particles { Camera, Cue, Scene }
+import /particles { Scene }
 import /src/catalog { DesignId, Emitter }
-import /src/samples { lasting, ms, second }
-import ./helpers { burst_of, camera, stream_of }
+import /src/samples { ms, second }
+import ./helpers { burst_of, camera, play, run, stream_of }
 
 // A scene in which each emitter's texture is its position in `emitters`, so that it can be counted.
 type Stage { scene: Scene, emitters: List<Emitter> = [] }
 
 fn Stage.new(budget: Int) -> Stage { Stage { scene: Scene(u32(budget)) } }
 
-fn Stage.define(edit self, emitters: [Emitter]) -> DesignId {
+// Returns these emitters with textures of their own.
+fn Stage.mark(edit self, emitters: [Emitter]) -> List<Emitter> {
   first = @emitters.size
   for emitter in emitters {
     @emitters.push(Emitter { ..emitter, texture: u32(@emitters.size) })
   }
 
-  @scene.define(@emitters[first..])
+  copy @emitters[first..]
 }
 
-fn Stage.play(edit self, emitters: [Emitter], priority: i32 = 0) {
-  design = @define(emitters)
-  _ = @scene.play(Cue {
-    design,
-    position: camera.position,
-    direction: vec3(0.0, 1.0, 0.0),
-    priority,
-  })
+fn Stage.define(edit self, emitters: [Emitter]) -> DesignId { @scene.define(@mark(emitters)) }
+
+fn Stage.play_marked(edit self, emitters: [Emitter], priority: i32 = 0) {
+  marked = @mark(emitters)
+  _ = play(edit @scene, marked, priority: priority)
 }
 
 fn Stage.play_shells(edit self, shells: Emitter, explosion: [Emitter]) {
   child = @define(explosion)
-  @play([Emitter { ..shells, on_death: child }])
+  @play_marked([Emitter { ..shells, on_death: child }])
 }
 
-// Runs ticks of 10 ms, and returns how many particles each emitter then has.
-fn Stage.run(edit self, ticks: Int) -> List<Int> {
-  for _ in 0..ticks { _ = @scene.tick(10 * ms, camera) }
+// Returns how many particles each emitter has after running for `time`.
+fn Stage.counts_after(edit self, time: Int) -> List<Int> {
+  _ = run(edit @scene, time)
   @counts()
 }
 
@@ -58,32 +55,32 @@ fn Stage.counts(self) -> List<Int> {
 test "rockets are all kept when each has only one puff" {
   var stage = Stage(320)
   puffs = stage.define([stream_of(2, 300 * ms)])
-  stage.play([Emitter { ..burst_of(200, 3 * second), trail: puffs }])
-  expect stage.run(1) == [120, 200]
+  stage.play_marked([Emitter { ..burst_of(200, 3 * second), trail: puffs }])
+  expect stage.counts_after(10 * ms) == [120, 200]
   expect stage.scene.reports().sum(report => report.skipped + report.evicted) == 80
-  expect stage.run(39) == [0, 200]
+  expect stage.counts_after(390 * ms) == [0, 200]
 }
 
 test "rain keeps every drop when each leaves only one splash" {
   (budget, splashes) = each((2000, 1000), (1600, 600))
   var stage = Stage(budget)
   splash = stage.define([burst_of(1, second)])
-  stage.play([Emitter { ..stream_of(1000, second), on_death: splash }])
-  expect stage.run(500) == [splashes, 1000]
+  stage.play_marked([Emitter { ..stream_of(1000, second), on_death: splash }])
+  expect stage.counts_after(5 * second) == [splashes, 1000]
 }
 
 test "a flood of childless births doesn't push out a parent" {
   var stage = Stage(100)
   splash = stage.define([burst_of(1)])
-  stage.play([burst_of(u32.max_value()), Emitter { ..burst_of(90), on_death: splash }])
-  expect stage.run(1) == [0, 10, 90]
+  stage.play_marked([burst_of(u32.max_value()), Emitter { ..burst_of(90), on_death: splash }])
+  expect stage.counts_after(10 * ms) == [0, 10, 90]
 }
 
 test "the played design keeps its flash beside a huge burst of parents" {
   var stage = Stage(10)
   ember = stage.define([burst_of(1)])
-  stage.play([Emitter { ..burst_of(u32.max_value()), on_death: ember }, burst_of(1)])
-  expect stage.run(1) == [0, 9, 1]
+  stage.play_marked([Emitter { ..burst_of(u32.max_value()), on_death: ember }, burst_of(1)])
+  expect stage.counts_after(10 * ms) == [0, 9, 1]
 }
 
 test "a child keeps its flash beside a burst of parents that have trails" {
@@ -92,7 +89,7 @@ test "a child keeps its flash beside a burst of parents that have trails" {
   puffs = stage.define([stream_of(rate, 300 * ms)])
   stars = Emitter { ..burst_of(1000), trail: puffs }
   stage.play_shells(burst_of(1, 100 * ms), [stars, burst_of(1, flash_life)])
-  expect stage.run(20) == [0, 9, 1, 0]
+  expect stage.counts_after(200 * ms) == [0, 9, 1, 0]
 }
 
 test "a child keeps its flash beside parents, even as the only childless particle" {
@@ -101,7 +98,7 @@ test "a child keeps its flash beside parents, even as the only childless particl
   stars =
     each(Emitter { ..burst_of(1000), on_death: puffs }, Emitter { ..burst_of(1000), trail: puffs })
   stage.play_shells(burst_of(1, 100 * ms), [stars, burst_of(1)])
-  expect stage.run(20) == [0, 9, 1, 0]
+  expect stage.counts_after(200 * ms) == [0, 9, 1, 0]
 }
 
 // Each shell's death starts 1,000 sparks and a flash, and each spark's death starts a pop.
@@ -116,30 +113,30 @@ fn crackling(budget: Int, shells: Emitter) -> Stage {
 test "a child keeps its flash beside sparks that crackle" {
   (budget, sparks) = each((1001, 1000), (1000, 999), (10, 9))
   var stage = crackling(budget, burst_of(1, 100 * ms))
-  expect stage.run(20) == [0, sparks, 1, 0]
+  expect stage.counts_after(200 * ms) == [0, sparks, 1, 0]
 }
 
 test "many crackling explosions at once keep one flash" {
   var stage = crackling(100, burst_of(100, 100 * ms))
-  expect stage.run(20) == [0, 99, 1, 0]
+  expect stage.counts_after(200 * ms) == [0, 99, 1, 0]
 }
 
 test "each of a series of crackling explosions keeps its flash beside the last one's sparks" {
   var stage = crackling(10, stream_of(2, 100 * ms))
-  expect stage.run(15)[2] == 1
-  for _ in 0..8 { expect stage.run(50)[2] == 1 }
+  expect stage.counts_after(150 * ms)[2] == 1
+  for _ in 0..8 { expect stage.counts_after(500 * ms)[2] == 1 }
 }
 
 test "a flash is the last particle to go, whether its design is played or is a child" {
   var stage = Stage(1)
   explosion = [Emitter { ..burst_of(1000), on_death: stage.define([burst_of(1)]) }, burst_of(1)]
   if each(true, false) {
-    stage.play(explosion)
+    stage.play_marked(explosion)
   } else {
     stage.play_shells(burst_of(1, 100 * ms), explosion)
   }
 
-  expect stage.run(20)[..3] == [0, 0, 1]
+  expect stage.counts_after(200 * ms)[..3] == [0, 0, 1]
 }
 
 // Proportions
@@ -153,35 +150,35 @@ fn expect_about(counts: [Int], expected: [Int]) {
 test "a thinned explosion keeps five sparks for each puff" {
   (budget, delay_us) = each((1200, 0), (600, 0), (300, 0), (120, 0), (120, 500 * ms))
   var stage = Stage(budget)
-  stage.play([Emitter { ..burst_of(1000), delay_us }, stream_of(200, 2 * second)])
-  expect_about(stage.run(100), [budget / 6 * 5, budget / 6])
+  stage.play_marked([Emitter { ..burst_of(1000), delay_us }, stream_of(200, 2 * second)])
+  expect_about(stage.counts_after(second), [budget / 6 * 5, budget / 6])
 }
 
 test "an explosion keeps its proportions when the shortage begins later" {
   var stage = Stage(1200)
-  stage.play([burst_of(1000), stream_of(200, 2 * second)])
-  expect stage.run(99) == [1000, 198]
-  stage.play([burst_of(1080)], priority: 1)
-  counts = stage.run(1)
+  stage.play_marked([burst_of(1000), stream_of(200, 2 * second)])
+  expect stage.counts_after(990 * ms) == [1000, 198]
+  stage.play_marked([burst_of(1080)], priority: 1)
+  counts = stage.counts_after(10 * ms)
   expect_about(counts[..2], [100, 20])
 }
 
 test "a single flash is kept beside a huge burst" {
   var stage = Stage(10)
-  stage.play([burst_of(u32.max_value()), burst_of(1)])
-  expect stage.run(1) == [9, 1]
+  stage.play_marked([burst_of(u32.max_value()), burst_of(1)])
+  expect stage.counts_after(10 * ms) == [9, 1]
 }
 
 test "a child's single flash is kept beside a huge burst" {
   var stage = Stage(10)
   stage.play_shells(burst_of(1, 100 * ms), [burst_of(1000), burst_of(1)])
-  expect stage.run(20) == [9, 1, 0]
+  expect stage.counts_after(200 * ms) == [9, 1, 0]
 }
 
 test "a child's emitters keep their proportions over many parents" {
   var stage = Stage(300)
   stage.play_shells(burst_of(200, 100 * ms), [burst_of(1), burst_of(9)])
-  expect_about(stage.run(20), [30, 270, 0])
+  expect_about(stage.counts_after(200 * ms), [30, 270, 0])
 }
 
 test "a trail keeps its proportion when most of its parents die before its first birth" {
@@ -189,47 +186,50 @@ test "a trail keeps its proportion when most of its parents die before its first
   puff = stage.define([Emitter { ..burst_of(1), delay_us: 50 * ms }])
   sparks = Emitter { ..burst_of(69, 10 * ms), trail: puff }
   explosion = stage.define([sparks, Emitter { ..burst_of(1), trail: puff }])
-  stage.play([Emitter { ..burst_of(100, 100 * ms), on_death: explosion }, burst_of(100)])
-  expect stage.run(20) == [100, 0, 100, 0, 100]
-  stage.play([burst_of(9800)], priority: 1)
-  expect_about(stage.run(1), [50, 0, 100, 0, 50, 9800])
+  stage.play_marked([Emitter { ..burst_of(100, 100 * ms), on_death: explosion }, burst_of(100)])
+  expect stage.counts_after(200 * ms) == [100, 0, 100, 0, 100]
+  stage.play_marked([burst_of(9800)], priority: 1)
+  expect_about(stage.counts_after(10 * ms), [50, 0, 100, 0, 50, 9800])
 }
 
 test "huge bursts keep their proportions, whenever each comes" {
   var stage = Stage(100)
-  stage.play([burst_of(4_000_000_000), Emitter { ..burst_of(1_000_000_000), delay_us: 50 * ms }])
-  expect_about(stage.run(10), [80, 20])
+  stage.play_marked([
+    burst_of(4_000_000_000),
+    Emitter { ..burst_of(1_000_000_000), delay_us: 50 * ms },
+  ])
+  expect_about(stage.counts_after(100 * ms), [80, 20])
 }
 
 test "each of a series of explosions keeps its flash" {
   var stage = Stage(10)
   stage.play_shells(stream_of(2, 100 * ms), [burst_of(1000, 2 * second), burst_of(1, 100 * ms)])
-  expect stage.run(15)[1] == 1
-  for _ in 0..8 { expect stage.run(50)[1] == 1 }
+  expect stage.counts_after(150 * ms)[1] == 1
+  for _ in 0..8 { expect stage.counts_after(500 * ms)[1] == 1 }
 }
 
 test "the flashes of many explosions at once don't crowd out their sparks" {
   var stage = Stage(100)
   stage.play_shells(burst_of(100, 100 * ms), [burst_of(1000), burst_of(1)])
-  expect stage.run(20) == [99, 1, 0]
+  expect stage.counts_after(200 * ms) == [99, 1, 0]
 }
 
 test "an explosion keeps its flash, though the last one's was evicted" {
   var stage = Stage(100)
   explosion = stage.define([burst_of(1), burst_of(1000, 500 * ms)])
   rocket = Emitter { ..burst_of(1, 500 * ms), on_death: explosion }
-  stage.play([rocket, Emitter { ..rocket, delay_us: second }])
-  expect stage.run(70)[..2] == [1, 99]
+  stage.play_marked([rocket, Emitter { ..rocket, delay_us: second }])
+  expect stage.counts_after(700 * ms)[..2] == [1, 99]
 
   if each(true, false) {
     stage.scene.set_budget(0)
   } else {
-    stage.play([burst_of(100, 100 * ms)], priority: 5)
+    stage.play_marked([burst_of(100, 100 * ms)], priority: 5)
   }
 
-  expect stage.run(1)[..2] == [0, 0]
+  expect stage.counts_after(10 * ms)[..2] == [0, 0]
   stage.scene.set_budget(100)
-  expect stage.run(80)[..2] == [1, 99]
+  expect stage.counts_after(800 * ms)[..2] == [1, 99]
 }
 
 // A lower budget
@@ -237,23 +237,23 @@ test "an explosion keeps its flash, though the last one's was evicted" {
 test "a lower budget keeps an effect's proportions, then its parents, and last its flash" {
   var stage = Stage(2000)
   shells = Emitter { ..burst_of(50), on_death: stage.define([burst_of(1)]) }
-  stage.play([
+  stage.play_marked([
     burst_of(1000),
     Emitter { ..stream_of(200, 2 * second), duration_us: second },
     shells,
     burst_of(1),
   ])
-  expect stage.run(100) == [0, 1000, 200, 50, 1]
+  expect stage.counts_after(second) == [0, 1000, 200, 50, 1]
 
   stage.scene.set_budget(171)
-  counts = stage.run(1)
+  counts = stage.counts_after(10 * ms)
   expect_about(counts[1..3], [100, 20])
   expect counts[3..] == [50, 1]
 
   stage.scene.set_budget(53)
-  expect stage.run(1) == [0, 1, 1, 50, 1]
+  expect stage.counts_after(10 * ms) == [0, 1, 1, 50, 1]
   stage.scene.set_budget(1)
-  expect stage.run(1) == [0, 0, 0, 0, 1]
+  expect stage.counts_after(10 * ms) == [0, 0, 0, 0, 1]
 }
 
 // Random effects
@@ -304,7 +304,7 @@ fn Stage.play_random(edit self, seed: u64, lives_vary: Bool) {
     if rng.chance(0.5) { emitter.duration_us = none }
   }
 
-  @play(emitters)
+  @play_marked(emitters)
 }
 
 fn is_parent(emitter: Emitter) -> Bool { emitter.trail is not none or emitter.on_death is not none }
@@ -338,7 +338,7 @@ fn thin_random_effect(seed: u64, lives_vary: Bool) -> List<Outcome> {
   thinned.play_random(seed, lives_vary)
 
   List.filled_by(lengths.size, tick => {
-    if tick == rival_tick { thinned.play([rival], priority: 1) }
+    if tick == rival_tick { thinned.play_marked([rival], priority: 1) }
     var spared = Stage { ..thinned, scene: particles.with_room(thinned.scene) }
     could_have = spared.tick(lengths[tick])
     has = thinned.tick(lengths[tick])
@@ -415,7 +415,7 @@ fn Stage.play_with_flash(edit self, edit rng: Rng, start: Start) -> Size {
   emitters.insert(at, flash)
   texture = @emitters.size + at
   if start == :played {
-    @play(emitters)
+    @play_marked(emitters)
     return texture
   }
 
@@ -429,7 +429,12 @@ fn Stage.play_with_flash(edit self, edit rng: Rng, start: Start) -> Size {
     trail: if start == :trail { child } else { none },
   }
 
-  if rng.chance(0.5) { @play([shells]) } else { @play_shells(burst_of(2, 30 * ms), [shells]) }
+  if rng.chance(0.5) {
+    @play_marked([shells])
+  } else {
+    @play_shells(burst_of(2, 30 * ms), [shells])
+  }
+
   texture
 }
 
@@ -446,8 +451,8 @@ test "a flash that comes alone is kept, however it was started" (seed: u64, star
   var had = 0, was_alone = false
   for _ in 0..100 {
     var spared = Stage { ..stage, scene: particles.with_room(stage.scene) }
-    could_have = spared.run(1)[flash]
-    has = stage.run(1)[flash]
+    could_have = spared.counts_after(10 * ms)[flash]
+    has = stage.counts_after(10 * ms)[flash]
 
     // It lives through the tick after its birth too.
     is_alone = had == 0 and could_have > 0
@@ -477,23 +482,23 @@ test "a first particle that's born alone is kept, whatever became of earlier one
     trail: if has_trail and is_flash { child } else { none },
   }
 
-  stage.play([shells, stream_of(2000, 50 * ms)])
+  stage.play_marked([shells, stream_of(2000, 50 * ms)])
   var had = 0
   for _ in 0..100 {
     is_short = rng.chance(0.1)
     if is_short and rng.chance(0.5) {
       stage.scene.set_budget(0)
       had = 0
-      if rng.chance(0.5) { _ = stage.run(1) }
+      if rng.chance(0.5) { _ = stage.counts_after(10 * ms) }
       stage.scene.set_budget(u32(budget))
     } else if is_short {
-      stage.play([burst_of(budget, 15 * ms)], priority: 1)
-      had = stage.run(2)[0]
+      stage.play_marked([burst_of(budget, 15 * ms)], priority: 1)
+      had = stage.counts_after(20 * ms)[0]
     }
 
     var spared = Stage { ..stage, scene: particles.with_room(stage.scene) }
-    could_have = spared.run(1)[0]
-    has = stage.run(1)[0]
+    could_have = spared.counts_after(10 * ms)[0]
+    has = stage.counts_after(10 * ms)[0]
     if had == 0 and could_have > 0 { expect has > 0 }
     had = has
   }

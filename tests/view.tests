@@ -1,13 +1,13 @@
 // Checks what the camera's view does to the sprites, and to how the budget is shared.
 
 import vectors { vec3 }
-import /particles { Camera, Cue, Scene }
+import /particles { Camera, Scene }
 import /src/catalog { Emitter }
 import /src/effect { EffectId, Report }
 import /src/motion { Vector }
-import /src/samples { lasting, ms, second }
+import /src/samples { ms, second }
 import /src/view { ViewPlane }
-import ./helpers { ahead, at_depth, behind, burst_of, camera, forward, live, stream_of, up }
+import ./helpers { ahead, at_depth, behind, burst_of, camera, forward, live, play, run, stream_of }
 
 const reversed = with_planes([ViewPlane { normal: at_depth(-1.0), offset: 0.0 }])
 
@@ -15,23 +15,11 @@ fn with_planes(planes: [ViewPlane]) -> Camera { Camera { ..camera, planes } }
 
 fn lingering(eye: Camera, linger_us: Int = 50 * ms) -> Camera { Camera { ..eye, linger_us } }
 
-fn play(
-  edit scene: Scene,
-  emitter: Emitter,
-  position: Vector,
-  priority: i32 = 0,
-  reserved: u32 = 0,
-  radius: F32? = 2.0,
-) -> EffectId {
-  design = scene.define([emitter])
-  scene.play(Cue { design, position, direction: up, priority, reserved, radius })
-}
-
 // A burst ahead, and a more important one behind.
 fn two_bursts(budget: u32 = 1000, radius_behind: F32? = 2.0) -> Scene {
   var scene = Scene(budget)
-  _ = play(edit scene, burst_of(800), ahead)
-  _ = play(edit scene, burst_of(800), behind, priority: 5, radius: radius_behind)
+  _ = play(edit scene, [burst_of(800)], ahead, radius: 2.0)
+  _ = play(edit scene, [burst_of(800)], behind, priority: 5, radius: radius_behind)
   scene
 }
 
@@ -41,7 +29,10 @@ fn hidden(scene: Scene) -> List<Bool> { scene.reports().map(report => report.hid
 test "only the particles that are inside every plane, or touch it, are drawn" {
   var scene = Scene(1000)
   places = [(F32(0), F32(-3)), (6.0, -3.0), (0.0, -3.5), (6.5, 0.0), (0.0, -4.0), (0.0, -4.5)]
-  for (x, z) in places { _ = play(edit scene, burst_of(1), vec3(x, 0.0, z)) }
+  for (x, z) in places {
+    _ = play(edit scene, [burst_of(1)], vec3(x, 0.0, z), radius: 2.0)
+  }
+
   corner = with_planes([
     ViewPlane { normal: at_depth(4.0), offset: 8.0 },
     ViewPlane { normal: vec3(-1.0, 0.0, 0.0), offset: 5.0 },
@@ -56,7 +47,8 @@ test "only the particles that are inside every plane, or touch it, are drawn" {
 test "a particle that's out of view lives on, and trails and starts children" {
   var scene = Scene(1000)
   child = scene.define([burst_of(2)])
-  _ = play(edit scene, Emitter { ..burst_of(3, second), on_death: child, trail: child }, behind)
+  parents = Emitter { ..burst_of(3, second), on_death: child, trail: child }
+  _ = play(edit scene, [parents], behind, radius: 2.0)
   _ = scene.tick(2 * second, forward)
   expect live(scene) == [12] and scene.sprites().is_empty()
   expect scene.tick(0, reversed).drawn == 12 and scene.sprites().size == 12
@@ -83,7 +75,7 @@ test "a bad radius is refused, and changes nothing" {
   _ = scene.tick(10 * ms, forward)
   var before = copy scene
   radius = each(F32(-1), -1e-45, F32.nan(), F32.infinity(), 1.0000001e9)
-  expect play(edit scene, burst_of(1), ahead, radius: radius) fails :bad_radius
+  expect play(edit scene, [burst_of(1)], ahead, radius: radius) fails :bad_radius
   expect scene.sprites() == before.sprites() and scene.reports() == before.reports()
   expect scene.tick(10 * ms, forward) == before.tick(10 * ms, forward)
 }
@@ -91,7 +83,7 @@ test "a bad radius is refused, and changes nothing" {
 test "a radius can be from a point to a billion" {
   var scene = Scene(1000)
   for (z, radius) in [(F32(0), F32(0)), (-0.001, 0.0), (-1e9, 1e9)] {
-    _ = play(edit scene, burst_of(1), at_depth(z), radius: radius)
+    _ = play(edit scene, [burst_of(1)], at_depth(z), radius: radius)
   }
 
   _ = scene.tick(10 * ms, forward)
@@ -134,8 +126,8 @@ test "a hidden effect isn't thinned while there's room" {
 test "reserves are met in order of importance, hidden or not" {
   (reserves, expected) = each(([u32(0), 500], [500, 500]), ([700, 700], [300, 700]))
   var scene = Scene(1000)
-  _ = play(edit scene, burst_of(800), ahead, reserved: reserves[0])
-  _ = play(edit scene, burst_of(800), behind, priority: 5, reserved: reserves[1])
+  _ = play(edit scene, [burst_of(800)], ahead, reserved: reserves[0], radius: 2.0)
+  _ = play(edit scene, [burst_of(800)], behind, priority: 5, reserved: reserves[1], radius: 2.0)
   _ = scene.tick(10 * ms, forward)
   expect live(scene) == expected
 }
@@ -143,16 +135,19 @@ test "reserves are met in order of importance, hidden or not" {
 test "hidden effects split what's left by distance" {
   (seen, expected) = each((u32(300), [300, 400, 200]), (2000, [900, 0, 0]))
   var scene = Scene(900)
-  _ = play(edit scene, burst_of(seen), at_depth(40.0))
-  for z in [F32(-10), -20.0] { _ = play(edit scene, burst_of(1000), at_depth(z)) }
+  _ = play(edit scene, [burst_of(seen)], at_depth(40.0), radius: 2.0)
+  for z in [F32(-10), -20.0] {
+    _ = play(edit scene, [burst_of(1000)], at_depth(z), radius: 2.0)
+  }
+
   _ = scene.tick(10 * ms, forward)
   expect live(scene) == expected
 }
 
 test "an effect that has moved away is seen until its last particle in view has died" {
   var scene = Scene(1000)
-  id = play(edit scene, stream_of(100, 995 * ms), ahead)
-  for _ in 0..100 { _ = scene.tick(10 * ms, forward) }
+  id = play(edit scene, [stream_of(100, 995 * ms)], ahead, radius: 2.0)
+  _ = run(edit scene, second, eye: forward)
   scene.move_to(id, behind)
   _ = scene.tick(0, forward)
   for _ in 0..99 {
@@ -167,7 +162,7 @@ test "an effect that has moved away is seen until its last particle in view has 
 
 test "an effect is seen by particles that the last tick didn't draw" {
   var scene = Scene(1000)
-  id = play(edit scene, burst_of(100), ahead)
+  id = play(edit scene, [burst_of(100)], ahead, radius: 2.0)
   _ = scene.tick(10 * ms, reversed)
   expect hidden(scene) == [true]
   scene.move_to(id, behind)
@@ -184,12 +179,12 @@ test "skipped births aren't made up on coming into view" {
 
 test "an effect that was seen lingers, and one that never was doesn't" {
   var scene = Scene(1000)
-  _ = play(edit scene, burst_of(1000), ahead)
-  _ = play(edit scene, stream_of(20_000), behind)
+  _ = play(edit scene, [burst_of(1000)], ahead, radius: 2.0)
+  _ = play(edit scene, [stream_of(20_000)], behind, radius: 2.0)
   _ = scene.tick(10 * ms, lingering(forward, each(50 * ms, 86_400 * second)))
   expect live(scene) == [1000, 0] and hidden(scene) == [false, true]
 
-  for _ in 0..5 { _ = scene.tick(10 * ms, lingering(reversed)) }
+  _ = run(edit scene, 50 * ms, eye: lingering(reversed))
   expect live(scene) == [500, 500] and hidden(scene) == [false, false]
   _ = scene.tick(10 * ms, lingering(reversed))
   expect live(scene) == [300, 700] and hidden(scene) == [true, false]
@@ -218,8 +213,8 @@ fn across(x: F32) -> Vector { vec3(x, 0.0, 10.0) }
 // A stream has filled its budget of 1,000.
 fn full_scene() -> Scene {
   var scene = Scene(1000)
-  _ = play(edit scene, stream_of(2000, second), ahead, radius: none)
-  for _ in 0..200 { _ = scene.tick(10 * ms, right_angle) }
+  _ = play(edit scene, [stream_of(2000, second)], ahead)
+  _ = run(edit scene, 2 * second, eye: right_angle)
   scene
 }
 
@@ -227,7 +222,7 @@ fn full_scene() -> Scene {
 fn fire_tracer(from: F32, to: F32, length: Int = 10 * ms) -> Report {
   var scene = full_scene()
   tracer = Emitter { ..stream_of(10_000, second), duration_us: 10 * ms }
-  scene.move_to(play(edit scene, tracer, across(from), priority: 5, radius: 1.0), across(to))
+  scene.move_to(play(edit scene, [tracer], across(from), priority: 5, radius: 1.0), across(to))
   _ = scene.tick(length, right_angle)
   scene.reports()[1]
 }
@@ -248,7 +243,7 @@ fn fly_bomber(x: F32, delay_us: Int, linger_us: Int = 0, reserved: u32 = 0) -> L
   var scene = full_scene()
   explosion = scene.define([Emitter { ..burst_of(200, second), delay_us }])
   bomb = Emitter { ..burst_of(1, 500 * ms), on_death: explosion }
-  id = play(edit scene, bomb, across(x), priority: 5, reserved: reserved)
+  id = play(edit scene, [bomb], across(x), priority: 5, reserved: reserved, radius: 2.0)
   List.filled_by(51 + delay_us / (10 * ms), tick => {
     scene.move_to(id, across(x + F32(tick + 1)))
     _ = scene.tick(10 * ms, lingering(right_angle, linger_us))
@@ -266,7 +261,8 @@ test "an effect is seen while one of its emitters waits in view" {
 test "a move through the view and a waiting emitter each start the linger" {
   var scene = Scene(1000)
   late = scene.define([Emitter { ..burst_of(1), delay_us: second }])
-  id = play(edit scene, Emitter { ..burst_of(1, 5 * ms), on_death: late }, across(-20.0))
+  bomb = Emitter { ..burst_of(1, 5 * ms), on_death: late }
+  id = play(edit scene, [bomb], across(-20.0), radius: 2.0)
   is_by_move = each(true, false)
   scene.move_to(id, across(if is_by_move { 20.0 } else { -40.0 }))
   _ = scene.tick(10 * ms, right_angle)
@@ -288,25 +284,17 @@ test "an emitter that waits out of view doesn't make its effect seen" {
 
 // Waiting emitters
 
-// Runs ticks for `time`, and returns how many emitters each of two effects had dropped.
-fn run(edit scene: Scene, time: Int) -> [Int; 2] {
-  var dropped = [0, 0]
-  for _ in 0..time by 10 * ms {
-    _ = scene.tick(10 * ms, forward)
-    for report in scene.reports() { dropped[report.effect.number - 1] += report.dropped }
-  }
-
-  dropped
-}
-
 test "the view doesn't decide whose waiting emitters are dropped" {
   var scene = Scene(1000)
   late = scene.define([Emitter { ..burst_of(1), delay_us: 60 * second }])
-  _ = play(edit scene, Emitter { ..stream_of(5000, 100 * ms), on_death: late }, ahead)
-  _ = run(edit scene, 3 * second)
+  pile = Emitter { ..stream_of(5000, 100 * ms), on_death: late }
+  _ = play(edit scene, [pile], ahead, radius: 2.0)
+  _ = run(edit scene, 3 * second, eye: forward)
   ember = scene.define([Emitter { ..burst_of(1), delay_us: second }])
-  _ = play(edit scene, Emitter { ..burst_of(100, 100 * ms), on_death: ember }, behind, priority: 1)
-  expect run(edit scene, 500 * ms) == [2600, 0] and hidden(scene) == [false, true]
-  _ = run(edit scene, 1500 * ms)
+  sparks = Emitter { ..burst_of(100, 100 * ms), on_death: ember }
+  _ = play(edit scene, [sparks], behind, priority: 1, radius: 2.0)
+  expect run(edit scene, 500 * ms, eye: forward).map(report => report.dropped) == [2600, 0]
+  expect hidden(scene) == [false, true]
+  _ = run(edit scene, 1500 * ms, eye: forward)
   expect live(scene)[1] == 100 and scene.sprites().size == 500
 }

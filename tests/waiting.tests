@@ -2,13 +2,11 @@
 // births to come.
 
 import random
-import vectors { vec3 }
-import /particles { Camera, Cue, Scene }
+import /particles { Scene }
 import /src/catalog { Emitter }
 import /src/effect { EffectId, Report }
-import /src/motion { Vector }
-import /src/samples { lasting, ms, second }
-import ./helpers { burst_of, camera, stream_of, up }
+import /src/samples { ms, second }
+import ./helpers { at_depth, burst_of, camera, play, run, stream_of }
 
 // Most particles here live this long, so that their children soon start.
 const brief = 100 * ms
@@ -18,68 +16,65 @@ fn one_after(delay_us: Int, life: Int = brief) -> Emitter {
 }
 
 // Plays an emitter, and has each of its particles start `child` as it dies.
-fn play(edit scene: Scene, parents: Emitter, child: [Emitter], priority: i32 = 0) -> EffectId {
-  design = scene.define([Emitter { ..parents, on_death: scene.define(child) }])
-  scene.play(Cue { design, position: up, direction: up, priority })
-}
-
-// Runs ticks for `time`, and adds up each effect's reports, in the order that they were played.
-fn run(edit scene: Scene, time: Int, length: Int = 10 * ms) -> List<Report> {
-  var sums = Map<Int, Report>()
-  for _ in 0..time by length {
-    expect scene.tick(length, camera).dropped == scene.reports().sum(report => report.dropped)
-    for report in scene.reports() {
-      edit sum = sums.get_or_insert(report.effect.number, Report { effect: report.effect })
-      sum.live = report.live
-      sum.born += report.born
-      sum.skipped += report.skipped
-      sum.evicted += report.evicted
-      sum.dropped += report.dropped
-    }
-  }
-
-  sums.values()
+fn play_parents(
+  edit scene: Scene,
+  parents: Emitter,
+  child: [Emitter],
+  priority: i32 = 0,
+  reserved: u32 = 0,
+) -> EffectId {
+  on_death = scene.define(child)
+  play(edit scene, [Emitter { ..parents, on_death }], priority: priority, reserved: reserved)
 }
 
 // A scene in which 5,000 children a second each begin to wait for a minute.
 fn piling_up() -> Scene {
   var scene = Scene(1000)
-  _ = play(edit scene, stream_of(5000, brief), [one_after(60 * second)])
+  _ = play_parents(edit scene, stream_of(5000, brief), [one_after(60 * second)])
   scene
 }
 
 test "children that would pile up are dropped, in short ticks or a long one" {
   set_time_limit(120s)
   var scene = piling_up()
-  expect run(edit scene, 30 * second, each(10 * ms, 30 * second))
-    == [Report { effect: EffectId { number: 1 }, live: 500, born: 150_000, dropped: 139_500 }]
+  expect run(edit scene, 30 * second, each(10 * ms, 30 * second)) == [
+    Report {
+      effect: EffectId { number: 1 },
+      live: 500,
+      born: 150_000,
+      expired: 149_500,
+      dropped: 139_500,
+      drawn: 500,
+    },
+  ]
 }
 
 test "no more than 10,000 children wait on a small budget" {
   excess = each(0, 1)
   var scene = Scene(2000)
   sparks = Emitter { ..burst_of(excess, brief), rate: 10_000.0, duration_us: second }
-  id = play(edit scene, sparks, [one_after(5 * second)])
+  id = play_parents(edit scene, sparks, [one_after(5 * second)])
   expect run(edit scene, 7 * second)
-    == [Report { effect: id, born: 20_000 + excess, dropped: excess }]
+    == [Report { effect: id, born: 20_000 + excess, expired: 20_000 + excess, dropped: excess }]
 }
 
 test "four children for each particle can wait on a large budget" {
   set_time_limit(120s)
   (emitters, dropped) = each((4, 0), (5, 100_000))
   var scene = Scene(100_000)
-  id = play(
+  id = play_parents(
     edit scene,
     burst_of(100_000, brief),
     List.filled_by(emitters, n => one_after((n + 1) * second)),
   )
-  expect run(edit scene, 6 * second, 50 * ms) == [Report { effect: id, born: 500_000, dropped }]
+  expect run(edit scene, 6 * second, 50 * ms)
+    == [Report { effect: id, born: 500_000, expired: 500_000, dropped }]
 }
 
 test "a more important effect's children take the places of another's" {
   var scene = piling_up()
   _ = run(edit scene, 3 * second)
-  _ = play(edit scene, burst_of(100, brief), [one_after(second, 2 * second)], priority: 1)
+  _ = play_parents(edit scene, burst_of(100, brief), [one_after(second, 2 * second)], priority: 1)
   expect run(edit scene, 500 * ms).map(report => report.dropped) == [2600, 0]
   expect run(edit scene, 1500 * ms)[1].live == 100
 }
@@ -87,7 +82,7 @@ test "a more important effect's children take the places of another's" {
 test "a less important effect's children are dropped, and it stops playing" {
   var scene = piling_up()
   _ = run(edit scene, 3 * second)
-  id = play(edit scene, burst_of(100, brief), [one_after(second, 2 * second)], priority: -1)
+  id = play_parents(edit scene, burst_of(100, brief), [one_after(second, 2 * second)], priority: -1)
   expect run(edit scene, 500 * ms).map(report => report.dropped) == [2500, 100]
   expect not scene.is_playing(id)
 }
@@ -95,37 +90,39 @@ test "a less important effect's children are dropped, and it stops playing" {
 test "a child's burst that has no delay is never dropped" {
   var scene = piling_up()
   _ = run(edit scene, 3 * second)
-  id = play(edit scene, burst_of(100, brief), [burst_of(1, 2 * second)], priority: -1)
-  expect run(edit scene, 500 * ms)[1] == Report { effect: id, live: 100, born: 200 }
+  id = play_parents(edit scene, burst_of(100, brief), [burst_of(1, 2 * second)], priority: -1)
+  expect run(edit scene, 500 * ms)[1]
+    == Report { effect: id, live: 100, born: 200, expired: 100, drawn: 100 }
 }
 
 test "a reserved explosion has its burst, though a less important effect's children come with it" {
   var scene = Scene(2500)
   embers = List.filled(10, one_after(60 * second))
-  _ = play(edit scene, burst_of(1000, brief), embers, priority: 2)
-  explosion = scene.define([Emitter { ..burst_of(200, second), rate: 10.0, duration_us: second }])
-  design = scene.define([Emitter { ..burst_of(1, 500 * ms), on_death: explosion }])
-  id = scene.play(Cue { design, position: up, direction: up, priority: 1, reserved: 300 })
-  _ = play(edit scene, burst_of(each(1000, 999, 0), 500 * ms), embers)
+  _ = play_parents(edit scene, burst_of(1000, brief), embers, priority: 2)
+  explosion = Emitter { ..burst_of(200, second), rate: 10.0, duration_us: second }
+  id = play_parents(edit scene, burst_of(1, 500 * ms), [explosion], priority: 1, reserved: 300)
+  _ = play_parents(edit scene, burst_of(each(1000, 999, 0), 500 * ms), embers)
   expect run(edit scene, 510 * ms, each(10 * ms, ms, 510 * ms))[1]
-    == Report { effect: id, live: 201, born: 202, dropped: 1 }
+    == Report { effect: id, live: 201, born: 202, expired: 1, dropped: 1, drawn: 201 }
 }
 
 test "a played design's own emitters and trails neither count nor are dropped" {
   var scene = piling_up()
   _ = run(edit scene, 3 * second)
   late = one_after(50 * ms, second)
-  design = scene.define([late, Emitter { ..burst_of(100, brief), trail: scene.define([late]) }])
-  id = scene.play(Cue { design, position: up, direction: up, priority: each(-1, 1) })
+  rockets = Emitter { ..burst_of(100, brief), trail: scene.define([late]) }
+  id = play(edit scene, [late, rockets], priority: each(-1, 1))
   reports = run(edit scene, 500 * ms)
-  expect reports[0].dropped == 2500 and reports[1] == Report { effect: id, live: 101, born: 201 }
+  expect reports[0].dropped == 2500
+  expect reports[1] == Report { effect: id, live: 101, born: 201, expired: 100, drawn: 101 }
 }
 
 test "a dropped stream makes no more births, and its particles live on" {
   var scene = piling_up()
   smoke = Emitter { ..stream_of(1, 9 * second), duration_us: 60 * second }
-  id = play(edit scene, burst_of(10, brief), [smoke], priority: -1)
-  expect run(edit scene, 5 * second)[1] == Report { effect: id, live: 20, born: 30, dropped: 10 }
+  id = play_parents(edit scene, burst_of(10, brief), [smoke], priority: -1)
+  expect run(edit scene, 5 * second)[1]
+    == Report { effect: id, live: 20, born: 30, expired: 10, dropped: 10, drawn: 20 }
   expect scene.is_playing(id)
 }
 
@@ -135,7 +132,7 @@ test "an effect keeps a delayed flash, though its own embers fill the limit" {
   sparks = Emitter { ..stream_of(5000, brief), on_death: embers }
   flash = scene.define([Emitter { ..one_after(500 * ms), texture: 1 }])
   shells = Emitter { ..stream_of(4, brief), on_death: flash }
-  _ = scene.play(Cue { design: scene.define([sparks, shells]), position: up, direction: up })
+  _ = play(edit scene, [sparks, shells])
   expect run(edit scene, 3150 * ms)[0].dropped > 0
   for _ in 0..8 {
     _ = run(edit scene, 250 * ms)
@@ -151,7 +148,7 @@ fn leave_embers(edit scene: Scene, rates: [Int]) {
     on_death: scene.define([Emitter { ..one_after(60 * second, second), texture: u32(kind) }]),
   })
 
-  _ = scene.play(Cue { design: scene.define(streams), position: up, direction: up })
+  _ = play(edit scene, streams)
   _ = run(edit scene, 11 * second, 100 * ms)
 }
 
@@ -174,7 +171,11 @@ test "a deep cut keeps the oldest of each kind" {
 
 test "the limit holds in a long tick, though each wait is shorter than any life" {
   var scene = Scene(1000)
-  _ = play(edit scene, burst_of(1000, 10 * second), List.filled(11, one_after(second, 10 * second)))
+  _ = play_parents(
+    edit scene,
+    burst_of(1000, 10 * second),
+    List.filled(11, one_after(second, 10 * second)),
+  )
   expect run(edit scene, 12 * second, each(100 * ms, 12 * second))[0].dropped == 1000
 }
 
@@ -196,12 +197,11 @@ test "just the excess is dropped, from the least important effects first" (seed:
   for _ in 0..4 {
     (parents, dies) = (rng.between(0, 500), rng.between(1, 5) * 10 * ms)
     child = List.filled_by(rng.between(1, 30), _ => one_after(rng.below(6) * 10 * ms))
-    design = scene.define([Emitter { ..burst_of(parents, dies), on_death: scene.define(child) }])
+    emitter = Emitter { ..burst_of(parents, dies), on_death: scene.define(child) }
     (priority, distance) = (i32(rng.below(2)), F32(rng.between(1, 2)))
 
     // The reserve keeps its parents from being evicted.
-    position: Vector = vec3(0.0, 0.0, distance)
-    id = scene.play(Cue { design, position, direction: up, priority, reserved: u32(parents) })
+    id = play(edit scene, [emitter], at_depth(distance), priority, u32(parents))
     effects.push(Modeled { id, priority, distance, dies, starts: parents * child.size })
   }
 
@@ -241,13 +241,7 @@ test "however many emitters start at once, each has its first births, dropped or
     due.push(parents * started.sum(emitter => Int(emitter.burst) + Int(emitter.rate > 0.0)))
     waiting += parents * child.count(emitter => emitter.rate > 0.0 or emitter.delay_us > ms)
     reserves.push(parents)
-    _ = scene.play(Cue {
-      design: scene.define([Emitter { ..burst_of(parents, brief), on_death: scene.define(child) }]),
-      position: up,
-      direction: up,
-      priority: i32(rng.below(3)),
-      reserved: u32(parents),
-    })
+    _ = play_parents(edit scene, burst_of(parents, brief), child, i32(rng.below(3)), u32(parents))
   }
 
   _ = scene.tick(100 * ms, camera)
