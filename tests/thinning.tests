@@ -76,69 +76,6 @@ test "a flood of childless births doesn't push out a parent" {
   expect stage.counts_after(10 * ms) == [0, 10, 90]
 }
 
-test "the played design keeps its flash beside a huge burst of parents" {
-  var stage = Stage(10)
-  ember = stage.define([burst_of(1)])
-  stage.play_marked([Emitter { ..burst_of(u32.max_value()), on_death: ember }, burst_of(1)])
-  expect stage.counts_after(10 * ms) == [0, 9, 1]
-}
-
-test "a child keeps its flash beside a burst of parents that have trails" {
-  var stage = Stage(10)
-  (rate, flash_life) = each((20, 2 * second), (2, 300 * ms))
-  puffs = stage.define([stream_of(rate, 300 * ms)])
-  stars = Emitter { ..burst_of(1000), trail: puffs }
-  stage.play_shells(burst_of(1, 100 * ms), [stars, burst_of(1, flash_life)])
-  expect stage.counts_after(200 * ms) == [0, 9, 1, 0]
-}
-
-test "a child keeps its flash beside parents, even as the only childless particle" {
-  var stage = Stage(10)
-  puffs = stage.define([Emitter { ..stream_of(2, 300 * ms), duration_us: 2 * second }])
-  stars =
-    each(Emitter { ..burst_of(1000), on_death: puffs }, Emitter { ..burst_of(1000), trail: puffs })
-  stage.play_shells(burst_of(1, 100 * ms), [stars, burst_of(1)])
-  expect stage.counts_after(200 * ms) == [0, 9, 1, 0]
-}
-
-// Each shell's death starts 1,000 sparks and a flash, and each spark's death starts a pop.
-fn crackling(budget: Int, shells: Emitter) -> Stage {
-  var stage = Stage(budget)
-  pop = stage.define([burst_of(1, 2 * second)])
-  sparks = Emitter { ..burst_of(1000, 2 * second), on_death: pop }
-  stage.play_shells(shells, [sparks, burst_of(1, 200 * ms)])
-  stage
-}
-
-test "a child keeps its flash beside sparks that crackle" {
-  (budget, sparks) = each((1001, 1000), (1000, 999), (10, 9))
-  var stage = crackling(budget, burst_of(1, 100 * ms))
-  expect stage.counts_after(200 * ms) == [0, sparks, 1, 0]
-}
-
-test "many crackling explosions at once keep one flash" {
-  var stage = crackling(100, burst_of(100, 100 * ms))
-  expect stage.counts_after(200 * ms) == [0, 99, 1, 0]
-}
-
-test "each of a series of crackling explosions keeps its flash beside the last one's sparks" {
-  var stage = crackling(10, stream_of(2, 100 * ms))
-  expect stage.counts_after(150 * ms)[2] == 1
-  for _ in 0..8 { expect stage.counts_after(500 * ms)[2] == 1 }
-}
-
-test "a flash is the last particle to go, whether its design is played or is a child" {
-  var stage = Stage(1)
-  explosion = [Emitter { ..burst_of(1000), on_death: stage.define([burst_of(1)]) }, burst_of(1)]
-  if each(true, false) {
-    stage.play_marked(explosion)
-  } else {
-    stage.play_shells(burst_of(1, 100 * ms), explosion)
-  }
-
-  expect stage.counts_after(200 * ms)[..3] == [0, 0, 1]
-}
-
 // Proportions
 
 // The total has to be exact, and each count within 5 particles.
@@ -161,18 +98,6 @@ test "an explosion keeps its proportions when the shortage begins later" {
   stage.play_marked([burst_of(1080)], priority: 1)
   counts = stage.counts_after(10 * ms)
   expect_about(counts[..2], [100, 20])
-}
-
-test "a single flash is kept beside a huge burst" {
-  var stage = Stage(10)
-  stage.play_marked([burst_of(u32.max_value()), burst_of(1)])
-  expect stage.counts_after(10 * ms) == [9, 1]
-}
-
-test "a child's single flash is kept beside a huge burst" {
-  var stage = Stage(10)
-  stage.play_shells(burst_of(1, 100 * ms), [burst_of(1000), burst_of(1)])
-  expect stage.counts_after(200 * ms) == [9, 1, 0]
 }
 
 test "a child's emitters keep their proportions over many parents" {
@@ -199,37 +124,6 @@ test "huge bursts keep their proportions, whenever each comes" {
     Emitter { ..burst_of(1_000_000_000), delay_us: 50 * ms },
   ])
   expect_about(stage.counts_after(100 * ms), [80, 20])
-}
-
-test "each of a series of explosions keeps its flash" {
-  var stage = Stage(10)
-  stage.play_shells(stream_of(2, 100 * ms), [burst_of(1000, 2 * second), burst_of(1, 100 * ms)])
-  expect stage.counts_after(150 * ms)[1] == 1
-  for _ in 0..8 { expect stage.counts_after(500 * ms)[1] == 1 }
-}
-
-test "the flashes of many explosions at once don't crowd out their sparks" {
-  var stage = Stage(100)
-  stage.play_shells(burst_of(100, 100 * ms), [burst_of(1000), burst_of(1)])
-  expect stage.counts_after(200 * ms) == [99, 1, 0]
-}
-
-test "an explosion keeps its flash, though the last one's was evicted" {
-  var stage = Stage(100)
-  explosion = stage.define([burst_of(1), burst_of(1000, 500 * ms)])
-  rocket = Emitter { ..burst_of(1, 500 * ms), on_death: explosion }
-  stage.play_marked([rocket, Emitter { ..rocket, delay_us: second }])
-  expect stage.counts_after(700 * ms)[..2] == [1, 99]
-
-  if each(true, false) {
-    stage.scene.set_budget(0)
-  } else {
-    stage.play_marked([burst_of(100, 100 * ms)], priority: 5)
-  }
-
-  expect stage.counts_after(10 * ms)[..2] == [0, 0]
-  stage.scene.set_budget(100)
-  expect stage.counts_after(800 * ms)[..2] == [1, 99]
 }
 
 // A lower budget
@@ -400,6 +294,112 @@ fn expect_same_fraction(seed: u64, lives_vary: Bool) {
 }
 
 // Single flashes
+
+test "a single flash is kept beside a huge burst" {
+  var stage = Stage(10)
+  stage.play_marked([burst_of(u32.max_value()), burst_of(1)])
+  expect stage.counts_after(10 * ms) == [9, 1]
+}
+
+test "a child's single flash is kept beside a huge burst" {
+  var stage = Stage(10)
+  stage.play_shells(burst_of(1, 100 * ms), [burst_of(1000), burst_of(1)])
+  expect stage.counts_after(200 * ms) == [9, 1, 0]
+}
+
+test "each of a series of explosions keeps its flash" {
+  var stage = Stage(10)
+  stage.play_shells(stream_of(2, 100 * ms), [burst_of(1000, 2 * second), burst_of(1, 100 * ms)])
+  expect stage.counts_after(150 * ms)[1] == 1
+  for _ in 0..8 { expect stage.counts_after(500 * ms)[1] == 1 }
+}
+
+test "the flashes of many explosions at once don't crowd out their sparks" {
+  var stage = Stage(100)
+  stage.play_shells(burst_of(100, 100 * ms), [burst_of(1000), burst_of(1)])
+  expect stage.counts_after(200 * ms) == [99, 1, 0]
+}
+
+test "an explosion keeps its flash, though the last one's was evicted" {
+  var stage = Stage(100)
+  explosion = stage.define([burst_of(1), burst_of(1000, 500 * ms)])
+  rocket = Emitter { ..burst_of(1, 500 * ms), on_death: explosion }
+  stage.play_marked([rocket, Emitter { ..rocket, delay_us: second }])
+  expect stage.counts_after(700 * ms)[..2] == [1, 99]
+
+  if each(true, false) {
+    stage.scene.set_budget(0)
+  } else {
+    stage.play_marked([burst_of(100, 100 * ms)], priority: 5)
+  }
+
+  expect stage.counts_after(10 * ms)[..2] == [0, 0]
+  stage.scene.set_budget(100)
+  expect stage.counts_after(800 * ms)[..2] == [1, 99]
+}
+
+test "the played design keeps its flash beside a huge burst of parents" {
+  var stage = Stage(10)
+  ember = stage.define([burst_of(1)])
+  stage.play_marked([Emitter { ..burst_of(u32.max_value()), on_death: ember }, burst_of(1)])
+  expect stage.counts_after(10 * ms) == [0, 9, 1]
+}
+
+test "a child keeps its flash beside a burst of parents that have trails" {
+  var stage = Stage(10)
+  (rate, flash_life) = each((20, 2 * second), (2, 300 * ms))
+  puffs = stage.define([stream_of(rate, 300 * ms)])
+  stars = Emitter { ..burst_of(1000), trail: puffs }
+  stage.play_shells(burst_of(1, 100 * ms), [stars, burst_of(1, flash_life)])
+  expect stage.counts_after(200 * ms) == [0, 9, 1, 0]
+}
+
+test "a child keeps its flash beside parents, even as the only childless particle" {
+  var stage = Stage(10)
+  puffs = stage.define([Emitter { ..stream_of(2, 300 * ms), duration_us: 2 * second }])
+  stars =
+    each(Emitter { ..burst_of(1000), on_death: puffs }, Emitter { ..burst_of(1000), trail: puffs })
+  stage.play_shells(burst_of(1, 100 * ms), [stars, burst_of(1)])
+  expect stage.counts_after(200 * ms) == [0, 9, 1, 0]
+}
+
+// Each shell's death starts 1,000 sparks and a flash, and each spark's death starts a pop.
+fn crackling(budget: Int, shells: Emitter) -> Stage {
+  var stage = Stage(budget)
+  pop = stage.define([burst_of(1, 2 * second)])
+  sparks = Emitter { ..burst_of(1000, 2 * second), on_death: pop }
+  stage.play_shells(shells, [sparks, burst_of(1, 200 * ms)])
+  stage
+}
+
+test "a child keeps its flash beside sparks that crackle" {
+  (budget, sparks) = each((1001, 1000), (1000, 999), (10, 9))
+  var stage = crackling(budget, burst_of(1, 100 * ms))
+  expect stage.counts_after(200 * ms) == [0, sparks, 1, 0]
+}
+
+test "many crackling explosions at once keep one flash" {
+  var stage = crackling(100, burst_of(100, 100 * ms))
+  expect stage.counts_after(200 * ms) == [0, 99, 1, 0]
+}
+
+test "each of a series of crackling explosions keeps its flash beside the last one's sparks" {
+  var stage = crackling(10, stream_of(2, 100 * ms))
+  expect stage.counts_after(150 * ms)[2] == 1
+  for _ in 0..8 { expect stage.counts_after(500 * ms)[2] == 1 }
+}
+
+test "a flash is the last particle to go, whether its design is played or is a child" {
+  var stage = Stage(1)
+  explosion = [Emitter { ..burst_of(1000), on_death: stage.define([burst_of(1)]) }, burst_of(1)]
+  if each(true, false) {
+    stage.play_marked(explosion)
+  } else {
+    stage.play_shells(burst_of(1, 100 * ms), explosion)
+  }
+
+  expect stage.counts_after(200 * ms)[..3] == [0, 0, 1]
+}
 
 type Start = played | on_death | trail
 
