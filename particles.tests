@@ -1,7 +1,7 @@
 import vectors { vec3 }
 import ./src/curve { Color, ColorKey, SizeKey }
 import ./src/samples { lasting, ms, second }
-import ./tests/helpers { camera, live }
+import ./tests/helpers { ahead, burst_of, camera, live, play, run, stream_of }
 
 fn cue_for(design: DesignId, distance: F32 = 0.0, priority: i32 = 0, reserved: u32 = 0) -> Cue {
   position: Vector = vec3(0.0, 0.0, distance)
@@ -203,6 +203,37 @@ test "a stopped effect plays until its last particle dies, and others carry on" 
   expect scene.tick(second, camera).born == 10
 }
 
+test "an effect that's stopped before its first tick shows nothing, and is reported once" {
+  var scene = Scene(100)
+  id = play(edit scene, [burst_of(10, second)])
+  scene.stop(id)
+  expect scene.is_playing(id)
+  expect run(edit scene, 10 * ms) == [Report { effect: id }] and not scene.is_playing(id)
+}
+
+fn play_a_design_twice() -> Scene {
+  var scene = Scene(100)
+  spray = Emitter { ..burst_of(50, second), min_speed: 1.0, max_speed: 2.0, cone: 3.0 }
+  design = scene.define([spray])
+  for _ in 0..2 { _ = scene.play(cue_for(design, 10.0)) }
+  _ = run(edit scene, 500 * ms)
+  scene
+}
+
+test "each play of a design looks different, and the same calls give the same sprites" {
+  scene = play_a_design_twice()
+  shown = scene.sprites()
+  expect shown.size == 100 and shown.all(sprite => shown.count(other => other == sprite) == 1)
+  expect play_a_design_twice().sprites() == shown
+}
+
+test "a rate is rounded to the nearest thousandth" {
+  (rate, births) = each((0.0014, 3), (0.0016, 6))
+  var scene = Scene(100)
+  _ = play(edit scene, [Emitter { ..lasting(second), rate }])
+  expect scene.tick(3000 * second, camera).born == births
+}
+
 // A rocket that rises 10 units in its one second.
 fn rocket(burst: u32) -> Emitter {
   Emitter { ..lasting(second), burst, min_speed: 10.0, max_speed: 10.0, texture: 1 }
@@ -261,6 +292,20 @@ test "a trail is laid along its particle's path from its birth to its death" {
   expect scene.heights(0) == [7.5, 5.0, 2.5, 0.0]
   _ = scene.tick(5 * second, camera)
   expect not scene.is_playing(id)
+}
+
+test "a stopped rocket still trails, and its child goes in the played direction at its own speed" {
+  var scene = Scene(100)
+  trail = scene.define([stream_of(4, 9 * second)])
+  child = Emitter { ..burst_of(1, second), min_speed: 2.0, max_speed: 2.0, texture: 2 }
+  design = scene.define([Emitter { ..rocket(1), trail, on_death: scene.define([child]) }])
+  id = scene.play(Cue { design, position: ahead, direction: vec3(3.0, 0.0, 0.0) })
+  _ = run(edit scene, 100 * ms)
+  scene.stop(id)
+  _ = run(edit scene, 1400 * ms)
+  expect scene.sprites().map(sprite => (sprite.texture, sprite.position.x))
+    == [(2, 11.0), (0, 7.5), (0, 5.0), (0, 2.5), (0, 0.0)]
+  expect scene.sprites().all(sprite => sprite.position.y == 0.0 and sprite.position.z == 10.0)
 }
 
 test "a trail is thinned before the particle that it rides on" {

@@ -92,6 +92,34 @@ test "the last of a thousand nested trails is thinned before any that it rides o
   expect scene.tick(10 * ms, camera).evicted == 0 and explosions(scene) == [100]
 }
 
+// The limits on equally full explosions
+
+// Plays two rockets, and returns how many stars each explosion has. A kind's stars each start a
+// burst of this size when they die, or else are plain.
+fn two_explosions(budget: u32, stars: Int, bursts: [Int?]) -> List<Int> {
+  var scene = Scene(budget)
+  rockets = List.filled_by(2, kind => {
+    var star = Emitter { ..stars_of(stars), texture: u32(kind) }
+    if bursts[kind] is some(burst) { star.on_death = scene.define([burst_of(burst, second)]) }
+    Emitter { ..burst_of(1, second), on_death: scene.define([star]) }
+  })
+
+  _ = play(edit scene, rockets)
+  _ = run(edit scene, 1500 * ms)
+  [0, 1].map(kind => scene.sprites().count(sprite => sprite.texture == kind))
+}
+
+test "plain stars are thinned before stars that are parents" {
+  expect two_explosions(150, 100, [none, 1]) == [50, 100]
+  expect two_explosions(100, 100, [none, 1]) == [1, 99]
+  expect two_explosions(150, 100, [1, 1]) == [75, 75]
+}
+
+test "stars count as rockets if each starts an explosion that's larger than their own" {
+  expect two_explosions(60, 50, [60, 1]) == [50, 10]
+  expect two_explosions(60, 50, [50, 1]) == [30, 30]
+}
+
 // Random fireworks
 
 // What a firework's explosions have in common. Each has one of `designs`, or makes a new one.

@@ -162,6 +162,20 @@ test "a lower budget goes by the last tick's view, and by where that left each e
   expect live(scene) == [600, 300, 100]
 }
 
+test "a lower budget goes by the camera of a tick of no time, if that was the last" {
+  (has_mirror, expected) = each((false, [900, 100]), (true, [100, 900]))
+  var scene = Scene(2000)
+  for z in [F32(10), 90.0] { _ = play(edit scene, [burst_of(1000, second)], at_depth(z)) }
+  _ = run(edit scene, 10 * ms)
+  if has_mirror {
+    _ = scene.tick(0, Camera { ..camera, position: at_depth(100.0) })
+  }
+
+  scene.set_budget(1000)
+  _ = run(edit scene, 10 * ms)
+  expect live(scene) == expected
+}
+
 test "an effect that's left with nothing plays until a tick has reported that" {
   var scene = Scene(100)
   child = scene.define([Emitter { ..burst_of(1), delay_us: 50 * ms }])

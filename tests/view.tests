@@ -282,6 +282,24 @@ test "an emitter that waits out of view doesn't make its effect seen" {
   expect reports.last() is some(Report { born: 1, skipped: 199, .. })
 }
 
+// A second player
+
+test "an explosion that only a second camera sees is skipped, unless that looks before the tick" {
+  var scene = full_scene()
+  _ = play(edit scene, [burst_of(200, second)], behind, priority: 5, radius: 2.0)
+  other = with_planes([
+    ViewPlane { normal: vec3(1.0, 0.0, -1.0), offset: 0.0 },
+    ViewPlane { normal: vec3(-1.0, 0.0, -1.0), offset: 0.0 },
+  ])
+
+  var looked = copy scene
+  _ = looked.tick(0, lingering(other, second))
+  _ = looked.tick(10 * ms, lingering(right_angle, second))
+  _ = scene.tick(10 * ms, lingering(right_angle, second))
+  expect scene.reports()[1] is Report { hidden: true, skipped: 200, .. }
+  expect looked.reports()[1] is Report { hidden: false, live: 200, drawn: 0, .. }
+}
+
 // Waiting emitters
 
 test "the view doesn't decide whose waiting emitters are dropped" {
