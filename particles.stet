@@ -75,7 +75,7 @@ pub type Scene {
   // Live particles never exceed the budget, nor waiting emitters their limit. Each method claims
   // what it does to the budget, since the header would list one `claim every method` as not proved.
   claim stepping.live(@effects) <= @budget
-  claim stepping.waiting(@effects, @catalog, @now) <= max(4 * @budget, 10_000)
+  claim stepping.waiting(@effects, @catalog, @now) <= budget.waiting_limit(@budget)
   claim if @now == 0 {
     stepping.live(@effects) == 0 and stepping.waiting(@effects, @catalog, @now) == 0
   }

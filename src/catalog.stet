@@ -166,7 +166,7 @@ pub fn Catalog.define(edit self, emitters: [Emitter]) -> DesignId fails BadEmitt
 
   first = @recipes.size
   is_endless = recipes.any(recipe => recipe.schedule.is_endless())
-  waiters = recipes.count(recipe => not recipe.schedule.is_over(1))
+  waiters = recipes.count(recipe => recipe.schedule.has_births_after_start())
   waiters_per_death = recipes.map(recipe => recipe.waiters_per_death()).max() else 0
   at_once = recipes.map(recipe => recipe.at_once()).max() else 0
   largest_explosion = recipes.map(recipe => recipe.largest_explosion()).max() else 0

@@ -368,7 +368,7 @@ pub fn Effect.settle(edit self, catalog: Catalog, now: Moment, grant: Count) -> 
   spec uncleared = @sources
   clear_pending(edit @sources, catalog, proof_only(end))
   proof source.same_waiting(uncleared, @sources, catalog, now)
-  drop_finished(edit @sources, catalog, now, proof_only(end))
+  remove_finished(edit @sources, catalog, now, proof_only(end))
   end_trails(edit @sources, evicted, catalog, proof_only(now))
   prove count_waiting(trails, catalog, now) == 0
   @sources.extend(trails)
@@ -390,7 +390,7 @@ fn clear_pending(edit sources: [Source], catalog: Catalog, end: ProofOnly<Micros
   for edit source in sources { source.clear_pending() }
 }
 
-fn drop_finished(
+fn remove_finished(
   edit sources: List<Source>,
   catalog: Catalog,
   now: Micros,

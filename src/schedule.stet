@@ -55,6 +55,9 @@ pub fn Schedule.is_endless(self) -> Bool { @rate > 0 and @duration is none }
 
 pub fn Schedule.is_single(self) -> Bool { @count_before(max_micros) == 1 }
 
+// The births at its very start are those before an age of one microsecond.
+pub fn Schedule.has_births_after_start(self) -> Bool { not @is_over(1) }
+
 // Says whether every particle has been born by this age.
 pub fn Schedule.is_over(self, age: Micros) -> Bool {
   claim result == every later: Micros { later < age or @exact_count(later) == @exact_count(age) }

@@ -230,7 +230,7 @@ pub fn Source.clear_pending(edit self) { @next = @due }
 pub fn Source.is_over(self, catalog: Catalog, now: Micros) -> Bool {
   require @recipe < catalog.recipes.size and @origin.start <= now
 
-  // A source is never dropped while it has births to come.
+  // A source is never over while it has births to come.
   claim if result {
     every later: Micros {
       later < now or @count_at(catalog, later) == @count_at(catalog, now)

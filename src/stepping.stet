@@ -1,6 +1,6 @@
 // Moves all of a scene's effects through a tick together, within one budget.
 
-import ./budget { Count, Distance, Request }
+import ./budget { Count, Distance, Request, capped, max_demand, most_waiting, share, waiting_limit }
 import ./catalog { Catalog, Life, Moment, min_life_us }
 import ./effect { Effect, EffectId, Report }
 import ./motion { Stroke }
@@ -147,7 +147,7 @@ pub spec fn are_same_effects(a: [Playing], b: [Playing]) -> Bool {
 }
 
 // Runs the time from `start` to `end`. The effects come and go in the order they were played.
-pub fn run(edit effects: [Playing], catalog: Catalog, start: Moment, end: Moment, limit: Count) {
+pub fn run(edit effects: [Playing], catalog: Catalog, start: Moment, end: Moment, budget: Count) {
   proved require in_play_order(effects)
     and every playing in effects { playing.effect.thinned() == 0 }
 
@@ -156,18 +156,18 @@ pub fn run(edit effects: [Playing], catalog: Catalog, start: Moment, end: Moment
 
   claim all_fit(effects, catalog, end) and all_up_to(effects, catalog, end)
   claim all_follow(old effects, effects, catalog)
-  claim reserves.are_kept(outcomes(effects), limit)
-  claim reserves.no_room_was_wasted(outcomes(effects), limit)
-  claim reserves.hidden_came_last(outcomes(effects), limit)
+  claim reserves.are_kept(outcomes(effects), budget)
+  claim reserves.no_room_was_wasted(outcomes(effects), budget)
+  claim reserves.hidden_came_last(outcomes(effects), budget)
   claim are_same_effects(effects, old effects)
-  claim if live(old effects) <= limit { live(effects) <= limit }
+  claim if live(old effects) <= budget { live(effects) <= budget }
   claim if start == end {
     live(effects) == live(old effects)
       and waiting(effects, catalog, end) == waiting(old effects, catalog, start)
   }
 
   claim waiting(effects, catalog, end)
-    <= max(waiting(old effects, catalog, start), max(4 * limit, 10_000))
+    <= max(waiting(old effects, catalog, start), waiting_limit(budget))
 
   // The sort is stable, so the earlier effect wins a tie.
   effects.sort_by_int(playing => playing.place())
@@ -175,71 +175,71 @@ pub fn run(edit effects: [Playing], catalog: Catalog, start: Moment, end: Moment
 
   var now = start
   while now < end {
-    invariant are_same_effects(effects, ranked) and reserves.are_kept(outcomes(effects), limit)
+    invariant are_same_effects(effects, ranked) and reserves.are_kept(outcomes(effects), budget)
     invariant now > start or identical(effects, ranked)
     invariant now <= end and all_fit(effects, catalog, now)
     invariant all_up_to(effects, catalog, now) and all_follow(ranked, effects, catalog)
     invariant waiting(effects, catalog, now)
-      <= max(waiting(old effects, catalog, start), max(4 * limit, 10_000))
+      <= max(waiting(old effects, catalog, start), waiting_limit(budget))
 
     spec before = effects
     spec then = now
-    now = end_of_step(effects, catalog, now, end, limit)
+    now = end_of_step(effects, catalog, now, end, budget)
     prove every playing in effects { playing.effect.fits(catalog, now) } by {
       effect.fits_later(playing.effect, catalog, then, now)
     }
 
-    step(edit effects, catalog, now, limit)
-    proof fair_step_keeps_reserves(before, effects, catalog, limit)
-    proof fair_step_wastes_no_room(before, effects, catalog, limit)
-    proof fair_step_serves_hidden_last(before, effects, catalog, limit)
+    step(edit effects, catalog, now, budget)
+    proof fair_step_keeps_reserves(before, effects, catalog, budget)
+    proof fair_step_wastes_no_room(before, effects, catalog, budget)
+    proof fair_step_serves_hidden_last(before, effects, catalog, budget)
   }
 
   spec stepped = effects
   effects.sort_by_int(playing => playing.id.number)
   proof order_is_restored(old effects, ranked, stepped, effects)
   proof each_follows_itself(old effects, ranked, stepped, effects, catalog)
-  proof reserves.order_is_ignored(outcomes(effects), outcomes(stepped), limit)
+  proof reserves.order_is_ignored(outcomes(effects), outcomes(stepped), budget)
 }
 
 // Says whether a budget has room for all of the particles and waiting emitters.
-pub fn is_within(effects: [Playing], catalog: Catalog, now: Moment, limit: Count) -> Bool {
+pub fn is_within(effects: [Playing], catalog: Catalog, now: Moment, budget: Count) -> Bool {
   proved require all_fit(effects, catalog, now)
 
   claim result
-    == (live(effects) <= limit and waiting(effects, catalog, now) <= max(4 * limit, 10_000))
+    == (live(effects) <= budget and waiting(effects, catalog, now) <= waiting_limit(budget))
 
-  effects.sum(playing => i128(playing.effect.particles.size)) <= limit
+  effects.sum(playing => i128(playing.effect.particles.size)) <= budget
     and effects.sum(playing => i128(playing.effect.waiting_at(catalog, now)))
-      <= budget.most_waiting(limit)
+      <= most_waiting(budget)
 }
 
 // Thins the effects to a lower budget between ticks, by the last tick's camera. They come and go in
 // the order they were played.
-pub fn cut_down(edit effects: [Playing], catalog: Catalog, now: Moment, limit: Count) {
+pub fn cut_down(edit effects: [Playing], catalog: Catalog, now: Moment, budget: Count) {
   proved require in_play_order(effects) and all_fit(effects, catalog, now)
   proved require all_up_to(effects, catalog, now) and all_last_until(effects, now)
 
   claim all_fit(effects, catalog, now) and all_up_to(effects, catalog, now)
   claim are_same_effects(effects, old effects) and all_last_until(effects, now)
-  claim all_only_lost(old effects, effects) and is_fair(old effects, effects, limit)
-  claim live(effects) == min(live(old effects), limit)
-  claim waiting(effects, catalog, now) <= max(4 * limit, 10_000)
+  claim all_only_lost(old effects, effects) and is_fair(old effects, effects, budget)
+  claim live(effects) == min(live(old effects), budget)
+  claim waiting(effects, catalog, now) <= waiting_limit(budget)
 
   effects.sort_by_int(playing => playing.place())
   spec ranked = effects
 
   // No births are due, so this only evicts, and begins no trails.
-  _ = share_round(edit effects, catalog, now, limit)
+  _ = share_round(edit effects, catalog, now, budget)
   spec shared = effects
-  drop_excess(edit effects, catalog, now, budget.most_waiting(limit))
-  proof dropping_keeps_step(ranked, shared, effects, catalog, now, limit)
-  proof just_the_excess_is_lost(ranked, effects, catalog, limit)
+  drop_excess(edit effects, catalog, now, most_waiting(budget))
+  proof dropping_keeps_step(ranked, shared, effects, catalog, now, budget)
+  proof just_the_excess_is_lost(ranked, effects, catalog, budget)
 
   spec cut = effects
   effects.sort_by_int(playing => playing.id.number)
   proof order_is_restored(old effects, ranked, cut, effects)
-  proof each_is_cut_from_itself(old effects, ranked, cut, effects, limit)
+  proof each_is_cut_from_itself(old effects, ranked, cut, effects, budget)
 }
 
 // Says that nothing was born, was skipped or expired.
@@ -256,7 +256,7 @@ fn end_of_step(
   catalog: Catalog,
   now: Moment,
   end: Moment,
-  limit: Count,
+  budget: Count,
 ) -> Moment {
   proved require now < end and all_fit(effects, catalog, now)
 
@@ -270,7 +270,7 @@ fn end_of_step(
   }
 
   // Waiting emitters are counted at a step's end, so a long step could let a crowd come and go.
-  while step > min_life_us and starts_too_many(effects, catalog, now + step, limit) {
+  while step > min_life_us and starts_too_many(effects, catalog, now + step, budget) {
     step = max(step / 2, min_life_us)
   }
 
@@ -278,40 +278,40 @@ fn end_of_step(
 }
 
 // Says whether the deaths before `time` would start more waiting emitters than the scene may have.
-fn starts_too_many(effects: [Playing], catalog: Catalog, time: Moment, limit: Count) -> Bool {
+fn starts_too_many(effects: [Playing], catalog: Catalog, time: Moment, budget: Count) -> Bool {
   proved require all_fit(effects, catalog, time)
 
-  most = budget.most_waiting(limit)
+  limit = most_waiting(budget)
 
   // Few designs start enough for that, so most particles needn't be looked at.
   at_most = effects.sum(playing => {
-    i128(budget.capped(i128(playing.waiters_per_death) * playing.effect.particles.size))
+    i128(capped(i128(playing.waiters_per_death) * playing.effect.particles.size))
   })
 
-  at_most > most
-    and effects.sum(playing => i128(playing.effect.waiters_before(catalog, time))) > most
+  at_most > limit
+    and effects.sum(playing => i128(playing.effect.waiters_before(catalog, time))) > limit
 }
 
-fn step(edit effects: [Playing], catalog: Catalog, now: Moment, limit: Count) {
+fn step(edit effects: [Playing], catalog: Catalog, now: Moment, budget: Count) {
   proved require most_important_first(effects) and all_fit(effects, catalog, now)
   proved require all_last_until(effects, now)
 
   claim all_fit(effects, catalog, now)
-  claim are_same_effects(effects, old effects) and live(effects) <= limit
-  claim is_fair(old effects, effects, limit) and all_follow(old effects, effects, catalog)
+  claim are_same_effects(effects, old effects) and live(effects) <= budget
+  claim is_fair(old effects, effects, budget) and all_follow(old effects, effects, catalog)
   claim all_up_to(effects, catalog, now)
-  claim waiting(effects, catalog, now) <= max(4 * limit, 10_000)
+  claim waiting(effects, catalog, now) <= waiting_limit(budget)
 
-  most = budget.most_waiting(limit)
+  limit = most_waiting(budget)
   spec before = effects
   deaths = expire(edit effects, catalog, now)
-  start_children(edit effects, deaths, catalog, now, limit, proof_only(before))
-  share(edit effects, catalog, now, limit)
+  start_children(edit effects, deaths, catalog, now, budget, proof_only(before))
+  settle_all(edit effects, catalog, now, budget)
 
   spec shared = effects
-  if effects.sum(playing => i128(playing.effect.waiting)) > most {
-    drop_excess(edit effects, catalog, now, most)
-    proof dropping_keeps_step(old effects, shared, effects, catalog, now, limit)
+  if effects.sum(playing => i128(playing.effect.waiting)) > limit {
+    drop_excess(edit effects, catalog, now, limit)
+    proof dropping_keeps_step(old effects, shared, effects, catalog, now, budget)
   }
 }
 
@@ -348,35 +348,35 @@ fn start_children(
   deaths: [Deaths],
   catalog: Catalog,
   now: Moment,
-  limit: Count,
+  budget: Count,
   before: ProofOnly<[Playing]>,
 ) {
   proved require most_important_first(before) and all_last_until(before, now)
   proved require every each in deaths { each.came_from(before, catalog, now) }
-  proved require is_fair_so_far(before, effects, catalog, now, limit)
+  proved require is_fair_so_far(before, effects, catalog, now, budget)
 
-  claim is_fair_so_far(before, effects, catalog, now, limit)
+  claim is_fair_so_far(before, effects, catalog, now, budget)
 
-  most = budget.most_waiting(limit)
+  limit = most_waiting(budget)
   var started = 0
   for Deaths { at, parents } in deaths {
-    invariant is_fair_so_far(before, effects, catalog, now, limit) and 0 <= started <= most
+    invariant is_fair_so_far(before, effects, catalog, now, budget) and 0 <= started <= limit
 
     for parent in parents {
-      invariant is_fair_so_far(before, effects, catalog, now, limit) and 0 <= started <= most
+      invariant is_fair_so_far(before, effects, catalog, now, budget) and 0 <= started <= limit
 
       started += effects[at].effect.start_child(catalog, parent, now)
-      prove is_fair_so_far(before, effects, catalog, now, limit)
-      if started <= most { continue }
+      prove is_fair_so_far(before, effects, catalog, now, budget)
+      if started <= limit { continue }
 
       if effects.any(playing => playing.effect.has_waiter_behind(catalog, now)) {
-        share(edit effects, catalog, now, limit)
+        settle_all(edit effects, catalog, now, budget)
       }
 
       spec shared = effects
-      prove is_fair_so_far(before, shared, catalog, now, limit)
-      drop_excess(edit effects, catalog, now, most)
-      proof dropping_keeps_step(before, shared, effects, catalog, now, limit)
+      prove is_fair_so_far(before, shared, catalog, now, budget)
+      drop_excess(edit effects, catalog, now, limit)
+      proof dropping_keeps_step(before, shared, effects, catalog, now, budget)
       started = 0
     }
   }
@@ -388,32 +388,32 @@ spec fn is_fair_so_far(
   effects: [Playing],
   catalog: Catalog,
   now: Int,
-  limit: Int,
+  budget: Int,
 ) -> Bool {
   all_fit(effects, catalog, now)
     and are_same_effects(effects, before)
     and all_follow(before, effects, catalog)
-    and is_fair(before, effects, limit)
+    and is_fair(before, effects, budget)
 }
 
 // Makes or skips all of the births that are due.
-fn share(edit effects: [Playing], catalog: Catalog, now: Moment, limit: Count) {
+fn settle_all(edit effects: [Playing], catalog: Catalog, now: Moment, budget: Count) {
   proved require most_important_first(effects) and all_fit(effects, catalog, now)
   proved require all_last_until(effects, now)
 
-  claim is_fair_so_far(old effects, effects, catalog, now, limit)
-  claim live(effects) <= limit and all_up_to(effects, catalog, now)
+  claim is_fair_so_far(old effects, effects, catalog, now, budget)
+  claim live(effects) <= budget and all_up_to(effects, catalog, now)
   claim every playing in effects { playing.effect.has_counted_waiting(catalog, now) }
   claim every i in 0..effects.size {
-    if was_thinned_fairly(old effects, i, limit) { was_thinned_fairly(effects, i, limit) }
+    if was_thinned_fairly(old effects, i, budget) { was_thinned_fairly(effects, i, budget) }
   }
 
   // A trail's births depend on which parents were born, so each level of nesting takes a round.
-  while share_round(edit effects, catalog, now, limit) {}
+  while share_round(edit effects, catalog, now, budget) {}
 }
 
-// Keeps the `most` waiting emitters of the most important effects, and drops the rest.
-fn drop_excess(edit effects: [Playing], catalog: Catalog, now: Moment, most: Size) {
+// Keeps as many waiting emitters as the limit, the most important effects' first.
+fn drop_excess(edit effects: [Playing], catalog: Catalog, now: Moment, limit: Size) {
   proved require all_fit(effects, catalog, now)
   proved require every playing in effects {
     source.no_waiter_is_behind(playing.effect.sources, catalog, now)
@@ -422,7 +422,7 @@ fn drop_excess(edit effects: [Playing], catalog: Catalog, now: Moment, most: Siz
   claim all_fit(effects, catalog, now) and all_follow(old effects, effects, catalog)
   claim are_same_effects(effects, old effects)
     and all_only_dropped(old effects, effects, catalog, now)
-  claim waiting(effects, catalog, now) == min(waiting(old effects, catalog, now), most)
+  claim waiting(effects, catalog, now) == min(waiting(old effects, catalog, now), limit)
 
   // None is dropped while a less important effect keeps one.
   claim every i in 0..effects.size {
@@ -432,10 +432,10 @@ fn drop_excess(edit effects: [Playing], catalog: Catalog, now: Moment, most: Siz
     }
   }
 
-  var room = most
+  var room = limit
   for at, edit playing in effects {
-    invariant room == most - waiting(effects[..at], catalog, now)
-    invariant room == max(most - waiting((old effects)[..at], catalog, now), 0)
+    invariant room == limit - waiting(effects[..at], catalog, now)
+    invariant room == max(limit - waiting((old effects)[..at], catalog, now), 0)
     invariant every i in 0..at {
       effects[i].effect.report.dropped == (old effects)[i].effect.report.dropped
         or (room == 0 and every j in i + 1..at {
@@ -458,17 +458,17 @@ spec fn none_was_thinned(before: [Playing], after: [Playing]) -> Bool {
     and every i in 0..after.size { after[i].effect.thinned() == before[i].effect.thinned() }
 }
 
-pub spec fn is_fair(before: [Playing], after: [Playing], limit: Int) -> Bool {
+pub spec fn is_fair(before: [Playing], after: [Playing], budget: Int) -> Bool {
   before.size == after.size and every i in 0..after.size {
-    after[i].effect.thinned() == before[i].effect.thinned() or was_thinned_fairly(after, i, limit)
+    after[i].effect.thinned() == before[i].effect.thinned() or was_thinned_fairly(after, i, budget)
   }
 }
 
 // An effect may only be thinned when the budget is full and those that are served after it are down
 // to their reserves. It may only go below its own reserve when less important effects have nothing.
-spec fn was_thinned_fairly(effects: [Playing], at: Int, limit: Int) -> Bool {
+spec fn was_thinned_fairly(effects: [Playing], at: Int, budget: Int) -> Bool {
   thinned = effects.get(at) else return false
-  live(effects) == limit and every other in effects { may_keep(other, thinned) }
+  live(effects) == budget and every other in effects { may_keep(other, thinned) }
 }
 
 // Says whether an effect may have the particles that it does, when another was thinned.
@@ -491,13 +491,13 @@ spec fn none_is_due(effects: [Playing]) -> Bool {
 
 // Shares the budget among the living and the births that are due. Returns true if that began
 // trails.
-fn share_round(edit effects: [Playing], catalog: Catalog, now: Moment, limit: Count) -> Bool {
+fn share_round(edit effects: [Playing], catalog: Catalog, now: Moment, budget: Count) -> Bool {
   proved require most_important_first(effects) and all_fit(effects, catalog, now)
   proved require all_last_until(effects, now)
 
   claim all_fit(effects, catalog, now)
-  claim are_same_effects(effects, old effects) and live(effects) <= limit
-  claim is_fair(old effects, effects, limit) and all_follow(old effects, effects, catalog)
+  claim are_same_effects(effects, old effects) and live(effects) <= budget
+  claim is_fair(old effects, effects, budget) and all_follow(old effects, effects, catalog)
   claim result or all_up_to(effects, catalog, now)
   claim if all_up_to(old effects, catalog, now) {
     not result and all_only_lost(old effects, effects)
@@ -510,7 +510,7 @@ fn share_round(edit effects: [Playing], catalog: Catalog, now: Moment, limit: Co
 
   // What was fair after one round is still fair after the next.
   claim every i in 0..effects.size {
-    if was_thinned_fairly(old effects, i, limit) { was_thinned_fairly(effects, i, limit) }
+    if was_thinned_fairly(old effects, i, budget) { was_thinned_fairly(effects, i, budget) }
   }
 
   var requests = List<Request>()
@@ -527,7 +527,7 @@ fn share_round(edit effects: [Playing], catalog: Catalog, now: Moment, limit: Co
 
     invariant every i in 0..at {
       requests[i].wanted >= effects[i].effect.particles.size
-        and requests[i].wanted == min(effects[i].effect.wanted(), budget.max_demand)
+        and requests[i].wanted == min(effects[i].effect.wanted(), max_demand)
         and requests[i].priority == effects[i].priority
         and requests[i].reserved == effects[i].reserved
         and requests[i].is_hidden == effects[i].is_hidden
@@ -540,7 +540,7 @@ fn share_round(edit effects: [Playing], catalog: Catalog, now: Moment, limit: Co
     requests.push(Request { priority, distance, reserved, wanted, is_hidden })
   }
 
-  grants = budget.share(requests, limit)
+  grants = share(requests, budget)
   var began_trails = false
   spec counted = effects
   for at, edit playing in effects {

@@ -21,17 +21,6 @@ pub proof fn same_to_come(a: [Source], b: [Source], catalog: Catalog, end: Int) 
   claim to_come(a, catalog, end) == to_come(b, catalog, end)
 }
 
-// Starting sources takes away no births.
-pub proof fn more_to_come(before: [Source], after: [Source], catalog: Catalog, end: Int) {
-  require before.size <= after.size
-  require every i in 0..before.size { identical(after[i], before[i]) }
-  require every i in before.size..after.size { after[i].next == 0 }
-
-  claim to_come(after, catalog, end) >= to_come(before, catalog, end)
-
-  if after.size > before.size { more_to_come(before, after[..after.size - 1], catalog, end) }
-}
-
 pub proof fn same_waiting(a: [Source], b: [Source], catalog: Catalog, now: Int) {
   require a.size == b.size
     and every i in 0..a.size { a[i].waits_at(catalog, now) == b[i].waits_at(catalog, now) }

@@ -18,13 +18,13 @@ proof fn fair_step_keeps_reserves(
   before: [Playing],
   after: [Playing],
   catalog: Catalog,
-  limit: Int,
+  budget: Int,
 ) {
   require most_important_first(after) and are_same_effects(after, before)
-  require is_fair(before, after, limit) and all_follow(before, after, catalog)
-  require reserves.are_kept(outcomes(before), limit)
+  require is_fair(before, after, budget) and all_follow(before, after, catalog)
+  require reserves.are_kept(outcomes(before), budget)
 
-  claim reserves.are_kept(outcomes(after), limit)
+  claim reserves.are_kept(outcomes(after), budget)
 
   prove every i in 0..after.size {
     reserves.used_ahead_of(after[i].terms(), outcomes(before))
@@ -34,8 +34,8 @@ proof fn fair_step_keeps_reserves(
   }
 
   prove every i in 0..after.size {
-    if was_thinned_fairly(after, i, limit) and after[i].effect.particles.size < after[i].reserved {
-      limit
+    if was_thinned_fairly(after, i, budget) and after[i].effect.particles.size < after[i].reserved {
+      budget
         <= after[i].effect.particles.size
           + reserves.used_ahead_of(after[i].terms(), outcomes(after))
     }
@@ -48,12 +48,12 @@ proof fn fair_step_wastes_no_room(
   before: [Playing],
   after: [Playing],
   catalog: Catalog,
-  limit: Int,
+  budget: Int,
 ) {
-  require is_fair(before, after, limit) and all_follow(before, after, catalog)
-  require reserves.no_room_was_wasted(outcomes(before), limit)
+  require is_fair(before, after, budget) and all_follow(before, after, catalog)
+  require reserves.no_room_was_wasted(outcomes(before), budget)
 
-  claim reserves.no_room_was_wasted(outcomes(after), limit)
+  claim reserves.no_room_was_wasted(outcomes(after), budget)
 
   only_thinning_evicts(before, after, catalog)
 }
@@ -75,13 +75,13 @@ proof fn fair_step_serves_hidden_last(
   before: [Playing],
   after: [Playing],
   catalog: Catalog,
-  limit: Int,
+  budget: Int,
 ) {
   require are_same_effects(after, before)
-  require is_fair(before, after, limit) and all_follow(before, after, catalog)
-  require reserves.hidden_came_last(outcomes(before), limit)
+  require is_fair(before, after, budget) and all_follow(before, after, catalog)
+  require reserves.hidden_came_last(outcomes(before), budget)
 
-  claim reserves.hidden_came_last(outcomes(after), limit)
+  claim reserves.hidden_came_last(outcomes(after), budget)
 
   only_thinning_lowers_first_served(before, after, catalog)
 }
@@ -167,12 +167,12 @@ proof fn dropping_keeps_step(
   after: [Playing],
   catalog: Catalog,
   now: Int,
-  limit: Int,
+  budget: Int,
 ) {
-  require is_fair(before, shared, limit)
+  require is_fair(before, shared, budget)
   require are_same_effects(after, shared) and all_only_dropped(shared, after, catalog, now)
 
-  claim live(after) == live(shared) and is_fair(before, after, limit)
+  claim live(after) == live(shared) and is_fair(before, after, budget)
   claim if all_up_to(shared, catalog, now) { all_up_to(after, catalog, now) }
 }
 
@@ -180,12 +180,12 @@ proof fn just_the_excess_is_lost(
   before: [Playing],
   after: [Playing],
   catalog: Catalog,
-  limit: Int,
+  budget: Int,
 ) {
   require all_only_lost(before, after) and all_follow(before, after, catalog)
-  require is_fair(before, after, limit) and live(after) <= limit
+  require is_fair(before, after, budget) and live(after) <= budget
 
-  claim live(after) == min(live(before), limit)
+  claim live(after) == min(live(before), budget)
 }
 
 proof fn each_is_cut_from_itself(
@@ -193,12 +193,12 @@ proof fn each_is_cut_from_itself(
   ranked: [Playing],
   cut: [Playing],
   after: [Playing],
-  limit: Int,
+  budget: Int,
 ) {
   require in_play_order(before) and is_permutation(ranked, before)
   require are_same_effects(cut, ranked) and all_only_lost(ranked, cut)
-  require is_fair(ranked, cut, limit)
+  require is_fair(ranked, cut, budget)
   require is_permutation(after, cut) and are_same_effects(after, before)
 
-  claim all_only_lost(before, after) and is_fair(before, after, limit)
+  claim all_only_lost(before, after) and is_fair(before, after, budget)
 }
