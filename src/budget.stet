@@ -43,29 +43,32 @@ pub data Request {
 // The part of the reserved share that the effect has a use for.
 fn Request.protected(self) -> Count { min(@wanted, @reserved) }
 
-// Returns how many particles each effect may have. The most important request has to come first.
-pub fn share(requests: [Request], budget: Count) -> List<Count> {
-  claim result.size == requests.size and result.sum() <= budget
-  claim every i in 0..requests.size { result[i] <= requests[i].wanted }
-
-  // Nobody is thinned while there's room.
-  claim every i in 0..requests.size { result[i] == requests[i].wanted or result.sum() == budget }
-
-  // If an effect is thinned below its reserve, those that matter less get nothing at all.
-  claim every i in 0..requests.size {
-    every j in i + 1..requests.size {
-      if result[i] < requests[i].wanted and result[i] < requests[i].reserved { result[j] == 0 }
-    }
-  }
-
-  // And nobody gets more than a reserve until every reserve is met.
-  claim every i in 0..requests.size {
-    every j in 0..requests.size {
-      if result[j] > requests[j].reserved {
-        result[i] >= min(requests[i].wanted, requests[i].reserved)
+// What every way of sharing owes the requests, whatever order it serves them in after the reserves.
+spec fn is_sound_share(requests: [Request], grants: [Count], budget: Int) -> Bool {
+  grants.size == requests.size
+    and grants.sum() <= budget
+    and (every i in 0..requests.size { grants[i] <= requests[i].wanted })
+    // Nobody is thinned while there's room.
+    and (every i in 0..requests.size { grants[i] == requests[i].wanted or grants.sum() == budget })
+    // If an effect is thinned below its reserve, those that matter less get nothing at all.
+    and (every i in 0..requests.size {
+      every j in i + 1..requests.size {
+        if grants[i] < requests[i].wanted and grants[i] < requests[i].reserved { grants[j] == 0 }
+      }
+    })
+    // And nobody gets more than a reserve until every reserve is met.
+    and every i in 0..requests.size {
+      every j in 0..requests.size {
+        if grants[j] > requests[j].reserved {
+          grants[i] >= min(requests[i].wanted, requests[i].reserved)
+        }
       }
     }
-  }
+}
+
+// Returns how many particles each effect may have. The most important request has to come first.
+pub fn share(requests: [Request], budget: Count) -> List<Count> {
+  claim is_sound_share(requests, result, budget)
 
   // If an effect is thinned at all, those that are served after it get no more than their reserves.
   claim every i in 0..requests.size {
@@ -102,27 +105,7 @@ fn Request.reserving_unless_hidden(self, reserved: Count) -> Request {
 
 // The same as `share`, but it takes no notice of which effects are hidden.
 fn share_by_priority(requests: [Request], budget: Count) -> List<Count> {
-  claim result.size == requests.size and result.sum() <= budget
-  claim every i in 0..requests.size { result[i] <= requests[i].wanted }
-
-  // Nobody is thinned while there's room.
-  claim every i in 0..requests.size { result[i] == requests[i].wanted or result.sum() == budget }
-
-  // If an effect is thinned below its reserve, those that matter less get nothing at all.
-  claim every i in 0..requests.size {
-    every j in i + 1..requests.size {
-      if result[i] < requests[i].wanted and result[i] < requests[i].reserved { result[j] == 0 }
-    }
-  }
-
-  // And nobody gets more than a reserve until every reserve is met.
-  claim every i in 0..requests.size {
-    every j in 0..requests.size {
-      if result[j] > requests[j].reserved {
-        result[i] >= min(requests[i].wanted, requests[i].reserved)
-      }
-    }
-  }
+  claim is_sound_share(requests, result, budget)
 
   // If an effect is thinned at all, lower priorities get no more than their reserves.
   claim every i in 0..requests.size {
