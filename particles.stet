@@ -87,9 +87,8 @@ pub type Scene {
   // Each running emitter's count depends on its age alone, and so not on where the ticks fell.
   claim stepping.all_up_to(@effects, @catalog, @now)
   claim stepping.all_last_until(@effects, @now)
-  claim every playing in @effects { playing.effect.report.effect == playing.id }
   claim @played >= 0 and every playing in @effects {
-    playing.id.number <= @played
+    playing.id().number <= @played
       and playing.effect.report.skipped == 0
       and playing.effect.report.born == 0
   }
@@ -172,7 +171,7 @@ export fn Scene.play(edit self, cue: Cue) -> EffectId fails Problem {
     @effects.size == old @effects.size + 1
       and identical(@effects[..old @effects.size], old @effects)
       and @effects.last() is some(new)
-      and (new.id, new.priority, new.reserved) == (result, cue.priority, cue.reserved)
+      and (new.id(), new.priority, new.reserved) == (result, cue.priority, cue.reserved)
       and identical((new.effect.position, new.radius), (cue.position, cue.radius))
   }
 
@@ -184,12 +183,10 @@ export fn Scene.play(edit self, cue: Cue) -> EffectId fails Problem {
   @played = next_number(@played)
   id = EffectId { number: @played }
   @effects.push(Playing {
-    id,
     effect: Effect(id, @catalog, design, cue.position, direction.to_f32(), @now),
+    design,
     priority: cue.priority,
     reserved: cue.reserved,
-    shortest_life: design.shortest_life,
-    waiters_per_death: design.waiters_per_death,
     radius: cue.radius,
   })
 
@@ -199,7 +196,7 @@ export fn Scene.play(edit self, cue: Cue) -> EffectId fails Problem {
 // An effect plays until a tick ends with none of its particles alive, and none to come.
 export fn Scene.is_playing(self, id: EffectId) -> Bool {
   claim never panics
-  claim result == @effects.any(playing => playing.id == id)
+  claim result == @effects.any(playing => playing.id() == id)
 
   @find(id) is not none
 }
@@ -236,7 +233,7 @@ export fn Scene.tick(edit self, elapsed_us: Int, camera: Camera) -> Totals fails
   // The effects that play on matter as much as they did.
   claim every playing in @effects {
     any was in old @effects {
-      (playing.id, playing.priority, playing.reserved) == (was.id, was.priority, was.reserved)
+      (playing.id(), playing.priority, playing.reserved) == (was.id(), was.priority, was.reserved)
     }
   }
 
@@ -271,7 +268,7 @@ export fn Scene.tick(edit self, elapsed_us: Int, camera: Camera) -> Totals fails
     @now == old @now + elapsed_us
       and @reports.size == old @effects.size
       and every i in 0..@reports.size {
-        @reports[i].effect == (old @effects)[i].id
+        @reports[i].effect == (old @effects)[i].id()
           and (old @effects)[i].effect.is_counted_in(@reports[i], @catalog, old @now, @now)
       }
   }
@@ -427,11 +424,11 @@ export fn Scene.sprites(self) -> [Sprite] { @canvas.far_to_near }
 export fn Scene.reports(self) -> [Report] { @reports }
 
 fn Scene.find(self, id: EffectId) -> Size? {
-  claim (result is not none) == @effects.any(playing => playing.id == id)
-  claim if result is some(at) { at < @effects.size and @effects[at].id == id }
+  claim (result is not none) == @effects.any(playing => playing.id() == id)
+  claim if result is some(at) { at < @effects.size and @effects[at].id() == id }
 
-  at = @effects.partition_point(playing => playing.id.number < id.number)
-  if at < @effects.size and @effects[at].id == id { at } else { none }
+  at = @effects.partition_point(playing => playing.id().number < id.number)
+  if at < @effects.size and @effects[at].id() == id { at } else { none }
 }
 
 fn next_number(played: Int) -> Int { played.checked_add(1) else panic("2^63 effects were played") }

@@ -1,7 +1,7 @@
 // Moves all of a scene's effects through a tick together, within one budget.
 
 import ./budget { Count, Distance, Request, capped, max_demand, most_waiting, share, waiting_limit }
-import ./catalog { Catalog, Life, Moment, min_life_us }
+import ./catalog { Catalog, Design, Moment, min_life_us }
 import ./effect { Effect, EffectId, Report }
 import ./motion { Stroke }
 import ./particle { Particle }
@@ -15,13 +15,10 @@ part proofs/stepping
 
 // An effect, and what decides how much it matters.
 pub data Playing {
-  id: EffectId,
   effect: Effect,
+  design: Design,
   priority: i32,
   reserved: Count,
-  // These two are of its whole design, including the emitters that are over.
-  shortest_life: Life,
-  waiters_per_death: Size,
   radius: F32?,
   // These two are by the last tick's camera.
   distance: Distance = 1.0,
@@ -29,6 +26,8 @@ pub data Playing {
   // The end of the last tick that saw it.
   last_seen: Moment? = none,
 }
+
+pub fn Playing.id(self) -> EffectId { @effect.report.effect }
 
 // Decides whether it's hidden in the tick from `start` to `end`, which its effect has begun.
 // `painted` has its particles, as the last tick left them.
@@ -88,7 +87,7 @@ pub spec fn all_fit(effects: [Playing], catalog: Catalog, now: Int) -> Bool {
 
 pub spec fn in_play_order(effects: [Playing]) -> Bool {
   every i in 0..effects.size {
-    every j in i + 1..effects.size { effects[i].id.number < effects[j].id.number }
+    every j in i + 1..effects.size { effects[i].id().number < effects[j].id().number }
   }
 }
 
@@ -101,7 +100,7 @@ spec fn most_important_first(effects: [Playing]) -> Bool {
 pub spec fn Playing.terms(self) -> Terms {
   distance = @distance.ordered_bits()
   Terms {
-    id: @id.number,
+    id: @id().number,
     priority: @priority,
     distance,
     reserved: @reserved,
@@ -196,7 +195,7 @@ pub fn run(edit effects: [Playing], catalog: Catalog, start: Moment, end: Moment
   }
 
   spec stepped = effects
-  effects.sort_by_int(playing => playing.id.number)
+  effects.sort_by_int(playing => playing.id().number)
   proof order_is_restored(old effects, ranked, stepped, effects)
   proof each_follows_itself(old effects, ranked, stepped, effects, catalog)
   proof reserves.order_is_ignored(outcomes(effects), outcomes(stepped), budget)
@@ -237,7 +236,7 @@ pub fn cut_down(edit effects: [Playing], catalog: Catalog, now: Moment, budget: 
   proof just_the_excess_is_lost(ranked, effects, catalog, budget)
 
   spec cut = effects
-  effects.sort_by_int(playing => playing.id.number)
+  effects.sort_by_int(playing => playing.id().number)
   proof order_is_restored(old effects, ranked, cut, effects)
   proof each_is_cut_from_itself(old effects, ranked, cut, effects, budget)
 }
@@ -265,7 +264,7 @@ fn end_of_step(
   var step = end - now
   for playing in effects {
     // Most designs have no life as short as a frame, so their particles needn't be looked at.
-    if playing.shortest_life >= step { continue }
+    if playing.design.shortest_life >= step { continue }
     step = min(step, playing.effect.shortest_life_to_come(catalog, proof_only(now)))
   }
 
@@ -285,7 +284,7 @@ fn starts_too_many(effects: [Playing], catalog: Catalog, time: Moment, budget: C
 
   // Few designs start enough for that, so most particles needn't be looked at.
   at_most = effects.sum(playing => {
-    i128(capped(i128(playing.waiters_per_death) * playing.effect.particles.size))
+    i128(capped(i128(playing.design.waiters_per_death) * playing.effect.particles.size))
   })
 
   at_most > limit

@@ -128,7 +128,7 @@ proof fn order_is_restored(
 ) {
   require in_play_order(before) and is_permutation(ranked, before)
   require are_same_effects(stepped, ranked) and is_permutation(after, stepped)
-  require after.sorted((a, b) => a.id.number < b.id.number)
+  require after.sorted((a, b) => a.id().number < b.id().number)
 
   claim are_same_effects(after, before)
 
