@@ -8,10 +8,12 @@ must only panic explicitly
 import ./src/budget { Count, Demand, Distance }
 import ./src/catalog { BadEmitter, Catalog, DesignId, Emitter, Field, Moment }
 import ./src/effect { Effect, EffectId, Report, tally }
+import ./src/hiding
 import ./src/motion { Vector }
 import ./src/reserves { Outcome, Terms }
+import ./src/roster { Playing }
 import ./src/sprites { Canvas, Sprite }
-import ./src/stepping { Playing }
+import ./src/stepping
 import ./src/view { View, ViewPlane }
 
 // Says which design to play, where, and how much it matters.
@@ -74,19 +76,19 @@ pub type Scene {
 }
   // Live particles never exceed the budget, nor waiting emitters their limit. Each method claims
   // what it does to the budget, since the header would list one `claim every method` as not proved.
-  claim stepping.live(@effects) <= @budget
-  claim stepping.waiting(@effects, @catalog, @now) <= budget.waiting_limit(@budget)
+  claim roster.live(@effects) <= @budget
+  claim roster.waiting(@effects, @catalog, @now) <= budget.waiting_limit(@budget)
   claim if @now == 0 {
-    stepping.live(@effects) == 0 and stepping.waiting(@effects, @catalog, @now) == 0
+    roster.live(@effects) == 0 and roster.waiting(@effects, @catalog, @now) == 0
   }
 
-  claim @canvas.painted.size == stepping.live(@effects)
+  claim @canvas.painted.size == roster.live(@effects)
   claim @canvas.far_to_near.size == @reports.sum(report => report.drawn)
   claim sprites.is_far_to_near(@canvas.far_to_near)
-  claim stepping.in_play_order(@effects) and stepping.all_fit(@effects, @catalog, @now)
+  claim roster.in_play_order(@effects) and roster.all_fit(@effects, @catalog, @now)
   // Each running emitter's count depends on its age alone, and so not on where the ticks fell.
-  claim stepping.all_up_to(@effects, @catalog, @now)
-  claim stepping.all_last_until(@effects, @now)
+  claim roster.all_up_to(@effects, @catalog, @now)
+  claim roster.all_last_until(@effects, @now)
   claim @played >= 0 and every playing in @effects {
     playing.id().number <= @played
       and playing.effect.report.skipped == 0
@@ -115,7 +117,7 @@ export fn Scene.set_budget(edit self, budget: u32) {
   claim never panics except [tally]
   claim identical(self, Scene { ..old self, budget, effects: @effects, canvas: @canvas })
   claim identical(@canvas.far_to_near, old @canvas.far_to_near)
-  claim stepping.are_same_effects(@effects, old @effects)
+  claim roster.are_same_effects(@effects, old @effects)
 
   // If the scene fits, only the budget changes. It fits its own, and any before its first tick.
   claim if stepping.is_within(old @effects, @catalog, @now, budget)
@@ -125,8 +127,8 @@ export fn Scene.set_budget(edit self, budget: u32) {
   }
 
   // Nothing is born, and just the excess is evicted, as fairly as in a step of a tick.
-  claim stepping.all_only_lost(old @effects, @effects)
-  claim stepping.live(@effects) == min(stepping.live(old @effects), budget)
+  claim roster.all_only_lost(old @effects, @effects)
+  claim roster.live(@effects) == min(roster.live(old @effects), budget)
   claim stepping.is_fair(old @effects, @effects, budget)
 
   if budget < @budget and not stepping.is_within(@effects, @catalog, @now, budget) {
@@ -140,9 +142,9 @@ export fn Scene.set_budget(edit self, budget: u32) {
 // The next tick sees effects by what's painted, so that mustn't have any evicted particles. It
 // doesn't read their distances, so any eye will do.
 fn repaint(edit canvas: Canvas, effects: [Playing], catalog: Catalog, now: Moment) {
-  proved require stepping.all_fit(effects, catalog, now)
+  proved require roster.all_fit(effects, catalog, now)
 
-  claim canvas.painted.size == stepping.live(effects)
+  claim canvas.painted.size == roster.live(effects)
   claim identical(canvas.far_to_near, old canvas.far_to_near)
 
   canvas.clear()
@@ -205,7 +207,7 @@ export fn Scene.is_playing(self, id: EffectId) -> Bool {
 export fn Scene.move_to(edit self, id: EffectId, position: Vector) fails Problem {
   claim never panics
   claim if fails { identical(self, old self) }
-  claim @budget == old @budget and stepping.are_same_effects(@effects, old @effects)
+  claim @budget == old @budget and roster.are_same_effects(@effects, old @effects)
 
   if not catalog.is_in_range(position) { fail :bad_position }
   at = @find(id) else fail :not_playing
@@ -215,7 +217,7 @@ export fn Scene.move_to(edit self, id: EffectId, position: Vector) fails Problem
 // Ends an effect's emitters, if it's still playing. Its particles live out their lives.
 export fn Scene.stop(edit self, id: EffectId) {
   claim never panics
-  claim @budget == old @budget and stepping.are_same_effects(@effects, old @effects)
+  claim @budget == old @budget and roster.are_same_effects(@effects, old @effects)
 
   if @find(id) is some(at) { @effects[at].effect.stop() }
 }
@@ -240,7 +242,7 @@ export fn Scene.tick(edit self, elapsed_us: Int, camera: Camera) -> Totals fails
   // No effect loses any of its reserved share to a less important one.
   claim if succeeds {
     @reports.size == old @effects.size
-      and @reports.sum(report => report.live) == stepping.live(@effects)
+      and @reports.sum(report => report.live) == roster.live(@effects)
       and reserves.are_kept(outcomes(old @effects, camera, @reports), @budget)
   }
 
@@ -258,7 +260,8 @@ export fn Scene.tick(edit self, elapsed_us: Int, camera: Camera) -> Totals fails
   // emitters is waiting in view.
   claim if succeeds {
     @reports.size == old @effects.size and every i in 0..@reports.size {
-      not @reports[i].hidden or (old @effects)[i].may_be_hidden(View(camera.planes), elapsed_us)
+      not @reports[i].hidden
+        or hiding.may_be_hidden((old @effects)[i], View(camera.planes), elapsed_us)
     }
   }
 
@@ -285,7 +288,7 @@ export fn Scene.tick(edit self, elapsed_us: Int, camera: Camera) -> Totals fails
   begin_tick(edit @effects, @canvas.painted, camera, view, @now, @now + elapsed_us)
 
   spec begun = @effects
-  prove stepping.waiting(begun, @catalog, @now) == stepping.waiting(old @effects, @catalog, @now)
+  prove roster.waiting(begun, @catalog, @now) == roster.waiting(old @effects, @catalog, @now)
   stepping.run(edit @effects, @catalog, @now, @now + elapsed_us, @budget)
   @now += elapsed_us
 
@@ -308,12 +311,12 @@ export fn Scene.tick(edit self, elapsed_us: Int, camera: Camera) -> Totals fails
     stepped[i].terms() == terms_of((old @effects)[i], camera, @reports[i].hidden)
   }
 
-  prove outcomes(old @effects, camera, @reports) == stepping.outcomes(stepped)
-  prove stepping.waiting(@effects, @catalog, @now) == stepping.waiting(stepped, @catalog, @now)
-  prove stepping.in_play_order(@effects) and stepping.all_fit(@effects, @catalog, @now)
+  prove outcomes(old @effects, camera, @reports) == roster.outcomes(stepped)
+  prove roster.waiting(@effects, @catalog, @now) == roster.waiting(stepped, @catalog, @now)
+  prove roster.in_play_order(@effects) and roster.all_fit(@effects, @catalog, @now)
   @effects.retain(playing => not playing.effect.is_finished())
-  prove stepping.in_play_order(@effects) and stepping.all_fit(@effects, @catalog, @now)
-  prove stepping.waiting(@effects, @catalog, @now) <= stepping.waiting(stepped, @catalog, @now)
+  prove roster.in_play_order(@effects) and roster.all_fit(@effects, @catalog, @now)
+  prove roster.waiting(@effects, @catalog, @now) <= roster.waiting(stepped, @catalog, @now)
 
   add_up(@reports)
 }
@@ -328,22 +331,22 @@ fn begin_tick(
   start: Moment,
   end: Moment,
 ) {
-  proved require start <= end and painted.size == stepping.live(effects)
+  proved require start <= end and painted.size == roster.live(effects)
 
   claim every i in 0..effects.size { has_begun(effects[i], (old effects)[i], camera, end) }
   claim every i in 0..effects.size {
-    not effects[i].is_hidden or (old effects)[i].may_be_hidden(view, end - start)
+    not effects[i].is_hidden or hiding.may_be_hidden((old effects)[i], view, end - start)
   }
 
   var first = 0
   for at, edit playing in effects {
-    invariant first == stepping.live((old effects)[..at])
+    invariant first == roster.live((old effects)[..at])
 
     playing.effect.begin_tick(start, end - start)
     playing.distance = camera.distance_to(playing.effect.position)
 
     count = playing.effect.particles.size
-    playing.look(view, painted[first..first + count], camera.linger_us, start, end)
+    hiding.look(edit playing, view, painted[first..first + count], camera.linger_us, start, end)
     first += count
   }
 }
@@ -366,11 +369,11 @@ fn report_and_draw(
   eye: Vector,
   view: View,
 ) {
-  proved require stepping.all_fit(effects, catalog, now) and stepping.live(effects) < 1 << 32
+  proved require roster.all_fit(effects, catalog, now) and roster.live(effects) < 1 << 32
 
   claim reports.size == effects.size
     and every i in 0..effects.size { has_reported(effects[i], (old effects)[i], reports[i]) }
-  claim canvas.painted.size == stepping.live(old effects)
+  claim canvas.painted.size == roster.live(old effects)
   claim is_permutation(canvas.far_to_near, sprites.in_view(canvas.painted, view))
   claim canvas.far_to_near.size == reports.sum(report => report.drawn)
   claim sprites.is_far_to_near(canvas.far_to_near)
@@ -380,7 +383,7 @@ fn report_and_draw(
   for at, edit playing in effects {
     invariant reports.size == at
       and every i in 0..at { has_reported(effects[i], (old effects)[i], reports[i]) }
-    invariant canvas.painted.size == stepping.live((old effects)[..at])
+    invariant canvas.painted.size == roster.live((old effects)[..at])
     invariant identical(canvas.picked(), sprites.in_view(canvas.painted, view))
 
     first = canvas.painted.size

@@ -1,149 +1,17 @@
 // Moves all of a scene's effects through a tick together, within one budget.
 
-import ./budget { Count, Distance, Request, capped, max_demand, most_waiting, share, waiting_limit }
-import ./catalog { Catalog, Design, Moment, min_life_us }
-import ./effect { Effect, EffectId, Report }
-import ./motion { Stroke }
+import ./budget { Count, Request, capped, max_demand, most_waiting, share, waiting_limit }
+import ./catalog { Catalog, Moment, min_life_us }
+import ./effect
 import ./particle { Particle }
-import ./reserves { Outcome, Terms, matters_less }
-import ./schedule
+import ./reserves { matters_less }
+import ./roster {
+  Playing, all_fit, all_follow, all_last_until, all_only_lost, all_up_to, are_same_effects,
+  in_play_order, live, most_important_first, outcomes, waiting,
+}
 import ./source
-import ./sprites { Sprite }
-import ./view { View }
 
 part proofs/stepping
-
-// An effect, and what decides how much it matters.
-pub data Playing {
-  effect: Effect,
-  design: Design,
-  priority: i32,
-  reserved: Count,
-  radius: F32?,
-  // These two are by the last tick's camera.
-  distance: Distance = 1.0,
-  is_hidden: Bool = false,
-  // The end of the last tick that saw it.
-  last_seen: Moment? = none,
-}
-
-pub fn Playing.id(self) -> EffectId { @effect.report.effect }
-
-// Decides whether it's hidden in the tick from `start` to `end`, which its effect has begun.
-// `painted` has its particles, as the last tick left them.
-pub fn Playing.look(
-  edit self,
-  view: View,
-  painted: [Sprite],
-  linger: Int,
-  start: Moment,
-  end: Moment,
-) {
-  if @is_seen(view, painted) {
-    @is_hidden = false
-    @last_seen = end
-  } else {
-    @is_hidden = not (@last_seen is some(seen) and start - seen < linger)
-  }
-}
-
-// Says that its ball stays out of view in a tick of this length that's about to begin, and that no
-// emitter that a death started is in view.
-pub spec fn Playing.may_be_hidden(self, view: View, length: Int) -> Bool {
-  radius = @radius else return false
-  not view.has_ball(@effect.position, radius)
-    and (length == 0 or view.shuts_out(@effect.stroke.to, @effect.position, radius))
-    and every each in @effect.sources {
-      if each.origin.anchor is :point(point) { not view.has_ball(point, 0.0) }
-    }
-}
-
-fn Playing.is_seen(self, view: View, painted: [Sprite]) -> Bool {
-  radius = @radius else return true
-
-  // A tick of no time has no births along the way.
-  Stroke { from, to, length, .. } = @effect.stroke
-  side = view.side_hiding(if length > 0 { from } else { to }, to, radius) else return true
-  if painted.any(sprite => sprite.is_in(view)) { return true }
-
-  // Between ticks, each emitter that a death started is waiting. Most are behind the same side as
-  // the ball, so it's quicker to try that first.
-  @effect.sources.any(each => {
-    each.origin.anchor is :point(point) and side.has_ball(point, 0.0) and view.has_ball(point, 0.0)
-  })
-}
-
-pub spec fn live(effects: [Playing]) -> Int {
-  effects.sum(playing => playing.effect.particles.size)
-}
-
-pub spec fn waiting(effects: [Playing], catalog: Catalog, now: Int) -> Int {
-  effects.sum(playing => source.count_waiting(playing.effect.sources, catalog, now))
-}
-
-pub spec fn all_fit(effects: [Playing], catalog: Catalog, now: Int) -> Bool {
-  every playing in effects { playing.effect.fits(catalog, now) }
-}
-
-pub spec fn in_play_order(effects: [Playing]) -> Bool {
-  every i in 0..effects.size {
-    every j in i + 1..effects.size { effects[i].id().number < effects[j].id().number }
-  }
-}
-
-spec fn most_important_first(effects: [Playing]) -> Bool {
-  every i in 0..effects.size {
-    every j in i + 1..effects.size { matters_less(effects[j].terms(), effects[i].terms()) }
-  }
-}
-
-pub spec fn Playing.terms(self) -> Terms {
-  distance = @distance.ordered_bits()
-  Terms {
-    id: @id().number,
-    priority: @priority,
-    distance,
-    reserved: @reserved,
-    is_hidden: @is_hidden,
-  }
-}
-
-// A lower place is more important. Its high half is the priority, reversed, and its low half is the
-// distance.
-fn Playing.place(self) -> Int {
-  (-1 - Int(@priority)) * (1 << 32) + Int(@distance.ordered_bits())
-}
-
-pub spec fn Playing.has_contents_of(self, other: Playing) -> Bool {
-  identical(@effect.particles, other.effect.particles)
-    and identical(@effect.sources, other.effect.sources)
-}
-
-pub spec fn Playing.outcome(self) -> Outcome {
-  Report { expired, skipped, .. } = @effect.report
-  evicted = @effect.report.evicted - @effect.evicted_before_tick
-  Outcome { terms: @terms(), live: @effect.particles.size, expired, skipped, evicted }
-}
-
-pub spec fn outcomes(effects: [Playing]) -> [Outcome] { effects.map(playing => playing.outcome()) }
-
-pub spec fn all_follow(before: [Playing], after: [Playing], catalog: Catalog) -> Bool {
-  before.size == after.size
-    and every i in 0..after.size { after[i].effect.follows(before[i].effect, catalog) }
-}
-
-pub spec fn all_up_to(effects: [Playing], catalog: Catalog, now: Int) -> Bool {
-  every playing in effects { playing.effect.is_up_to(catalog, now) }
-}
-
-// Says that each effect's tick lasts until `now` at least.
-pub spec fn all_last_until(effects: [Playing], now: Int) -> Bool {
-  every playing in effects { now <= playing.effect.tick_end() <= schedule.max_micros }
-}
-
-pub spec fn are_same_effects(a: [Playing], b: [Playing]) -> Bool {
-  a.size == b.size and every i in 0..a.size { a[i].terms() == b[i].terms() }
-}
 
 // Runs the time from `start` to `end`. The effects come and go in the order they were played.
 pub fn run(edit effects: [Playing], catalog: Catalog, start: Moment, end: Moment, budget: Count) {
@@ -196,8 +64,8 @@ pub fn run(edit effects: [Playing], catalog: Catalog, start: Moment, end: Moment
 
   spec stepped = effects
   effects.sort_by_int(playing => playing.id().number)
-  proof order_is_restored(old effects, ranked, stepped, effects)
-  proof each_follows_itself(old effects, ranked, stepped, effects, catalog)
+  proof roster.order_is_restored(old effects, ranked, stepped, effects)
+  proof roster.each_follows_itself(old effects, ranked, stepped, effects, catalog)
   proof reserves.order_is_ignored(outcomes(effects), outcomes(stepped), budget)
 }
 
@@ -237,15 +105,8 @@ pub fn cut_down(edit effects: [Playing], catalog: Catalog, now: Moment, budget: 
 
   spec cut = effects
   effects.sort_by_int(playing => playing.id().number)
-  proof order_is_restored(old effects, ranked, cut, effects)
+  proof roster.order_is_restored(old effects, ranked, cut, effects)
   proof each_is_cut_from_itself(old effects, ranked, cut, effects, budget)
-}
-
-// Says that nothing was born, was skipped or expired.
-pub spec fn all_only_lost(before: [Playing], after: [Playing]) -> Bool {
-  before.size == after.size and every i in 0..after.size {
-    after[i].effect.report.only_adds_losses_to(before[i].effect.report)
-  }
 }
 
 // No particle is born and dies within one step. So each birth needs a place at the step's end, and
