@@ -7,8 +7,10 @@ must only panic explicitly
 
 import ./src/budget { Count, Demand, Distance }
 import ./src/catalog { BadEmitter, Catalog, DesignId, Emitter, Field, Moment }
+import ./src/dropping
 import ./src/effect { Effect, EffectId, Report, tally }
 import ./src/hiding
+import ./src/lowering
 import ./src/motion { Vector }
 import ./src/reserves { Outcome, Terms }
 import ./src/roster { Playing }
@@ -77,7 +79,7 @@ pub type Scene {
   // Live particles never exceed the budget, nor waiting emitters their limit. Each method claims
   // what it does to the budget, since the header would list one `claim every method` as not proved.
   claim roster.live(@effects) <= @budget
-  claim roster.waiting(@effects, @catalog, @now) <= budget.waiting_limit(@budget)
+  claim roster.waiting(@effects, @catalog, @now) <= dropping.waiting_limit(@budget)
   claim if @now == 0 {
     roster.live(@effects) == 0 and roster.waiting(@effects, @catalog, @now) == 0
   }
@@ -120,7 +122,7 @@ export fn Scene.set_budget(edit self, budget: u32) {
   claim roster.are_same_effects(@effects, old @effects)
 
   // If the scene fits, only the budget changes. It fits its own, and any before its first tick.
-  claim if stepping.is_within(old @effects, @catalog, @now, budget)
+  claim if lowering.is_within(old @effects, @catalog, @now, budget)
       or budget >= old @budget
       or @now == 0 {
     identical(@effects, old @effects) and identical(@canvas, old @canvas)
@@ -131,8 +133,8 @@ export fn Scene.set_budget(edit self, budget: u32) {
   claim roster.live(@effects) == min(roster.live(old @effects), budget)
   claim stepping.is_fair(old @effects, @effects, budget)
 
-  if budget < @budget and not stepping.is_within(@effects, @catalog, @now, budget) {
-    stepping.cut_down(edit @effects, @catalog, @now, budget)
+  if budget < @budget and not lowering.is_within(@effects, @catalog, @now, budget) {
+    lowering.cut_down(edit @effects, @catalog, @now, budget)
     repaint(edit @canvas, @effects, @catalog, @now)
   }
 

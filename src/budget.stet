@@ -6,16 +6,6 @@
 
 pub type Count = Int where 0 <= it < 1 << 32
 
-// How many emitters that deaths started may still have births to come, in a scene of this budget.
-pub fn most_waiting(budget: Count) -> Size {
-  claim result == waiting_limit(budget)
-
-  max(4 * budget, 10_000)
-}
-
-// The same limit, for claims. They don't take it from the code that they check.
-pub spec fn waiting_limit(budget: Int) -> Int { max(4 * budget, 10_000) }
-
 // A number of particles that were asked for, which can be far more than would fit in memory.
 pub type Demand = Int where it >= 0
 

@@ -1,7 +1,8 @@
 // Moves all of a scene's effects through a tick together, within one budget.
 
-import ./budget { Count, Request, capped, max_demand, most_waiting, share, waiting_limit }
+import ./budget { Count, Request, max_demand, share }
 import ./catalog { Catalog, Moment, min_life_us }
+import ./dropping { drop_excess, most_waiting, starts_too_many, waiting_limit }
 import ./effect
 import ./particle { Particle }
 import ./reserves { matters_less }
@@ -9,7 +10,6 @@ import ./roster {
   Playing, all_fit, all_follow, all_last_until, all_only_lost, all_up_to, are_same_effects,
   in_play_order, live, most_important_first, outcomes, waiting,
 }
-import ./source
 
 part proofs/stepping
 
@@ -69,46 +69,6 @@ pub fn run(edit effects: [Playing], catalog: Catalog, start: Moment, end: Moment
   proof reserves.order_is_ignored(outcomes(effects), outcomes(stepped), budget)
 }
 
-// Says whether a budget has room for all of the particles and waiting emitters.
-pub fn is_within(effects: [Playing], catalog: Catalog, now: Moment, budget: Count) -> Bool {
-  proved require all_fit(effects, catalog, now)
-
-  claim result
-    == (live(effects) <= budget and waiting(effects, catalog, now) <= waiting_limit(budget))
-
-  effects.sum(playing => i128(playing.effect.particles.size)) <= budget
-    and effects.sum(playing => i128(playing.effect.waiting_at(catalog, now)))
-      <= most_waiting(budget)
-}
-
-// Thins the effects to a lower budget between ticks, by the last tick's camera. They come and go in
-// the order they were played.
-pub fn cut_down(edit effects: [Playing], catalog: Catalog, now: Moment, budget: Count) {
-  proved require in_play_order(effects) and all_fit(effects, catalog, now)
-  proved require all_up_to(effects, catalog, now) and all_last_until(effects, now)
-
-  claim all_fit(effects, catalog, now) and all_up_to(effects, catalog, now)
-  claim are_same_effects(effects, old effects) and all_last_until(effects, now)
-  claim all_only_lost(old effects, effects) and is_fair(old effects, effects, budget)
-  claim live(effects) == min(live(old effects), budget)
-  claim waiting(effects, catalog, now) <= waiting_limit(budget)
-
-  effects.sort_by_int(playing => playing.place())
-  spec ranked = effects
-
-  // No births are due, so this only evicts, and begins no trails.
-  _ = share_round(edit effects, catalog, now, budget)
-  spec shared = effects
-  drop_excess(edit effects, catalog, now, most_waiting(budget))
-  proof dropping_keeps_step(ranked, shared, effects, catalog, now, budget)
-  proof just_the_excess_is_lost(ranked, effects, catalog, budget)
-
-  spec cut = effects
-  effects.sort_by_int(playing => playing.id().number)
-  proof roster.order_is_restored(old effects, ranked, cut, effects)
-  proof each_is_cut_from_itself(old effects, ranked, cut, effects, budget)
-}
-
 // No particle is born and dies within one step. So each birth needs a place at the step's end, and
 // a long tick isn't thinned for particles that would never have been alive together.
 fn end_of_step(
@@ -135,21 +95,6 @@ fn end_of_step(
   }
 
   now + step
-}
-
-// Says whether the deaths before `time` would start more waiting emitters than the scene may have.
-fn starts_too_many(effects: [Playing], catalog: Catalog, time: Moment, budget: Count) -> Bool {
-  proved require all_fit(effects, catalog, time)
-
-  limit = most_waiting(budget)
-
-  // Few designs start enough for that, so most particles needn't be looked at.
-  at_most = effects.sum(playing => {
-    i128(capped(i128(playing.design.waiters_per_death) * playing.effect.particles.size))
-  })
-
-  at_most > limit
-    and effects.sum(playing => i128(playing.effect.waiters_before(catalog, time))) > limit
 }
 
 fn step(edit effects: [Playing], catalog: Catalog, now: Moment, budget: Count) {
@@ -272,47 +217,6 @@ fn settle_all(edit effects: [Playing], catalog: Catalog, now: Moment, budget: Co
   while share_round(edit effects, catalog, now, budget) {}
 }
 
-// Keeps as many waiting emitters as the limit, the most important effects' first.
-fn drop_excess(edit effects: [Playing], catalog: Catalog, now: Moment, limit: Size) {
-  proved require all_fit(effects, catalog, now)
-  proved require every playing in effects {
-    source.no_waiter_is_behind(playing.effect.sources, catalog, now)
-  }
-
-  claim all_fit(effects, catalog, now) and all_follow(old effects, effects, catalog)
-  claim are_same_effects(effects, old effects)
-    and all_only_dropped(old effects, effects, catalog, now)
-  claim waiting(effects, catalog, now) == min(waiting(old effects, catalog, now), limit)
-
-  // None is dropped while a less important effect keeps one.
-  claim every i in 0..effects.size {
-    every j in i + 1..effects.size {
-      effects[i].effect.report.dropped == (old effects)[i].effect.report.dropped
-        or source.count_waiting(effects[j].effect.sources, catalog, now) == 0
-    }
-  }
-
-  var room = limit
-  for at, edit playing in effects {
-    invariant room == limit - waiting(effects[..at], catalog, now)
-    invariant room == max(limit - waiting((old effects)[..at], catalog, now), 0)
-    invariant every i in 0..at {
-      effects[i].effect.report.dropped == (old effects)[i].effect.report.dropped
-        or (room == 0 and every j in i + 1..at {
-          source.count_waiting(effects[j].effect.sources, catalog, now) == 0
-        })
-    }
-
-    room -= playing.effect.limit_waiting(catalog, now, room)
-  }
-}
-
-spec fn all_only_dropped(before: [Playing], after: [Playing], catalog: Catalog, now: Int) -> Bool {
-  before.size == after.size and every i in 0..after.size {
-    after[i].effect.has_only_dropped(before[i].effect, catalog, now)
-  }
-}
-
 spec fn none_was_thinned(before: [Playing], after: [Playing]) -> Bool {
   before.size == after.size
     and every i in 0..after.size { after[i].effect.thinned() == before[i].effect.thinned() }
@@ -351,7 +255,7 @@ spec fn none_is_due(effects: [Playing]) -> Bool {
 
 // Shares the budget among the living and the births that are due. Returns true if that began
 // trails.
-fn share_round(edit effects: [Playing], catalog: Catalog, now: Moment, budget: Count) -> Bool {
+pub fn share_round(edit effects: [Playing], catalog: Catalog, now: Moment, budget: Count) -> Bool {
   proved require most_important_first(effects) and all_fit(effects, catalog, now)
   proved require all_last_until(effects, now)
 

@@ -125,7 +125,7 @@ proof fn none_gains_unless_one_loses(before: [Playing], after: [Playing]) {
 }
 
 // Dropping emitters leaves every particle where it was, so the step is as fair as before.
-proof fn dropping_keeps_step(
+pub proof fn dropping_keeps_step(
   before: [Playing],
   shared: [Playing],
   after: [Playing],
@@ -134,35 +134,8 @@ proof fn dropping_keeps_step(
   budget: Int,
 ) {
   require is_fair(before, shared, budget)
-  require are_same_effects(after, shared) and all_only_dropped(shared, after, catalog, now)
+  require are_same_effects(after, shared) and dropping.all_only_dropped(shared, after, catalog, now)
 
   claim live(after) == live(shared) and is_fair(before, after, budget)
   claim if all_up_to(shared, catalog, now) { all_up_to(after, catalog, now) }
-}
-
-proof fn just_the_excess_is_lost(
-  before: [Playing],
-  after: [Playing],
-  catalog: Catalog,
-  budget: Int,
-) {
-  require all_only_lost(before, after) and all_follow(before, after, catalog)
-  require is_fair(before, after, budget) and live(after) <= budget
-
-  claim live(after) == min(live(before), budget)
-}
-
-proof fn each_is_cut_from_itself(
-  before: [Playing],
-  ranked: [Playing],
-  cut: [Playing],
-  after: [Playing],
-  budget: Int,
-) {
-  require in_play_order(before) and is_permutation(ranked, before)
-  require are_same_effects(cut, ranked) and all_only_lost(ranked, cut)
-  require is_fair(ranked, cut, budget)
-  require is_permutation(after, cut) and are_same_effects(after, before)
-
-  claim all_only_lost(before, after) and is_fair(before, after, budget)
 }
