@@ -9,6 +9,7 @@
 
 import ./budget { Count, Demand, capped, max_demand }
 import ./catalog { Catalog, Design, Life, Moment, max_time_us }
+import ./dropping
 import ./motion { Stroke, Vector }
 import ./particle { Particle, Rank, childless_rank }
 import ./schedule { Micros }
@@ -482,7 +483,7 @@ pub fn Effect.limit_waiting(edit self, catalog: Catalog, now: Micros, room: Size
   if waiting <= room { return waiting }
 
   @peak = max(@peak, @particles.size + @sources.size)
-  source.drop_waiting(edit @sources, catalog, now, waiting - room)
+  dropping.drop_waiting(edit @sources, catalog, now, waiting - room)
   @report.dropped = tally(@report.dropped, waiting - room)
   @trim_memory()
   room

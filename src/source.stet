@@ -249,125 +249,6 @@ pub fn Source.is_waiting(self, catalog: Catalog, now: Micros) -> Bool {
   @origin.anchor is :point(_) and not @is_over(catalog, now)
 }
 
-// Drops `excess` of the waiting sources. It takes the newest, from the emitters that have the most,
-// so that a delayed flash isn't lost among thousands of embers.
-pub fn drop_waiting(edit sources: List<Source>, catalog: Catalog, now: Micros, excess: Size) {
-  proved require every source in sources { source.fits(catalog, now) }
-  proved require excess <= count_waiting(sources, catalog, now)
-
-  // A dropped emitter has first had the births that were due, whether they happened or were
-  // skipped.
-  proved require no_waiter_is_behind(sources, catalog, now)
-
-  claim sources.size == old sources.size - excess
-  claim count_waiting(sources, catalog, now) == count_waiting(old sources, catalog, now) - excess
-  claim are_some_of(sources, old sources)
-
-  var counts = Map<Size, Int>()
-  for source in sources {
-    if source.is_waiting(catalog, now) { counts.increment(source.recipe) }
-  }
-
-  // This settles how many of each kind go, by moving that many to the end of the list.
-  var kept = sources.size, allowed = counts.values().max() else 0
-  goal = sources.size - excess
-  while kept > goal {
-    invariant goal <= kept and has_set_aside(sources, old sources, kept, catalog, now)
-
-    allowed /= 2
-    for at in reverse 0..kept {
-      invariant at <= kept and goal <= kept
-
-      if kept == goal { break }
-      if sources[at].is_waiting(catalog, now)
-          and edit counts.get(sources[at].recipe) is some(count)
-          and count > allowed {
-        count -= 1
-        kept -= 1
-        sources.swap(at, kept)
-      }
-    }
-  }
-
-  keep_oldest(edit sources, kept, catalog, now)
-  sources.truncate(kept)
-}
-
-// Says that these are the sources that there were, and that all from `kept` on are waiting.
-spec fn has_set_aside(
-  sources: [Source],
-  were: [Source],
-  kept: Int,
-  catalog: Catalog,
-  now: Int,
-) -> Bool {
-  0 <= kept <= sources.size == were.size
-    and are_some_of(sources, were)
-    and count_waiting(sources, catalog, now) == count_waiting(were, catalog, now)
-    and every i in kept..sources.size { sources[i].waits_at(catalog, now) }
-}
-
-// Where a source is in its list, and when it began.
-type Place { at: Size, start: Micros }
-
-spec fn are_all_within(by_kind: Map<Size, List<Place>>, first: Int, end: Int) -> Bool {
-  every _, places in by_kind {
-    every place in places { first <= place.at < end }
-  }
-}
-
-// The sources from `kept` on are to be dropped. The list isn't in order of age, so this trades each
-// of those for any newer waiting one of the same kind.
-fn keep_oldest(edit sources: [Source], kept: Size, catalog: Catalog, now: Micros) {
-  proved require every source in sources { source.fits(catalog, now) }
-  proved require has_set_aside(sources, sources, kept, catalog, now)
-
-  claim has_set_aside(sources, old sources, kept, catalog, now)
-
-  var oldest = now
-  for source in sources[kept..] { oldest = min(oldest, source.origin.start) }
-
-  var newer = List<Place>()
-  for at, source in sources[..kept] {
-    invariant every place in newer { place.at < kept and sources[place.at].waits_at(catalog, now) }
-
-    if source.origin.start > oldest and source.is_waiting(catalog, now) {
-      newer.push(Place { at, start: source.origin.start })
-    }
-  }
-
-  if newer.is_empty() { return }
-
-  var leaving = Map<Size, List<Place>>()
-  for at in kept..sources.size {
-    invariant are_all_within(leaving, kept, sources.size)
-
-    leaving.get_or_insert(sources[at].recipe, [])
-      .push(Place { at, start: sources[at].origin.start })
-  }
-
-  // Each kind's newest that would stay meets its oldest that would leave, and so on.
-  newer.sort_by_int(place => -place.start)
-  for _, edit rivals in leaving { rivals.sort_by_int(place => -place.start) }
-  for place in newer {
-    invariant are_some_of(sources, old sources)
-    invariant every i in 0..sources.size {
-      sources[i].waits_at(catalog, now) == (old sources)[i].waits_at(catalog, now)
-    }
-
-    invariant are_all_within(leaving, kept, sources.size)
-
-    if edit leaving.get(sources[place.at].recipe) is some(rivals)
-        and rivals.pop() is some(rival)
-        and rival.start < place.start {
-      prove (old sources)[place.at].waits_at(catalog, now)
-      sources.swap(place.at, rival.at)
-    }
-  }
-
-  proof same_waiting(old sources, sources, catalog, now)
-}
-
 // Ranks a birth that was sampled to stand for `weight` of them. It gets the lowest rank that those
 // would have had, or else they'd be thinned twice: once by the sample, and again by their ranks.
 pub fn Source.take_rank(

@@ -1,7 +1,8 @@
 import random
 import vectors { vec3 }
-import ./catalog { Emitter }
+import ./catalog { Design, Emitter }
 import ./samples { lasting, second }
+import ./source { Anchor, Origin }
 
 // Emitters of several kinds, none of which has had a birth yet.
 type Pile { catalog: Catalog, kinds: List<Design>, sources: List<Source> = [] }
@@ -20,7 +21,8 @@ fn Pile.new(kinds: Int) -> Pile {
 
 fn Pile.add(edit self, kind: Int, time: Int, waits: Bool = true) {
   anchor: Anchor = if waits { :point(vec3(0.0, 0.0, 0.0)) } else { :effect }
-  start(edit @sources, @kinds[kind], Origin { anchor, start: time, seed: u64(@sources.size) })
+  origin = Origin { anchor, start: time, seed: u64(@sources.size) }
+  source.start(edit @sources, @kinds[kind], origin)
 }
 
 // When each of a kind's waiting emitters began, from the oldest.
@@ -59,4 +61,14 @@ test "the commonest kinds lose the most" {
   }
 
   expect kept == [[700, 250, 200, 1], [175, 167, 158, 1], [126, 87, 87, 1], [38, 31, 31, 1]]
+}
+
+// The order shows in a thinned effect's sprites, so it's pinned here. The numbers say when each
+// was added.
+test "a drop leaves the others in a fixed order, and breaks ties in a fixed way" {
+  var pile = Pile(2)
+  for at, time in [5, 9, 1, 9, 7, 3, 9, 2, 5, 0, 5, 4, 5, 1] { pile.add(Int(at % 3 == 0), time) }
+  seeds = pile.sources.map(each => each.origin.seed)
+  drop_waiting(edit pile.sources, pile.catalog, now, 7)
+  expect pile.sources.filter_map(each => seeds.find(each.origin.seed)) == [0, 13, 2, 9, 7, 5, 12]
 }
