@@ -84,7 +84,7 @@ pub type Recipe {
   pub readonly on_death: Design?,
   pub readonly trail: Design?,
   // About how many particles its design's earlier emitters have at once.
-  pub readonly ahead: u64,
+  pub readonly earlier_at_once: u64,
 }
   claim @min_life <= @max_life and @schedule.delay <= max_time_us
   claim not @emitter.sizes.is_empty() and not @emitter.colors.is_empty()
@@ -156,10 +156,10 @@ pub fn Catalog.define(edit self, emitters: [Emitter]) -> DesignId fails BadEmitt
   claim @recipes.size >= old @recipes.size
     and every i in 0..old @recipes.size { identical(@recipes[i], (old @recipes)[i]) }
 
-  var recipes = List<Recipe>(), shortest_life: Life = max_time_us, ahead: u64 = 0
+  var recipes = List<Recipe>(), shortest_life: Life = max_time_us, earlier_at_once: u64 = 0
   for at, emitter in emitters {
-    recipe = @check(emitter, ahead) catch field { fail BadEmitter { emitter: at, field } }
-    ahead = ahead +% u64(recipe.at_once())
+    recipe = @check(emitter, earlier_at_once) catch field { fail BadEmitter { emitter: at, field } }
+    earlier_at_once = earlier_at_once +% u64(recipe.at_once())
     shortest_life = min(shortest_life, recipe.shortest_life())
     recipes.push(recipe)
   }
@@ -189,7 +189,7 @@ pub fn Catalog.design(self, id: DesignId) -> Design? {
   if 1 <= id.number <= @designs.size { @designs[id.number - 1] } else { none }
 }
 
-fn Catalog.check(self, emitter: Emitter, ahead: u64) -> Recipe fails Field {
+fn Catalog.check(self, emitter: Emitter, earlier_at_once: u64) -> Recipe fails Field {
   claim if succeeds { result.has_children_within(@recipes.size) }
 
   schedule = check_schedule(emitter)
@@ -214,7 +214,7 @@ fn Catalog.check(self, emitter: Emitter, ahead: u64) -> Recipe fails Field {
   trail = @child(emitter.trail, :trail)
 
   forces = Forces { acceleration: emitter.acceleration, drag: emitter.drag }
-  Recipe { emitter, schedule, forces, min_life, max_life, on_death, trail, ahead }
+  Recipe { emitter, schedule, forces, min_life, max_life, on_death, trail, earlier_at_once }
 }
 
 // A child has to be defined before its parent, so no design can contain itself.

@@ -2,18 +2,15 @@
 // children's emitters and particles are in the same lists, so they share its grant.
 //
 // A step covers the time from where the last one ended up to, but not including, `now`.
-//
-// Refusing births whenever an effect is full would make a stream come in puffs. So each particle
-// has a rank, which is spread evenly among those born close together, and an effect keeps its
-// lowest ranks. It then has the same shape, only sparser.
 
 import ./budget { Count, Demand, capped, max_demand }
 import ./catalog { Catalog, Design, Life, Moment, max_time_us }
 import ./dropping
 import ./motion { Stroke, Vector }
-import ./particle { Particle, Rank, childless_rank }
+import ./particle { Particle }
+import ./ranks { Choice, Ranker }
 import ./schedule { Micros }
-import ./source { Children, Origin, Source, count_waiting, to_come }
+import ./source { Origin, Source, count_waiting, to_come }
 
 part proofs/effect
 
@@ -58,23 +55,10 @@ pub spec fn Report.only_adds_losses_to(self, earlier: Report) -> Bool {
   @adds_to(earlier) and self == Report { ..earlier, evicted: @evicted, dropped: @dropped }
 }
 
-// A birth that will happen if its rank is low enough.
-type Candidate { rank: Rank, source: Size, number: Int }
-
-spec fn Candidate.is_due(self, sources: [Source], catalog: Catalog) -> Bool {
-  source = sources.get(@source) else return false
-  source.next <= @number < source.due
-    and (@rank < childless_rank or not catalog.has_parent_at(source.recipe))
-}
-
-spec fn are_same_but_for_ranks(a: [Source], b: [Source]) -> Bool {
-  a.size == b.size and every i in 0..a.size { a[i].is_same_but_for_ranks(b[i]) }
-}
-
 pub type Effect {
   pub readonly particles: List<Particle> = [],
   pub readonly sources: List<Source> = [],
-  children: Children,
+  ranker: Ranker,
   // Where it will be at the end of the next tick.
   pub readonly position: Vector,
   pub readonly stroke: Stroke,
@@ -159,8 +143,8 @@ pub fn Effect.new(
   proved require id.number >= 0 and design.is_within(catalog.recipes.size)
 
   stroke = Stroke { from: position, to: position, start: now }
-  children = Children(catalog, design)
-  var effect = Effect { children, position, stroke, direction, report: Report { effect: id } }
+  ranker = Ranker(catalog, design)
+  var effect = Effect { ranker, position, stroke, direction, report: Report { effect: id } }
   origin = Origin { anchor: :effect, start: now, seed: source.derive_seed(0, id.number) }
   source.start(edit effect.sources, design, origin)
   effect.sources.retain(source => not source.is_over(catalog, now))
@@ -272,7 +256,7 @@ pub fn Effect.count_wanted(edit self, catalog: Catalog, now: Micros) -> Demand {
 
     is_new = source.due == 0
     source.advance(catalog, now)
-    if is_new and source.due > 0 { @children.spread(edit source, catalog) }
+    if is_new and source.due > 0 { @ranker.set_cursor(edit source, catalog) }
     if source.is_waiting(catalog, now) { waiting += 1 }
   }
 
@@ -319,27 +303,21 @@ pub fn Effect.settle(edit self, catalog: Catalog, now: Moment, grant: Count) -> 
   }
 
   due = @pending()
-  var candidates = @list_candidates(catalog, due, grant)
+  Choice { kept, births } = @ranker.choose(edit @particles, edit @sources, catalog, due, grant)
   prove @fits(catalog, now) and are_advanced(@sources, catalog, now)
   spec end = @tick_end()
   spec was_childless = (old self).is_childless(catalog)
   proof source.same_to_come(old @sources, @sources, catalog, end)
   proof source.same_waiting(old @sources, @sources, catalog, now)
   prove due == @sources.sum(source => source.due - source.next)
-  var kept = min(@particles.size, grant)
-  if @particles.size + due > grant {
-    @particles.sort_by_int(particle => particle.rank)
-    candidates.sort_by_int(candidate => candidate.rank)
-    kept = count_kept(@particles, candidates, grant)
-  }
 
-  born = grant - kept
+  born = births.size
   @report.born = tally(@report.born, born)
   @report.skipped = capped(due - born + @report.skipped)
   var trails = List<Source>()
   evicted = @particles.split_off(kept)
   @report.evicted = tally(@report.evicted, evicted.size)
-  for candidate in candidates[..born] {
+  for candidate in births {
     invariant every particle in @particles { particle.fits(catalog) }
     invariant every source in trails { source.fits(catalog, now) and source.next == 0 }
     invariant every source in trails { source.origin.anchor is :particle(_) }
@@ -354,16 +332,13 @@ pub fn Effect.settle(edit self, catalog: Catalog, now: Moment, grant: Count) -> 
     )
     particle = Particle(catalog, birth, @direction)
     @particles.push(particle)
-    if @children.spares(@sources[candidate.source], candidate.number) {
-      @children.note_spared(particle)
-    }
-
+    @ranker.note_birth(@sources[candidate.source], candidate.number, particle)
     if catalog.recipes[particle.recipe].trail is some(trail) {
       source.start(edit trails, trail, Origin.trailing(particle))
     }
   }
 
-  @children.end_round(evicted)
+  @ranker.end_round(evicted)
   @peak = max(@peak, @particles.size + @sources.size + trails.size)
 
   spec uncleared = @sources
@@ -487,160 +462,6 @@ pub fn Effect.limit_waiting(edit self, catalog: Catalog, now: Micros, room: Size
   @report.dropped = tally(@report.dropped, waiting - room)
   @trim_memory()
   room
-}
-
-// Ranks the births that are due. If there are far more than could be granted, it takes an even
-// sample, so that the work depends on the budget and not on what an emitter asks for.
-//
-// Unless it's inlined, the loops of `settle` aren't built for AVX2, and take a fifth longer.
-inline fn Effect.list_candidates(
-  edit self,
-  catalog: Catalog,
-  due: i128,
-  grant: Count,
-) -> List<Candidate> {
-  proved require due == @wanted() - @particles.size
-  proved require every source in @sources { source.recipe < catalog.recipes.size }
-
-  claim min(due, grant) <= result.size <= due
-  claim every candidate in result { candidate.is_due(@sources, catalog) }
-  claim identical(self, Effect { ..old self, sources: @sources })
-  claim are_same_but_for_ranks(@sources, old @sources)
-
-  var candidates = List<Candidate>()
-  if grant == 0 { return candidates }
-
-  // The generation that would fill the grant is sampled apart from those before and after it, so
-  // that no number of later births can push out an earlier one.
-  var filling: Rank = childless_rank, strides = [1, 1, 1]
-  if due >= 2 * grant {
-    filling = generation_that_fills(@sources, catalog, grant)
-    strides = strides_around(@sources, catalog, filling, grant)
-  }
-
-  spec var listed = [0, 0, 0]
-  for at, edit source in @sources {
-    invariant candidates.size <= (old @sources)[..at].sum(each => each.due - each.next)
-    invariant candidates.size == listed[0] + listed[1] + listed[2]
-    invariant listed[0] >= 0 and listed[1] >= 0 and listed[2] >= 0
-    invariant listed[0] * strides[0] >= pending_in((old @sources)[..at], catalog, filling, 0)
-    invariant listed[1] * strides[1] >= pending_in((old @sources)[..at], catalog, filling, 1)
-    invariant listed[2] * strides[2] >= pending_in((old @sources)[..at], catalog, filling, 2)
-
-    if source.pending() == 0 { continue }
-
-    spec first = candidates.size
-    side = side_of(source, catalog, filling)
-    stride = strides[side]
-    for number in source.next..source.due by stride {
-      invariant (candidates.size - first) * stride == number - source.next
-
-      is_spared = @children.spares(source, number)
-      rank = source.take_rank(catalog, number, min(stride, source.due - number), is_spared)
-      candidates.push(Candidate { rank, source: at, number })
-    }
-
-    spec listed[side] += candidates.size - first
-  }
-
-  prove every side in 0..3 {
-    listed[side] >= min(pending_in(old @sources, catalog, filling, side), grant)
-  } by {
-    sample_is_enough(
-      pending_in(old @sources, catalog, filling, side),
-      grant,
-      strides[side],
-      listed[side],
-    )
-  }
-
-  candidates
-}
-
-// Returns how many births each candidate stands for, before a generation, in it and after it.
-fn strides_around(sources: [Source], catalog: Catalog, generation: Rank, grant: Count) -> [Int; 3] {
-  proved require grant > 0 and every source in sources { source.recipe < catalog.recipes.size }
-
-  claim every side in 0..3 {
-    result[side] == 1 or 0 < result[side] * grant <= pending_in(sources, catalog, generation, side)
-  }
-
-  claim every stride in result { stride > 0 }
-
-  var totals = [i128(0); 3]
-  for at, source in sources {
-    invariant every side in 0..3 {
-      0 <= totals[side] <= at * max_demand
-        and totals[side] == pending_in(sources[..at], catalog, generation, side)
-    }
-
-    if source.pending() > 0 {
-      totals[side_of(source, catalog, generation)] += source.pending()
-    }
-  }
-
-  [stride_for(totals[0], grant), stride_for(totals[1], grant), stride_for(totals[2], grant)]
-}
-
-fn stride_for(pending: i128, grant: Count) -> Int {
-  proved require pending >= 0 and grant > 0
-
-  max(capped(pending) / grant, 1)
-}
-
-spec fn pending_in(sources: [Source], catalog: Catalog, generation: Rank, side: Int) -> Int {
-  sources.sum(
-    source => if source.recipe < catalog.recipes.size
-        and side_of(source, catalog, generation) == side {
-      source.due - source.next
-    } else {
-      0
-    }
-  )
-}
-
-// Returns the first generation whose pending births, with all earlier ones', are `grant` or more.
-fn generation_that_fills(sources: [Source], catalog: Catalog, grant: Count) -> Rank {
-  proved require every source in sources { source.recipe < catalog.recipes.size }
-
-  var parents = List<(Rank, Demand)>()
-  for source in sources {
-    if source.pending() == 0 { continue }
-    generation = source.generation(catalog)
-    if generation < childless_rank { parents.push((generation, source.pending())) }
-  }
-
-  parents.sort_by_int(((generation, _)) => generation)
-  var left = grant
-  for (generation, pending) in parents {
-    if pending >= left { return generation }
-    left -= pending
-  }
-
-  childless_rank
-}
-
-// Returns 0, 1 or 2, for a source that's before that generation, in it or after it.
-fn side_of(source: Source, catalog: Catalog, generation: Rank) -> Int {
-  proved require source.recipe < catalog.recipes.size
-
-  1 + (source.generation(catalog) - generation).sign()
-}
-
-// Returns how many of the `grant` lowest ranks belong to the living. Both lists are sorted by rank,
-// and the living win a tie.
-fn count_kept(living: [Particle], candidates: [Candidate], grant: Count) -> Size {
-  claim result <= min(living.size, grant)
-  claim result == min(living.size, grant) or grant - result <= candidates.size
-
-  var kept = min(living.size, grant)
-  while kept > 0
-      and candidates.get(grant - kept) is some(next)
-      and next.rank < living[kept - 1].rank {
-    kept -= 1
-  }
-
-  kept
 }
 
 // Says that it's using at least a quarter of the most that its lists have had to make room for.

@@ -3,16 +3,8 @@
 import random
 import ./catalog { Catalog, Moment }
 import ./motion { Vector }
+import ./ranks { Rank, childless_rank }
 import ./schedule { Micros }
-
-// When an effect is thinned, it keeps the particles that have the lowest ranks. Losing a parent
-// loses all of its children, so parents have the lower half, and childless particles the upper.
-// Among parents, rockets come before stars. Only a single flash ranks below them all.
-pub const flash_rank = 0
-pub const parent_rank = 1
-pub const star_rank = 1 << 60
-pub const childless_rank = 1 << 61
-pub type Rank = Int where 0 <= it < 2 * childless_rank
 
 pub data Particle {
   recipe: Size,

@@ -1,11 +1,11 @@
-// A source is one emitter that's running. It numbers, times and ranks its births.
+// A source is one emitter that's running. It numbers and times its births.
 
 import splitmix
 import ./budget { Demand }
 import ./catalog { Catalog, Design, Moment }
-import ./generations { Band, band_size }
 import ./motion { Stroke, Vector }
-import ./particle { Birth, Particle, Rank, childless_rank, flash_rank, parent_rank, star_rank }
+import ./particle { Birth, Particle }
+import ./ranks { Cursor, Rank }
 import ./schedule { Micros }
 
 part proofs/source
@@ -23,10 +23,7 @@ pub type Source {
   // The particles numbered from `next` up to `due` are pending: due, but not yet born.
   pub readonly next: Int = 0,
   pub readonly due: Int = 0,
-  // The ranks that it gives, if it makes parents. It's set when its first birth is due.
-  band: Band = parent_rank,
-  // Where its next rank falls among those that it can give, in 2^64ths.
-  fraction: u64 = 0,
+  pub cursor: Cursor = Cursor(),
 } where 0 <= next <= due
 
 // Says that it had begun by `now`, and that any particle which it rides on is one of the catalog's.
@@ -41,29 +38,6 @@ pub spec fn Origin.fits(self, catalog: Catalog, now: Int) -> Bool {
 pub spec fn Source.fits(self, catalog: Catalog, now: Int) -> Bool {
   @recipe < catalog.recipes.size and @origin.fits(catalog, now) and @due <= @count_at(catalog, now)
 }
-
-// Stepping by the golden ratio keeps any run of a source's ranks evenly spread. Sources start a
-// step of root two apart, so that they're also spread across many sources that have few births.
-const birth_step: u64 = 0x9e37_79b9_7f4a_7c15
-const source_step: u64 = 0x6a09_e667_f3bc_c908
-
-// Ranks one effect's children. A child's emitter has a source for each parent, and is thinned as a
-// whole, so those sources mustn't all begin with the same ranks.
-pub type Children {
-  bands: Map<Size, Band>,
-  by_recipe: Map<Size, Siblings> = Map(),
-  // For each recipe, the source whose first particle is spared in this round of births.
-  to_spare: Map<Size, Chosen> = Map(),
-}
-
-// What a recipe's sources share: where the next one's ranks begin, and the last first particle that
-// was spared, unless it was evicted. Only one is spared at a time, or else an emitter that has many
-// parents would keep more than its share.
-type Siblings { fraction: u64 = 0, spared: Spared? = none }
-
-// Sources and particles are told apart by their seeds.
-type Chosen { seed: u64, start: Micros }
-type Spared { seed: u64, dies: Micros }
 
 pub fn Origin.at_death(parent: Particle, catalog: Catalog) -> Origin {
   proved require parent.fits(catalog)
@@ -98,68 +72,7 @@ pub fn start(edit sources: List<Source>, design: Design, origin: Origin) {
   }
 }
 
-pub fn Children.new(catalog: Catalog, played: Design) -> Children {
-  proved require played.is_within(catalog.recipes.size)
-
-  Children { bands: generations.bands(catalog, played) }
-}
-
-// Says where a source's ranks begin, once its first birth is due. If that were settled at its
-// start, a source that ends before any birth would leave a hole in the others' spread.
-pub fn Children.spread(edit self, edit source: Source, catalog: Catalog) {
-  proved require source.recipe < catalog.recipes.size
-
-  claim source.is_same_but_for_ranks(old source)
-
-  if @bands.get(source.recipe) is some(band) { source.band = band }
-  if source.origin.anchor is :effect { return }
-
-  edit siblings = @by_recipe.get_or_insert(source.recipe, Siblings {})
-  source.fraction = siblings.fraction
-  siblings.fraction = siblings.fraction +% source_step
-
-  // Of the first particles that come after the last spared one has died, the earliest is spared.
-  Origin { seed, start, .. } = source.origin
-  born = start + catalog.recipes[source.recipe].schedule.delay
-  if siblings.spared is some(last) and born < last.dies { return }
-  if @to_spare.get(source.recipe) is some(other) and other.start <= start { return }
-  @to_spare[source.recipe] = Chosen { seed, start }
-}
-
-// Says whether this birth is spared, so that a single flash is kept.
-pub inline fn Children.spares(self, source: Source, number: Int) -> Bool {
-  if number > 0 { return false }
-  source.origin.anchor is :effect or @to_spare.get(source.recipe)?.seed == source.origin.seed
-}
-
-// Notes that a spared particle was really born.
-pub fn Children.note_spared(edit self, particle: Particle) {
-  if edit @by_recipe.get(particle.recipe) is some(siblings) {
-    siblings.spared = Spared { seed: particle.seed, dies: particle.dies }
-  }
-}
-
-// Ends a round of births, in which these particles were evicted.
-pub fn Children.end_round(edit self, evicted: [Particle]) {
-  if @by_recipe.is_empty() { return }
-
-  @to_spare = Map()
-  for particle in evicted {
-    if edit @by_recipe.get(particle.recipe) is some(siblings)
-        and siblings.spared?.seed == particle.seed {
-      siblings.spared = none
-    }
-  }
-}
-
 pub fn Source.pending(self) -> Demand { @due - @next }
-
-// The lowest rank of its generation. Childless particles are all in the last one.
-pub fn Source.generation(self, catalog: Catalog) -> Rank {
-  proved require @recipe < catalog.recipes.size
-
-  if catalog.recipes[@recipe].is_parent() { @band } else { childless_rank }
-}
 
 pub spec fn Source.is_same_but_for_ranks(self, other: Source) -> Bool {
   (@recipe, @next, @due) == (other.recipe, other.next, other.due)
@@ -247,50 +160,6 @@ pub fn Source.is_waiting(self, catalog: Catalog, now: Micros) -> Bool {
   claim result == @waits_at(catalog, now)
 
   @origin.anchor is :point(_) and not @is_over(catalog, now)
-}
-
-// Ranks a birth that was sampled to stand for `weight` of them. It gets the lowest rank that those
-// would have had, or else they'd be thinned twice: once by the sample, and again by their ranks.
-pub fn Source.take_rank(
-  edit self,
-  catalog: Catalog,
-  number: Int,
-  weight: Int,
-  is_spared: Bool,
-) -> Rank {
-  require weight > 0
-  proved require @recipe < catalog.recipes.size
-
-  claim @is_same_but_for_ranks(old self)
-  claim if catalog.has_parent_at(@recipe) { result < childless_rank }
-
-  // Each of an explosion's emitters carries on the ranks of those before it. If they all had the
-  // same ones, a sparse explosion would keep a particle of every emitter, or else of none.
-  recipe = catalog.recipes[@recipe]
-  if number == 0 and @origin.anchor is :point(_) {
-    @fraction = @fraction +% recipe.ahead / u64(weight) *% birth_step
-  }
-
-  fraction = if is_spared { 0 } else { @fraction / u64(weight) }
-  @fraction = @fraction +% birth_step
-
-  if recipe.is_parent() { return rank_between(@band, @band + band_size, fraction) }
-  if is_spared and recipe.schedule.is_single() { return flash_rank }
-
-  // The first of many is kept with the parents. But an explosion's isn't worth a rocket, and one
-  // puff of a trail isn't worth any parent.
-  if is_spared and @origin.anchor is :effect { return parent_rank }
-  if is_spared and @origin.anchor is :point(_) { return star_rank }
-  rank_between(childless_rank, 2 * childless_rank, fraction)
-}
-
-// `fraction` is in 2^64ths of the way from `low` to `high`.
-fn rank_between(low: Int, high: Int, fraction: u64) -> Rank {
-  require 0 <= low < high <= 2 * childless_rank
-
-  claim low <= result < high
-
-  low + Int(fraction.mul_high(u64(high - low)))
 }
 
 pub fn Source.birth(

@@ -24,9 +24,3 @@ pub proof fn fits_later(effect: Effect, catalog: Catalog, now: Int, later: Int) 
     source.fits_later(each, catalog, now, later)
   }
 }
-
-proof fn sample_is_enough(pending: Int, grant: Int, stride: Int, listed: Int) {
-  require stride > 0 and (stride == 1 or stride * grant <= pending) and listed * stride >= pending
-
-  claim listed >= min(pending, grant)
-}
