@@ -8,7 +8,7 @@ import ./catalog { Catalog, Design, Life, Moment, max_time_us }
 import ./dropping
 import ./motion { Stroke, Vector }
 import ./particle { Particle }
-import ./ranks { Choice, Ranker }
+import ./ranks { Candidate, Choice, Ranker }
 import ./schedule { Micros }
 import ./source { Origin, Source, count_waiting, to_come }
 
@@ -273,9 +273,7 @@ pub spec fn are_advanced(sources: [Source], catalog: Catalog, now: Int) -> Bool 
   every source in sources { source.due == source.count_at(catalog, now) }
 }
 
-pub spec fn Effect.wanted(self) -> Int {
-  @particles.size + @sources.sum(source => source.due - source.next)
-}
+pub spec fn Effect.wanted(self) -> Int { @particles.size + ranks.pending(@sources) }
 
 fn Effect.pending(self) -> i128 {
   claim result == @wanted() - @particles.size and 0 <= result <= @sources.size * max_demand
@@ -305,65 +303,125 @@ pub fn Effect.settle(edit self, catalog: Catalog, now: Moment, grant: Count) -> 
   due = @pending()
   Choice { kept, births } = @ranker.choose(edit @particles, edit @sources, catalog, due, grant)
   prove @fits(catalog, now) and are_advanced(@sources, catalog, now)
-  spec end = @tick_end()
-  spec was_childless = (old self).is_childless(catalog)
-  proof source.same_to_come(old @sources, @sources, catalog, end)
+  proof source.same_to_come(old @sources, @sources, catalog, @tick_end())
   proof source.same_waiting(old @sources, @sources, catalog, now)
-  prove due == @sources.sum(source => source.due - source.next)
+  prove due == ranks.pending(@sources)
 
-  born = births.size
-  @report.born = tally(@report.born, born)
-  @report.skipped = capped(due - born + @report.skipped)
-  var trails = List<Source>()
+  evicted = @evict_all_but(kept)
+  trails = @make_births(births, catalog, proof_only(now))
+  @skip_births(due - births.size, catalog, proof_only(now))
+  @ranker.end_round(evicted)
+  @renew_sources(evicted, trails, catalog, now)
+  not trails.is_empty()
+}
+
+// Removes the particles that come after the first `kept`, and returns them.
+fn Effect.evict_all_but(edit self, kept: Size) -> List<Particle> {
+  proved require kept <= @particles.size
+
   evicted = @particles.split_off(kept)
   @report.evicted = tally(@report.evicted, evicted.size)
-  for candidate in births {
+  evicted
+}
+
+// Adds a particle for each of these births, and returns the sources of their trails.
+inline fn Effect.make_births(
+  edit self,
+  births: [Candidate],
+  catalog: Catalog,
+  now: ProofOnly<Moment>,
+) -> List<Source> {
+  proved require @fits(catalog, now) and every birth in births { birth.is_due(@sources, catalog) }
+
+  claim @fits(catalog, now) and are_new_trails(result, catalog, now)
+  claim @report == Report { ..old @report, born: @report.born }
+  claim @report.born == old @report.born + births.size
+  claim identical(self, Effect {
+    ..old self,
+    particles: @particles,
+    ranker: @ranker,
+    report: @report,
+  })
+
+  claim if (old self).is_childless(catalog) or births.is_empty() { result.is_empty() }
+  claim if (old self).is_childless(catalog) { @is_childless(catalog) }
+
+  spec was_childless = @is_childless(catalog)
+  @report.born = tally(@report.born, births.size)
+  var trails = List<Source>()
+  for Candidate { rank, source: at, number } in births {
     invariant every particle in @particles { particle.fits(catalog) }
-    invariant every source in trails { source.fits(catalog, now) and source.next == 0 }
-    invariant every source in trails { source.origin.anchor is :particle(_) }
+    invariant are_new_trails(trails, catalog, now)
     invariant if was_childless { trails.is_empty() and @is_childless(catalog) }
 
-    birth = @sources[candidate.source].birth(
-      catalog,
-      candidate.number,
-      candidate.rank,
-      @stroke,
-      proof_only(now),
-    )
+    birth = @sources[at].birth(catalog, number, rank, @stroke, now)
     particle = Particle(catalog, birth, @direction)
     @particles.push(particle)
-    @ranker.note_birth(@sources[candidate.source], candidate.number, particle)
+    @ranker.note_birth(@sources[at], number, particle)
     if catalog.recipes[particle.recipe].trail is some(trail) {
       source.start(edit trails, trail, Origin.trailing(particle))
     }
   }
 
-  @ranker.end_round(evicted)
-  @peak = max(@peak, @particles.size + @sources.size + trails.size)
+  trails
+}
 
-  spec uncleared = @sources
-  clear_pending(edit @sources, catalog, proof_only(end))
-  proof source.same_waiting(uncleared, @sources, catalog, now)
-  remove_finished(edit @sources, catalog, now, proof_only(end))
+spec fn are_new_trails(trails: [Source], catalog: Catalog, now: Int) -> Bool {
+  every trail in trails {
+    trail.fits(catalog, now) and trail.next == 0 and trail.origin.anchor is :particle(_)
+  }
+}
+
+// Reports that this many of the pending births didn't happen, and leaves all of them behind. Making
+// one up later would only add to the next shortage.
+fn Effect.skip_births(edit self, count: i128, catalog: Catalog, now: ProofOnly<Micros>) {
+  proved require 0 <= count <= @sources.size * max_demand
+
+  claim count_waiting(@sources, catalog, now) == count_waiting(old @sources, catalog, now)
+  claim every i in 0..@sources.size {
+    was = (old @sources)[i]
+    (@sources[i].recipe, @sources[i].next, @sources[i].due) == (was.recipe, was.due, was.due)
+      and identical(@sources[i].origin, was.origin)
+  }
+
+  claim to_come(@sources, catalog, @tick_end())
+    == to_come(old @sources, catalog, @tick_end()) - ranks.pending(old @sources)
+
+  @report.skipped = capped(count + @report.skipped)
+  for edit source in @sources { source.clear_pending() }
+  proof source.same_waiting(old @sources, @sources, catalog, now)
+}
+
+// Removes the sources that are over, and the trails of the evicted, and adds the new trails.
+fn Effect.renew_sources(
+  edit self,
+  evicted: [Particle],
+  trails: [Source],
+  catalog: Catalog,
+  now: Moment,
+) {
+  proved require @fits(catalog, now) and @is_up_to(catalog, now)
+  proved require now <= @tick_end() <= schedule.max_micros
+  proved require are_new_trails(trails, catalog, now)
+  proved require every particle in evicted { particle.fits(catalog) }
+
+  claim @fits(catalog, now) and @is_trim() and (not trails.is_empty() or @is_up_to(catalog, now))
+  claim identical(self, Effect { ..old self, sources: @sources, peak: @peak })
+  claim count_waiting(@sources, catalog, now) <= count_waiting(old @sources, catalog, now)
+  claim if trails.is_empty() { source.are_some_of(@sources, old @sources) }
+
+  // Only an evicted parent can take away births that were to come.
+  claim if every particle in evicted { not catalog.has_parent_at(particle.recipe) } {
+    gained = @tick_births(catalog) - (old self).tick_births(catalog)
+    if trails.is_empty() { gained == 0 } else { gained >= 0 }
+  }
+
+  @peak = max(@peak, @particles.size + @sources.size + trails.size)
+  remove_finished(edit @sources, catalog, now, proof_only(@tick_end()))
   end_trails(edit @sources, evicted, catalog, proof_only(now))
   prove count_waiting(trails, catalog, now) == 0
   @sources.extend(trails)
   @trim_memory()
-  not trails.is_empty()
-}
-
-// A skipped birth is gone for good. Making it up later would only add to the next shortage.
-fn clear_pending(edit sources: [Source], catalog: Catalog, end: ProofOnly<Micros>) {
-  claim every i in 0..sources.size {
-    was = (old sources)[i]
-    (sources[i].recipe, sources[i].next, sources[i].due) == (was.recipe, was.due, was.due)
-      and identical(sources[i].origin, was.origin)
-  }
-
-  claim to_come(sources, catalog, end)
-    == to_come(old sources, catalog, end) - (old sources).sum(source => source.due - source.next)
-
-  for edit source in sources { source.clear_pending() }
 }
 
 fn remove_finished(
@@ -376,10 +434,7 @@ fn remove_finished(
     source.fits(catalog, now) and source.next == source.count_at(catalog, now)
   }
 
-  claim every kept in sources {
-    any was in old sources { identical(kept, was) }
-  }
-
+  claim source.are_some_of(sources, old sources)
   claim to_come(sources, catalog, end) == to_come(old sources, catalog, end)
   claim count_waiting(sources, catalog, now) <= count_waiting(old sources, catalog, now)
 
@@ -396,10 +451,7 @@ fn end_trails(
   proved require every parent in parents { parent.fits(catalog) }
 
   claim count_waiting(sources, catalog, now) <= count_waiting(old sources, catalog, now)
-  claim every kept in sources {
-    any was in old sources { identical(kept, was) }
-  }
-
+  claim source.are_some_of(sources, old sources)
   claim if every parent in parents { not catalog.has_parent_at(parent.recipe) } {
     identical(sources, old sources)
   }
