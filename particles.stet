@@ -295,6 +295,7 @@ export fn Scene.tick(edit self, elapsed_us: Int, camera: Camera) -> Totals fails
   @now += elapsed_us
 
   spec stepped = @effects
+  prove if @now == 0 { roster.live(stepped) == 0 }
   prove every i in 0..stepped.size {
     (old @effects)[i].effect.is_counted_in(stepped[i].effect.report, @catalog, old @now, @now)
   } by {
@@ -319,6 +320,7 @@ export fn Scene.tick(edit self, elapsed_us: Int, camera: Camera) -> Totals fails
   @effects.retain(playing => not playing.effect.is_finished())
   prove roster.in_play_order(@effects) and roster.all_fit(@effects, @catalog, @now)
   prove roster.waiting(@effects, @catalog, @now) <= roster.waiting(stepped, @catalog, @now)
+  prove roster.live(@effects) == roster.live(stepped)
 
   add_up(@reports)
 }

@@ -34,7 +34,7 @@ pub data Request {
 fn Request.protected(self) -> Count { min(@wanted, @reserved) }
 
 // What every way of sharing owes the requests, whatever order it serves them in after the reserves.
-spec fn is_sound_share(requests: [Request], grants: [Count], budget: Int) -> Bool {
+pub spec fn is_sound_share(requests: [Request], grants: [Count], budget: Int) -> Bool {
   grants.size == requests.size
     and grants.sum() <= budget
     and (every i in 0..requests.size { grants[i] <= requests[i].wanted })
@@ -56,12 +56,9 @@ spec fn is_sound_share(requests: [Request], grants: [Count], budget: Int) -> Boo
     }
 }
 
-// Returns how many particles each effect may have. The most important request has to come first.
-pub fn share(requests: [Request], budget: Count) -> List<Count> {
-  claim is_sound_share(requests, result, budget)
-
-  // If an effect is thinned at all, those that are served after it get no more than their reserves.
-  claim every i in 0..requests.size {
+// If an effect is thinned at all, those that are served after it get no more than their reserves.
+pub spec fn is_served_in_turn(requests: [Request], grants: [Count]) -> Bool {
+  grants.size == requests.size and every i in 0..requests.size {
     every j in 0..requests.size {
       is_served_later = if requests[i].is_hidden == requests[j].is_hidden {
         i < j and requests[j].priority < requests[i].priority
@@ -69,9 +66,14 @@ pub fn share(requests: [Request], budget: Count) -> List<Count> {
         requests[j].is_hidden
       }
 
-      if result[i] < requests[i].wanted and is_served_later { result[j] <= requests[j].reserved }
+      if grants[i] < requests[i].wanted and is_served_later { grants[j] <= requests[j].reserved }
     }
   }
+}
+
+// Returns how many particles each effect may have. The most important request has to come first.
+pub fn share(requests: [Request], budget: Count) -> List<Count> {
+  claim is_sound_share(requests, result, budget) and is_served_in_turn(requests, result)
 
   if not requests.any(request => request.is_hidden) { return share_by_priority(requests, budget) }
 

@@ -1,6 +1,6 @@
 // Moves all of a scene's effects through a tick together, within one budget.
 
-import ./budget { Count, Request, max_demand, share }
+import ./budget { Count, Request, is_served_in_turn, is_sound_share, max_demand, share }
 import ./catalog { Catalog, Moment, min_life_us }
 import ./dropping { drop_excess, most_waiting, starts_too_many, waiting_limit }
 import ./effect
@@ -326,6 +326,6 @@ pub fn share_round(edit effects: [Playing], catalog: Catalog, now: Moment, budge
     if playing.effect.settle(catalog, now, grants[at]) { began_trails = true }
   }
 
-  proof none_gains_unless_one_loses(old effects, effects)
+  proof granting_is_fair(old effects, effects, requests, grants, budget)
   began_trails
 }

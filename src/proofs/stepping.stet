@@ -106,6 +106,37 @@ proof fn only_reserves_are_ahead(effects: [Playing], at: Int, n: Int) {
   if n > 0 { only_reserves_are_ahead(effects, at, n - 1) }
 }
 
+// An effect that got less than it asked for was thinned fairly, and so still is one that was
+// before.
+proof fn granting_is_fair(
+  before: [Playing],
+  after: [Playing],
+  requests: [Request],
+  grants: [Count],
+  budget: Int,
+) {
+  require most_important_first(after) and are_same_effects(after, before)
+  require is_sound_share(requests, grants, budget) and is_served_in_turn(requests, grants)
+  require requests.size == after.size and live(after) == grants.sum()
+  require every i in 0..after.size {
+    after[i].effect.particles.size == grants[i]
+      and requests[i].wanted >= before[i].effect.particles.size
+      and requests[i].priority == after[i].priority
+      and requests[i].reserved == after[i].reserved
+      and requests[i].is_hidden == after[i].is_hidden
+  }
+
+  claim every i in 0..after.size {
+    if grants[i] < requests[i].wanted { was_thinned_fairly(after, i, budget) }
+  }
+
+  claim every i in 0..after.size {
+    if was_thinned_fairly(before, i, budget) { was_thinned_fairly(after, i, budget) }
+  }
+
+  none_gains_unless_one_loses(before, after)
+}
+
 // If no effect has lost a particle and the total hasn't risen, none has gained one.
 proof fn none_gains_unless_one_loses(before: [Playing], after: [Playing]) {
   require before.size == after.size
