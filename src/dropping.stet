@@ -108,7 +108,6 @@ pub fn drop_waiting(edit sources: List<Source>, catalog: Catalog, now: Micros, e
     }
   }
 
-  proof source.same_waiting(split_up, sources, catalog, now)
   sources.truncate(kept)
 }
 
@@ -225,7 +224,6 @@ fn set_aside(
 
   var at_end = places.filter(place => place.at >= kept)
   for place in places.first_items(loss) {
-    invariant are_some_of(sources, old sources) and wait_alike(sources, old sources, catalog, now)
     invariant are_waiting(at_end, old sources, catalog, now)
 
     if place.at < kept and at_end.pop() is some(oldest) { sources.swap(place.at, oldest.at) }

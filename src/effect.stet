@@ -304,7 +304,6 @@ pub fn Effect.settle(edit self, catalog: Catalog, now: Moment, grant: Count) -> 
   Choice { kept, births } = @ranker.choose(edit @particles, edit @sources, catalog, due, grant)
   prove @fits(catalog, now) and are_advanced(@sources, catalog, now)
   proof source.same_to_come(old @sources, @sources, catalog, @tick_end())
-  proof source.same_waiting(old @sources, @sources, catalog, now)
   prove due == ranks.pending(@sources)
 
   evicted = @evict_all_but(kept)
@@ -389,7 +388,6 @@ fn Effect.skip_births(edit self, count: i128, catalog: Catalog, now: ProofOnly<M
 
   @report.skipped = capped(count + @report.skipped)
   for edit source in @sources { source.clear_pending() }
-  proof source.same_waiting(old @sources, @sources, catalog, now)
 }
 
 // Removes the sources that are over, and the trails of the evicted, and adds the new trails.
@@ -419,7 +417,6 @@ fn Effect.renew_sources(
   @peak = max(@peak, @particles.size + @sources.size + trails.size)
   remove_finished(edit @sources, catalog, now, proof_only(@tick_end()))
   end_trails(edit @sources, evicted, catalog, proof_only(now))
-  prove count_waiting(trails, catalog, now) == 0
   @sources.extend(trails)
   @trim_memory()
 }

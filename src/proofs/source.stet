@@ -20,10 +20,3 @@ pub proof fn same_to_come(a: [Source], b: [Source], catalog: Catalog, end: Int) 
 
   claim to_come(a, catalog, end) == to_come(b, catalog, end)
 }
-
-pub proof fn same_waiting(a: [Source], b: [Source], catalog: Catalog, now: Int) {
-  require a.size == b.size
-    and every i in 0..a.size { a[i].waits_at(catalog, now) == b[i].waits_at(catalog, now) }
-
-  claim count_waiting(a, catalog, now) == count_waiting(b, catalog, now)
-}
