@@ -1,7 +1,12 @@
 # Particles
-Sparks, smoke and trails for a C++ engine, within a budget of particles. The engine describes emitters and plays them as effects. Each tick gives it a list of the sprites in view, from far to near, and a report of what was thinned to fit.
+This library runs sparks, smoke and trails for a C++ game engine, within a budget of particles. When too many effects play at once, it thins the ones that matter least, so that the game neither stutters nor loses the ones that matter.
+
+The engine describes emitters and plays them as effects, and it keeps the camera and the drawing. Each tick gives it a list of the sprites in view, from far to near, and a report of what was thinned to fit.
+
+If you're new here, read [Using it](#using-it) and [What you can rely on](#what-you-can-rely-on). The sections after those explain the camera, the budget and the speed, and the [fine print](#the-fine-print) says exactly what's proved and tested. NOTES.md lists the rules that must always hold.
 
 ## Using it
+This program plays a fountain of sparks for two seconds, on a budget of 500. Each spark leaves five puffs when it dies.
 ```cpp
 #include <cstdio>
 
@@ -39,26 +44,54 @@ int main() {
   }
 }
 ```
-Save that as game.cpp, and build it with GCC or Clang. hosts/cpp/demo.cpp builds the same way, and `demo 2500 picture.ppm` draws a campfire, a comet and fireworks on a budget of 2,500.
+Save that as game.cpp in this folder. Then build the library with Stet, and the program with GCC or Clang.
 ```sh
 stet release particles.stet --lib c -o out
 c++ -std=c++20 -O2 -Iout -Ihosts/cpp game.cpp out/libparticles.a -pthread -o game
 ./game
 ```
+It prints this line.
+```text
+489 live, 0 thinned in the last tick
+```
+hosts/cpp/demo.cpp builds the same way, and `demo 2500 picture.ppm` draws a campfire, a comet and fireworks on a budget of 2,500.
+
 out/particles.h documents each field and call. hosts/cpp/particles.hpp is a thin wrapper that throws `Refused` for bad input. An engine without exceptions can call the C functions, which return the problem. Times are in microseconds.
 
 If a struct of yours holds a `Scene` or an `EffectId`, add `-fvisibility=hidden`, or it won't build with GCC's `-Werror`.
 
 | Call | What it does |
 |-|-|
-| `define` | Adds a design, which is a list of emitters. An emitter can name an earlier design to start where each of its particles dies (`on_death`), or to ride on each (`trail`). |
-| `play` | Starts a design at a position, with a priority, a reserved share and perhaps a radius. Its children count as part of it. |
-| `move_to`, `stop`, `is_playing` | Move a playing effect, end its emitters, or ask whether it has finished. |
-| `tick` | Moves the scene on, and returns the totals of its reports. |
-| `sprites`, `reports` | Lend the last tick's sprites, and a report for each effect. |
-| `set_budget`, `budget` | Change the budget while effects play, or ask what it is. |
+| `define` | It adds a design, which is a list of emitters. An emitter can name an earlier design to start where each of its particles dies (`on_death`), or to ride on each (`trail`). |
+| `play` | It starts a design at a position, with a priority, a reserved share and perhaps a radius. Its children count as part of it. |
+| `move_to`, `stop`, `is_playing` | They move a playing effect, end its emitters, or ask whether it has finished. |
+| `tick` | It moves the scene on, and returns the totals of its reports. |
+| `sprites`, `reports` | They lend the last tick's sprites, and a report for each effect. |
+| `set_budget`, `budget` | They change the budget while effects play, or ask what it is. |
 
 An effect's first particles are born in the next tick. So `play` and then `stop` before a tick shows nothing, even of a burst, and nothing is reported as skipped.
+
+## What you can rely on
+A particle is *thinned* if its birth is skipped, or if it's evicted before its life is over. An effect's *reserve* is the share that it's played with.
+
+**These are proved** for every call that returns.
+- Live particles never exceed the budget, children included.
+- No birth is skipped and no particle is evicted unless the budget is full.
+- An effect is never thinned below its reserve for a less important one.
+- However time is cut into ticks, an emitter is due the same number of births.
+- The list has one sprite for each live particle in view, and it goes from far to near.
+- A call that's refused changes nothing.
+
+It's also proved that no description or number makes a call panic. Running out of memory still aborts the process.
+
+**These are only tested.**
+- Each particle is in the right place with the right size and color, and its children start when they should.
+- An emitter's description is read correctly, and a bad one is refused.
+- Distances and the view are measured correctly, and effects of one priority share by distance.
+- A thinned effect keeps its shape, its flashes and its rockets.
+- The C++ wrapper passes each call on correctly.
+
+[The fine print](#the-fine-print) gives the exact terms of each. To check them all, run `stet prove --thorough` and then `stet test --thorough --scripts`.
 
 ## What the camera sees
 A camera may have up to six `planes`. Each has a `normal`, which points inward and has any length but 0, and an `offset`. A point p is inside it if normal·p + offset ≥ 0. A ball is *in view* unless it's wholly outside one of the planes, so with no planes, everything is.
@@ -137,7 +170,8 @@ Raising the budget takes no time to speak of, and lowering it to one that the sc
 
 A tick is run in full, however long it is, in steps that are no longer than the shortest life of any particle that's yet to be born. So keep lives longer than a frame, and limit the tick that follows a pause. An emitter takes a little time in each step until it ends, even while it has no particles. So a scene that's full of waiting ones takes about four times as long as one that has only particles. Those that are dropped as they start take their time too: 2 million in one tick take about 0.15 s, or 0.5 s if each has births due.
 
-## What's proved
+## The fine print
+### What's proved
 These hold for every call that returns. Here "thinned" means skipped or evicted, and not dropped. What a lower budget took is in the next tick's reports, but doesn't count below as that tick's doing. "More important" means a higher priority, then nearer, then played earlier.
 
 - **The budget.** Live particles never exceed it, children included. It's the one that the scene was made with or that was last set, and `budget` returns it.
@@ -168,28 +202,28 @@ No proof says how effects of one priority split their part by distance, or which
 
 It's also proved that **no description or number makes a call panic**: no index is out of range, no sum overflows, and no conversion fails. That leaves out what's in the next list.
 
-## What's checked at run time
+### What's checked at run time
 Each of these aborts the process.
-- Playing 2^63 effects in one scene, or really making 2^56 particles or emitters in one tick. Either would take decades.
-- Running out of memory. "Children that wait" says what it grows with.
-- Giving `problem_name` or `field_name` a value that isn't in its enum.
+- A scene plays 2^63 effects, or really makes 2^56 particles or emitters in one tick. Either would take decades.
+- Memory runs out. "Children that wait" says what it grows with.
+- `problem_name` or `field_name` is given a value that isn't in its enum.
 
 Nothing proves that a tick ends, or checks that the engine's pointers are good. A tick of a day can have 86 million steps.
 
-## What's only tested
+### What's only tested
 - Random scenes that nest three deep have the same births as a model that has no ticks, play for just as long, and have exactly the same sprites after one tick as after many.
 - In crowded ones, a long tick reports just what its steps would as separate ticks, and each of those is fair, ties included.
 - Under random views, each effect is hidden just when a model says, and has just the model's sprites. With room in the budget, the particles are the same as with no view. One whose particles stay still is never hidden in a tick that draws any, however it moves.
 - Under budgets that change at random, each cut leaves some of the same particles where they were, and the next tick reports just those that it took. Setting a budget that the scene fits, and then the old one again, changes no later sprite or report.
-- Which of its own particles a thinned effect keeps. A lower budget has one example. Random effects are run with room and without, on uneven ticks, with lives that are fixed or vary, and through shortages that go on.
+- Tests check which of its own particles a thinned effect keeps. A lower budget has one example, and each limit on equally full explosions has a few. Random effects are run with room and without, on uneven ticks, with lives that are fixed or vary, and through shortages that go on.
   - In every tick that thins a parent, at most half of the childless particles are left. That doesn't count the one that each described emitter may keep.
   - Until a parent is thinned, childless emitters keep the same fraction, to within a few particles. Where lives vary, that allows for chance in which die first. It isn't checked just after room has come free.
   - Random fireworks, with several kinds and stages of rocket, lose no rocket while there's room for them all. With room for three stars each, and one for each described emitter of stars, every rocket bursts, and the explosions are equally full to within a few stars.
   - A flash that's born while its emitter has no other is kept, whether it's the played design's, a death's or a trail's, and whatever became of the earlier ones.
 - Random descriptions and calls that have NaNs, infinities and numbers at the limits are refused, or give finite sprites.
 - The split by distance agrees with handing out particles one at a time, at any scale of distance and `near_distance`. So does the split among hidden effects.
-- Over whole ticks of random scenes, each effect has just as many emitters dropped as a model says. In random piles, each kind keeps its oldest. How the loss is split between kinds has two examples.
+- Over whole ticks of random scenes, each effect has just as many emitters dropped as a model says. In random piles, each kind keeps its oldest. How the loss is split between kinds has three examples.
 - When crowds of emitters start at once, each birth that's due is born or reported as skipped, whether or not its emitter is dropped.
 - Short lives that are over don't shorten the steps of later ticks.
 - A long tick needs about as much memory as short ones. It's proved that each step trims an effect's lists, by the effect's own count of what they've held, but the real memory is only measured in a few scenes.
-- Paths, cones, curves, even thinning, single flashes and the C++ wrapper have example tests.
+- Paths, cones, curves, even thinning, single flashes, a second camera and the C++ wrapper have example tests. A script builds and runs the example on this page.

@@ -20,6 +20,13 @@ grep -q '^campfire .* 0 thinned' dist/tight.txt
 grep -q '^comet  *150 live' dist/tight.txt
 grep -q '^fire behind  *50 live  *0 drawn .*(hidden)' dist/tight.txt
 
+# README.md's example prints what it says there.
+shown() { sed -n "/^\`\`\`$1\$/,/^\`\`\`\$/p" README.md | sed '1d;$d'; }
+shown cpp > dist/game.cpp
+c++ -std=c++20 -O2 -Idist/c -Ihosts/cpp dist/game.cpp dist/c/libparticles.a -pthread -o dist/game
+dist/game > dist/game.txt
+shown text | diff - dist/game.txt
+
 # slow/load.sh runs these scenes at their full size.
 compile load
 dist/load 20000
