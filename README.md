@@ -80,6 +80,7 @@ A particle is *thinned* if its birth is skipped, or if it's evicted before its l
 - An effect is never thinned below its reserve for a less important one.
 - However time is cut into ticks, an emitter is due the same number of births.
 - The list has one sprite for each live particle in view, and it goes from far to near.
+- The children that wait to be born are kept within [a limit of their own](#children-that-wait). Those beyond it are dropped, even if the budget has room.
 - A call that's refused changes nothing.
 
 It's also proved that no description or number makes a call panic. Running out of memory still aborts the process.
